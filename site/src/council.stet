@@ -1,0 +1,92 @@
+// Who in one troop is behind which proposal. Each troop has a council of its own, and members are
+// known to it only by their places in that troop, so an outsider can't be counted.
+
+// `supporters` includes the proposer, so it's 0 only once the proposal has been withdrawn.
+pub data Proposal { proposer: Size, tree: Size, supporters: Size }
+
+// `votes` has an entry for each member: the proposal that it counts toward, if any.
+pub type Council { pub readonly votes: List<Size?>, pub readonly proposals: List<Proposal> }
+  // A vote is always for a proposal of this troop.
+  claim every vote in @votes {
+    if vote is some(proposal) { proposal < @proposals.size }
+  }
+  // A proposal's supporters are exactly the members who vote for it.
+  claim every proposal in 0..@proposals.size {
+    @proposals[proposal].supporters == @votes.count(vote => vote == some(proposal))
+  }
+  // Every member is counted once: for one proposal, or else as undecided.
+  claim @proposals.sum(proposal => Int(proposal.supporters)) + @votes.count(vote => vote is none)
+    == @votes.size
+  // Nobody is left following a proposer who has gone off to do something else.
+  claim every proposal in 0..@proposals.size {
+    @proposals[proposal].proposer < @votes.size
+      and (@proposals[proposal].supporters == 0
+        or @votes[@proposals[proposal].proposer] == some(proposal))
+  }
+
+pub fn Council.new(members: Size) -> Council {
+  claim result.votes.size == members and result.proposals.is_empty()
+
+  Council { votes: List.filled(members, none), proposals: [] }
+}
+
+pub fn Council.is_undecided(self, member: Size) -> Bool {
+  member < @votes.size and @votes[member] is none
+}
+
+pub fn Council.is_open(self, proposal: Size) -> Bool {
+  proposal < @proposals.size and @proposals[proposal].supporters > 0
+}
+
+// An undecided member proposes a journey to a tree. This and the methods below return false, and
+// change nothing, if the move isn't allowed.
+pub fn Council.propose(edit self, member: Size, tree: Size) -> ignorable Bool {
+  claim result == old @is_undecided(member)
+  claim if not result { identical(self, old self) }
+  claim if result {
+    @proposals == old @proposals + [Proposal { proposer: member, tree, supporters: 1 }]
+  }
+
+  claim only_changed(old @votes, @votes, member)
+
+  if not @is_undecided(member) { return false }
+  @votes[member] = @proposals.size
+  @proposals.push(Proposal { proposer: member, tree, supporters: 1 })
+  true
+}
+
+// An undecided member backs a proposal that's still open.
+pub fn Council.back(edit self, member: Size, proposal: Size) -> ignorable Bool {
+  claim result == (old @is_undecided(member) and old @is_open(proposal))
+  claim if result { @votes[member] == some(proposal) } else { identical(self, old self) }
+  claim only_changed(old @votes, @votes, member)
+
+  if not (@is_undecided(member) and @is_open(proposal)) { return false }
+  @votes[member] = proposal
+  @proposals[proposal].supporters += 1
+  true
+}
+
+// A proposer gives up, which it may do only if it has attracted nobody.
+pub fn Council.withdraw(edit self, proposal: Size) -> ignorable Bool {
+  require proposal < @proposals.size
+  spec proposer = old @proposals[proposal].proposer
+  claim result == (old @proposals[proposal].supporters == 1)
+  claim if result {
+    @votes[proposer] is none and not @is_open(proposal)
+  } else {
+    identical(self, old self)
+  }
+
+  claim only_changed(old @votes, @votes, proposer)
+
+  if @proposals[proposal].supporters != 1 { return false }
+  @votes[@proposals[proposal].proposer] = none
+  @proposals[proposal].supporters = 0
+  true
+}
+
+spec fn only_changed(before: [Size?], after: [Size?], member: Int) -> Bool {
+  after.size == before.size
+    and every other in 0..before.size { other == member or after[other] == before[other] }
+}
