@@ -1,0 +1,90 @@
+// One animal: its body, its appetite and its memory. Distances are in paces.
+import math { tau }
+import shading { Vec2, direction, saturate, smoothstep }
+import ./dice { Dice }
+
+pub const most_remembered = 3
+
+// Hunger runs from 0 to 1. A baboon proposes nothing until its hunger is above this.
+pub const peckish: F32 = 0.5
+
+pub type Activity =
+  | resting
+  | leading       // Out in front with a proposal, and looking back to see who comes.
+  | compromising  // Undecided, and on a middle course.
+  | marching      // Decided, and on its way to the tree.
+  | turning_back
+  | feeding
+  | going_home
+
+pub data Baboon {
+  rank: Size,  // The alpha's is 0.
+  seat: Vec2,  // Where it likes to sit, from the middle of the troop.
+  quirk: F32,  // A number from 0 to 1 that keeps it out of step with the others.
+  hunger: F32,
+  at: Vec2,
+  velocity: Vec2 = Vec2.zero(),
+  remembered: List<Size> = [],  // Trees, with its favorite first.
+  weighing: List<Size> = [],    // The proposals that it's still choosing between.
+  activity: Activity = :resting,
+  busy_for: F32 = 0,  // Seconds since it began that activity.
+  looking_back_at: Vec2? = none,
+}
+
+pub fn Baboon.new(rank: Size, home: Vec2, hunger: F32, edit dice: Dice) -> Baboon {
+  seat = direction(dice.roll() * tau) * shading.vec2(9, 6) * dice.between(0.1, 1).sqrt()
+  Baboon { rank, seat, quirk: dice.roll(), hunger, at: home + seat }
+}
+
+pub fn Baboon.begin(edit self, activity: Activity) {
+  (@activity, @busy_for, @looking_back_at) = (activity, 0, none)
+}
+
+// ## Moving
+
+// A baboon eases into a new course, which is what rounds the corners of its tracks.
+pub fn Baboon.steer(edit self, wanted: Vec2, seconds: F32) {
+  @velocity = @velocity.mix(wanted, saturate(seconds * 3))
+}
+
+// Heads for a place, and slows down so as to stop there. Returns whether it has arrived.
+pub fn Baboon.walk_to(edit self, goal: Vec2, speed: F32, seconds: F32) -> ignorable Bool {
+  distance = (goal - @at).length()
+  @steer((goal - @at).normalize_or_zero() * min(speed, distance * 1.5), seconds)
+  distance < 2
+}
+
+pub fn Baboon.stand_still(edit self, seconds: F32) { @steer(Vec2.zero(), seconds * 2) }
+
+pub fn Baboon.step(edit self, seconds: F32) {
+  @at += @velocity * seconds
+  @busy_for += seconds
+  @hunger = saturate(@hunger + seconds / 24)
+}
+
+// ## Remembering
+
+// Makes a tree its favorite. If its memory is full, the least favorite is lost.
+pub fn Baboon.learn(edit self, tree: Size) {
+  @forget(tree)
+  @remembered.insert(0, tree)
+  @remembered.truncate(most_remembered)
+}
+
+pub fn Baboon.forget(edit self, tree: Size) { @remembered.retain(known => known != tree) }
+
+// A tree that was found bare becomes the least favorite.
+pub fn Baboon.think_less_of(edit self, tree: Size) {
+  if not @remembered.has(tree) { return }
+  @forget(tree)
+  @remembered.push(tree)
+}
+
+// How much it wants to be off, from 0 to 1.
+pub fn Baboon.eagerness(self) -> F32 { smoothstep(peckish, 0.75, @hunger) }
+
+// The tree that it would go to today, which is more often its favorite than any other.
+pub fn Baboon.fancy(self, edit dice: Dice) -> Size? {
+  favorite = try @remembered.first()
+  if dice.chance(0.3) { favorite } else { @remembered[dice.below(@remembered.size)] }
+}

@@ -1,0 +1,67 @@
+// All of the fruit trees, which the troops share.
+import shading { Vec2 }
+
+pub const full_crop = 36
+const seconds_to_ripen: F32 = 2.5
+
+pub type Crop = Int where 0 <= it <= full_crop
+pub type Species = fig | waterberry | sourplum | jackalberry
+
+// `growth` rises to 1 after the tree is planted, and sinks to 0 after it's felled.
+pub data Tree {
+  at: Vec2,
+  species: Species,
+  fruit: Crop = full_crop,
+  ripening: F32 = 0,
+  growth: F32 = 0,
+  is_standing: Bool = true,
+}
+
+// A tree is known by its place in the list. A felled one keeps its place, since a party may still
+// be on its way there.
+pub type Orchard { pub readonly trees: List<Tree> }
+
+pub fn Orchard.new() -> Orchard { Orchard { trees: [] } }
+
+// The species take turns, so that trees which are planted together differ in color.
+pub fn Orchard.plant(edit self, at: Vec2) -> Size {
+  @trees.push(Tree { at, species: Species.all[@trees.size % Species.all.size] })
+  @trees.size - 1
+}
+
+pub fn Orchard.fell(edit self, tree: Size) {
+  @trees[tree].is_standing = false
+  @trees[tree].fruit = 0
+}
+
+// Takes one fruit, or returns false if the tree is bare.
+pub fn Orchard.pick(edit self, tree: Size) -> Bool {
+  if @trees[tree].fruit == 0 { return false }
+  @trees[tree].fruit -= 1
+  true
+}
+
+// The nearest standing tree, if there's one within reach.
+pub fn Orchard.nearest(self, at: Vec2, reach: F32) -> Size? {
+  var nearest: Size? = none, least = reach
+  for number, tree in @trees {
+    distance = (tree.at - at).length()
+    if tree.is_standing and distance < least { (nearest, least) = (number, distance) }
+  }
+
+  nearest
+}
+
+pub fn Orchard.step(edit self, seconds: F32) {
+  for edit tree in @trees {
+    tree.growth =
+      shading.saturate(tree.growth + (if tree.is_standing { seconds } else { -2 * seconds }))
+    if not tree.is_standing or tree.fruit == full_crop { continue }
+
+    tree.ripening += seconds
+    if tree.ripening >= seconds_to_ripen {
+      tree.ripening -= seconds_to_ripen
+      tree.fruit += 1
+    }
+  }
+}
