@@ -11,6 +11,7 @@ pub const peckish: F32 = 0.5
 pub type Activity =
   | resting
   | leading       // Out in front with a proposal, and looking back to see who comes.
+  | hoping        // Left alone with its proposal, and taking a last look.
   | compromising  // Undecided, and on a middle course.
   | marching      // Decided, and on its way to the tree.
   | turning_back
@@ -28,7 +29,8 @@ pub data Baboon {
   weighing: List<Size> = [],    // The proposals that it's still choosing between.
   activity: Activity = :resting,
   busy_for: F32 = 0,  // Seconds since it began that activity.
-  looking_back_at: Vec2? = none,
+  is_looking_back: Bool = false,
+  saw_troop_at: Vec2 = Vec2.zero(),
 }
 
 pub fn Baboon.new(rank: Size, home: Vec2, hunger: F32, edit dice: Dice) -> Baboon {
@@ -37,7 +39,7 @@ pub fn Baboon.new(rank: Size, home: Vec2, hunger: F32, edit dice: Dice) -> Baboo
 }
 
 pub fn Baboon.begin(edit self, activity: Activity) {
-  (@activity, @busy_for, @looking_back_at) = (activity, 0, none)
+  (@activity, @busy_for, @is_looking_back) = (activity, 0, false)
 }
 
 // ## Moving

@@ -1,0 +1,209 @@
+// What each baboon does from moment to moment, between leaving the rock and coming back to it.
+import shading { Vec2, fract, noise, vec2 }
+import ./baboon { Baboon }
+import ./choice { Limit, Pull }
+import ./compass
+import ./orchard { Orchard }
+import ./troop { Troop }
+
+// Speeds are in paces a second.
+const amble: F32 = 6
+const stride: F32 = 9
+const trot: F32 = 13
+
+// A leader goes no farther than this from those whom it hopes to attract.
+const lead: F32 = 20
+
+// Something that the viewer is told of.
+pub type Event = compromise_broke(at: Vec2) | turned_back
+
+pub fn step(
+  edit troop: Troop,
+  edit orchard: Orchard,
+  limit: Limit,
+  seconds: F32,
+  edit events: List<Event>,
+) {
+  audiences = List.filled_by(troop.council.proposals.size, proposal => troop.audience(proposal))
+  for member in 0..troop.baboons.size {
+    if is_following(troop.baboons[member]) {
+      course = decide(edit troop, member, orchard, limit, edit events)
+      if course is some(bearing) {
+        compromise(edit troop.baboons[member], bearing, audiences, seconds)
+      }
+    }
+
+    match troop.baboons[member].activity {
+      :resting => troop.baboons[member].stand_still(seconds)
+      :compromising => {}
+      :leading => lead_on(edit troop, member, audiences, orchard, seconds)
+      :hoping => hope(edit troop, member, seconds, edit events)
+      :turning_back => turn_back(edit troop, member, seconds)
+      :marching => march(edit troop, member, orchard, seconds)
+      :feeding => feed(edit troop, member, edit orchard, seconds)
+      :going_home => go_home(edit troop.baboons[member], troop.home, seconds)
+    }
+
+    troop.baboons[member].step(seconds)
+  }
+}
+
+// ## Followers
+
+// Some are slower to get up than others, which strings the troop out into a column.
+fn is_following(baboon: Baboon) -> Bool {
+  not baboon.weighing.is_empty()
+    and (baboon.activity != :resting or baboon.busy_for > baboon.quirk * 2.5)
+}
+
+// The open proposals among these, as they look from one place.
+pub fn pulls_at(at: Vec2, proposals: [Size], troop: Troop, orchard: Orchard) -> List<Pull> {
+  var pulls = List<Pull>()
+  for number in proposals {
+    if not troop.council.is_open(number) { continue }
+    proposal = troop.council.proposals[number]
+    bearing = compass.bearing_of(orchard.trees[proposal.tree].at - at)
+    pulls.push(Pull { proposal: number, bearing, supporters: proposal.supporters })
+  }
+
+  pulls
+}
+
+// Takes sides until what's left is within the set angle. Returns the middle course through that, or
+// none if the follower has made up its mind.
+fn decide(
+  edit troop: Troop,
+  member: Size,
+  orchard: Orchard,
+  limit: Limit,
+  edit events: List<Event>,
+) -> compass.Bearing? {
+  at = troop.baboons[member].at
+  var pulls = pulls_at(at, troop.baboons[member].weighing, troop, orchard)
+  var was_compromising = troop.baboons[member].activity == :compromising
+
+  // Two trees can stand in the same spot, if one was planted where the other was felled. The angle
+  // between them never widens, so arriving ends the compromise too.
+  while pulls.size > 1 and not pulls.all(pull => has_reached(at, pull, troop, orchard)) {
+    match choice.choose(pulls, limit, if troop.dice.chance(0.5) { :left } else { :right }) {
+      :middle_course(bearing) => return bearing
+      :take_side(kept) => {
+        if replace(edit was_compromising, false) { events.push(:compromise_broke(at)) }
+        troop.baboons[member].weighing = kept.map(pull => pull.proposal)
+        pulls = kept
+      }
+    }
+  }
+
+  settle(edit troop, member, pulls)
+  none
+}
+
+fn has_reached(at: Vec2, pull: Pull, troop: Troop, orchard: Orchard) -> Bool {
+  (orchard.trees[troop.council.proposals[pull.proposal].tree].at - at).length() < 3
+}
+
+// Backs the largest party that's left, or goes home if they've all given up.
+fn settle(edit troop: Troop, member: Size, pulls: [Pull]) {
+  troop.baboons[member].weighing.clear()
+  if pulls.max_by(pull => pull.supporters) is some(largest) {
+    troop.council.back(member, largest.proposal)
+    troop.baboons[member].begin(:marching)
+  } else {
+    troop.baboons[member].begin(:going_home)
+  }
+}
+
+// A follower also edges sideways toward its companions, so that their tracks gather into a stem.
+fn compromise(edit baboon: Baboon, course: compass.Bearing, audiences: [Vec2?], seconds: F32) {
+  if baboon.activity != :compromising { baboon.begin(:compromising) }
+  ahead = compass.unit_vector(course)
+  companions = audiences[baboon.weighing[0]] else baboon.at
+  drift = ((companions - baboon.at).dot(ahead.perpendicular()) * 0.06).clamp(-0.25, 0.25)
+  baboon.steer((ahead + ahead.perpendicular() * (drift + meander(baboon))) * amble, seconds)
+}
+
+// How far it strays to one side for each pace forward. No two animals walk quite the same line.
+fn meander(baboon: Baboon) -> F32 {
+  (noise(baboon.at * 0.05 + vec2(baboon.quirk * 90, baboon.busy_for * 0.1)) - 0.5) * 0.4
+}
+
+// ## Proposers
+
+fn vote_of(troop: Troop, member: Size) -> Size {
+  troop.council.votes[member] else panic("a baboon is acting for a party that it isn't in")
+}
+
+fn tree_of(troop: Troop, member: Size) -> Size {
+  troop.council.proposals[vote_of(troop, member)].tree
+}
+
+// A leader keeps between the undecided and its tree, and every so often it stops to look back.
+fn lead_on(edit troop: Troop, member: Size, audiences: [Vec2?], orchard: Orchard, seconds: F32) {
+  proposal = vote_of(troop, member)
+  tree_at = orchard.trees[tree_of(troop, member)].at
+  is_alone = troop.council.proposals[proposal].supporters == 1
+  edit baboon = troop.baboons[member]
+  audience = audiences[proposal] else {
+    baboon.begin(if is_alone { :hoping } else { :marching })
+    return
+  }
+
+  ahead = (tree_at - audience).normalize_or_zero()
+  post = audience + ahead * min(lead, (tree_at - audience).length()) + baboon.seat * 0.4
+  baboon.saw_troop_at = audience
+  baboon.is_looking_back = (post - baboon.at).dot(ahead) < 1 or fract(baboon.busy_for / 2.4) > 0.6
+  if baboon.is_looking_back {
+    baboon.stand_still(seconds)
+  } else {
+    baboon.walk_to(post, trot, seconds)
+  }
+}
+
+fn hope(edit troop: Troop, member: Size, seconds: F32, edit events: List<Event>) {
+  proposal = vote_of(troop, member)
+  edit baboon = troop.baboons[member]
+  baboon.is_looking_back = true
+  baboon.stand_still(seconds)
+  if baboon.busy_for < 1.5 { return }
+
+  // The council refuses if a straggler has joined in the meantime.
+  if troop.council.withdraw(proposal) {
+    baboon.begin(:turning_back)
+    events.push(:turned_back)
+  } else {
+    baboon.begin(:marching)
+  }
+}
+
+// It goes back to where it last saw the others, and from there it's a follower like any other.
+fn turn_back(edit troop: Troop, member: Size, seconds: F32) {
+  parting = troop.baboons[member].saw_troop_at
+  if troop.baboons[member].walk_to(parting, stride, seconds) {
+    troop.baboons[member].weighing = troop.all_proposals()
+  }
+}
+
+// ## Once it's decided
+
+fn march(edit troop: Troop, member: Size, orchard: Orchard, seconds: F32) {
+  tree_at = orchard.trees[tree_of(troop, member)].at
+  edit baboon = troop.baboons[member]
+  ahead = (tree_at - baboon.at).normalize_or_zero()
+  baboon.steer((ahead + ahead.perpendicular() * meander(baboon)) * stride, seconds)
+  if (tree_at - baboon.at).length() < 3 { baboon.begin(:feeding) }
+}
+
+fn feed(edit troop: Troop, member: Size, edit orchard: Orchard, seconds: F32) {
+  tree = tree_of(troop, member)
+  edit baboon = troop.baboons[member]
+  baboon.walk_to(orchard.trees[tree].at + baboon.seat * vec2(1, 0.6) + vec2(0, 2), amble, seconds)
+  if baboon.busy_for < 4 { return }
+
+  if orchard.pick(tree) { baboon.hunger = 0 } else { baboon.think_less_of(tree) }
+  baboon.begin(:going_home)
+}
+
+fn go_home(edit baboon: Baboon, home: Vec2, seconds: F32) {
+  if baboon.walk_to(home + baboon.seat, trot, seconds) { baboon.begin(:resting) }
+}

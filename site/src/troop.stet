@@ -1,0 +1,109 @@
+// A troop's round: it rests at its rock, hears proposals, makes the journey and comes home.
+import shading { Vec2 }
+import ./baboon { Baboon }
+import ./choice { Limit }
+import ./council { Council }
+import ./dice { Dice }
+import ./journey { Event }
+import ./orchard { Orchard }
+
+// After the first proposal, the others have this long to make theirs before anyone follows.
+const muster_seconds: F32 = 3
+
+pub type Phase = resting | mustering(seconds_left: F32) | traveling
+
+// A member is known, here and in the council, by its place in `baboons`.
+pub data Troop {
+  home: Vec2,
+  baboons: List<Baboon>,
+  council: Council,
+  dice: Dice,
+  phase: Phase = :resting,
+}
+
+pub fn Troop.new(home: Vec2, members: Size, seed: Int) -> Troop {
+  var dice = Dice(seed)
+  hunger = dice.between(0.1, 0.8)
+  baboons = List.filled_by(members, rank => Baboon(rank, home, hunger, edit dice))
+  Troop { home, baboons, council: Council(members), dice }
+}
+
+pub fn Troop.step(
+  edit self,
+  edit orchard: Orchard,
+  limit: Limit,
+  seconds: F32,
+  edit events: List<Event>,
+) {
+  match @phase {
+    :resting => {
+      @invite_proposals(0.025 * seconds)
+      if not @council.proposals.is_empty() { @phase = :mustering(muster_seconds) }
+    }
+    :mustering(seconds_left) => {
+      // Once one baboon has got up, the others are much readier to.
+      @invite_proposals(0.22 * seconds)
+      if seconds_left > seconds { @phase = :mustering(seconds_left - seconds) } else { @set_out() }
+    }
+    :traveling => if @baboons.all(
+      baboon => baboon.activity == :resting and baboon.weighing.is_empty()
+    ) {
+      (@phase, @council) = (:resting, Council(@baboons.size))
+    }
+  }
+
+  journey.step(edit self, edit orchard, limit, seconds, edit events)
+}
+
+// `readiness` is the chance that a very hungry member speaks up.
+fn Troop.invite_proposals(edit self, readiness: F32) {
+  for member in 0..@baboons.size {
+    if @council.is_undecided(member) and @dice.chance(readiness * @baboons[member].eagerness()) {
+      if @baboons[member].fancy(edit @dice) is some(tree) { @speak_for(member, tree) }
+    }
+  }
+}
+
+// The member walks off toward a tree. If that tree has been proposed already, it joins that party.
+pub fn Troop.speak_for(edit self, member: Size, tree: Size) {
+  is_heard = match @council.proposals.find_where(proposal => proposal.tree == tree) {
+    some(proposal) => @council.back(member, proposal)
+    none => @council.propose(member, tree)
+  }
+
+  if is_heard {
+    @baboons[member].begin(:leading)
+    @baboons[member].saw_troop_at = @home
+  }
+}
+
+// Everyone who hasn't spoken begins to weigh all of the proposals.
+pub fn Troop.set_out(edit self) {
+  @phase = :traveling
+  for member in 0..@baboons.size {
+    if not @council.is_undecided(member) { continue }
+    @baboons[member].weighing = @all_proposals()
+    @baboons[member].busy_for = 0
+  }
+}
+
+pub fn Troop.all_proposals(self) -> List<Size> {
+  List.filled_by(@council.proposals.size, proposal => proposal)
+}
+
+// The tree of the proposal that this member counts toward.
+pub fn Troop.destination(self, member: Size) -> Size? {
+  @council.proposals[try @council.votes[member]].tree
+}
+
+// The middle of those who might still back a proposal, or none if nobody might.
+pub fn Troop.audience(self, proposal: Size) -> Vec2? {
+  if @phase is not :traveling { return @home }
+
+  var sum = Vec2.zero(), count = 0
+  for baboon in @baboons {
+    if baboon.weighing.has(proposal) { (sum, count) = (sum + baboon.at, count + 1) }
+  }
+
+  if count == 0 { none } else { sum / F32(count) }
+}

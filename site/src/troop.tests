@@ -1,0 +1,26 @@
+import shading { vec2 }
+
+// Runs a troop through several musters with its hunger held steady, and returns the trees proposed.
+fn proposed_by(hunger: F32, remembered: [Size]) -> Set<Size> {
+  var orchard = Orchard(), troop = Troop(vec2(0, 0), 12, 3), events = List<Event>()
+  for y in [-40, 0, 40] { _ = orchard.plant(vec2(100, F32(y))) }
+  for edit baboon in troop.baboons {
+    for tree in remembered { baboon.learn(tree) }
+  }
+
+  var proposed = Set<Size>()
+  for _ in 0..2000 {
+    for edit baboon in troop.baboons { baboon.hunger = hunger }
+    troop.step(edit orchard, 90, 0.1, edit events)
+    for proposal in troop.council.proposals { proposed.add(proposal.tree) }
+  }
+
+  proposed
+}
+
+test "hungry baboons propose the trees that they remember, and no others" {
+  expect proposed_by(1, [0, 2]) == Set.of([0, 2])
+  expect proposed_by(1, []).size == 0
+}
+
+test "well fed baboons propose nothing" { expect proposed_by(0.4, [0, 2]).size == 0 }
