@@ -1,0 +1,42 @@
+// Draws the world, from the ground up.
+import browser
+import gpu
+import graphics { Frame, RenderPass }
+import shading { black }
+import ../camera { Camera }
+import ../world { World }
+import ./ground
+import ./rocks
+import ./trees { TreeFigure }
+
+pub fn draw(canvas: HTMLCanvasElement, world: World, camera: Camera) {
+  frame = Frame(canvas)
+  pixel = camera.view().size.y / F32(frame.height)
+  time = F32(world.time)
+  frame.render_to_screen(black, (edit pass) => {
+    pass.camera = camera.view()
+    pass.fill(fragment => ground.color_at(fragment.position_2d(), pixel, time))
+    draw_rocks(edit pass, world, camera, pixel)
+    draw_trees(edit pass, world, camera, pixel, time)
+  })
+}
+
+fn draw_rocks(edit pass: RenderPass, world: World, camera: Camera, pixel: F32) {
+  homes = world.troops.map(troop => troop.home).filter(home => camera.sees(home, 20))
+  pass.draw_quads(
+    gpu.Buffer.of(homes),
+    :premultiplied,
+    home => rocks.quad(home),
+    (fragment, home) => rocks.color_at(home, fragment.position_2d(), pixel),
+  )
+}
+
+fn draw_trees(edit pass: RenderPass, world: World, camera: Camera, pixel: F32, time: F32) {
+  in_view = world.orchard.trees.filter(tree => tree.growth > 0 and camera.sees(tree.at, 25))
+  pass.draw_quads(
+    gpu.Buffer.of(in_view.map(tree => TreeFigure(tree, tree.growth))),
+    :premultiplied,
+    tree => tree.quad(),
+    (fragment, tree) => tree.color_at(fragment.position_2d(), pixel, time),
+  )
+}
