@@ -6,7 +6,7 @@ import shading { vec2 }
 import ./camera { Camera }
 import ./draw/scene
 import ./savanna
-import ./world { World, step_seconds }
+import ./world { World }
 
 var screen: HTMLCanvasElement? = none
 var has_gpu: Bool? = none
@@ -28,17 +28,13 @@ task play {
   run while @has_gpu == true and @screen is some(canvas)
 
   var world = World(1)
-  var last_frame = await Window.next_frame(), unspent: F32 = 0
+  var last_frame = await Window.next_frame()
   loop {
     now = await Window.next_frame()
 
     // A hidden tab gets no frames, so the gap is limited.
-    unspent += F32(min(now - last_frame, 250.0) / 1000.0)
+    world.advance(F32(min(now - last_frame, 250.0) / 1000.0))
     last_frame = now
-    while unspent >= step_seconds {
-      world.step()
-      unspent -= step_seconds
-    }
 
     graphics.resize_to_display(canvas)
     window = vec2(F32(canvas.client_width), F32(canvas.client_height))

@@ -25,6 +25,8 @@ pub data Baboon {
   hunger: F32,
   at: Vec2,
   velocity: Vec2 = Vec2.zero(),
+  faces_right: Bool,
+  paces_walked: F32 = 0,
   remembered: List<Size> = [],  // Trees, with its favorite first.
   weighing: List<Size> = [],    // The proposals that it's still choosing between.
   activity: Activity = :resting,
@@ -35,7 +37,7 @@ pub data Baboon {
 
 pub fn Baboon.new(rank: Size, home: Vec2, hunger: F32, edit dice: Dice) -> Baboon {
   seat = direction(dice.roll() * tau) * shading.vec2(9, 6) * dice.between(0.1, 1).sqrt()
-  Baboon { rank, seat, quirk: dice.roll(), hunger, at: home + seat }
+  Baboon { rank, seat, quirk: dice.roll(), hunger, at: home + seat, faces_right: seat.x < 0 }
 }
 
 pub fn Baboon.begin(edit self, activity: Activity) {
@@ -60,9 +62,14 @@ pub fn Baboon.stand_still(edit self, seconds: F32) { @steer(Vec2.zero(), seconds
 
 pub fn Baboon.step(edit self, seconds: F32) {
   @at += @velocity * seconds
+  @paces_walked += @velocity.length() * seconds
+  if @velocity.x.abs() > 0.8 { @faces_right = @velocity.x > 0 }
   @busy_for += seconds
   @hunger = saturate(@hunger + seconds / 24)
 }
+
+// Where it was a moment ago, during its last step.
+pub fn Baboon.was_at(self, seconds_ago: F32) -> Vec2 { @at - @velocity * seconds_ago }
 
 // ## Remembering
 

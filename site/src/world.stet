@@ -19,6 +19,8 @@ pub type World {
   pub readonly time: F64 = 0,
   pub readonly broken_compromises: Int = 0,
   pub readonly turned_back: Int = 0,
+  // How many seconds the picture is behind the latest step.
+  pub readonly lag: F32 = 0,
 }
 
 pub fn World.new(seed: Int) -> World {
@@ -27,7 +29,16 @@ pub fn World.new(seed: Int) -> World {
   World { troops, orchard }
 }
 
-pub fn World.step(edit self) {
+// Steps are all the same length, so the world comes out the same at any frame rate.
+pub fn World.advance(edit self, seconds: F32) {
+  @lag -= seconds
+  while @lag < 0 {
+    @step()
+    @lag += step_seconds
+  }
+}
+
+fn World.step(edit self) {
   @time += step_seconds
   @orchard.step(step_seconds)
 

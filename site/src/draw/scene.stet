@@ -5,6 +5,8 @@ import graphics { Frame, RenderPass }
 import shading { black }
 import ../camera { Camera }
 import ../world { World }
+import ./baboons { BaboonFigure }
+import ./colors
 import ./ground
 import ./rocks
 import ./trees { TreeFigure }
@@ -17,6 +19,7 @@ pub fn draw(canvas: HTMLCanvasElement, world: World, camera: Camera) {
     pass.camera = camera.view()
     pass.fill(fragment => ground.color_at(fragment.position_2d(), pixel, time))
     draw_rocks(edit pass, world, camera, pixel)
+    draw_baboons(edit pass, world, camera, pixel)
     draw_trees(edit pass, world, camera, pixel, time)
   })
 }
@@ -38,5 +41,25 @@ fn draw_trees(edit pass: RenderPass, world: World, camera: Camera, pixel: F32, t
     :premultiplied,
     tree => tree.quad(),
     (fragment, tree) => tree.color_at(fragment.position_2d(), pixel, time),
+  )
+}
+
+fn draw_baboons(edit pass: RenderPass, world: World, camera: Camera, pixel: F32) {
+  var figures = List<BaboonFigure>()
+  for troop in world.troops {
+    for member, baboon in troop.baboons {
+      if camera.sees(baboon.at, 8) {
+        figures.push(BaboonFigure(baboon, colors.cause_of(troop, member, world.orchard), world.lag))
+      }
+    }
+  }
+
+  // Those who are lower in the picture are nearer. From far off, it makes no difference.
+  if camera.zoom > 1.5 { figures.sort_by(figure => figure.feet.y.ordered_bits()) }
+  pass.draw_quads(
+    gpu.Buffer.of(figures),
+    :premultiplied,
+    figure => figure.quad(),
+    (fragment, figure) => figure.color_at(fragment.position_2d(), pixel),
   )
 }

@@ -1,18 +1,15 @@
 // Flat-topped trees, which show as much fruit as they have left.
 import shading { Quad, Rgb, Rgba, Vec2, exp, noise, sin, smoothstep, srgb, transparent, vec2 }
-import ../orchard { Species, Tree }
+import ../orchard { Tree }
+import ./colors
 import ./shapes { circle, coverage, ellipse, limb, paint }
 
 const bark = srgb(0x7a6058)
 const shaded_leaves = srgb(0x16383c)
 const lit_leaves = srgb(0x4c8466)
-const fruit_colors = [srgb(0xb98aff), srgb(0x55b4ff), srgb(0xff6488), srgb(0x4fe6b4)]
 
 // One dot on the crown stands for several fruit.
 const dots = 12
-
-// A party and its tracks have the color of the fruit that it's after.
-pub fn color_of(species: Species) -> Rgb { fruit_colors[Int(species)] }
 
 pub data TreeFigure { foot: Vec2, size: F32, fruit: Rgb, crop: F32, seed: F32 }
 
@@ -21,7 +18,7 @@ pub fn TreeFigure.new(tree: Tree, growth: F32) -> TreeFigure {
   TreeFigure {
     foot: tree.at,
     size: (8 + seed * 2.5) * max(smoothstep(0, 1, growth), 0.01),
-    fruit: color_of(tree.species),
+    fruit: colors.fruit_of(tree.species),
     crop: F32(tree.fruit) / orchard.full_crop,
     seed,
   }

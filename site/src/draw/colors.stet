@@ -1,0 +1,22 @@
+// The colors that mean something. Gold is compromise, and a party has the color of its fruit.
+import shading { Rgb, srgb }
+import ../orchard { Orchard, Species }
+import ../troop { Troop }
+
+pub const compromise = srgb(0xffc163)
+pub const turning_back = srgb(0xb4bfd6)
+
+const fruits = [srgb(0xb98aff), srgb(0x55b4ff), srgb(0xff6488), srgb(0x4fe6b4)]
+
+pub fn fruit_of(species: Species) -> Rgb { fruits[Int(species)] }
+
+// The color of what a member stands for, or none if it isn't on its way anywhere.
+pub fn cause_of(troop: Troop, member: Size, orchard: Orchard) -> Rgb? {
+  match troop.baboons[member].activity {
+    :resting | :going_home => none
+    :compromising => compromise
+    :turning_back => turning_back
+    :leading | :hoping | :marching | :feeding =>
+      fruit_of(orchard.trees[try troop.destination(member)].species)
+  }
+}
