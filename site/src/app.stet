@@ -5,6 +5,7 @@ import graphics
 import shading { vec2 }
 import ./camera { Camera }
 import ./draw/scene
+import ./draw/trails { Trails }
 import ./savanna
 import ./world { World }
 
@@ -27,7 +28,7 @@ task find_gpu {
 task play {
   run while @has_gpu == true and @screen is some(canvas)
 
-  var world = World(1)
+  var world = World.opening(), trails = Trails()
   var last_frame = await Window.next_frame()
   loop {
     now = await Window.next_frame()
@@ -38,7 +39,8 @@ task play {
 
     graphics.resize_to_display(canvas)
     window = vec2(F32(canvas.client_width), F32(canvas.client_height))
-    scene.draw(canvas, world, Camera { center: savanna.size / 2, zoom: 3, window })
+    trails.add(world.take_marks(), world.time)
+    scene.draw(canvas, world, edit trails, Camera { center: savanna.size / 2, zoom: 3, window })
   }
 }
 

@@ -47,8 +47,8 @@ pub fn Baboon.begin(edit self, activity: Activity) {
 // ## Moving
 
 // A baboon eases into a new course, which is what rounds the corners of its tracks.
-pub fn Baboon.steer(edit self, wanted: Vec2, seconds: F32) {
-  @velocity = @velocity.mix(wanted, saturate(seconds * 3))
+pub fn Baboon.steer(edit self, wanted: Vec2, seconds: F32, agility: F32 = 3) {
+  @velocity = @velocity.mix(wanted, saturate(seconds * agility))
 }
 
 // Heads for a place, and slows down so as to stop there. Returns whether it has arrived.
@@ -58,7 +58,7 @@ pub fn Baboon.walk_to(edit self, goal: Vec2, speed: F32, seconds: F32) -> ignora
   distance < 2
 }
 
-pub fn Baboon.stand_still(edit self, seconds: F32) { @steer(Vec2.zero(), seconds * 2) }
+pub fn Baboon.stand_still(edit self, seconds: F32) { @steer(Vec2.zero(), seconds, agility: 6) }
 
 pub fn Baboon.step(edit self, seconds: F32) {
   @at += @velocity * seconds

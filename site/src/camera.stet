@@ -8,6 +8,9 @@ pub fn Camera.view(self) -> Camera2d {
   Camera2d { top_left: @to_world(Vec2.zero()), size: @window / @zoom }
 }
 
+// The size in paces of one of the canvas's own pixels, which may be smaller than a CSS pixel.
+pub fn Camera.pixel_size(self, canvas_height: Int) -> F32 { @window.y / @zoom / F32(canvas_height) }
+
 pub fn Camera.to_world(self, pixel: Vec2) -> Vec2 { @center + (pixel - @window / 2) / @zoom }
 
 pub fn Camera.to_window(self, at: Vec2) -> Vec2 { (at - @center) * @zoom + @window / 2 }

@@ -12,7 +12,7 @@ const stride: F32 = 9
 const trot: F32 = 13
 
 // A leader goes no farther than this from those whom it hopes to attract.
-const lead: F32 = 20
+const lead: F32 = 15
 
 // Something that the viewer is told of.
 pub type Event = compromise_broke(at: Vec2) | turned_back
@@ -119,13 +119,17 @@ fn compromise(edit baboon: Baboon, course: compass.Bearing, audiences: [Vec2?], 
   if baboon.activity != :compromising { baboon.begin(:compromising) }
   ahead = compass.unit_vector(course)
   companions = audiences[baboon.weighing[0]] else baboon.at
-  drift = ((companions - baboon.at).dot(ahead.perpendicular()) * 0.06).clamp(-0.25, 0.25)
-  baboon.steer((ahead + ahead.perpendicular() * (drift + meander(baboon))) * amble, seconds)
+  drift = ((companions - baboon.at).dot(ahead.perpendicular()) * 0.035).clamp(-0.2, 0.2)
+  baboon.steer(
+    (ahead + ahead.perpendicular() * (drift + meander(baboon))) * amble,
+    seconds,
+    agility: 1.2,
+  )
 }
 
 // How far it strays to one side for each pace forward. No two animals walk quite the same line.
 fn meander(baboon: Baboon) -> F32 {
-  (noise(baboon.at * 0.05 + vec2(baboon.quirk * 90, baboon.busy_for * 0.1)) - 0.5) * 0.4
+  (noise(baboon.at * 0.05 + vec2(baboon.quirk * 90, baboon.busy_for * 0.1)) - 0.5) * 0.55
 }
 
 // ## Proposers
@@ -150,7 +154,7 @@ fn lead_on(edit troop: Troop, member: Size, audiences: [Vec2?], orchard: Orchard
   }
 
   ahead = (tree_at - audience).normalize_or_zero()
-  post = audience + ahead * min(lead, (tree_at - audience).length()) + baboon.seat * 0.4
+  post = audience + ahead * min(lead, (tree_at - audience).length()) + baboon.seat * 0.55
   baboon.saw_troop_at = audience
   baboon.is_looking_back = (post - baboon.at).dot(ahead) < 1 or fract(baboon.busy_for / 2.4) > 0.6
   if baboon.is_looking_back {
@@ -190,7 +194,10 @@ fn march(edit troop: Troop, member: Size, orchard: Orchard, seconds: F32) {
   tree_at = orchard.trees[tree_of(troop, member)].at
   edit baboon = troop.baboons[member]
   ahead = (tree_at - baboon.at).normalize_or_zero()
-  baboon.steer((ahead + ahead.perpendicular() * meander(baboon)) * stride, seconds)
+  wanted = (ahead + ahead.perpendicular() * meander(baboon)) * stride * (1.15 - baboon.quirk * 0.3)
+
+  // It comes round slowly at first, each at its own rate, so a fork opens like a feather.
+  baboon.steer(wanted, seconds, agility: 0.15 + baboon.quirk * 0.6 + baboon.busy_for * 0.3)
   if (tree_at - baboon.at).length() < 3 { baboon.begin(:feeding) }
 }
 

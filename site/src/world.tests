@@ -47,3 +47,17 @@ test "ten minutes on, every troop is still making journeys" {
 
   expect mustered.size == world.troops.size
 }
+
+test "the world comes out the same at any frame rate" {
+  var smooth = small_world(), jerky = small_world()
+  for _ in 0..1203 { smooth.advance(1.0 / 60.0) }
+  for _ in 0..5 { jerky.advance(4.01) }
+  expect smooth.positions() == jerky.positions()
+}
+
+test "each broken compromise leaves one dot, and marks are handed over only once" {
+  var world = small_world()
+  world.run_for(40)
+  expect world.take_marks().count(mark => mark.ink == :parting) == world.broken_compromises
+  expect world.broken_compromises > 0 and world.take_marks().is_empty()
+}

@@ -9,15 +9,21 @@ import ./baboons { BaboonFigure }
 import ./colors
 import ./ground
 import ./rocks
+import ./trails { Trails, track_light }
 import ./trees { TreeFigure }
 
-pub fn draw(canvas: HTMLCanvasElement, world: World, camera: Camera) {
-  frame = Frame(canvas)
-  pixel = camera.view().size.y / F32(frame.height)
-  time = F32(world.time)
+pub fn draw(canvas: HTMLCanvasElement, world: World, edit trails: Trails, camera: Camera) {
+  var frame = Frame(canvas)
+  pixel = camera.pixel_size(frame.height)
+  time = F32(world.time) - world.lag
+  older = trails.older_light(frame, camera)
+  newer = trails.newer_light(edit frame, camera, world.unfinished_marks())
   frame.render_to_screen(black, (edit pass) => {
     pass.camera = camera.view()
-    pass.fill(fragment => ground.color_at(fragment.position_2d(), pixel, time))
+    pass.fill(fragment => {
+      ground.color_at(fragment.position_2d(), pixel, time) + track_light(older, newer, fragment.uv)
+    })
+
     draw_rocks(edit pass, world, camera, pixel)
     draw_baboons(edit pass, world, camera, pixel)
     draw_trees(edit pass, world, camera, pixel, time)
