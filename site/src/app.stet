@@ -1,56 +1,9 @@
-// The page: it runs the world, and draws it on each frame.
-import browser
-import gpu
-import graphics
-import shading { vec2 }
-import ./camera { Camera }
-import ./draw/scene
-import ./draw/trails { Trails }
-import ./savanna
-import ./world { World }
-
-var screen: HTMLCanvasElement? = none
-var has_gpu: Bool? = none
-
-// A browser may take its GPU away, as after a long sleep, and then have none for a while.
-task find_gpu {
-  loop {
-    @has_gpu = await gpu.start()
-    if @has_gpu == true {
-      await gpu.lost()
-      @has_gpu = none
-    }
-
-    await sleep(2s)
-  }
-}
-
-task play {
-  run while @has_gpu == true and @screen is some(canvas)
-
-  var world = World.opening(), trails = Trails()
-  var last_frame = await Window.next_frame()
-  loop {
-    now = await Window.next_frame()
-
-    // A hidden tab gets no frames, so the gap is limited.
-    world.advance(F32(min(now - last_frame, 250.0) / 1000.0))
-    last_frame = now
-
-    graphics.resize_to_display(canvas)
-    window = vec2(F32(canvas.client_width), F32(canvas.client_height))
-    trails.add(world.take_marks(), world.time)
-    scene.draw(canvas, world, edit trails, Camera { center: savanna.size / 2, zoom: 3, window })
-  }
-}
+// The page: the savanna, with the words and the controls that lie over it.
+import ./stage { Stage }
 
 view Page() {
   <main>
-    <canvas
-      role="img"
-      aria-label="A savanna at dusk, where troops of baboons leave forking tracks between their rocks and the fruit trees."
-      on.mount={@screen = element}
-    ></canvas>
-    if @has_gpu == false { <p>"This page needs WebGPU."</p> }
+    <Stage/>
+    if stage.has_gpu == false { <p>"This page needs WebGPU."</p> }
   </main>
 }

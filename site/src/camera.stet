@@ -1,8 +1,22 @@
 // Which part of the savanna is in the window.
-import shading { Camera2d, Vec2, vec2 }
+import shading { Camera2d, Vec2, exp, mix, vec2 }
+import extra/gestures { Motion }
+import ./savanna
+
+const closest: F32 = 22
+
+// How far past the savanna's edge one may look, as a share of the window.
+const margin: F32 = 0.3
 
 // `zoom` is in CSS pixels for each pace, and `window` is in CSS pixels.
-pub data Camera { center: Vec2, zoom: F32, window: Vec2 }
+pub data Camera { center: Vec2, zoom: F32, window: Vec2, goal: Goal? = none }
+
+// Where the camera is gliding to.
+pub data Goal { center: Vec2, zoom: F32 }
+
+pub fn Camera.new(center: Vec2, window: Vec2) -> Camera {
+  Camera { center, zoom: max(min(window.x, window.y) / 200, 2), window }
+}
 
 pub fn Camera.view(self) -> Camera2d {
   Camera2d { top_left: @to_world(Vec2.zero()), size: @window / @zoom }
@@ -19,4 +33,56 @@ pub fn Camera.to_window(self, at: Vec2) -> Vec2 { (at - @center) * @zoom + @wind
 pub fn Camera.sees(self, at: Vec2, radius: F32) -> Bool {
   beyond = (at - @center).abs() - @window / (2 * @zoom)
   beyond.x < radius and beyond.y < radius
+}
+
+// ## Moving
+
+fn Camera.farthest(self) -> F32 {
+  min(@window.x / savanna.size.x, @window.y / savanna.size.y) * 0.96
+}
+
+pub fn Camera.final_zoom(self) -> F32 { @goal?.zoom else @zoom }
+
+pub fn Camera.can_zoom_in(self) -> Bool { @final_zoom() < closest }
+
+pub fn Camera.can_zoom_out(self) -> Bool { @final_zoom() > @farthest() }
+
+fn Camera.allowed_zoom(self, zoom: F32) -> F32 { max(min(zoom, closest), @farthest()) }
+
+fn Camera.allowed_center(self, center: Vec2, zoom: F32) -> Vec2 {
+  inset = (@window / zoom * (0.5 - margin)).min(savanna.size / 2)
+  center.max(inset).min(savanna.size - inset)
+}
+
+pub fn Camera.resize(edit self, window: Vec2) {
+  @window = window
+  @zoom = @allowed_zoom(@zoom)
+}
+
+// Moves so that what was under the gesture stays under it.
+pub fn Camera.follow(edit self, motion: Motion) {
+  pointer = vec2(F32(motion.x), F32(motion.y))
+  held = @to_world(pointer - vec2(F32(motion.dx), F32(motion.dy)))
+  @zoom = @allowed_zoom(@zoom * F32(motion.scale))
+  @center = @allowed_center(@center + held - @to_world(pointer), @zoom)
+  @goal = none
+}
+
+// A glide that goes all the way out also centers the savanna, so that all of it shows.
+pub fn Camera.glide_to(edit self, center: Vec2, zoom: F32) {
+  allowed = @allowed_zoom(zoom)
+  aim = if zoom <= @farthest() { savanna.size / 2 } else { center }
+  @goal = Goal { center: @allowed_center(aim, allowed), zoom: allowed }
+}
+
+pub fn Camera.step(edit self, seconds: F32) {
+  goal = @goal else return
+  share = 1 - exp(-7 * seconds)
+  @center = @center.mix(goal.center, share)
+
+  // Easing the width of the view, and not the zoom, keeps the goal from swinging out of sight.
+  @zoom = 1 / mix(1 / @zoom, 1 / goal.zoom, share)
+  if (goal.center - @center).length() * @zoom < 0.5 and (@zoom / goal.zoom).is_near(1, 0.001) {
+    (@center, @zoom, @goal) = (goal.center, goal.zoom, none)
+  }
 }

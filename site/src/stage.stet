@@ -1,0 +1,82 @@
+// The canvas, and the loop that runs the session and draws it on each frame.
+import browser
+import gpu
+import graphics
+import shading { Vec2, vec2 }
+import extra/gestures
+import ./draw/scene
+import ./draw/trails { Trails }
+import ./session { Request, Session }
+
+var screen: HTMLCanvasElement? = none
+var pointers = gestures.Pointers()
+var requests: List<Request> = []
+
+pub var has_gpu: Bool? = none
+
+// How many times the browser has taken its GPU away, as it may after a long sleep.
+var gpus_lost = 0
+
+// The request is granted at the next frame.
+pub fn ask(request: Request) { @requests.push(request) }
+
+task find_gpu {
+  loop {
+    @has_gpu = await gpu.start()
+    if @has_gpu == true {
+      await gpu.lost()
+      @has_gpu = none
+      @gpus_lost += 1
+    }
+
+    await sleep(2s)
+  }
+}
+
+task play {
+  run while @screen is some(canvas)
+
+  var session = Session(size_of(canvas)), trails = Trails(), losses_seen = 0
+  var last_frame = await Window.next_frame()
+  loop {
+    now = await Window.next_frame()
+
+    // A hidden tab gets no frames, so the gap is limited.
+    seconds = F32(min(now - last_frame, 250.0) / 1000.0)
+    last_frame = now
+    session.camera.resize(size_of(canvas))
+    for request in replace(edit @requests, []) { session.grant(request) }
+    if @has_gpu != true { continue }
+
+    // The tracks go with a lost GPU, but the world itself carries on.
+    if replace(edit losses_seen, @gpus_lost) != @gpus_lost { trails = Trails() }
+    session.advance(seconds)
+    trails.add(session.world.take_marks(), session.world.time)
+    graphics.resize_to_display(canvas)
+    scene.draw(canvas, session.world, edit trails, session.camera)
+  }
+}
+
+fn size_of(canvas: HTMLCanvasElement) -> Vec2 {
+  vec2(F32(max(canvas.client_width, 1)), F32(max(canvas.client_height, 1)))
+}
+
+pub view Stage() {
+  <canvas
+    role="img"
+    aria-label="A savanna at dusk, where troops of baboons leave forking tracks between their rocks and the fruit trees."
+    tabindex="0"
+    on.mount={@screen = element}
+    on.pointerdown={if event.button == 0 { @pointers.press(event) }}
+    on.pointermove={if @pointers.move(event) is some(motion) { ask(:move(motion)) }}
+    on.pointerup={@pointers.lift(event)}
+    on.pointercancel={@pointers.cancel(event)}
+    on.wheel.prevent={ask(:move(gestures.wheel(event, always_zooms: true)))}
+    on.keydown={move_by_key(event)}
+  ></canvas>
+}
+
+fn move_by_key(event: KeyEvent) {
+  size = size_of(@screen else return)
+  if gestures.key(event, size.x, size.y) is some(motion) { ask(:move(motion)) }
+}
