@@ -3,7 +3,7 @@ import ./stage { Stage }
 
 view Page() {
   <main>
-    <Stage/>
+    <Stage tool={:plant}/>
     if stage.has_gpu == false { <p>"This page needs WebGPU."</p> }
   </main>
 }

@@ -23,9 +23,9 @@ pub type Orchard { pub readonly trees: List<Tree> }
 
 pub fn Orchard.new() -> Orchard { Orchard { trees: [] } }
 
-// The species take turns, so that trees which are planted together differ in color.
-pub fn Orchard.plant(edit self, at: Vec2) -> Size {
-  @trees.push(Tree { at, species: Species.all[@trees.size % Species.all.size] })
+// Unless a species is asked for, they take turns, so that the trees of a grove differ in color.
+pub fn Orchard.plant(edit self, at: Vec2, species: Species? = none) -> Size {
+  @trees.push(Tree { at, species: species else Species.all[@trees.size % Species.all.size] })
   @trees.size - 1
 }
 
@@ -54,8 +54,6 @@ pub fn Orchard.nearest(self, at: Vec2, reach: F32) -> Size? {
 
 pub fn Orchard.step(edit self, seconds: F32) {
   for edit tree in @trees {
-    tree.growth =
-      shading.saturate(tree.growth + (if tree.is_standing { seconds } else { -2 * seconds }))
     if not tree.is_standing or tree.fruit == full_crop { continue }
 
     tree.ripening += seconds
@@ -63,5 +61,13 @@ pub fn Orchard.step(edit self, seconds: F32) {
       tree.ripening -= seconds_to_ripen
       tree.fruit += 1
     }
+  }
+}
+
+// Trees spring up and fall in the viewer's time, so that they do so even while the world is paused.
+pub fn Orchard.animate(edit self, seconds: F32) {
+  for edit tree in @trees {
+    rate: F32 = if tree.is_standing { 1.6 } else { -3 }
+    tree.growth = shading.saturate(tree.growth + rate * seconds)
   }
 }

@@ -6,7 +6,7 @@ import shading { Vec2, vec2 }
 import extra/gestures
 import ./draw/scene
 import ./draw/trails { Trails }
-import ./session { Request, Session }
+import ./session { Request, Session, Tool }
 
 var screen: HTMLCanvasElement? = none
 var pointers = gestures.Pointers()
@@ -61,7 +61,7 @@ fn size_of(canvas: HTMLCanvasElement) -> Vec2 {
   vec2(F32(max(canvas.client_width, 1)), F32(max(canvas.client_height, 1)))
 }
 
-pub view Stage() {
+pub view Stage(tool: Tool) {
   <canvas
     role="img"
     aria-label="A savanna at dusk, where troops of baboons leave forking tracks between their rocks and the fruit trees."
@@ -69,7 +69,7 @@ pub view Stage() {
     on.mount={@screen = element}
     on.pointerdown={if event.button == 0 { @pointers.press(event) }}
     on.pointermove={if @pointers.move(event) is some(motion) { ask(:move(motion)) }}
-    on.pointerup={@pointers.lift(event)}
+    on.pointerup={if @pointers.lift(event) { ask(:tap(tool, vec2(F32(event.x), F32(event.y)))) }}
     on.pointercancel={@pointers.cancel(event)}
     on.wheel.prevent={ask(:move(gestures.wheel(event, always_zooms: true)))}
     on.keydown={move_by_key(event)}

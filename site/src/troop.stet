@@ -55,6 +55,11 @@ pub fn Troop.step(
   journey.step(edit self, edit orchard, limit, seconds, edit events)
 }
 
+// Only every other member notices a new tree, so the troop has something to disagree about.
+pub fn Troop.notice(edit self, tree: Size) {
+  for member in tree % 2..@baboons.size by 2 { @baboons[member].learn(tree) }
+}
+
 // `readiness` is the chance that a very hungry member speaks up.
 fn Troop.invite_proposals(edit self, readiness: F32) {
   for member in 0..@baboons.size {

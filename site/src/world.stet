@@ -2,7 +2,8 @@
 import shading { Vec2 }
 import ./choice { Limit }
 import ./journey { Event }
-import ./orchard { Orchard }
+import ./orchard { Orchard, Species }
+import ./ripple { Ripple }
 import ./savanna
 import ./tracks { Mark, Pen }
 import ./troop { Troop }
@@ -13,11 +14,21 @@ pub const step_seconds: F32 = 0.1
 // Wild baboons stop compromising at about a right angle.
 pub const usual_limit: Limit = 90
 
+// A troop can see this far from its rock.
+const sight: F32 = 130
+
+// A new tree needs this much room from rocks and from other trees.
+const room_to_grow: F32 = 12
+
+// What came of the viewer's last attempt to plant or fell.
+pub type Outcome = planted(species: Species, seen_by: Size) | no_room | felled(Species) | no_tree
+
 pub type World {
   pub readonly troops: List<Troop>,
   pub readonly orchard: Orchard,
   pens: List<List<Pen>>,  // One for each member of each troop.
   marks: List<Mark> = [],
+  pub readonly ripples: List<Ripple> = [],
   pub limit: Limit = usual_limit,
   pub readonly time: F64 = 0,
   pub readonly broken_compromises: Int = 0,
@@ -36,6 +47,7 @@ pub fn World.new(seed: Int) -> World {
 pub fn World.opening() -> World {
   var world = World(1)
   world.advance(95)
+  world.animate(95)
   world
 }
 
@@ -63,9 +75,58 @@ fn World.note(edit self, event: Event) {
     :compromise_broke(at) => {
       @broken_compromises += 1
       @marks.push(Mark { from: at, to: at, ink: :parting })
+      @ripples.push(Ripple { at, reach: 6 })
     }
     :turned_back => @turned_back += 1
   }
+}
+
+// Moves the things that are only for show. They keep the viewer's time, at any speed of the world.
+pub fn World.animate(edit self, seconds: F32) {
+  @orchard.animate(seconds)
+  for edit spreading in @ripples { spreading.age += seconds }
+  @ripples.retain(spreading => spreading.age < ripple.lifetime)
+}
+
+// ## Planting and felling
+
+pub fn World.plant(edit self, at: Vec2) -> Outcome {
+  is_by_a_rock = @troops.any(troop => (troop.home - at).length() < room_to_grow)
+  if is_by_a_rock or @orchard.nearest(at, room_to_grow) is not none { return :no_room }
+
+  species = @novel_species(at)
+  tree = @orchard.plant(at, species: species)
+  @ripples.push(Ripple { at, reach: sight, species })
+
+  var seen_by = 0
+  for edit troop in @troops {
+    if (troop.home - at).length() > sight { continue }
+    troop.notice(tree)
+    @ripples.push(Ripple { at: troop.home, reach: 18, species })
+    seen_by += 1
+  }
+
+  :planted(species, seen_by)
+}
+
+// The species that the nearest troop knows least, so that the new branch has a color of its own.
+fn World.novel_species(self, at: Vec2) -> Species {
+  nearest = @troops.min_by(troop => (troop.home - at).length().ordered_bits()) else return :fig
+  known = nearest.baboons.flat_map(baboon => baboon.remembered)
+  Species.all.sorted_by(species => known.count(tree => @orchard.trees[tree].species == species))[0]
+}
+
+// Fells the nearest tree within reach. A party that's already on its way will find it gone.
+pub fn World.fell(edit self, at: Vec2, reach: F32) -> Outcome {
+  number = @orchard.nearest(at, reach) else return :no_tree
+  @orchard.fell(number)
+  for edit troop in @troops {
+    for edit baboon in troop.baboons { baboon.forget(number) }
+  }
+
+  tree = @orchard.trees[number]
+  @ripples.push(Ripple { at: tree.at, reach: 18, species: tree.species })
+  :felled(tree.species)
 }
 
 // ## Tracks

@@ -61,3 +61,45 @@ test "each broken compromise leaves one dot, and marks are handed over only once
   expect world.take_marks().count(mark => mark.ink == :parting) == world.broken_compromises
   expect world.broken_compromises > 0 and world.take_marks().is_empty()
 }
+
+fn knowers(troop: Troop, tree: Size) -> Size {
+  troop.baboons.count(baboon => baboon.remembered.has(tree))
+}
+
+test "a planted tree is noticed by some of each troop in sight, and they come to eat" {
+  var world = small_world()
+  tree = world.orchard.trees.size
+  expect world.plant(world.troops[0].home - shading.vec2(60, 90)) is :planted(_, 1)
+  expect 0 < knowers(world.troops[0], tree) < world.troops[0].baboons.size
+  expect world.troops[1..].all(troop => knowers(troop, tree) == 0)
+
+  var least_fruit = orchard.full_crop
+  for _ in 0..120 {
+    world.run_for(1)
+    least_fruit = min(least_fruit, world.orchard.trees[tree].fruit)
+  }
+
+  expect least_fruit < orchard.full_crop
+}
+
+test "a tree can't be planted on a rock or on another tree" {
+  var world = small_world()
+  (rock, tree, count) = (world.troops[3].home, world.orchard.trees[5].at, world.orchard.trees.size)
+  expect world.plant(rock) == :no_room and world.plant(tree) == :no_room
+  expect world.orchard.trees.size == count
+}
+
+test "a troop whose trees are felled under way comes home, and stays till one is planted" {
+  var world = small_world()
+  while world.troops[0].phase is not :traveling { world.step() }
+  home = world.troops[0].home
+  while world.fell(home, 150) is :felled(_) {}
+
+  world.run_for(90)
+  expect world.troops[0].phase is :resting
+  expect world.troops[0].baboons.all(baboon => baboon.remembered.is_empty() and baboon.hunger == 1)
+
+  _ = world.plant(home + shading.vec2(0, 120))
+  world.run_for(20)
+  expect world.troops[0].phase is :traveling
+}

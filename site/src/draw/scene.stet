@@ -8,6 +8,7 @@ import ../world { World }
 import ./baboons { BaboonFigure }
 import ./colors
 import ./ground
+import ./rings { Ring }
 import ./rocks
 import ./trails { Trails, track_light }
 import ./trees { TreeFigure }
@@ -24,10 +25,21 @@ pub fn draw(canvas: HTMLCanvasElement, world: World, edit trails: Trails, camera
       ground.color_at(fragment.position_2d(), pixel, time) + track_light(older, newer, fragment.uv)
     })
 
+    draw_ripples(edit pass, world, camera, pixel)
     draw_rocks(edit pass, world, camera, pixel)
     draw_baboons(edit pass, world, camera, pixel)
     draw_trees(edit pass, world, camera, pixel, time)
   })
+}
+
+fn draw_ripples(edit pass: RenderPass, world: World, camera: Camera, pixel: F32) {
+  in_view = world.ripples.filter(ripple => camera.sees(ripple.at, ripple.reach))
+  pass.draw_quads(
+    gpu.Buffer.of(in_view.map(ripple => Ring(ripple))),
+    :add,
+    ring => ring.quad(pixel),
+    (fragment, ring) => ring.color_at(fragment.position_2d(), pixel),
+  )
 }
 
 fn draw_rocks(edit pass: RenderPass, world: World, camera: Camera, pixel: F32) {
@@ -43,7 +55,7 @@ fn draw_rocks(edit pass: RenderPass, world: World, camera: Camera, pixel: F32) {
 fn draw_trees(edit pass: RenderPass, world: World, camera: Camera, pixel: F32, time: F32) {
   in_view = world.orchard.trees.filter(tree => tree.growth > 0 and camera.sees(tree.at, 25))
   pass.draw_quads(
-    gpu.Buffer.of(in_view.map(tree => TreeFigure(tree, tree.growth))),
+    gpu.Buffer.of(in_view.map(tree => TreeFigure(tree))),
     :premultiplied,
     tree => tree.quad(),
     (fragment, tree) => tree.color_at(fragment.position_2d(), pixel, time),

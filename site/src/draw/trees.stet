@@ -13,11 +13,11 @@ const dots = 12
 
 pub data TreeFigure { foot: Vec2, size: F32, fruit: Rgb, crop: F32, seed: F32 }
 
-pub fn TreeFigure.new(tree: Tree, growth: F32) -> TreeFigure {
+pub fn TreeFigure.new(tree: Tree) -> TreeFigure {
   seed = noise(tree.at.map(shading.floor))
   TreeFigure {
     foot: tree.at,
-    size: (8 + seed * 2.5) * max(smoothstep(0, 1, growth), 0.01),
+    size: (8 + seed * 2.5) * max(smoothstep(0, 1, tree.growth), 0.01),
     fruit: colors.fruit_of(tree.species),
     crop: F32(tree.fruit) / orchard.full_crop,
     seed,
