@@ -1,9 +1,37 @@
 // The page: the savanna, with the words and the controls that lie over it.
+import extra/zoomable/buttons { Buttons }
+import widgets/shortcuts
+import widgets/tooltips { Tooltips }
+import ./controls { Controls }
 import ./stage { Stage }
 
 view Page() {
-  <main>
-    <Stage tool={:plant}/>
-    if stage.has_gpu == false { <p>"This page needs WebGPU."</p> }
+  var keys = shortcuts.Listener()
+
+  <main
+    class="dark"
+    on.keydown={if @keys.press(event, controls.commands) is some(order) { controls.obey(order) }}
+  >
+    <Stage/>
+    <header>
+      <h1>"The Troop Makes Up Its Mind"</h1>
+      <ul class="legend">
+        <li><i class="key gold"></i>"compromise"</li>
+        <li><i class="key parting"></i>"where it broke"</li>
+        <li><i class="key sides"></i>"sides taken"</li>
+      </ul>
+    </header>
+    <Controls/>
+    <div class="zoom">
+      <Buttons
+        can_zoom_in={stage.can_zoom_in}
+        can_zoom_out={stage.can_zoom_out}
+        on.zoom={stage.ask(:zoom_by(F32(value)))}
+      />
+    </div>
+    if stage.has_gpu == false {
+      <p class="apology glass" role="alert">"This page needs WebGPU."</p>
+    }
+    <Tooltips/>
   </main>
 }

@@ -9,9 +9,20 @@ import ./world { Outcome, World }
 // What a tap on the savanna does.
 pub type Tool = plant | fell
 
-pub type Request = tap(tool: Tool, pixel: Vec2) | move(Motion) | zoom_by(F32)
+pub table Pace | speed: F32 {
+  paused       | 0
+  normal       | 1
+  fast         | 8
+}
 
-pub data Session { world: World, camera: Camera, outcome: Outcome? = none }
+pub type Request = tap(tool: Tool, pixel: Vec2) | move(Motion) | zoom_by(F32) | sweep
+
+pub data Session {
+  world: World,
+  camera: Camera,
+  outcome: Outcome? = none,
+  wants_sweeping: Bool = false,
+}
 
 pub fn Session.new(window: Vec2) -> Session {
   Session { world: World.opening(), camera: Camera(savanna.size / 2, window) }
@@ -22,6 +33,7 @@ pub fn Session.grant(edit self, request: Request) {
     :tap(tool, pixel) => @use_tool(tool, @camera.to_world(pixel))
     :move(motion) => @camera.follow(motion)
     :zoom_by(factor) => @camera.glide_to(@camera.center, @camera.final_zoom() * factor)
+    :sweep => @wants_sweeping = true
   }
 }
 
@@ -34,8 +46,8 @@ fn Session.use_tool(edit self, tool: Tool, at: Vec2) {
   }
 }
 
-pub fn Session.advance(edit self, seconds: F32) {
+pub fn Session.advance(edit self, seconds: F32, pace: Pace) {
   @camera.step(seconds)
   @world.animate(seconds)
-  @world.advance(seconds)
+  @world.advance(seconds * pace.speed)
 }

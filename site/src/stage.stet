@@ -4,15 +4,22 @@ import gpu
 import graphics
 import shading { Vec2, vec2 }
 import extra/gestures
+import ./controls
 import ./draw/scene
 import ./draw/trails { Trails }
-import ./session { Request, Session, Tool }
+import ./session { Request, Session }
+import ./world { Outcome }
 
 var screen: HTMLCanvasElement? = none
 var pointers = gestures.Pointers()
 var requests: List<Request> = []
 
 pub var has_gpu: Bool? = none
+
+// The session changes at every frame, so views are given only these few things from it.
+pub var outcome: Outcome? = none
+pub var can_zoom_in = true
+pub var can_zoom_out = true
 
 // How many times the browser has taken its GPU away, as it may after a long sleep.
 var gpus_lost = 0
@@ -45,23 +52,32 @@ task play {
     seconds = F32(min(now - last_frame, 250.0) / 1000.0)
     last_frame = now
     session.camera.resize(size_of(canvas))
+    session.world.limit = controls.limit
     for request in replace(edit @requests, []) { session.grant(request) }
+    publish(session)
     if @has_gpu != true { continue }
 
     // The tracks go with a lost GPU, but the world itself carries on.
     if replace(edit losses_seen, @gpus_lost) != @gpus_lost { trails = Trails() }
-    session.advance(seconds)
+    if replace(edit session.wants_sweeping, false) { trails = Trails() }
+    session.advance(seconds, controls.pace)
     trails.add(session.world.take_marks(), session.world.time)
     graphics.resize_to_display(canvas)
     scene.draw(canvas, session.world, edit trails, session.camera)
   }
 }
 
+fn publish(session: Session) {
+  @outcome = session.outcome
+  @can_zoom_in = session.camera.can_zoom_in()
+  @can_zoom_out = session.camera.can_zoom_out()
+}
+
 fn size_of(canvas: HTMLCanvasElement) -> Vec2 {
   vec2(F32(max(canvas.client_width, 1)), F32(max(canvas.client_height, 1)))
 }
 
-pub view Stage(tool: Tool) {
+pub view Stage() {
   <canvas
     role="img"
     aria-label="A savanna at dusk, where troops of baboons leave forking tracks between their rocks and the fruit trees."
@@ -69,7 +85,9 @@ pub view Stage(tool: Tool) {
     on.mount={@screen = element}
     on.pointerdown={if event.button == 0 { @pointers.press(event) }}
     on.pointermove={if @pointers.move(event) is some(motion) { ask(:move(motion)) }}
-    on.pointerup={if @pointers.lift(event) { ask(:tap(tool, vec2(F32(event.x), F32(event.y)))) }}
+    on.pointerup={
+      if @pointers.lift(event) { ask(:tap(controls.tool, vec2(F32(event.x), F32(event.y)))) }
+    }
     on.pointercancel={@pointers.cancel(event)}
     on.wheel.prevent={ask(:move(gestures.wheel(event, always_zooms: true)))}
     on.keydown={move_by_key(event)}

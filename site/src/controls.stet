@@ -1,0 +1,76 @@
+// The viewer's settings, and the bar and the keys that change them.
+import icons { Icon }
+import widgets/shortcuts { Command }
+import ./choice { Limit, narrowest_limit, widest_limit }
+import ./session { Pace, Tool }
+import ./stage
+import ./words
+import ./world
+
+pub var tool = Tool.plant
+pub var pace = Pace.normal
+pub var limit: Limit = world.usual_limit
+
+pub type Order = pick(Tool) | toggle(Pace) | widen(degrees: Int) | sweep
+
+pub const commands = [
+  Command { id: Order.pick(:plant), label: "Plant trees", keys: "p" },
+  Command { id: Order.pick(:fell), label: "Fell trees", keys: "f" },
+  Command { id: Order.widen(-5), label: "Narrow the angle", keys: "[" },
+  Command { id: Order.widen(5), label: "Widen the angle", keys: "]" },
+  Command { id: Order.toggle(:paused), label: "Pause", keys: "k" },
+  Command { id: Order.toggle(:fast), label: "Fast forward", keys: "l" },
+  Command { id: Order.sweep, label: "Sweep the tracks away", keys: "s" },
+]
+
+pub fn obey(order: Order) {
+  match order {
+    :pick(picked) => @tool = picked
+    :toggle(toggled) => @pace = if @pace == toggled { :normal } else { toggled }
+    :widen(degrees) => @limit = (@limit + degrees).clamp(narrowest_limit, widest_limit)
+    :sweep => stage.ask(:sweep)
+  }
+}
+
+pub view Controls() {
+  <div class="controls">
+    <p role="status">{words.status(@tool, stage.outcome)}</p>
+    <div class="bar glass">
+      <div class="segmented" role="group" aria-label="What a tap does">
+        <ToolButton choice={:plant}><Icon name={icons.sprout}/>"Plant"</ToolButton>
+        <ToolButton choice={:fell}><Icon name={icons.axe}/>"Fell"</ToolButton>
+      </div>
+      <label class="angle">
+        <span>"Compromise up to " <b>"{@limit}°"</b></span>
+        <input
+          type="range"
+          aria-label="Angle"
+          min={narrowest_limit}
+          max={widest_limit}
+          value={edit @limit}
+        />
+      </label>
+      <div>
+        <IconButton label="Pause" aria-pressed={@pace == :paused} order={:toggle(:paused)}>
+          <Icon name={icons.pause}/>
+        </IconButton>
+        <IconButton label="Fast forward" aria-pressed={@pace == :fast} order={:toggle(:fast)}>
+          <Icon name={icons.fast_forward}/>
+        </IconButton>
+        <IconButton label="Sweep the tracks away" order={:sweep}>
+          <Icon name={icons.wind}/>
+        </IconButton>
+      </div>
+    </div>
+  </div>
+}
+
+view ToolButton(choice: Tool, children: view()) {
+  <button aria-pressed={@tool == choice} on.click={obey(:pick(choice))}>children()</button>
+}
+
+view IconButton(label: Str, order: Order, children: view(), ...button) {
+  <button class="ghost icon" aria-label={label} data-tip={label} on.click={obey(order)} ...>
+    children()
+  </button>
+}
