@@ -4,26 +4,25 @@ import ./dice { Dice }
 import ./orchard { Orchard }
 import ./troop { Troop }
 
-const columns = 18
-const rows = 12
-const range = vec2(150, 132)  // The ground that each troop has to itself.
+pub const size = vec2(3000, 1900)
 
-pub const size = vec2(range.x * (columns + 0.5), range.y * rows)
+// Turning by this much each time spreads things as evenly as the seeds of a sunflower.
+const golden_angle: F32 = 2.39996
 
+// The troops' ranges lie on a sunflower's spiral, which is trimmed to an oval.
 pub fn settle(edit orchard: Orchard, seed: Int) -> List<Troop> {
   var dice = Dice(seed), troops = List<Troop>()
-  for row in 0..rows {
-    for column in 0..columns {
-      cell = vec2(F32(column) + F32(row % 2) * 0.5, F32(row))
-      middle = (cell + vec2(dice.between(0.42, 0.58), dice.between(0.42, 0.58))) * range
+  for place in 0..400 {
+    angle = F32(place) * golden_angle
+    offset = direction(angle) * (F32(place) + 0.6).sqrt() * 72
+    if (offset / (size / 2 - 90)).length() > 1 { continue }
 
-      // Neighbors face much the same way, so their forks lean together like grass in a wind.
-      facing = (noise(middle * 0.0016) - 0.5) * 5 - 1.2
-      var troop =
-        Troop(middle - direction(facing) * 62, 12 + dice.below(7), seed * 1000 + troops.size)
-      plant_grove(edit troop, facing, edit orchard, edit dice)
-      troops.push(troop)
-    }
+    // They all face roughly outward, so that from far off their forks make one great seed head.
+    facing = angle + noise(offset * 0.002) * 1.1
+    home = size / 2 + offset - direction(facing) * 58
+    var troop = Troop(home, 13 + dice.below(6), seed * 1000 + place)
+    plant_grove(edit troop, facing, edit orchard, edit dice)
+    troops.push(troop)
   }
 
   troops

@@ -38,7 +38,7 @@ pub fn Pen.follow(edit self, baboon: Baboon, ink: Ink?) -> Mark? {
 fn Pen.still_fits(self, baboon: Baboon) -> Bool {
   line = baboon.at - @from
   line.length() < longest_mark
-    and line.cross(baboon.velocity).abs() <= 0.5 * baboon.velocity.length()
+    and line.cross(baboon.velocity).abs() <= 0.28 * baboon.velocity.length()
 }
 
 pub fn Pen.mark_to(self, to: Vec2) -> Mark? { Mark { from: @from, to, ink: try @ink } }

@@ -42,7 +42,7 @@ pub fn Troop.step(
     }
     :mustering(seconds_left) => {
       // Once one baboon has got up, the others are much readier to.
-      @invite_proposals(0.22 * seconds)
+      @invite_proposals(0.27 * seconds)
       if seconds_left > seconds { @phase = :mustering(seconds_left - seconds) } else { @set_out() }
     }
     :traveling => if @baboons.all(

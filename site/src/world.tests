@@ -2,7 +2,7 @@ fn World.run_for(edit self, seconds: Int) {
   for _ in 0..seconds * 10 { @step() }
 }
 
-// The first row of troops is enough for most tests, and is much quicker.
+// A few troops are enough for most tests, and are much quicker.
 fn small_world() -> World {
   var world = World(1)
   world.troops.truncate(18)
@@ -15,7 +15,7 @@ fn World.positions(self) -> List<Vec2> {
 
 test "there are hundreds of troops, and every baboon has more than one tree to think of" {
   world = World(1)
-  expect world.troops.size == 216
+  expect world.troops.size == 235
   expect world.troops.all(troop => troop.baboons.all(baboon => baboon.remembered.size >= 2))
 }
 
@@ -69,9 +69,12 @@ fn knowers(troop: Troop, tree: Size) -> Size {
 test "a planted tree is noticed by some of each troop in sight, and they come to eat" {
   var world = small_world()
   tree = world.orchard.trees.size
-  expect world.plant(world.troops[0].home - shading.vec2(60, 90)) is :planted(_, 1)
-  expect 0 < knowers(world.troops[0], tree) < world.troops[0].baboons.size
-  expect world.troops[1..].all(troop => knowers(troop, tree) == 0)
+  spot = world.troops[0].home - shading.vec2(60, 90)
+  expect world.plant(spot) is :planted(_, 6)
+  for troop in world.troops {
+    expect (knowers(troop, tree) > 0) == ((troop.home - spot).length() <= 130)
+    expect knowers(troop, tree) < troop.baboons.size
+  }
 
   var least_fruit = orchard.full_crop
   for _ in 0..120 {

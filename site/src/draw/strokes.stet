@@ -27,7 +27,7 @@ pub fn Stroke.new(mark: Mark) -> Stroke {
 
 fn Stroke.is_dot(self) -> Bool { @radius > line_radius * 2 }
 
-// Nothing is drawn thinner than a pixel. It's dimmed to match, so that zooming keeps its weight.
+// Nothing is drawn thinner than a pixel. It's dimmed nearly to match, so zooming keeps its weight.
 fn Stroke.drawn_radius(self, pixel: F32) -> F32 { max(@radius, pixel) }
 
 // A line has square ends, so that it doesn't overlap the next one and leave a bead at the joint.
@@ -46,7 +46,7 @@ pub fn Stroke.color_at(self, uv: Vec2, pixel: F32) -> Rgba {
     if @is_dot() {
       smoothstep(1, 0.4, offset.length()) * thinning * thinning
     } else {
-      saturate(1 - offset.y.abs()) * thinning
+      saturate(1 - offset.y.abs()) * (thinning + 0.04)
     }
   )
 }
