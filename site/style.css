@@ -42,6 +42,26 @@ h1 { margin: 0; font-size: 1.6rem; font-weight: 400; color: #fbeed8; }
 .angle { width: 11rem; gap: 0; margin: 0; font-size: 0.8rem; font-weight: 400; font-variant-numeric: tabular-nums; }
 .zoom { position: fixed; right: 0.5rem; bottom: 0.5rem; }
 
-@media (max-width: 900px) {
+/* The watched troop */
+.troop { position: fixed; top: 1rem; right: 1rem; width: 18.5rem; padding: 0.75rem 1rem; font-size: 0.85rem; }
+.troop h2 { margin: 0; font-size: 1.05rem; font-weight: 400; color: #fbeed8; }
+.troop p { min-height: 2lh; margin: 0.2rem 0 0; color: #c5c3d6; font-variant-numeric: tabular-nums; }
+.troop ul { margin: 0.4rem 0 0; padding: 0; }
+.troop li { display: grid; grid-template-columns: 6rem 1fr auto; align-items: center; margin: 0; color: var(--party, var(--gold)); }
+.troop li > span { display: flex; align-items: center; gap: 0.3rem; }
+.troop li > .heads { gap: 2px; }
+.heads i { width: 6px; height: 6px; border-radius: 50%; background: currentColor; }
+.for-fig { --party: var(--fig); }
+.for-waterberry { --party: var(--waterberry); }
+.for-sourplum { --party: var(--sourplum); }
+.for-jackalberry { --party: var(--jackalberry); }
+
+@media (max-width: 700px) {
+  h1 { font-size: 1.25rem; }
+  .troop { inset: 4.6rem 0.75rem auto; width: auto; padding: 0.5rem 0.75rem; font-size: 0.78rem; }
+  .troop h2 { display: none; }
+}
+
+@media (max-width: 1000px) {
   .zoom { bottom: 10rem; right: 0.25rem; }
 }

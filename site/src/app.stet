@@ -2,6 +2,7 @@
 import extra/zoomable/buttons { Buttons }
 import widgets/shortcuts
 import widgets/tooltips { Tooltips }
+import ./card { Card }
 import ./controls { Controls }
 import ./stage { Stage }
 
@@ -21,6 +22,7 @@ view Page() {
         <li><i class="key sides"></i>"sides taken"</li>
       </ul>
     </header>
+    if stage.report is some(report) { <Card report={report}/> }
     <Controls/>
     <div class="zoom">
       <Buttons

@@ -15,8 +15,11 @@ pub data Camera { center: Vec2, zoom: F32, window: Vec2, goal: Goal? = none }
 pub data Goal { center: Vec2, zoom: F32 }
 
 pub fn Camera.new(center: Vec2, window: Vec2) -> Camera {
-  Camera { center, zoom: max(min(window.x, window.y) / 200, 2), window }
+  Camera { center, zoom: zoom_for_a_troop(window), window }
 }
+
+// The zoom at which one troop's range fits the window, with some of its neighbors' around it.
+pub fn zoom_for_a_troop(window: Vec2) -> F32 { max(min(window.x, window.y) / 200, 2.5) }
 
 pub fn Camera.view(self) -> Camera2d {
   Camera2d { top_left: @to_world(Vec2.zero()), size: @window / @zoom }

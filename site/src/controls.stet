@@ -16,6 +16,7 @@ pub type Order = pick(Tool) | toggle(Pace) | widen(degrees: Int) | sweep
 pub const commands = [
   Command { id: Order.pick(:plant), label: "Plant trees", keys: "p" },
   Command { id: Order.pick(:fell), label: "Fell trees", keys: "f" },
+  Command { id: Order.pick(:watch), label: "Watch a troop", keys: "w" },
   Command { id: Order.widen(-5), label: "Narrow the angle", keys: "[" },
   Command { id: Order.widen(5), label: "Widen the angle", keys: "]" },
   Command { id: Order.toggle(:paused), label: "Pause", keys: "k" },
@@ -39,6 +40,7 @@ pub view Controls() {
       <div class="segmented" role="group" aria-label="What a tap does">
         <ToolButton choice={:plant}><Icon name={icons.sprout}/>"Plant"</ToolButton>
         <ToolButton choice={:fell}><Icon name={icons.axe}/>"Fell"</ToolButton>
+        <ToolButton choice={:watch}><Icon name={icons.binoculars}/>"Watch"</ToolButton>
       </div>
       <label class="angle">
         <span>"Compromise up to " <b>"{@limit}°"</b></span>

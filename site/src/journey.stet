@@ -12,7 +12,7 @@ const stride: F32 = 9
 const trot: F32 = 13
 
 // A leader goes no farther than this from those whom it hopes to attract.
-const lead: F32 = 15
+const lead: F32 = 18
 
 // Something that the viewer is told of.
 pub type Event = compromise_broke(at: Vec2) | turned_back
@@ -53,7 +53,7 @@ pub fn step(
 // Some are slower to get up than others, which strings the troop out into a column.
 fn is_following(baboon: Baboon) -> Bool {
   not baboon.weighing.is_empty()
-    and (baboon.activity != :resting or baboon.busy_for > baboon.quirk * 2.5)
+    and (baboon.activity != :resting or baboon.busy_for > baboon.quirk * 2.2)
 }
 
 // The open proposals among these, as they look from one place.
@@ -90,6 +90,7 @@ fn decide(
       :take_side(kept) => {
         if replace(edit was_compromising, false) { events.push(:compromise_broke(at)) }
         troop.baboons[member].weighing = kept.map(pull => pull.proposal)
+        troop.since_side_taken = 0
         pulls = kept
       }
     }

@@ -2,12 +2,14 @@
 // viewer can do is plain code that a test can call.
 import shading { Vec2, vec2 }
 import extra/gestures { Motion }
-import ./camera { Camera }
+import ./camera { Camera, zoom_for_a_troop }
 import ./savanna
+import ./troop { Troop }
+import ./watching { Report }
 import ./world { Outcome, World }
 
 // What a tap on the savanna does.
-pub type Tool = plant | fell
+pub type Tool = plant | fell | watch
 
 pub table Pace | speed: F32 {
   paused       | 0
@@ -20,12 +22,47 @@ pub type Request = tap(tool: Tool, pixel: Vec2) | move(Motion) | zoom_by(F32) | 
 pub data Session {
   world: World,
   camera: Camera,
+  watched: Size,
   outcome: Outcome? = none,
   wants_sweeping: Bool = false,
 }
 
 pub fn Session.new(window: Vec2) -> Session {
-  Session { world: World.opening(), camera: Camera(savanna.size / 2, window) }
+  world = World.opening()
+  watched = best_troop(world, troop => {
+    (troop.home - savanna.size / 2).length()
+      + (if is_setting_out(troop) { 0 } else { savanna.size.x })
+  })
+
+  camera = Camera(middle_of_range(world, watched), window)
+  Session { world, camera, watched }
+}
+
+// The first troop that the viewer sees should have a whole debate ahead of it.
+fn is_setting_out(troop: Troop) -> Bool {
+  troop.baboons.any(baboon => baboon.activity == :resting and baboon.weighing.size >= 3)
+}
+
+// The number of the troop with the lowest cost.
+fn best_troop(world: World, cost: fn(Troop) -> F32) -> Size {
+  var best = 0
+  for number, troop in world.troops {
+    if cost(troop) < cost(world.troops[best]) { best = number }
+  }
+
+  best
+}
+
+// A little more than halfway from a troop's rock to the trees that its members remember.
+fn middle_of_range(world: World, number: Size) -> Vec2 {
+  troop = world.troops[number]
+  known = troop.baboons.flat_map(baboon => baboon.remembered)
+  var middle = troop.home
+  for tree in known {
+    middle += (world.orchard.trees[tree].at - troop.home) * (0.6 / F32(known.size))
+  }
+
+  middle
 }
 
 pub fn Session.grant(edit self, request: Request) {
@@ -43,7 +80,15 @@ fn Session.use_tool(edit self, tool: Tool, at: Vec2) {
 
     // People aim at a tree's crown, which is above its foot, and a finger needs room at any zoom.
     :fell => @outcome = @world.fell(at + vec2(0, 6), max(12, 24 / @camera.zoom))
+    :watch => {
+      @watched = best_troop(@world, troop => troop.distance_from(at))
+      @camera.glide_to(middle_of_range(@world, @watched), zoom_for_a_troop(@camera.window))
+    }
   }
+}
+
+pub fn Session.report(self) -> Report {
+  watching.report_on(@world.troops[@watched], @world.orchard, @world.limit)
 }
 
 pub fn Session.advance(edit self, seconds: F32, pace: Pace) {

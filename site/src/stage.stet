@@ -8,6 +8,7 @@ import ./controls
 import ./draw/scene
 import ./draw/trails { Trails }
 import ./session { Request, Session }
+import ./watching { Report }
 import ./world { Outcome }
 
 var screen: HTMLCanvasElement? = none
@@ -17,6 +18,7 @@ var requests: List<Request> = []
 pub var has_gpu: Bool? = none
 
 // The session changes at every frame, so views are given only these few things from it.
+pub var report: Report? = none
 pub var outcome: Outcome? = none
 pub var can_zoom_in = true
 pub var can_zoom_out = true
@@ -63,11 +65,12 @@ task play {
     session.advance(seconds, controls.pace)
     trails.add(session.world.take_marks(), session.world.time)
     graphics.resize_to_display(canvas)
-    scene.draw(canvas, session.world, edit trails, session.camera)
+    scene.draw(canvas, session, edit trails)
   }
 }
 
 fn publish(session: Session) {
+  @report = session.report()
   @outcome = session.outcome
   @can_zoom_in = session.camera.can_zoom_in()
   @can_zoom_out = session.camera.can_zoom_out()

@@ -19,6 +19,7 @@ pub data Troop {
   council: Council,
   dice: Dice,
   phase: Phase = :resting,
+  since_side_taken: F32 = F32.infinity(),  // In seconds.
 }
 
 pub fn Troop.new(home: Vec2, members: Size, seed: Int) -> Troop {
@@ -52,6 +53,7 @@ pub fn Troop.step(
     }
   }
 
+  @since_side_taken += seconds
   journey.step(edit self, edit orchard, limit, seconds, edit events)
 }
 
@@ -111,4 +113,11 @@ pub fn Troop.audience(self, proposal: Size) -> Vec2? {
   }
 
   if count == 0 { none } else { sum / F32(count) }
+}
+
+// How far a place is from the troop's rock, or from its nearest member if that's closer.
+pub fn Troop.distance_from(self, at: Vec2) -> F32 {
+  var least = (@home - at).length()
+  for baboon in @baboons { least = min(least, (baboon.at - at).length()) }
+  least
 }

@@ -1,5 +1,6 @@
 // The sentences that tell the viewer what's going on.
 import ./session { Tool }
+import ./watching { Mood }
 import ./world { Outcome }
 
 // What came of the last use of this tool, or else how to use it.
@@ -15,5 +16,21 @@ pub fn status(tool: Tool, outcome: Outcome?) -> Text {
     (:fell, some(:felled(species))) => "The {species.name} is felled and forgotten."
     (:fell, some(:no_tree)) => "There's no tree there."
     (:fell, _) => "Tap a tree to fell it."
+    (:watch, _) => "Tap a troop to follow how it decides."
+  }
+}
+
+pub fn mood(troop_is: Mood) -> Text {
+  match troop_is {
+    :resting => "They're resting at the rock until someone gets hungry."
+    :knows_no_trees => "They remember no trees. Plant one near their rock."
+    :mustering => "The hungry ones walk off, and look back to see who'll come."
+    :compromising(degrees) =>
+      "The proposals are {degrees}° apart, so the undecided take a middle course."
+    :taking_sides => "The angle is too wide. They take the side with more supporters."
+    :turning_back => "A proposer has attracted nobody, and turns back."
+    :decided => "They've made up their minds."
+    :feeding => "They've arrived, and are looking for fruit."
+    :going_home => "They're on their way home."
   }
 }

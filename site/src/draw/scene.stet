@@ -4,16 +4,21 @@ import gpu
 import graphics { Frame, RenderPass }
 import shading { black }
 import ../camera { Camera }
+import ../session { Session }
+import ../watching
 import ../world { World }
 import ./baboons { BaboonFigure }
 import ./colors
 import ./ground
+import ./guides { Wedge }
 import ./rings { Ring }
 import ./rocks
 import ./trails { Trails, track_light }
 import ./trees { TreeFigure }
 
-pub fn draw(canvas: HTMLCanvasElement, world: World, edit trails: Trails, camera: Camera) {
+pub fn draw(canvas: HTMLCanvasElement, session: Session, edit trails: Trails) {
+  world = session.world
+  camera = session.camera
   var frame = Frame(canvas)
   pixel = camera.pixel_size(frame.height)
   time = F32(world.time) - world.lag
@@ -26,6 +31,7 @@ pub fn draw(canvas: HTMLCanvasElement, world: World, edit trails: Trails, camera
     })
 
     draw_ripples(edit pass, world, camera, pixel)
+    draw_guides(edit pass, session, pixel)
     draw_rocks(edit pass, world, camera, pixel)
     draw_baboons(edit pass, world, camera, pixel)
     draw_trees(edit pass, world, camera, pixel, time)
@@ -39,6 +45,28 @@ fn draw_ripples(edit pass: RenderPass, world: World, camera: Camera, pixel: F32)
     :add,
     ring => ring.quad(pixel),
     (fragment, ring) => ring.color_at(fragment.position_2d(), pixel),
+  )
+}
+
+fn draw_guides(edit pass: RenderPass, session: Session, pixel: F32) {
+  world = session.world
+  troop = world.troops[session.watched]
+  var lines = guides.ring_around(troop.home)
+  if watching.dilemma_of(troop, world.orchard, lag: world.lag) is some(dilemma) {
+    lines.append(guides.strokes_of(dilemma, world.limit))
+    pass.draw_quads(
+      gpu.Buffer.of([Wedge(dilemma, world.limit)]),
+      :add,
+      wedge => wedge.quad(),
+      (fragment, wedge) => wedge.color_at(fragment.position_2d(), pixel),
+    )
+  }
+
+  pass.draw_quads(
+    gpu.Buffer.of(lines),
+    :add,
+    stroke => stroke.quad(pixel),
+    (fragment, stroke) => stroke.color_at(fragment.uv, pixel),
   )
 }
 

@@ -9,20 +9,18 @@ const dot_radius: F32 = 0.42
 pub data Stroke { from: Vec2, to: Vec2, light: Rgb, radius: F32 }
 
 pub fn Stroke.new(mark: Mark) -> Stroke {
-  light = match mark.ink {
-    :compromise => colors.compromise * 0.36
-    :proposal(species) => colors.fruit_of(species) * 0.1
-    :decision(species) => colors.fruit_of(species) * 0.48
-    :retreat => colors.turning_back * 0.4
-    :parting => colors.parting * 2.2
+  (from, to) = (mark.from, mark.to)
+  match mark.ink {
+    :compromise => Stroke.line(from, to, colors.compromise * 0.36)
+    :proposal(species) => Stroke.line(from, to, colors.fruit_of(species) * 0.1)
+    :decision(species) => Stroke.line(from, to, colors.fruit_of(species) * 0.48)
+    :retreat => Stroke.line(from, to, colors.turning_back * 0.4)
+    :parting => Stroke { from, to, light: colors.parting * 2.2, radius: dot_radius }
   }
+}
 
-  Stroke {
-    from: mark.from,
-    to: mark.to,
-    light,
-    radius: if mark.ink is :parting { dot_radius } else { line_radius },
-  }
+pub fn Stroke.line(from: Vec2, to: Vec2, light: Rgb) -> Stroke {
+  Stroke { from, to, light, radius: line_radius }
 }
 
 fn Stroke.is_dot(self) -> Bool { @radius > line_radius * 2 }

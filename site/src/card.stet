@@ -1,0 +1,45 @@
+// The card that follows the watched troop's decision, vote by vote.
+import icons { Icon }
+import ./watching { Report }
+import ./words
+
+pub view Card(report: Report) {
+  <aside class="troop glass" aria-label="The watched troop">
+    <h2>"Watching a troop of {report.size}"</h2>
+    <p>{words.mood(report.mood)}</p>
+    if not report.parties.is_empty() {
+      <ul>
+        for number, party in report.parties key number {
+          <li class="for-{party.species.name}">
+            <span>
+              {party.species.name}
+              if party.has_alpha {
+                <Icon
+                  name={icons.crown}
+                  role="img"
+                  aria-label="with the alpha"
+                  data-tip="The alpha is in this party"
+                />
+              }
+            </span>
+            if party.supporters == 0 {
+              <em>"turned back"</em>
+            } else {
+              <Heads count={party.supporters}/>
+            }
+          </li>
+        }
+        if report.undecided > 0 {
+          <li><span>"undecided"</span><Heads count={report.undecided}/></li>
+        }
+      </ul>
+    }
+  </aside>
+}
+
+view Heads(count: Size) {
+  <span class="heads">
+    for head in 0..count key head { <i></i> }
+  </span>
+  <b>"{count}"</b>
+}

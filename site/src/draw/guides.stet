@@ -1,0 +1,59 @@
+// The geometry of the watched troop's decision, drawn over the ground.
+import shading { Quad, Rgb, Rgba, Vec2, direction, saturate, smoothstep }
+import ../choice { Limit }
+import ../compass
+import ../watching { Dilemma }
+import ./colors
+import ./strokes { Stroke }
+
+// A line of sight to each proposed tree, and the curve on which the compromise will break.
+pub fn strokes_of(dilemma: Dilemma, limit: Limit) -> List<Stroke> {
+  var strokes = List<Stroke>()
+  for tree in dilemma.trees {
+    add_dashes(edit strokes, tree.at, dilemma.at, colors.fruit_of(tree.species) * 2)
+  }
+
+  for dash in 0..40 {
+    from = dilemma.breaking_point(limit, (F32(dash) + 0.25) / 40)
+    to = dilemma.breaking_point(limit, (F32(dash) + 0.75) / 40)
+    strokes.push(Stroke.line(from, to, colors.parting * 2.5))
+  }
+
+  strokes
+}
+
+fn add_dashes(edit strokes: List<Stroke>, from: Vec2, to: Vec2, light: Rgb) {
+  stride = (to - from).normalize_or_zero() * 2
+  for dash in 0..((to - from).length() / 2).to_int_clamped() {
+    start = from + stride * F32(dash)
+    strokes.push(Stroke.line(start, start + stride * 0.4, light))
+  }
+}
+
+// A ring of ticks around the watched troop's rock.
+pub fn ring_around(home: Vec2) -> List<Stroke> {
+  List.filled_by(36, tick => {
+    outward = compass.unit_vector(tick * 10)
+    Stroke.line(home + outward * 15, home + outward * 16, colors.parting)
+  })
+}
+
+const wedge_radius: F32 = 24
+
+// The set angle, opening from the follower. The compromise lasts while the lines of sight fit in
+// it.
+pub data Wedge { tip: Vec2, ahead: Vec2, edge: Vec2 }
+
+pub fn Wedge.new(dilemma: Dilemma, limit: Limit) -> Wedge {
+  edge = direction(F32(limit).to_radians() / 2)
+  Wedge { tip: dilemma.at, ahead: compass.unit_vector(dilemma.fan.middle()), edge }
+}
+
+pub fn Wedge.quad(self) -> Quad { Quad.square(@tip, wedge_radius) }
+
+pub fn Wedge.color_at(self, position: Vec2, pixel: F32) -> Rgba {
+  offset = position - @tip
+  depth = offset.dot(@ahead) * @edge.y - offset.cross(@ahead).abs() * @edge.x
+  strength = saturate(depth / pixel) * 0.07 + saturate(1 - depth.abs() / pixel) * 0.6
+  colors.compromise.with_alpha(strength * smoothstep(wedge_radius, 6, offset.length()))
+}

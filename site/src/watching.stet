@@ -1,0 +1,91 @@
+// What there is to say and to show about the one troop that the viewer is watching.
+import math
+import shading { Vec2 }
+import ./choice { Fan, Limit }
+import ./compass { clockwise }
+import ./journey
+import ./orchard { Orchard, Species, Tree }
+import ./troop { Troop }
+
+// The choice that faces the foremost undecided follower. Its trees are in order from left to right,
+// and there are at least two.
+pub data Dilemma { at: Vec2, fan: Fan, trees: List<Tree> }
+
+// With a `lag`, the follower is placed where it was that many seconds ago, as the picture has it.
+pub fn dilemma_of(troop: Troop, orchard: Orchard, lag: F32 = 0) -> Dilemma? {
+  // The lower its quirk, the sooner a baboon gets up.
+  undecided = troop.baboons.filter(baboon => not baboon.weighing.is_empty())
+  foremost = try undecided.min_by(baboon => baboon.quirk.ordered_bits())
+  pulls = journey.pulls_at(foremost.at, foremost.weighing, troop, orchard)
+  if pulls.size < 2 { return none }
+
+  fan = choice.fan_of(pulls)
+  in_order = pulls.sorted_by(pull => clockwise(fan.left, pull.bearing))
+  trees = in_order.map(pull => orchard.trees[troop.council.proposals[pull.proposal].tree])
+  Dilemma { at: foremost.was_at(lag), fan, trees }
+}
+
+// A point on the curve where the compromise will break, as `along` goes from 0 to 1. The places
+// from which two trees are a given angle apart make an arc of a circle that runs from one to the
+// other.
+pub fn Dilemma.breaking_point(self, limit: Limit, along: F32) -> Vec2 {
+  (left, right) = (@trees[0].at, @trees[@trees.size - 1].at)
+  angle = F32(limit).to_radians()
+
+  // In the triangle of the two trees and the point, the corners at the trees share what's left.
+  spare = math.pi - angle
+  (at_left, at_right) = (spare * (1 - along), spare * along)
+  left + (right - left).rotate(shading.direction(at_left)) * (at_right.sin() / angle.sin())
+}
+
+pub type Mood =
+  | resting
+  | knows_no_trees
+  | mustering
+  | compromising(degrees: Int)
+  | taking_sides
+  | turning_back
+  | decided
+  | feeding
+  | going_home
+
+// A party with no supporters is one whose proposer has turned back.
+pub data Party { species: Species, supporters: Size, has_alpha: Bool }
+
+pub data Report { size: Size, mood: Mood, parties: List<Party>, undecided: Size }
+
+pub fn report_on(troop: Troop, orchard: Orchard, limit: Limit) -> Report {
+  alpha = troop.baboons.find_where(baboon => baboon.rank == 0) else panic("a troop has no alpha")
+  var parties = List<Party>()
+  for number, proposal in troop.council.proposals {
+    species = orchard.trees[proposal.tree].species
+    has_alpha = troop.council.votes[alpha] == number
+    parties.push(Party { species, supporters: proposal.supporters, has_alpha })
+  }
+
+  undecided = troop.council.votes.count(vote => vote is none)
+  Report { size: troop.baboons.size, mood: mood_of(troop, orchard, limit), parties, undecided }
+}
+
+// Several things may be going on at once, and the most interesting of them is told.
+fn mood_of(troop: Troop, orchard: Orchard, limit: Limit) -> Mood {
+  if troop.phase is :mustering(_) { return :mustering }
+  if troop.phase is :resting {
+    return if troop.baboons.all(baboon => baboon.remembered.is_empty()) {
+      :knows_no_trees
+    } else {
+      :resting
+    }
+  }
+
+  // A side is taken in an instant, so the news is kept up for long enough to be read.
+  if troop.since_side_taken < 1.5 { return :taking_sides }
+  if dilemma_of(troop, orchard) is some(dilemma) {
+    return if dilemma.fan.width <= limit { :compromising(dilemma.fan.width) } else { :taking_sides }
+  }
+
+  activities = troop.baboons.map(baboon => baboon.activity)
+  if activities.any(activity => activity is :hoping | :turning_back) { return :turning_back }
+  if activities.any(activity => activity is :leading | :marching) { return :decided }
+  if activities.has(:feeding) { :feeding } else { :going_home }
+}

@@ -1,0 +1,49 @@
+import shading { vec2 }
+import ./journey { Event }
+
+// The alpha has proposed a fig to the southeast, and two others a waterberry to the northeast.
+fn debate() -> (Troop, Orchard) {
+  var orchard = Orchard(), troop = Troop(vec2(0, 0), 12, 7)
+  (fig, waterberry) = (orchard.plant(vec2(100, 40)), orchard.plant(vec2(100, -40)))
+  for member, tree in [fig, waterberry, waterberry] { troop.speak_for(member, tree) }
+  troop.notice(fig)
+  troop.set_out()
+  (troop, orchard)
+}
+
+test "from every point of the breaking curve, the trees are the set angle apart" (limit: Limit) {
+  (troop, orchard) = debate()
+  dilemma = dilemma_of(troop, orchard) else panic("there should be a dilemma")
+  for tenth in 1..10 {
+    point = dilemma.breaking_point(limit, F32(tenth) / 10)
+    expect point.x < 100
+    (to_left, to_right) = (vec2(100, -40) - point, vec2(100, 40) - point)
+    apart = to_left.cross(to_right).atan2(to_left.dot(to_right)).to_degrees()
+    expect apart.is_near(F32(limit), 0.01)
+  }
+}
+
+test "a report counts each party, and says which one has the alpha" {
+  (troop, orchard) = debate()
+  report = report_on(troop, orchard, 90)
+  expect report.size == 12 and report.undecided == 9
+  expect report.parties == [
+    Party { species: :fig, supporters: 1, has_alpha: true },
+    Party { species: :waterberry, supporters: 2, has_alpha: false },
+  ]
+  expect report_on(troop, orchard, 30).mood == :taking_sides
+}
+
+test "the moods tell the story of a journey in order" {
+  var (troop, orchard) = debate()
+  var events = List<Event>(), story = List<Mood>()
+  while story.last() != :resting {
+    mood = report_on(troop, orchard, 90).mood
+    if not story.has(mood) { story.push(mood) }
+    troop.step(edit orchard, 90, 0.1, edit events)
+  }
+
+  expect story[0] is :compromising(40..=48)
+  expect story.filter(mood => mood is not :compromising(_))
+    == [:taking_sides, :turning_back, :decided, :feeding, :going_home, :resting]
+}
