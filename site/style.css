@@ -17,6 +17,8 @@ canvas { position: fixed; inset: 0; width: 100%; height: 100%; touch-action: non
 .glass { background: #12121fe0; border: 1px solid #ffffff1c; border-radius: 14px; }
 .apology { position: fixed; top: 45%; left: 50%; translate: -50%; padding: 1rem 1.5rem; }
 
+dialog p { color: inherit; }
+
 /* The title and the legend */
 main > header {
   position: fixed;
@@ -29,6 +31,7 @@ main > header {
 h1 { margin: 0; font-size: 1.6rem; font-weight: 400; color: #fbeed8; }
 .legend { display: flex; gap: 1rem; margin: 0.3rem 0 0; padding: 0; font-size: 0.8rem; color: #c5c3d6; }
 .legend li { display: flex; align-items: center; gap: 0.4rem; margin: 0; }
+.totals { margin: 0.15rem 0 0; font-size: 0.75rem; color: #9f9db5; font-variant-numeric: tabular-nums; }
 .key { width: 1.1rem; height: 2px; border-radius: 3px; }
 .key.gold { background: var(--gold); }
 .key.parting { width: 5px; height: 5px; background: white; box-shadow: 0 0 6px white; }
@@ -56,10 +59,13 @@ h1 { margin: 0; font-size: 1.6rem; font-weight: 400; color: #fbeed8; }
 .for-sourplum { --party: var(--sourplum); }
 .for-jackalberry { --party: var(--jackalberry); }
 
-@media (max-width: 700px) {
+@media (max-width: 760px) {
   h1 { font-size: 1.25rem; }
+  .totals { display: none; }
   .troop { inset: 4.6rem 0.75rem auto; width: auto; padding: 0.5rem 0.75rem; font-size: 0.78rem; }
-  .troop h2 { display: none; }
+  .troop h2, .troop li > .heads { display: none; }
+  .troop ul, .troop li { display: flex; flex-wrap: wrap; gap: 0 0.35rem; }
+  .troop ul { margin: 0; column-gap: 0.8rem; }
 }
 
 @media (max-width: 1000px) {

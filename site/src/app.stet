@@ -4,7 +4,9 @@ import widgets/shortcuts
 import widgets/tooltips { Tooltips }
 import ./card { Card }
 import ./controls { Controls }
+import ./help { Help }
 import ./stage { Stage }
+import ./words
 
 view Page() {
   var keys = shortcuts.Listener()
@@ -21,6 +23,7 @@ view Page() {
         <li><i class="key parting"></i>"where it broke"</li>
         <li><i class="key sides"></i>"sides taken"</li>
       </ul>
+      if stage.totals is some(totals) { <p class="totals">{words.totals(totals)}</p> }
     </header>
     if stage.report is some(report) { <Card report={report}/> }
     <Controls/>
@@ -34,6 +37,7 @@ view Page() {
     if stage.has_gpu == false {
       <p class="apology glass" role="alert">"This page needs WebGPU."</p>
     }
+    if controls.shows_help { <Help on.close={controls.obey(:show_help(false))}/> }
     <Tooltips/>
   </main>
 }

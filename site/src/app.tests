@@ -21,3 +21,11 @@ test "the keys change the tool, the pace and the angle" {
   tab.press("]")
   expect tab.texts(css(".angle b")) == ["160°"]
 }
+
+test "the help opens and closes" {
+  tab = open_tab("/")
+  tab.click("Help")
+  expect tab.is_visible(css("h2", text: "How baboons decide"))
+  tab.click("Close")
+  expect not tab.is_visible(css("h2", text: "How baboons decide"))
+}

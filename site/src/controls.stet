@@ -10,8 +10,9 @@ import ./world
 pub var tool = Tool.plant
 pub var pace = Pace.normal
 pub var limit: Limit = world.usual_limit
+pub var shows_help = false
 
-pub type Order = pick(Tool) | toggle(Pace) | widen(degrees: Int) | sweep
+pub type Order = pick(Tool) | toggle(Pace) | widen(degrees: Int) | sweep | show_help(Bool)
 
 pub const commands = [
   Command { id: Order.pick(:plant), label: "Plant trees", keys: "p" },
@@ -22,6 +23,7 @@ pub const commands = [
   Command { id: Order.toggle(:paused), label: "Pause", keys: "k" },
   Command { id: Order.toggle(:fast), label: "Fast forward", keys: "l" },
   Command { id: Order.sweep, label: "Sweep the tracks away", keys: "s" },
+  Command { id: Order.show_help(true), label: "Help", keys: "?" },
 ]
 
 pub fn obey(order: Order) {
@@ -30,6 +32,7 @@ pub fn obey(order: Order) {
     :toggle(toggled) => @pace = if @pace == toggled { :normal } else { toggled }
     :widen(degrees) => @limit = (@limit + degrees).clamp(narrowest_limit, widest_limit)
     :sweep => stage.ask(:sweep)
+    :show_help(is_shown) => @shows_help = is_shown
   }
 }
 
@@ -62,6 +65,7 @@ pub view Controls() {
         <IconButton label="Sweep the tracks away" order={:sweep}>
           <Icon name={icons.wind}/>
         </IconButton>
+        <IconButton label="Help" order={:show_help(true)}><Icon name={icons.info}/></IconButton>
       </div>
     </div>
   </div>

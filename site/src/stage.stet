@@ -9,7 +9,7 @@ import ./draw/scene
 import ./draw/trails { Trails }
 import ./session { Request, Session }
 import ./watching { Report }
-import ./world { Outcome }
+import ./world { Outcome, Totals }
 
 var screen: HTMLCanvasElement? = none
 var pointers = gestures.Pointers()
@@ -19,6 +19,7 @@ pub var has_gpu: Bool? = none
 
 // The session changes at every frame, so views are given only these few things from it.
 pub var report: Report? = none
+pub var totals: Totals? = none
 pub var outcome: Outcome? = none
 pub var can_zoom_in = true
 pub var can_zoom_out = true
@@ -71,6 +72,7 @@ task play {
 
 fn publish(session: Session) {
   @report = session.report()
+  @totals = session.world.totals
   @outcome = session.outcome
   @can_zoom_in = session.camera.can_zoom_in()
   @can_zoom_out = session.camera.can_zoom_out()

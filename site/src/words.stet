@@ -1,7 +1,7 @@
 // The sentences that tell the viewer what's going on.
 import ./session { Tool }
 import ./watching { Mood }
-import ./world { Outcome }
+import ./world { Outcome, Totals }
 
 // What came of the last use of this tool, or else how to use it.
 pub fn status(tool: Tool, outcome: Outcome?) -> Text {
@@ -33,4 +33,9 @@ pub fn mood(troop_is: Mood) -> Text {
     :feeding => "They've arrived, and are looking for fruit."
     :going_home => "They're on their way home."
   }
+}
+
+pub fn totals(so_far: Totals) -> Text {
+  "{so_far.troops} troops · {so_far.broken_compromises.with_commas()} compromises given up · "
+    + "{so_far.turned_back.with_commas()} proposers turned back"
 }

@@ -4,3 +4,6 @@ test status {
   :plant, some(:planted(:fig, 0))      => "No troop can see that fig. Try nearer a rock."
   :fell, some(:planted(:fig, 1))       => "Tap a tree to fell it."
 }
+
+expect totals(Totals { troops: 235, broken_compromises: 5065, turned_back: 205 })
+  == "235 troops · 5,065 compromises given up · 205 proposers turned back"

@@ -23,6 +23,8 @@ const room_to_grow: F32 = 12
 // What came of the viewer's last attempt to plant or fell.
 pub type Outcome = planted(species: Species, seen_by: Size) | no_room | felled(Species) | no_tree
 
+pub data Totals { troops: Size, broken_compromises: Int = 0, turned_back: Int = 0 }
+
 pub type World {
   pub readonly troops: List<Troop>,
   pub readonly orchard: Orchard,
@@ -31,8 +33,7 @@ pub type World {
   pub readonly ripples: List<Ripple> = [],
   pub limit: Limit = usual_limit,
   pub readonly time: F64 = 0,
-  pub readonly broken_compromises: Int = 0,
-  pub readonly turned_back: Int = 0,
+  pub readonly totals: Totals,
   // How many seconds the picture is behind the latest step.
   pub readonly lag: F32 = 0,
 }
@@ -40,7 +41,8 @@ pub type World {
 pub fn World.new(seed: Int) -> World {
   var orchard = Orchard()
   troops = savanna.settle(edit orchard, seed)
-  World { troops, orchard, pens: troops.map(troop => List.filled(troop.baboons.size, Pen {})) }
+  pens = troops.map(troop => List.filled(troop.baboons.size, Pen {}))
+  World { troops, orchard, pens, totals: Totals { troops: troops.size } }
 }
 
 // What the viewer first sees. It has had a head start, so that there are tracks on the ground.
@@ -73,11 +75,11 @@ fn World.step(edit self) {
 fn World.note(edit self, event: Event) {
   match event {
     :compromise_broke(at) => {
-      @broken_compromises += 1
+      @totals.broken_compromises += 1
       @marks.push(Mark { from: at, to: at, ink: :parting })
       @ripples.push(Ripple { at, reach: 6 })
     }
-    :turned_back => @turned_back += 1
+    :turned_back => @totals.turned_back += 1
   }
 }
 

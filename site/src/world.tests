@@ -28,7 +28,7 @@ test "turning the ranks upside down changes nobody's path" {
 
   usual.run_for(60)
   upset.run_for(60)
-  expect usual.broken_compromises > 100 and usual.turned_back > 5
+  expect usual.totals.broken_compromises > 100 and usual.totals.turned_back > 5
   expect usual.positions() == upset.positions()
 }
 
@@ -58,8 +58,8 @@ test "the world comes out the same at any frame rate" {
 test "each broken compromise leaves one dot, and marks are handed over only once" {
   var world = small_world()
   world.run_for(40)
-  expect world.take_marks().count(mark => mark.ink == :parting) == world.broken_compromises
-  expect world.broken_compromises > 0 and world.take_marks().is_empty()
+  expect world.take_marks().count(mark => mark.ink == :parting) == world.totals.broken_compromises
+  expect world.totals.broken_compromises > 0 and world.take_marks().is_empty()
 }
 
 fn knowers(troop: Troop, tree: Size) -> Size {

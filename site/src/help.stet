@@ -1,0 +1,22 @@
+// The dialog that explains the world and lists the keys.
+import widgets/dialog { Dialog }
+import widgets/shortcuts
+import ./controls
+
+pub view Help(on.close) {
+  <Dialog aria-label="How baboons decide" on.close={on.close()}>
+    <h2>"How baboons decide"</h2>
+    <p>
+      "A hungry baboon proposes a tree by walking toward it and looking back. While the proposals "
+      "point roughly the same way, the undecided take a middle course, and leave gold tracks."
+    </p>
+    <p>
+      "The nearer they come, the wider the angle grows. At the dashed curve it passes the angle "
+      "that you've set, and they take the side with more supporters. The silver-maned alpha counts "
+      "as one, like anyone else, and a proposer who attracts nobody turns back."
+    </p>
+    <p>"Try changing the angle, sweeping the tracks away, and running fast forward."</p>
+    <shortcuts.Sheet class="wide-only" commands={controls.commands}/>
+    <footer><button class="primary" on.click={on.close()}>"Close"</button></footer>
+  </Dialog>
+}
