@@ -98,6 +98,23 @@ test "the troop comes home fed, and each animal has eaten one fruit" {
   expect trial.troop.council.proposals.is_empty()
 }
 
+test "those who find a tree bare stay hungry, and think less of it" {
+  var trial = trial_of([south])
+  while trial.orchard.pick(south) {}
+  for edit baboon in trial.troop.baboons { baboon.remembered = [south, north] }
+  trial.run_until(troop => troop.phase is :resting)
+  expect trial.troop.baboons.all(
+    baboon => baboon.hunger == 1 and baboon.remembered == [north, south]
+  )
+}
+
+test "among three proposals, the followers fork twice" {
+  var trial = trial_of([north, north, 2, 2, 2, south, south])
+  _ = trial.orchard.plant(vec2(125, -15))
+  expect trial.final_tally() == [2, 8, 2]
+  expect trial.events.size == 2 * 5
+}
+
 type Spots = List<(i8, i8)> where 1 <= it.size <= 6
 type Speakers = List<u8> where it.size <= 12
 

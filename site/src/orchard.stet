@@ -2,7 +2,7 @@
 import shading { Vec2 }
 
 pub const full_crop = 36
-const seconds_to_ripen: F32 = 2.5
+const seconds_to_ripen: F32 = 5
 
 pub type Crop = Int where 0 <= it <= full_crop
 pub type Species = fig | waterberry | sourplum | jackalberry

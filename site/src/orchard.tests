@@ -6,7 +6,7 @@ test "a tree can be picked bare, and ripens again as far as a full crop" {
   for _ in 0..full_crop { expect orchard.pick(tree) }
   expect not orchard.pick(tree)
 
-  for _ in 0..20 { orchard.step(0.5) }
+  for _ in 0..40 { orchard.step(0.5) }
   expect orchard.trees[tree].fruit == 4
   for _ in 0..1000 { orchard.step(0.5) }
   expect orchard.trees[tree].fruit == full_crop
