@@ -34,6 +34,7 @@ h1 { margin: 0; font-size: 1.6rem; font-weight: 400; color: #fbeed8; }
 .totals { margin: 0.15rem 0 0; font-size: 0.75rem; color: #9f9db5; font-variant-numeric: tabular-nums; }
 .key { width: 1.1rem; height: 2px; border-radius: 3px; }
 .key.gold { background: var(--gold); }
+.key.retreat { background: #999; }
 .key.parting { width: 5px; height: 5px; background: white; box-shadow: 0 0 6px white; }
 .key.sides { background: linear-gradient(90deg, var(--sourplum), var(--fig), var(--waterberry), var(--jackalberry)); }
 
@@ -59,9 +60,9 @@ h1 { margin: 0; font-size: 1.6rem; font-weight: 400; color: #fbeed8; }
 .for-sourplum { --party: var(--sourplum); }
 .for-jackalberry { --party: var(--jackalberry); }
 
-@media (max-width: 760px) {
+@media (max-width: 820px) {
   h1 { font-size: 1.25rem; }
-  .totals { display: none; }
+  .totals, .legend .minor { display: none; }
   .troop { inset: 4.6rem 0.75rem auto; width: auto; padding: 0.5rem 0.75rem; font-size: 0.78rem; }
   .troop h2, .troop li > .heads { display: none; }
   .troop ul, .troop li { display: flex; flex-wrap: wrap; gap: 0 0.35rem; }

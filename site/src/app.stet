@@ -22,6 +22,7 @@ view Page() {
         <li><i class="key gold"></i>"compromise"</li>
         <li><i class="key parting"></i>"where it broke"</li>
         <li><i class="key sides"></i>"sides taken"</li>
+        <li class="minor"><i class="key retreat"></i>"turned back"</li>
       </ul>
       if stage.totals is some(totals) { <p class="totals">{words.totals(totals)}</p> }
     </header>

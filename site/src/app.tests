@@ -1,4 +1,11 @@
-import test_tabs { css, open_tab, role, wait }
+import shading { Vec2, vec2 }
+import test_tabs { BrowserTab, css, open_tab, role, wait }
+import ./compass
+import ./looking { Hue, color_at, hue_at, open_paused, point_at, skip, tap, window }
+import ./orchard { Species }
+import ./session { Session }
+import ./tracks { Ink, Mark }
+import ./watching
 
 with test_tabs
 
@@ -28,4 +35,157 @@ test "the help opens and closes" {
   expect tab.is_visible(css("h2", text: "How baboons decide"))
   tab.click("Close")
   expect not tab.is_visible(css("h2", text: "How baboons decide"))
+}
+
+// Things cover one another here and there, so this asks that most of the places have the hue.
+fn mostly_shows(tab: BrowserTab, twin: Session, places: [Vec2], hue: Hue) -> Bool {
+  2 * places.count(at => hue_at(tab, twin.camera, at) == hue) > places.size
+}
+
+// The middles of about a dozen marks of this ink, from all over the window.
+fn inked_places(twin: Session, marks: [Mark], ink: Ink) -> List<Vec2> {
+  in_view = marks.filter(mark => mark.ink == ink and twin.camera.sees(mark.to, -13))
+  var places = List<Vec2>()
+  for number, mark in in_view {
+    if number % (in_view.size / 12 + 1) == 0 { places.push(mark.from.mix(mark.to, 0.5)) }
+  }
+
+  places
+}
+
+// Open ground in the first view, to the left of the watched troop.
+fn clearing(twin: Session) -> Vec2 { twin.camera.to_world(vec2(180, 330)) }
+
+test "the first picture has ground, rocks, trees, baboons and every kind of track" {
+  set_time_limit(4m)
+  tab = open_paused()
+  var twin = Session(window)
+  marks = twin.world.take_marks()
+  troop = twin.world.troops[twin.watched]
+  expect hue_at(tab, twin.camera, clearing(twin)) == :dark
+  expect color_at(tab, twin.camera, clearing(twin)).b > 35
+
+  stone = color_at(tab, twin.camera, troop.home + vec2(-5.3, -7.9))
+  expect stone.r > 95 and stone.b > stone.g > 80
+
+  for proposal in troop.council.proposals {
+    tree = twin.world.orchard.trees[proposal.tree]
+    crown = List.filled_by(7, step => tree.at + vec2(F32(step) - 3, -9.5))
+    expect crown.all(at => color_at(tab, twin.camera, at).g > 55)
+    expect hue_at(tab, twin.camera, tree.at + vec2(2, -1)) == :fruit(tree.species)
+
+    chest = troop.baboons[proposal.proposer].at - vec2(0, 1.6)
+    expect hue_at(tab, twin.camera, chest) == :fruit(tree.species)
+  }
+
+  followers = troop.baboons.filter(baboon => baboon.activity == :compromising and baboon.rank > 0)
+  expect followers.any(baboon => color_at(tab, twin.camera, baboon.at - vec2(0, 1.6)).r > 215)
+
+  expect mostly_shows(tab, twin, inked_places(twin, marks, :compromise), :gold)
+  expect mostly_shows(tab, twin, inked_places(twin, marks, :parting), :white)
+  expect mostly_shows(tab, twin, inked_places(twin, marks, :retreat), :gray)
+  for species in Species.all {
+    expect mostly_shows(tab, twin, inked_places(twin, marks, :decision(species)), :fruit(species))
+  }
+}
+
+test "the card and the totals follow the watched troop to its decision" {
+  set_time_limit(4m)
+  tab = open_paused()
+  var twin = Session(window)
+  expect tab.texts(css(".totals")) == [words.totals(twin.world.totals)]
+  expect tab.texts(css(".troop h2")) == ["Watching a troop of 17"]
+  expect tab.texts(css(".troop p")) == [words.mood(twin.report().mood)]
+  expect tab.texts(css(".troop li > span:first-child"))
+    == ["jackalberry", "sourplum", "waterberry", "undecided"]
+  expect tab.texts(css(".troop b")) == ["5", "3", "3", "6"] and tab.count(css(".heads i")) == 17
+  expect tab.count(css(".troop svg")) == 1 and tab.count(css(".for-sourplum svg")) == 1
+
+  tab.click("Pause")
+  skip(tab, 18s)
+  twin.advance(18, :normal)
+  expect twin.report().undecided == 0
+  expect tab.texts(css(".troop b")) == twin.report().parties.map(party => "{party.supporters}")
+}
+
+test "the angle moves the breaking curve and opens the wedge, and sweeping starts the tracks afresh" {
+  set_time_limit(4m)
+  tab = open_paused()
+  var twin = Session(window)
+  old_marks = twin.world.take_marks()
+  old_tracks = inked_places(twin, old_marks, :compromise)
+  dilemma = watching.dilemma_of(twin.world.troops[twin.watched], twin.world.orchard)
+    else panic("the first troop has no dilemma")
+  curve = List.filled_by(20, dash => dilemma.breaking_point(140, (F32(dash) + 10.5) / 40))
+  flank = dilemma.at + compass.unit_vector((dilemma.fan.middle() + 62) % 360) * 10
+
+  tab.click("Sweep the tracks away")
+  skip(tab, 500ms)
+  expect mostly_shows(tab, twin, old_tracks, :dark) and mostly_shows(tab, twin, curve, :dark)
+  outside_wedge = color_at(tab, twin.camera, flank)
+
+  tab.type("Angle", "140")
+  skip(tab, 500ms)
+  expect curve.count(at => color_at(tab, twin.camera, at).r > 150) > 15
+  expect color_at(tab, twin.camera, flank).r > outside_wedge.r + 10
+
+  tab.click("Fast forward")
+  wait(2s)
+  twin.world.limit = 140
+  twin.advance(2, :fast)
+  new_marks = twin.world.take_marks()
+  expect mostly_shows(tab, twin, inked_places(twin, new_marks, :parting), :white)
+}
+
+test "a tap plants a tree with a ripple, and the axe takes it away" {
+  set_time_limit(4m)
+  tab = open_paused()
+  twin = Session(window)
+  (spot, crown) = (clearing(twin), clearing(twin) - vec2(0, 10))
+
+  // A quarter of a second on, the ripple has spread 58 paces.
+  in_ripple = spot - vec2(0, 56)
+  calm = color_at(tab, twin.camera, in_ripple)
+  tap(tab, twin.camera, spot)
+  wait(250ms)
+  expect color_at(tab, twin.camera, in_ripple).b > calm.b + 8
+
+  skip(tab, 2s)
+  expect tab.texts(role(:status)) == ["4 troops noticed the new fig."]
+  expect color_at(tab, twin.camera, crown).g > 70
+
+  tab.click("Fell")
+  tap(tab, twin.camera, crown)
+  skip(tab, 2s)
+  expect tab.texts(role(:status)) == ["The fig is felled and forgotten."]
+  expect hue_at(tab, twin.camera, crown) == :dark
+}
+
+test "the tracks stay on the ground through a drag and a zoom" {
+  set_time_limit(4m)
+  tab = open_paused()
+  var twin = Session(window)
+  marks = twin.world.take_marks()
+  point_at(tab, twin.camera, twin.camera.center)
+  tab.pointer_down()
+  point_at(tab, twin.camera, twin.camera.center + vec2(20, -15))
+  tab.pointer_up()
+  tab.click("Zoom in")
+  wait(1500ms)
+
+  twin.camera.center -= vec2(20, -15)
+  twin.camera.zoom *= 2
+  expect mostly_shows(tab, twin, inked_places(twin, marks, :parting), :white)
+  expect tab.texts(role(:status)) == [words.status(:plant, none)]
+}
+
+test "a planted tree is still there after the GPU has been lost and found" {
+  set_time_limit(4m)
+  tab = open_paused()
+  twin = Session(window)
+  tap(tab, twin.camera, clearing(twin))
+  skip(tab, 1s)
+  tab.lose_gpu(missing_for: 1s)
+  skip(tab, 5s)
+  expect color_at(tab, twin.camera, clearing(twin) - vec2(0, 10)).g > 70
 }

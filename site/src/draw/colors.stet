@@ -5,7 +5,7 @@ import ../troop { Troop }
 
 pub const compromise = srgb(0xffc163)
 pub const parting = srgb(0xfff6e6)
-pub const turning_back = srgb(0xb4bfd6)
+pub const turning_back = srgb(0xcccccc)
 
 const fruits = [srgb(0xb98aff), srgb(0x55b4ff), srgb(0xff6488), srgb(0x4fe6b4)]
 

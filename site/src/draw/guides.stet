@@ -16,7 +16,7 @@ pub fn strokes_of(dilemma: Dilemma, limit: Limit) -> List<Stroke> {
   for dash in 0..40 {
     from = dilemma.breaking_point(limit, (F32(dash) + 0.25) / 40)
     to = dilemma.breaking_point(limit, (F32(dash) + 0.75) / 40)
-    strokes.push(Stroke.line(from, to, colors.parting * 2.5))
+    strokes.push(Stroke.line(from, to, colors.parting * 2))
   }
 
   strokes

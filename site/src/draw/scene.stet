@@ -66,7 +66,7 @@ fn draw_guides(edit pass: RenderPass, session: Session, pixel: F32) {
     gpu.Buffer.of(lines),
     :add,
     stroke => stroke.quad(pixel),
-    (fragment, stroke) => stroke.color_at(fragment.uv, pixel),
+    (fragment, stroke) => stroke.light_at(fragment.uv, pixel).opaque(),
   )
 }
 

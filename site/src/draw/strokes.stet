@@ -1,5 +1,5 @@
 // One mark of a track, as a hairline of light.
-import shading { Quad, Rgb, Rgba, Vec2, saturate, smoothstep }
+import shading { Quad, Rgb, Vec2, saturate, smoothstep }
 import ../tracks { Mark }
 import ./colors
 
@@ -37,14 +37,14 @@ pub fn Stroke.quad(self, pixel: F32) -> Quad {
   Quad { center: @from + across, across, down }
 }
 
-pub fn Stroke.color_at(self, uv: Vec2, pixel: F32) -> Rgba {
+// The light is scaled here and not by an alpha, because the screen clips a color before blending
+// it.
+pub fn Stroke.light_at(self, uv: Vec2, pixel: F32) -> Rgb {
   offset = uv * 2 - 1
   thinning = @radius / @drawn_radius(pixel)
-  @light.with_alpha(
-    if @is_dot() {
-      smoothstep(1, 0.4, offset.length()) * thinning * thinning
-    } else {
-      saturate(1 - offset.y.abs()) * (thinning + 0.04)
-    }
-  )
+  if @is_dot() {
+    return @light * (smoothstep(1, 0.4, offset.length()) * thinning * thinning)
+  }
+
+  @light * (saturate(1 - offset.y.abs()) * (thinning + 0.04))
 }

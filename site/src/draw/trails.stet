@@ -94,9 +94,6 @@ fn draw_strokes(
     batch,
     :add,
     stroke => stroke.quad(pixel),
-    (fragment, stroke) => {
-      color = stroke.color_at(fragment.uv, pixel)
-      color.rgb().with_alpha(color.a * strength)
-    },
+    (fragment, stroke) => stroke.light_at(fragment.uv, pixel).with_alpha(strength),
   )
 }

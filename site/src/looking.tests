@@ -1,0 +1,63 @@
+// Helpers for tests that look at the picture. The world is the same on every run, so a test keeps a
+// twin of the page's session, and asks that where things ought to be.
+import shading { Vec2, vec2 }
+import test_tabs { BrowserTab, TestColor, css, open_blank_tab, wait }
+import ./camera { Camera }
+import ./orchard { Species }
+
+pub const window = vec2(900, 800)
+
+// The GPU is drawn in software, so frames are kept few.
+pub fn open_paused() -> BrowserTab {
+  tab = open_blank_tab()
+  tab.add_gpu()
+  tab.resize(900, 800)
+  tab.set_frame_rate(4)
+  tab.visit("/")
+  tab.click("Pause")
+  wait(600ms)
+  tab
+}
+
+// Lets time pass unseen, and then draws one frame. The picture of the older tracks is redrawn only
+// now and then, so it may be stale afterward.
+pub fn skip(tab: BrowserTab, time: Duration) {
+  tab.set_gpu_drawing(false)
+  wait(time - 250ms)
+  tab.set_gpu_drawing(true)
+  wait(250ms)
+}
+
+pub fn point_at(tab: BrowserTab, camera: Camera, at: Vec2) {
+  pixel = camera.to_window(at)
+  tab.point_at(css("canvas"), pixel.x, pixel.y)
+}
+
+pub fn tap(tab: BrowserTab, camera: Camera, at: Vec2) {
+  point_at(tab, camera, at)
+  tab.pointer_down()
+  tab.pointer_up()
+}
+
+pub fn color_at(tab: BrowserTab, camera: Camera, at: Vec2) -> TestColor {
+  pixel = camera.to_window(at)
+  tab.color_at(css("canvas"), pixel.x, pixel.y)
+}
+
+pub type Hue = dark | white | gray | gold | fruit(Species)
+
+pub fn hue_at(tab: BrowserTab, camera: Camera, at: Vec2) -> Hue {
+  TestColor { r, g, b, .. } = color_at(tab, camera, at)
+  (least, most) = (min(r, min(g, b)), max(r, max(g, b)))
+  if most < 75 { return :dark }
+  if least * 100 > most * 78 {
+    return if least > 190 { :white } else { :gray }
+  }
+
+  if r == most {
+    return if g > b { :gold } else { :fruit(:sourplum) }
+  }
+
+  if g == most { return :fruit(:jackalberry) }
+  if r > g { :fruit(:fig) } else { :fruit(:waterberry) }
+}
