@@ -129,9 +129,19 @@ test "the angle moves the breaking curve and opens the wedge, and sweeping start
   expect curve.count(at => color_at(tab, twin.camera, at).r > 150) > 15
   expect color_at(tab, twin.camera, flank).r > outside_wedge.r + 10
 
-  tab.click("Fast forward")
-  wait(2s)
+  // These tracks are too new to have been put in a batch.
+  tab.click("Pause")
+  skip(tab, 2500ms)
   twin.world.limit = 140
+  twin.advance(2.5, :normal)
+  newest_marks = twin.world.take_marks()
+  expect inked_places(twin, newest_marks, :compromise)
+    .all(at => color_at(tab, twin.camera, at).r > 55)
+  expect mostly_shows(tab, twin, inked_places(twin, newest_marks, :compromise), :gold)
+
+  tab.click("Fast forward")
+  skip(tab, 1500ms)
+  wait(500ms)
   twin.advance(2, :fast)
   new_marks = twin.world.take_marks()
   expect mostly_shows(tab, twin, inked_places(twin, new_marks, :parting), :white)
@@ -166,15 +176,16 @@ test "the tracks stay on the ground through a drag and a zoom" {
   tab = open_paused()
   var twin = Session(window)
   marks = twin.world.take_marks()
+  tab.click("Zoom in")
+  skip(tab, 2s)
+  twin.camera.zoom *= 2
+
   point_at(tab, twin.camera, twin.camera.center)
   tab.pointer_down()
   point_at(tab, twin.camera, twin.camera.center + vec2(20, -15))
   tab.pointer_up()
-  tab.click("Zoom in")
-  wait(1500ms)
-
+  wait(250ms)
   twin.camera.center -= vec2(20, -15)
-  twin.camera.zoom *= 2
   expect mostly_shows(tab, twin, inked_places(twin, marks, :parting), :white)
   expect tab.texts(role(:status)) == [words.status(:plant, none)]
 }
