@@ -1,4 +1,5 @@
 import ./baboon { Activity }
+import ./compass { Bearing }
 
 const north = 0
 const south = 1
@@ -138,4 +139,78 @@ test "wherever the trees are, the journey ends, and nobody goes on alone" (
 
     troop.phase is :resting
   })
+}
+
+// ## Choosing among several directions
+
+// Each party is given as its tree's bearing from the rock, and its number of supporters.
+fn trial_among(parties: [(Bearing, Size)], limit: Limit, seed: Int, paces: F32 = 100) -> Trial {
+  var orchard = Orchard(), speakers = List<Size>()
+  for (bearing, supporters) in parties {
+    speakers.grow_by(supporters, orchard.plant(compass.unit_vector(bearing) * paces))
+  }
+
+  var troop = Troop(vec2(0, 0), max(12, speakers.size + 1), seed)
+  for member, tree in speakers { troop.speak_for(member, tree) }
+  troop.set_out()
+  Trial { troop, orchard, limit }
+}
+
+// Every final count that comes up in 20 runs with different dice.
+fn tallies_among(parties: [(Bearing, Size)], limit: Limit) -> Set<List<Size>> {
+  Set.of(List.filled_by(20, seed => {
+    var trial = trial_among(parties, limit, seed)
+    trial.final_tally()
+  }))
+}
+
+type Decision = joins(Size) | weighs(List<Size>, course: Bearing)
+
+// Everything that a follower on the rock decides, in 60 tries with different dice.
+fn decisions_among(parties: [(Bearing, Size)], limit: Limit, paces: F32 = 100) -> Set<Decision> {
+  Set.of(List.filled_by(60, seed => {
+    var trial = trial_among(parties, limit, seed, paces: paces)
+    follower = trial.troop.baboons.size - 1
+    trial.troop.baboons[follower].at = trial.troop.home
+    match decide(edit trial.troop, follower, trial.orchard, limit, edit trial.events) {
+      some(course) => Decision.weighs(trial.troop.baboons[follower].weighing, course)
+      none => Decision.joins(vote_of(trial.troop, follower))
+    }
+  }))
+}
+
+test "parties that are too far apart for a compromise don't outweigh a larger one" {
+  expect tallies_among([(0, 2), (100, 2), (210, 3)], 90) == Set.of([[2, 2, 8]])
+}
+
+test "at a narrow angle, parties on the same side of the rock still count apart" {
+  expect tallies_among([(0, 3), (30, 2), (70, 4)], 20) == Set.of([[3, 2, 7]])
+}
+
+test "two lone proposers who disagree both turn back, however chance falls" {
+  expect tallies_among([(0, 1), (120, 1), (240, 2)], 90) == Set.of([[0, 0, 12]])
+}
+
+test "a follower takes the middle course within the direction that it keeps" {
+  expect decisions_among([(0, 3), (100, 2), (120, 2)], 90) == Set.of([:weighs([1, 2], 110)])
+}
+
+test "directions may overlap" {
+  expect decisions_among([(0, 3), (41, 3), (91, 5)], 90) == Set.of([:weighs([1, 2], 66)])
+  expect decisions_among([(0, 3), (41, 3), (90, 5)], 90) == Set.of([:weighs([0, 1, 2], 45)])
+}
+
+test "a direction may span 0°, and holds up to the set angle exactly" {
+  expect decisions_among([(350, 2), (20, 2), (180, 3)], 30) == Set.of([:weighs([0, 1], 5)])
+  expect decisions_among([(350, 2), (20, 2), (180, 3)], 29) == Set.of([:joins(2)])
+}
+
+test "chance can give each of the tied directions, and no other" {
+  expect decisions_among([(0, 3), (120, 3), (240, 3)], 90)
+    == Set.of([:joins(0), :joins(1), :joins(2)])
+  expect decisions_among([(0, 3), (120, 3), (240, 2)], 90) == Set.of([:joins(0), :joins(1)])
+}
+
+test "a follower who has reached all of the trees still keeps the largest direction" {
+  expect decisions_among([(0, 2), (10, 3), (180, 4)], 90, paces: 2) == Set.of([:joins(1)])
 }
