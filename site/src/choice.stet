@@ -70,8 +70,11 @@ pub fn choose(pulls: [Pull], limit: Limit, on_a_tie: Side) -> Choice {
     every pull in pulls { 2 * angle_between(course, pull.bearing) <= limit + 1 }
   }
 
-  // The side that's taken has at least half of all the supporters.
-  claim if result is :take_side(kept) { 2 * support(kept) >= support(pulls) }
+  // Parties are only counted together when a follower could compromise between all of them.
+  claim if result is :take_side(kept) { any edge in kept { all_within(kept, edge.bearing, limit) } }
+
+  // Nobody walks away from a party that outnumbers all that it keeps.
+  claim if result is :take_side(kept) { every pull in pulls { pull.supporters <= support(kept) } }
 
   // Taking a side rules something out and leaves something in, so nobody dithers or is stranded.
   claim if result is :take_side(kept) {
@@ -86,6 +89,21 @@ pub fn choose(pulls: [Pull], limit: Limit, on_a_tie: Side) -> Choice {
   proof filter_sum(pulls, pull => fan.has_on_left(pull), pull => Int(pull.supporters))
   lead = support(left) - support(right)
   :take_side(if lead > 0 or (lead == 0 and on_a_tie == :left) { left } else { right })
+}
+
+// No direction has more supporters than the one that's kept, whichever of the proposals it's made of
+// and wherever it starts.
+pub proof fn keeps_the_most(
+  pulls: [Pull],
+  limit: Limit,
+  on_a_tie: Side,
+  group: [Pull],
+  left: Bearing,
+) {
+  require not pulls.is_empty() and all_within(group, left, limit)
+  claim if choose(pulls, limit, on_a_tie) is :take_side(kept) {
+    support(pulls.filter(pull => group.has(pull))) <= support(kept)
+  }
 }
 
 // With two proposals, the rule reads just as the brief has it.

@@ -214,3 +214,52 @@ test "chance can give each of the tied directions, and no other" {
 test "a follower who has reached all of the trees still keeps the largest direction" {
   expect decisions_among([(0, 2), (10, 3), (180, 4)], 90, paces: 2) == Set.of([:joins(1)])
 }
+
+// A slow model of the rule, which tries every group of parties and shares no code with the real
+// one.
+fn decisions_allowed(parties: [(Bearing, Size)], limit: Limit) -> Set<Decision> {
+  var allowed = Set<Decision>(), most = 0
+  for bits in 1..1 << parties.size {
+    group =
+      List.filled_by(parties.size, party => Size(party)).filter(party => (bits >> party) & 1 == 1)
+    course = middle_within(group.map(party => parties[party].0), limit) else continue
+    supporters = group.sum(party => Int(parties[party].1))
+    if supporters > most { (allowed, most) = (Set(), supporters) }
+    if supporters == most {
+      allowed.add(if group.size == 1 { :joins(group[0]) } else { :weighs(group, course) })
+    }
+  }
+
+  allowed
+}
+
+// Bearings fit within the angle if some gap between neighbors takes up the rest of the circle.
+fn middle_within(bearings: [Bearing], limit: Limit) -> Bearing? {
+  in_order = bearings.sorted()
+  for place, first in in_order {
+    last = if place == 0 { in_order[in_order.size - 1] } else { in_order[place - 1] + 360 }
+    if last - first <= limit { return (first + last) / 2 % 360 }
+  }
+
+  none
+}
+
+type Few = Int where 1 <= it <= 4
+type Parties = List<(Bearing, Few)> where 1 <= it.size <= 6
+
+test "a follower can keep any of the largest directions, and nothing else" (
+  drawn: Parties,
+  limit: Limit,
+) {
+  parties = drawn.map(((bearing, supporters)) => (bearing, Size(supporters)))
+  expect decisions_among(parties, limit) == decisions_allowed(parties, limit)
+}
+
+// Generated parties seldom tie or lie just on the set angle, and these often do.
+test "a follower agrees with the model however a few supporters are shared among five trees" {
+  parties = [0, 90, 91, 181, 270]
+    .map(bearing => (Bearing(bearing), Size(each(0..=2))))
+    .filter(party => party.1 > 0)
+  if parties.is_empty() { return }
+  expect decisions_among(parties, 90) == decisions_allowed(parties, 90)
+}
