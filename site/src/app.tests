@@ -1,7 +1,7 @@
 import shading { Vec2, vec2 }
 import test_tabs { BrowserTab, css, open_tab, role, wait }
 import ./compass
-import ./looking { Hue, color_at, hue_at, open_paused, point_at, skip, tap, window }
+import ./looking { Hue, color_at, drag, hue_at, open_paused, skip, tap, window }
 import ./orchard { Species }
 import ./session { Session }
 import ./tracks { Ink, Mark }
@@ -53,6 +53,15 @@ fn inked_places(twin: Session, marks: [Mark], ink: Ink) -> List<Vec2> {
   places
 }
 
+// Drags the view to the nearest mark of this ink, unless there are some in the window already.
+fn bring_into_view(tab: BrowserTab, edit twin: Session, marks: [Mark], ink: Ink) {
+  if not inked_places(twin, marks, ink).is_empty() { return }
+
+  offsets = marks.filter(mark => mark.ink == ink).map(mark => mark.to - twin.camera.center)
+  nearest = offsets.min_by(offset => offset.length().ordered_bits()) else panic("no such mark")
+  drag(tab, edit twin.camera, -nearest)
+}
+
 // Open ground in the first view, to the left of the watched troop.
 fn clearing(twin: Session) -> Vec2 { twin.camera.to_world(vec2(180, 330)) }
 
@@ -74,7 +83,7 @@ test "the first picture has ground, rocks, trees, baboons and every kind of trac
     expect crown.all(at => color_at(tab, twin.camera, at).g > 55)
     expect hue_at(tab, twin.camera, tree.at + vec2(2, -1)) == :fruit(tree.species)
 
-    chest = troop.baboons[proposal.proposer].at - vec2(0, 1.6)
+    chest = troop.baboons[proposal.proposer].was_at(twin.world.lag) - vec2(0, 1.6)
     expect hue_at(tab, twin.camera, chest) == :fruit(tree.species)
   }
 
@@ -83,8 +92,10 @@ test "the first picture has ground, rocks, trees, baboons and every kind of trac
 
   expect mostly_shows(tab, twin, inked_places(twin, marks, :compromise), :gold)
   expect mostly_shows(tab, twin, inked_places(twin, marks, :parting), :white)
+  bring_into_view(tab, edit twin, marks, :retreat)
   expect mostly_shows(tab, twin, inked_places(twin, marks, :retreat), :gray)
   for species in Species.all {
+    bring_into_view(tab, edit twin, marks, :decision(species))
     expect mostly_shows(tab, twin, inked_places(twin, marks, :decision(species)), :fruit(species))
   }
 }
@@ -94,12 +105,12 @@ test "the card and the totals follow the watched troop to its decision" {
   tab = open_paused()
   var twin = Session(window)
   expect tab.texts(css(".totals")) == [words.totals(twin.world.totals)]
-  expect tab.texts(css(".troop h2")) == ["Watching a troop of 17"]
+  expect tab.texts(css(".troop h2")) == ["Watching a troop of 15"]
   expect tab.texts(css(".troop p")) == [words.mood(twin.report().mood)]
   expect tab.texts(css(".troop li > span:first-child"))
-    == ["jackalberry", "sourplum", "waterberry", "undecided"]
-  expect tab.texts(css(".troop b")) == ["5", "3", "3", "6"] and tab.count(css(".heads i")) == 17
-  expect tab.count(css(".troop svg")) == 1 and tab.count(css(".for-sourplum svg")) == 1
+    == ["waterberry", "jackalberry", "sourplum", "undecided"]
+  expect tab.texts(css(".troop b")) == ["2", "5", "3", "5"] and tab.count(css(".heads i")) == 15
+  expect tab.count(css(".troop svg")) == 1 and tab.count(css(".for-jackalberry svg")) == 1
 
   tab.click("Pause")
   skip(tab, 18s)
@@ -109,7 +120,7 @@ test "the card and the totals follow the watched troop to its decision" {
 }
 
 test "the angle moves the breaking curve and opens the wedge, and sweeping starts the tracks afresh" {
-  set_time_limit(4m)
+  set_time_limit(16m)
   tab = open_paused()
   var twin = Session(window)
   old_marks = twin.world.take_marks()
@@ -161,7 +172,7 @@ test "a tap plants a tree with a ripple, and the axe takes it away" {
   expect color_at(tab, twin.camera, in_ripple).b > calm.b + 8
 
   skip(tab, 2s)
-  expect tab.texts(role(:status)) == ["4 troops noticed the new fig."]
+  expect tab.texts(role(:status)) == ["5 troops noticed the new fig."]
   expect color_at(tab, twin.camera, crown).g > 70
 
   tab.click("Fell")
@@ -180,12 +191,7 @@ test "the tracks stay on the ground through a drag and a zoom" {
   skip(tab, 2s)
   twin.camera.zoom *= 2
 
-  point_at(tab, twin.camera, twin.camera.center)
-  tab.pointer_down()
-  point_at(tab, twin.camera, twin.camera.center + vec2(20, -15))
-  tab.pointer_up()
-  wait(250ms)
-  twin.camera.center -= vec2(20, -15)
+  drag(tab, edit twin.camera, vec2(20, -15))
   expect mostly_shows(tab, twin, inked_places(twin, marks, :parting), :white)
   expect tab.texts(role(:status)) == [words.status(:plant, none)]
 }

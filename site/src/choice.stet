@@ -11,18 +11,20 @@ pub type Limit = Int where narrowest_limit <= it <= widest_limit
 // A proposal, as one follower sees it from where it stands.
 pub data Pull { proposal: Size, bearing: Bearing, supporters: Size }
 
-pub type Side = left | right
+// A throw of the die that settles a tie. It has a face for each bearing at which a direction could
+// start, so there are enough to go round.
+pub const faces = 360
+pub type Luck = Int where 0 <= it < faces
 
-// A side may hold several proposals. The follower then chooses again among those, which is how one
-// fork comes to grow from another.
+// A direction is any group of proposals that all fit within the set angle, and to take a side is to
+// keep one direction. The follower chooses again when that grows too wide, which is how one fork
+// comes to grow from another.
 pub type Choice = middle_course(Bearing) | take_side(List<Pull>)
 
-// The directions from `left` to `width` degrees clockwise of it.
+// The bearings from `left` to `width` degrees clockwise of it.
 pub data Fan { left: Bearing, width: Bearing }
 
 pub fn Fan.middle(self) -> Bearing { (@left + @width / 2) % 360 }
-
-fn Fan.has_on_left(self, pull: Pull) -> Bool { clockwise(@left, pull.bearing) <= @width / 2 }
 
 spec fn all_within(pulls: [Pull], left: Bearing, width: Int) -> Bool {
   every pull in pulls { clockwise(left, pull.bearing) <= width }
@@ -55,10 +57,52 @@ pub fn fan_of(pulls: [Pull]) -> Fan {
   narrowest
 }
 
-fn support(pulls: [Pull]) -> Int { pulls.sum(pull => Int(pull.supporters)) }
+spec fn support(pulls: [Pull]) -> Int { pulls.sum(pull => Int(pull.supporters)) }
 
-// `on_a_tie` is the side to take if both have the same number of supporters.
-pub fn choose(pulls: [Pull], limit: Limit, on_a_tie: Side) -> Choice {
+spec fn support_within(pulls: [Pull], left: Bearing, width: Limit) -> Int {
+  claim every pull in pulls {
+    if pull.bearing == left { pull.supporters <= result }
+  }
+
+  support(pulls.filter(pull => clockwise(left, pull.bearing) <= width))
+}
+
+// The fullest direction that starts at `left`.
+fn direction_from(left: Bearing, pulls: [Pull], limit: Limit) -> List<Pull> {
+  pulls.filter(pull => clockwise(left, pull.bearing) <= limit)
+}
+
+fn support_from(left: Bearing, pulls: [Pull], limit: Limit) -> Int {
+  claim result == support_within(pulls, left, limit)
+
+  direction_from(left, pulls, limit).sum(pull => Int(pull.supporters))
+}
+
+spec fn is_best_start(left: Bearing, pulls: [Pull], limit: Limit) -> Bool {
+  (any pull in pulls { pull.bearing == left }) and every rival in pulls {
+    support_within(pulls, rival.bearing, limit) <= support_within(pulls, left, limit)
+  }
+}
+
+// Where each of the directions with the most supporters starts, going clockwise from `first`. Only
+// those that start at a proposal are tried, since any other is part of one of them.
+fn best_starts(first: Bearing, pulls: [Pull], limit: Limit) -> List<Bearing> {
+  require not pulls.is_empty()
+  claim 0 < result.size <= faces
+  claim every left in result { is_best_start(left, pulls, limit) }
+  claim every left: Bearing {
+    if is_best_start(left, pulls, limit) { result.has(left) }
+  }
+
+  circle = List.filled_by(360, turn => Bearing((first + turn) % 360))
+  prove every pull in pulls { circle[clockwise(first, pull.bearing)] == pull.bearing }
+  starts = circle.filter(left => pulls.any(pull => pull.bearing == left))
+  prove every pull in pulls { starts.has(pull.bearing) }
+  most = starts.map(left => support_from(left, pulls, limit)).max() else panic("there are no pulls")
+  starts.filter(left => support_from(left, pulls, limit) == most)
+}
+
+pub fn choose(pulls: [Pull], limit: Limit, luck: Luck) -> Choice {
   require not pulls.is_empty()
 
   // A follower compromises exactly when all of the proposals fit within the set angle.
@@ -71,10 +115,14 @@ pub fn choose(pulls: [Pull], limit: Limit, on_a_tie: Side) -> Choice {
   }
 
   // Parties are only counted together when a follower could compromise between all of them.
-  claim if result is :take_side(kept) { any edge in kept { all_within(kept, edge.bearing, limit) } }
+  claim if result is :take_side(kept) {
+    any edge in kept { all_within(kept, edge.bearing, limit) }
+  }
 
   // Nobody walks away from a party that outnumbers all that it keeps.
-  claim if result is :take_side(kept) { every pull in pulls { pull.supporters <= support(kept) } }
+  claim if result is :take_side(kept) {
+    every pull in pulls { pull.supporters <= support(kept) }
+  }
 
   // Taking a side rules something out and leaves something in, so nobody dithers or is stranded.
   claim if result is :take_side(kept) {
@@ -84,32 +132,70 @@ pub fn choose(pulls: [Pull], limit: Limit, on_a_tie: Side) -> Choice {
   fan = fan_of(pulls)
   if fan.width <= limit { return :middle_course(fan.middle()) }
 
-  left = pulls.filter(pull => fan.has_on_left(pull))
-  right = pulls.filter(pull => not fan.has_on_left(pull))
-  proof filter_sum(pulls, pull => fan.has_on_left(pull), pull => Int(pull.supporters))
-  lead = support(left) - support(right)
-  :take_side(if lead > 0 or (lead == 0 and on_a_tie == :left) { left } else { right })
+  tied = best_starts(fan.left, pulls, limit)
+  :take_side(direction_from(tied[luck * tied.size / faces], pulls, limit))
 }
 
-// No direction has more supporters than the one that's kept, whichever of the proposals it's made of
-// and wherever it starts.
-pub proof fn keeps_the_most(
-  pulls: [Pull],
-  limit: Limit,
-  on_a_tie: Side,
-  group: [Pull],
-  left: Bearing,
-) {
+// No direction has more supporters than the one that's kept, whichever of the proposals it's made
+// of and wherever it starts.
+pub proof fn keeps_the_most(pulls: [Pull], limit: Limit, luck: Luck, group: [Pull], left: Bearing) {
   require not pulls.is_empty() and all_within(group, left, limit)
-  claim if choose(pulls, limit, on_a_tie) is :take_side(kept) {
+  claim if choose(pulls, limit, luck) is :take_side(kept) {
     support(pulls.filter(pull => group.has(pull))) <= support(kept)
+  }
+
+  :take_side(chosen) = choose(pulls, limit, luck) else return
+  prove support(chosen) >= 0
+  prove every edge in pulls {
+    support_within(pulls, edge.bearing, limit) <= support(chosen)
+  }
+
+  members = pulls.filter(pull => group.has(pull))
+  leftmost = members.min_by(pull => clockwise(left, pull.bearing)) else return
+  prove every pull in members { clockwise(leftmost.bearing, pull.bearing) <= limit }
+  part_has_no_more(
+    pulls,
+    pull => group.has(pull),
+    pull => clockwise(leftmost.bearing, pull.bearing) <= limit,
+  )
+  prove support(members) <= support_within(pulls, leftmost.bearing, limit)
+}
+
+proof fn part_has_no_more(
+  pulls: [Pull],
+  is_in_part: fn(Pull) -> Bool,
+  is_in_whole: fn(Pull) -> Bool,
+) {
+  require every pull in pulls {
+    if is_in_part(pull) { is_in_whole(pull) }
+  }
+
+  claim support(pulls.filter(is_in_part)) <= support(pulls.filter(is_in_whole))
+}
+
+// Each of the directions that tie for the most supporters can win.
+pub proof fn any_tied_can_win(pulls: [Pull], limit: Limit, left: Bearing) {
+  require is_best_start(left, pulls, limit)
+  require every edge in pulls { not all_within(pulls, edge.bearing, limit) }
+  claim any luck: Luck {
+    if choose(pulls, limit, luck) returns choice {
+      choice == :take_side(direction_from(left, pulls, limit))
+    }
+  }
+
+  tied = best_starts(fan_of(pulls).left, pulls, limit)
+  place = tied.find(left) else return
+  face = (place * faces + tied.size - 1) / tied.size
+  prove 0 <= face < faces and face * tied.size / faces == place
+  prove if choose(pulls, limit, face) returns choice {
+    choice == :take_side(direction_from(left, pulls, limit))
   }
 }
 
 // With two proposals, the rule reads just as the brief has it.
-pub proof fn between_two(a: Pull, b: Pull, limit: Limit, on_a_tie: Side) {
+pub proof fn between_two(a: Pull, b: Pull, limit: Limit, luck: Luck) {
   spec apart = angle_between(a.bearing, b.bearing)
-  claim match choose([a, b], limit, on_a_tie) {
+  claim match choose([a, b], limit, luck) {
     :middle_course(course) => apart <= limit
       and 2 * angle_between(course, a.bearing) <= apart + 1
       and 2 * angle_between(course, b.bearing) <= apart + 1

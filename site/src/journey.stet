@@ -69,8 +69,8 @@ pub fn pulls_at(at: Vec2, proposals: [Size], troop: Troop, orchard: Orchard) -> 
   pulls
 }
 
-// Takes sides until what's left is within the set angle. Returns the middle course through that, or
-// none if the follower has made up its mind.
+// Keeps just one direction, if the proposals don't all fit within the set angle. Returns the middle
+// course through what's kept, or none if the follower has made up its mind.
 fn decide(
   edit troop: Troop,
   member: Size,
@@ -85,7 +85,7 @@ fn decide(
   // Two trees can stand in the same spot, if one was planted where the other was felled. The angle
   // between them never widens, so arriving ends the compromise too.
   while pulls.size > 1 and not pulls.all(pull => has_reached(at, pull, troop, orchard)) {
-    match choice.choose(pulls, limit, if troop.dice.chance(0.5) { :left } else { :right }) {
+    match choice.choose(pulls, limit, troop.dice.below(choice.faces)) {
       :middle_course(bearing) => return bearing
       :take_side(kept) => {
         if replace(edit was_compromising, false) { events.push(:compromise_broke(at)) }

@@ -39,6 +39,16 @@ pub fn tap(tab: BrowserTab, camera: Camera, at: Vec2) {
   tab.pointer_up()
 }
 
+// Drags the ground by some paces, from the middle of the window, and moves the twin's camera to match.
+pub fn drag(tab: BrowserTab, edit camera: Camera, offset: Vec2) {
+  point_at(tab, camera, camera.center)
+  tab.pointer_down()
+  point_at(tab, camera, camera.center + offset)
+  tab.pointer_up()
+  wait(250ms)
+  camera.center -= offset
+}
+
 pub fn color_at(tab: BrowserTab, camera: Camera, at: Vec2) -> TestColor {
   pixel = camera.to_window(at)
   tab.color_at(css("canvas"), pixel.x, pixel.y)
