@@ -80,12 +80,14 @@ fn decide(
 ) -> compass.Bearing? {
   at = troop.baboons[member].at
   var pulls = pulls_at(at, troop.baboons[member].weighing, troop, orchard)
-  var was_compromising = troop.baboons[member].activity == :compromising
 
   // Two trees can stand in the same spot, if one was planted where the other was felled. The angle
-  // between them never widens, so arriving ends the compromise too.
-  while pulls.size > 1 and not pulls.all(pull => has_reached(at, pull, troop, orchard)) {
+  // between them never widens, so arriving ends a compromise too, and leaves no dot.
+  var was_compromising =
+    troop.baboons[member].activity == :compromising and not has_reached(at, pulls, troop, orchard)
+  while pulls.size > 1 {
     match choice.choose(pulls, limit, troop.dice.below(choice.faces)) {
+      :middle_course(_) if has_reached(at, pulls, troop, orchard) => break
       :middle_course(bearing) => return bearing
       :take_side(kept) => {
         if replace(edit was_compromising, false) { events.push(:compromise_broke(at)) }
@@ -100,8 +102,10 @@ fn decide(
   none
 }
 
-fn has_reached(at: Vec2, pull: Pull, troop: Troop, orchard: Orchard) -> Bool {
-  (orchard.trees[troop.council.proposals[pull.proposal].tree].at - at).length() < 3
+fn has_reached(at: Vec2, pulls: [Pull], troop: Troop, orchard: Orchard) -> Bool {
+  pulls.all(
+    pull => (orchard.trees[troop.council.proposals[pull.proposal].tree].at - at).length() < 3
+  )
 }
 
 // Backs the largest party that's left, or goes home if they've all given up.
