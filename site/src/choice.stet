@@ -11,8 +11,8 @@ pub type Limit = Int where narrowest_limit <= it <= widest_limit
 // A proposal, as one follower sees it from where it stands.
 pub data Pull { proposal: Size, bearing: Bearing, supporters: Size }
 
-// A throw of the die that settles a tie. It has a face for each bearing at which a direction could
-// start, so there are enough to go round.
+// A throw of the die that settles a tie. It has far more faces than a troop has members, so the
+// tied directions get nearly equal shares of them.
 pub const faces = 360
 pub type Luck = Int where 0 <= it < faces
 
@@ -88,16 +88,23 @@ spec fn is_best_start(left: Bearing, pulls: [Pull], limit: Limit) -> Bool {
 // those that start at a proposal are tried, since any other is part of one of them.
 fn best_starts(first: Bearing, pulls: [Pull], limit: Limit) -> List<Bearing> {
   require not pulls.is_empty()
-  claim 0 < result.size <= faces
+  claim 0 < result.size <= pulls.size
   claim every left in result { is_best_start(left, pulls, limit) }
   claim every left: Bearing {
     if is_best_start(left, pulls, limit) { result.has(left) }
   }
 
-  circle = List.filled_by(360, turn => Bearing((first + turn) % 360))
-  prove every pull in pulls { circle[clockwise(first, pull.bearing)] == pull.bearing }
-  starts = circle.filter(left => pulls.any(pull => pull.bearing == left))
+  var starts = List<Bearing>()
+  for pull in pulls {
+    if not starts.has(pull.bearing) { starts.push(pull.bearing) }
+  }
+
+  starts.sort_by(left => clockwise(first, left))
   prove every pull in pulls { starts.has(pull.bearing) }
+  prove every left in starts {
+    any pull in pulls { pull.bearing == left }
+  }
+
   most = starts.map(left => support_from(left, pulls, limit)).max() else panic("there are no pulls")
   starts.filter(left => support_from(left, pulls, limit) == most)
 }
@@ -144,8 +151,8 @@ pub proof fn keeps_the_most(pulls: [Pull], limit: Limit, luck: Luck, group: [Pul
     support(pulls.filter(pull => group.has(pull))) <= support(kept)
   }
 
+  // The whole group lies in the direction that starts at its leftmost member.
   :take_side(chosen) = choose(pulls, limit, luck) else return
-  prove support(chosen) >= 0
   prove every edge in pulls {
     support_within(pulls, edge.bearing, limit) <= support(chosen)
   }
@@ -175,7 +182,7 @@ proof fn part_has_no_more(
 
 // Each of the directions that tie for the most supporters can win.
 pub proof fn any_tied_can_win(pulls: [Pull], limit: Limit, left: Bearing) {
-  require is_best_start(left, pulls, limit)
+  require pulls.size <= faces and is_best_start(left, pulls, limit)
   require every edge in pulls { not all_within(pulls, edge.bearing, limit) }
   claim any luck: Luck {
     if choose(pulls, limit, luck) returns choice {

@@ -80,17 +80,19 @@ fn decide(
 ) -> compass.Bearing? {
   at = troop.baboons[member].at
   var pulls = pulls_at(at, troop.baboons[member].weighing, troop, orchard)
+  var was_compromising = troop.baboons[member].activity == :compromising
 
   // Two trees can stand in the same spot, if one was planted where the other was felled. The angle
   // between them never widens, so arriving ends a compromise too, and leaves no dot.
-  var was_compromising =
-    troop.baboons[member].activity == :compromising and not has_reached(at, pulls, troop, orchard)
   while pulls.size > 1 {
     match choice.choose(pulls, limit, troop.dice.below(choice.faces)) {
       :middle_course(_) if has_reached(at, pulls, troop, orchard) => break
       :middle_course(bearing) => return bearing
       :take_side(kept) => {
-        if replace(edit was_compromising, false) { events.push(:compromise_broke(at)) }
+        if replace(edit was_compromising, false) and not has_reached(at, pulls, troop, orchard) {
+          events.push(:compromise_broke(at))
+        }
+
         troop.baboons[member].weighing = kept.map(pull => pull.proposal)
         troop.since_side_taken = 0
         pulls = kept

@@ -39,7 +39,8 @@ pub fn tap(tab: BrowserTab, camera: Camera, at: Vec2) {
   tab.pointer_up()
 }
 
-// Drags the ground by some paces, from the middle of the window, and moves the twin's camera to match.
+// Drags the ground by some paces, from the middle of the window, and moves the twin's camera to
+// match.
 pub fn drag(tab: BrowserTab, edit camera: Camera, offset: Vec2) {
   point_at(tab, camera, camera.center)
   tab.pointer_down()
