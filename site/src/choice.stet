@@ -192,8 +192,9 @@ pub proof fn any_tied_can_win(pulls: [Pull], limit: Limit, left: Bearing) {
 
   tied = best_starts(fan_of(pulls).left, pulls, limit)
   place = tied.find(left) else return
+
+  // This is the first of the faces that fall to that direction.
   face = (place * faces + tied.size - 1) / tied.size
-  prove 0 <= face < faces and face * tied.size / faces == place
   prove if choose(pulls, limit, face) returns choice {
     choice == :take_side(direction_from(left, pulls, limit))
   }

@@ -28,7 +28,7 @@ pub fn skip(tab: BrowserTab, time: Duration) {
   wait(250ms)
 }
 
-pub fn point_at(tab: BrowserTab, camera: Camera, at: Vec2) {
+fn point_at(tab: BrowserTab, camera: Camera, at: Vec2) {
   pixel = camera.to_window(at)
   tab.point_at(css("canvas"), pixel.x, pixel.y)
 }
@@ -39,8 +39,7 @@ pub fn tap(tab: BrowserTab, camera: Camera, at: Vec2) {
   tab.pointer_up()
 }
 
-// Drags the ground by some paces, from the middle of the window, and moves the twin's camera to
-// match.
+// Drags the ground from the middle of the window, and moves the twin's camera to match.
 pub fn drag(tab: BrowserTab, edit camera: Camera, offset: Vec2) {
   point_at(tab, camera, camera.center)
   tab.pointer_down()
