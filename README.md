@@ -1,6 +1,6 @@
 # The Troop Makes Up Its Mind
 
-A savanna at dusk, with 235 troops of baboons, drawn by WebGPU. Hungry baboons propose a fruit tree by walking toward it and looking back. The others take a middle course until the proposals are too far apart, and then back the larger side. Their tracks build up into forks: gold where they compromised, a white dot where each one gave that up, and then the color of the fruit that it chose.
+A savanna at dusk, with 235 troops of baboons, drawn by WebGPU. Hungry baboons propose a fruit tree by walking toward it and looking back. The others take a middle course until the proposals are too far apart, and then pick the direction with the most supporters. Their tracks build up into forks: gold where they compromised, a white dot where each one gave that up, and then the color of the fruit that it chose.
 
 - **Plant** a tree, and half of each troop in sight learns of it. **Fell** one, and it's forgotten.
 - **Watch** a troop to see its votes, its lines of sight, and the dashed curve where its compromise will break.
@@ -15,9 +15,13 @@ stet prove   # proves the claims
 
 ## The rules
 
+A *direction* is any group of the open proposals that a follower is weighing which all fit within the set angle, as seen from where it stands. One proposal alone is a direction, and directions may overlap.
+
 **Proved of a follower's choice** (choice.stet), for any bearings in whole degrees and any numbers of supporters:
 - It compromises exactly when all of the proposals that it's weighing fit within the set angle. Its course is then within half that angle of each one, rounded up to a degree.
-- Otherwise it keeps some of the proposals and drops the rest. Those that it keeps have at least half of the supporters.
+- Otherwise it keeps one direction and drops the rest, so parties are only counted together when it could compromise between all of them.
+- No direction has more supporters than the one that it keeps, so it never drops a party that outnumbers all that it keeps.
+- Each of the directions that tie for the most supporters wins on some throw of the die. This one is proved for up to 360 proposals, and a troop has at most 18 members.
 - Between just two, the compromise is halfway, to the nearest degree. Beyond the angle, the one with more supporters wins.
 
 **Proved of a troop's council** (council.stet):
@@ -25,7 +29,8 @@ stet prove   # proves the claims
 - A proposal can be withdrawn exactly when its proposer is its only supporter, and then it can't be backed.
 
 **Only tested:**
-- That the animals act on those rules. Measuring the bearings, passing on the counts and walking the chosen way are all outside the proofs. Tests check that forks fall where geometry says they should.
+- That the animals act on those rules. Measuring the bearings, passing on the counts, throwing the die and walking the chosen way are all outside the proofs. Tests compare a follower's decisions with a slow model that tries every group, and check that forks fall where geometry says they should.
+- A follower takes the middle course within the direction that it keeps, or joins the party if there's only one. It chooses again when that direction grows too wide, so forks branch.
 - A proposer who attracts nobody turns back, and nobody goes on to a tree alone.
 - Rank changes nothing. The choice is never given a rank, and reversing all ranks changes nobody's path.
 - Only hungry baboons propose, and only trees that they remember.
@@ -36,8 +41,8 @@ The fading and the glow of tracks, the proposers' faint tracks, the lines of sig
 
 ## Where the brief was silent
 - A proposal points from where the follower stands to the proposer's tree, so the angle widens as the troop comes nearer. A proposer counts as its own first supporter, and one who wants a tree that's already proposed joins that party.
-- With three or more proposals, the middle course divides them into two sides. The follower takes the side with more supporters in all, and then compromises within it. So two small parties can outweigh one larger one, and forks branch again.
-- A coin settles a tie.
+- Tied directions are about equally likely to win.
+- A follower who comes within three paces of all the trees of its direction joins the largest of those parties. That takes a tree planted where another was just felled.
 - A losing party of two or more goes on to its own tree, and meets the rest at home. A lone proposer goes back to where it last saw the troop, and follows from there.
 - Followers meander a little and keep together. The way home leaves no track.
 - If the browser takes its GPU away, the world carries on, but its tracks are lost.

@@ -29,10 +29,19 @@ test "the keys change the tool, the pace and the angle" {
   expect tab.texts(css(".angle b")) == ["160°"]
 }
 
+test "beyond the set angle, the card says what the undecided do" {
+  tab = open_tab("/")
+  tab.type("Angle", "20")
+  wait(100ms)
+  expect tab.texts(css(".troop p"))
+    == ["The angle is too wide. They pick the direction with the most supporters."]
+}
+
 test "the help opens and closes" {
   tab = open_tab("/")
   tab.click("Help")
   expect tab.is_visible(css("h2", text: "How baboons decide"))
+  expect tab.screen().contains("pick the direction with the most supporters")
   tab.click("Close")
   expect not tab.is_visible(css("h2", text: "How baboons decide"))
 }

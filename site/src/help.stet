@@ -12,8 +12,12 @@ pub view Help(on.close) {
     </p>
     <p>
       "The nearer they come, the wider the angle grows. At the dashed curve it passes the angle "
-      "that you've set, and they take the side with more supporters. The silver-maned alpha counts "
-      "as one, like anyone else, and a proposer who attracts nobody turns back."
+      "that you've set, and they pick the direction with the most supporters. Parties count "
+      "together only if they all fit within that angle, and chance settles a tie."
+    </p>
+    <p>
+      "The silver-maned alpha counts as one, like anyone else, and a proposer who attracts nobody "
+      "turns back."
     </p>
     <p>"Try changing the angle, sweeping the tracks away, and running fast forward."</p>
     <shortcuts.Sheet class="wide-only" commands={controls.commands}/>

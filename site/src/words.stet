@@ -27,7 +27,7 @@ pub fn mood(troop_is: Mood) -> Text {
     :mustering => "The hungry ones walk off, and look back to see who'll come."
     :compromising(degrees) =>
       "The proposals are {degrees}° apart, so the undecided take a middle course."
-    :taking_sides => "The angle is too wide. They take the side with more supporters."
+    :taking_sides => "The angle is too wide. They pick the direction with the most supporters."
     :turning_back => "A proposer has attracted nobody, and turns back."
     :decided => "They've made up their minds."
     :feeding => "They've arrived, and are looking for fruit."
