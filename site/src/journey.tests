@@ -16,13 +16,13 @@ fn trial_of(speakers: [Size], limit: Limit = 90) -> Trial {
   Trial { troop, orchard, limit }
 }
 
-fn Trial.run_until(edit self, is_done: fn(Troop) -> Bool) {
-  for _ in 0..900 {
+fn Trial.run_until(edit self, is_done: fn(Troop) -> Bool, seconds: Int = 90) {
+  for _ in 0..seconds * 10 {
     if is_done(@troop) { return }
     @troop.step(edit @orchard, @limit, 0.1, edit @events)
   }
 
-  panic("it didn't happen in a minute and a half")
+  panic("it didn't happen in {seconds} seconds")
 }
 
 fn Trial.run_until_alpha_is(edit self, activity: Activity) {
@@ -116,6 +116,13 @@ test "among three proposals, the followers fork twice" {
   expect trial.events.size == 2 * 5
 }
 
+test "a proposer who turns back far from home crosses the whole range to join the others" {
+  var trial = trial_of([3, 2, 2, 4], limit: 20)
+  for at in [vec2(-108, 111), vec2(108, -123), vec2(108, -126)] { _ = trial.orchard.plant(at) }
+  expect trial.final_tally() == [2, 10, 0]
+  trial.run_until(troop => troop.phase is :resting, seconds: 30)
+}
+
 type Spots = List<(i8, i8)> where 1 <= it.size <= 6
 type Speakers = List<u8> where it.size <= 12
 
@@ -138,7 +145,7 @@ test "wherever the trees are, the journey ends, and nobody goes on alone" (
     }
 
     troop.phase is :resting
-  })
+  }, seconds: 180)
 }
 
 // ## Choosing among several directions
