@@ -26,6 +26,7 @@ pub type Council { pub readonly votes: List<Size?>, pub readonly proposals: List
 
 pub fn Council.new(members: Size) -> Council {
   claim result.votes.size == members and result.proposals.is_empty()
+  claim every vote in result.votes { vote is none }
 
   Council { votes: List.filled(members, none), proposals: [] }
 }
@@ -35,6 +36,8 @@ pub fn Council.is_undecided(self, member: Size) -> Bool {
 }
 
 pub fn Council.is_open(self, proposal: Size) -> Bool {
+  claim result == any vote in @votes { vote == some(proposal) }
+
   proposal < @proposals.size and @proposals[proposal].supporters > 0
 }
 
@@ -60,6 +63,7 @@ pub fn Council.back(edit self, member: Size, proposal: Size) -> ignorable Bool {
   claim result == (old @is_undecided(member) and old @is_open(proposal))
   claim if result { @votes[member] == some(proposal) } else { identical(self, old self) }
   claim only_changed(old @votes, @votes, member)
+  claim if result { only_recounted(old @proposals, @proposals, proposal, 1) }
 
   if not (@is_undecided(member) and @is_open(proposal)) { return false }
   @votes[member] = proposal
@@ -79,6 +83,7 @@ pub fn Council.withdraw(edit self, proposal: Size) -> ignorable Bool {
   }
 
   claim only_changed(old @votes, @votes, proposer)
+  claim if result { only_recounted(old @proposals, @proposals, proposal, -1) }
 
   if @proposals[proposal].supporters != 1 { return false }
   @votes[@proposals[proposal].proposer] = none
@@ -89,4 +94,14 @@ pub fn Council.withdraw(edit self, proposal: Size) -> ignorable Bool {
 spec fn only_changed(before: [Size?], after: [Size?], member: Int) -> Bool {
   after.size == before.size
     and every other in 0..before.size { other == member or after[other] == before[other] }
+}
+
+// Every proposal keeps its number, its tree and its proposer, and just one count changes.
+spec fn only_recounted(before: [Proposal], after: [Proposal], counted: Size, change: Int) -> Bool {
+  after.size == before.size and every number in 0..before.size {
+    after[number].tree == before[number].tree
+      and after[number].proposer == before[number].proposer
+      and after[number].supporters
+        == before[number].supporters + (if number == counted { change } else { 0 })
+  }
 }
