@@ -1,10 +1,5 @@
 // What each baboon does from moment to moment, between leaving the rock and coming back to it.
-import shading { Vec2, fract, noise, vec2 }
-import ./baboon { Baboon }
-import ./choice { Limit, Pull }
-import ./compass
-import ./orchard { Orchard }
-import ./troop { Troop }
+part of troop
 
 // Speeds are in paces a second.
 const amble: F32 = 6
@@ -17,7 +12,7 @@ const lead: F32 = 18
 // Something that the viewer is told of.
 pub type Event = compromise_broke(at: Vec2) | turned_back
 
-pub fn step(
+fn move_members(
   edit troop: Troop,
   edit orchard: Orchard,
   limit: Limit,
@@ -26,26 +21,60 @@ pub fn step(
 ) {
   audiences = List.filled_by(troop.council.proposals.size, proposal => troop.audience(proposal))
   for member in 0..troop.baboons.size {
+    invariant identical(troop.phase, old troop.phase)
+      and troop.baboons.size == old troop.baboons.size
+
     if is_following(troop.baboons[member]) {
-      course = decide(edit troop, member, orchard, limit, edit events)
-      if course is some(bearing) {
-        compromise(edit troop.baboons[member], bearing, audiences, seconds)
-      }
+      follow(edit troop, member, audiences, orchard, limit, seconds, edit events)
     }
 
-    match troop.baboons[member].activity {
-      :resting => troop.baboons[member].stand_still(seconds)
-      :compromising => {}
-      :leading => lead_on(edit troop, member, audiences, orchard, seconds)
-      :hoping => hope(edit troop, member, seconds, edit events)
-      :turning_back => turn_back(edit troop, member, seconds)
-      :marching => march(edit troop, member, orchard, seconds)
-      :feeding => feed(edit troop, member, edit orchard, seconds)
-      :going_home => go_home(edit troop.baboons[member], troop.home, seconds)
-    }
-
-    troop.baboons[member].step(seconds)
+    act(edit troop, member, audiences, edit orchard, seconds, edit events)
   }
+}
+
+fn act(
+  edit troop: Troop,
+  member: Size,
+  audiences: [Vec2?],
+  edit orchard: Orchard,
+  seconds: F32,
+  edit events: List<Event>,
+) {
+  proved require member < troop.baboons.size
+  proved require troop.phase is :traveling or every audience in audiences { audience is not none }
+  claim only_moved(old troop, troop, member)
+
+  match troop.baboons[member].activity {
+    :resting => troop.baboons[member].stand_still(seconds)
+    :compromising => {}
+    :leading => lead_on(edit troop, member, audiences, orchard, seconds)
+    :hoping => hope(edit troop, member, seconds, edit events)
+    :turning_back => turn_back(edit troop, member, seconds)
+    :marching => march(edit troop, member, orchard, seconds)
+    :feeding => feed(edit troop, member, edit orchard, seconds)
+    :going_home => go_home(edit troop.baboons[member], troop.home, seconds)
+  }
+
+  troop.baboons[member].step(seconds)
+}
+
+// A member's turn leaves the others as they were, and their votes too.
+spec fn only_moved(before: Troop, after: Troop, member: Size) -> Bool {
+  identical(after.phase, before.phase)
+    and after.baboons.size == before.baboons.size
+    and every other in 0..before.baboons.size {
+      other == member
+        or (identical(after.baboons[other], before.baboons[other])
+          and after.council.votes[other] == before.council.votes[other])
+    }
+}
+
+spec fn is_choosing(troop: Troop, member: Size) -> Bool {
+  member < troop.baboons.size and not troop.baboons[member].weighing.is_empty()
+}
+
+spec fn is_busy(troop: Troop, member: Size, activity: Activity) -> Bool {
+  member < troop.baboons.size and troop.baboons[member].activity == activity
 }
 
 // ## Followers
@@ -56,8 +85,26 @@ fn is_following(baboon: Baboon) -> Bool {
     and (baboon.activity != :resting or baboon.busy_for > baboon.quirk * 2.2)
 }
 
+fn follow(
+  edit troop: Troop,
+  member: Size,
+  audiences: [Vec2?],
+  orchard: Orchard,
+  limit: Limit,
+  seconds: F32,
+  edit events: List<Event>,
+) {
+  proved require is_choosing(troop, member)
+  claim only_moved(old troop, troop, member)
+
+  course = decide(edit troop, member, orchard, limit, edit events) else return
+  compromise(edit troop.baboons[member], course, audiences, seconds)
+}
+
 // The open proposals among these, as they look from one place.
 pub fn pulls_at(at: Vec2, proposals: [Size], troop: Troop, orchard: Orchard) -> List<Pull> {
+  claim every pull in result { troop.council.is_open(pull.proposal) }
+
   var pulls = List<Pull>()
   for number in proposals {
     if not troop.council.is_open(number) { continue }
@@ -78,6 +125,10 @@ fn decide(
   limit: Limit,
   edit events: List<Event>,
 ) -> compass.Bearing? {
+  proved require is_choosing(troop, member)
+  claim only_moved(old troop, troop, member)
+  claim (result is not none) == is_choosing(troop, member)
+
   at = troop.baboons[member].at
   var pulls = pulls_at(at, troop.baboons[member].weighing, troop, orchard)
   var was_compromising = troop.baboons[member].activity == :compromising
@@ -112,6 +163,9 @@ fn has_reached(at: Vec2, pulls: [Pull], troop: Troop, orchard: Orchard) -> Bool 
 
 // Backs the largest party that's left, or goes home if they've all given up.
 fn settle(edit troop: Troop, member: Size, pulls: [Pull]) {
+  proved require is_choosing(troop, member)
+  proved require every pull in pulls { troop.council.is_open(pull.proposal) }
+
   troop.baboons[member].weighing.clear()
   if pulls.max_by(pull => pull.supporters) is some(largest) {
     troop.council.back(member, largest.proposal)
@@ -151,6 +205,9 @@ fn tree_of(troop: Troop, member: Size) -> Size {
 
 // A leader keeps between the undecided and its tree, and every so often it stops to look back.
 fn lead_on(edit troop: Troop, member: Size, audiences: [Vec2?], orchard: Orchard, seconds: F32) {
+  proved require is_busy(troop, member, :leading)
+  proved require troop.phase is :traveling or every audience in audiences { audience is not none }
+
   proposal = vote_of(troop, member)
   tree_at = orchard.trees[tree_of(troop, member)].at
   is_alone = troop.council.proposals[proposal].supporters == 1
@@ -172,6 +229,8 @@ fn lead_on(edit troop: Troop, member: Size, audiences: [Vec2?], orchard: Orchard
 }
 
 fn hope(edit troop: Troop, member: Size, seconds: F32, edit events: List<Event>) {
+  proved require is_busy(troop, member, :hoping)
+
   proposal = vote_of(troop, member)
   edit baboon = troop.baboons[member]
   baboon.is_looking_back = true
@@ -189,6 +248,8 @@ fn hope(edit troop: Troop, member: Size, seconds: F32, edit events: List<Event>)
 
 // It goes back to where it last saw the others, and from there it's a follower like any other.
 fn turn_back(edit troop: Troop, member: Size, seconds: F32) {
+  proved require is_busy(troop, member, :turning_back)
+
   parting = troop.baboons[member].saw_troop_at
   if troop.baboons[member].walk_to(parting, stride, seconds) {
     troop.baboons[member].weighing = troop.all_proposals()
@@ -198,6 +259,8 @@ fn turn_back(edit troop: Troop, member: Size, seconds: F32) {
 // ## Once it's decided
 
 fn march(edit troop: Troop, member: Size, orchard: Orchard, seconds: F32) {
+  proved require is_busy(troop, member, :marching)
+
   tree_at = orchard.trees[tree_of(troop, member)].at
   edit baboon = troop.baboons[member]
   ahead = (tree_at - baboon.at).normalize_or_zero()
@@ -209,6 +272,8 @@ fn march(edit troop: Troop, member: Size, orchard: Orchard, seconds: F32) {
 }
 
 fn feed(edit troop: Troop, member: Size, edit orchard: Orchard, seconds: F32) {
+  proved require is_busy(troop, member, :feeding)
+
   tree = tree_of(troop, member)
   edit baboon = troop.baboons[member]
   baboon.walk_to(orchard.trees[tree].at + baboon.seat * vec2(1, 0.6) + vec2(0, 2), amble, seconds)

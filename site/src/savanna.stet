@@ -38,7 +38,7 @@ fn plant_grove(edit troop: Troop, facing: F32, edit orchard: Orchard, edit dice:
   })
 
   // Each baboon learns the trees in a different order, so they have different favorites.
-  for member, edit baboon in troop.baboons {
-    for place in 0..count { baboon.learn(grove[(member + place) % count]) }
+  for member in 0..troop.baboons.size {
+    for place in 0..count { troop.teach(member, grove[(member + place) % count]) }
   }
 }

@@ -1,11 +1,13 @@
 // A troop's round: it rests at its rock, hears proposals, makes the journey and comes home.
-import shading { Vec2 }
-import ./baboon { Baboon }
-import ./choice { Limit }
+import shading { Vec2, fract, noise, vec2 }
+import ./baboon { Activity, Baboon }
+import ./choice { Limit, Pull }
+import ./compass
 import ./council { Council }
 import ./dice { Dice }
-import ./journey { Event }
 import ./orchard { Orchard }
+
+part journey
 
 // After the first proposal, the others have this long to make theirs before anyone follows.
 const muster_seconds: F32 = 3
@@ -13,14 +15,45 @@ const muster_seconds: F32 = 3
 pub type Phase = resting | mustering(seconds_left: F32) | traveling
 
 // A member is known, here and in the council, by its place in `baboons`.
-pub data Troop {
-  home: Vec2,
-  baboons: List<Baboon>,
-  council: Council,
+pub type Troop {
+  pub readonly home: Vec2,
+  pub readonly baboons: List<Baboon>,
+  pub readonly council: Council,
   dice: Dice,
-  phase: Phase = :resting,
-  since_side_taken: F32 = F32.infinity(),  // In seconds.
+  pub readonly phase: Phase = :resting,
+  pub readonly since_side_taken: F32 = F32.infinity(),  // In seconds.
 }
+  // The council is made of this troop's members, and nobody else.
+  claim @council.votes.size == @baboons.size
+  // Whoever acts for a party is counted in one.
+  claim every member, baboon in @baboons {
+    if baboon.activity is :leading | :hoping | :marching | :feeding {
+      @council.votes[member] is not none
+    }
+  }
+  // Whoever is still choosing, or has given up its own proposal, counts toward none.
+  claim every member, baboon in @baboons {
+    if baboon.activity is :compromising | :turning_back or not baboon.weighing.is_empty() {
+      @council.votes[member] is none
+    }
+  }
+  // A proposer who has attracted nobody can only lead or wait. It may lead all the way to a near
+  // tree, but it doesn't march, eat or go home while its proposal stands.
+  claim every member, baboon in @baboons {
+    if @council.votes[member] is some(proposal) and @council.proposals[proposal].supporters == 1 {
+      baboon.activity is :leading | :hoping
+    }
+  }
+  // Nobody is left on a middle course with nothing to choose between.
+  claim every baboon in @baboons {
+    if baboon.activity == :compromising { not baboon.weighing.is_empty() }
+  }
+  // Nobody follows, or gives up, until everyone has had the chance to speak.
+  claim if @phase is not :traveling {
+    every baboon in @baboons {
+      baboon.activity is :resting | :leading and baboon.weighing.is_empty()
+    }
+  }
 
 pub fn Troop.new(home: Vec2, members: Size, seed: Int) -> Troop {
   var dice = Dice(seed)
@@ -54,7 +87,7 @@ pub fn Troop.step(
   }
 
   @since_side_taken += seconds
-  journey.step(edit self, edit orchard, limit, seconds, edit events)
+  move_members(edit self, edit orchard, limit, seconds, edit events)
 }
 
 // Only every other member notices a new tree, so the troop has something to disagree about.
@@ -62,8 +95,17 @@ pub fn Troop.notice(edit self, tree: Size) {
   for member in tree % 2..@baboons.size by 2 { @baboons[member].learn(tree) }
 }
 
+pub fn Troop.teach(edit self, member: Size, tree: Size) { @baboons[member].learn(tree) }
+
+pub fn Troop.forget(edit self, tree: Size) {
+  for edit baboon in @baboons { baboon.forget(tree) }
+}
+
 // `readiness` is the chance that a very hungry member speaks up.
 fn Troop.invite_proposals(edit self, readiness: F32) {
+  proved require @phase is not :traveling
+  claim identical(@phase, old @phase)
+
   for member in 0..@baboons.size {
     if @council.is_undecided(member) and @dice.chance(readiness * @baboons[member].eagerness()) {
       if @baboons[member].fancy(edit @dice) is some(tree) { @speak_for(member, tree) }
@@ -73,6 +115,8 @@ fn Troop.invite_proposals(edit self, readiness: F32) {
 
 // The member walks off toward a tree. If that tree has been proposed already, it joins that party.
 pub fn Troop.speak_for(edit self, member: Size, tree: Size) {
+  proved require @phase is not :traveling
+
   is_heard = match @council.proposals.find_where(proposal => proposal.tree == tree) {
     some(proposal) => @council.back(member, proposal)
     none => @council.propose(member, tree)
@@ -86,6 +130,8 @@ pub fn Troop.speak_for(edit self, member: Size, tree: Size) {
 
 // Everyone who hasn't spoken begins to weigh all of the proposals.
 pub fn Troop.set_out(edit self) {
+  proved require @phase is not :traveling
+
   @phase = :traveling
   for member in 0..@baboons.size {
     if not @council.is_undecided(member) { continue }

@@ -1,4 +1,7 @@
-import shading { vec2 }
+pub fn reverse_ranks(edit troop: Troop) {
+  lowest = troop.baboons.size - 1
+  for edit baboon in troop.baboons { baboon.rank = lowest - baboon.rank }
+}
 
 // Runs a troop through several musters with its hunger held steady, and returns the trees proposed.
 fn proposed_by(hunger: F32, remembered: [Size]) -> Set<Size> {

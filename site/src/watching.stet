@@ -3,9 +3,8 @@ import math
 import shading { Vec2 }
 import ./choice { Fan, Limit }
 import ./compass { clockwise }
-import ./journey
 import ./orchard { Orchard, Species, Tree }
-import ./troop { Troop }
+import ./troop { Troop, pulls_at }
 
 // The choice that faces the foremost undecided follower. Its trees are in order from left to right,
 // and there are at least two.
@@ -16,7 +15,7 @@ pub fn dilemma_of(troop: Troop, orchard: Orchard, lag: F32 = 0) -> Dilemma? {
   // The lower its quirk, the sooner a baboon gets up.
   undecided = troop.baboons.filter(baboon => not baboon.weighing.is_empty())
   foremost = try undecided.min_by(baboon => baboon.quirk.ordered_bits())
-  pulls = journey.pulls_at(foremost.at, foremost.weighing, troop, orchard)
+  pulls = pulls_at(foremost.at, foremost.weighing, troop, orchard)
   if pulls.size < 2 { return none }
 
   fan = choice.fan_of(pulls)

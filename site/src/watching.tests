@@ -1,5 +1,5 @@
 import shading { vec2 }
-import ./journey { Event }
+import ./troop { Event }
 
 // The alpha has proposed a fig to the southeast, and two others a waterberry to the northeast.
 fn debate() -> (Troop, Orchard) {

@@ -1,12 +1,11 @@
 // The whole simulation. It's plain data on the CPU, and knows nothing of how it's drawn.
 import shading { Vec2 }
 import ./choice { Limit }
-import ./journey { Event }
 import ./orchard { Orchard, Species }
 import ./ripple { Ripple }
 import ./savanna
 import ./tracks { Mark, Pen }
-import ./troop { Troop }
+import ./troop { Event, Troop }
 
 // Baboons think ten times a second. The picture glides between those steps.
 pub const step_seconds: F32 = 0.1
@@ -122,9 +121,7 @@ fn World.novel_species(self, at: Vec2) -> Species {
 pub fn World.fell(edit self, at: Vec2, reach: F32) -> Outcome {
   number = @orchard.nearest(at, reach) else return :no_tree
   @orchard.fell(number)
-  for edit troop in @troops {
-    for edit baboon in troop.baboons { baboon.forget(number) }
-  }
+  for edit troop in @troops { troop.forget(number) }
 
   tree = @orchard.trees[number]
   @ripples.push(Ripple { at: tree.at, reach: 18, species: tree.species })

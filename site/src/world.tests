@@ -1,3 +1,5 @@
+import ./troop { reverse_ranks }
+
 fn World.run_for(edit self, seconds: Int) {
   for _ in 0..seconds * 10 { @step() }
 }
@@ -21,11 +23,7 @@ test "there are hundreds of troops, and every baboon has more than one tree to t
 
 test "turning the ranks upside down changes nobody's path" {
   var usual = small_world(), upset = small_world()
-  for edit troop in upset.troops {
-    lowest = troop.baboons.size - 1
-    for edit baboon in troop.baboons { baboon.rank = lowest - baboon.rank }
-  }
-
+  for edit troop in upset.troops { reverse_ranks(edit troop) }
   usual.run_for(60)
   upset.run_for(60)
   expect usual.totals.broken_compromises > 100 and usual.totals.turned_back > 5
