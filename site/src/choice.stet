@@ -109,6 +109,30 @@ fn best_starts(first: Bearing, pulls: [Pull], limit: Limit) -> List<Bearing> {
   starts.filter(left => support_from(left, pulls, limit) == most)
 }
 
+pub spec fn fit_within(pulls: [Pull], limit: Limit) -> Bool {
+  any edge in pulls { all_within(pulls, edge.bearing, limit) }
+}
+
+// What a follower may keep of the pulls. `none_is_larger` shows that no direction has more
+// supporters than this one.
+pub spec fn is_largest_direction(kept: [Pull], pulls: [Pull], limit: Limit) -> Bool {
+  any left: Bearing {
+    is_best_start(left, pulls, limit)
+      and kept == pulls.filter(pull => clockwise(left, pull.bearing) <= limit)
+  }
+}
+
+// The course runs down the middle of the narrowest fan that holds the pulls, to the nearest degree.
+pub spec fn is_middle_course(course: Bearing, pulls: [Pull]) -> Bool {
+  every edge in pulls {
+    every width: Bearing {
+      if all_within(pulls, edge.bearing, width) {
+        every pull in pulls { 2 * angle_between(course, pull.bearing) <= width + 1 }
+      }
+    }
+  }
+}
+
 pub fn choose(pulls: [Pull], limit: Limit, luck: Luck) -> Choice {
   require not pulls.is_empty()
 
@@ -120,6 +144,13 @@ pub fn choose(pulls: [Pull], limit: Limit, luck: Luck) -> Choice {
   claim if result is :middle_course(course) {
     every pull in pulls { 2 * angle_between(course, pull.bearing) <= limit + 1 }
   }
+
+  // It favors no party, however large. With nothing dropped, all of them are the largest direction.
+  claim if result is :middle_course(course) {
+    is_middle_course(course, pulls) and is_largest_direction(pulls, pulls, limit)
+  }
+
+  claim if result is :take_side(kept) { is_largest_direction(kept, pulls, limit) }
 
   // Parties are only counted together when a follower could compromise between all of them.
   claim if result is :take_side(kept) {
@@ -137,10 +168,27 @@ pub fn choose(pulls: [Pull], limit: Limit, luck: Luck) -> Choice {
   }
 
   fan = fan_of(pulls)
+  prove every edge in pulls {
+    every width: Bearing {
+      if all_within(pulls, edge.bearing, width) { fan.width <= width }
+    }
+  }
+
+  prove every pull in pulls {
+    2 * angle_between(fan.middle(), pull.bearing) <= fan.width + 1
+  }
+
   if fan.width <= limit { return :middle_course(fan.middle()) }
 
   tied = best_starts(fan.left, pulls, limit)
   :take_side(direction_from(tied[luck * tied.size / faces], pulls, limit))
+}
+
+pub proof fn one_is_largest(pulls: [Pull], limit: Limit) {
+  require pulls.size == 1
+  claim is_largest_direction(pulls, pulls, limit)
+
+  prove is_best_start(pulls[0].bearing, pulls, limit)
 }
 
 // No direction has more supporters than the one that's kept, whichever of the proposals it's made
@@ -151,11 +199,24 @@ pub proof fn keeps_the_most(pulls: [Pull], limit: Limit, luck: Luck, group: [Pul
     support(pulls.filter(pull => group.has(pull))) <= support(kept)
   }
 
-  // The whole group lies in the direction that starts at its leftmost member.
   :take_side(chosen) = choose(pulls, limit, luck) else return
-  prove every edge in pulls {
-    support_within(pulls, edge.bearing, limit) <= support(chosen)
-  }
+  none_is_larger(chosen, pulls, limit, group, left)
+}
+
+// The same is true of whatever `is_largest_direction` allows, and that is itself a direction.
+pub proof fn none_is_larger(
+  kept: [Pull],
+  pulls: [Pull],
+  limit: Limit,
+  group: [Pull],
+  left: Bearing,
+) {
+  require is_largest_direction(kept, pulls, limit) and all_within(group, left, limit)
+  claim support(pulls.filter(pull => group.has(pull))) <= support(kept)
+  claim fit_within(kept, limit) and every pull in kept { pulls.has(pull) }
+
+  // The whole group lies in the direction that starts at its leftmost member.
+  prove every edge in pulls { support_within(pulls, edge.bearing, limit) <= support(kept) }
 
   members = pulls.filter(pull => group.has(pull))
   leftmost = members.min_by(pull => clockwise(left, pull.bearing)) else return

@@ -101,9 +101,26 @@ fn follow(
   compromise(edit troop.baboons[member], course, audiences, seconds)
 }
 
+// The pulls are the open proposals among these, in order, with none left out.
+spec fn are_the_open_ones(pulls: [Pull], proposals: [Size], council: Council) -> Bool {
+  pulls.map(pull => pull.proposal) == proposals.filter(number => council.is_open(number))
+}
+
+spec fn tree_behind(pull: Pull, troop: Troop, orchard: Orchard) -> Tree? {
+  orchard.trees.get((try troop.council.proposals.get(pull.proposal)).tree)
+}
+
 // The open proposals among these, as they look from one place.
 pub fn pulls_at(at: Vec2, proposals: [Size], troop: Troop, orchard: Orchard) -> List<Pull> {
-  claim every pull in result { troop.council.is_open(pull.proposal) }
+  claim are_the_open_ones(result, proposals, troop.council)
+
+  // Each one points to its own tree, and pulls with all of the members who vote for it.
+  claim every pull in result {
+    troop.council.is_open(pull.proposal)
+      and pull.supporters == troop.council.votes.count(vote => vote == some(pull.proposal))
+      and tree_behind(pull, troop, orchard) is some(tree)
+      and pull.bearing == compass.bearing_of(tree.at - at)
+  }
 
   var pulls = List<Pull>()
   for number in proposals {
@@ -126,8 +143,30 @@ fn decide(
   edit events: List<Event>,
 ) -> compass.Bearing? {
   proved require is_choosing(troop, member)
+  spec place = old troop.baboons[member].at
+  spec seen = pulls_at(place, old troop.baboons[member].weighing, old troop, orchard)
   claim only_moved(old troop, troop, member)
   claim (result is not none) == is_choosing(troop, member)
+  claim if seen.is_empty() { result is none and is_busy(troop, member, :going_home) }
+
+  // It goes on weighing just one of the largest directions, and takes the middle course through it.
+  claim if result is some(course) {
+    any kept: List<Pull> {
+      is_largest_direction(kept, seen, limit)
+        and kept.size > 1
+        and are_the_open_ones(kept, troop.baboons[member].weighing, troop.council)
+        and is_middle_course(course, kept)
+    }
+  }
+
+  // It joins a party only once that direction has no other, or it has come to all of their trees.
+  claim if result is none and not seen.is_empty() {
+    any kept: List<Pull> {
+      is_largest_direction(kept, seen, limit)
+        and (kept.size == 1 or has_reached(place, kept, old troop, orchard))
+        and has_joined_largest(troop, member, kept)
+    }
+  }
 
   at = troop.baboons[member].at
   var pulls = pulls_at(at, troop.baboons[member].weighing, troop, orchard)
@@ -136,6 +175,11 @@ fn decide(
   // Two trees can stand in the same spot, if one was planted where the other was felled. The angle
   // between them never widens, so arriving ends a compromise too, and leaves no dot.
   while pulls.size > 1 {
+    invariant pulls == seen
+      or (is_largest_direction(pulls, seen, limit) and fit_within(pulls, limit))
+    invariant identical(troop.council, old troop.council)
+    invariant are_the_open_ones(pulls, troop.baboons[member].weighing, troop.council)
+
     match choice.choose(pulls, limit, troop.dice.below(choice.faces)) {
       :middle_course(_) if has_reached(at, pulls, troop, orchard) => break
       :middle_course(bearing) => return bearing
@@ -146,25 +190,43 @@ fn decide(
 
         troop.baboons[member].weighing = kept.map(pull => pull.proposal)
         troop.since_side_taken = 0
+        prove every pull in kept { troop.council.is_open(pull.proposal) }
+        proof filter_all(troop.baboons[member].weighing, number => troop.council.is_open(number))
         pulls = kept
       }
     }
   }
 
+  proof if seen.size == 1 { choice.one_is_largest(seen, limit) }
+  prove seen.is_empty() or is_largest_direction(pulls, seen, limit)
   settle(edit troop, member, pulls)
   none
 }
 
 fn has_reached(at: Vec2, pulls: [Pull], troop: Troop, orchard: Orchard) -> Bool {
+  claim result == every pull in pulls {
+    tree_behind(pull, troop, orchard) is some(tree) and (tree.at - at).length() < 3
+  }
+
   pulls.all(
     pull => (orchard.trees[troop.council.proposals[pull.proposal].tree].at - at).length() < 3
   )
+}
+
+spec fn has_joined_largest(troop: Troop, member: Size, pulls: [Pull]) -> Bool {
+  is_busy(troop, member, :marching) and any joined in pulls {
+    troop.council.votes[member] == some(joined.proposal)
+      and every pull in pulls { pull.supporters <= joined.supporters }
+  }
 }
 
 // Backs the largest party that's left, or goes home if they've all given up.
 fn settle(edit troop: Troop, member: Size, pulls: [Pull]) {
   proved require is_choosing(troop, member)
   proved require every pull in pulls { troop.council.is_open(pull.proposal) }
+  claim only_moved(old troop, troop, member) and not is_choosing(troop, member)
+  claim if pulls.is_empty() { is_busy(troop, member, :going_home) }
+  claim if not pulls.is_empty() { has_joined_largest(troop, member, pulls) }
 
   troop.baboons[member].weighing.clear()
   if pulls.max_by(pull => pull.supporters) is some(largest) {

@@ -1,11 +1,11 @@
 // A troop's round: it rests at its rock, hears proposals, makes the journey and comes home.
 import shading { Vec2, fract, noise, vec2 }
 import ./baboon { Activity, Baboon }
-import ./choice { Limit, Pull }
+import ./choice { Limit, Pull, fit_within, is_largest_direction, is_middle_course }
 import ./compass
 import ./council { Council }
 import ./dice { Dice }
-import ./orchard { Orchard }
+import ./orchard { Orchard, Tree }
 
 part journey
 
