@@ -9,6 +9,9 @@ const trot: F32 = 13
 // A leader goes no farther than this from those whom it hopes to attract.
 const lead: F32 = 18
 
+// A proposer who's been left alone waits this long before it gives up.
+const last_look_seconds: F32 = 1.5
+
 // Something that the viewer is told of.
 pub type Event = compromise_broke(at: Vec2) | turned_back
 
@@ -19,10 +22,18 @@ fn move_members(
   seconds: F32,
   edit events: List<Event>,
 ) {
+  claim every member in 0..troop.baboons.size {
+    gives_up_in_time(old troop, troop, member, seconds)
+  }
+
+  claim identical(troop.phase, old troop.phase) and troop.baboons.size == old troop.baboons.size
+
   audiences = List.filled_by(troop.council.proposals.size, proposal => troop.audience(proposal))
   for member in 0..troop.baboons.size {
     invariant identical(troop.phase, old troop.phase)
       and troop.baboons.size == old troop.baboons.size
+    invariant every later in member..troop.baboons.size { is_untouched(old troop, troop, later) }
+    invariant every earlier in 0..member { gives_up_in_time(old troop, troop, earlier, seconds) }
 
     if is_following(troop.baboons[member]) {
       follow(edit troop, member, audiences, orchard, limit, seconds, edit events)
@@ -43,6 +54,27 @@ fn act(
   proved require member < troop.baboons.size
   proved require troop.phase is :traveling or every audience in audiences { audience is not none }
   claim only_moved(old troop, troop, member)
+  spec vote = old troop.council.votes[member]
+  claim if is_busy(old troop, member, :leading) and vote is some(proposal) {
+    troop.council.votes[member] == vote
+      and audiences.get(proposal) is some(audience)
+      and if audience is none {
+        troop.baboons[member].activity is :hoping | :marching
+      } else {
+        is_busy(troop, member, :leading)
+      }
+  }
+
+  claim if is_busy(old troop, member, :hoping) {
+    gives_up_in_time(old troop, troop, member, seconds)
+  }
+
+  // Nobody leaves a party, except a proposer who is alone in it and turns back.
+  claim troop.council.votes[member] == vote
+    or (vote is some(proposal)
+      and old troop.council.proposals[proposal].supporters == 1
+      and not troop.council.is_open(proposal)
+      and is_busy(troop, member, :turning_back))
 
   match troop.baboons[member].activity {
     :resting => troop.baboons[member].stand_still(seconds)
@@ -63,10 +95,15 @@ spec fn only_moved(before: Troop, after: Troop, member: Size) -> Bool {
   identical(after.phase, before.phase)
     and after.baboons.size == before.baboons.size
     and every other in 0..before.baboons.size {
-      other == member
-        or (identical(after.baboons[other], before.baboons[other])
-          and after.council.votes[other] == before.council.votes[other])
+      other == member or is_untouched(before, after, other)
     }
+}
+
+spec fn is_untouched(before: Troop, after: Troop, member: Size) -> Bool {
+  member < before.baboons.size
+    and member < after.baboons.size
+    and identical(after.baboons[member], before.baboons[member])
+    and after.council.votes[member] == before.council.votes[member]
 }
 
 spec fn is_choosing(troop: Troop, member: Size) -> Bool {
@@ -257,6 +294,24 @@ fn meander(baboon: Baboon) -> F32 {
 
 // ## Proposers
 
+// What one step does to a proposer. It leads for as long as anyone might back it, and then takes a
+// last look, after which it turns back. It may march instead, but by Troop's claims only in
+// company.
+spec fn gives_up_in_time(before: Troop, after: Troop, member: Size, seconds: F32) -> Bool {
+  was = before.baboons.get(member) else return false
+  now = after.baboons.get(member) else return false
+  proposal = before.council.votes[member] else return true
+  stands_by_it = after.council.votes[member] == some(proposal)
+  match was.activity {
+    :leading if before.may_attract(proposal) => stands_by_it and now.activity == :leading
+    :leading => stands_by_it and now.activity is :hoping | :marching
+    :hoping if was.busy_for < last_look_seconds =>
+      stands_by_it and now.activity == :hoping and identical(now.busy_for, was.busy_for + seconds)
+    :hoping => now.activity == :turning_back or (stands_by_it and now.activity == :marching)
+    else => stands_by_it
+  }
+}
+
 fn vote_of(troop: Troop, member: Size) -> Size {
   troop.council.votes[member] else panic("a baboon is acting for a party that it isn't in")
 }
@@ -297,7 +352,7 @@ fn hope(edit troop: Troop, member: Size, seconds: F32, edit events: List<Event>)
   edit baboon = troop.baboons[member]
   baboon.is_looking_back = true
   baboon.stand_still(seconds)
-  if baboon.busy_for < 1.5 { return }
+  if baboon.busy_for < last_look_seconds { return }
 
   // The council refuses if a straggler has joined in the meantime.
   if troop.council.withdraw(proposal) {

@@ -69,6 +69,16 @@ pub fn Troop.step(
   seconds: F32,
   edit events: List<Event>,
 ) {
+  // A proposer who attracts nobody turns back.
+  claim if old @phase is :traveling and @phase is :traveling {
+    every member in 0..@baboons.size { gives_up_in_time(old self, self, member, seconds) }
+  }
+
+  // A journey isn't over until everyone is home.
+  claim if old @phase is :traveling and @phase is not :traveling {
+    every baboon in old @baboons { baboon.activity == :resting and baboon.weighing.is_empty() }
+  }
+
   match @phase {
     :resting => {
       @invite_proposals(0.025 * seconds)
@@ -149,8 +159,14 @@ pub fn Troop.destination(self, member: Size) -> Size? {
   @council.proposals[try @council.votes[member]].tree
 }
 
+spec fn Troop.may_attract(self, proposal: Size) -> Bool {
+  @phase is not :traveling or any baboon in @baboons { baboon.weighing.has(proposal) }
+}
+
 // The middle of those who might still back a proposal, or none if nobody might.
 pub fn Troop.audience(self, proposal: Size) -> Vec2? {
+  claim (result is not none) == @may_attract(proposal)
+
   if @phase is not :traveling { return @home }
 
   var sum = Vec2.zero(), count = 0
