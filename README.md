@@ -31,7 +31,7 @@ A *direction* is any group of the open proposals that a follower is weighing whi
 **Only tested:**
 - That the animals act on those rules. Measuring the bearings, passing on the counts, throwing the die and walking the chosen way are all outside the proofs. Tests compare a follower's decisions with a slow model that tries every group, and check that forks fall where geometry says they should.
 - A follower takes the middle course within the direction that it keeps, or joins the party if there's only one. It chooses again when that direction grows too wide, so forks branch.
-- A proposer who attracts nobody turns back, and nobody goes on to a tree alone.
+- A proposer who attracts nobody turns back, and nobody marches or eats alone. A lone proposer walks ahead of the undecided, so it may get as far as its tree, and wait there before it turns back.
 - Rank changes nothing. The choice is never given a rank, and reversing all ranks changes nobody's path.
 - Only hungry baboons propose, and only trees that they remember.
 - Journeys end, on generated layouts of trees and at any angle.

@@ -95,7 +95,7 @@ test "the troop comes home fed, and each animal has eaten one fruit" {
   var trial = trial_of([north, north, south, south, south])
   trial.run_until(troop => troop.phase is :resting)
   expect trial.troop.baboons.all(baboon => baboon.at.length() < 12 and baboon.hunger < 0.7)
-  expect trial.orchard.trees.map(tree => orchard.full_crop - tree.fruit) == [2, 10]
+  expect trial.fruit_eaten() == [2, 10]
   expect trial.troop.council.proposals.is_empty()
 }
 
@@ -126,15 +126,30 @@ test "a proposer who turns back far from home crosses the whole range to join th
 type Spots = List<(i8, i8)> where 1 <= it.size <= 6
 type Speakers = List<u8> where it.size <= 12
 
-test "wherever the trees are, the journey ends, and nobody goes on alone" (
+fn trial_on(spots: Spots, speakers: Speakers, limit: Limit) -> Trial {
+  var trial = trial_of(speakers.map(tree => Size(2 + tree % spots.size)), limit: limit)
+  for (x, y) in spots { _ = trial.orchard.plant(vec2(F32(x), F32(y))) }
+  trial
+}
+
+fn is_alone(troop: Troop, member: Size) -> Bool {
+  vote = troop.council.votes[member]
+  vote is not none and troop.council.votes.count(other => other == vote) == 1
+}
+
+fn Trial.fruit_eaten(self) -> List<Int> {
+  @orchard.trees.map(tree => orchard.full_crop - tree.fruit)
+}
+
+test "wherever the trees are, the journey ends, and nobody marches or eats alone" (
   spots: Spots,
   speakers: Speakers,
   limit: Limit,
 ) {
-  var trial = trial_of(speakers.map(tree => Size(2 + tree % spots.size)), limit: limit)
-  for (x, y) in spots { _ = trial.orchard.plant(vec2(F32(x), F32(y))) }
+  var trial = trial_on(spots, speakers, limit), proposals = trial.troop.council.proposals
   trial.run_until(troop => {
     for member, baboon in troop.baboons {
+      if is_alone(troop, member) { expect baboon.activity is :leading | :hoping }
       if baboon.activity is :marching | :feeding {
         expect troop.council.proposals[vote_of(troop, member)].supporters > 1
       }
@@ -144,8 +159,57 @@ test "wherever the trees are, the journey ends, and nobody goes on alone" (
       }
     }
 
+    if troop.phase is :traveling { proposals = troop.council.proposals }
     troop.phase is :resting
   }, seconds: 180)
+
+  // Each proposer either ate with its whole party, or turned back and left its tree untouched.
+  for proposal in proposals {
+    expect proposal.supporters != 1 and trial.fruit_eaten()[proposal.tree] == proposal.supporters
+  }
+
+  expect trial.events.count(event => event is :turned_back)
+    == proposals.count(proposal => proposal.supporters == 0)
+}
+
+test "a lone proposer gives up within two seconds of losing its audience, and walks back" (
+  spots: Spots,
+  speakers: Speakers,
+  limit: Limit,
+) {
+  var trial = trial_on(spots, speakers, limit)
+  var steps_forsaken = List.filled(12, 0), last_step = trial.troop.baboons
+  trial.run_until(troop => {
+    for member, baboon in troop.baboons {
+      is_forsaken = is_alone(troop, member)
+        and not troop.baboons.any(other => other.weighing.has(vote_of(troop, member)))
+      steps_forsaken[member] = if is_forsaken { steps_forsaken[member] + 1 } else { 0 }
+      expect steps_forsaken[member] <= 20
+
+      // It has arrived once it's within two paces, and takes one more step before it decides.
+      was = last_step[member]
+      if was.activity == :turning_back and baboon.activity != :turning_back {
+        expect (was.at - was.saw_troop_at).length() < 4
+      }
+    }
+
+    last_step = troop.baboons
+    troop.phase is :resting
+  }, seconds: 180)
+}
+
+test "a lone proposer may lead all the way to a near tree, but turns back without eating" {
+  var trial = trial_of([2, south, south])
+  near_tree = vec2(12, -3)
+  _ = trial.orchard.plant(near_tree)
+  trial.troop.baboons[0].seat = Vec2.zero()
+  trial.run_until_alpha_is(:hoping)
+  expect (trial.troop.baboons[0].at - near_tree).length() < 3 and is_alone(trial.troop, 0)
+
+  trial.run_until_alpha_is(:turning_back)
+  expect trial.final_tally() == [0, 12]
+  trial.run_until(troop => troop.phase is :resting)
+  expect trial.fruit_eaten() == [0, 12, 0]
 }
 
 // ## Choosing among several directions
