@@ -90,10 +90,19 @@ pub fn Baboon.think_less_of(edit self, tree: Size) {
 }
 
 // How much it wants to be off, from 0 to 1.
-pub fn Baboon.eagerness(self) -> F32 { smoothstep(peckish, 0.75, @hunger) }
+pub fn Baboon.eagerness(self) -> F32 {
+  claim @hunger > peckish or result == 0
+
+  smoothstep(peckish, 0.75, @hunger)
+}
 
 // The tree that it would go to today, which is more often its favorite than any other.
 pub fn Baboon.fancy(self, edit dice: Dice) -> Size? {
+  claim match result {
+    some(tree) => @remembered.has(tree)
+    none => @remembered.is_empty()
+  }
+
   favorite = try @remembered.first()
   if dice.chance(0.3) { favorite } else { @remembered[dice.below(@remembered.size)] }
 }

@@ -14,7 +14,11 @@ pub fn Dice.roll(edit self) -> F32 {
 
 pub fn Dice.between(edit self, low: F32, high: F32) -> F32 { shading.mix(low, high, @roll()) }
 
-pub fn Dice.chance(edit self, probability: F32) -> Bool { @roll() < probability }
+pub fn Dice.chance(edit self, probability: F32) -> Bool {
+  claim if result { probability > 0 }
+
+  @roll() < probability
+}
 
 pub fn Dice.below(edit self, count: Size) -> Size {
   require count > 0

@@ -1,6 +1,6 @@
 // A troop's round: it rests at its rock, hears proposals, makes the journey and comes home.
 import shading { Vec2, fract, noise, vec2 }
-import ./baboon { Activity, Baboon }
+import ./baboon { Activity, Baboon, peckish }
 import ./choice { Limit, Pull, fit_within, is_largest_direction, is_middle_course }
 import ./compass
 import ./council { Council }
@@ -48,11 +48,17 @@ pub type Troop {
   claim every baboon in @baboons {
     if baboon.activity == :compromising { not baboon.weighing.is_empty() }
   }
+  // No tree is proposed twice, which would split its party.
+  claim every later in 0..@council.proposals.size {
+    every earlier in 0..later {
+      @council.proposals[earlier].tree != @council.proposals[later].tree
+    }
+  }
   // Nobody follows, or gives up, until everyone has had the chance to speak.
   claim if @phase is not :traveling {
-    every baboon in @baboons {
+    (every baboon in @baboons {
       baboon.activity is :resting | :leading and baboon.weighing.is_empty()
-    }
+    }) and every proposal in @council.proposals { proposal.supporters > 0 }
   }
 
 pub fn Troop.new(home: Vec2, members: Size, seed: Int) -> Troop {
@@ -117,6 +123,8 @@ fn Troop.invite_proposals(edit self, readiness: F32) {
   claim identical(@phase, old @phase)
 
   for member in 0..@baboons.size {
+    invariant identical(@phase, old @phase) and @baboons.size == old @baboons.size
+
     if @council.is_undecided(member) and @dice.chance(readiness * @baboons[member].eagerness()) {
       if @baboons[member].fancy(edit @dice) is some(tree) { @speak_for(member, tree) }
     }
@@ -126,6 +134,15 @@ fn Troop.invite_proposals(edit self, readiness: F32) {
 // The member walks off toward a tree. If that tree has been proposed already, it joins that party.
 pub fn Troop.speak_for(edit self, member: Size, tree: Size) {
   proved require @phase is not :traveling
+
+  // Only hungry baboons propose, and only trees that they remember.
+  proved require member < @baboons.size and @baboons[member].remembered.has(tree)
+  proved require @baboons[member].hunger > peckish
+
+  claim only_moved(old self, self, member)
+  claim if old @council.is_undecided(member) {
+    @destination(member) == tree and is_busy(self, member, :leading)
+  }
 
   is_heard = match @council.proposals.find_where(proposal => proposal.tree == tree) {
     some(proposal) => @council.back(member, proposal)
@@ -141,6 +158,12 @@ pub fn Troop.speak_for(edit self, member: Size, tree: Size) {
 // Everyone who hasn't spoken begins to weigh all of the proposals.
 pub fn Troop.set_out(edit self) {
   proved require @phase is not :traveling
+  claim @phase is :traveling and identical(@council, old @council)
+  claim every member, baboon in @baboons {
+    if @council.is_undecided(member) {
+      every proposal in 0..@council.proposals.size { baboon.weighing.has(proposal) }
+    }
+  }
 
   @phase = :traveling
   for member in 0..@baboons.size {
