@@ -26,12 +26,13 @@ fn move_members(
     gives_up_in_time(old troop, troop, member, seconds)
   }
 
-  claim identical(troop.phase, old troop.phase) and troop.baboons.size == old troop.baboons.size
+  claim identical(troop.phase, old troop.phase)
+  claim learns_nothing(old troop, troop) and orchard.has_same_trees(old orchard)
 
   audiences = List.filled_by(troop.council.proposals.size, proposal => troop.audience(proposal))
   for member in 0..troop.baboons.size {
     invariant identical(troop.phase, old troop.phase)
-      and troop.baboons.size == old troop.baboons.size
+    invariant learns_nothing(old troop, troop) and orchard.has_same_trees(old orchard)
     invariant every later in member..troop.baboons.size { is_untouched(old troop, troop, later) }
     invariant every earlier in 0..member { gives_up_in_time(old troop, troop, earlier, seconds) }
 
@@ -53,7 +54,7 @@ fn act(
 ) {
   proved require member < troop.baboons.size
   proved require troop.phase is :traveling or every audience in audiences { audience is not none }
-  claim only_moved(old troop, troop, member)
+  claim only_moved(old troop, troop, member) and orchard.has_same_trees(old orchard)
   spec vote = old troop.council.votes[member]
   claim if is_busy(old troop, member, :leading) and vote is some(proposal) {
     troop.council.votes[member] == vote
@@ -93,7 +94,7 @@ fn act(
 // A member's turn leaves the others as they were, and their votes too.
 spec fn only_moved(before: Troop, after: Troop, member: Size) -> Bool {
   identical(after.phase, before.phase)
-    and after.baboons.size == before.baboons.size
+    and learns_nothing(before, after)
     and every other in 0..before.baboons.size {
       other == member or is_untouched(before, after, other)
     }

@@ -23,6 +23,15 @@ pub type Orchard { pub readonly trees: List<Tree> }
 
 pub fn Orchard.new() -> Orchard { Orchard { trees: [] } }
 
+pub spec fn Orchard.is_standing(self, tree: Size) -> Bool {
+  tree < @trees.size and @trees[tree].is_standing
+}
+
+pub spec fn Orchard.has_same_trees(self, earlier: Orchard) -> Bool {
+  @trees.size == earlier.trees.size
+    and every tree in 0..@trees.size { @is_standing(tree) == earlier.is_standing(tree) }
+}
+
 // Unless a species is asked for, they take turns, so that the trees of a grove differ in color.
 pub fn Orchard.plant(edit self, at: Vec2, species: Species? = none) -> Size {
   @trees.push(Tree { at, species: species else Species.all[@trees.size % Species.all.size] })
@@ -53,6 +62,8 @@ pub fn Orchard.nearest(self, at: Vec2, reach: F32) -> Size? {
 }
 
 pub fn Orchard.step(edit self, seconds: F32) {
+  claim @has_same_trees(old self)
+
   for edit tree in @trees {
     if not tree.is_standing or tree.fruit == full_crop { continue }
 
@@ -66,6 +77,8 @@ pub fn Orchard.step(edit self, seconds: F32) {
 
 // Trees spring up and fall in the viewer's time, so that they do so even while the world is paused.
 pub fn Orchard.animate(edit self, seconds: F32) {
+  claim @has_same_trees(old self)
+
   for edit tree in @trees {
     rate: F32 = if tree.is_standing { 1.6 } else { -3 }
     tree.growth = shading.saturate(tree.growth + rate * seconds)

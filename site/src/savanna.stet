@@ -11,6 +11,8 @@ const golden_angle: F32 = 2.39996
 
 // The troops' ranges lie on a sunflower's spiral, which is trimmed to an oval.
 pub fn settle(edit orchard: Orchard, seed: Int) -> List<Troop> {
+  claim every troop in result { troop.is_up_to_date(orchard) }
+
   var dice = Dice(seed), troops = List<Troop>()
   for place in 0..400 {
     angle = F32(place) * golden_angle
@@ -30,15 +32,34 @@ pub fn settle(edit orchard: Orchard, seed: Int) -> List<Troop> {
 
 // From the rock, a grove spans less than a right angle, so most journeys begin in compromise.
 fn plant_grove(edit troop: Troop, facing: F32, edit orchard: Orchard, edit dice: Dice) {
+  proved require troop.is_up_to_date(orchard)
+  claim troop.is_up_to_date(orchard)
+  claim every tree: Size {
+    if old orchard.is_standing(tree) { orchard.is_standing(tree) }
+  }
+
   count = [2, 2, 3, 3, 3, 4][dice.below(6)]
   spread = 0.3 + F32(count) * dice.between(0.18, 0.26)
-  grove = List.filled_by(count, place => {
+  var grove = List<Size>()
+  for place in 0..count {
+    invariant every tree in grove { orchard.is_standing(tree) }
+    invariant every tree: Size {
+      if old orchard.is_standing(tree) { orchard.is_standing(tree) }
+    }
+
     turn = (F32(place) / F32(count - 1) - 0.5) * spread + dice.between(-0.05, 0.05)
-    orchard.plant(troop.home + direction(facing + turn) * dice.between(92, 112))
-  })
+    grove.push(orchard.plant(troop.home + direction(facing + turn) * dice.between(92, 112)))
+  }
 
   // Each baboon learns the trees in a different order, so they have different favorites.
+  prove every tree in grove { orchard.is_standing(tree) }
   for member in 0..troop.baboons.size {
-    for place in 0..count { troop.teach(member, grove[(member + place) % count]) }
+    invariant troop.is_up_to_date(orchard)
+
+    for place in 0..count {
+      invariant troop.is_up_to_date(orchard)
+
+      troop.teach(member, grove[(member + place) % count])
+    }
   }
 }

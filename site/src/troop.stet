@@ -61,7 +61,28 @@ pub type Troop {
     }) and every proposal in @council.proposals { proposal.supporters > 0 }
   }
 
+// Nobody remembers a tree that has been felled, so nobody can propose one.
+pub spec fn Troop.is_up_to_date(self, orchard: Orchard) -> Bool {
+  every baboon in @baboons {
+    every tree in baboon.remembered { orchard.is_standing(tree) }
+  }
+}
+
+spec fn learns_only(before: Troop, after: Troop, news: Size) -> Bool {
+  after.baboons.size == before.baboons.size and every member, baboon in after.baboons {
+    every tree in baboon.remembered { tree == news or before.baboons[member].remembered.has(tree) }
+  }
+}
+
+spec fn learns_nothing(before: Troop, after: Troop) -> Bool {
+  after.baboons.size == before.baboons.size and every member, baboon in after.baboons {
+    every tree in baboon.remembered { before.baboons[member].remembered.has(tree) }
+  }
+}
+
 pub fn Troop.new(home: Vec2, members: Size, seed: Int) -> Troop {
+  claim every baboon in result.baboons { baboon.remembered.is_empty() }
+
   var dice = Dice(seed)
   hunger = dice.between(0.1, 0.8)
   baboons = List.filled_by(members, rank => Baboon(rank, home, hunger, edit dice))
@@ -75,6 +96,8 @@ pub fn Troop.step(
   seconds: F32,
   edit events: List<Event>,
 ) {
+  claim learns_nothing(old self, self) and orchard.has_same_trees(old orchard)
+
   // A proposer who attracts nobody turns back.
   claim if old @phase is :traveling and @phase is :traveling {
     every member in 0..@baboons.size { gives_up_in_time(old self, self, member, seconds) }
@@ -108,22 +131,31 @@ pub fn Troop.step(
 
 // Only every other member notices a new tree, so the troop has something to disagree about.
 pub fn Troop.notice(edit self, tree: Size) {
-  for member in tree % 2..@baboons.size by 2 { @baboons[member].learn(tree) }
+  claim learns_only(old self, self, tree)
+
+  for member in tree % 2..@baboons.size by 2 { @teach(member, tree) }
 }
 
-pub fn Troop.teach(edit self, member: Size, tree: Size) { @baboons[member].learn(tree) }
+pub fn Troop.teach(edit self, member: Size, tree: Size) {
+  claim learns_only(old self, self, tree)
+
+  @baboons[member].learn(tree)
+}
 
 pub fn Troop.forget(edit self, tree: Size) {
+  claim learns_nothing(old self, self)
+  claim every baboon in @baboons { not baboon.remembered.has(tree) }
+
   for edit baboon in @baboons { baboon.forget(tree) }
 }
 
 // `readiness` is the chance that a very hungry member speaks up.
 fn Troop.invite_proposals(edit self, readiness: F32) {
   proved require @phase is not :traveling
-  claim identical(@phase, old @phase)
+  claim identical(@phase, old @phase) and learns_nothing(old self, self)
 
   for member in 0..@baboons.size {
-    invariant identical(@phase, old @phase) and @baboons.size == old @baboons.size
+    invariant identical(@phase, old @phase) and learns_nothing(old self, self)
 
     if @council.is_undecided(member) and @dice.chance(readiness * @baboons[member].eagerness()) {
       if @baboons[member].fancy(edit @dice) is some(tree) { @speak_for(member, tree) }
@@ -158,7 +190,9 @@ pub fn Troop.speak_for(edit self, member: Size, tree: Size) {
 // Everyone who hasn't spoken begins to weigh all of the proposals.
 pub fn Troop.set_out(edit self) {
   proved require @phase is not :traveling
-  claim @phase is :traveling and identical(@council, old @council)
+  claim @phase is :traveling
+    and identical(@council, old @council)
+    and learns_nothing(old self, self)
   claim every member, baboon in @baboons {
     if @council.is_undecided(member) {
       every proposal in 0..@council.proposals.size { baboon.weighing.has(proposal) }

@@ -36,6 +36,8 @@ pub type World {
   // How many seconds the picture is behind the latest step.
   pub readonly lag: F32 = 0,
 }
+  // A felled tree is forgotten for good.
+  claim every troop in @troops { troop.is_up_to_date(@orchard) }
 
 pub fn World.new(seed: Int) -> World {
   var orchard = Orchard()
@@ -101,6 +103,8 @@ pub fn World.plant(edit self, at: Vec2) -> Outcome {
 
   var seen_by = 0
   for edit troop in @troops {
+    invariant every other in @troops { other.is_up_to_date(@orchard) }
+
     if (troop.home - at).length() > sight { continue }
     troop.notice(tree)
     @ripples.push(Ripple { at: troop.home, reach: 18, species })
@@ -121,7 +125,12 @@ fn World.novel_species(self, at: Vec2) -> Species {
 pub fn World.fell(edit self, at: Vec2, reach: F32) -> Outcome {
   number = @orchard.nearest(at, reach) else return :no_tree
   @orchard.fell(number)
-  for edit troop in @troops { troop.forget(number) }
+  for done, edit troop in @troops {
+    invariant every other in @troops[..done] { other.is_up_to_date(@orchard) }
+    invariant every other in @troops[done..] { other.is_up_to_date(old @orchard) }
+
+    troop.forget(number)
+  }
 
   tree = @orchard.trees[number]
   @ripples.push(Ripple { at: tree.at, reach: 18, species: tree.species })
