@@ -135,6 +135,13 @@ fn follow(
   proved require is_choosing(troop, member)
   claim only_moved(old troop, troop, member)
 
+  // For as long as it's undecided, it steers by the course that it has just chosen.
+  claim if is_choosing(troop, member) { is_busy(troop, member, :compromising) }
+  claim after decide returned some(_) { compromise called }
+  claim before compromise(_, course, _, _) {
+    last decide returned some(chosen) and chosen == course
+  }
+
   course = decide(edit troop, member, orchard, limit, edit events) else return
   compromise(edit troop.baboons[member], course, audiences, seconds)
 }

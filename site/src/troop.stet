@@ -98,6 +98,9 @@ pub fn Troop.step(
 ) {
   claim learns_nothing(old self, self) and orchard.has_same_trees(old orchard)
 
+  // Every follower goes by the angle that's set at this moment.
+  claim before choice.choose(_, angle, _) { angle == limit }
+
   // A proposer who attracts nobody turns back.
   claim if old @phase is :traveling and @phase is :traveling {
     every member in 0..@baboons.size { gives_up_in_time(old self, self, member, seconds) }

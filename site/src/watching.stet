@@ -54,6 +54,13 @@ pub data Party { species: Species, supporters: Size, has_alpha: Bool }
 pub data Report { size: Size, mood: Mood, parties: List<Party>, undecided: Size }
 
 pub fn report_on(troop: Troop, orchard: Orchard, limit: Limit) -> Report {
+  // The card counts each animal once, and in the party that it's behind.
+  claim result.parties.sum(party => Int(party.supporters)) + result.undecided == result.size
+  claim result.size == troop.baboons.size and result.parties.size == troop.council.proposals.size
+  claim every number, party in result.parties {
+    party.supporters == troop.council.votes.count(vote => vote == some(number))
+  }
+
   alpha = troop.baboons.find_where(baboon => baboon.rank == 0) else panic("a troop has no alpha")
   var parties = List<Party>()
   for number, proposal in troop.council.proposals {

@@ -64,6 +64,8 @@ pub fn World.advance(edit self, seconds: F32) {
 }
 
 fn World.step(edit self) {
+  claim before Troop.step(limit: angle) { angle == old @limit }
+
   @time += step_seconds
   @orchard.step(step_seconds)
 
