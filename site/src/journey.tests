@@ -49,6 +49,17 @@ test "followers keep to the middle, and part just where the trees are the set an
   }
 }
 
+test "narrowing the angle ends a compromise at once, and widening it doesn't bring one back" {
+  var trial = trial_of([north, north, south, south, south])
+  trial.run_until(troop => troop.baboons[5..].all(baboon => baboon.activity == :compromising))
+  trial.troop.step(edit trial.orchard, 30, 0.1, edit trial.events)
+  expect trial.events.size == 7
+
+  trial.troop.step(edit trial.orchard, 160, 0.1, edit trial.events)
+  expect trial.troop.baboons[5..].all(baboon => baboon.activity == :marching)
+  expect trial.final_tally() == [2, 10]
+}
+
 test "proposals that are opposed from the start get no compromise at all" {
   var trial = trial_of([north, north, north, south, south], limit: 20)
   expect trial.final_tally() == [10, 2] and trial.events.is_empty()
@@ -172,6 +183,26 @@ test "wherever the trees are, the journey ends, and nobody marches or eats alone
     == proposals.count(proposal => proposal.supporters == 0)
 }
 
+type Turns = List<(u8, Limit)> where it.size <= 8
+
+test "the journey ends however the viewer changes the angle along the way" (
+  spots: Spots,
+  speakers: Speakers,
+  turns: Turns,
+) {
+  var trial = trial_on(spots, speakers, 90)
+  for (steps, limit) in turns {
+    for _ in 0..steps % 50 {
+      trial.troop.step(edit trial.orchard, limit, 0.1, edit trial.events)
+    }
+
+    trial.limit = limit
+  }
+
+  trial.run_until(troop => troop.phase is :resting, seconds: 180)
+  expect trial.troop.baboons.all(baboon => baboon.at.length() < 12)
+}
+
 test "a lone proposer gives up within two seconds of losing its audience, and walks back" (
   spots: Spots,
   speakers: Speakers,
@@ -248,6 +279,33 @@ fn decisions_among(parties: [(Bearing, Size)], limit: Limit, paces: F32 = 100) -
       none => Decision.joins(vote_of(trial.troop, follower))
     }
   }))
+}
+
+// The larger party is on the left, so a follower that leaned toward it would fork off the line.
+test "whichever way the trees lie, followers walk the middle course, and then to the larger party" (
+  ahead: Bearing,
+  seed: u8,
+) {
+  var trial = trial_among([((ahead + 335) % 360, 4), ((ahead + 25) % 360, 2)], 90, seed)
+  trial.run_until(troop => {
+    for member, baboon in troop.baboons {
+      if baboon.activity == :feeding and baboon.busy_for < 0.15 {
+        tree = compass.unit_vector((ahead + (if member is 4 | 5 { 25 } else { 335 })) % 360) * 100
+        expect (baboon.at - tree).length() < 5
+      }
+    }
+
+    troop.phase is :resting
+  })
+
+  // The trees are 90° apart from 48.4 paces along the line between them.
+  expect trial.fruit_eaten() == [10, 2] and trial.events.size == 6
+  line = compass.unit_vector(ahead)
+  for event in trial.events {
+    expect event is :compromise_broke(at)
+      and at.dot(line).is_near(48.4, 3)
+      and at.cross(line).abs() < 10
+  }
 }
 
 test "parties that are too far apart for a compromise don't outweigh a larger one" {
