@@ -15,7 +15,7 @@ html, body { height: 100%; overflow: hidden; background: #171a2d; }
 canvas { position: fixed; inset: 0; width: 100%; height: 100%; touch-action: none; cursor: crosshair; outline-offset: -2px; }
 
 .glass { background: #12121fe0; border: 1px solid #ffffff1c; border-radius: 14px; }
-.apology { position: fixed; top: 45%; left: 50%; translate: -50%; padding: 1rem 1.5rem; }
+.apology { position: fixed; top: 45%; left: 50%; translate: -50%; width: max-content; padding: 1rem 1.5rem; }
 
 dialog p { color: inherit; }
 
@@ -28,7 +28,7 @@ main > header {
   background: linear-gradient(#0e0f1ce6, #0e0f1c99 55%, transparent);
   pointer-events: none;
 }
-h1 { margin: 0; font-size: 1.6rem; font-weight: 400; color: #fbeed8; }
+h1 { width: fit-content; margin: 0; font-size: 1.6rem; font-weight: 400; color: #fbeed8; }
 .legend { display: flex; gap: 1rem; margin: 0.3rem 0 0; padding: 0; font-size: 0.8rem; color: #c5c3d6; }
 .legend li { display: flex; align-items: center; gap: 0.4rem; margin: 0; }
 .totals { margin: 0.15rem 0 0; font-size: 0.75rem; color: #9f9db5; font-variant-numeric: tabular-nums; }
@@ -44,7 +44,7 @@ h1 { margin: 0; font-size: 1.6rem; font-weight: 400; color: #fbeed8; }
 .bar { display: flex; flex-wrap: wrap; align-items: center; justify-content: center; gap: 0.4rem 1.2rem; padding: 0.5rem 0.8rem; pointer-events: auto; }
 .bar button[aria-pressed="true"], .angle b { color: var(--gold); }
 .angle { width: 11rem; gap: 0; margin: 0; font-size: 0.8rem; font-weight: 400; font-variant-numeric: tabular-nums; }
-.zoom { position: fixed; right: 0.5rem; bottom: 0.5rem; }
+.zoom { position: fixed; right: 0.5rem; bottom: 0.5rem; pointer-events: auto; }
 
 /* The watched troop */
 .troop { position: fixed; top: 1rem; right: 1rem; width: 18.5rem; padding: 0.75rem 1rem; font-size: 0.85rem; }
@@ -69,6 +69,15 @@ h1 { margin: 0; font-size: 1.6rem; font-weight: 400; color: #fbeed8; }
   .troop ul { margin: 0; column-gap: 0.8rem; }
 }
 
+@media (max-width: 820px) and (max-height: 400px) {
+  .troop { right: 7.75rem; }
+}
+
+@media (max-width: 350px) {
+  .legend { gap: 0.6rem; font-size: 0.7rem; }
+}
+
+/* The bar grows as it wraps, and more on a touch screen, so the zoom buttons ride on top of it. */
 @media (max-width: 1000px) {
-  .zoom { bottom: 10rem; right: 0.25rem; }
+  .zoom { position: relative; inset: 0.5rem -0.5rem auto auto; order: -1; justify-self: stretch; }
 }

@@ -1,5 +1,4 @@
 // The page: the savanna, with the words and the controls that lie over it.
-import extra/zoomable/buttons { Buttons }
 import widgets/shortcuts
 import widgets/tooltips { Tooltips }
 import ./card { Card }
@@ -28,13 +27,6 @@ view Page() {
     </header>
     if stage.report is some(report) { <Card report={report}/> }
     <Controls/>
-    <div class="zoom">
-      <Buttons
-        can_zoom_in={stage.can_zoom_in}
-        can_zoom_out={stage.can_zoom_out}
-        on.zoom={stage.ask(:zoom_by(F32(value)))}
-      />
-    </div>
     if stage.has_gpu == false {
       <p class="apology glass" role="alert">"This page needs WebGPU."</p>
     }

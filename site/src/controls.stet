@@ -1,5 +1,6 @@
 // The viewer's settings, and the bar and the keys that change them.
 import icons { Icon }
+import extra/zoomable/buttons { Buttons }
 import widgets/shortcuts { Command }
 import ./choice { Limit, narrowest_limit, widest_limit }
 import ./session { Pace, Tool }
@@ -67,6 +68,13 @@ pub view Controls() {
         </IconButton>
         <IconButton label="Help" order={:show_help(true)}><Icon name={icons.info}/></IconButton>
       </div>
+    </div>
+    <div class="zoom">
+      <Buttons
+        can_zoom_in={stage.can_zoom_in}
+        can_zoom_out={stage.can_zoom_out}
+        on.zoom={stage.ask(:zoom_by(F32(value)))}
+      />
     </div>
   </div>
 }
