@@ -167,6 +167,43 @@ test "the angle moves the breaking curve and opens the wedge, and sweeping start
   expect mostly_shows(tab, twin, inked_places(twin, new_marks, :parting), :white)
 }
 
+fn total_red(tab: BrowserTab, twin: Session, places: [Vec2]) -> Int {
+  places.sum(at => color_at(tab, twin.camera, at).r)
+}
+
+fn fast_forward(tab: BrowserTab, world_time: Duration) {
+  skip(tab, world_time / 8 - 500ms)
+  wait(500ms)
+}
+
+test "once a troop has stopped walking them, its tracks grow dim and are gone in seven minutes" {
+  set_time_limit(16m)
+  tab = open_paused()
+  var twin = Session(window)
+  nearby = twin.world.take_marks().filter(mark => (mark.to - twin.camera.center).length() < 25)
+  tracks = inked_places(twin, nearby, :compromise)[..6]
+
+  // With its trees felled, the troop finishes this journey within half a minute, and makes no more.
+  tab.click("Fell")
+  for proposal in twin.world.troops[twin.watched].council.proposals {
+    tap(tab, twin.camera, twin.world.orchard.trees[proposal.tree].at)
+  }
+
+  tab.click("Fast forward")
+  fast_forward(tab, 30s)
+  fresh = total_red(tab, twin, tracks)
+  fast_forward(tab, 4m)
+  faded = total_red(tab, twin, tracks)
+  fast_forward(tab, 3m)
+  gone = total_red(tab, twin, tracks)
+
+  tab.click("Sweep the tracks away")
+  skip(tab, 500ms)
+  bare = total_red(tab, twin, tracks)
+  expect gone == bare and fresh - bare > 300
+  expect 3 * (faded - bare) > fresh - bare and 4 * (faded - bare) < 3 * (fresh - bare)
+}
+
 test "a tap plants a tree with a ripple, and the axe takes it away" {
   set_time_limit(4m)
   tab = open_paused()

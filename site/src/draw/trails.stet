@@ -35,6 +35,9 @@ pub fn Trails.add(edit self, marks: [Mark], now: F64) {
   if edit @picture is some(picture) { picture.camera = none }
 }
 
+// How much of a track's light is left after this many seconds.
+fn strength_after(seconds: F64) -> F32 { smoothstep(1, 0, F32(seconds / seconds_to_fade)) }
+
 // The light of all the batches. Its mipmaps serve as a blur, for the glow.
 pub fn Trails.older_light(edit self, frame: Frame, camera: Camera) -> Texture {
   if @picture?.texture.width != frame.width or @picture?.texture.height != frame.height {
@@ -46,8 +49,8 @@ pub fn Trails.older_light(edit self, frame: Frame, camera: Camera) -> Texture {
     picture.camera = camera
     picture.texture.redraw(transparent, (edit pass) => {
       for batch in @batches {
-        age = F32((@last_batch_at - batch.made_at) / seconds_to_fade)
-        draw_strokes(edit pass, batch.strokes, smoothstep(1, 0, age), camera, frame.height)
+        strength = strength_after(@last_batch_at - batch.made_at)
+        draw_strokes(edit pass, batch.strokes, strength, camera, frame.height)
       }
     })
   }
