@@ -1,6 +1,7 @@
 import shading { Vec2, vec2 }
 import test_tabs { BrowserTab, css, open_tab, role, wait }
-import ./compass
+import ./compass { Bearing }
+import ./draw/shapes
 import ./looking { Hue, color_at, drag, hue_at, open_paused, skip, tap, window }
 import ./orchard { Species }
 import ./session { Session }
@@ -165,6 +166,71 @@ test "the angle moves the breaking curve and opens the wedge, and sweeping start
   twin.advance(2, :fast)
   new_marks = twin.world.take_marks()
   expect mostly_shows(tab, twin, inked_places(twin, new_marks, :parting), :white)
+}
+
+test "the watched troop has a ring around its rock, and a line of sight to each proposed tree" {
+  set_time_limit(16m)
+  tab = open_paused()
+  twin = Session(window)
+  troop = twin.world.troops[twin.watched]
+  dilemma = watching.dilemma_of(troop, twin.world.orchard, lag: twin.world.lag)
+    else panic("the first troop has no dilemma")
+  tab.click("Sweep the tracks away")
+  skip(tab, 500ms)
+
+  // A dash begins every two paces from the tree.
+  expect dilemma.trees.size == 3
+  for tree in dilemma.trees {
+    toward_follower = (dilemma.at - tree.at).normalize_or_zero()
+    dashes = List.filled_by(5, dash => tree.at + toward_follower * (20.4 + F32(dash) * 8))
+    expect mostly_shows(tab, twin, dashes, :fruit(tree.species))
+    expect mostly_shows(tab, twin, dashes[..3].map(at => at + toward_follower), :dark)
+  }
+
+  ticks =
+    [0, 40, 90, 140, 180].map(bearing => troop.home + compass.unit_vector(Bearing(bearing)) * 15.5)
+  gaps = [5, 95, 175].map(bearing => troop.home + compass.unit_vector(Bearing(bearing)) * 15.5)
+  expect mostly_shows(tab, twin, ticks, :gray) and mostly_shows(tab, twin, gaps, :dark)
+}
+
+fn distance_to(mark: Mark, at: Vec2) -> F32 { shapes.limb(at, mark.from, mark.to, 0, 0) }
+
+test "a proposer's track is faint, and a well-worn path lights the ground beside it" {
+  set_time_limit(16m)
+  tab = open_paused()
+  var twin = Session(window)
+  marks = twin.world.take_marks().filter(mark => (mark.to - twin.camera.center).length() < 70)
+
+  // The middles of marks that no other crosses.
+  lone = marks.filter(
+    mark => marks.count(other => distance_to(other, mark.from.mix(mark.to, 0.5)) < 0.6) == 1
+  )
+  proposed = inked_places(twin, lone, :proposal(:waterberry))[..4]
+  decided = inked_places(twin, lone, :decision(:waterberry))[..4]
+
+  // The bare spot that has the most tracks near it.
+  beside = marks
+      .map(mark => mark.to + vec2(1.5, 0))
+      .filter(at => marks.all(mark => distance_to(mark, at) > 1))
+      .max_by(at => marks.count(mark => mark.ink == :compromise and distance_to(mark, at) < 3))
+    else panic("there's no bare ground")
+
+  lit = (
+    total_blue(tab, twin, proposed),
+    total_blue(tab, twin, decided),
+    total_red(tab, twin, [beside]),
+  )
+  tab.click("Sweep the tracks away")
+  skip(tab, 500ms)
+  (faint, bright) =
+    (lit.0 - total_blue(tab, twin, proposed), lit.1 - total_blue(tab, twin, decided))
+  glow = lit.2 - total_red(tab, twin, [beside])
+  expect 40 < faint and 3 * faint < 2 * bright
+  expect glow > 0
+}
+
+fn total_blue(tab: BrowserTab, twin: Session, places: [Vec2]) -> Int {
+  places.sum(at => color_at(tab, twin.camera, at).b)
 }
 
 fn total_red(tab: BrowserTab, twin: Session, places: [Vec2]) -> Int {

@@ -23,6 +23,25 @@ test "from every point of the breaking curve, the trees are the set angle apart"
   }
 }
 
+test "the lines of sight start at the first follower to get up, and end with the last decision" {
+  var (troop, orchard) = debate()
+  var events = List<Event>()
+  while not troop.baboons.any(baboon => baboon.activity == :compromising) {
+    troop.step(edit orchard, 90, 0.1, edit events)
+  }
+
+  dilemma = dilemma_of(troop, orchard) else panic("there should be a dilemma")
+  expect troop.baboons.any(baboon => baboon.activity == :compromising and baboon.at == dilemma.at)
+  expect dilemma.trees.map(tree => tree.species) == [:waterberry, :fig]
+
+  while events.size < 9 {
+    expect dilemma_of(troop, orchard) is not none
+    troop.step(edit orchard, 90, 0.1, edit events)
+  }
+
+  expect dilemma_of(troop, orchard) is none
+}
+
 test "a report counts each party, and says which one has the alpha" {
   (troop, orchard) = debate()
   report = report_on(troop, orchard, 90)
