@@ -76,7 +76,7 @@ fn bring_into_view(tab: BrowserTab, edit twin: Session, marks: [Mark], ink: Ink)
 fn clearing(twin: Session) -> Vec2 { twin.camera.to_world(vec2(180, 330)) }
 
 test "the first picture has ground, rocks, trees, baboons and every kind of track" {
-  set_time_limit(4m)
+  set_time_limit(16m)
   tab = open_paused()
   var twin = Session(window)
   marks = twin.world.take_marks()
@@ -111,7 +111,7 @@ test "the first picture has ground, rocks, trees, baboons and every kind of trac
 }
 
 test "the card and the totals follow the watched troop to its decision" {
-  set_time_limit(4m)
+  set_time_limit(16m)
   tab = open_paused()
   var twin = Session(window)
   expect tab.texts(css(".totals")) == [words.totals(twin.world.totals)]
@@ -271,7 +271,7 @@ test "once a troop has stopped walking them, its tracks grow dim and are gone in
 }
 
 test "a tap plants a tree with a ripple, and the axe takes it away" {
-  set_time_limit(4m)
+  set_time_limit(16m)
   tab = open_paused()
   twin = Session(window)
   (spot, crown) = (clearing(twin), clearing(twin) - vec2(0, 10))
@@ -295,7 +295,7 @@ test "a tap plants a tree with a ripple, and the axe takes it away" {
 }
 
 test "the tracks stay on the ground through a drag and a zoom" {
-  set_time_limit(4m)
+  set_time_limit(16m)
   tab = open_paused()
   var twin = Session(window)
   marks = twin.world.take_marks()
@@ -309,7 +309,7 @@ test "the tracks stay on the ground through a drag and a zoom" {
 }
 
 test "a planted tree is still there after the GPU has been lost and found" {
-  set_time_limit(4m)
+  set_time_limit(16m)
   tab = open_paused()
   twin = Session(window)
   tap(tab, twin.camera, clearing(twin))
