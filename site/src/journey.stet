@@ -111,6 +111,12 @@ spec fn is_choosing(troop: Troop, member: Size) -> Bool {
   member < troop.baboons.size and not troop.baboons[member].weighing.is_empty()
 }
 
+spec fn weighs_all(troop: Troop, member: Size) -> Bool {
+  member < troop.baboons.size and every proposal in 0..troop.council.proposals.size {
+    troop.baboons[member].weighing.has(proposal)
+  }
+}
+
 spec fn is_busy(troop: Troop, member: Size, activity: Activity) -> Bool {
   member < troop.baboons.size and troop.baboons[member].activity == activity
 }
@@ -374,6 +380,8 @@ fn hope(edit troop: Troop, member: Size, seconds: F32, edit events: List<Event>)
 // It goes back to where it last saw the others, and from there it's a follower like any other.
 fn turn_back(edit troop: Troop, member: Size, seconds: F32) {
   proved require is_busy(troop, member, :turning_back)
+  claim weighs_all(troop, member)
+    or troop.baboons[member].weighing == old troop.baboons[member].weighing
 
   parting = troop.baboons[member].saw_troop_at
   if troop.baboons[member].walk_to(parting, stride, seconds) {

@@ -73,6 +73,9 @@ test "the alpha attracts nobody against two, turns back, and joins them" {
 
   trial.run_until_alpha_is(:marching)
   expect trial.troop.baboons[0].at.length() < turned_at.length() - 5
+
+  // It last saw the others at the fork.
+  expect (trial.troop.baboons[0].at - vec2(60, 0)).length() < 6
   expect trial.final_tally() == [0, 12]
   expect trial.events.count(event => event is :turned_back) == 1
 }

@@ -196,10 +196,8 @@ pub fn Troop.set_out(edit self) {
   claim @phase is :traveling
     and identical(@council, old @council)
     and learns_nothing(old self, self)
-  claim every member, baboon in @baboons {
-    if @council.is_undecided(member) {
-      every proposal in 0..@council.proposals.size { baboon.weighing.has(proposal) }
-    }
+  claim every member in 0..@baboons.size {
+    if @council.is_undecided(member) { weighs_all(self, member) }
   }
 
   @phase = :traveling

@@ -60,6 +60,20 @@ test "each broken compromise leaves one dot, and marks are handed over only once
   expect world.totals.broken_compromises > 0 and world.take_marks().is_empty()
 }
 
+test "the totals count each proposer who turns back once" {
+  var world = small_world(), seen_turning = 0
+  for _ in 0..900 {
+    world.step()
+    for troop in world.troops {
+      seen_turning += troop.baboons.count(
+        baboon => baboon.activity == :turning_back and baboon.busy_for < 0.15
+      )
+    }
+  }
+
+  expect seen_turning > 5 and world.totals.turned_back == seen_turning
+}
+
 fn knowers(troop: Troop, tree: Size) -> Size {
   troop.baboons.count(baboon => baboon.remembered.has(tree))
 }
