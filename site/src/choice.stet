@@ -187,8 +187,6 @@ pub fn choose(pulls: [Pull], limit: Limit, luck: Luck) -> Choice {
 pub proof fn one_is_largest(pulls: [Pull], limit: Limit) {
   require pulls.size == 1
   claim is_largest_direction(pulls, pulls, limit)
-
-  prove is_best_start(pulls[0].bearing, pulls, limit)
 }
 
 // No direction has more supporters than the one that's kept, whichever of the proposals it's made
@@ -215,18 +213,18 @@ pub proof fn none_is_larger(
   claim support(pulls.filter(pull => group.has(pull))) <= support(kept)
   claim fit_within(kept, limit) and every pull in kept { pulls.has(pull) }
 
-  // The whole group lies in the direction that starts at its leftmost member.
   prove every edge in pulls { support_within(pulls, edge.bearing, limit) <= support(kept) }
 
   members = pulls.filter(pull => group.has(pull))
   leftmost = members.min_by(pull => clockwise(left, pull.bearing)) else return
+
+  // The whole group lies in the direction that starts at its leftmost member.
   prove every pull in members { clockwise(leftmost.bearing, pull.bearing) <= limit }
   part_has_no_more(
     pulls,
     pull => group.has(pull),
     pull => clockwise(leftmost.bearing, pull.bearing) <= limit,
   )
-  prove support(members) <= support_within(pulls, leftmost.bearing, limit)
 }
 
 proof fn part_has_no_more(

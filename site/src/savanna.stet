@@ -42,11 +42,6 @@ fn plant_grove(edit troop: Troop, facing: F32, edit orchard: Orchard, edit dice:
   spread = 0.3 + F32(count) * dice.between(0.18, 0.26)
   var grove = List<Size>()
   for place in 0..count {
-    invariant every tree in grove { orchard.is_standing(tree) }
-    invariant every tree: Size {
-      if old orchard.is_standing(tree) { orchard.is_standing(tree) }
-    }
-
     turn = (F32(place) / F32(count - 1) - 0.5) * spread + dice.between(-0.05, 0.05)
     grove.push(orchard.plant(troop.home + direction(facing + turn) * dice.between(92, 112)))
   }
@@ -56,10 +51,6 @@ fn plant_grove(edit troop: Troop, facing: F32, edit orchard: Orchard, edit dice:
   for member in 0..troop.baboons.size {
     invariant troop.is_up_to_date(orchard)
 
-    for place in 0..count {
-      invariant troop.is_up_to_date(orchard)
-
-      troop.teach(member, grove[(member + place) % count])
-    }
+    for place in 0..count { troop.teach(member, grove[(member + place) % count]) }
   }
 }
