@@ -44,6 +44,7 @@ fn move_members(
   }
 }
 
+// Carries on with whatever the member is doing, and moves it.
 fn act(
   edit troop: Troop,
   member: Size,
@@ -69,6 +70,10 @@ fn act(
   claim if is_busy(old troop, member, :hoping) {
     gives_up_in_time(old troop, troop, member, seconds)
   }
+
+  // Only `decide` narrows what a follower is weighing.
+  claim troop.baboons[member].weighing == old troop.baboons[member].weighing
+    or (is_busy(old troop, member, :turning_back) and weighs_all(troop, member))
 
   // Nobody leaves a party, except a proposer who is alone in it and turns back.
   claim troop.council.votes[member] == vote
@@ -290,6 +295,8 @@ fn settle(edit troop: Troop, member: Size, pulls: [Pull]) {
 
 // A follower also edges sideways toward its companions, so that their tracks gather into a stem.
 fn compromise(edit baboon: Baboon, course: compass.Bearing, audiences: [Vec2?], seconds: F32) {
+  claim baboon.weighing == old baboon.weighing
+
   if baboon.activity != :compromising { baboon.begin(:compromising) }
   ahead = compass.unit_vector(course)
   companions = audiences[baboon.weighing[0]] else baboon.at
