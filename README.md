@@ -27,17 +27,31 @@ A *direction* is any group of the open proposals that a follower is weighing whi
 **Proved of a troop's council** (council.stet):
 - Each animal counts toward at most one proposal, and only in its own troop. A proposal's count is exactly the members behind it, and the counts and the undecided add up to the whole council.
 - A proposal can be withdrawn exactly when its proposer is its only supporter, and then it can't be backed.
+- Proposing, backing and withdrawing change one vote and one count. Every proposal keeps its tree and its proposer.
+
+**Proved of the followers** (troop.stet and journey.stet):
+- The undecided set out weighing every proposal. Each time one chooses, it goes by the set angle, and by the bearing and the true count of each open proposal that it's still weighing.
+- It keeps one of the directions with the most supporters, whatever anyone's rank, and steers by the middle course through it. Later choices are among what it kept, so forks branch.
+- It joins a party only when its direction has no other, or it's within three paces of all their trees, and then it joins the largest. If every proposal that it was weighing has been withdrawn, it goes home.
+- Whoever leads, marches or feeds is counted in a party, and whoever is still choosing or turning back is counted in none. The report that the card shows has those counts.
+
+**Proved of the proposers:**
+- Only hungry baboons propose, and only trees that they remember. Nobody remembers a felled tree, and no tree is proposed twice in one debate.
+- A proposer who attracts nobody turns back. It leads for as long as anyone is weighing its proposal, then takes a last look of a fixed length, and turns back unless someone has joined it by then. On a journey, nobody leaves a party in any other way.
+- Nobody marches or eats alone, that is, in a party of one. A lone proposer walks ahead of the undecided, so it may get as far as its tree, and wait there before it turns back.
+
+**Where the proofs stop.** They're about what an animal decides and which activity it's in, and not about where its feet go. They take the measuring of a bearing as given, and they're about single steps, so they don't say that anyone ever gets up or arrives. They cover calls that return, and don't rule out a panic. Indexes and ranges that the compiler couldn't prove, such as a proposal's tree being in the orchard, are checked at run time.
 
 **Only tested:**
-- That the animals act on those rules. Measuring the bearings, passing on the counts, throwing the die and walking the chosen way are all outside the proofs. Tests compare a follower's decisions with a slow model that tries every group, and check that forks fall where geometry says they should.
-- A follower takes the middle course within the direction that it keeps, or joins the party if there's only one. It chooses again when that direction grows too wide, so forks branch.
-- A proposer who attracts nobody turns back, and nobody marches or eats alone. A lone proposer walks ahead of the undecided, so it may get as far as its tree, and wait there before it turns back.
-- Rank changes nothing. The choice is never given a rank, and reversing all ranks changes nobody's path.
-- Only hungry baboons propose, and only trees that they remember.
-- Journeys end, on generated layouts of trees and at any angle.
-- Planting, felling, fruit, the camera and the page's words. Tests look in the picture for the ground, rocks, trees, baboons, tracks, dots, ripples, the wedge and the breaking curve.
+- Measuring bearings, throwing the die fairly, and walking. Tests compare a follower's decisions with a slow model that tries every group, and check that forks fall where geometry says they should, whichever way the trees lie.
+- A lone proposer gives up within two seconds of losing its audience, walks back to where it last saw the troop, and takes no fruit from its own tree.
+- Rank doesn't break ties or change the walking either: reversing all ranks changes nobody's path.
+- Hungry baboons do propose, and journeys end, on generated layouts of trees, at any angle, and with the angle changed along the way.
+- Planting, felling, fruit, the totals, the camera and the page's words.
+- The picture. Tests look in it for the ground, rocks, trees, baboons, each kind of track and its glow, dots, ripples, the wedge, the breaking curve, the lines of sight and the ring around the watched rock. They watch tracks fade, and check that faded ones are let go.
+- The phone layout, in Chromium with a touch screen, at twelve sizes from 320 pixels wide. With the opening troop on the card, no panel is cut off or covers another.
 
-The fading and the glow of tracks, the proposers' faint tracks, the lines of sight, the ring around the watched rock and the phone layout have only been looked at. The page has been run only on a software GPU.
+The page has been run only on a software GPU, and never on a real phone.
 
 ## Where the brief was silent
 - A proposal points from where the follower stands to the proposer's tree, so the angle widens as the troop comes nearer. A proposer counts as its own first supporter, and one who wants a tree that's already proposed joins that party.
@@ -48,6 +62,6 @@ The fading and the glow of tracks, the proposers' faint tracks, the lines of sig
 - If the browser takes its GPU away, the world carries on, but its tracks are lost.
 
 ## The code
-It's in site/src. Start with choice.stet and council.stet. troop.stet and journey.stet act those rules out, and world.stet holds the troops and the trees. session.stet adds the viewer, and stage.stet runs it on the page. The shaders are in draw/, beginning at scene.stet. There are no images, since each shape is cut from a quad.
+It's in site/src. Start with choice.stet and council.stet. troop.stet acts those rules out, with journey.stet as a part of it, so that no other module can change a troop and break its claims. world.stet holds the troops and the trees. session.stet adds the viewer, and stage.stet runs it on the page. The shaders are in draw/, beginning at scene.stet. There are no images, since each shape is cut from a quad.
 
 The page uses Stet's look, icons, dialog, tooltips, shortcuts, extra/gestures and the buttons of extra/zoomable. It leaves out Zoomable's frame, which enlarges markup, because this canvas has to be drawn afresh at each zoom.
