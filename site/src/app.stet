@@ -3,9 +3,16 @@ import widgets/shortcuts
 import widgets/tooltips { Tooltips }
 import ./card { Card }
 import ./controls { Controls }
+import ./council { Council }
 import ./help { Help }
 import ./stage { Stage }
+import ./troop { Troop }
 import ./words
+
+// What's claimed of `speak_for` and `decide` is true of every vote, since the page has no other way
+// to propose a tree or to join a party.
+claim never uses Council.propose except [Troop.speak_for]
+claim never uses Council.back except [Troop.speak_for, troop.decide]
 
 view Page() {
   var keys = shortcuts.Listener()
