@@ -61,7 +61,7 @@ fn act(
     troop.council.votes[member] == vote
       and audiences.get(proposal) is some(audience)
       and if audience is none {
-        troop.baboons[member].activity is :hoping | :marching
+        has_stopped_leading(troop.baboons[member], seconds)
       } else {
         is_busy(troop, member, :leading)
       }
@@ -325,12 +325,17 @@ spec fn gives_up_in_time(before: Troop, after: Troop, member: Size, seconds: F32
   stands_by_it = after.council.votes[member] == some(proposal)
   match was.activity {
     :leading if before.may_attract(proposal) => stands_by_it and now.activity == :leading
-    :leading => stands_by_it and now.activity is :hoping | :marching
+    :leading => stands_by_it and has_stopped_leading(now, seconds)
     :hoping if was.busy_for < last_look_seconds =>
       stands_by_it and now.activity == :hoping and identical(now.busy_for, was.busy_for + seconds)
     :hoping => now.activity == :turning_back or (stands_by_it and now.activity == :marching)
     else => stands_by_it
   }
+}
+
+// The last look is timed from the step in which it begins.
+spec fn has_stopped_leading(baboon: Baboon, seconds: F32) -> Bool {
+  baboon.activity is :hoping | :marching and identical(baboon.busy_for, 0 + seconds)
 }
 
 fn vote_of(troop: Troop, member: Size) -> Size {
