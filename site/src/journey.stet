@@ -26,6 +26,19 @@ fn move_members(
     gives_up_in_time(old troop, troop, member, seconds)
   }
 
+  // Every follower who is up chooses, from where it stands and among all that it was weighing.
+  claim every member, baboon in old troop.baboons {
+    if is_following(baboon) { decide(member: member) called }
+  }
+
+  claim before decide(deciding, member) { is_untouched(old troop, deciding, member) }
+
+  // Nothing else narrows what it's weighing.
+  claim every decide(decided, member) returned _ { weighs_the_same(decided, troop, member) }
+  claim every member, baboon in old troop.baboons {
+    is_following(baboon) or weighs_the_same(old troop, troop, member) or weighs_all(troop, member)
+  }
+
   claim identical(troop.phase, old troop.phase)
   claim learns_nothing(old troop, troop) and orchard.has_same_trees(old orchard)
 
@@ -35,6 +48,9 @@ fn move_members(
     invariant learns_nothing(old troop, troop) and orchard.has_same_trees(old orchard)
     invariant every later in member..troop.baboons.size { is_untouched(old troop, troop, later) }
     invariant every earlier in 0..member { gives_up_in_time(old troop, troop, earlier, seconds) }
+    invariant every decide(decided, earlier) returned _ {
+      earlier < member and weighs_the_same(decided, troop, earlier)
+    }
 
     if is_following(troop.baboons[member]) {
       follow(edit troop, member, audiences, orchard, limit, seconds, edit events)
@@ -120,6 +136,12 @@ spec fn weighs_all(troop: Troop, member: Size) -> Bool {
   member < troop.baboons.size and every proposal in 0..troop.council.proposals.size {
     troop.baboons[member].weighing.has(proposal)
   }
+}
+
+spec fn weighs_the_same(before: Troop, after: Troop, member: Size) -> Bool {
+  member < before.baboons.size
+    and member < after.baboons.size
+    and after.baboons[member].weighing == before.baboons[member].weighing
 }
 
 spec fn is_busy(troop: Troop, member: Size, activity: Activity) -> Bool {

@@ -101,6 +101,21 @@ pub fn Troop.step(
   // Every follower goes by the angle that's set at this moment.
   claim before choice.choose(_, angle, _) { angle == limit }
 
+  // The undecided set out weighing every proposal. From then on, each step gives everyone a turn,
+  // and changes them in no other way.
+  claim before move_members(moving) {
+    if old @phase is :traveling {
+      identical(moving.baboons, old @baboons)
+    } else {
+      moving.phase is not :traveling or every member in 0..moving.baboons.size {
+        moving.council.votes[member] is not none or weighs_all(moving, member)
+      }
+    }
+  }
+
+  claim move_members.calls.size == 1
+  claim every move_members(moved) returned _ { identical(self, moved) }
+
   // A proposer who attracts nobody turns back.
   claim if old @phase is :traveling and @phase is :traveling {
     every member in 0..@baboons.size { gives_up_in_time(old self, self, member, seconds) }
