@@ -1,13 +1,17 @@
-// The page as someone with no mouse has it. It needs no GPU, since the tools answer in words.
+// The page as someone with no mouse has it. Nothing is drawn, since the tools answer in words.
 import test_tabs { BrowserTab, css, open_blank_tab, role, wait }
+import ./session { Tool }
 
 with test_tabs
 
 fn open_at(width: Int, height: Int) -> BrowserTab {
   tab = open_blank_tab()
+  tab.add_gpu()
+  tab.set_gpu_drawing(false)
   tab.resize(width, height)
   tab.set_frame_rate(4)
   tab.visit("/")
+  tab.press("k")
   wait(600ms)
   tab
 }
@@ -41,4 +45,33 @@ test "the help gives the keys and the meaning of the crown, in a narrow window t
   for words in ["Plant trees", "arrow keys", "Enter", "crown"] {
     expect tab.has_text(role(:dialog), words)
   }
+}
+
+// What the page says after the tool is used in the middle of the window, by a key or by a click.
+fn words_after(tool: Tool, moves: [Str], use_tool: fn(BrowserTab)) -> List<Text> {
+  tab = open_at(700, 500)
+  tab.click(css(".segmented button:nth-child({Int(tool) + 1})"))
+  tab.focus(css("canvas"))
+  press_all(tab, moves)
+  before = tab.texts(css(".troop, [role=status]"))
+
+  use_tool(tab)
+  wait(250ms)
+  after = tab.texts(css(".troop, [role=status]"))
+  expect after != before
+  tab.close()
+  after
+}
+
+test "Enter does whatever a click in the middle of the window does, with every tool" {
+  set_time_limit(8m)
+  tool = Tool.all[each(0..Tool.all.size)]
+  moves = ["-", "right", "right", "right", "right", "up"]
+  clicked = words_after(tool, moves, tab => {
+    tab.point_at(css("canvas"), 350, 250)
+    tab.pointer_down()
+    tab.pointer_up()
+  })
+
+  expect words_after(tool, moves, tab => tab.press("enter")) == clicked
 }
