@@ -5,7 +5,8 @@ A savanna at dusk, with 235 troops of baboons, drawn by WebGPU. Hungry baboons p
 - **Plant** a tree, and half of each troop in sight learns of it. **Fell** one, and it's forgotten.
 - **Watch** a troop to see its votes, its lines of sight, and the dashed curve where its compromise will break.
 - **Set the angle,** from 20° to 160°, and the forks move. Tracks fade in seven minutes of the world's time, or you can sweep them away.
-- Drag, scroll or pinch to go from one animal to the whole savanna. Pause, or run eight times as fast. `?` lists the keys.
+- Drag, scroll or pinch to go from one animal to the whole savanna. Pause, or run eight times as fast.
+- With a keyboard, Tab to the savanna, move it with the arrows, and press Enter to use the tool at the cross. `?` lists the keys.
 
 ```sh
 stet run     # serves it at http://127.0.0.1:8080

@@ -14,10 +14,21 @@
 html, body { height: 100%; overflow: hidden; background: #171a2d; }
 canvas { position: fixed; inset: 0; width: 100%; height: 100%; touch-action: none; cursor: crosshair; outline-offset: -2px; }
 
+/* The cross at which the keys tap */
+.aim { position: fixed; inset: 0; width: 25px; height: 25px; margin: auto; pointer-events: none; filter: drop-shadow(0 0 2px black); }
+.aim { background: linear-gradient(white 0 0) center / 1px 100% no-repeat, linear-gradient(white 0 0) center / 100% 1px no-repeat; }
+canvas:not(:focus-visible) + .aim { display: none; }
+
 .glass { background: #12121fe0; border: 1px solid #ffffff1c; border-radius: 14px; }
 .apology { position: fixed; top: 45%; left: 50%; translate: -50%; width: max-content; padding: 1rem 1.5rem; }
 
 dialog p { color: inherit; }
+.keys p { margin: 0 0 0.5rem; }
+
+/* A narrow window may have a keyboard, but a phone seldom does. */
+@media (max-width: 640px) and (pointer: coarse) {
+  .keys { display: none; }
+}
 
 /* The title and the legend */
 main > header {

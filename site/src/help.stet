@@ -16,11 +16,17 @@ pub view Help(on.close) {
       "together only if they all fit within that angle, and chance settles a tie."
     </p>
     <p>
-      "The silver-maned alpha counts as one, like anyone else, and a proposer who attracts nobody "
-      "turns back."
+      "The silver-maned alpha, whose party has a crown on the card, counts as one, like anyone "
+      "else. A proposer who attracts nobody turns back."
     </p>
     <p>"Try changing the angle, sweeping the tracks away, and running fast forward."</p>
-    <shortcuts.Sheet class="wide-only" commands={controls.commands}/>
+    <div class="keys">
+      <p>
+        "Tab to the savanna, and a cross appears. The arrow keys roam, + and - zoom, and Enter or "
+        "Space plants, fells or watches at the cross."
+      </p>
+      <shortcuts.Sheet commands={controls.commands}/>
+    </div>
     <footer><button class="primary" on.click={on.close()}>"Close"</button></footer>
   </Dialog>
 }

@@ -1,6 +1,7 @@
 // The page as someone with no mouse has it. Nothing is drawn, since the tools answer in words.
 import test_tabs { BrowserTab, css, open_blank_tab, role, wait }
 import ./session { Tool }
+import ./words
 
 with test_tabs
 
@@ -42,8 +43,8 @@ test "the help gives the keys and the meaning of the crown, in a narrow window t
   set_time_limit(4m)
   tab = open_at(each(900, 450), 800)
   tab.press("?")
-  for words in ["Plant trees", "arrow keys", "Enter", "crown"] {
-    expect tab.has_text(role(:dialog), words)
+  for phrase in ["Plant trees", "arrow keys", "Enter", "crown"] {
+    expect tab.has_text(role(:dialog), phrase)
   }
 }
 
@@ -74,4 +75,18 @@ test "Enter does whatever a click in the middle of the window does, with every t
   })
 
   expect words_after(tool, moves, tab => tab.press("enter")) == clicked
+}
+
+test "a cross marks the middle of the window while the keys are on the savanna" {
+  set_time_limit(4m)
+  tab = open_at(900, 800)
+  expect not tab.is_visible(css(".aim"))
+  tab.press("tab")
+  cross = tab.bounding_box(css(".aim"))
+  expect (cross.x + cross.width / 2, cross.y + cross.height / 2) == (450, 400)
+
+  // Enter now belongs to a button.
+  press_all(tab, ["tab", "enter"])
+  expect not tab.is_visible(css(".aim"))
+  expect tab.texts(role(:status)) == [words.status(:plant, none)]
 }

@@ -95,11 +95,14 @@ pub view Stage() {
     }
     on.pointercancel={@pointers.cancel(event)}
     on.wheel.prevent={ask(:move(gestures.wheel(event, always_zooms: true)))}
-    on.keydown={move_by_key(event)}
+    on.keydown={obey_key(event)}
   ></canvas>
+  <i class="aim"></i>
 }
 
-fn move_by_key(event: KeyEvent) {
+// Keys move the savanna under a cross in the middle of the window, and tap it there.
+fn obey_key(event: KeyEvent) {
   size = size_of(@screen else return)
   if gestures.key(event, size.x, size.y) is some(motion) { ask(:move(motion)) }
+  if event.key is "Enter" | " " and not event.repeat { ask(:tap(controls.tool, size / 2)) }
 }
