@@ -81,3 +81,19 @@ test "on a small phone, a finger can plant, zoom and read the help" {
   tab.tap("Close")
   expect not tab.is_visible(role(:dialog))
 }
+
+// Whether the help's title can be read as it opens, with no scrolling.
+fn help_opens_at_its_top(tab: BrowserTab, width: Int, height: Int) -> Bool {
+  tab.resize(width, height)
+  tab.press("?")
+  wait(500ms)
+  is_at_top = tab.bounding_box(css("dialog h2")).y > tab.bounding_box(role(:dialog)).y
+  tab.press("escape")
+  wait(500ms)
+  is_at_top
+}
+
+test "on a small phone, the help opens at its beginning" {
+  set_time_limit(4m)
+  expect help_opens_at_its_top(open_on_a_phone(), 320, 568)
+}
