@@ -97,3 +97,14 @@ test "on a small phone, the help opens at its beginning" {
   set_time_limit(4m)
   expect help_opens_at_its_top(open_on_a_phone(), 320, 568)
 }
+
+test "the help opens at its beginning at every size" {
+  set_time_limit(4m)
+  tab = open_on_a_phone()
+  var scrolled = List<Text>()
+  for (width, height) in upright[..] + sideways + [(1100, 700)] {
+    if not help_opens_at_its_top(tab, width, height) { scrolled.push("{width}x{height}") }
+  }
+
+  expect scrolled == []
+}
