@@ -5,7 +5,8 @@ import ./controls
 
 pub view Help(on.close) {
   <Dialog aria-label="How baboons decide" on.close={on.close()}>
-    <h2>"How baboons decide"</h2>
+    // Otherwise the focus would go to Close, and scroll a long dialog to its end.
+    <h2 tabindex="-1" autofocus>"How baboons decide"</h2>
     <p>
       "A hungry baboon proposes a tree by walking toward it and looking back. While the proposals "
       "point roughly the same way, the undecided take a middle course, and leave gold tracks."

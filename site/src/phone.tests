@@ -93,11 +93,6 @@ fn help_opens_at_its_top(tab: BrowserTab, width: Int, height: Int) -> Bool {
   is_at_top
 }
 
-test "on a small phone, the help opens at its beginning" {
-  set_time_limit(4m)
-  expect help_opens_at_its_top(open_on_a_phone(), 320, 568)
-}
-
 test "the help opens at its beginning at every size" {
   set_time_limit(4m)
   tab = open_on_a_phone()
