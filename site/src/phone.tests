@@ -1,5 +1,8 @@
-// The layout on small screens. It needs no GPU, since the words and controls are plain markup.
-import test_tabs { BoundingBox, BrowserTab, css, open_blank_tab, role, wait }
+// The layout on small screens. Nothing is drawn, since the words and controls are plain markup.
+import test_tabs { BoundingBox, BrowserTab, becomes_true, css, open_blank_tab, role, wait }
+import ./compass { Bearing }
+import ./looking
+import ./session { Session }
 
 with test_tabs
 
@@ -56,6 +59,36 @@ test "on a phone, nothing is cut off and no panel covers another" {
   var faults = List<Text>()
   for (width, height) in upright[..] + sideways { faults.append(faults_at(tab, width, height)) }
   expect faults == []
+}
+
+// Plants three more trees by the opening troop, and pauses once it has six parties.
+fn open_on_a_crowded_debate() -> BrowserTab {
+  tab = open_blank_tab()
+  tab.add_gpu()
+  tab.add_touch_screen()
+  tab.set_gpu_drawing(false)
+  tab.resize(900, 800)
+  tab.set_frame_rate(4)
+  tab.visit("/")
+  wait(600ms)
+
+  twin = Session(looking.window)
+  home = twin.world.troops[twin.watched].home
+  for bearing in [180, 240, 300] {
+    looking.tap(tab, twin.camera, home + compass.unit_vector(Bearing(bearing)) * 45)
+  }
+
+  tab.click("Fast forward")
+  expect becomes_true(100s, () => tab.count(css(".troop li")) >= 7)
+  tab.click("Pause")
+  wait(500ms)
+  tab
+}
+
+test "with six parties on the card, no panel covers another" {
+  set_time_limit(16m)
+  tab = open_on_a_crowded_debate()
+  expect faults_at(tab, 568, 320) + faults_at(tab, 844, 390) == []
 }
 
 test "on a small phone, a finger can plant, zoom and read the help" {
