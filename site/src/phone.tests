@@ -85,10 +85,24 @@ fn open_on_a_crowded_debate() -> BrowserTab {
   tab
 }
 
-test "with six parties on the card, no panel covers another" {
+test "six parties can be read on any phone, and a card with too little room covers nothing" {
   set_time_limit(16m)
   tab = open_on_a_crowded_debate()
-  expect faults_at(tab, 568, 320) + faults_at(tab, 844, 390) == []
+  var faults = List<Text>()
+  for (width, height) in upright[..] + sideways {
+    faults.append(faults_at(tab, width, height))
+    card = tab.bounding_box(css(".troop"))
+    if tab.bounding_boxes(css(".troop li")).any(row => row.y + row.height > card.y + card.height) {
+      faults.push("{width}x{height}: a party is out of sight")
+    }
+  }
+
+  // A lower window squeezes the card just as more parties would.
+  for (width, lowest) in [(320, 420), (568, 300), (740, 240), (844, 240), (1024, 240)] {
+    for height in lowest..=540 by 60 { faults.append(faults_at(tab, width, height)) }
+  }
+
+  expect faults == []
 }
 
 test "on a small phone, a finger can plant, zoom and read the help" {
