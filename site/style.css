@@ -12,6 +12,9 @@
 }
 
 html, body { height: 100%; overflow: hidden; background: #171a2d; }
+
+/* The card and the controls share a column, so the card can have only the room that they leave. */
+main { position: fixed; inset: 0; display: flex; flex-direction: column; gap: 0.25rem; padding: 1rem 0.75rem 0.9rem; }
 canvas { position: fixed; inset: 0; width: 100%; height: 100%; touch-action: none; cursor: crosshair; outline-offset: -2px; }
 
 /* The cross at which the keys tap */
@@ -51,7 +54,7 @@ h1 { width: fit-content; margin: 0; font-size: 1.6rem; font-weight: 400; color: 
 .key.sides { background: linear-gradient(90deg, var(--sourplum), var(--fig), var(--waterberry), var(--jackalberry)); }
 
 /* The controls */
-.controls { position: fixed; inset: auto 0.75rem 0.9rem; display: grid; justify-items: center; gap: 0.45rem; pointer-events: none; }
+.controls { position: relative; margin-top: auto; display: grid; justify-items: center; gap: 0.45rem; pointer-events: none; }
 .controls > p { margin: 0; padding: 0.15rem 0.7rem; border-radius: 1rem; background: #12121fb0; font-size: 0.85rem; color: #dcd8e6; text-align: center; }
 .bar { display: flex; flex-wrap: wrap; align-items: center; justify-content: center; gap: 0.4rem 1.2rem; padding: 0.5rem 0.8rem; pointer-events: auto; }
 .bar button[aria-pressed="true"], .angle b { color: var(--gold); }
@@ -59,7 +62,7 @@ h1 { width: fit-content; margin: 0; font-size: 1.6rem; font-weight: 400; color: 
 .zoom { position: fixed; right: 0.5rem; bottom: 0.5rem; pointer-events: auto; }
 
 /* The watched troop */
-.troop { position: fixed; top: 1rem; right: 1rem; width: 18.5rem; padding: 0.75rem 1rem; font-size: 0.85rem; }
+.troop { position: relative; align-self: end; width: 18.5rem; margin-right: 0.25rem; overflow-y: auto; padding: 0.75rem 1rem; font-size: 0.85rem; }
 .troop h2 { margin: 0; font-size: 1.05rem; font-weight: 400; color: #fbeed8; }
 .troop p { min-height: 2lh; margin: 0.2rem 0 0; color: #c5c3d6; font-variant-numeric: tabular-nums; }
 .troop ul { margin: 0.4rem 0 0; padding: 0; }
@@ -75,14 +78,10 @@ h1 { width: fit-content; margin: 0; font-size: 1.6rem; font-weight: 400; color: 
 @media (max-width: 820px) {
   h1 { font-size: 1.25rem; }
   .totals, .legend .minor { display: none; }
-  .troop { inset: 4.6rem 0.75rem auto; width: auto; padding: 0.5rem 0.75rem; font-size: 0.78rem; }
+  .troop { align-self: stretch; width: auto; margin: 3.6rem 0 0; padding: 0.5rem 0.75rem; font-size: 0.78rem; }
   .troop h2, .troop li > .heads { display: none; }
   .troop ul, .troop li { display: flex; flex-wrap: wrap; gap: 0 0.35rem; }
   .troop ul { margin: 0; column-gap: 0.8rem; }
-}
-
-@media (max-width: 820px) and (max-height: 400px) {
-  .troop { right: 7.75rem; }
 }
 
 @media (max-width: 350px) {
@@ -91,5 +90,17 @@ h1 { width: fit-content; margin: 0; font-size: 1.6rem; font-weight: 400; color: 
 
 /* The bar grows as it wraps, and more on a touch screen, so the zoom buttons ride on top of it. */
 @media (max-width: 1000px) {
-  .zoom { position: relative; inset: 0.5rem -0.5rem auto auto; order: -1; justify-self: stretch; }
+  .zoom { position: relative; inset: 0.5rem -0.5rem auto auto; order: -1; justify-self: stretch; height: 2rem; pointer-events: none; }
+  .zoom button { pointer-events: auto; }
+}
+
+/* A phone that's held sideways */
+@media (max-height: 450px) {
+  .troop h2 { display: none; }
+}
+
+@media (max-width: 820px) and (max-height: 400px) {
+  .troop { margin-right: 7rem; }
+  .troop p { min-height: 0; }
+  .zoom { height: 0; }
 }
