@@ -1,3 +1,4 @@
+import math
 import shading { vec2 }
 import ../choice { Fan }
 import ../orchard { Orchard, Species, Tree }
@@ -62,4 +63,58 @@ test "with a near tree between two far ones, the compromise breaks on the curve 
   var events = List<Event>()
   while events.is_empty() { troop.step(edit orchard, 90, 0.1, edit events) }
   expect events[0] is :compromise_broke(at) and comes_within(curve, 2, at)
+}
+
+type Spots = List<(i8, i8)> where 2 <= it.size <= 5
+
+// A slow model of a follower's view: the narrowest angle that holds all of the trees, and the
+// course down its middle, both in degrees.
+fn view_from(at: Vec2, spots: [Vec2]) -> (F32, F32) {
+  bearings = spots
+    .map(spot => (spot.y - at.y).atan2(spot.x - at.x).to_degrees())
+    .sorted_by(bearing => bearing.ordered_bits())
+  var narrowest: (F32, F32) = (360, 0)
+  for place, first in bearings {
+    last = if place == 0 { bearings[bearings.size - 1] } else { bearings[place - 1] + 360 }
+    if last - first < narrowest.0 { narrowest = (last - first, (first + last) / 2) }
+  }
+
+  narrowest
+}
+
+test "wherever the trees are, the curve runs only where they just fill the set angle" (
+  drawn: Spots,
+  limit: Limit,
+) {
+  spots = drawn.map(((x, y)) => vec2(F32(x), F32(y)))
+  (troop, orchard) = debate_over(spots)
+  dilemma = watching.dilemma_of(troop, orchard) else panic("there's no dilemma")
+  for dash in curve_of(dilemma, limit) {
+    expect view_from(dash.from.mix(dash.to, 0.5), spots).0.is_near(F32(limit), 1)
+  }
+}
+
+test "wherever the trees are, the middle course meets the curve where it has to be given up" (
+  drawn: Spots,
+  limit: Limit,
+) {
+  spots = drawn.map(((x, y)) => vec2(F32(x), F32(y)))
+  (troop, orchard) = debate_over(spots)
+  dilemma = watching.dilemma_of(troop, orchard) else panic("there's no dilemma")
+
+  // No compromise breaks if there's none to begin with, or if the trees are all in one spot.
+  var at = dilemma.at
+  if view_from(at, spots).0 > F32(limit) or spots.all(spot => spot == spots[0]) { return }
+  while view_from(at, spots).0 <= F32(limit) {
+    at += direction(view_from(at, spots).1.to_radians()) * 0.25
+  }
+
+  // It may come to a gap, and an arc between two trees has 40 dashes however long it is.
+  angle = F32(limit).to_radians()
+  span = spots
+      .flat_map(spot => spots.map(other => (other - spot).length()))
+      .max_by(length => length.ordered_bits())
+    else panic("there are no trees")
+  gap = span * (math.pi - angle) / angle.sin() / 40
+  expect comes_within(curve_of(dilemma, limit), gap + 0.25, at)
 }
