@@ -137,7 +137,8 @@ test "the angle moves the breaking curve and opens the wedge, and sweeping start
   old_tracks = inked_places(twin, old_marks, :compromise)
   dilemma = watching.dilemma_of(twin.world.troops[twin.watched], twin.world.orchard)
     else panic("the first troop has no dilemma")
-  curve = List.filled_by(20, dash => dilemma.breaking_point(140, (F32(dash) + 10.5) / 40))
+  (left, right) = (dilemma.trees[0].at, dilemma.trees[2].at)
+  curve = List.filled_by(20, dash => watching.point_on_arc(left, right, 140, (F32(dash) + 10.5) / 40))
   flank = dilemma.at + compass.unit_vector((dilemma.fan.middle() + 62) % 360) * 10
 
   tab.click("Sweep the tracks away")

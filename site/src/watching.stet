@@ -24,11 +24,38 @@ pub fn dilemma_of(troop: Troop, orchard: Orchard, lag: F32 = 0) -> Dilemma? {
   Dilemma { at: foremost.was_at(lag), fan, trees }
 }
 
-// A point on the curve where the compromise will break, as `along` goes from 0 to 1. The places
-// from which two trees are a given angle apart make an arc of a circle that runs from one to the
-// other.
-pub fn Dilemma.breaking_point(self, limit: Limit, along: F32) -> Vec2 {
-  (left, right) = (@trees[0].at, @trees[@trees.size - 1].at)
+// The dashes of the curve where the compromise will break, each given by its ends. Any two of the
+// trees may be the first to come too far apart, so it's pieced together from an arc for each pair.
+pub fn Dilemma.breaking_curve(self, limit: Limit) -> List<(Vec2, Vec2)> {
+  var dashes = List<(Vec2, Vec2)>()
+  for left in @trees {
+    for right in @trees {
+      if left.at == right.at { continue }
+
+      for dash in 0..40 {
+        from = point_on_arc(left.at, right.at, limit, (F32(dash) + 0.25) / 40)
+        to = point_on_arc(left.at, right.at, limit, (F32(dash) + 0.75) / 40)
+        if @breaks_between(left.at, right.at, from.mix(to, 0.5)) { dashes.push((from, to)) }
+      }
+    }
+  }
+
+  dashes
+}
+
+// Whether these two are the outermost trees as seen from a place, which is on the follower's side.
+fn Dilemma.breaks_between(self, left: Vec2, right: Vec2, place: Vec2) -> Bool {
+  (to_left, to_right) = (left - place, right - place)
+  course = to_left.normalize_or_zero() + to_right.normalize_or_zero()
+  course.dot(compass.unit_vector(@fan.middle())) > 0
+    and @trees.all(
+      tree => to_left.cross(tree.at - place) >= 0 and to_right.cross(tree.at - place) <= 0
+    )
+}
+
+// The places from which two trees are the set angle apart make an arc of a circle, which runs from
+// one to the other as `along` goes from 0 to 1.
+pub fn point_on_arc(left: Vec2, right: Vec2, limit: Limit, along: F32) -> Vec2 {
   angle = F32(limit).to_radians()
 
   // In the triangle of the two trees and the point, the corners at the trees share what's left.

@@ -15,7 +15,7 @@ test "from every point of the breaking curve, the trees are the set angle apart"
   (troop, orchard) = debate()
   dilemma = dilemma_of(troop, orchard) else panic("there should be a dilemma")
   for tenth in 1..10 {
-    point = dilemma.breaking_point(limit, F32(tenth) / 10)
+    point = point_on_arc(dilemma.trees[0].at, dilemma.trees[1].at, limit, F32(tenth) / 10)
     expect point.x < 100
     (to_left, to_right) = (vec2(100, -40) - point, vec2(100, 40) - point)
     apart = to_left.cross(to_right).atan2(to_left.dot(to_right)).to_degrees()

@@ -13,9 +13,7 @@ pub fn strokes_of(dilemma: Dilemma, limit: Limit) -> List<Stroke> {
     add_dashes(edit strokes, tree.at, dilemma.at, colors.fruit_of(tree.species) * 2)
   }
 
-  for dash in 0..40 {
-    from = dilemma.breaking_point(limit, (F32(dash) + 0.25) / 40)
-    to = dilemma.breaking_point(limit, (F32(dash) + 0.75) / 40)
+  for (from, to) in dilemma.breaking_curve(limit) {
     strokes.push(Stroke.line(from, to, colors.parting * 2))
   }
 

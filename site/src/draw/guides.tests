@@ -106,7 +106,10 @@ test "wherever the trees are, the middle course meets the curve where it has to 
   var at = dilemma.at
   if view_from(at, spots).0 > F32(limit) or spots.all(spot => spot == spots[0]) { return }
   while view_from(at, spots).0 <= F32(limit) {
-    at += direction(view_from(at, spots).1.to_radians()) * 0.25
+    // The steps shorten near a tree, so as not to skip the sliver between two that are close.
+    var step: F32 = 0.25
+    for spot in spots { step = min(step, (spot - at).length() * 0.05 + 0.001) }
+    at += direction(view_from(at, spots).1.to_radians()) * step
   }
 
   // It may come to a gap, and an arc between two trees has 40 dashes however long it is.
