@@ -30,6 +30,13 @@ test "the keys change the tool, the pace and the angle" {
   expect tab.texts(css(".angle b")) == ["160°"]
 }
 
+test "holding the key for Pause leaves the world paused" {
+  tab = open_tab("/")
+  tab.key_down("k")
+  tab.key_repeat("k")
+  expect tab.attribute("Pause", "aria-pressed") == "true"
+}
+
 test "beyond the set angle, the card says what the undecided do" {
   tab = open_tab("/")
   tab.type("Angle", "20")
@@ -138,7 +145,8 @@ test "the angle moves the breaking curve and opens the wedge, and sweeping start
   dilemma = watching.dilemma_of(twin.world.troops[twin.watched], twin.world.orchard)
     else panic("the first troop has no dilemma")
   (left, right) = (dilemma.trees[0].at, dilemma.trees[2].at)
-  curve = List.filled_by(20, dash => watching.point_on_arc(left, right, 140, (F32(dash) + 10.5) / 40))
+  curve =
+    List.filled_by(20, dash => watching.point_on_arc(left, right, 140, (F32(dash) + 10.5) / 40))
   flank = dilemma.at + compass.unit_vector((dilemma.fan.middle() + 62) % 360) * 10
 
   tab.click("Sweep the tracks away")
