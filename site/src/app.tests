@@ -1,6 +1,7 @@
 import shading { Vec2, vec2 }
 import test_tabs { BrowserTab, css, open_tab, role, wait }
 import ./compass { Bearing }
+import ./controls
 import ./draw/shapes
 import ./looking { Hue, color_at, drag, hue_at, open_paused, skip, tap, window }
 import ./orchard { Species }
@@ -30,11 +31,15 @@ test "the keys change the tool, the pace and the angle" {
   expect tab.texts(css(".angle b")) == ["160°"]
 }
 
-test "holding the key for Pause leaves the world paused" {
+test "a held key goes on turning the angle, and leaves every other setting as one press does" {
   tab = open_tab("/")
-  tab.key_down("k")
-  tab.key_repeat("k")
-  expect tab.attribute("Pause", "aria-pressed") == "true"
+  for command in controls.commands {
+    tab.key_down(command.keys)
+    pressed_once = tab.screen()
+    tab.key_repeat(command.keys)
+    expect (tab.screen() != pressed_once) == (command.id is :widen(_))
+    tab.key_up(command.keys)
+  }
 }
 
 test "beyond the set angle, the card says what the undecided do" {
