@@ -17,10 +17,13 @@ claim never uses Council.back except [Troop.speak_for, troop.decide]
 view Page() {
   var keys = shortcuts.Listener()
 
-  <main
-    class="dark"
-    on.keydown={if @keys.press(event, controls.commands) is some(order) { controls.obey(order) }}
-  >
+  // A held key goes on turning the angle, but it mustn't switch Pause on and off.
+  fn obey_key(event: KeyEvent) {
+    order = @keys.press(event, controls.commands) else return
+    if not event.repeat or order is :widen(_) { controls.obey(order) }
+  }
+
+  <main class="dark" on.keydown={obey_key(event)}>
     <Stage/>
     <header>
       <h1>"The Troop Makes Up Its Mind"</h1>
