@@ -395,3 +395,14 @@ test "a follower agrees with the model however a few supporters are shared among
   if parties.is_empty() { return }
   expect decisions_among(parties, 90) == decisions_allowed(parties, 90)
 }
+
+test "followers who face a tie go each way about equally often" {
+  var wins = [0, 0, 0]
+  for seed in 0..900 {
+    var trial = trial_among([(0, 3), (120, 3), (240, 3)], 90, seed)
+    expect decide(edit trial.troop, 11, trial.orchard, 90, edit trial.events) is none
+    wins[vote_of(trial.troop, 11)] += 1
+  }
+
+  expect wins.all(count => 250 < count < 350)
+}

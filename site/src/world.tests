@@ -1,3 +1,4 @@
+import ./dice { Dice }
 import ./troop { reverse_ranks }
 
 fn World.run_for(edit self, seconds: Int) {
@@ -117,4 +118,30 @@ test "a troop whose trees are felled under way comes home, and stays till one is
   _ = world.plant(home + shading.vec2(0, 120))
   world.run_for(20)
   expect world.troops[0].phase is :traveling
+}
+
+test "every journey ends while the viewer plants, fells, replants and turns the angle" {
+  var world = small_world(), dice = Dice(each(1, 2, 3))
+  var seconds_away = List.filled(world.troops.size, 0), most_proposals = 0
+  for _ in 0..600 {
+    if dice.chance(0.05) { world.limit = 20 + dice.below(141) }
+    home = world.troops[dice.below(world.troops.size)].home
+    spot = home + shading.direction(dice.between(0, 6.3)) * dice.between(12, 130)
+    if dice.chance(0.5) {
+      _ = world.plant(spot)
+    } else if world.orchard.nearest(spot, 60) is some(tree) {
+      stump = world.orchard.trees[tree].at
+      expect world.fell(stump, 1) is :felled(_)
+      if dice.chance(0.5) { _ = world.plant(stump) }
+    }
+
+    world.run_for(1)
+    for number, troop in world.troops {
+      seconds_away[number] = if troop.phase is :traveling { seconds_away[number] + 1 } else { 0 }
+      most_proposals = max(most_proposals, troop.council.proposals.size)
+      expect seconds_away[number] < 120
+    }
+  }
+
+  expect most_proposals >= 6
 }
