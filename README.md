@@ -14,6 +14,13 @@ stet test    # runs the tests, some of them in Chromium
 stet prove   # proves the claims
 ```
 
+## Questions for the owner
+The brief doesn't settle these. Each says what the world does today, and then the alternative.
+1. **Should felling a tree end the proposal for it?** Today the proposal stands. The undecided may still choose it over a standing tree, walk to the stump, and come home hungry. Its party could turn back instead, but then a proposer with supporters would give up.
+2. **Should a troop find a forgotten tree again?** A baboon remembers three trees, and learns of one only as it's planted. So six new trees wipe out a troop's old grove, and if those are felled, it sits hungry with fruit in sight. Resting baboons could notice the trees around them instead.
+3. **Does "turns back" mean before the tree?** A lone proposer may reach a near tree and wait there, without eating, for as long as anyone is weighing its proposal. It could be kept short of the tree instead.
+4. **Is wanting the same tree the same as being attracted?** Two who set off for one tree are a party, and go on even if nobody follows. They could both turn back instead.
+
 ## The rules
 
 A *direction* is any group of the open proposals that a follower is weighing which all fit within the set angle, as seen from where it stands. One proposal alone is a direction, and directions may overlap.
@@ -31,15 +38,15 @@ A *direction* is any group of the open proposals that a follower is weighing whi
 - Proposing, backing and withdrawing change one vote and one count. Every proposal keeps its tree and its proposer.
 
 **Proved of the followers** (troop.stet and journey.stet):
-- The undecided set out weighing every proposal. Each time one chooses, it goes by the set angle, and by the bearing and the true count of each open proposal that it's still weighing.
+- The undecided set out weighing every proposal. Once one is up, it chooses at every step, and nothing but its own choice narrows what it's weighing or puts it in a party. It goes by the set angle, and by the bearing and the true count of each open proposal that it's still weighing.
 - It keeps one of the directions with the most supporters, whatever anyone's rank, and steers by the middle course through it. Later choices are among what it kept, so forks branch.
 - It joins a party only when its direction has no other, or it's within three paces of all their trees, and then it joins the largest. If every proposal that it was weighing has been withdrawn, it goes home.
 - Whoever leads, marches or feeds is counted in a party, and whoever is still choosing or turning back is counted in none. The report that the card shows has those counts.
 
 **Proved of the proposers:**
-- Only hungry baboons propose, and only trees that they remember. Nobody remembers a felled tree, and no tree is proposed twice in one debate.
+- Only hungry baboons propose, and only trees that they remember, and the page has no other way to make a proposal. Nobody remembers a felled tree, and no tree is proposed twice in one debate.
 - A proposer who attracts nobody turns back. It leads for as long as anyone is weighing its proposal, then takes a last look of a fixed length, and turns back unless someone has joined it by then. On a journey, nobody leaves a party in any other way.
-- Nobody marches or eats alone, that is, in a party of one. A lone proposer walks ahead of the undecided, so it may get as far as its tree, and wait there before it turns back.
+- Nobody marches or eats alone, that is, in a party of one. A straggler may still be far behind its party.
 
 **Where the proofs stop.** They're about what an animal decides and which activity it's in, and not about where its feet go. They take the measuring of a bearing as given, and they're about single steps, so they don't say that anyone ever gets up or arrives. They cover calls that return, and don't rule out a panic. Indexes and ranges that the compiler couldn't prove, such as a proposal's tree being in the orchard, are checked at run time.
 
@@ -47,10 +54,11 @@ A *direction* is any group of the open proposals that a follower is weighing whi
 - Measuring bearings, throwing the die fairly, and walking. Tests compare a follower's decisions with a slow model that tries every group, and check that forks fall where geometry says they should, whichever way the trees lie.
 - A lone proposer gives up within two seconds of losing its audience, walks back to where it last saw the troop, and takes no fruit from its own tree.
 - Rank doesn't break ties or change the walking either: reversing all ranks changes nobody's path.
-- Hungry baboons do propose, and journeys end, on generated layouts of trees, at any angle, and with the angle changed along the way.
-- Planting, felling, fruit, the totals, the camera and the page's words.
+- Hungry baboons do propose, and journeys end, on generated layouts of trees, at any angle, and with the angle changed and trees planted or felled along the way.
+- The dashed curve. On generated layouts of up to five trees, it runs only where they just fill the set angle, and the middle course meets it there.
+- Planting, felling, fruit, the totals, the camera and the page's words. Each tool does the same by keyboard as by mouse.
 - The picture. Tests look in it for the ground, rocks, trees, baboons, each kind of track and its glow, dots, ripples, the wedge, the breaking curve, the lines of sight and the ring around the watched rock. They watch tracks fade, and check that faded ones are let go.
-- The phone layout, in Chromium with a touch screen, at twelve sizes from 320 pixels wide. With the opening troop on the card, no panel is cut off or covers another.
+- The phone layout, in Chromium with a touch screen, at twelve sizes from 320 pixels wide. With three parties on the card or six, no panel is cut off or covers another, and the help opens at its beginning. A card with too little room scrolls.
 
 The page has been run only on a software GPU, and never on a real phone.
 
@@ -59,10 +67,10 @@ The page has been run only on a software GPU, and never on a real phone.
 - Tied directions are about equally likely to win.
 - A follower who comes within three paces of all the trees of its direction joins the largest of those parties. That takes a tree planted where another was just felled.
 - A losing party of two or more goes on to its own tree, and meets the rest at home. A lone proposer goes back to where it last saw the troop, and follows from there.
-- Followers meander a little and keep together. The way home leaves no track.
-- If the browser takes its GPU away, the world carries on, but its tracks are lost.
+- Followers meander a little and keep together. The way home leaves no track. A sweep spares the last few paces behind each walker.
+- If the browser takes its GPU away, the world waits until it's back and then carries on, but its tracks are lost.
 
 ## The code
-It's in site/src. Start with choice.stet and council.stet. troop.stet acts those rules out, with journey.stet as a part of it, so that no other module can change a troop and break its claims. world.stet holds the troops and the trees. session.stet adds the viewer, and stage.stet runs it on the page. The shaders are in draw/, beginning at scene.stet. There are no images, since each shape is cut from a quad.
+It's in site/src. Start with choice.stet and council.stet. troop.stet acts those rules out, with journey.stet as a part of it, so that no other module can change a troop and break its claims. The claims at the top of app.stet keep all code from going around those rules. world.stet holds the troops and the trees. session.stet adds the viewer, and stage.stet runs it on the page. The shaders are in draw/, beginning at scene.stet. There are no images, since each shape is cut from a quad.
 
 The page uses Stet's look, icons, dialog, tooltips, shortcuts, extra/gestures and the buttons of extra/zoomable. It leaves out Zoomable's frame, which enlarges markup, because this canvas has to be drawn afresh at each zoom.
