@@ -213,6 +213,7 @@ pub proof fn none_is_larger(
   claim support(pulls.filter(pull => group.has(pull))) <= support(kept)
   claim fit_within(kept, limit) and every pull in kept { pulls.has(pull) }
 
+  // No direction that starts at a proposal has more.
   prove every edge in pulls { support_within(pulls, edge.bearing, limit) <= support(kept) }
 
   members = pulls.filter(pull => group.has(pull))

@@ -28,15 +28,19 @@ fn move_members(
 
   // Every follower who is up chooses, from where it stands and among all that it was weighing.
   claim every member, baboon in old troop.baboons {
-    if is_following(baboon) { decide(member: member) called }
+    if is_choosing(old troop, member) and baboon.activity != :resting {
+      decide(member: member) called
+    }
   }
 
   claim before decide(deciding, member) { is_untouched(old troop, deciding, member) }
 
   // Nothing else narrows what it's weighing.
   claim every decide(decided, member) returned _ { weighs_the_same(decided, troop, member) }
-  claim every member, baboon in old troop.baboons {
-    is_following(baboon) or weighs_the_same(old troop, troop, member) or weighs_all(troop, member)
+  claim every member in 0..troop.baboons.size {
+    decide(member: member) called
+      or weighs_the_same(old troop, troop, member)
+      or weighs_all(troop, member)
   }
 
   claim identical(troop.phase, old troop.phase)
