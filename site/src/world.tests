@@ -145,3 +145,25 @@ test "every journey ends while the viewer plants, fells, replants and turns the 
 
   expect most_proposals >= 6
 }
+
+// Sums up where everyone stands, to the last bit.
+fn World.fingerprint(self) -> Int {
+  var sum = 0
+  for at in @positions() {
+    sum = (sum * 31 + Int(at.x.ordered_bits()) + 7 * Int(at.y.ordered_bits())) % 1_000_000_007
+  }
+
+  sum
+}
+
+// Only a change that's meant to alter the walking should need a new number here.
+test "while nothing is felled, everyone walks just as they always have" {
+  var world = small_world()
+  for turn in 0..12 {
+    _ = world.plant(world.troops[turn % 3].home + shading.direction(F32(turn)) * 45)
+    world.limit = 40 + turn * 10
+    world.run_for(25)
+  }
+
+  expect world.fingerprint() == 315_606_525
+}
