@@ -29,6 +29,10 @@ fn Trial.run_until_alpha_is(edit self, activity: Activity) {
   @run_until(troop => troop.baboons[0].activity == activity)
 }
 
+fn Trial.tally(self) -> List<Size> {
+  @troop.council.proposals.map(proposal => proposal.supporters)
+}
+
 fn Trial.final_tally(edit self) -> List<Size> {
   @run_until(
     troop => troop.baboons.all(
@@ -36,7 +40,7 @@ fn Trial.final_tally(edit self) -> List<Size> {
         or (baboon.activity == :resting and baboon.weighing.is_empty())
     )
   )
-  @troop.council.proposals.map(proposal => proposal.supporters)
+  @tally()
 }
 
 test "followers keep to the middle, and part just where the trees are the set angle apart" {
@@ -249,13 +253,19 @@ test "a lone proposer may lead all the way to a near tree, but turns back withou
 // ## Choosing among several directions
 
 // Each party is given as its tree's bearing from the rock, and its number of supporters.
-fn trial_among(parties: [(Bearing, Size)], limit: Limit, seed: Int, paces: F32 = 100) -> Trial {
+fn trial_among(
+  parties: [(Bearing, Size)],
+  limit: Limit,
+  seed: Int,
+  paces: F32 = 100,
+  members: Size? = none,
+) -> Trial {
   var orchard = Orchard(), speakers = List<Size>()
   for (bearing, supporters) in parties {
     speakers.grow_by(supporters, orchard.plant(compass.unit_vector(bearing) * paces))
   }
 
-  var troop = Troop(vec2(0, 0), max(12, speakers.size + 1), seed)
+  var troop = Troop(vec2(0, 0), members else max(12, speakers.size + 1), seed)
   for member, tree in speakers { troop.speak_for(member, tree) }
   troop.set_out()
   Trial { troop, orchard, limit }
@@ -405,4 +415,112 @@ test "followers who face a tie go each way about equally often" {
   }
 
   expect wins.all(count => 250 < count < 350)
+}
+
+// ## Felling
+
+fn Trial.fell(edit self, tree: Size) {
+  @orchard.fell(tree)
+  @troop.forget(tree)
+}
+
+test "when one of two trees is felled, everyone joins the other, and nobody gives anything up" {
+  var trial = trial_among([(0, 5), (40, 1)], 90, each(0..5))
+  trial.run_until(troop => troop.baboons[6..].all(baboon => baboon.activity == :compromising))
+  trial.fell(0)
+  expect trial.tally() == [0, 1]
+  expect trial.final_tally() == [0, 12] and trial.events.is_empty()
+}
+
+test "a party whose tree is felled chooses again from where it stands" {
+  var trial = trial_among([(0, 5), (120, 3), (240, 2)], 90, each(0..5))
+  trial.run_until(troop => troop.baboons[0].at.x > 60)
+  expect trial.tally() == [7, 3, 2]
+  trial.fell(0)
+
+  // The other two trees are 90° apart from x = 36.6.
+  party = [0, 1, 2, 3, 4, 10, 11]
+  far_out = party.filter(member => trial.troop.baboons[member].at.x > 38)
+  trial.troop.step(edit trial.orchard, 90, 0.1, edit trial.events)
+  expect far_out.size >= 5 and trial.events.is_empty()
+  expect party.filter(member => trial.troop.baboons[member].activity == :compromising) == far_out
+
+  expect trial.final_tally() == [0, 10, 2] and trial.events.size == far_out.size
+  expect trial.events.all(event => event is :compromise_broke(at) and at.x.is_near(36.6, 3))
+}
+
+test "those who are feeding when their tree is felled go on to another party's" {
+  var trial = trial_among([(0, 8), (120, 4)], 90, 7, members: 12)
+  trial.run_until(troop => troop.baboons[..8].all(baboon => baboon.activity == :feeding))
+  trial.fell(0)
+  trial.run_until(troop => troop.phase is :resting)
+  expect trial.fruit_eaten()[1] == 12 and trial.events.is_empty()
+}
+
+test "those who have started home when their tree is felled carry on" {
+  var trial = trial_among([(0, 8), (120, 4)], 90, 7, members: 12)
+  trial.run_until(troop => troop.baboons[..8].all(baboon => baboon.activity == :going_home))
+  expect trial.fruit_eaten()[0] == 8
+
+  var spared = copy trial
+  trial.fell(0)
+  while trial.troop.phase is :traveling {
+    expect trial.tally() == [0, 4]
+    expect trial.troop.baboons.map(baboon => baboon.at)
+      == spared.troop.baboons.map(baboon => baboon.at)
+    trial.troop.step(edit trial.orchard, 90, 0.1, edit trial.events)
+    spared.troop.step(edit spared.orchard, 90, 0.1, edit spared.events)
+  }
+}
+
+// These members have proposed these trees, and have been walking off for most of the muster.
+fn muster_of(speakers: [Size]) -> Trial {
+  var trial = trial_of([])
+  trial.troop = Troop(vec2(0, 0), 12, 7)
+  for member, tree in speakers { trial.troop.speak_for(member, tree) }
+  trial.run_until(troop => troop.phase is :mustering(seconds_left) and seconds_left < 2)
+  trial
+}
+
+test "when the only proposed tree is felled, everyone goes home, and later proposes another" {
+  var trial = muster_of([north, north, north])
+  if each(false, true) {
+    trial.run_until(troop => troop.baboons.all(baboon => baboon.activity == :marching))
+  }
+
+  for member in 0..3 {
+    for tree in [south, north] { trial.troop.teach(member, tree) }
+  }
+
+  trial.fell(north)
+  trial.run_until(troop => {
+    expect troop.baboons.all(baboon => baboon.activity is not :leading | :marching | :feeding)
+    troop.phase is :resting
+  })
+
+  expect trial.troop.baboons.all(baboon => baboon.at.length() < 12) and trial.events.is_empty()
+  trial.run_until(troop => troop.phase is :traveling)
+  expect trial.troop.council.proposals.map(proposal => proposal.tree) == [south]
+}
+
+test "a party whose tree is felled in the muster waits where it is until the others set out" {
+  var trial = muster_of([north, north, north, south, south])
+  for member in 0..3 {
+    trial.troop.teach(member, south)
+    trial.troop.baboons[member].hunger = 1
+  }
+
+  places = trial.troop.baboons.map(baboon => baboon.at)
+  trial.fell(north)
+  trial.run_until(troop => {
+    for member in 0..3 {
+      if troop.phase is :traveling { break }
+      expect troop.council.is_undecided(member) and troop.baboons[member].weighing.is_empty()
+      expect (troop.baboons[member].at - places[member]).length() < 2
+    }
+
+    troop.phase is :traveling
+  })
+
+  expect trial.final_tally() == [0, 12] and trial.events.is_empty()
 }

@@ -39,3 +39,25 @@ test "fast forward runs eight times as fast" {
   session.advance(1, :fast)
   expect session.world.time.is_near(8, 0.11)
 }
+
+fn Session.tally(self) -> List<Size> { @report().parties.map(party => party.supporters) }
+
+fn Session.proposed_trees(self) -> List<Vec2> {
+  @world.troops[@watched].council.proposals.map(proposal => @world.orchard.trees[proposal.tree].at)
+}
+
+test "when the opening troop's favorite tree is felled, the troop changes its mind" {
+  var session = Session(vec2(1280, 800))
+  expect session.tally() == [2, 5, 3]
+  trees = session.proposed_trees()
+  session.tap(:fell, trees[1])
+  expect session.outcome == :felled(:jackalberry)
+  expect session.tally() == [2, 0, 3] and session.report().undecided == 10
+
+  dilemma = watching.dilemma_of(session.world.troops[session.watched], session.world.orchard)
+    else panic("there should be a dilemma")
+  expect dilemma.trees.map(tree => tree.at) == [trees[0], trees[2]]
+
+  session.advance(20, :normal)
+  expect session.tally() == [2, 0, 13]
+}
