@@ -524,3 +524,50 @@ test "a party whose tree is felled in the muster waits where it is until the oth
 
   expect trial.final_tally() == [0, 12] and trial.events.is_empty()
 }
+
+// Each is a number of steps to wait, which may be none, and then a tree to fell.
+type Fellings = List<(u8, u8)> where 1 <= it.size <= 6
+
+fn Trial.expect_no_interest_in_stumps(self) {
+  proposals = @troop.council.proposals
+  for member, baboon in @troop.baboons {
+    expect baboon.weighing.all(number => @orchard.trees[proposals[number].tree].is_standing)
+    if @troop.destination(member) is some(tree) { expect @orchard.trees[tree].is_standing }
+    if baboon.activity is :leading | :marching | :feeding {
+      expect @troop.destination(member) is not none
+    }
+  }
+}
+
+test "whenever trees are felled, nobody heeds a stump, no other party loses anyone, and all get home" (
+  spots: Spots,
+  speakers: Speakers,
+  fellings: Fellings,
+  limit: Limit,
+) {
+  var trial = Trial { ..trial_on(spots, [], limit), troop: Troop(vec2(0, 0), 12, 7) }
+  for member, tree in speakers { trial.troop.speak_for(member, 2 + tree % spots.size) }
+  for (steps, drawn) in fellings {
+    for _ in 0..steps {
+      trial.troop.step(edit trial.orchard, limit, 0.1, edit trial.events)
+      trial.expect_no_interest_in_stumps()
+    }
+
+    (before, tree) = (copy trial.troop, 2 + drawn % spots.size)
+    trial.fell(tree)
+    trial.expect_no_interest_in_stumps()
+    for member, baboon in trial.troop.baboons {
+      if before.destination(member) == tree { continue }
+      expect trial.troop.destination(member) == before.destination(member)
+      if before.baboons[member].weighing.is_empty() { expect baboon == before.baboons[member] }
+    }
+  }
+
+  for _ in 0..1800 {
+    if trial.troop.phase is :resting { break }
+    trial.troop.step(edit trial.orchard, limit, 0.1, edit trial.events)
+    trial.expect_no_interest_in_stumps()
+  }
+
+  expect trial.troop.phase is :resting
+}

@@ -61,11 +61,18 @@ pub type Troop {
     }) and every proposal in @council.proposals { proposal.supporters > 0 }
   }
 
-// Nobody remembers a tree that has been felled, so nobody can propose one.
+// Nobody remembers, weighs or is counted for a tree that has been felled. Whoever leads, marches or
+// feeds is counted, so nobody does those for one either.
 pub spec fn Troop.is_up_to_date(self, orchard: Orchard) -> Bool {
-  every baboon in @baboons {
-    every tree in baboon.remembered { orchard.is_standing(tree) }
+  every member, baboon in @baboons {
+    (every tree in baboon.remembered { orchard.is_standing(tree) })
+      and (every proposal in baboon.weighing { @is_for_standing_tree(proposal, orchard) })
+      and if @council.votes[member] is some(proposal) { @is_for_standing_tree(proposal, orchard) }
   }
+}
+
+spec fn Troop.is_for_standing_tree(self, proposal: Size, orchard: Orchard) -> Bool {
+  proposal < @council.proposals.size and orchard.is_standing(@council.proposals[proposal].tree)
 }
 
 spec fn learns_only(before: Troop, after: Troop, news: Size) -> Bool {
