@@ -2,7 +2,7 @@
 
 A savanna at dusk, with 235 troops of baboons, drawn by WebGPU. Hungry baboons propose a fruit tree by walking toward it and looking back. The others take a middle course until the proposals are too far apart, and then pick the direction with the most supporters. Their tracks build up into forks: gold where they compromised, a white dot where each one gave that up, and then the color of the fruit that it chose.
 
-- **Plant** a tree, and half of each troop in sight learns of it. **Fell** one, and it's forgotten.
+- **Plant** a tree, and half of each troop in sight learns of it. **Fell** one, and it's forgotten, and any party that was bound for it has to think again.
 - **Watch** a troop to see its votes, its lines of sight, and the dashed curve where its compromise will break.
 - **Set the angle,** from 20° to 160°, and the forks move. Tracks fade in seven minutes of the world's time, or you can sweep them away.
 - Drag, scroll or pinch to go from one animal to the whole savanna. Pause, or run eight times as fast.
@@ -16,10 +16,9 @@ stet prove   # proves the claims
 
 ## Questions for the owner
 The brief doesn't settle these. Each says what the world does today, and then the alternative.
-1. **Should felling a tree end the proposal for it?** Today the proposal stands. The undecided may still choose it over a standing tree, walk to the stump, and come home hungry. Its party could turn back instead, but then a proposer with supporters would give up.
-2. **Should a troop find a forgotten tree again?** A baboon remembers three trees, and learns of one only as it's planted. So six new trees wipe out a troop's old grove, and if those are felled, it sits hungry with fruit in sight. Resting baboons could notice the trees around them instead.
-3. **Does "turns back" mean before the tree?** A lone proposer may reach a near tree and wait there, without eating, for as long as anyone is weighing its proposal. It could be kept short of the tree instead.
-4. **Is wanting the same tree the same as being attracted?** Two who set off for one tree are a party, and go on even if nobody follows. They could both turn back instead.
+1. **Should a troop find a forgotten tree again?** A baboon remembers three trees, and learns of one only as it's planted. So six new trees wipe out a troop's old grove, and if those are felled, it sits hungry with fruit in sight. Resting baboons could notice the trees around them instead.
+2. **Does "turns back" mean before the tree?** A lone proposer may reach a near tree and wait there, without eating, for as long as anyone is weighing its proposal. It could be kept short of the tree instead.
+3. **Is wanting the same tree the same as being attracted?** Two who set off for one tree are a party, and go on even if nobody follows. They could both turn back instead.
 
 ## The rules
 
@@ -35,18 +34,25 @@ A *direction* is any group of the open proposals that a follower is weighing whi
 **Proved of a troop's council** (council.stet):
 - Each animal counts toward at most one proposal, and only in its own troop. A proposal's count is exactly the members behind it, and the counts and the undecided add up to the whole council.
 - A proposal can be withdrawn exactly when its proposer is its only supporter, and then it can't be backed.
+- A proposal ends only by being withdrawn or by losing its tree.
 - Proposing, backing and withdrawing change one vote and one count. Every proposal keeps its tree and its proposer.
 
 **Proved of the followers** (troop.stet and journey.stet):
-- The undecided set out weighing every proposal. Once one is up, it chooses at every step, and nothing but its own choice narrows what it's weighing or puts it in a party. It goes by the set angle, and by the bearing and the true count of each open proposal that it's still weighing.
+- The undecided set out weighing every proposal. Once one is up, it chooses at every step, and nothing but its own choice puts it in a party. Only that or a felling narrows what it's weighing. It goes by the set angle, and by the bearing and the true count of each open proposal that it's still weighing.
 - It keeps one of the directions with the most supporters, whatever anyone's rank, and steers by the middle course through it. Later choices are among what it kept, so forks branch.
-- It joins a party only when its direction has no other, or it's within three paces of all their trees, and then it joins the largest. If every proposal that it was weighing has been withdrawn, it goes home.
+- It joins a party only when its direction has no other, or it's within three paces of all their trees, and then it joins the largest. If every proposal that it was weighing has ended, it goes home.
 - Whoever leads, marches or feeds is counted in a party, and whoever is still choosing or turning back is counted in none. The report that the card shows has those counts.
 
 **Proved of the proposers:**
 - Only hungry baboons propose, and only trees that they remember, and the page has no other way to make a proposal. Nobody remembers a felled tree, and no tree is proposed twice in one debate.
-- A proposer who attracts nobody turns back. It leads for as long as anyone is weighing its proposal, then takes a last look of a fixed length, and turns back unless someone has joined it by then. On a journey, nobody leaves a party in any other way.
+- A proposer who attracts nobody turns back. It leads for as long as anyone is weighing its proposal, then takes a last look of a fixed length, and turns back unless someone has joined it by then. On a journey, nobody leaves a party in any other way, unless its tree is felled.
 - Nobody marches or eats alone, that is, in a party of one. A straggler may still be far behind its party.
+
+**Proved of felling** (troop.stet and world.stet):
+- Nobody in any troop weighs, leads toward or is counted for a felled tree.
+- Felling leaves that tree's whole party undecided, and changes no other vote.
+- Those of the party who haven't started home then weigh all of the proposals still open. If proposals are still being made, they stop leading and make none, and they weigh them once the others set out.
+- Other followers drop that proposal and keep the rest. It changes nobody else's activity, so those who have started home carry on.
 
 **Where the proofs stop.** They're about what an animal decides and which activity it's in, and not about where its feet go. They take the measuring of a bearing as given, and they're about single steps, so they don't say that anyone ever gets up or arrives. They cover calls that return, and don't rule out a panic. Indexes and ranges that the compiler couldn't prove, such as a proposal's tree being in the orchard, are checked at run time.
 
@@ -56,7 +62,8 @@ A *direction* is any group of the open proposals that a follower is weighing whi
 - Rank doesn't break ties or change the walking either: reversing all ranks changes nobody's path.
 - Hungry baboons do propose, and journeys end, on generated layouts of trees, at any angle, and with the angle changed and trees planted or felled along the way.
 - The dashed curve. On generated layouts of up to five trees, it runs only where they just fill the set angle, and the middle course meets it there.
-- Planting, felling, fruit, the totals, the camera and the page's words. Each tool does the same by keyboard as by mouse.
+- A party whose tree is felled stands still for the rest of a muster, and goes home if nothing is open. The felling leaves no dot and no line of sight, and adds to neither total.
+- Planting, finding the tree to fell, fruit, the totals, the camera and the page's words. Each tool does the same by keyboard as by mouse.
 - The picture. Tests look in it for the ground, rocks, trees, baboons, each kind of track and its glow, dots, ripples, the wedge, the breaking curve, the lines of sight and the ring around the watched rock. They watch tracks fade, and check that faded ones are let go.
 - The phone layout, in Chromium with a touch screen, at twelve sizes from 320 pixels wide. With three parties on the card or six, no panel is cut off or covers another, and the help opens at its beginning. A card with too little room scrolls.
 
@@ -65,7 +72,8 @@ The page has been run only on a software GPU, and never on a real phone.
 ## Where the brief was silent
 - A proposal points from where the follower stands to the proposer's tree, so the angle widens as the troop comes nearer. A proposer counts as its own first supporter, and one who wants a tree that's already proposed joins that party.
 - Tied directions are about equally likely to win.
-- A follower who comes within three paces of all the trees of its direction joins the largest of those parties. That takes a tree planted where another was just felled.
+- A follower who comes within three paces of all the trees of its direction joins the largest of those parties. That only keeps the rule whole, since a troop's standing trees are never so close.
+- A follower who loses all of the proposals that it had kept goes home, and doesn't return to those that it dropped. A proposer who had turned back before its tree was felled is still listed as "turned back".
 - A losing party of two or more goes on to its own tree, and meets the rest at home. A lone proposer goes back to where it last saw the troop, and follows from there.
 - Followers meander a little and keep together. The way home leaves no track. A sweep spares the last few paces behind each walker.
 - If the browser takes its GPU away, the world waits until it's back and then carries on, but its tracks are lost.

@@ -8,11 +8,17 @@ import ./help { Help }
 import ./stage { Stage }
 import ./troop { Troop }
 import ./words
+import ./world { World }
 
 // What's claimed of `speak_for` and `decide` is true of every vote, since the page has no other way
 // to propose a tree or to join a party.
 claim never uses Council.propose except [Troop.speak_for]
 claim never uses Council.back except [Troop.speak_for, troop.decide]
+
+// Nor has it any way to leave a party, but by turning back alone or by losing its tree.
+claim never uses Council.withdraw except [troop.hope]
+claim never uses Council.dissolve except [Troop.forget]
+claim never uses Troop.forget except [World.fell]
 
 view Page() {
   var keys = shortcuts.Listener()

@@ -141,6 +141,32 @@ test "the card and the totals follow the watched troop to its decision" {
   expect tab.texts(css(".troop b")) == twin.report().parties.map(party => "{party.supporters}")
 }
 
+test "the card lists a felled party, and no line of sight runs to the stump" {
+  set_time_limit(16m)
+  tab = open_paused()
+  twin = Session(window)
+  dilemma = watching.dilemma_of(twin.world.troops[twin.watched], twin.world.orchard, lag: twin.world.lag)
+    else panic("the first troop has no dilemma")
+  stump = dilemma.trees[2].at
+  toward_follower = (dilemma.at - stump).normalize_or_zero()
+  dashes = List.filled_by(5, dash => stump + toward_follower * (20.4 + F32(dash) * 8))
+  tab.click("Sweep the tracks away")
+  skip(tab, 500ms)
+  expect mostly_shows(tab, twin, dashes, :fruit(:jackalberry))
+
+  tab.click("Fell")
+  tap(tab, twin.camera, stump)
+  skip(tab, 2s)
+  expect tab.texts(css(".troop p")) == ["A party has lost its tree, and has to think again."]
+  expect tab.texts(css(".troop b, .troop em")) == ["2", "felled", "3", "10"]
+  expect tab.texts(css(".totals")) == [words.totals(twin.world.totals)]
+  expect dashes.all(at => hue_at(tab, twin.camera, at) != :fruit(:jackalberry))
+
+  tab.click("Pause")
+  skip(tab, 18s)
+  expect tab.texts(css(".troop b, .troop em")) == ["2", "felled", "13"]
+}
+
 test "the angle moves the breaking curve and opens the wedge, and sweeping starts the tracks afresh" {
   set_time_limit(16m)
   tab = open_paused()

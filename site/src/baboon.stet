@@ -14,6 +14,7 @@ pub type Activity =
   | hoping        // Left alone with its proposal, and taking a last look.
   | compromising  // Undecided, and on a middle course.
   | marching      // Decided, and on its way to the tree.
+  | at_a_loss     // Its party's tree has been felled, and it has yet to choose again.
   | turning_back
   | feeding
   | going_home
@@ -42,6 +43,12 @@ pub fn Baboon.new(rank: Size, home: Vec2, hunger: F32, edit dice: Dice) -> Baboo
 
 pub fn Baboon.begin(edit self, activity: Activity) {
   (@activity, @busy_for, @is_looking_back) = (activity, 0, false)
+}
+
+// With nothing left to choose between, it goes home.
+pub fn Baboon.weigh(edit self, take proposals: List<Size>) {
+  @weighing = proposals
+  if @weighing.is_empty() { @begin(:going_home) }
 }
 
 // ## Moving

@@ -22,7 +22,9 @@ pub view Card(report: Report) {
                 />
               }
             </span>
-            if party.supporters == 0 {
+            if party.is_felled {
+              <em>"felled"</em>
+            } else if party.supporters == 0 {
               <em>"turned back"</em>
             } else {
               <Heads count={party.supporters}/>

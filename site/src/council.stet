@@ -1,8 +1,14 @@
 // Who in one troop is behind which proposal. Each troop has a council of its own, and members are
 // known to it only by their places in that troop, so an outsider can't be counted.
 
-// `supporters` includes the proposer, so it's 0 only once the proposal has been withdrawn.
-pub data Proposal { proposer: Size, tree: Size, supporters: Size }
+// `supporters` includes the proposer. A tree may be felled after its proposal was withdrawn.
+pub data Proposal {
+  proposer: Size,
+  tree: Size,
+  supporters: Size,
+  is_withdrawn: Bool = false,
+  is_felled: Bool = false,
+}
 
 // `votes` has an entry for each member: the proposal that it counts toward, if any.
 pub type Council { pub readonly votes: List<Size?>, pub readonly proposals: List<Proposal> }
@@ -17,6 +23,10 @@ pub type Council { pub readonly votes: List<Size?>, pub readonly proposals: List
   // Every member is counted once: for one proposal, or else as undecided.
   claim @proposals.sum(proposal => Int(proposal.supporters)) + @votes.count(vote => vote is none)
     == @votes.size
+  // A proposal ends in just two ways.
+  claim every proposal in @proposals {
+    (proposal.supporters == 0) == (proposal.is_withdrawn or proposal.is_felled)
+  }
   // Nobody is left following a proposer who has gone off to do something else.
   claim every proposal in 0..@proposals.size {
     @proposals[proposal].proposer < @votes.size
@@ -41,7 +51,18 @@ pub fn Council.is_open(self, proposal: Size) -> Bool {
   proposal < @proposals.size and @proposals[proposal].supporters > 0
 }
 
-// An undecided member proposes a journey to a tree. This and the methods below return false, and
+// All of the proposals but those whose trees have been felled.
+pub fn Council.unfelled(self) -> List<Size> {
+  claim every number: Size {
+    result.has(number) == (number < @proposals.size and not @proposals[number].is_felled)
+  }
+
+  List
+    .filled_by(@proposals.size, number => Size(number))
+    .filter(number => not @proposals[number].is_felled)
+}
+
+// An undecided member proposes a journey to a tree. This and the next two methods return false, and
 // change nothing, if the move isn't allowed.
 pub fn Council.propose(edit self, member: Size, tree: Size) -> ignorable Bool {
   claim result == old @is_undecided(member)
@@ -88,7 +109,28 @@ pub fn Council.withdraw(edit self, proposal: Size) -> ignorable Bool {
   if @proposals[proposal].supporters != 1 { return false }
   @votes[@proposals[proposal].proposer] = none
   @proposals[proposal].supporters = 0
+  @proposals[proposal].is_withdrawn = true
   true
+}
+
+// The proposal's tree has been felled, so its whole party is undecided again.
+pub fn Council.dissolve(edit self, proposal: Size) {
+  require proposal < @proposals.size
+  claim @votes.size == old @votes.size and every member, vote in old @votes {
+    @votes[member] == if vote == some(proposal) { none } else { vote }
+  }
+
+  claim @proposals.size == old @proposals.size and every number, was in old @proposals {
+    @proposals[number]
+      == if number == proposal { Proposal { ..was, supporters: 0, is_felled: true } } else { was }
+  }
+
+  for edit vote in @votes {
+    if vote == proposal { vote = none }
+  }
+
+  @proposals[proposal].supporters = 0
+  @proposals[proposal].is_felled = true
 }
 
 spec fn only_changed(before: [Size?], after: [Size?], member: Int) -> Bool {
@@ -101,6 +143,7 @@ spec fn only_recounted(before: [Proposal], after: [Proposal], counted: Size, cha
   after.size == before.size and every number in 0..before.size {
     after[number].tree == before[number].tree
       and after[number].proposer == before[number].proposer
+      and after[number].is_felled == before[number].is_felled
       and after[number].supporters
         == before[number].supporters + (if number == counted { change } else { 0 })
   }

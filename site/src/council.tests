@@ -20,6 +20,13 @@ test "an animal from outside the troop can't be counted" {
   expect not council.back(5, 0) and not council.propose(5, 72)
 }
 
+test "a felling frees one whole party, and its proposal can't be backed again" {
+  var council = debate()
+  council.dissolve(1)
+  expect tally(council) == [1, 0] and council.unfelled() == [0]
+  expect not council.back(2, 1) and council.back(2, 0) and council.back(1, 0)
+}
+
 test "only a proposer who is alone may withdraw, and then it can join another party" {
   var council = debate()
   expect not council.withdraw(1)

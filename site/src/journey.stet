@@ -43,12 +43,12 @@ fn move_members(
       or weighs_all(troop, member)
   }
 
-  claim identical(troop.phase, old troop.phase)
+  claim identical(troop.phase, old troop.phase) and has_same_proposals(old troop, troop)
   claim learns_nothing(old troop, troop) and orchard.has_same_trees(old orchard)
 
   audiences = List.filled_by(troop.council.proposals.size, proposal => troop.audience(proposal))
   for member in 0..troop.baboons.size {
-    invariant identical(troop.phase, old troop.phase)
+    invariant identical(troop.phase, old troop.phase) and has_same_proposals(old troop, troop)
     invariant learns_nothing(old troop, troop) and orchard.has_same_trees(old orchard)
     invariant every later in member..troop.baboons.size { is_untouched(old troop, troop, later) }
     invariant every earlier in 0..member { gives_up_in_time(old troop, troop, earlier, seconds) }
@@ -76,6 +76,7 @@ fn act(
   proved require member < troop.baboons.size
   proved require troop.phase is :traveling or every audience in audiences { audience is not none }
   claim only_moved(old troop, troop, member) and orchard.has_same_trees(old orchard)
+  claim has_same_proposals(old troop, troop)
   spec vote = old troop.council.votes[member]
   claim if is_busy(old troop, member, :leading) and vote is some(proposal) {
     troop.council.votes[member] == vote
@@ -95,7 +96,7 @@ fn act(
   claim troop.baboons[member].weighing == old troop.baboons[member].weighing
     or (is_busy(old troop, member, :turning_back) and weighs_all(troop, member))
 
-  // Nobody leaves a party, except a proposer who is alone in it and turns back.
+  // Nobody leaves a party of its own accord, except a proposer who is alone in it and turns back.
   claim troop.council.votes[member] == vote
     or (vote is some(proposal)
       and old troop.council.proposals[proposal].supporters == 1
@@ -103,7 +104,7 @@ fn act(
       and is_busy(troop, member, :turning_back))
 
   match troop.baboons[member].activity {
-    :resting => troop.baboons[member].stand_still(seconds)
+    :resting | :at_a_loss => troop.baboons[member].stand_still(seconds)
     :compromising => {}
     :leading => lead_on(edit troop, member, audiences, orchard, seconds)
     :hoping => hope(edit troop, member, seconds, edit events)
@@ -125,6 +126,14 @@ spec fn only_moved(before: Troop, after: Troop, member: Size) -> Bool {
     }
 }
 
+spec fn has_same_proposals(before: Troop, after: Troop) -> Bool {
+  after.council.proposals.size == before.council.proposals.size
+    and every number, was in before.council.proposals {
+      after.council.proposals[number].tree == was.tree
+        and after.council.proposals[number].is_felled == was.is_felled
+    }
+}
+
 spec fn is_untouched(before: Troop, after: Troop, member: Size) -> Bool {
   member < before.baboons.size
     and member < after.baboons.size
@@ -138,7 +147,7 @@ spec fn is_choosing(troop: Troop, member: Size) -> Bool {
 
 spec fn weighs_all(troop: Troop, member: Size) -> Bool {
   member < troop.baboons.size and every proposal in 0..troop.council.proposals.size {
-    troop.baboons[member].weighing.has(proposal)
+    troop.council.proposals[proposal].is_felled or troop.baboons[member].weighing.has(proposal)
   }
 }
 
@@ -170,7 +179,7 @@ fn follow(
   edit events: List<Event>,
 ) {
   proved require is_choosing(troop, member)
-  claim only_moved(old troop, troop, member)
+  claim only_moved(old troop, troop, member) and has_same_proposals(old troop, troop)
 
   // For as long as it's undecided, it steers by the course that it has just chosen.
   claim if is_choosing(troop, member) { is_busy(troop, member, :compromising) }
@@ -227,7 +236,7 @@ fn decide(
   proved require is_choosing(troop, member)
   spec place = old troop.baboons[member].at
   spec seen = pulls_at(place, old troop.baboons[member].weighing, old troop, orchard)
-  claim only_moved(old troop, troop, member)
+  claim only_moved(old troop, troop, member) and has_same_proposals(old troop, troop)
   claim (result is not none) == is_choosing(troop, member)
   claim if seen.is_empty() { result is none and is_busy(troop, member, :going_home) }
 
@@ -254,8 +263,8 @@ fn decide(
   var pulls = pulls_at(at, troop.baboons[member].weighing, troop, orchard)
   var was_compromising = troop.baboons[member].activity == :compromising
 
-  // Two trees can stand in the same spot, if one was planted where the other was felled. The angle
-  // between them never widens, so arriving ends a compromise too, and leaves no dot.
+  // The angle between two trees in the same spot would never widen, so arriving ends a compromise
+  // too, and leaves no dot.
   while pulls.size > 1 {
     invariant pulls == seen
       or (is_largest_direction(pulls, seen, limit) and fit_within(pulls, limit))
@@ -423,7 +432,7 @@ fn turn_back(edit troop: Troop, member: Size, seconds: F32) {
 
   parting = troop.baboons[member].saw_troop_at
   if troop.baboons[member].walk_to(parting, stride, seconds) {
-    troop.baboons[member].weighing = troop.all_proposals()
+    troop.baboons[member].weigh(troop.council.unfelled())
   }
 }
 

@@ -17,8 +17,8 @@ pub data Tree {
   is_standing: Bool = true,
 }
 
-// A tree is known by its place in the list. A felled one keeps its place, since a party may still
-// be on its way there.
+// A tree is known by its place in the list. A felled one keeps its place, since a troop's card may
+// still list it.
 pub type Orchard { pub readonly trees: List<Tree> }
 
 pub fn Orchard.new() -> Orchard { Orchard { trees: [] } }

@@ -17,7 +17,7 @@ pub data Pen { from: Vec2 = Vec2.zero(), ink: Ink? = none }
 // The way home leaves no track, since no decision is made on it and it would smudge the forks.
 pub fn ink_of(troop: Troop, member: Size, orchard: Orchard) -> Ink? {
   match troop.baboons[member].activity {
-    :resting | :feeding | :going_home => none
+    :resting | :at_a_loss | :feeding | :going_home => none
     :compromising => :compromise
     :turning_back => :retreat
     :leading | :hoping => :proposal(orchard.trees[try troop.destination(member)].species)

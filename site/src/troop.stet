@@ -33,7 +33,8 @@ pub type Troop {
   }
   // Whoever is still choosing, or has given up its own proposal, counts toward none.
   claim every member, baboon in @baboons {
-    if baboon.activity is :compromising | :turning_back or not baboon.weighing.is_empty() {
+    if baboon.activity is :compromising | :at_a_loss | :turning_back
+        or not baboon.weighing.is_empty() {
       @council.votes[member] is none
     }
   }
@@ -48,6 +49,16 @@ pub type Troop {
   claim every baboon in @baboons {
     if baboon.activity == :compromising { not baboon.weighing.is_empty() }
   }
+  // Nor is anyone left at a loss once the others have set out.
+  claim every baboon in @baboons {
+    if baboon.activity == :at_a_loss and @phase is :traveling { not baboon.weighing.is_empty() }
+  }
+  // Nobody weighs a proposal that a felling has ended.
+  claim every baboon in @baboons {
+    every number in baboon.weighing {
+      number < @council.proposals.size and not @council.proposals[number].is_felled
+    }
+  }
   // No tree is proposed twice, which would split its party.
   claim every later in 0..@council.proposals.size {
     every earlier in 0..later {
@@ -57,18 +68,21 @@ pub type Troop {
   // Nobody follows, or gives up, until everyone has had the chance to speak.
   claim if @phase is not :traveling {
     (every baboon in @baboons {
-      baboon.activity is :resting | :leading and baboon.weighing.is_empty()
-    }) and every proposal in @council.proposals { proposal.supporters > 0 }
+      baboon.activity is :resting | :leading | :at_a_loss and baboon.weighing.is_empty()
+    }) and every proposal in @council.proposals { not proposal.is_withdrawn }
   }
 
 // Nobody remembers, weighs or is counted for a tree that has been felled. Whoever leads, marches or
-// feeds is counted, so nobody does those for one either.
+// feeds is counted, so nobody does those for one either. No standing tree is taken for felled.
 pub spec fn Troop.is_up_to_date(self, orchard: Orchard) -> Bool {
-  every member, baboon in @baboons {
-    (every tree in baboon.remembered { orchard.is_standing(tree) })
-      and (every proposal in baboon.weighing { @is_for_standing_tree(proposal, orchard) })
-      and if @council.votes[member] is some(proposal) { @is_for_standing_tree(proposal, orchard) }
-  }
+  (every proposal in @council.proposals {
+    proposal.tree < orchard.trees.size and proposal.is_felled != orchard.is_standing(proposal.tree)
+  })
+    and every member, baboon in @baboons {
+      (every tree in baboon.remembered { orchard.is_standing(tree) })
+        and (every proposal in baboon.weighing { @is_for_standing_tree(proposal, orchard) })
+        and if @council.votes[member] is some(proposal) { @is_for_standing_tree(proposal, orchard) }
+    }
 }
 
 spec fn Troop.is_for_standing_tree(self, proposal: Size, orchard: Orchard) -> Bool {
@@ -89,6 +103,7 @@ spec fn learns_nothing(before: Troop, after: Troop) -> Bool {
 
 pub fn Troop.new(home: Vec2, members: Size, seed: Int) -> Troop {
   claim every baboon in result.baboons { baboon.remembered.is_empty() }
+  claim result.council.proposals.is_empty()
 
   var dice = Dice(seed)
   hunger = dice.between(0.1, 0.8)
@@ -103,6 +118,8 @@ pub fn Troop.step(
   seconds: F32,
   edit events: List<Event>,
 ) {
+  proved require @is_up_to_date(orchard)
+  claim @is_up_to_date(orchard)
   claim learns_nothing(old self, self) and orchard.has_same_trees(old orchard)
 
   // Every follower goes by the angle that's set at this moment.
@@ -156,32 +173,112 @@ pub fn Troop.step(
 
 // Only every other member notices a new tree, so the troop has something to disagree about.
 pub fn Troop.notice(edit self, tree: Size) {
-  claim learns_only(old self, self, tree)
+  claim learns_only(old self, self, tree) and identical(@council, old @council)
 
   for member in tree % 2..@baboons.size by 2 { @teach(member, tree) }
 }
 
 pub fn Troop.teach(edit self, member: Size, tree: Size) {
-  claim learns_only(old self, self, tree)
+  claim learns_only(old self, self, tree) and identical(@council, old @council)
 
   @baboons[member].learn(tree)
 }
 
+// The tree has been felled.
 pub fn Troop.forget(edit self, tree: Size) {
   claim learns_nothing(old self, self)
   claim every baboon in @baboons { not baboon.remembered.has(tree) }
+  claim ends_only(old self, self, tree)
 
   for edit baboon in @baboons { baboon.forget(tree) }
+  if @council.proposals.find_where(proposal => proposal.tree == tree) is some(proposal) {
+    @disband(proposal)
+  }
+}
+
+// The proposal for this tree has ended, and its party is undecided. No other vote has changed.
+pub spec fn ends_only(before: Troop, after: Troop, tree: Size) -> Bool {
+  after.council.proposals.size == before.council.proposals.size
+    and (every number, was in before.council.proposals {
+      after.council.proposals[number].tree == was.tree
+        and after.council.proposals[number].is_felled == (was.is_felled or was.tree == tree)
+    })
+    and after.baboons.size == before.baboons.size
+    and every member, vote in before.council.votes {
+      after.council.votes[member]
+        == if vote is some(number) and before.council.proposals[number].tree == tree {
+          none
+        } else {
+          vote
+        }
+    }
+}
+
+fn Troop.disband(edit self, proposal: Size) {
+  proved require proposal < @council.proposals.size
+  claim learns_nothing(old self, self) and identical(@phase, old @phase)
+  claim ends_only(old self, self, old @council.proposals[proposal].tree)
+
+  // Those of its party who haven't started home weigh all that's left, or wait to. Its other
+  // followers go on weighing the rest, and nobody else is disturbed.
+  claim every member, was in old @baboons {
+    if old @council.votes[member] == some(proposal) and was.activity is not :going_home | :resting {
+      if @phase is :traveling {
+        weighs_all(self, member)
+      } else {
+        is_busy(self, member, :at_a_loss)
+      }
+    } else if was.weighing.has(proposal) {
+      @baboons[member].weighing == was.weighing.filter(other => other != proposal)
+    } else {
+      identical(@baboons[member], was)
+    }
+  }
+
+  votes = copy @council.votes
+  @council.dissolve(proposal)
+  for member, edit baboon in @baboons {
+    if votes[member] == proposal and baboon.activity is not :going_home | :resting {
+      baboon.begin(:at_a_loss)
+      if @phase is :traveling { baboon.weigh(@council.unfelled()) }
+    } else if baboon.weighing.has(proposal) {
+      baboon.weigh(baboon.weighing.filter(other => other != proposal))
+    }
+  }
+}
+
+spec fn Troop.has_forgotten_the_felled(self) -> Bool {
+  every proposal in @council.proposals {
+    if proposal.is_felled {
+      every baboon in @baboons { not baboon.remembered.has(proposal.tree) }
+    }
+  }
+}
+
+// Any proposal that's new is for a tree that someone remembered.
+spec fn proposes_from_memory(before: Troop, after: Troop) -> Bool {
+  every number, proposal in after.council.proposals {
+    if before.council.proposals.get(number) is some(was) {
+      proposal.tree == was.tree and proposal.is_felled == was.is_felled
+    } else {
+      not proposal.is_felled
+        and any baboon in before.baboons { baboon.remembered.has(proposal.tree) }
+    }
+  }
 }
 
 // `readiness` is the chance that a very hungry member speaks up.
 fn Troop.invite_proposals(edit self, readiness: F32) {
-  proved require @phase is not :traveling
+  proved require @phase is not :traveling and @has_forgotten_the_felled()
   claim identical(@phase, old @phase) and learns_nothing(old self, self)
+  claim proposes_from_memory(old self, self)
 
   for member in 0..@baboons.size {
     invariant identical(@phase, old @phase) and learns_nothing(old self, self)
+    invariant proposes_from_memory(old self, self)
+    invariant @council.proposals.size >= old @council.proposals.size
 
+    if @baboons[member].activity == :at_a_loss { continue }
     if @council.is_undecided(member) and @dice.chance(readiness * @baboons[member].eagerness()) {
       if @baboons[member].fancy(edit @dice) is some(tree) { @speak_for(member, tree) }
     }
@@ -195,6 +292,9 @@ pub fn Troop.speak_for(edit self, member: Size, tree: Size) {
   // Only hungry baboons propose, and only trees that they remember.
   proved require member < @baboons.size and @baboons[member].remembered.has(tree)
   proved require @baboons[member].hunger > peckish
+
+  // A party whose tree was felled waits, and nobody speaks for that tree again.
+  proved require @baboons[member].activity != :at_a_loss and @has_forgotten_the_felled()
 
   claim only_moved(old self, self, member)
   claim if old @council.is_undecided(member) {
@@ -212,7 +312,7 @@ pub fn Troop.speak_for(edit self, member: Size, tree: Size) {
   }
 }
 
-// Everyone who hasn't spoken begins to weigh all of the proposals.
+// Everyone who's in no party begins to weigh all of the proposals.
 pub fn Troop.set_out(edit self) {
   proved require @phase is not :traveling
   claim @phase is :traveling
@@ -225,13 +325,9 @@ pub fn Troop.set_out(edit self) {
   @phase = :traveling
   for member in 0..@baboons.size {
     if not @council.is_undecided(member) { continue }
-    @baboons[member].weighing = @all_proposals()
+    @baboons[member].weigh(@council.unfelled())
     @baboons[member].busy_for = 0
   }
-}
-
-pub fn Troop.all_proposals(self) -> List<Size> {
-  List.filled_by(@council.proposals.size, proposal => proposal)
 }
 
 // The tree of the proposal that this member counts toward.

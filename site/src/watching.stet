@@ -70,13 +70,14 @@ pub type Mood =
   | mustering
   | compromising(degrees: Int)
   | taking_sides
+  | at_a_loss
   | turning_back
   | decided
   | feeding
   | going_home
 
-// A party with no supporters is one whose proposer has turned back.
-pub data Party { species: Species, supporters: Size, has_alpha: Bool }
+// A party with no supporters was ended by a felling, or else its proposer turned back.
+pub data Party { species: Species, supporters: Size, has_alpha: Bool, is_felled: Bool = false }
 
 pub data Report { size: Size, mood: Mood, parties: List<Party>, undecided: Size }
 
@@ -93,7 +94,8 @@ pub fn report_on(troop: Troop, orchard: Orchard, limit: Limit) -> Report {
   for number, proposal in troop.council.proposals {
     species = orchard.trees[proposal.tree].species
     has_alpha = troop.council.votes[alpha] == number
-    parties.push(Party { species, supporters: proposal.supporters, has_alpha })
+    is_felled = proposal.is_felled and not proposal.is_withdrawn
+    parties.push(Party { species, supporters: proposal.supporters, has_alpha, is_felled })
   }
 
   undecided = troop.council.votes.count(vote => vote is none)
@@ -102,6 +104,7 @@ pub fn report_on(troop: Troop, orchard: Orchard, limit: Limit) -> Report {
 
 // Several things may be going on at once, and the most interesting of them is told.
 fn mood_of(troop: Troop, orchard: Orchard, limit: Limit) -> Mood {
+  if troop.baboons.any(baboon => baboon.activity == :at_a_loss) { return :at_a_loss }
   if troop.phase is :mustering(_) { return :mustering }
   if troop.phase is :resting {
     return if troop.baboons.all(baboon => baboon.remembered.is_empty()) {

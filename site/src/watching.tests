@@ -53,6 +53,19 @@ test "a report counts each party, and says which one has the alpha" {
   expect report_on(troop, orchard, 30).mood == :taking_sides
 }
 
+test "a party is listed as felled, unless its proposer had turned back already" {
+  var (troop, orchard) = debate()
+  var events = List<Event>()
+  while not events.has(:turned_back) { troop.step(edit orchard, 90, 0.1, edit events) }
+  for tree in 0..2 {
+    orchard.fell(tree)
+    troop.forget(tree)
+  }
+
+  report = report_on(troop, orchard, 90)
+  expect report.undecided == 12 and report.parties.map(party => party.is_felled) == [false, true]
+}
+
 test "the moods tell the story of a journey in order" {
   var (troop, orchard) = debate()
   var events = List<Event>(), story = List<Mood>()

@@ -28,6 +28,7 @@ pub fn mood(troop_is: Mood) -> Text {
     :compromising(degrees) =>
       "The proposals are {degrees}° apart, so the undecided take a middle course."
     :taking_sides => "The angle is too wide. They pick the direction with the most supporters."
+    :at_a_loss => "A party has lost its tree, and has to think again."
     :turning_back => "A proposer has attracted nobody, and turns back."
     :decided => "They've made up their minds."
     :feeding => "They've arrived, and are looking for fruit."

@@ -36,7 +36,7 @@ pub type World {
   // How many seconds the picture is behind the latest step.
   pub readonly lag: F32 = 0,
 }
-  // A felled tree is forgotten for good.
+  // A felled tree is forgotten for good, and nobody weighs it or is counted for it.
   claim every troop in @troops { troop.is_up_to_date(@orchard) }
 
 pub fn World.new(seed: Int) -> World {
@@ -123,7 +123,7 @@ fn World.novel_species(self, at: Vec2) -> Species {
   Species.all.sorted_by(species => known.count(tree => @orchard.trees[tree].species == species))[0]
 }
 
-// Fells the nearest tree within reach. A party that's already on its way will find it gone.
+// Fells the nearest tree within reach. That ends every proposal for it, in every troop.
 pub fn World.fell(edit self, at: Vec2, reach: F32) -> Outcome {
   number = @orchard.nearest(at, reach) else return :no_tree
   @orchard.fell(number)

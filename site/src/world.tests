@@ -120,6 +120,26 @@ test "a troop whose trees are felled under way comes home, and stays till one is
   expect world.troops[0].phase is :traveling
 }
 
+fn World.troops_counted_for(self, tree: Size) -> Size {
+  @troops.count(
+    troop => troop.council.proposals.any(
+      proposal => proposal.tree == tree and proposal.supporters > 0
+    )
+  )
+}
+
+test "a felling ends the tree's proposals in every troop, with no dot and nothing for the totals" {
+  var world = small_world()
+  (tree, spot) = (world.orchard.trees.size, world.troops[0].home - shading.vec2(60, 90))
+  _ = world.plant(spot)
+  while world.troops_counted_for(tree) < 3 { world.step() }
+
+  totals = copy world.totals
+  _ = world.take_marks()
+  expect world.fell(spot, 1) is :felled(_) and world.troops_counted_for(tree) == 0
+  expect world.totals == totals and world.take_marks().is_empty()
+}
+
 test "every journey ends while the viewer plants, fells, replants and turns the angle" {
   var world = small_world(), dice = Dice(each(1, 2, 3))
   var seconds_away = List.filled(world.troops.size, 0), most_proposals = 0

@@ -14,7 +14,7 @@ pub fn fruit_of(species: Species) -> Rgb { fruits[Int(species)] }
 // The color of what a member stands for, or none if it isn't on its way anywhere.
 pub fn cause_of(troop: Troop, member: Size, orchard: Orchard) -> Rgb? {
   match troop.baboons[member].activity {
-    :resting | :going_home => none
+    :resting | :at_a_loss | :going_home => none
     :compromising => compromise
     :turning_back => turning_back
     :leading | :hoping | :marching | :feeding =>
