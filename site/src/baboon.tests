@@ -31,3 +31,17 @@ test "it fancies only a tree that it remembers" (seed: u32) {
   for tree in [5, 8] { baboon.learn(tree) }
   expect baboon.fancy(edit dice) is some(5 | 8)
 }
+
+test "when a tree that it has in mind is felled, it recalls the one that it last lost" {
+  (a, b, c, d, e) = (1, 2, 3, 4, 5)
+  var baboon = newborn()
+  for tree in [a, b, c, d, e] { baboon.learn(tree) }
+  expect baboon.remembered == [e, d, c]
+
+  baboon.forget(d)
+  expect baboon.remembered == [e, c, b]
+
+  baboon.forget(a)
+  baboon.forget(e)
+  expect baboon.remembered == [c, b]
+}

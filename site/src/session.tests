@@ -61,3 +61,36 @@ test "when the opening troop's favorite tree is felled, the troop changes its mi
   session.advance(20, :normal)
   expect session.tally() == [2, 0, 13]
 }
+
+fn Session.memories(self) -> List<List<Size>> {
+  @world.troops.flat_map(troop => troop.baboons.map(baboon => baboon.remembered.sorted()))
+}
+
+test "trying out six trees leaves every memory as it was, and a grove can still be cleared" {
+  set_time_limit(2m)
+  var session = Session(vec2(1280, 800))
+  (memories, grove) = (session.memories(), session.proposed_trees())
+  home = session.world.troops[session.watched].home
+  spots = List.filled_by(6, place => home + shading.direction(F32(place)) * 40)
+  for spot in spots { expect session.world.plant(spot) is :planted(_, _) }
+  for place in each([0, 1, 2, 3, 4, 5], [5, 4, 3, 2, 1, 0], [2, 5, 0, 3, 1, 4]) {
+    expect session.world.fell(spots[place], 1) is :felled(_)
+  }
+
+  expect session.memories() == memories
+  expect session.comes_to(:resting) and session.comes_to(:mustering)
+
+  for tree in grove { expect session.world.fell(tree, 1) is :felled(_) }
+  expect session.comes_to(:knows_no_trees)
+  expect session.world.orchard.nearest(home, 130) is not none
+}
+
+// Whether the watched troop comes to be in this mood within a minute.
+fn Session.comes_to(edit self, mood: watching.Mood) -> Bool {
+  for _ in 0..600 {
+    if @report().mood == mood { return true }
+    @advance(0.1, :normal)
+  }
+
+  false
+}
