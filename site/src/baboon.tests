@@ -45,3 +45,38 @@ test "when a tree that it has in mind is felled, it recalls the one that it last
   baboon.forget(e)
   expect baboon.remembered == [c, b]
 }
+
+type FewTrees = Int where 0 <= it < 8
+type News = seen(FewTrees) | felled(FewTrees) | bare(FewTrees)
+
+// A slow model of the rule, which keeps the lost trees apart, in the order that they were lost.
+test "whatever it learns, loses or finds bare, it has the same trees in mind as a model" (
+  history: List<News>,
+) {
+  var baboon = newborn(), in_mind = List<Size>(), lost = List<Size>()
+  for news in history {
+    match news {
+      :seen(tree) => {
+        baboon.learn(tree)
+        lost.retain(other => other != tree)
+        in_mind.retain(other => other != tree)
+        in_mind.insert(0, tree)
+        if in_mind.size == 4 { lost.push(in_mind.remove(3)) }
+      }
+      :felled(tree) => {
+        baboon.forget(tree)
+        lost.retain(other => other != tree)
+        if in_mind.find(tree) is some(place) {
+          _ = in_mind.remove(place)
+          if lost.pop() is some(recalled) { in_mind.push(recalled) }
+        }
+      }
+      :bare(tree) => {
+        baboon.think_less_of(tree)
+        if in_mind.find(tree) is some(place) { in_mind.push(in_mind.remove(place)) }
+      }
+    }
+
+    expect baboon.remembered == in_mind
+  }
+}

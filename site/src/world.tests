@@ -120,6 +120,36 @@ test "a troop whose trees are felled under way comes home, and stays till one is
   expect world.troops[0].phase is :traveling
 }
 
+fn World.memories(self) -> List<List<Size>> {
+  @troops.flat_map(troop => troop.baboons.map(baboon => baboon.remembered.sorted()))
+}
+
+type Move = plant(x: i8, y: i8) | fell(u8) | wait(seconds: u8)
+type Moves = List<Move> where it.size <= 24
+
+test "once the trees that were planted are all felled, everyone remembers the same trees as before" (
+  moves: Moves,
+) {
+  var world = small_world(), planted = List<Vec2>()
+  world.troops.truncate(6)
+  memories = world.memories()
+  for move in moves {
+    match move {
+      :plant(x, y) => {
+        spot = world.troops[0].home + shading.vec2(F32(x), F32(y))
+        if world.plant(spot) is :planted(_, _) { planted.push(spot) }
+      }
+      :fell(drawn) => if not planted.is_empty() {
+        expect world.fell(planted.remove(drawn % planted.size), 1) is :felled(_)
+      }
+      :wait(seconds) => world.run_for(seconds % 40)
+    }
+  }
+
+  for spot in planted { expect world.fell(spot, 1) is :felled(_) }
+  expect world.memories() == memories
+}
+
 fn World.troops_counted_for(self, tree: Size) -> Size {
   @troops.count(
     troop => troop.council.proposals.any(
