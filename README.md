@@ -3,6 +3,7 @@
 A savanna at dusk, with 235 troops of baboons, drawn by WebGPU. Hungry baboons propose a fruit tree by walking toward it and looking back. The others take a middle course until the proposals are too far apart, and then pick the direction with the most supporters. Their tracks build up into forks: gold where they compromised, a white dot where each one gave that up, and then the color of the fruit that it chose.
 
 - **Plant** a tree, and half of each troop in sight learns of it. **Fell** one, and it's forgotten, and any party that was bound for it has to think again.
+- A baboon has at most three trees in mind, and a new one pushes out its least favorite. When one of the three is felled, it recalls the standing tree that it lost most recently, as its least favorite. So you can try out a layout and undo it.
 - **Watch** a troop to see its votes, its lines of sight, and the dashed curve where its compromise will break.
 - **Set the angle,** from 20° to 160°, and the forks move. Tracks fade in seven minutes of the world's time, or you can sweep them away.
 - Drag, scroll or pinch to go from one animal to the whole savanna. Pause, or run eight times as fast.
@@ -16,9 +17,8 @@ stet prove   # proves the claims
 
 ## Questions for the owner
 The brief doesn't settle these. Each says what the world does today, and then the alternative.
-1. **Should a troop find a forgotten tree again?** A baboon remembers three trees, and learns of one only as it's planted. So six new trees wipe out a troop's old grove, and if those are felled, it sits hungry with fruit in sight. Resting baboons could notice the trees around them instead.
-2. **Does "turns back" mean before the tree?** A lone proposer may reach a near tree and wait there, without eating, for as long as anyone is weighing its proposal. It could be kept short of the tree instead.
-3. **Is wanting the same tree the same as being attracted?** Two who set off for one tree are a party, and go on even if nobody follows. They could both turn back instead.
+1. **Does "turns back" mean before the tree?** A lone proposer may reach a near tree and wait there, without eating, for as long as anyone is weighing its proposal. It could be kept short of the tree instead.
+2. **Is wanting the same tree the same as being attracted?** Two who set off for one tree are a party, and go on even if nobody follows. They could both turn back instead.
 
 ## The rules
 
@@ -54,6 +54,9 @@ A *direction* is any group of the open proposals that a follower is weighing whi
 - Those of the party who haven't started home then weigh all of the proposals still open. If proposals are still being made, they stop leading and make none, and they weigh them once the others set out.
 - Other followers drop that proposal and keep the rest. It changes nobody else's activity, so those who have started home carry on.
 
+**Proved of memory** (baboon.stet and troop.stet):
+- Only felling a tree makes a baboon lose it for good, and a journey teaches it none. Of the trees that it knows, it has three in mind, or all of them if they're fewer.
+
 **Where the proofs stop.** They're about what an animal decides and which activity it's in, and not about where its feet go. They take the measuring of a bearing as given, and they're about single steps, so they don't say that anyone ever gets up or arrives. They cover calls that return, and don't rule out a panic. Indexes and ranges that the compiler couldn't prove, such as a proposal's tree being in the orchard, are checked at run time.
 
 **Only tested:**
@@ -63,6 +66,7 @@ A *direction* is any group of the open proposals that a follower is weighing whi
 - Hungry baboons do propose, and journeys end, on generated layouts of trees, at any angle, and with the angle changed and trees planted or felled along the way.
 - The dashed curve. On generated layouts of up to five trees, it runs only where they just fill the set angle, and the middle course meets it there.
 - A party whose tree is felled stands still for the rest of a muster, and goes home if nothing is open. The felling leaves no dot and no line of sight, and adds to neither total.
+- Which three trees are in mind, and in what order, against a slow model. Planting some trees and then felling just those leaves every baboon remembering the same ones, with any journeys in between.
 - Planting, finding the tree to fell, fruit, the totals, the camera and the page's words. Each tool does the same by keyboard as by mouse.
 - The picture. Tests look in it for the ground, rocks, trees, baboons, each kind of track and its glow, dots, ripples, the wedge, the breaking curve, the lines of sight and the ring around the watched rock. They watch tracks fade, and check that faded ones are let go.
 - The phone layout, in Chromium with a touch screen, at twelve sizes from 320 pixels wide. With three parties on the card or six, no panel is cut off or covers another, and the help opens at its beginning. A card with too little room scrolls.
@@ -74,6 +78,7 @@ The page has been run only on a software GPU, and never on a real phone.
 - Tied directions are about equally likely to win.
 - A follower who comes within three paces of all the trees of its direction joins the largest of those parties. That only keeps the rule whole, since a troop's standing trees are never so close.
 - A follower who loses all of the proposals that it had kept goes home, and doesn't return to those that it dropped. A proposer who had turned back before its tree was felled is still listed as "turned back".
+- In a grove of four, each baboon begins with one tree lost for lack of room, which it can recall like any other.
 - A losing party of two or more goes on to its own tree, and meets the rest at home. A lone proposer goes back to where it last saw the troop, and follows from there.
 - Followers meander a little and keep together. The way home leaves no track. A sweep spares the last few paces behind each walker.
 - If the browser takes its GPU away, the world waits until it's back and then carries on, but its tracks are lost.

@@ -145,8 +145,11 @@ test "the card lists a felled party, and no line of sight runs to the stump" {
   set_time_limit(16m)
   tab = open_paused()
   twin = Session(window)
-  dilemma = watching.dilemma_of(twin.world.troops[twin.watched], twin.world.orchard, lag: twin.world.lag)
-    else panic("the first troop has no dilemma")
+  dilemma = watching.dilemma_of(
+    twin.world.troops[twin.watched],
+    twin.world.orchard,
+    lag: twin.world.lag,
+  ) else panic("the first troop has no dilemma")
   stump = dilemma.trees[2].at
   toward_follower = (dilemma.at - stump).normalize_or_zero()
   dashes = List.filled_by(5, dash => stump + toward_follower * (20.4 + F32(dash) * 8))

@@ -28,8 +28,8 @@ pub data Baboon {
   velocity: Vec2 = Vec2.zero(),
   faces_right: Bool,
   paces_walked: F32 = 0,
-  remembered: List<Size> = [],  // Trees, with its favorite first.
-  weighing: List<Size> = [],    // The proposals that it's still choosing between.
+  known: List<Size> = [],     // The trees that it remembers, and then those lost for lack of room.
+  weighing: List<Size> = [],  // The proposals that it's still choosing between.
   activity: Activity = :resting,
   busy_for: F32 = 0,  // Seconds since it began that activity.
   is_looking_back: Bool = false,
@@ -80,20 +80,32 @@ pub fn Baboon.was_at(self, seconds_ago: F32) -> Vec2 { @at - @velocity * seconds
 
 // ## Remembering
 
-// Makes a tree its favorite. If its memory is full, the least favorite is lost.
-pub fn Baboon.learn(edit self, tree: Size) {
-  @forget(tree)
-  @remembered.insert(0, tree)
-  @remembered.truncate(most_remembered)
+// The trees that it has in mind, with its favorite first.
+pub fn Baboon.remembered(self) -> [Size] {
+  // It has no room to spare while it knows of another tree.
+  claim result.size == min(@known.size, 3) and every tree in result { @known.has(tree) }
+
+  @known[..min(@known.size, most_remembered)]
 }
 
-pub fn Baboon.forget(edit self, tree: Size) { @remembered.retain(known => known != tree) }
+// Makes a tree its favorite. If its mind is full, the least favorite is lost until there's room.
+pub fn Baboon.learn(edit self, tree: Size) {
+  @forget(tree)
+  @known.insert(0, tree)
+}
+
+// If that tree was in mind, the one that was lost most recently comes back as the least favorite.
+pub fn Baboon.forget(edit self, tree: Size) { @known.retain(other => other != tree) }
 
 // A tree that was found bare becomes the least favorite.
 pub fn Baboon.think_less_of(edit self, tree: Size) {
-  if not @remembered.has(tree) { return }
-  @forget(tree)
-  @remembered.push(tree)
+  claim every other: Size { @known.has(other) == old @known.has(other) }
+  claim identical(self, Baboon { ..old self, known: @known })
+
+  place = @remembered().find(tree) else return
+  last = @remembered().size - 1
+  _ = @known.remove(place)
+  @known.insert(last, tree)
 }
 
 // How much it wants to be off, from 0 to 1.
@@ -106,10 +118,10 @@ pub fn Baboon.eagerness(self) -> F32 {
 // The tree that it would go to today, which is more often its favorite than any other.
 pub fn Baboon.fancy(self, edit dice: Dice) -> Size? {
   claim match result {
-    some(tree) => @remembered.has(tree)
-    none => @remembered.is_empty()
+    some(tree) => @remembered().has(tree)
+    none => @remembered().is_empty()
   }
 
-  favorite = try @remembered.first()
-  if dice.chance(0.3) { favorite } else { @remembered[dice.below(@remembered.size)] }
+  favorite = try @remembered().first()
+  if dice.chance(0.3) { favorite } else { @remembered()[dice.below(@remembered().size)] }
 }

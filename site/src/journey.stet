@@ -44,12 +44,12 @@ fn move_members(
   }
 
   claim identical(troop.phase, old troop.phase) and has_same_proposals(old troop, troop)
-  claim learns_nothing(old troop, troop) and orchard.has_same_trees(old orchard)
+  claim knows_the_same(old troop, troop) and orchard.has_same_trees(old orchard)
 
   audiences = List.filled_by(troop.council.proposals.size, proposal => troop.audience(proposal))
   for member in 0..troop.baboons.size {
     invariant identical(troop.phase, old troop.phase) and has_same_proposals(old troop, troop)
-    invariant learns_nothing(old troop, troop) and orchard.has_same_trees(old orchard)
+    invariant knows_the_same(old troop, troop) and orchard.has_same_trees(old orchard)
     invariant every later in member..troop.baboons.size { is_untouched(old troop, troop, later) }
     invariant every earlier in 0..member { gives_up_in_time(old troop, troop, earlier, seconds) }
     invariant every decide(decided, earlier) returned _ {
@@ -120,7 +120,7 @@ fn act(
 // A member's turn leaves the others as they were, and their votes too.
 spec fn only_moved(before: Troop, after: Troop, member: Size) -> Bool {
   identical(after.phase, before.phase)
-    and learns_nothing(before, after)
+    and knows_the_same(before, after)
     and every other in 0..before.baboons.size {
       other == member or is_untouched(before, after, other)
     }

@@ -120,10 +120,10 @@ test "the troop comes home fed, and each animal has eaten one fruit" {
 test "those who find a tree bare stay hungry, and think less of it" {
   var trial = trial_of([south])
   while trial.orchard.pick(south) {}
-  for edit baboon in trial.troop.baboons { baboon.remembered = [south, north] }
+  for edit baboon in trial.troop.baboons { baboon.known = [south, north] }
   trial.run_until(troop => troop.phase is :resting)
   expect trial.troop.baboons.all(
-    baboon => baboon.hunger == 1 and baboon.remembered == [north, south]
+    baboon => baboon.hunger == 1 and baboon.remembered() == [north, south]
   )
 }
 

@@ -56,7 +56,7 @@ fn best_troop(world: World, cost: fn(Troop) -> F32) -> Size {
 // A little more than halfway from a troop's rock to the trees that its members remember.
 fn middle_of_range(world: World, number: Size) -> Vec2 {
   troop = world.troops[number]
-  known = troop.baboons.flat_map(baboon => baboon.remembered)
+  known = troop.baboons.flat_map(baboon => baboon.remembered())
   var middle = troop.home
   for tree in known {
     middle += (world.orchard.trees[tree].at - troop.home) * (0.6 / F32(known.size))

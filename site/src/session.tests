@@ -63,7 +63,7 @@ test "when the opening troop's favorite tree is felled, the troop changes its mi
 }
 
 fn Session.memories(self) -> List<List<Size>> {
-  @world.troops.flat_map(troop => troop.baboons.map(baboon => baboon.remembered.sorted()))
+  @world.troops.flat_map(troop => troop.baboons.map(baboon => baboon.remembered().sorted()))
 }
 
 test "trying out six trees leaves every memory as it was, and a grove can still be cleared" {

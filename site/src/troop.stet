@@ -79,7 +79,7 @@ pub spec fn Troop.is_up_to_date(self, orchard: Orchard) -> Bool {
     proposal.tree < orchard.trees.size and proposal.is_felled != orchard.is_standing(proposal.tree)
   })
     and every member, baboon in @baboons {
-      (every tree in baboon.remembered { orchard.is_standing(tree) })
+      (every tree in baboon.known { orchard.is_standing(tree) })
         and (every proposal in baboon.weighing { @is_for_standing_tree(proposal, orchard) })
         and if @council.votes[member] is some(proposal) { @is_for_standing_tree(proposal, orchard) }
     }
@@ -91,18 +91,22 @@ spec fn Troop.is_for_standing_tree(self, proposal: Size, orchard: Orchard) -> Bo
 
 spec fn learns_only(before: Troop, after: Troop, news: Size) -> Bool {
   after.baboons.size == before.baboons.size and every member, baboon in after.baboons {
-    every tree in baboon.remembered { tree == news or before.baboons[member].remembered.has(tree) }
+    every tree: Size {
+      tree == news or baboon.known.has(tree) == before.baboons[member].known.has(tree)
+    }
   }
 }
 
-spec fn learns_nothing(before: Troop, after: Troop) -> Bool {
+spec fn knows_the_same(before: Troop, after: Troop) -> Bool {
   after.baboons.size == before.baboons.size and every member, baboon in after.baboons {
-    every tree in baboon.remembered { before.baboons[member].remembered.has(tree) }
+    every tree: Size {
+      baboon.known.has(tree) == before.baboons[member].known.has(tree)
+    }
   }
 }
 
 pub fn Troop.new(home: Vec2, members: Size, seed: Int) -> Troop {
-  claim every baboon in result.baboons { baboon.remembered.is_empty() }
+  claim every baboon in result.baboons { baboon.known.is_empty() }
   claim result.council.proposals.is_empty()
 
   var dice = Dice(seed)
@@ -120,7 +124,7 @@ pub fn Troop.step(
 ) {
   proved require @is_up_to_date(orchard)
   claim @is_up_to_date(orchard)
-  claim learns_nothing(old self, self) and orchard.has_same_trees(old orchard)
+  claim knows_the_same(old self, self) and orchard.has_same_trees(old orchard)
 
   // Every follower goes by the angle that's set at this moment.
   claim before choice.choose(_, angle, _) { angle == limit }
@@ -186,8 +190,10 @@ pub fn Troop.teach(edit self, member: Size, tree: Size) {
 
 // The tree has been felled.
 pub fn Troop.forget(edit self, tree: Size) {
-  claim learns_nothing(old self, self)
-  claim every baboon in @baboons { not baboon.remembered.has(tree) }
+  claim every member, was in old @baboons {
+    @baboons[member].known == was.known.filter(other => other != tree)
+  }
+
   claim ends_only(old self, self, tree)
 
   for edit baboon in @baboons { baboon.forget(tree) }
@@ -216,8 +222,9 @@ pub spec fn ends_only(before: Troop, after: Troop, tree: Size) -> Bool {
 
 fn Troop.disband(edit self, proposal: Size) {
   proved require proposal < @council.proposals.size
-  claim learns_nothing(old self, self) and identical(@phase, old @phase)
   claim ends_only(old self, self, old @council.proposals[proposal].tree)
+  claim every member, was in old @baboons { @baboons[member].known == was.known }
+  claim identical(@phase, old @phase)
 
   // Those of its party who haven't started home weigh all that's left, or wait to. Its other
   // followers go on weighing the rest, and nobody else is disturbed.
@@ -250,19 +257,18 @@ fn Troop.disband(edit self, proposal: Size) {
 spec fn Troop.has_forgotten_the_felled(self) -> Bool {
   every proposal in @council.proposals {
     if proposal.is_felled {
-      every baboon in @baboons { not baboon.remembered.has(proposal.tree) }
+      every baboon in @baboons { not baboon.known.has(proposal.tree) }
     }
   }
 }
 
-// Any proposal that's new is for a tree that someone remembered.
+// Any proposal that's new is for a tree that someone knew.
 spec fn proposes_from_memory(before: Troop, after: Troop) -> Bool {
   every number, proposal in after.council.proposals {
     if before.council.proposals.get(number) is some(was) {
       proposal.tree == was.tree and proposal.is_felled == was.is_felled
     } else {
-      not proposal.is_felled
-        and any baboon in before.baboons { baboon.remembered.has(proposal.tree) }
+      not proposal.is_felled and any baboon in before.baboons { baboon.known.has(proposal.tree) }
     }
   }
 }
@@ -270,11 +276,11 @@ spec fn proposes_from_memory(before: Troop, after: Troop) -> Bool {
 // `readiness` is the chance that a very hungry member speaks up.
 fn Troop.invite_proposals(edit self, readiness: F32) {
   proved require @phase is not :traveling and @has_forgotten_the_felled()
-  claim identical(@phase, old @phase) and learns_nothing(old self, self)
+  claim identical(@phase, old @phase) and knows_the_same(old self, self)
   claim proposes_from_memory(old self, self)
 
   for member in 0..@baboons.size {
-    invariant identical(@phase, old @phase) and learns_nothing(old self, self)
+    invariant identical(@phase, old @phase) and knows_the_same(old self, self)
     invariant proposes_from_memory(old self, self)
     invariant @council.proposals.size >= old @council.proposals.size
 
@@ -290,7 +296,7 @@ pub fn Troop.speak_for(edit self, member: Size, tree: Size) {
   proved require @phase is not :traveling
 
   // Only hungry baboons propose, and only trees that they remember.
-  proved require member < @baboons.size and @baboons[member].remembered.has(tree)
+  proved require member < @baboons.size and @baboons[member].remembered().has(tree)
   proved require @baboons[member].hunger > peckish
 
   // A party whose tree was felled waits, and nobody speaks for that tree again.
@@ -317,7 +323,7 @@ pub fn Troop.set_out(edit self) {
   proved require @phase is not :traveling
   claim @phase is :traveling
     and identical(@council, old @council)
-    and learns_nothing(old self, self)
+    and knows_the_same(old self, self)
   claim every member in 0..@baboons.size {
     if @council.is_undecided(member) { weighs_all(self, member) }
   }

@@ -107,7 +107,7 @@ fn mood_of(troop: Troop, orchard: Orchard, limit: Limit) -> Mood {
   if troop.baboons.any(baboon => baboon.activity == :at_a_loss) { return :at_a_loss }
   if troop.phase is :mustering(_) { return :mustering }
   if troop.phase is :resting {
-    return if troop.baboons.all(baboon => baboon.remembered.is_empty()) {
+    return if troop.baboons.all(baboon => baboon.remembered().is_empty()) {
       :knows_no_trees
     } else {
       :resting
