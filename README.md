@@ -15,11 +15,6 @@ stet test    # runs the tests, some of them in Chromium
 stet prove   # proves the claims
 ```
 
-## Questions for the owner
-The brief doesn't settle these. Each says what the world does today, and then the alternative.
-1. **Does "turns back" mean before the tree?** A lone proposer may reach a near tree and wait there, without eating, for as long as anyone is weighing its proposal. It could be kept short of the tree instead.
-2. **Is wanting the same tree the same as being attracted?** Two who set off for one tree are a party, and go on even if nobody follows. They could both turn back instead.
-
 ## The rules
 
 A *direction* is any group of the open proposals that a follower is weighing which all fit within the set angle, as seen from where it stands. One proposal alone is a direction, and directions may overlap.
@@ -79,6 +74,7 @@ The page has been run only on a software GPU, and never on a real phone.
 - A follower who comes within three paces of all the trees of its direction joins the largest of those parties. That only keeps the rule whole, since a troop's standing trees are never so close.
 - A follower who loses all of the proposals that it had kept goes home, and doesn't return to those that it dropped. A proposer who had turned back before its tree was felled is still listed as "turned back".
 - In a grove of four, each baboon begins with one tree lost for lack of room, which it can recall like any other.
+- A lone proposer may reach a near tree and wait there, without eating, for as long as anyone is weighing its proposal. Two who set off for the same tree are a party, even if nobody follows.
 - A losing party of two or more goes on to its own tree, and meets the rest at home. A lone proposer goes back to where it last saw the troop, and follows from there.
 - Followers meander a little and keep together. The way home leaves no track. A sweep spares the last few paces behind each walker.
 - If the browser takes its GPU away, the world waits until it's back and then carries on, but its tracks are lost.
