@@ -1,5 +1,6 @@
 import shading { vec2 }
 import ./troop { Event }
+import ./words
 
 // The alpha has proposed a fig to the southeast, and two others a waterberry to the northeast.
 fn debate() -> (Troop, Orchard) {
@@ -78,4 +79,16 @@ test "the moods tell the story of a journey in order" {
   expect story[0] is :compromising(40..=48)
   expect story.filter(mood => mood is not :compromising(_))
     == [:taking_sides, :turning_back, :decided, :feeding, :going_home, :resting]
+}
+
+test "with two feeding and the rest gone, the card doesn't say that they've all arrived" {
+  var (troop, orchard) = debate()
+  var events = List<Event>()
+  while troop.baboons.count(baboon => baboon.activity == :feeding) != 2
+      or troop.baboons.count(baboon => baboon.activity == :going_home) != 10 {
+    troop.step(edit orchard, 90, 0.1, edit events)
+    expect troop.phase is :traveling
+  }
+
+  expect words.mood(report_on(troop, orchard, 90).mood) == "2 of them are still looking for fruit."
 }
