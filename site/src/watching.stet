@@ -1,6 +1,7 @@
 // What there is to say and to show about the one troop that the viewer is watching.
 import math
 import shading { Vec2 }
+import ./baboon { Activity }
 import ./choice { Fan, Limit }
 import ./compass { clockwise }
 import ./orchard { Orchard, Species, Tree }
@@ -89,6 +90,10 @@ pub fn report_on(troop: Troop, orchard: Orchard, limit: Limit) -> Report {
     party.supporters == troop.council.votes.count(vote => vote == some(number))
   }
 
+  // What it says of the whole troop is true of most of them.
+  claim if result.mood == :feeding { 2 * count_of(troop, :feeding) > result.size }
+  claim if result.mood == :going_home { 2 * count_of(troop, :going_home) > result.size }
+
   alpha = troop.baboons.find_where(baboon => baboon.rank == 0) else panic("a troop has no alpha")
   var parties = List<Party>()
   for number, proposal in troop.council.proposals {
@@ -100,6 +105,10 @@ pub fn report_on(troop: Troop, orchard: Orchard, limit: Limit) -> Report {
 
   undecided = troop.council.votes.count(vote => vote is none)
   Report { size: troop.baboons.size, mood: mood_of(troop, orchard, limit), parties, undecided }
+}
+
+spec fn count_of(troop: Troop, activity: Activity) -> Int {
+  troop.baboons.count(baboon => baboon.activity == activity)
 }
 
 // Several things may be going on at once, and the most interesting of them is told.
