@@ -37,6 +37,7 @@ A *direction* is any group of the open proposals that a follower is weighing whi
 - It keeps one of the directions with the most supporters, whatever anyone's rank, and steers by the middle course through it. Later choices are among what it kept, so forks branch.
 - It joins a party only when its direction has no other, or it's within three paces of all their trees, and then it joins the largest. If every proposal that it was weighing has ended, it goes home.
 - Whoever leads, marches or feeds is counted in a party, and whoever is still choosing or turning back is counted in none. The report that the card shows has those counts.
+- That report has the troop looking for fruit, or on its way home, only when more than half of it is. If it gives the number who are feeding instead, that number is right.
 
 **Proved of the proposers:**
 - Only hungry baboons propose, and only trees that they remember, and the page has no other way to make a proposal. Nobody remembers a felled tree, and no tree is proposed twice in one debate.

@@ -75,7 +75,9 @@ pub type Mood =
   | turning_back
   | decided
   | feeding
+  | some_feeding(Size)
   | going_home
+  | some_going_home
 
 // A party with no supporters was ended by a felling, or else its proposer turned back.
 pub data Party { species: Species, supporters: Size, has_alpha: Bool, is_felled: Bool = false }
@@ -90,9 +92,12 @@ pub fn report_on(troop: Troop, orchard: Orchard, limit: Limit) -> Report {
     party.supporters == troop.council.votes.count(vote => vote == some(number))
   }
 
-  // What it says of the whole troop is true of most of them.
+  // What it says of the whole troop is true of most of them, and what it says of some is true of
+  // those.
   claim if result.mood == :feeding { 2 * count_of(troop, :feeding) > result.size }
   claim if result.mood == :going_home { 2 * count_of(troop, :going_home) > result.size }
+  claim if result.mood is :some_feeding(count) { count > 0 and count == count_of(troop, :feeding) }
+  claim if result.mood == :some_going_home { count_of(troop, :going_home) > 0 }
 
   alpha = troop.baboons.find_where(baboon => baboon.rank == 0) else panic("a troop has no alpha")
   var parties = List<Party>()
@@ -131,6 +136,16 @@ fn mood_of(troop: Troop, orchard: Orchard, limit: Limit) -> Mood {
 
   activities = troop.baboons.map(baboon => baboon.activity)
   if activities.any(activity => activity is :hoping | :turning_back) { return :turning_back }
-  if activities.any(activity => activity is :leading | :marching) { return :decided }
-  if activities.has(:feeding) { :feeding } else { :going_home }
+
+  // With no dilemma, whoever is still on a middle course has just one proposal left.
+  if activities.any(activity => activity is :leading | :marching | :compromising) {
+    return :decided
+  }
+
+  feeding = activities.count(activity => activity == :feeding)
+  going_home = activities.count(activity => activity == :going_home)
+  if 2 * feeding > activities.size { return :feeding }
+  if feeding > 0 { return :some_feeding(feeding) }
+  if 2 * going_home > activities.size { return :going_home }
+  if going_home > 0 { :some_going_home } else { :resting }
 }

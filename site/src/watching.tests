@@ -67,8 +67,8 @@ test "a party is listed as felled, unless its proposer had turned back already" 
   expect report.undecided == 12 and report.parties.map(party => party.is_felled) == [false, true]
 }
 
-test "the moods tell the story of a journey in order" {
-  var (troop, orchard) = debate()
+// Each of the moods that a troop goes through until it's back at its rock.
+fn story_of(edit troop: Troop, edit orchard: Orchard) -> List<Mood> {
   var events = List<Event>(), story = List<Mood>()
   while story.last() != :resting {
     mood = report_on(troop, orchard, 90).mood
@@ -76,9 +76,26 @@ test "the moods tell the story of a journey in order" {
     troop.step(edit orchard, 90, 0.1, edit events)
   }
 
+  story
+}
+
+// The others have eaten and left by the time that the proposer who turned back gets to the tree.
+test "the moods tell the story of a journey in order" {
+  var (troop, orchard) = debate()
+  story = story_of(edit troop, edit orchard)
   expect story[0] is :compromising(40..=48)
-  expect story.filter(mood => mood is not :compromising(_))
-    == [:taking_sides, :turning_back, :decided, :feeding, :going_home, :resting]
+  expect story.filter(mood => mood is not :compromising(_)) == [
+    :taking_sides, :turning_back, :decided, :some_feeding(2), :some_feeding(1), :going_home,
+    :some_going_home, :resting,
+  ]
+}
+
+test "a troop that arrives together is said to be looking for fruit" {
+  var orchard = Orchard(), troop = Troop(vec2(0, 0), 12, 7)
+  troop.speak_for(0, orchard.plant(vec2(100, 0)))
+  troop.set_out()
+  expect story_of(edit troop, edit orchard).filter(mood => mood is not :some_feeding(_))
+    == [:decided, :feeding, :going_home, :some_going_home, :resting]
 }
 
 test "with two feeding and the rest gone, the card doesn't say that they've all arrived" {

@@ -32,7 +32,10 @@ pub fn mood(troop_is: Mood) -> Text {
     :turning_back => "A proposer has attracted nobody, and turns back."
     :decided => "They've made up their minds."
     :feeding => "They've arrived, and are looking for fruit."
+    :some_feeding(1) => "One of them is still looking for fruit."
+    :some_feeding(count) => "{count} of them are still looking for fruit."
     :going_home => "They're on their way home."
+    :some_going_home => "The last of them are on their way home."
   }
 }
 

@@ -5,5 +5,10 @@ test status {
   :fell, some(:planted(:fig, 1))       => "Tap a tree to fell it."
 }
 
+test mood {
+  :some_feeding(1) => "One of them is still looking for fruit."
+  :some_feeding(7) => "7 of them are still looking for fruit."
+}
+
 expect totals(Totals { troops: 235, broken_compromises: 5065, turned_back: 205 })
   == "235 troops · 5,065 compromises given up · 205 proposers turned back"
