@@ -236,6 +236,42 @@ test "the watched troop has a ring around its rock, and a line of sight to each 
   expect mostly_shows(tab, twin, ticks, :gray) and mostly_shows(tab, twin, gaps, :dark)
 }
 
+// Whether white surrounds a place, at least 12 pixels out from it and no more than `reach`.
+fn is_marked(tab: BrowserTab, twin: Session, at: Vec2, reach: Int) -> Bool {
+  [45, 135, 225, 315].all(bearing => {
+    one_pixel = compass.unit_vector(Bearing(bearing)) / twin.camera.zoom
+    for pixels in 12..=reach by 2 {
+      if hue_at(tab, twin.camera, at + one_pixel * F32(pixels)) == :white { return true }
+    }
+
+    false
+  })
+}
+
+fn zoom(tab: BrowserTab, edit twin: Session, button: Str, factor: F32) {
+  tab.click(button)
+  skip(tab, 3s)
+  twin.grant(:zoom_by(factor))
+  twin.advance(3, :paused)
+}
+
+test "after Show all, the watched troop has a mark 24 pixels across, which moves to the next one" {
+  set_time_limit(16m)
+  (width, height) = each((1280, 800), (390, 760))
+  tab = open_paused(width: width, height: height)
+  var twin = Session(vec2(F32(width), F32(height)))
+  (first, second) = (twin.world.troops[twin.watched].home, twin.world.troops[120].home)
+  zoom(tab, edit twin, "Show all", 0)
+  expect is_marked(tab, twin, first, 30) and not is_marked(tab, twin, second, 30)
+
+  tab.click("Watch")
+  tap(tab, twin.camera, second)
+  tab.set_gpu_drawing(false)
+  wait(500ms)
+  zoom(tab, edit twin, "Show all", 0)
+  expect is_marked(tab, twin, second, 30) and not is_marked(tab, twin, first, 30)
+}
+
 fn distance_to(mark: Mark, at: Vec2) -> F32 { shapes.limb(at, mark.from, mark.to, 0, 0) }
 
 test "a proposer's track is faint, and a well-worn path lights the ground beside it" {

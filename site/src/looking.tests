@@ -8,10 +8,10 @@ import ./orchard { Species }
 pub const window = vec2(900, 800)
 
 // The GPU is drawn in software, so frames are kept few.
-pub fn open_paused() -> BrowserTab {
+pub fn open_paused(width: Int = 900, height: Int = 800) -> BrowserTab {
   tab = open_blank_tab()
   tab.add_gpu()
-  tab.resize(900, 800)
+  tab.resize(width, height)
   tab.set_frame_rate(4)
   tab.visit("/")
   tab.click("Pause")
