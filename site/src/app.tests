@@ -272,6 +272,21 @@ test "after Show all, the watched troop has a mark 24 pixels across, which moves
   expect is_marked(tab, twin, second, 30) and not is_marked(tab, twin, first, 30)
 }
 
+test "on a small phone, the whole mark is in the window at every zoom" {
+  set_time_limit(16m)
+  tab = open_paused(width: 320, height: 568)
+  var twin = Session(vec2(320, 568))
+  home = twin.world.troops[twin.watched].home
+  drag(tab, edit twin.camera, twin.camera.center - home)
+  while twin.camera.can_zoom_in() { zoom(tab, edit twin, "Zoom in", 2) }
+
+  expect is_marked(tab, twin, home, 150)
+  while twin.camera.can_zoom_out() {
+    zoom(tab, edit twin, "Zoom out", 0.5)
+    expect is_marked(tab, twin, home, 150)
+  }
+}
+
 fn distance_to(mark: Mark, at: Vec2) -> F32 { shapes.limb(at, mark.from, mark.to, 0, 0) }
 
 test "a proposer's track is faint, and a well-worn path lights the ground beside it" {
