@@ -4,7 +4,7 @@ A savanna at dusk, with 235 troops of baboons, drawn by WebGPU. Hungry baboons p
 
 - **Plant** a tree, and half of each troop in sight learns of it. **Fell** one, and it's forgotten, and any party that was bound for it has to think again.
 - A baboon has at most three trees in mind, and a new one pushes out its least favorite. When one of the three is felled, it recalls the standing tree that it lost most recently, as its least favorite. So you can try out a layout and undo it.
-- **Watch** a troop to see its votes, its lines of sight, and the dashed curve where its compromise will break.
+- **Watch** a troop to see its votes, its lines of sight, and the dashed curve where its compromise will break. A white ring marks its rock at every zoom.
 - **Set the angle,** from 20° to 160°, and the forks move. Tracks fade in seven minutes of the world's time, or you can sweep them away.
 - Drag, scroll or pinch to go from one animal to the whole savanna. Pause, or run eight times as fast.
 - With a keyboard, Tab to the savanna, move it with the arrows, and press Enter to use the tool at the cross. `?` lists the keys.
@@ -64,7 +64,7 @@ A *direction* is any group of the open proposals that a follower is weighing whi
 - A party whose tree is felled stands still for the rest of a muster, and goes home if nothing is open. The felling leaves no dot and no line of sight, and adds to neither total.
 - Which three trees are in mind, and in what order, against a slow model. Planting some trees and then felling just those leaves every baboon remembering the same ones, with any journeys in between.
 - Planting, finding the tree to fell, fruit, the totals, the camera and the page's words. Each tool does the same by keyboard as by mouse.
-- The picture. Tests look in it for the ground, rocks, trees, baboons, each kind of track and its glow, dots, ripples, the wedge, the breaking curve, the lines of sight and the ring around the watched rock. They watch tracks fade, and check that faded ones are let go.
+- The picture. Tests look in it for the ground, rocks, trees, baboons, each kind of track and its glow, dots, ripples, the wedge, the breaking curve, the lines of sight and the ring around the watched rock, which is at least 24 pixels across from the closest zoom to the farthest. They watch tracks fade, and check that faded ones are let go.
 - The phone layout, in Chromium with a touch screen, at twelve sizes from 320 pixels wide. With three parties on the card or six, no panel is cut off or covers another, and the help opens at its beginning. A card with too little room scrolls.
 
 The page has been run only on a software GPU, and never on a real phone.

@@ -181,7 +181,7 @@ test "the angle moves the breaking curve and opens the wedge, and sweeping start
   (left, right) = (dilemma.trees[0].at, dilemma.trees[2].at)
   curve =
     List.filled_by(20, dash => watching.point_on_arc(left, right, 140, (F32(dash) + 10.5) / 40))
-  flank = dilemma.at + compass.unit_vector((dilemma.fan.middle() + 62) % 360) * 10
+  flank = dilemma.at + compass.unit_vector((dilemma.fan.middle() + 62) % 360) * 13
 
   tab.click("Sweep the tracks away")
   skip(tab, 500ms)
@@ -236,16 +236,19 @@ test "the watched troop has a ring around its rock, and a line of sight to each 
   expect mostly_shows(tab, twin, ticks, :gray) and mostly_shows(tab, twin, gaps, :dark)
 }
 
-// Whether white surrounds a place, at least 12 pixels out from it and no more than `reach`.
+// Whether white surrounds a place, at least 12 pixels out from it and no more than `reach`. A
+// baboon may be standing in front of one side.
 fn is_marked(tab: BrowserTab, twin: Session, at: Vec2, reach: Int) -> Bool {
-  [45, 135, 225, 315].all(bearing => {
+  sides = [45, 135, 225, 315].count(bearing => {
     one_pixel = compass.unit_vector(Bearing(bearing)) / twin.camera.zoom
-    for pixels in 12..=reach by 2 {
+    for pixels in 12..=reach {
       if hue_at(tab, twin.camera, at + one_pixel * F32(pixels)) == :white { return true }
     }
 
     false
   })
+
+  sides >= 3
 }
 
 fn zoom(tab: BrowserTab, edit twin: Session, button: Str, factor: F32) {

@@ -1,9 +1,11 @@
 // The geometry of the watched troop's decision, drawn over the ground.
-import shading { Quad, Rgb, Rgba, Vec2, direction, saturate, smoothstep }
+import shading { Quad, Rgb, Rgba, Vec2, direction, saturate, smoothstep, transparent, vec2 }
+import ../camera { Camera }
 import ../choice { Limit }
 import ../compass
 import ../watching { Dilemma }
 import ./colors
+import ./shapes { coverage, limb, paint }
 import ./strokes { Stroke }
 
 // A line of sight to each proposed tree, and the curve on which the compromise will break.
@@ -34,6 +36,34 @@ pub fn ring_around(home: Vec2) -> List<Stroke> {
     outward = compass.unit_vector(tick * 10)
     Stroke.line(home + outward * 15, home + outward * 16, colors.parting)
   })
+}
+
+// A bold ring with four points, which marks the watched troop's rock. It's measured in CSS pixels,
+// so that it neither shrinks out of sight nor outgrows the window.
+pub data Beacon { home: Vec2, zoom: F32, radius: F32 }
+
+const point_length: F32 = 14
+
+pub fn Beacon.new(home: Vec2, camera: Camera) -> Beacon {
+  widest = min(camera.window.x, camera.window.y) * 0.35
+  Beacon { home, zoom: camera.zoom, radius: max(min(17.5 * camera.zoom, widest), 17) }
+}
+
+pub fn Beacon.quad(self) -> Quad { Quad.square(@home, (@radius + point_length + 5) / @zoom) }
+
+pub fn Beacon.color_at(self, position: Vec2, pixel: F32) -> Rgba {
+  offset = ((position - @home) * @zoom).abs()
+
+  // Folding the four points onto one lets a single stroke draw them all.
+  at = vec2(max(offset.x, offset.y), min(offset.x, offset.y))
+  point = limb(at, vec2(@radius + 1, 0), vec2(@radius + point_length, 0), 2, 0.5)
+  shape = min((at.length() - @radius).abs() - 1.25, point)
+
+  // The dark edge sets it off from bright tracks.
+  var color = transparent
+  paint(edit color, shading.black, smoothstep(4, 1, shape) * 0.8)
+  paint(edit color, colors.parting, coverage(shape, pixel * @zoom))
+  color
 }
 
 const wedge_radius: F32 = 24

@@ -10,7 +10,7 @@ import ../world { World }
 import ./baboons { BaboonFigure }
 import ./colors
 import ./ground
-import ./guides { Wedge }
+import ./guides { Beacon, Wedge }
 import ./rings { Ring }
 import ./rocks
 import ./trails { Trails, track_light }
@@ -33,6 +33,7 @@ pub fn draw(canvas: HTMLCanvasElement, session: Session, edit trails: Trails) {
     draw_ripples(edit pass, world, camera, pixel)
     draw_guides(edit pass, session, pixel)
     draw_rocks(edit pass, world, camera, pixel)
+    draw_beacon(edit pass, session, pixel)
     draw_baboons(edit pass, world, camera, pixel)
     draw_trees(edit pass, world, camera, pixel, time)
   })
@@ -67,6 +68,15 @@ fn draw_guides(edit pass: RenderPass, session: Session, pixel: F32) {
     :add,
     stroke => stroke.quad(pixel),
     (fragment, stroke) => stroke.light_at(fragment.uv, pixel).opaque(),
+  )
+}
+
+fn draw_beacon(edit pass: RenderPass, session: Session, pixel: F32) {
+  pass.draw_quads(
+    gpu.Buffer.of([Beacon(session.world.troops[session.watched].home, session.camera)]),
+    :premultiplied,
+    beacon => beacon.quad(),
+    (fragment, beacon) => beacon.color_at(fragment.position_2d(), pixel),
   )
 }
 
