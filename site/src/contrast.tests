@@ -32,4 +32,6 @@ fn worst_contrast(selector: Str) -> F32 {
   (brightness(srgb(ink)) + 0.05) / (brightness(srgb(over_white(backing, opacity))) + 0.05)
 }
 
-test "the totals can be read over any tree or track" { expect worst_contrast(".totals") >= 7 }
+test "the totals, the legend and the status line can be read over any tree or track" {
+  expect [".totals", ".legend", ".controls > p"].filter(words => worst_contrast(words) < 7) == []
+}
