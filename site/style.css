@@ -44,9 +44,10 @@ main > header {
   pointer-events: none;
 }
 h1 { width: fit-content; margin: 0; font-size: 1.6rem; font-weight: 400; color: #fbeed8; }
-.legend { display: flex; gap: 1rem; margin: 0.3rem 0 0; padding: 0; font-size: 0.8rem; color: #c5c3d6; }
+.legend { display: flex; gap: 1rem; margin: 0.3rem -0.5rem 0; background: #12121ff0; font-size: 0.8rem; color: #c5c3d6; }
 .legend li { display: flex; align-items: center; gap: 0.4rem; margin: 0; }
-.totals { margin: 0.15rem 0 0; font-size: 0.75rem; color: #9f9db5; font-variant-numeric: tabular-nums; }
+.totals { margin: 0.15rem -0.5rem 0; background: #12121ff0; font-size: 0.8rem; color: #dcd8e6; font-variant-numeric: tabular-nums; }
+.legend, .totals { width: fit-content; padding: 0 0.5rem; border-radius: 1rem; }
 .key { width: 1.1rem; height: 2px; border-radius: 3px; }
 .key.gold { background: var(--gold); }
 .key.retreat { background: #999; }
@@ -55,7 +56,7 @@ h1 { width: fit-content; margin: 0; font-size: 1.6rem; font-weight: 400; color: 
 
 /* The controls */
 .controls { position: relative; margin-top: auto; display: grid; justify-items: center; gap: 0.45rem; pointer-events: none; }
-.controls > p { margin: 0; padding: 0.15rem 0.7rem; border-radius: 1rem; background: #12121fb0; font-size: 0.85rem; color: #dcd8e6; text-align: center; }
+.controls > p { margin: 0; padding: 0.15rem 0.7rem; border-radius: 1rem; background: #12121ff0; font-size: 0.85rem; color: #dcd8e6; text-align: center; }
 .bar { display: flex; flex-wrap: wrap; align-items: center; justify-content: center; gap: 0.4rem 1.2rem; padding: 0.5rem 0.8rem; pointer-events: auto; }
 .bar button[aria-pressed="true"], .angle b { color: var(--gold); }
 .angle { width: 11rem; gap: 0; margin: 0; font-size: 0.8rem; font-weight: 400; font-variant-numeric: tabular-nums; }
