@@ -188,13 +188,13 @@ pub fn Troop.teach(edit self, member: Size, tree: Size) {
   @baboons[member].learn(tree)
 }
 
-// The tree has been felled.
+// The tree has been felled, which ends any proposal for it.
 pub fn Troop.forget(edit self, tree: Size) {
+  claim ends_only(old self, self, tree)
   claim every member, was in old @baboons {
     @baboons[member].known == was.known.filter(other => other != tree)
+      and heeds_felling(old self, self, member, tree)
   }
-
-  claim ends_only(old self, self, tree)
 
   for edit baboon in @baboons { baboon.forget(tree) }
   if @council.proposals.find_where(proposal => proposal.tree == tree) is some(proposal) {
@@ -202,44 +202,12 @@ pub fn Troop.forget(edit self, tree: Size) {
   }
 }
 
-// The proposal for this tree has ended, and its party is undecided. No other vote has changed.
-pub spec fn ends_only(before: Troop, after: Troop, tree: Size) -> Bool {
-  after.council.proposals.size == before.council.proposals.size
-    and (every number, was in before.council.proposals {
-      after.council.proposals[number].tree == was.tree
-        and after.council.proposals[number].is_felled == (was.is_felled or was.tree == tree)
-    })
-    and after.baboons.size == before.baboons.size
-    and every member, vote in before.council.votes {
-      after.council.votes[member]
-        == if vote is some(number) and before.council.proposals[number].tree == tree {
-          none
-        } else {
-          vote
-        }
-    }
-}
-
 fn Troop.disband(edit self, proposal: Size) {
   proved require proposal < @council.proposals.size
-  claim ends_only(old self, self, old @council.proposals[proposal].tree)
-  claim every member, was in old @baboons { @baboons[member].known == was.known }
-  claim identical(@phase, old @phase)
-
-  // Those of its party who haven't started home weigh all that's left, or wait to. Its other
-  // followers go on weighing the rest, and nobody else is disturbed.
+  spec tree = old @council.proposals[proposal].tree
+  claim ends_only(old self, self, tree)
   claim every member, was in old @baboons {
-    if old @council.votes[member] == some(proposal) and was.activity is not :going_home | :resting {
-      if @phase is :traveling {
-        weighs_all(self, member)
-      } else {
-        is_busy(self, member, :at_a_loss)
-      }
-    } else if was.weighing.has(proposal) {
-      @baboons[member].weighing == was.weighing.filter(other => other != proposal)
-    } else {
-      identical(@baboons[member], was)
-    }
+    @baboons[member].known == was.known and heeds_felling(old self, self, member, tree)
   }
 
   votes = copy @council.votes
@@ -252,6 +220,39 @@ fn Troop.disband(edit self, proposal: Size) {
       baboon.weigh(baboon.weighing.filter(other => other != proposal))
     }
   }
+}
+
+// Those of the tree's party who haven't started home weigh all that's left, or wait to. The others
+// just stop weighing it, and carry on unless it was all that they were weighing.
+spec fn heeds_felling(before: Troop, after: Troop, member: Size, tree: Size) -> Bool {
+  was = before.baboons.get(member) else return false
+  now = after.baboons.get(member) else return false
+  if before.destination(member) == tree and was.activity is not :going_home | :resting {
+    return if before.phase is :traveling {
+      weighs_all(after, member)
+    } else {
+      now.activity == :at_a_loss
+    }
+  }
+
+  has_run_out = now.weighing.is_empty() and not was.weighing.is_empty()
+  now.activity == (if has_run_out { :going_home } else { was.activity }) and every number: Size {
+    now.weighing.has(number)
+      == (was.weighing.has(number) and before.council.proposals.get(number)?.tree != tree)
+  }
+}
+
+// The proposal for this tree has ended, and its party is undecided. No other vote has changed.
+spec fn ends_only(before: Troop, after: Troop, tree: Size) -> Bool {
+  after.council.proposals.size == before.council.proposals.size
+    and (every number, was in before.council.proposals {
+      after.council.proposals[number].tree == was.tree
+        and after.council.proposals[number].is_felled == (was.is_felled or was.tree == tree)
+    })
+    and after.baboons.size == before.baboons.size
+    and every member, vote in before.council.votes {
+      after.council.votes[member] == if before.destination(member) == tree { none } else { vote }
+    }
 }
 
 spec fn Troop.has_forgotten_the_felled(self) -> Bool {

@@ -125,6 +125,9 @@ fn World.novel_species(self, at: Vec2) -> Species {
 
 // Fells the nearest tree within reach. That ends every proposal for it, in every troop.
 pub fn World.fell(edit self, at: Vec2, reach: F32) -> Outcome {
+  // No other tree is forgotten with it.
+  claim before Troop.forget(_, forgotten) { old @orchard.nearest(at, reach) == some(forgotten) }
+
   number = @orchard.nearest(at, reach) else return :no_tree
   @orchard.fell(number)
   for done, edit troop in @troops {
