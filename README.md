@@ -47,8 +47,8 @@ A *direction* is any group of the open proposals that a follower is weighing whi
 **Proved of felling** (troop.stet and world.stet):
 - Nobody in any troop weighs, leads toward or is counted for a felled tree.
 - Felling leaves that tree's whole party undecided, and changes no other vote.
-- Those of the party who haven't started home then weigh all of the proposals still open. If proposals are still being made, they stop leading and make none, and they weigh them once the others set out.
-- Other followers drop that proposal and keep the rest. It changes nobody else's activity, so those who have started home carry on.
+- Those of the party who haven't started home then weigh all of the proposals still open. If proposals are still being made, they stop leading, and like any of the undecided they weigh them once the others set out.
+- Other followers drop that proposal and keep the rest, or go home if it was their last. It changes nobody else's activity, so those who have started home carry on.
 
 **Proved of memory** (baboon.stet and troop.stet):
 - Only felling a tree makes a baboon lose it for good, and a journey teaches it none. Of the trees that it knows, it has three in mind, or all of them if they're fewer.
@@ -61,12 +61,14 @@ A *direction* is any group of the open proposals that a follower is weighing whi
 - Rank doesn't break ties or change the walking either: reversing all ranks changes nobody's path.
 - Hungry baboons do propose, and journeys end, on generated layouts of trees, at any angle, and with the angle changed and trees planted or felled along the way.
 - The dashed curve. On generated layouts of up to five trees, it runs only where they just fill the set angle, and the middle course meets it there.
-- A party whose tree is felled stands still for the rest of a muster, and goes home if nothing is open. The felling leaves no dot and no line of sight, and adds to neither total.
+- A party whose tree is felled stands still and proposes nothing for the rest of a muster, and goes home if nothing is open. The felling leaves no dot and no line of sight, and adds to neither total.
 - Which three trees are in mind, and in what order, against a slow model. Planting some trees and then felling just those leaves every baboon remembering the same ones, with any journeys in between.
 - Planting, finding the tree to fell, fruit, the totals, the camera and the page's words. Each tool does the same by keyboard as by mouse.
 - The picture. Tests look in it for the ground, rocks, trees, baboons, each kind of track and its glow, dots, ripples, the wedge, the breaking curve, the lines of sight and the ring around the watched rock, which is at least 24 pixels across from the closest zoom to the farthest. They watch tracks fade, and check that faded ones are let go.
 - The totals, the legend and the status line have a contrast of at least 7 to 1 over anything, going by the colors in the style sheet.
 - The phone layout, in Chromium with a touch screen, at twelve sizes from 320 pixels wide. With three parties on the card or six, no panel is cut off or covers another, and the help opens at its beginning. A card with too little room scrolls.
+
+A test pins where everyone walks while nothing is felled, so a change that's meant to alter that needs a new number in world.tests.
 
 The page has been run only on a software GPU, and never on a real phone.
 
@@ -78,6 +80,7 @@ The page has been run only on a software GPU, and never on a real phone.
 - In a grove of four, each baboon begins with one tree lost for lack of room, which it can recall like any other.
 - A lone proposer may reach a near tree and wait there, without eating, for as long as anyone is weighing its proposal. Two who set off for the same tree are a party, even if nobody follows.
 - A losing party of two or more goes on to its own tree, and meets the rest at home. A lone proposer goes back to where it last saw the troop, and follows from there.
+- The ring is drawn on the ground, so the card or the controls can cover it. After Show all in a wide window, that happens to a few troops at the edge.
 - Followers meander a little and keep together. The way home leaves no track. A sweep spares the last few paces behind each walker.
 - If the browser takes its GPU away, the world waits until it's back and then carries on, but its tracks are lost.
 
