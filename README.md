@@ -5,6 +5,7 @@ A savanna at dusk, with 235 troops of baboons, drawn by WebGPU. Hungry baboons p
 - **Plant** a tree, and half of each troop in sight learns of it. **Fell** one, and it's forgotten, and any party that was bound for it has to think again.
 - A baboon has at most three trees in mind, and a new one pushes out its least favorite. When one of the three is felled, it recalls the standing tree that it lost most recently, as its least favorite. So you can try out a layout and undo it.
 - **Watch** a troop to see its votes, its lines of sight, and the dashed curve where its compromise will break. A white ring marks its rock at every zoom.
+- **Stage** a debate in the watched troop: draw up the parties yourself, press Go, and it runs again and again, with a line in the record for each run.
 - **Set the angle,** from 20° to 160°, and the forks move. Tracks fade in seven minutes of the world's time, or you can sweep them away.
 - Drag, scroll or pinch to go from one animal to the whole savanna. Pause, or run eight times as fast.
 - With a keyboard, Tab to the savanna, move it with the arrows, and press Enter to use the tool at the cross. `?` lists the keys.
@@ -14,6 +15,14 @@ stet run     # serves it at http://127.0.0.1:8080
 stet test    # runs the tests, some of them in Chromium
 stet prove   # proves the claims
 ```
+
+## Staging a debate
+
+- **The line-up.** Stage rings the standing trees within sight of the rock, which is 130 paces. A tap on one adds a supporter, and on the card you can add one, remove one, or put the alpha in a party as one of its number. There are at most four parties, and at least one member stays undecided. A party with no supporters goes, and leaves the alpha undecided if it had it. A refusal changes nothing, and the status line says why.
+- **Go** needs a party. The troop finishes any journey that has begun, and rests, proposing nothing, until all those needed are hungry. They set out together, and nobody else proposes. One who doesn't have its tree in mind first learns it, as its favorite. This repeats, with the line-up locked, until **Stop**, which lets a run that has begun finish.
+- Felling a tree of the line-up removes that party and stops the staging. Watching another troop stops it, and clears the line-up.
+- **The record** gets a line when everyone is home: the angle or "changed", each party's final count or "turned back", and how far from the rock the first compromise broke. It shows the last five, and counts all the runs and each party's wins. The single largest party wins, and nobody does if the largest are level. Any change to the line-up clears the record, and leaves out a run that's under way.
+- **On every journey,** staged or not, two trees of one fruit on the card get letters, which are shown at the trees too. When a follower picks a side, the card says what it kept and dropped, with their supporters just then.
 
 ## The rules
 
