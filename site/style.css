@@ -70,6 +70,7 @@ h1 { width: fit-content; margin: 0; font-size: 1.6rem; font-weight: 400; color: 
 .troop li { display: grid; grid-template-columns: 6rem 1fr auto; align-items: center; margin: 0; color: var(--party, var(--gold)); }
 .troop li > span { display: flex; align-items: center; gap: 0.3rem; }
 .troop li > .heads { gap: 2px; }
+.side-taken { margin-top: 0.3rem; color: #fbeed8; font-variant-numeric: tabular-nums; }
 .heads i { width: 6px; height: 6px; border-radius: 50%; background: currentColor; }
 .for-fig { --party: var(--fig); }
 .for-waterberry { --party: var(--waterberry); }
@@ -83,6 +84,7 @@ h1 { width: fit-content; margin: 0; font-size: 1.6rem; font-weight: 400; color: 
   .troop h2, .troop li > .heads { display: none; }
   .troop ul, .troop li { display: flex; flex-wrap: wrap; gap: 0 0.35rem; }
   .troop ul { margin: 0; column-gap: 0.8rem; }
+  .side-taken { margin: 0; }
 }
 
 @media (max-width: 350px) {

@@ -138,6 +138,7 @@ test "the card and the totals follow the watched troop to its decision" {
   skip(tab, 18s)
   twin.advance(18, :normal)
   expect twin.report().undecided == 0
+  expect tab.texts(css(".side-taken")) == ["A follower picked jackalberry (5) over sourplum (3)."]
   expect tab.texts(css(".troop b")) == twin.report().parties.map(party => "{party.supporters}")
 }
 

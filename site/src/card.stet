@@ -36,6 +36,7 @@ pub view Card(report: Report) {
         }
       </ul>
     }
+    if words.side_taken(report) is some(side) { <div class="side-taken">{side}</div> }
   </aside>
 }
 

@@ -259,6 +259,9 @@ fn decide(
     }
   }
 
+  // Any side that it tells of is a largest direction, and all the rest, with their true counts.
+  claim identical(troop.side, old troop.side) or is_fair_account(troop.side, seen, limit)
+
   at = troop.baboons[member].at
   var pulls = pulls_at(at, troop.baboons[member].weighing, troop, orchard)
   var was_compromising = troop.baboons[member].activity == :compromising
@@ -269,6 +272,7 @@ fn decide(
     invariant pulls == seen
       or (is_largest_direction(pulls, seen, limit) and fit_within(pulls, limit))
     invariant identical(troop.council, old troop.council)
+    invariant identical(troop.side, old troop.side) or is_fair_account(troop.side, seen, limit)
     invariant are_the_open_ones(pulls, troop.baboons[member].weighing, troop.council)
 
     match choice.choose(pulls, limit, troop.dice.below(choice.faces)) {
@@ -280,6 +284,8 @@ fn decide(
         }
 
         troop.baboons[member].weighing = kept.map(pull => pull.proposal)
+        side = Side { kept, dropped: pulls.filter(pull => not kept.has(pull)) }
+        if not is_old_news(side, troop.side, troop.since_side_taken) { troop.side = side }
         troop.since_side_taken = 0
         prove every pull in kept { troop.council.is_open(pull.proposal) }
         proof filter_all(troop.baboons[member].weighing, number => troop.council.is_open(number))
@@ -292,6 +298,21 @@ fn decide(
   prove seen.is_empty() or is_largest_direction(pulls, seen, limit)
   settle(edit troop, member, pulls)
   none
+}
+
+spec fn is_fair_account(told: Side?, seen: [Pull], limit: Limit) -> Bool {
+  told is some(side)
+    and is_largest_direction(side.kept, seen, limit)
+    and side.dropped == seen.filter(pull => not side.kept.has(pull))
+}
+
+// Followers come to a fork in a rush, and each changes the counts for the next. Those who make the
+// same choice on the heels of the first aren't told of, so that its numbers hold still.
+fn is_old_news(side: Side, told: Side?, seconds_since_last: F32) -> Bool {
+  earlier = told else return false
+  seconds_since_last < news_seconds
+    and side.kept.map(pull => pull.proposal) == earlier.kept.map(pull => pull.proposal)
+    and side.dropped.map(pull => pull.proposal) == earlier.dropped.map(pull => pull.proposal)
 }
 
 fn has_reached(at: Vec2, pulls: [Pull], troop: Troop, orchard: Orchard) -> Bool {

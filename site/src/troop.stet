@@ -12,6 +12,12 @@ part journey
 // After the first proposal, the others have this long to make theirs before anyone follows.
 const muster_seconds: F32 = 3
 
+// A side is taken in an instant, so the news is kept up for long enough to be read.
+pub const news_seconds: F32 = 1.5
+
+// What a follower kept and dropped when it picked a side, with their supporters just then.
+pub data Side { kept: List<Pull>, dropped: List<Pull> }
+
 pub type Phase = resting | mustering(seconds_left: F32) | traveling
 
 // A member is known, here and in the council, by its place in `baboons`.
@@ -22,6 +28,7 @@ pub type Troop {
   dice: Dice,
   pub readonly phase: Phase = :resting,
   pub readonly since_side_taken: F32 = F32.infinity(),  // In seconds.
+  pub readonly side: Side? = none,                      // The one to tell of, on this journey.
 }
   // The council is made of this troop's members, and nobody else.
   claim @council.votes.size == @baboons.size
@@ -167,7 +174,7 @@ pub fn Troop.step(
     :traveling => if @baboons.all(
       baboon => baboon.activity == :resting and baboon.weighing.is_empty()
     ) {
-      (@phase, @council) = (:resting, Council(@baboons.size))
+      (@phase, @council, @side) = (:resting, Council(@baboons.size), none)
     }
   }
 

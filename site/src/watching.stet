@@ -5,7 +5,7 @@ import ./baboon { Activity }
 import ./choice { Fan, Limit }
 import ./compass { clockwise }
 import ./orchard { Orchard, Species, Tree }
-import ./troop { Troop, pulls_at }
+import ./troop { Side, Troop, news_seconds, pulls_at }
 
 // The choice that faces the foremost undecided follower. Its trees are in order from left to right,
 // and there are at least two.
@@ -82,7 +82,8 @@ pub type Mood =
 // A party with no supporters was ended by a felling, or else its proposer turned back.
 pub data Party { species: Species, supporters: Size, has_alpha: Bool, is_felled: Bool = false }
 
-pub data Report { size: Size, mood: Mood, parties: List<Party>, undecided: Size }
+// The side's proposals are numbered as the parties are.
+pub data Report { size: Size, mood: Mood, parties: List<Party>, undecided: Size, side: Side? }
 
 pub fn report_on(troop: Troop, orchard: Orchard, limit: Limit) -> Report {
   // The card counts each animal once, and in the party that it's behind.
@@ -109,7 +110,8 @@ pub fn report_on(troop: Troop, orchard: Orchard, limit: Limit) -> Report {
   }
 
   undecided = troop.council.votes.count(vote => vote is none)
-  Report { size: troop.baboons.size, mood: mood_of(troop, orchard, limit), parties, undecided }
+  mood = mood_of(troop, orchard, limit)
+  Report { size: troop.baboons.size, mood, parties, undecided, side: troop.side }
 }
 
 spec fn count_of(troop: Troop, activity: Activity) -> Int {
@@ -128,8 +130,7 @@ fn mood_of(troop: Troop, orchard: Orchard, limit: Limit) -> Mood {
     }
   }
 
-  // A side is taken in an instant, so the news is kept up for long enough to be read.
-  if troop.since_side_taken < 1.5 { return :taking_sides }
+  if troop.since_side_taken < news_seconds { return :taking_sides }
   if dilemma_of(troop, orchard) is some(dilemma) {
     return if dilemma.fan.width <= limit { :compromising(dilemma.fan.width) } else { :taking_sides }
   }

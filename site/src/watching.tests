@@ -1,4 +1,5 @@
 import shading { vec2 }
+import ./compass { Bearing }
 import ./troop { Event }
 import ./words
 
@@ -108,4 +109,44 @@ test "with two feeding and the rest gone, the card doesn't say that they've all 
   }
 
   expect words.mood(report_on(troop, orchard, 90).mood) == "2 of them are still looking for fruit."
+}
+
+// ## Sides
+
+// All that the card says of sides on a journey of 12, to these trees with these supporters.
+fn sides_told(parties: [(Species, Bearing, Size)], seed: Int) -> List<Text> {
+  var orchard = Orchard(), troop = Troop(vec2(0, 0), 12, seed), speakers = List<Size>()
+  for (species, bearing, supporters) in parties {
+    tree = orchard.plant(compass.unit_vector(bearing) * 100, species: species)
+    speakers.grow_by(supporters, tree)
+  }
+
+  for member, tree in speakers { troop.speak_for(member, tree) }
+  troop.set_out()
+
+  var events = List<Event>(), told = List<Text>()
+  while troop.phase is :traveling {
+    side = words.side_taken(report_on(troop, orchard, 90))
+    if side is some(said) and told.last() != said { told.push(said) }
+    expect (side is none) == told.is_empty()
+    troop.step(edit orchard, 90, 0.1, edit events)
+  }
+
+  expect report_on(troop, orchard, 90).side is none
+  told
+}
+
+test "the card says what the first follower at each fork kept and dropped, until all are home" {
+  told = sides_told([(:fig, 0, 3), (:sourplum, 30, 2), (:waterberry, 180, 4)], each(0..20))
+  expect told[0] == "A follower picked fig + sourplum (5) over waterberry (4)."
+  expect told.has("A follower picked fig (3) over sourplum (2).")
+}
+
+test "dropped parties aren't added together, which would make them seem the larger" {
+  expect sides_told([(:fig, 0, 3), (:sourplum, 120, 4), (:waterberry, 240, 3)], 7)
+    == ["A follower picked sourplum (4) over fig (3) and waterberry (3)."]
+}
+
+test "a follower with one proposal to weigh picks no side" {
+  expect sides_told([(:fig, 0, 3)], 7) == []
 }

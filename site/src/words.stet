@@ -1,6 +1,6 @@
 // The sentences that tell the viewer what's going on.
 import ./session { Tool }
-import ./watching { Mood }
+import ./watching { Mood, Report }
 import ./world { Outcome, Totals }
 
 // What came of the last use of this tool, or else how to use it.
@@ -37,6 +37,16 @@ pub fn mood(troop_is: Mood) -> Text {
     :going_home => "They're on their way home."
     :some_going_home => "The last of them are on their way home."
   }
+}
+
+// The dropped parties are counted one by one, since they may not make a direction together.
+pub fn side_taken(report: Report) -> Text? {
+  side = try report.side
+  kept = side.kept.map(pull => report.parties[pull.proposal].species.name).join(" + ")
+  dropped = side.dropped
+    .map(pull => "{report.parties[pull.proposal].species.name} ({pull.supporters})")
+    .join(" and ")
+  "A follower picked {kept} ({side.kept.sum(pull => Int(pull.supporters))}) over {dropped}."
 }
 
 pub fn totals(so_far: Totals) -> Text {
