@@ -22,6 +22,9 @@ canvas { position: fixed; inset: 0; width: 100%; height: 100%; touch-action: non
 .aim { background: linear-gradient(white 0 0) center / 1px 100% no-repeat, linear-gradient(white 0 0) center / 100% 1px no-repeat; }
 canvas:not(:focus-visible) + .aim { display: none; }
 
+/* The letter at the foot of a tree */
+.tag { position: fixed; translate: -50% 3px; min-width: 1.25rem; padding: 0 0.25rem; border: 1px solid; border-radius: 1rem; background: #12121f; color: var(--party); font-size: 0.8rem; line-height: 1.4; text-align: center; pointer-events: none; }
+
 .glass { background: #12121fe0; border: 1px solid #ffffff1c; border-radius: 14px; }
 .apology { position: fixed; top: 45%; left: 50%; translate: -50%; width: max-content; padding: 1rem 1.5rem; }
 
@@ -67,7 +70,7 @@ h1 { width: fit-content; margin: 0; font-size: 1.6rem; font-weight: 400; color: 
 .troop h2 { margin: 0; font-size: 1.05rem; font-weight: 400; color: #fbeed8; }
 .troop p { min-height: 2lh; margin: 0.2rem 0 0; color: #c5c3d6; font-variant-numeric: tabular-nums; }
 .troop ul { margin: 0.4rem 0 0; padding: 0; }
-.troop li { display: grid; grid-template-columns: 6rem 1fr auto; align-items: center; margin: 0; color: var(--party, var(--gold)); }
+.troop li { display: grid; grid-template-columns: 7rem 1fr auto; align-items: center; margin: 0; color: var(--party, var(--gold)); }
 .troop li > span { display: flex; align-items: center; gap: 0.3rem; }
 .troop li > .heads { gap: 2px; }
 .side-taken { margin-top: 0.3rem; color: #fbeed8; font-variant-numeric: tabular-nums; }

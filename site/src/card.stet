@@ -10,9 +10,9 @@ pub view Card(report: Report) {
     if not report.parties.is_empty() {
       <ul>
         for number, party in report.parties key number {
-          <li class="for-{party.species.name}">
+          <li class="for-{party.name.species.name}">
             <span>
-              {party.species.name}
+              {party.name.text()}
               if party.has_alpha {
                 <Icon
                   name={icons.crown}

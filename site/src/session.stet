@@ -3,6 +3,8 @@
 import shading { Vec2, vec2 }
 import extra/gestures { Motion }
 import ./camera { Camera, zoom_for_a_troop }
+import ./naming { name_of }
+import ./orchard { Species, Tree }
 import ./savanna
 import ./troop { Troop }
 import ./watching { Report }
@@ -89,6 +91,19 @@ fn Session.use_tool(edit self, tool: Tool, at: Vec2) {
 
 pub fn Session.report(self) -> Report {
   watching.report_on(@world.troops[@watched], @world.orchard, @world.limit)
+}
+
+// A letter from the card, and where in the window the foot of its tree is.
+pub data Tag { key tree: Size, species: Species, letter: Size, pixel: Vec2 }
+
+pub fn Session.tags(self) -> List<Tag> {
+  troop = @world.troops[@watched]
+  listed = troop.proposed_trees()
+  listed.filter_map(tree => {
+    Tree { at, species, is_standing, .. } = @world.orchard.trees[tree]
+    letter = try name_of(tree, listed, troop, @world.orchard).letter
+    if is_standing { Tag { tree, species, letter, pixel: @camera.to_window(at) } } else { none }
+  })
 }
 
 pub fn Session.advance(edit self, seconds: F32, pace: Pace) {

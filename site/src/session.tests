@@ -94,3 +94,29 @@ fn Session.comes_to(edit self, mood: watching.Mood) -> Bool {
 
   false
 }
+
+test "two trees of one fruit have the card's letters at their feet, for as long as they stand" {
+  var session = fresh_session()
+  home = session.world.troops[0].home
+  for place in 0..6 {
+    session.tap(:plant, home + shading.direction(F32(place)) * 40)
+  }
+
+  while session.tags().is_empty() {
+    expect session.report().parties.all(party => party.name.letter is none)
+    expect session.world.time < 300
+    session.advance(1, :normal)
+  }
+
+  var expected = List<(Size, Vec2)>()
+  for number, party in session.report().parties {
+    letter = party.name.letter else continue
+    expected.push((letter, session.camera.to_window(session.proposed_trees()[number])))
+  }
+
+  tags = session.tags()
+  expect tags.size >= 2 and tags.map(tag => (tag.letter, tag.pixel)) == expected
+
+  session.tap(:fell, session.world.orchard.trees[tags[0].tree].at - vec2(0, 6))
+  expect session.tags() == tags[1..]
+}

@@ -7,13 +7,15 @@ import extra/gestures
 import ./controls
 import ./draw/scene
 import ./draw/trails { Trails }
-import ./session { Request, Session }
+import ./naming
+import ./session { Request, Session, Tag }
 import ./watching { Report }
 import ./world { Outcome, Totals }
 
 var screen: HTMLCanvasElement? = none
 var pointers = gestures.Pointers()
 var requests: List<Request> = []
+var tags: List<Tag> = []
 
 pub var has_gpu: Bool? = none
 
@@ -67,6 +69,7 @@ task play {
     trails.add(session.world.take_marks(), session.world.time)
     graphics.resize_to_display(canvas)
     scene.draw(canvas, session, edit trails)
+    @tags = session.tags()
   }
 }
 
@@ -98,6 +101,14 @@ pub view Stage() {
     on.keydown={obey_key(event)}
   ></canvas>
   <i class="aim"></i>
+  for tag in @tags {
+    <b
+      class="tag for-{tag.species.name}"
+      aria-hidden="true"
+      style.left="{tag.pixel.x}px"
+      style.top="{tag.pixel.y}px"
+    >{naming.letter_text(tag.letter)}</b>
+  }
 }
 
 // Keys move the savanna under a cross in the middle of the window, and tap it there.

@@ -12,6 +12,9 @@ part journey
 // After the first proposal, the others have this long to make theirs before anyone follows.
 const muster_seconds: F32 = 3
 
+// A troop can see this far from its rock.
+pub const sight: F32 = 130
+
 // A side is taken in an instant, so the news is kept up for long enough to be read.
 pub const news_seconds: F32 = 1.5
 
@@ -366,6 +369,10 @@ pub fn Troop.audience(self, proposal: Size) -> Vec2? {
 
   if count == 0 { none } else { sum / F32(count) }
 }
+
+pub fn Troop.can_see(self, at: Vec2) -> Bool { (@home - at).length() <= sight }
+
+pub fn Troop.proposed_trees(self) -> List<Size> { @council.proposals.map(proposal => proposal.tree) }
 
 // How far a place is from the troop's rock, or from its nearest member if that's closer.
 pub fn Troop.distance_from(self, at: Vec2) -> F32 {

@@ -4,7 +4,8 @@ import shading { Vec2 }
 import ./baboon { Activity }
 import ./choice { Fan, Limit }
 import ./compass { clockwise }
-import ./orchard { Orchard, Species, Tree }
+import ./naming { TreeName, name_of }
+import ./orchard { Orchard, Tree }
 import ./troop { Side, Troop, news_seconds, pulls_at }
 
 // The choice that faces the foremost undecided follower. Its trees are in order from left to right,
@@ -80,7 +81,7 @@ pub type Mood =
   | some_going_home
 
 // A party with no supporters was ended by a felling, or else its proposer turned back.
-pub data Party { species: Species, supporters: Size, has_alpha: Bool, is_felled: Bool = false }
+pub data Party { name: TreeName, supporters: Size, has_alpha: Bool, is_felled: Bool = false }
 
 // The side's proposals are numbered as the parties are.
 pub data Report { size: Size, mood: Mood, parties: List<Party>, undecided: Size, side: Side? }
@@ -103,10 +104,10 @@ pub fn report_on(troop: Troop, orchard: Orchard, limit: Limit) -> Report {
   alpha = troop.baboons.find_where(baboon => baboon.rank == 0) else panic("a troop has no alpha")
   var parties = List<Party>()
   for number, proposal in troop.council.proposals {
-    species = orchard.trees[proposal.tree].species
+    name = name_of(proposal.tree, troop.proposed_trees(), troop, orchard)
     has_alpha = troop.council.votes[alpha] == number
     is_felled = proposal.is_felled and not proposal.is_withdrawn
-    parties.push(Party { species, supporters: proposal.supporters, has_alpha, is_felled })
+    parties.push(Party { name, supporters: proposal.supporters, has_alpha, is_felled })
   }
 
   undecided = troop.council.votes.count(vote => vote is none)

@@ -1,5 +1,6 @@
 import shading { vec2 }
 import ./compass { Bearing }
+import ./orchard { Species }
 import ./troop { Event }
 import ./words
 
@@ -49,8 +50,8 @@ test "a report counts each party, and says which one has the alpha" {
   report = report_on(troop, orchard, 90)
   expect report.size == 12 and report.undecided == 9
   expect report.parties == [
-    Party { species: :fig, supporters: 1, has_alpha: true },
-    Party { species: :waterberry, supporters: 2, has_alpha: false },
+    Party { name: TreeName { species: :fig }, supporters: 1, has_alpha: true },
+    Party { name: TreeName { species: :waterberry }, supporters: 2, has_alpha: false },
   ]
   expect report_on(troop, orchard, 30).mood == :taking_sides
 }
@@ -149,4 +150,9 @@ test "dropped parties aren't added together, which would make them seem the larg
 
 test "a follower with one proposal to weigh picks no side" {
   expect sides_told([(:fig, 0, 3)], 7) == []
+}
+
+test "a side between two trees of one fruit tells them apart" {
+  expect sides_told([(:fig, 0, 3), (:fig, 120, 4)], 7)
+    == ["A follower picked fig B (4) over fig A (3)."]
 }

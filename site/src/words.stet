@@ -42,9 +42,9 @@ pub fn mood(troop_is: Mood) -> Text {
 // The dropped parties are counted one by one, since they may not make a direction together.
 pub fn side_taken(report: Report) -> Text? {
   side = try report.side
-  kept = side.kept.map(pull => report.parties[pull.proposal].species.name).join(" + ")
+  kept = side.kept.map(pull => report.parties[pull.proposal].name.text()).join(" + ")
   dropped = side.dropped
-    .map(pull => "{report.parties[pull.proposal].species.name} ({pull.supporters})")
+    .map(pull => "{report.parties[pull.proposal].name.text()} ({pull.supporters})")
     .join(" and ")
   "A follower picked {kept} ({side.kept.sum(pull => Int(pull.supporters))}) over {dropped}."
 }

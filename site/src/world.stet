@@ -5,16 +5,13 @@ import ./orchard { Orchard, Species }
 import ./ripple { Ripple }
 import ./savanna
 import ./tracks { Mark, Pen }
-import ./troop { Event, Troop }
+import ./troop { Event, Troop, sight }
 
 // Baboons think ten times a second. The picture glides between those steps.
 pub const step_seconds: F32 = 0.1
 
 // Wild baboons stop compromising at about a right angle.
 pub const usual_limit: Limit = 90
-
-// A troop can see this far from its rock.
-const sight: F32 = 130
 
 // A new tree needs this much room from rocks and from other trees.
 const room_to_grow: F32 = 12
@@ -107,7 +104,7 @@ pub fn World.plant(edit self, at: Vec2) -> Outcome {
   for edit troop in @troops {
     invariant every other in @troops { other.is_up_to_date(@orchard) }
 
-    if (troop.home - at).length() > sight { continue }
+    if not troop.can_see(at) { continue }
     troop.notice(tree)
     @ripples.push(Ripple { at: troop.home, reach: 18, species })
     seen_by += 1
