@@ -1,0 +1,90 @@
+// The parties that the viewer has drawn up for a troop.
+
+pub const most_parties = 4
+
+pub data StagedParty { tree: Size, supporters: Size }
+
+// A party is known by its tree, since its place in the list changes when an earlier one goes.
+pub type Change = add(tree: Size) | remove(tree: Size) | put_alpha(tree: Size?)
+
+pub type Refusal = no_tree | out_of_sight | fifth_party | last_undecided | locked | no_parties
+
+// `alpha` is the tree of the party that has the alpha as one of its number.
+pub type LineUp {
+  pub readonly members: Size,
+  pub readonly parties: List<StagedParty> = [],
+  pub readonly alpha: Size? = none,
+}
+  claim @parties.size <= 4 and every party in @parties { party.supporters > 0 }
+  // Somebody is left to make up their mind.
+  claim @parties.is_empty() or @parties.sum(party => Int(party.supporters)) < @members
+  claim every later in 0..@parties.size {
+    every earlier in 0..later { @parties[earlier].tree != @parties[later].tree }
+  }
+  claim if @alpha is some(tree) {
+    any party in @parties { party.tree == tree }
+  }
+
+pub fn LineUp.new(members: Size) -> LineUp { LineUp { members } }
+
+pub fn LineUp.trees(self) -> List<Size> { @parties.map(party => party.tree) }
+
+pub fn LineUp.has(self, tree: Size) -> Bool { @parties.any(party => party.tree == tree) }
+
+// How many members set out.
+pub fn LineUp.needed(self) -> Int { @parties.sum(party => Int(party.supporters)) }
+
+// The party for this tree has changed by so many, and the others are as they were.
+spec fn only_recounted(before: LineUp, after: LineUp, tree: Size, change: Int) -> Bool {
+  after.members == before.members
+    and after.needed() == before.needed() + change
+    and (every party in before.parties { party.tree == tree or after.parties.has(party) })
+    and every party in after.parties { party.tree == tree or before.parties.has(party) }
+}
+
+pub fn LineUp.add(edit self, tree: Size) -> Refusal? {
+  spec has_room = old @has(tree) or old @parties.size < 4
+  claim (result is none) == (has_room and old @needed() + 1 < @members)
+  claim if result is none {
+    only_recounted(old self, self, tree, 1) and @alpha == old @alpha
+  }
+
+  claim if result is not none { identical(self, old self) }
+
+  place = @parties.find_where(party => party.tree == tree)
+  if place is none and @parties.size == most_parties { return :fifth_party }
+  if @needed() + 1 >= @members { return :last_undecided }
+
+  match place {
+    some(number) => @parties[number].supporters += 1
+    none => @parties.push(StagedParty { tree, supporters: 1 })
+  }
+
+  none
+}
+
+pub fn LineUp.remove(edit self, tree: Size) {
+  claim only_recounted(old self, self, tree, if old @has(tree) { -1 } else { 0 })
+  claim @alpha == if old @alpha == tree and not @has(tree) { none } else { old @alpha }
+
+  place = @parties.find_where(party => party.tree == tree) else return
+  if @parties[place].supporters == 1 { @drop(tree) } else { @parties[place].supporters -= 1 }
+}
+
+// The whole party goes.
+pub fn LineUp.drop(edit self, tree: Size) {
+  claim not @has(tree) and only_recounted(old self, self, tree, @needed() - old @needed())
+  claim @alpha == if old @alpha == tree { none } else { old @alpha }
+
+  place = @parties.find_where(party => party.tree == tree) else return
+  _ = @parties.remove(place)
+  if @alpha == tree { @alpha = none }
+}
+
+// With no tree, the alpha is left undecided.
+pub fn LineUp.put_alpha(edit self, tree: Size?) {
+  claim identical(self, LineUp { ..old self, alpha: @alpha })
+
+  if tree is some(wanted) and not @has(wanted) { return }
+  @alpha = tree
+}
