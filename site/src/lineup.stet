@@ -34,6 +34,29 @@ pub fn LineUp.has(self, tree: Size) -> Bool { @parties.any(party => party.tree =
 // How many members set out.
 pub fn LineUp.needed(self) -> Int { @parties.sum(party => Int(party.supporters)) }
 
+// The tree that each member sets out for, if any, given which of them is the alpha. The parties are
+// filled in the members' order, so the same animals take the same parts in every run.
+pub fn LineUp.roles(self, alpha: Size) -> List<Size?> {
+  require alpha < @members
+  claim result.size == @members and result[alpha] == @alpha
+  claim every party in @parties {
+    result.count(role => role == some(party.tree)) == party.supporters
+  }
+
+  claim every role in result {
+    if role is some(tree) { @has(tree) }
+  }
+
+  var roles = List<Size?>()
+  for party in @parties {
+    roles.grow_by(party.supporters - (if @alpha == party.tree { 1 } else { 0 }), party.tree)
+  }
+
+  roles.grow_by(@members - 1 - roles.size, none)
+  roles.insert(alpha, @alpha)
+  roles
+}
+
 // The party for this tree has changed by so many, and the others are as they were.
 spec fn only_recounted(before: LineUp, after: LineUp, tree: Size, change: Int) -> Bool {
   after.members == before.members

@@ -5,8 +5,10 @@ import ./choice { Limit, Pull, fit_within, is_largest_direction, is_middle_cours
 import ./compass
 import ./council { Council }
 import ./dice { Dice }
+import ./lineup { LineUp }
 import ./orchard { Orchard, Tree }
 
+part casting
 part journey
 
 // After the first proposal, the others have this long to make theirs before anyone follows.
@@ -21,7 +23,8 @@ pub const news_seconds: F32 = 1.5
 // What a follower kept and dropped when it picked a side, with their supporters just then.
 pub data Side { kept: List<Pull>, dropped: List<Pull> }
 
-pub type Phase = resting | mustering(seconds_left: F32) | traveling
+// `staged` is a muster in which the parties are the viewer's, and nobody else may speak.
+pub type Phase = resting | mustering(seconds_left: F32) | staged(seconds_left: F32) | traveling
 
 // A member is known, here and in the council, by its place in `baboons`.
 pub type Troop {
@@ -125,12 +128,14 @@ pub fn Troop.new(home: Vec2, members: Size, seed: Int) -> Troop {
   Troop { home, baboons, council: Council(members), dice }
 }
 
+// A troop that's held finishes any journey that has begun, but begins none of its own.
 pub fn Troop.step(
   edit self,
   edit orchard: Orchard,
   limit: Limit,
   seconds: F32,
   edit events: List<Event>,
+  is_held: Bool = false,
 ) {
   proved require @is_up_to_date(orchard)
   claim @is_up_to_date(orchard)
@@ -164,15 +169,25 @@ pub fn Troop.step(
     every baboon in old @baboons { baboon.activity == :resting and baboon.weighing.is_empty() }
   }
 
+  // Nobody proposes while it's held at the rock, or adds to a staged line-up.
+  claim if old @phase is :staged(_) | :traveling or (is_held and old @phase is :resting) {
+    Troop.speak_for never called
+  }
+
   match @phase {
     :resting => {
-      @invite_proposals(0.025 * seconds)
+      if not is_held { @invite_proposals(0.025 * seconds) }
       if not @council.proposals.is_empty() { @phase = :mustering(muster_seconds) }
     }
     :mustering(seconds_left) => {
       // Once one baboon has got up, the others are much readier to.
       @invite_proposals(0.27 * seconds)
       if seconds_left > seconds { @phase = :mustering(seconds_left - seconds) } else { @set_out() }
+    }
+    :staged(seconds_left) => if seconds_left > seconds {
+      @phase = :staged(seconds_left - seconds)
+    } else {
+      @set_out()
     }
     :traveling => if @baboons.all(
       baboon => baboon.activity == :resting and baboon.weighing.is_empty()
@@ -372,7 +387,9 @@ pub fn Troop.audience(self, proposal: Size) -> Vec2? {
 
 pub fn Troop.can_see(self, at: Vec2) -> Bool { (@home - at).length() <= sight }
 
-pub fn Troop.proposed_trees(self) -> List<Size> { @council.proposals.map(proposal => proposal.tree) }
+pub fn Troop.proposed_trees(self) -> List<Size> {
+  @council.proposals.map(proposal => proposal.tree)
+}
 
 // How far a place is from the troop's rock, or from its nearest member if that's closer.
 pub fn Troop.distance_from(self, at: Vec2) -> F32 {

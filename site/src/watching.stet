@@ -101,7 +101,7 @@ pub fn report_on(troop: Troop, orchard: Orchard, limit: Limit) -> Report {
   claim if result.mood is :some_feeding(count) { count > 0 and count == count_of(troop, :feeding) }
   claim if result.mood == :some_going_home { count_of(troop, :going_home) > 0 }
 
-  alpha = troop.baboons.find_where(baboon => baboon.rank == 0) else panic("a troop has no alpha")
+  alpha = troop.alpha()
   var parties = List<Party>()
   for number, proposal in troop.council.proposals {
     name = name_of(proposal.tree, troop.proposed_trees(), troop, orchard)
@@ -122,7 +122,7 @@ spec fn count_of(troop: Troop, activity: Activity) -> Int {
 // Several things may be going on at once, and the most interesting of them is told.
 fn mood_of(troop: Troop, orchard: Orchard, limit: Limit) -> Mood {
   if troop.baboons.any(baboon => baboon.activity == :at_a_loss) { return :at_a_loss }
-  if troop.phase is :mustering(_) { return :mustering }
+  if troop.phase is :mustering(_) | :staged(_) { return :mustering }
   if troop.phase is :resting {
     return if troop.baboons.all(baboon => baboon.remembered().is_empty()) {
       :knows_no_trees
