@@ -32,13 +32,18 @@ pub fn Troop.is_ready_for(self, line_up: LineUp) -> Bool {
     and @not_yet_hungry(line_up) == 0
 }
 
+pub spec fn Troop.has_trees_of(self, line_up: LineUp) -> Bool {
+  @council.proposals.size == line_up.parties.size
+    and every number, party in line_up.parties { @council.proposals[number].tree == party.tree }
+}
+
 // All of the line-up's parties walk off at once.
 pub fn Troop.stage(edit self, line_up: LineUp) {
   proved require @is_ready_for(line_up)
   spec alpha = old @alpha()
 
   // They have just those trees and those numbers, and the alpha is where it was put.
-  claim @proposed_trees() == line_up.trees() and @phase is :staged(_)
+  claim @has_trees_of(line_up) and @phase is :staged(_)
   claim every number, party in line_up.parties {
     @council.proposals[number].supporters == party.supporters
   }
