@@ -197,7 +197,7 @@ test "the angle moves the breaking curve and opens the wedge, and sweeping start
   // These tracks are too new to have been put in a batch.
   tab.click("Pause")
   skip(tab, 2500ms)
-  twin.world.limit = 140
+  twin.world.set_limit(140)
   twin.advance(2.5, :normal)
   newest_marks = twin.world.take_marks()
   expect inked_places(twin, newest_marks, :compromise)

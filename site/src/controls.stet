@@ -31,10 +31,16 @@ pub fn obey(order: Order) {
   match order {
     :pick(picked) => @tool = picked
     :toggle(toggled) => @pace = if @pace == toggled { :normal } else { toggled }
-    :widen(degrees) => @limit = (@limit + degrees).clamp(narrowest_limit, widest_limit)
+    :widen(degrees) => set_limit((@limit + degrees).clamp(narrowest_limit, widest_limit))
     :sweep => stage.ask(:sweep)
     :show_help(is_shown) => @shows_help = is_shown
   }
+}
+
+// The world hears of every change, since even one that's undone at once counts against a run.
+fn set_limit(degrees: Limit) {
+  @limit = degrees
+  stage.ask(:set_limit(degrees))
 }
 
 pub view Controls() {
@@ -53,7 +59,8 @@ pub view Controls() {
           aria-label="Angle"
           min={narrowest_limit}
           max={widest_limit}
-          value={edit @limit}
+          value={@limit}
+          on.input={set_limit(value)}
         />
       </label>
       <div>

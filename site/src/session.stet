@@ -3,6 +3,8 @@
 import shading { Vec2, vec2 }
 import extra/gestures { Motion }
 import ./camera { Camera, zoom_for_a_troop }
+import ./choice { Limit }
+import ./lineup { Change, Refusal }
 import ./naming { name_of }
 import ./orchard { Species, Tree }
 import ./savanna
@@ -11,7 +13,7 @@ import ./watching { Report }
 import ./world { Outcome, World }
 
 // What a tap on the savanna does.
-pub type Tool = plant | fell | watch
+pub type Tool = plant | fell | watch | stage
 
 pub table Pace | speed: F32 {
   paused       | 0
@@ -19,23 +21,34 @@ pub table Pace | speed: F32 {
   fast         | 8
 }
 
-pub type Request = tap(tool: Tool, pixel: Vec2) | move(Motion) | zoom_by(F32) | sweep
+pub type Request =
+  | pick(Tool)
+  | tap(tool: Tool, pixel: Vec2)
+  | move(Motion)
+  | zoom_by(F32)
+  | set_limit(Limit)
+  | sweep
+  | change(Change)
+  | go
+  | stop
 
 pub data Session {
   world: World,
   camera: Camera,
   watched: Size,
   outcome: Outcome? = none,
+  refusal: Refusal? = none,  // Why the last thing that was asked of the staging wasn't done.
   wants_sweeping: Bool = false,
 }
 
 pub fn Session.new(window: Vec2) -> Session {
-  world = World.opening()
+  var world = World.opening()
   watched = best_troop(world, troop => {
     (troop.home - savanna.size / 2).length()
       + (if is_setting_out(troop) { 0 } else { savanna.size.x })
   })
 
+  world.stage_in(watched)
   camera = Camera(middle_of_range(world, watched), window)
   Session { world, camera, watched }
 }
@@ -69,21 +82,35 @@ fn middle_of_range(world: World, number: Size) -> Vec2 {
 
 pub fn Session.grant(edit self, request: Request) {
   match request {
+    :pick(_) => @refusal = none
     :tap(tool, pixel) => @use_tool(tool, @camera.to_world(pixel))
     :move(motion) => @camera.follow(motion)
     :zoom_by(factor) => @camera.glide_to(@camera.center, @camera.final_zoom() * factor)
+    :set_limit(limit) => @world.set_limit(limit)
     :sweep => @wants_sweeping = true
+    :change(change) => @refusal = @world.change_line_up(change)
+    :go => @refusal = @world.go()
+    :stop => {
+      @world.stop()
+      @refusal = none
+    }
   }
 }
 
 fn Session.use_tool(edit self, tool: Tool, at: Vec2) {
+  // People aim at a tree's crown, which is above its foot, and a finger needs room at any zoom.
+  (foot, reach) = (at + vec2(0, 6), max(12, 24 / @camera.zoom))
+  @refusal = none
   match tool {
     :plant => @outcome = @world.plant(at)
-
-    // People aim at a tree's crown, which is above its foot, and a finger needs room at any zoom.
-    :fell => @outcome = @world.fell(at + vec2(0, 6), max(12, 24 / @camera.zoom))
+    :fell => @outcome = @world.fell(foot, reach)
+    :stage => @refusal = match @world.orchard.nearest(foot, reach) {
+      some(tree) => @world.change_line_up(:add(tree))
+      none => :no_tree
+    }
     :watch => {
       @watched = best_troop(@world, troop => troop.distance_from(at))
+      @world.stage_in(@watched)
       @camera.glide_to(middle_of_range(@world, @watched), zoom_for_a_troop(@camera.window))
     }
   }

@@ -1,3 +1,5 @@
+import ./record { Line, Record }
+
 fn Session.tap(edit self, tool: Tool, at: Vec2) { @grant(:tap(tool, @camera.to_window(at))) }
 
 test "the page opens on a troop that's just beginning to compromise" {
@@ -119,4 +121,195 @@ test "two trees of one fruit have the card's letters at their feet, for as long 
 
   session.tap(:fell, session.world.orchard.trees[tags[0].tree].at - vec2(0, 6))
   expect session.tags() == tags[1..]
+}
+
+// ## Staging
+
+// The opening troop's own trees, and some of its neighbors'.
+const waterberry = 205
+const sourplum = 206
+const jackalberry = 207
+const southern_jackalberry = 147
+const eastern_jackalberry = 115
+const eastern_fig = 116
+
+fn Session.tap_tree(edit self, tool: Tool, tree: Size, times: Int = 1) {
+  for _ in 0..times { @tap(tool, @world.orchard.trees[tree].at - vec2(0, 8)) }
+}
+
+fn Session.troop(self) -> read Troop { @world.troops[@watched] }
+
+fn Session.line_up(self) -> List<(Size, Size)> {
+  @world.staging.line_up.parties.map(party => (party.tree, party.supporters))
+}
+
+fn Session.run_until(edit self, is_done: fn(Session) -> Bool) {
+  for _ in 0..3000 {
+    if is_done(self) { return }
+    @advance(0.1, :normal)
+  }
+
+  panic("it didn't happen in five minutes")
+}
+
+// Goes on until this run has just begun.
+fn Session.run_to(edit self, run: Size) {
+  @run_until(now => now.world.staging.progress(now.troop()) == :running(run))
+}
+
+// Two with the alpha against four without, in the opening scene, just after Go.
+fn staged_session() -> Session {
+  var session = Session(vec2(1280, 800))
+  session.tap_tree(:stage, waterberry, times: 2)
+  session.tap_tree(:stage, jackalberry, times: 4)
+  session.grant(:change(:put_alpha(waterberry)))
+  session.grant(:go)
+  session
+}
+
+test "two with the alpha lose to four without, three times of three" {
+  set_time_limit(4m)
+  var session = staged_session(), unstaged = Session(vec2(1280, 800))
+  while unstaged.troop().phase is :traveling {
+    expect session.world.staging.progress(session.troop()) == :finishing_journey
+    session.advance(0.1, :normal)
+    unstaged.advance(0.1, :normal)
+    expect session.troop().baboons == unstaged.troop().baboons
+  }
+
+  session.run_until(now => now.troop().phase is :traveling)
+  expect session.world.staging.record.runs == 0 and session.report().undecided == 9
+  expect session.report().parties
+      .map(party => (party.name.text(), party.supporters, party.has_alpha))
+    == [("waterberry", 2, true), ("jackalberry", 4, false)]
+
+  session.run_to(3)
+  session.grant(:stop)
+  session.run_until(now => now.troop().phase is :resting)
+  record = copy session.world.staging.record
+  expect record.runs == 3 and record.wins == [0, 3]
+  for line in record.lines {
+    expect line is Line { angle: some(90), counts: [2, 13], broke_at: some(32..=38) }
+  }
+
+  session.grant(:sweep)
+  session.run_until(now => now.troop().phase is :mustering(_))
+  session.run_until(now => now.troop().phase is :resting)
+  expect session.world.staging.record == record
+}
+
+test "each refusal has its own reason, and changes nothing" {
+  var session = Session(vec2(1280, 800))
+  session.grant(:go)
+  expect session.refusal == :no_parties
+  session.tap_tree(:stage, eastern_fig)
+  expect session.refusal == :out_of_sight
+  session.tap(:stage, session.troop().home + vec2(-40, -20))
+  expect session.refusal == :no_tree and session.line_up() == [] and not session.world.staging.is_on
+
+  for tree in [waterberry, sourplum, jackalberry, southern_jackalberry] {
+    session.tap_tree(:stage, tree)
+  }
+
+  expect session.refusal is none
+  session.tap_tree(:stage, eastern_jackalberry)
+  expect session.refusal == :fifth_party
+  session.tap_tree(:stage, sourplum, times: 10)
+  expect session.refusal is none
+  session.tap_tree(:stage, sourplum)
+  expect session.refusal == :last_undecided
+
+  session.grant(:go)
+  session.tap_tree(:stage, sourplum)
+  expect session.refusal == :locked
+  expect session.line_up()
+    == [(waterberry, 1), (sourplum, 11), (jackalberry, 1), (southern_jackalberry, 1)]
+}
+
+test "the two who set out for the neighbors' tree learn it, and nobody else does in later runs" {
+  set_time_limit(4m)
+  var session = Session(vec2(1280, 800))
+  session.tap_tree(:stage, jackalberry, times: 3)
+  session.tap_tree(:stage, southern_jackalberry, times: 2)
+  session.grant(:go)
+  for run in 1..=3 {
+    session.run_to(run)
+    expect session.tally() == [3, 2]
+    for member, baboon in session.troop().baboons {
+      is_going = session.troop().destination(member) == southern_jackalberry
+      expect baboon.known.has(southern_jackalberry) == is_going
+      if is_going and run == 1 { expect baboon.remembered()[0] == southern_jackalberry }
+    }
+  }
+}
+
+test "felling a tree of the line-up removes its party, stops the staging and empties the record" {
+  set_time_limit(4m)
+  var session = staged_session()
+  session.run_to(3)
+  if each(false, true) { session.run_until(now => now.troop().phase is :traveling) }
+  session.tap_tree(:fell, waterberry)
+  expect session.tally() == [0, 4] and session.report().mood == :at_a_loss
+  expect session.line_up() == [(jackalberry, 4)] and session.world.staging.line_up.alpha is none
+
+  session.run_until(now => now.report().undecided == 0)
+  expect session.tally() == [0, 15]
+  session.run_until(now => now.troop().phase is :mustering(_))
+  expect not session.world.staging.is_on and session.world.staging.record == Record(1)
+}
+
+test "after a felling before the first run, no staged run sets out until Go is pressed again" {
+  set_time_limit(4m)
+  var session = staged_session()
+  session.tap_tree(:fell, waterberry)
+  session.run_until(now => {
+    expect now.troop().phase is not :staged(_)
+    now.world.time > 215
+  })
+
+  session.grant(:go)
+  session.run_to(1)
+  expect session.tally() == [4] and session.troop().destination(0) is none
+}
+
+test "felling another tree, planting and watching the same troop stop nothing and clear nothing" {
+  set_time_limit(4m)
+  var session = staged_session()
+  session.run_to(3)
+  staging = copy session.world.staging
+  session.tap_tree(:fell, sourplum)
+  expect session.outcome == :felled(:sourplum)
+  session.tap(:plant, session.troop().home + vec2(40, -20))
+  expect session.outcome is :planted(_, _)
+  session.tap(:watch, session.troop().home)
+  expect session.world.staging == staging
+
+  session.run_to(4)
+  expect session.tally() == [2, 4] and session.world.staging.record.wins == [0, 3]
+}
+
+test "when another troop is watched, the first finishes its run and goes back to its own proposals" {
+  set_time_limit(4m)
+  var session = staged_session()
+  session.run_to(2)
+  first = copy session.watched
+  session.tap(:watch, session.world.troops[120].home)
+  expect session.watched == 120 and session.world.staged_troop == 120 and session.line_up() == []
+
+  session.run_until(now => now.world.troops[first].phase is :traveling)
+  expect session.world.troops[first].council.proposals.map(party => party.supporters) == [2, 4]
+  session.run_until(now => now.world.troops[first].phase is :mustering(_))
+  expect not session.world.staging.is_on and session.world.staging.record == Record(0)
+}
+
+test "an angle that's changed and put back in a pause still counts as changed" {
+  set_time_limit(4m)
+  var session = staged_session()
+  session.grant(:set_limit(60))
+  session.run_to(1)
+  session.grant(:set_limit(60))
+  session.run_to(2)
+  for limit in [65, 60] { session.grant(:set_limit(Limit(limit))) }
+  session.run_to(3)
+  expect session.world.staging.record.lines.map(line => line.angle) == [none, some(60)]
 }

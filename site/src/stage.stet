@@ -57,7 +57,6 @@ task play {
     seconds = F32(min(now - last_frame, 250.0) / 1000.0)
     last_frame = now
     session.camera.resize(size_of(canvas))
-    session.world.limit = controls.limit
     for request in replace(edit @requests, []) { session.grant(request) }
     publish(session)
     if @has_gpu != true { continue }

@@ -1,4 +1,5 @@
 // The sentences that tell the viewer what's going on.
+import ./lineup { Refusal }
 import ./session { Tool }
 import ./watching { Mood, Report }
 import ./world { Outcome, Totals }
@@ -17,7 +18,17 @@ pub fn status(tool: Tool, outcome: Outcome?) -> Text {
     (:fell, some(:no_tree)) => "There's no tree there."
     (:fell, _) => "Tap a tree to fell it."
     (:watch, _) => "Tap a troop to follow how it decides."
+    (:stage, _) => "Tap a ringed tree to add a supporter for it."
   }
+}
+
+pub table refusal(why: Refusal) -> Str {
+  :no_tree => "There's no tree there. Tap one with a ring."
+  :out_of_sight => "That tree is out of sight of the troop's rock."
+  :fifth_party => "There can't be more than four parties."
+  :last_undecided => "At least one member has to stay undecided."
+  :locked => "The line-up is locked until you press Stop."
+  :no_parties => "Go needs a party. Pick Stage, and tap a tree."
 }
 
 pub fn mood(troop_is: Mood) -> Text {

@@ -1,9 +1,11 @@
 // The whole simulation. It's plain data on the CPU, and knows nothing of how it's drawn.
 import shading { Vec2 }
 import ./choice { Limit }
+import ./lineup { Change, Refusal }
 import ./orchard { Orchard, Species }
 import ./ripple { Ripple }
 import ./savanna
+import ./staging { Staging }
 import ./tracks { Mark, Pen }
 import ./troop { Event, Troop, sight }
 
@@ -27,7 +29,9 @@ pub type World {
   pens: List<List<Pen>>,  // One for each member of each troop.
   marks: List<Mark> = [],
   pub readonly ripples: List<Ripple> = [],
-  pub limit: Limit = usual_limit,
+  pub readonly limit: Limit = usual_limit,
+  pub readonly staged_troop: Size = 0,
+  pub readonly staging: Staging,
   pub readonly time: F64 = 0,
   pub readonly totals: Totals,
   // How many seconds the picture is behind the latest step.
@@ -35,12 +39,16 @@ pub type World {
 }
   // A felled tree is forgotten for good, and nobody weighs it or is counted for it.
   claim every troop in @troops { troop.is_up_to_date(@orchard) }
+  claim @staged_troop < @troops.size and @staging.is_in_step(@troops[@staged_troop], @orchard)
+  // A run keeps its angle only for as long as that's the one that's set.
+  claim if @staging.run is some(run) and run.angle is some(angle) { angle == @limit }
 
 pub fn World.new(seed: Int) -> World {
   var orchard = Orchard()
   troops = savanna.settle(edit orchard, seed)
   pens = troops.map(troop => List.filled(troop.baboons.size, Pen {}))
-  World { troops, orchard, pens, totals: Totals { troops: troops.size } }
+  staging = Staging(troops[0].baboons.size)
+  World { troops, orchard, pens, staging, totals: Totals { troops: troops.size } }
 }
 
 // What the viewer first sees. It has had a head start, so that there are tracks on the ground.
@@ -67,7 +75,14 @@ fn World.step(edit self) {
   @orchard.step(step_seconds)
 
   var events = List<Event>()
-  for edit troop in @troops { troop.step(edit @orchard, @limit, step_seconds, edit events) }
+  for number, edit troop in @troops {
+    if number == @staged_troop {
+      @staging.step(edit troop, edit @orchard, @limit, step_seconds, edit events)
+    } else {
+      troop.step(edit @orchard, @limit, step_seconds, edit events)
+    }
+  }
+
   for event in events { @note(event) }
   @lay_tracks()
 }
@@ -89,6 +104,28 @@ pub fn World.animate(edit self, seconds: F32) {
   for edit spreading in @ripples { spreading.age += seconds }
   @ripples.retain(spreading => spreading.age < ripple.lifetime)
 }
+
+pub fn World.set_limit(edit self, limit: Limit) {
+  @limit = limit
+  @staging.note_angle(limit)
+}
+
+// ## Staging
+
+// Turning to another troop drops the line-up and its record. The last one finishes any run.
+pub fn World.stage_in(edit self, troop: Size) {
+  if troop != @staged_troop {
+    (@staged_troop, @staging) = (troop, Staging(@troops[troop].baboons.size))
+  }
+}
+
+pub fn World.change_line_up(edit self, change: Change) -> Refusal? {
+  @staging.change(change, @troops[@staged_troop], @orchard)
+}
+
+pub fn World.go(edit self) -> Refusal? { @staging.go() }
+
+pub fn World.stop(edit self) { @staging.stop() }
 
 // ## Planting and felling
 
@@ -134,6 +171,7 @@ pub fn World.fell(edit self, at: Vec2, reach: F32) -> Outcome {
     troop.forget(number)
   }
 
+  @staging.forget(number)
   tree = @orchard.trees[number]
   @ripples.push(Ripple { at: tree.at, reach: 18, species: tree.species })
   :felled(tree.species)

@@ -1,4 +1,5 @@
 import ./dice { Dice }
+import ./record { Line }
 import ./troop { reverse_ranks }
 
 fn World.run_for(edit self, seconds: Int) {
@@ -218,4 +219,94 @@ test "while nothing is felled, everyone walks just as they always have" {
   }
 
   expect world.fingerprint() == 315_606_525
+}
+
+// ## Staging
+
+test "until Go is pressed, a line-up changes nobody's path" {
+  var usual = small_world(), drawn_up = small_world()
+  for turn in 0..20 {
+    drawn_up.stage_in(turn / 10)
+    _ = drawn_up.change_line_up(:add(drawn_up.troops[turn / 10].baboons[turn % 3].known[0]))
+    drawn_up.stop()
+    usual.run_for(5)
+    drawn_up.run_for(5)
+  }
+
+  expect drawn_up.staging.line_up.needed() == 10 and drawn_up.positions() == usual.positions()
+}
+
+// A viewer who does anything at any time, to the first two troops.
+fn World.meddle(edit self, edit dice: Dice) {
+  home = @troops[@staged_troop].home
+  spot = home + shading.direction(dice.between(0, 6.3)) * dice.between(12, 140)
+  trees = @staging.line_up.trees()
+  party = trees.get(dice.below(trees.size + 1))
+  match dice.below(40) {
+    0 => @stage_in(dice.below(2))
+    1..=2 => _ = @fell(spot, 60)
+    3..=5 => _ = @plant(spot)
+    6..=7 => @set_limit(20 + dice.below(141))
+    8..=11 => @stop()
+    12..=17 => _ = @go()
+    18..=21 => _ = @change_line_up(:put_alpha(party))
+    22..=24 => if party is some(tree) { _ = @change_line_up(:remove(tree)) }
+    else => if @orchard.nearest(spot, 80) is some(tree) { _ = @change_line_up(:add(tree)) }
+  }
+}
+
+// The model keeps its own record, from what the troop is seen to do, and from the dots.
+test "whatever the viewer does, runs set out as drawn up, and the record is what was seen" {
+  var world = small_world(), dice = Dice(each(0..6))
+  world.troops.truncate(2)
+  var seen = List<Line>(), under_way: Line? = none, most_runs = 0
+  for _ in 0..40_000 {
+    (number, line_up, limit) =
+      (copy world.staged_troop, copy world.staging.line_up, copy world.limit)
+    if dice.chance(0.02) {
+      world.meddle(edit dice)
+      if number != world.staged_troop or line_up != world.staging.line_up {
+        (seen, under_way) = ([], none)
+        expect not world.staging.is_on
+      }
+
+      if limit != world.limit and edit under_way is some(line) { line.angle = none }
+      continue
+    }
+
+    before = copy world.troops[number]
+    world.step()
+    troop = world.troops[number]
+    counts = line_up.parties.map(party => supporters_of(troop, party.tree))
+    if before.phase is :resting and troop.phase is not :resting {
+      expect (troop.phase is :staged(_)) == world.staging.is_on
+      if world.staging.is_on { under_way = Line { angle: limit, counts, broke_at: none } }
+    }
+
+    dots = world.take_marks().filter(mark => mark.ink == :parting).map(mark => mark.to)
+    var line = under_way else continue
+    if troop.phase is :staged(_) {
+      expect troop.proposed_trees() == line_up.trees() and troop.destination(0) == line_up.alpha
+      expect counts == line_up.parties.map(party => party.supporters)
+    }
+
+    own_dot = dots.first_where(dot => before.baboons.any(baboon => baboon.at == dot))
+    if line.broke_at is none {
+      line.broke_at = own_dot.map(dot => (dot - troop.home).length().round().to_int_clamped())
+    }
+
+    if troop.phase is :resting { seen.insert(0, line) }
+    under_way = if troop.phase is :resting { none } else { Line { ..line, counts } }
+    expect world.staging.record.runs == seen.size
+    expect world.staging.record.lines == seen[..min(5, seen.size)]
+    most_runs = max(most_runs, seen.size)
+  }
+
+  expect most_runs >= 3 and world.staging.record.runs == seen.size
+}
+
+fn supporters_of(troop: Troop, tree: Size) -> Size {
+  List
+    .filled_by(troop.baboons.size, member => troop.destination(member))
+    .count(going => going == tree)
 }
