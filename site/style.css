@@ -80,6 +80,18 @@ h1 { width: fit-content; margin: 0; font-size: 1.6rem; font-weight: 400; color: 
 .for-sourplum { --party: var(--sourplum); }
 .for-jackalberry { --party: var(--jackalberry); }
 
+/* The line-up */
+.troop.staging { width: 24rem; }
+.troop h3 { margin: 0; font: inherit; font-weight: 600; color: #fbeed8; }
+.staging .live { margin-top: 0.4rem; padding-top: 0.4rem; border-top: 1px solid #ffffff1c; }
+.line-up header { display: flex; align-items: center; gap: 0.6rem; margin-top: 0.3rem; }
+.line-up header button { min-width: 4rem; }
+.progress { flex: 1; color: #c5c3d6; font-variant-numeric: tabular-nums; }
+.line-up li { grid-template-columns: 1fr 2rem 2rem 1.6rem 2rem; min-height: 2rem; }
+.line-up li b { grid-column: -3; text-align: center; }
+.line-up li button { width: 100%; min-width: 0; height: 2rem; min-height: 0; padding: 0; }
+.line-up li button[aria-pressed="true"] { color: var(--party); background: #ffffff24; opacity: 1; }
+
 @media (max-width: 820px) {
   h1 { font-size: 1.25rem; }
   .totals, .legend .minor { display: none; }
@@ -90,7 +102,15 @@ h1 { width: fit-content; margin: 0; font-size: 1.6rem; font-weight: 400; color: 
   .side-taken { margin: 0; }
 }
 
+/* Four tools have to fit in one row, and on a phone the rest of the bar in another. */
+@media (max-width: 900px) {
+  .bar { gap: 0.3rem 0.5rem; padding: 0.4rem 0.5rem; }
+  .bar .segmented button { gap: 0.25rem; padding-inline: 0.45rem; font-size: 0.85rem; }
+  .angle { width: 9.2rem; font-size: 0.75rem; }
+}
+
 @media (max-width: 350px) {
+  .bar .segmented svg { display: none; }
   .legend { gap: 0.6rem; font-size: 0.7rem; }
 }
 

@@ -41,7 +41,9 @@ view Page() {
       </ul>
       if stage.totals is some(totals) { <p class="totals">{words.totals(totals)}</p> }
     </header>
-    if stage.report is some(report) { <Card report={report}/> }
+    if stage.report is some(report) and stage.program is some(program) {
+      <Card report={report} program={program}/>
+    }
     <Controls/>
     if stage.has_gpu == false {
       <p class="apology glass" role="alert">"This page needs WebGPU."</p>

@@ -1,43 +1,56 @@
 // The card that follows the watched troop's decision, vote by vote.
 import icons { Icon }
-import ./watching { Report }
+import ./controls
+import ./lineup_card { LineUpCard }
+import ./watching { Program, Report }
 import ./words
 
-pub view Card(report: Report) {
-  <aside class="troop glass" aria-label="The watched troop">
+pub view Card(report: Report, program: Program) {
+  live is_staging = controls.tool == :stage or not program.entries.is_empty()
+
+  <aside class="troop glass" class.staging={@is_staging} aria-label="The watched troop">
     <h2>"Watching a troop of {report.size}"</h2>
-    <p>{words.mood(report.mood)}</p>
-    if not report.parties.is_empty() {
-      <ul>
-        for number, party in report.parties key number {
-          <li class="for-{party.name.species.name}">
-            <span>
-              {party.name.text()}
-              if party.has_alpha {
-                <Icon
-                  name={icons.crown}
-                  role="img"
-                  aria-label="with the alpha"
-                  data-tip="The alpha is in this party"
-                />
-              }
-            </span>
-            if party.is_felled {
-              <em>"felled"</em>
-            } else if party.supporters == 0 {
-              <em>"turned back"</em>
-            } else {
-              <Heads count={party.supporters}/>
-            }
-          </li>
-        }
-        if report.undecided > 0 {
-          <li><span>"undecided"</span><Heads count={report.undecided}/></li>
-        }
-      </ul>
-    }
-    if words.side_taken(report) is some(side) { <div class="side-taken">{side}</div> }
+    // The live count comes last, since its height is always changing.
+    if @is_staging { <LineUpCard program={program}/> }
+    <section class="live" aria-label="The live count">
+      if @is_staging { <h3>"Now"</h3> }
+      <LiveCount report={report}/>
+    </section>
   </aside>
+}
+
+view LiveCount(report: Report) {
+  <p>{words.mood(report.mood)}</p>
+  if not report.parties.is_empty() {
+    <ul>
+      for number, party in report.parties key number {
+        <li class="for-{party.name.species.name}">
+          <span>
+            {party.name.text()}
+            if party.has_alpha {
+              <Icon
+                name={icons.crown}
+                role="img"
+                aria-label="with the alpha"
+                data-tip="The alpha is in this party"
+              />
+            }
+          </span>
+          if party.is_felled {
+            <em>"felled"</em>
+          } else if party.supporters == 0 {
+            <em>"turned back"</em>
+          } else {
+            <Heads count={party.supporters}/>
+          }
+        </li>
+      }
+      if report.undecided > 0 {
+        <li><span>"undecided"</span><Heads count={report.undecided}/></li>
+      }
+    </ul>
+  }
+  if words.side_taken(report) is some(side) { <div class="side-taken">{side}</div> }
 }
 
 view Heads(count: Size) {

@@ -13,12 +13,20 @@ pub var pace = Pace.normal
 pub var limit: Limit = world.usual_limit
 pub var shows_help = false
 
-pub type Order = pick(Tool) | toggle(Pace) | widen(degrees: Int) | sweep | show_help(Bool)
+pub type Order =
+  | pick(Tool)
+  | toggle(Pace)
+  | widen(degrees: Int)
+  | sweep
+  | go_or_stop
+  | show_help(Bool)
 
 pub const commands = [
   Command { id: Order.pick(:plant), label: "Plant trees", keys: "p" },
   Command { id: Order.pick(:fell), label: "Fell trees", keys: "f" },
   Command { id: Order.pick(:watch), label: "Watch a troop", keys: "w" },
+  Command { id: Order.pick(:stage), label: "Stage a debate", keys: "d" },
+  Command { id: Order.go_or_stop, label: "Go, or stop", keys: "g" },
   Command { id: Order.widen(-5), label: "Narrow the angle", keys: "[" },
   Command { id: Order.widen(5), label: "Widen the angle", keys: "]" },
   Command { id: Order.toggle(:paused), label: "Pause", keys: "k" },
@@ -29,10 +37,14 @@ pub const commands = [
 
 pub fn obey(order: Order) {
   match order {
-    :pick(picked) => @tool = picked
+    :pick(picked) => {
+      @tool = picked
+      stage.ask(:pick(picked))
+    }
     :toggle(toggled) => @pace = if @pace == toggled { :normal } else { toggled }
     :widen(degrees) => set_limit((@limit + degrees).clamp(narrowest_limit, widest_limit))
     :sweep => stage.ask(:sweep)
+    :go_or_stop => stage.ask(if stage.program?.is_locked == true { :stop } else { :go })
     :show_help(is_shown) => @shows_help = is_shown
   }
 }
@@ -45,12 +57,19 @@ fn set_limit(degrees: Limit) {
 
 pub view Controls() {
   <div class="controls">
-    <p role="status">{words.status(@tool, stage.outcome)}</p>
+    <p role="status">
+      if stage.refusal is some(why) {
+        {words.refusal(why)}
+      } else {
+        {words.status(@tool, stage.outcome)}
+      }
+    </p>
     <div class="bar glass">
       <div class="segmented" role="group" aria-label="What a tap does">
         <ToolButton choice={:plant}><Icon name={icons.sprout}/>"Plant"</ToolButton>
         <ToolButton choice={:fell}><Icon name={icons.axe}/>"Fell"</ToolButton>
         <ToolButton choice={:watch}><Icon name={icons.binoculars}/>"Watch"</ToolButton>
+        <ToolButton choice={:stage}><Icon name={icons.drama}/>"Stage"</ToolButton>
       </div>
       <label class="angle">
         <span>"Compromise up to " <b>"{@limit}°"</b></span>

@@ -9,7 +9,7 @@ import ./naming { name_of }
 import ./orchard { Species, Tree }
 import ./savanna
 import ./troop { Troop }
-import ./watching { Report }
+import ./watching { Program, Report }
 import ./world { Outcome, World }
 
 // What a tap on the savanna does.
@@ -117,7 +117,11 @@ fn Session.use_tool(edit self, tool: Tool, at: Vec2) {
 }
 
 pub fn Session.report(self) -> Report {
-  watching.report_on(@world.troops[@watched], @world.orchard, @world.limit)
+  watching.report_on(@world.troops[@watched], @world.orchard, @world.limit, staging: @world.staging)
+}
+
+pub fn Session.program(self) -> Program {
+  watching.program_of(@world.staging, @world.troops[@watched], @world.orchard)
 }
 
 // A letter from the card, and where in the window the foot of its tree is.
@@ -125,7 +129,7 @@ pub data Tag { key tree: Size, species: Species, letter: Size, pixel: Vec2 }
 
 pub fn Session.tags(self) -> List<Tag> {
   troop = @world.troops[@watched]
-  listed = troop.proposed_trees()
+  listed = watching.listed_trees(troop, @world.staging)
   listed.filter_map(tree => {
     Tree { at, species, is_standing, .. } = @world.orchard.trees[tree]
     letter = try name_of(tree, listed, troop, @world.orchard).letter

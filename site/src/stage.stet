@@ -7,9 +7,10 @@ import extra/gestures
 import ./controls
 import ./draw/scene
 import ./draw/trails { Trails }
+import ./lineup { Refusal }
 import ./naming
 import ./session { Request, Session, Tag }
-import ./watching { Report }
+import ./watching { Program, Report }
 import ./world { Outcome, Totals }
 
 var screen: HTMLCanvasElement? = none
@@ -21,8 +22,10 @@ pub var has_gpu: Bool? = none
 
 // The session changes at every frame, so views are given only these few things from it.
 pub var report: Report? = none
+pub var program: Program? = none
 pub var totals: Totals? = none
 pub var outcome: Outcome? = none
+pub var refusal: Refusal? = none
 pub var can_zoom_in = true
 pub var can_zoom_out = true
 
@@ -74,8 +77,10 @@ task play {
 
 fn publish(session: Session) {
   @report = session.report()
+  @program = session.program()
   @totals = session.world.totals
   @outcome = session.outcome
+  @refusal = session.refusal
   @can_zoom_in = session.camera.can_zoom_in()
   @can_zoom_out = session.camera.can_zoom_out()
 }
@@ -106,7 +111,9 @@ pub view Stage() {
       aria-hidden="true"
       style.left="{tag.pixel.x}px"
       style.top="{tag.pixel.y}px"
-    >{naming.letter_text(tag.letter)}</b>
+    >
+      {naming.letter_text(tag.letter)}
+    </b>
   }
 }
 

@@ -4,8 +4,11 @@ import shading { Vec2 }
 import ./baboon { Activity }
 import ./choice { Fan, Limit }
 import ./compass { clockwise }
+import ./lineup { StagedParty }
 import ./naming { TreeName, name_of }
 import ./orchard { Orchard, Tree }
+import ./record { Line }
+import ./staging { Progress, Staging }
 import ./troop { Side, Troop, news_seconds, pulls_at }
 
 // The choice that faces the foremost undecided follower. Its trees are in order from left to right,
@@ -68,6 +71,7 @@ pub fn point_on_arc(left: Vec2, right: Vec2, limit: Limit, along: F32) -> Vec2 {
 
 pub type Mood =
   | resting
+  | held
   | knows_no_trees
   | mustering
   | compromising(degrees: Int)
@@ -86,7 +90,13 @@ pub data Party { name: TreeName, supporters: Size, has_alpha: Bool, is_felled: B
 // The side's proposals are numbered as the parties are.
 pub data Report { size: Size, mood: Mood, parties: List<Party>, undecided: Size, side: Side? }
 
-pub fn report_on(troop: Troop, orchard: Orchard, limit: Limit) -> Report {
+// The trees on the card: those of the line-up, and those proposed on this journey.
+pub fn listed_trees(troop: Troop, staging: read Staging?) -> List<Size> {
+  staged = staging?.line_up.trees() else []
+  staged + troop.proposed_trees().filter(tree => not staged.has(tree))
+}
+
+pub fn report_on(troop: Troop, orchard: Orchard, limit: Limit, staging: read Staging? = none) -> Report {
   // The card counts each animal once, and in the party that it's behind.
   claim result.parties.sum(party => Int(party.supporters)) + result.undecided == result.size
   claim result.size == troop.baboons.size and result.parties.size == troop.council.proposals.size
@@ -101,17 +111,18 @@ pub fn report_on(troop: Troop, orchard: Orchard, limit: Limit) -> Report {
   claim if result.mood is :some_feeding(count) { count > 0 and count == count_of(troop, :feeding) }
   claim if result.mood == :some_going_home { count_of(troop, :going_home) > 0 }
 
-  alpha = troop.alpha()
+  (alpha, listed) = (troop.alpha(), listed_trees(troop, staging))
   var parties = List<Party>()
   for number, proposal in troop.council.proposals {
-    name = name_of(proposal.tree, troop.proposed_trees(), troop, orchard)
+    name = name_of(proposal.tree, listed, troop, orchard)
     has_alpha = troop.council.votes[alpha] == number
     is_felled = proposal.is_felled and not proposal.is_withdrawn
     parties.push(Party { name, supporters: proposal.supporters, has_alpha, is_felled })
   }
 
   undecided = troop.council.votes.count(vote => vote is none)
-  mood = mood_of(troop, orchard, limit)
+  is_held = troop.phase is :resting and staging?.is_on == true
+  mood = if is_held { Mood.held } else { mood_of(troop, orchard, limit) }
   Report { size: troop.baboons.size, mood, parties, undecided, side: troop.side }
 }
 
@@ -150,4 +161,36 @@ fn mood_of(troop: Troop, orchard: Orchard, limit: Limit) -> Mood {
   if feeding > 0 { return :some_feeding(feeding) }
   if 2 * going_home > activities.size { return :going_home }
   if going_home > 0 { :some_going_home } else { :resting }
+}
+
+// One party of the line-up.
+pub data Entry { key tree: Size, name: TreeName, supporters: Size, has_alpha: Bool, wins: Size }
+
+// What the card shows of the staging.
+pub data Program {
+  entries: List<Entry>,
+  undecided: Int,
+  is_locked: Bool,
+  progress: Progress,
+  runs: Size,
+  lines: List<Line>,
+}
+
+pub fn program_of(staging: Staging, troop: Troop, orchard: Orchard) -> Program {
+  (line_up, record) = (staging.line_up, staging.record)
+  listed = listed_trees(troop, staging)
+  entries = List.filled_by(line_up.parties.size, number => {
+    StagedParty { tree, supporters } = line_up.parties[number]
+    name = name_of(tree, listed, troop, orchard)
+    Entry { tree, name, supporters, has_alpha: line_up.alpha == tree, wins: record.wins[number] }
+  })
+
+  Program {
+    entries,
+    undecided: line_up.members - line_up.needed(),
+    is_locked: staging.is_on,
+    progress: staging.progress(troop),
+    runs: record.runs,
+    lines: record.lines,
+  }
 }

@@ -1,6 +1,7 @@
 // The sentences that tell the viewer what's going on.
 import ./lineup { Refusal }
 import ./session { Tool }
+import ./staging { Progress }
 import ./watching { Mood, Report }
 import ./world { Outcome, Totals }
 
@@ -23,17 +24,18 @@ pub fn status(tool: Tool, outcome: Outcome?) -> Text {
 }
 
 pub table refusal(why: Refusal) -> Str {
-  :no_tree => "There's no tree there. Tap one with a ring."
-  :out_of_sight => "That tree is out of sight of the troop's rock."
-  :fifth_party => "There can't be more than four parties."
+  :no_tree        => "There's no tree there. Tap one with a ring."
+  :out_of_sight   => "That tree is out of sight of the troop's rock."
+  :fifth_party    => "There can't be more than four parties."
   :last_undecided => "At least one member has to stay undecided."
-  :locked => "The line-up is locked until you press Stop."
-  :no_parties => "Go needs a party. Pick Stage, and tap a tree."
+  :locked         => "The line-up is locked until you press Stop."
+  :no_parties     => "Go needs a party. Pick Stage, and tap a tree."
 }
 
 pub fn mood(troop_is: Mood) -> Text {
   match troop_is {
     :resting => "They're resting at the rock until someone gets hungry."
+    :held => "They're resting at the rock, and proposing nothing."
     :knows_no_trees => "They remember no trees. Plant one near their rock."
     :mustering => "The hungry ones walk off, and look back to see who'll come."
     :compromising(degrees) =>
@@ -47,6 +49,17 @@ pub fn mood(troop_is: Mood) -> Text {
     :some_feeding(count) => "{count} of them are still looking for fruit."
     :going_home => "They're on their way home."
     :some_going_home => "The last of them are on their way home."
+  }
+}
+
+pub fn progress(staging_is: Progress) -> Text {
+  match staging_is {
+    :stopped => ""
+    :finishing_journey => "Waiting for this journey to end."
+    :waiting(0) => "Ready to set out."
+    :waiting(count) => "Waiting for {count} more to get hungry."
+    :running(run) => "Run {run} is under way."
+    :stopping(run) => "Stopping after run {run}."
   }
 }
 
