@@ -92,6 +92,14 @@ h1 { width: fit-content; margin: 0; font-size: 1.6rem; font-weight: 400; color: 
 .line-up li button { width: 100%; min-width: 0; height: 2rem; min-height: 0; padding: 0; }
 .line-up li button[aria-pressed="true"] { color: var(--party); background: #ffffff24; opacity: 1; }
 
+/* The record */
+.record { margin-top: 0.3rem; font-size: 0.75rem; font-variant-numeric: tabular-nums; }
+.record table { width: 100%; margin: 0; font-size: inherit; line-height: 1.25; }
+.record :is(th, td) { height: auto; padding: 0 2px; border: 0; background: none; font-size: inherit; text-align: center; }
+.record th { color: #c5c3d6; font-weight: 400; white-space: normal; }
+.record td { white-space: nowrap; }
+.wins { margin-top: 0.15rem; color: #fbeed8; }
+
 @media (max-width: 820px) {
   h1 { font-size: 1.25rem; }
   .totals, .legend .minor { display: none; }

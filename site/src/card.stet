@@ -2,6 +2,7 @@
 import icons { Icon }
 import ./controls
 import ./lineup_card { LineUpCard }
+import ./record_card { RecordCard }
 import ./watching { Program, Report }
 import ./words
 
@@ -12,6 +13,7 @@ pub view Card(report: Report, program: Program) {
     <h2>"Watching a troop of {report.size}"</h2>
     // The live count comes last, since its height is always changing.
     if @is_staging { <LineUpCard program={program}/> }
+    if program.runs > 0 { <RecordCard program={program}/> }
     <section class="live" aria-label="The live count">
       if @is_staging { <h3>"Now"</h3> }
       <LiveCount report={report}/>

@@ -122,3 +122,39 @@ test "from Go to Stop the line-up is locked, and the card says what the troop is
   expect tab.texts(css(".progress")) == ["Stopping after run 1."]
   expect tab.is_enabled("One more for the jackalberry")
 }
+
+// The record's lines, with a bar between their cells.
+fn record(tab: BrowserTab) -> List<Text> {
+  tab.texts(css(".record :is(th, td)")).chunks(4).map(cells => cells.join(" | "))
+}
+
+test "the record shows each run, newest first, until the line-up is changed" {
+  set_time_limit(8m)
+  (tab, twin) = open_to_stage()
+  tap_tree(tab, twin, waterberry, times: 2)
+  tap_tree(tab, twin, jackalberry, times: 4)
+  click(tab, "The alpha goes with the waterberry")
+  click(tab, "Go")
+  tab.click("Fast forward")
+  expect comes_to(tab, "Run 1") and not tab.is_visible(css(".record"))
+  expect comes_to(tab, "Run 2")
+    and tab.texts(css(".wins")) == ["Of 1 run, waterberry won 0, jackalberry won 1."]
+  for key in ["]", "["] { tab.press(key) }
+  expect comes_to(tab, "Run 3")
+  tab.type("Angle", "20")
+  expect becomes_true(60s, () => tab.count(css(".record tbody tr")) == 3) and comes_to(tab, "Run 4")
+  click(tab, "Stop")
+  click(tab, "Sweep the tracks away")
+  expect becomes_true(60s, () => tab.texts(css(".progress")) == [""])
+  expect record(tab) == [
+    "angle | waterberry | jackalberry | broke at",
+    "20° | 2 | 13 | none broke",
+    "changed | 2 | 13 | none broke",
+    "changed | 2 | 13 | 35 paces",
+    "90° | 2 | 13 | 35 paces",
+  ]
+  expect tab.texts(css(".wins")) == ["Of 4 runs, waterberry won 0, jackalberry won 4."]
+
+  click(tab, "One more for the waterberry")
+  expect not tab.is_visible(css(".record"))
+}

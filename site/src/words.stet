@@ -1,8 +1,9 @@
 // The sentences that tell the viewer what's going on.
 import ./lineup { Refusal }
+import ./record { Line }
 import ./session { Tool }
 import ./staging { Progress }
-import ./watching { Mood, Report }
+import ./watching { Mood, Program, Report }
 import ./world { Outcome, Totals }
 
 // What came of the last use of this tool, or else how to use it.
@@ -61,6 +62,19 @@ pub fn progress(staging_is: Progress) -> Text {
     :running(run) => "Run {run} is under way."
     :stopping(run) => "Stopping after run {run}."
   }
+}
+
+// The angle, each party's final count, and where the first compromise broke.
+pub fn cells(line: Line) -> List<Text> {
+  angle: Text = if line.angle is some(degrees) { "{degrees}°" } else { "changed" }
+  counts = line.counts.map(count => if count == 0 { "turned back" } else { "{count}" })
+  fork = if line.broke_at is some(paces) { paces.with_noun("pace", "paces") } else { "none broke" }
+  [angle] + counts + [fork]
+}
+
+pub fn wins(program: Program) -> Text {
+  tallies = program.entries.map(entry => "{entry.name.text()} won {entry.wins}").join(", ")
+  "Of {program.runs.with_noun("run", "runs")}, {tallies}."
 }
 
 // The dropped parties are counted one by one, since they may not make a direction together.

@@ -12,3 +12,8 @@ test mood {
 
 expect totals(Totals { troops: 235, broken_compromises: 5065, turned_back: 205 })
   == "235 troops · 5,065 compromises given up · 205 proposers turned back"
+
+test cells {
+  Line { angle: 90, counts: [2, 13], broke_at: 35 }     => ["90°", "2", "13", "35 paces"]
+  Line { angle: none, counts: [0, 12], broke_at: none } => ["changed", "turned back", "12", "none broke"]
+}
