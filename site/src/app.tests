@@ -392,6 +392,29 @@ test "a tap plants a tree with a ripple, and the axe takes it away" {
   expect hue_at(tab, twin.camera, crown) == :dark
 }
 
+// Whether most of the ring round a tree has the color of its fruit.
+fn is_ringed(tab: BrowserTab, twin: Session, tree: Size) -> Bool {
+  found = twin.world.orchard.trees[tree]
+  ring = [0, 30, 150, 180, 270].map(
+    bearing => found.middle() + compass.unit_vector(Bearing(bearing)) * 12
+  )
+  mostly_shows(tab, twin, ring, :fruit(found.species))
+}
+
+test "Stage rings the trees in sight of the watched rock, and no others" {
+  set_time_limit(16m)
+  tab = open_paused()
+  var twin = Session(window)
+  zoom(tab, edit twin, "Zoom out", 0.5)
+
+  // The last two are 134 and 136 paces from the rock.
+  trees = [205, 206, 207, 147, 116, 94]
+  expect trees.filter(tree => is_ringed(tab, twin, Size(tree))) == []
+  tab.click("Stage")
+  skip(tab, 500ms)
+  expect trees.filter(tree => is_ringed(tab, twin, Size(tree))) == [205, 206, 207, 147]
+}
+
 test "the tracks stay on the ground through a drag and a zoom" {
   set_time_limit(16m)
   tab = open_paused()

@@ -18,6 +18,7 @@ pub type Order =
   | toggle(Pace)
   | widen(degrees: Int)
   | sweep
+  | next_tree
   | go_or_stop
   | show_help(Bool)
 
@@ -26,6 +27,7 @@ pub const commands = [
   Command { id: Order.pick(:fell), label: "Fell trees", keys: "f" },
   Command { id: Order.pick(:watch), label: "Watch a troop", keys: "w" },
   Command { id: Order.pick(:stage), label: "Stage a debate", keys: "d" },
+  Command { id: Order.next_tree, label: "Put the cross on the next tree to stage", keys: "n" },
   Command { id: Order.go_or_stop, label: "Go, or stop", keys: "g" },
   Command { id: Order.widen(-5), label: "Narrow the angle", keys: "[" },
   Command { id: Order.widen(5), label: "Widen the angle", keys: "]" },
@@ -44,6 +46,11 @@ pub fn obey(order: Order) {
     :toggle(toggled) => @pace = if @pace == toggled { :normal } else { toggled }
     :widen(degrees) => set_limit((@limit + degrees).clamp(narrowest_limit, widest_limit))
     :sweep => stage.ask(:sweep)
+    :next_tree => {
+      obey(:pick(:stage))
+      stage.ask(:aim_at_next_tree)
+      Window.focus("savanna")
+    }
     :go_or_stop => stage.ask(if stage.program?.is_locked == true { :stop } else { :go })
     :show_help(is_shown) => @shows_help = is_shown
   }

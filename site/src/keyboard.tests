@@ -1,5 +1,5 @@
 // The page as someone with no mouse has it. Nothing is drawn, since the tools answer in words.
-import test_tabs { BrowserTab, css, open_blank_tab, role, wait }
+import test_tabs { BrowserTab, becomes_true, css, open_blank_tab, role, wait }
 import ./session { Tool }
 import ./words
 
@@ -89,4 +89,33 @@ test "a cross marks the middle of the window while the keys are on the savanna" 
   press_all(tab, ["tab", "enter"])
   expect not tab.is_visible(css(".aim"))
   expect tab.texts(role(:status)) == [words.status(:plant, none)]
+}
+
+// Presses Tab until this control has the focus, and then Enter.
+fn press_button(tab: BrowserTab, label: Str) {
+  for _ in 0..30 {
+    if not tab.is_focused(label) { tab.press("tab") }
+  }
+
+  expect tab.is_focused(label)
+  press_all(tab, ["enter"])
+}
+
+test "with keys alone, a viewer stages two with the alpha against four, and runs it" {
+  set_time_limit(8m)
+  tab = open_at(1280, 800)
+  press_all(tab, ["d", "n", "n", "n", "n", "enter", "enter", "n", "enter", "n"])
+  press_all(tab, ["enter", "enter", "enter", "enter"])
+  press_button(tab, "The alpha goes with the waterberry")
+  press_button(tab, "One fewer for the sourplum")
+  expect tab.is_focused(css(".line-up ul"))
+
+  press_all(tab, ["g", "l"])
+  expect becomes_true(60s, () => tab.texts(css(".progress")) == ["Run 1 is under way."])
+  expect tab.texts(css(".live b")) == ["2", "4", "9"]
+    and tab.count(css(".live .for-waterberry svg")) == 1
+
+  press_all(tab, ["g"])
+  expect becomes_true(60s, () => tab.is_visible(css(".record")))
+  expect tab.texts(css(".record td")) == ["90°", "2", "13", "35 paces"] and tab.is_enabled("Go")
 }

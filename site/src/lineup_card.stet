@@ -42,6 +42,7 @@ view EntryRow(entry: Entry, is_locked: Bool) {
     <span>{@name}</span>
     <ChangeButton
       label="The alpha goes with the {@name}"
+      data-tip={if entry.has_alpha { "Leave the alpha undecided" } else { "Put the alpha here" }}
       aria-pressed={entry.has_alpha}
       disabled={is_locked}
       change={:put_alpha(if entry.has_alpha { none } else { entry.tree })}
@@ -66,7 +67,6 @@ view ChangeButton(label: Str, change: Change, children: view(), ...button) {
   <button
     class="ghost icon"
     aria-label={label}
-    data-tip={label}
     on.click={stage.ask(:change(change))}
     ...
   >

@@ -1,5 +1,5 @@
 // All of the fruit trees, which the troops share.
-import shading { Vec2 }
+import shading { Vec2, vec2 }
 
 pub const full_crop = 36
 const seconds_to_ripen: F32 = 5
@@ -16,6 +16,11 @@ pub data Tree {
   growth: F32 = 0,
   is_standing: Bool = true,
 }
+
+// People aim at a tree's crown, which is this far above its foot.
+pub const crown_height = vec2(0, 6)
+
+pub fn Tree.middle(self) -> Vec2 { @at - crown_height }
 
 // A tree is known by its place in the list. A felled one keeps its place, since a troop's card may
 // still list it.

@@ -12,6 +12,7 @@ pub view RecordCard(program: Program) {
   live rows = List.filled_by(program.lines.size, age => {
     Row { run: program.runs - age, cells: words.cells(program.lines[age]) }
   })
+
   live table = data_table.table(@rows, row => "{row.run}", columns_of(program))
 
   <section class="record" aria-label="The record">

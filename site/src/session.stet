@@ -1,9 +1,10 @@
 // The world together with the viewer's place in it. The page sends requests here, so all that a
 // viewer can do is plain code that a test can call.
-import shading { Vec2, vec2 }
+import shading { Vec2 }
 import extra/gestures { Motion }
 import ./camera { Camera, zoom_for_a_troop }
 import ./choice { Limit }
+import ./compass
 import ./lineup { Change, Refusal }
 import ./naming { name_of }
 import ./orchard { Species, Tree }
@@ -28,6 +29,7 @@ pub type Request =
   | zoom_by(F32)
   | set_limit(Limit)
   | sweep
+  | aim_at_next_tree
   | change(Change)
   | go
   | stop
@@ -88,6 +90,7 @@ pub fn Session.grant(edit self, request: Request) {
     :zoom_by(factor) => @camera.glide_to(@camera.center, @camera.final_zoom() * factor)
     :set_limit(limit) => @world.set_limit(limit)
     :sweep => @wants_sweeping = true
+    :aim_at_next_tree => @aim_at_next_tree()
     :change(change) => @refusal = @world.change_line_up(change)
     :go => @refusal = @world.go()
     :stop => {
@@ -98,8 +101,8 @@ pub fn Session.grant(edit self, request: Request) {
 }
 
 fn Session.use_tool(edit self, tool: Tool, at: Vec2) {
-  // People aim at a tree's crown, which is above its foot, and a finger needs room at any zoom.
-  (foot, reach) = (at + vec2(0, 6), max(12, 24 / @camera.zoom))
+  // A finger needs room at any zoom.
+  (foot, reach) = (at + orchard.crown_height, max(12, 24 / @camera.zoom))
   @refusal = none
   match tool {
     :plant => @outcome = @world.plant(at)
@@ -114,6 +117,23 @@ fn Session.use_tool(edit self, tool: Tool, at: Vec2) {
       @camera.glide_to(middle_of_range(@world, @watched), zoom_for_a_troop(@camera.window))
     }
   }
+}
+
+// The trees that a line-up may use.
+pub fn Session.usable_trees(self) -> List<Tree> {
+  @world.orchard.trees.filter(tree => tree.is_standing and @world.troops[@watched].can_see(tree.at))
+}
+
+// An arrow key can step right over a tree, so this puts them under the cross in turn, going
+// clockwise round the rock.
+fn Session.aim_at_next_tree(edit self) {
+  home = @world.troops[@watched].home
+  spots =
+    @usable_trees().sorted_by(tree => compass.bearing_of(tree.at - home)).map(tree => tree.middle())
+  if spots.is_empty() { return }
+
+  next = if spots.find(@camera.center) is some(place) { (place + 1) % spots.size } else { 0 }
+  (@camera.center, @camera.goal) = (spots[next], none)
 }
 
 pub fn Session.report(self) -> Report {

@@ -1,3 +1,4 @@
+import shading { vec2 }
 import ./record { Line, Record }
 
 fn Session.tap(edit self, tool: Tool, at: Vec2) { @grant(:tap(tool, @camera.to_window(at))) }
@@ -312,4 +313,24 @@ test "an angle that's changed and put back in a pause still counts as changed" {
   for limit in [65, 60] { session.grant(:set_limit(Limit(limit))) }
   session.run_to(3)
   expect session.world.staging.record.lines.map(line => line.angle) == [none, some(60)]
+}
+
+test "the cross visits each standing tree in sight, clockwise, and then the first again" {
+  var session = Session(vec2(1280, 800)), visited = List<Size?>()
+  session.tap_tree(:fell, sourplum)
+  for _ in 0..7 {
+    session.grant(:aim_at_next_tree)
+    session.advance(1, :paused)
+    visited.push(session.world.orchard.nearest(session.camera.center, 7))
+  }
+
+  expect visited == [
+    eastern_jackalberry,
+    southern_jackalberry,
+    146,
+    waterberry,
+    jackalberry,
+    167,
+    eastern_jackalberry,
+  ]
 }

@@ -70,7 +70,7 @@ task play {
     session.advance(seconds, controls.pace)
     trails.add(session.world.take_marks(), session.world.time)
     graphics.resize_to_display(canvas)
-    scene.draw(canvas, session, edit trails)
+    scene.draw(canvas, session, controls.tool, edit trails)
     @tags = session.tags()
   }
 }
@@ -91,6 +91,7 @@ fn size_of(canvas: HTMLCanvasElement) -> Vec2 {
 
 pub view Stage() {
   <canvas
+    id="savanna"
     role="img"
     aria-label="A savanna at dusk, where troops of baboons leave forking tracks between their rocks and the fruit trees."
     tabindex="0"

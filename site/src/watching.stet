@@ -96,7 +96,12 @@ pub fn listed_trees(troop: Troop, staging: read Staging?) -> List<Size> {
   staged + troop.proposed_trees().filter(tree => not staged.has(tree))
 }
 
-pub fn report_on(troop: Troop, orchard: Orchard, limit: Limit, staging: read Staging? = none) -> Report {
+pub fn report_on(
+  troop: Troop,
+  orchard: Orchard,
+  limit: Limit,
+  staging: read Staging? = none,
+) -> Report {
   // The card counts each animal once, and in the party that it's behind.
   claim result.parties.sum(party => Int(party.supporters)) + result.undecided == result.size
   claim result.size == troop.baboons.size and result.parties.size == troop.council.proposals.size

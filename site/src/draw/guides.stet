@@ -3,6 +3,7 @@ import shading { Quad, Rgb, Rgba, Vec2, direction, saturate, smoothstep, transpa
 import ../camera { Camera }
 import ../choice { Limit }
 import ../compass
+import ../orchard { Tree }
 import ../watching { Dilemma }
 import ./colors
 import ./shapes { coverage, limb, paint }
@@ -63,6 +64,25 @@ pub fn Beacon.color_at(self, position: Vec2, pixel: F32) -> Rgba {
   var color = transparent
   paint(edit color, shading.black, smoothstep(4, 1, shape) * 0.8)
   paint(edit color, colors.parting, coverage(shape, pixel * @zoom))
+  color
+}
+
+// A ring around a tree that may be staged, in the color of its fruit. Its line is measured in CSS
+// pixels too.
+pub data Halo { center: Vec2, zoom: F32, radius: F32, color: Rgb }
+
+pub fn Halo.new(tree: Tree, camera: Camera) -> Halo {
+  radius = max(12 * camera.zoom, 5)
+  Halo { center: tree.middle(), zoom: camera.zoom, radius, color: colors.fruit_of(tree.species) }
+}
+
+pub fn Halo.quad(self) -> Quad { Quad.square(@center, (@radius + 5) / @zoom) }
+
+pub fn Halo.color_at(self, position: Vec2, pixel: F32) -> Rgba {
+  shape = ((position - @center).length() * @zoom - @radius).abs() - 1
+  var color = transparent
+  paint(edit color, shading.black, smoothstep(3, 1, shape) * 0.6)
+  paint(edit color, @color, coverage(shape, pixel * @zoom))
   color
 }
 

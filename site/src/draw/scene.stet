@@ -4,19 +4,19 @@ import gpu
 import graphics { Frame, RenderPass }
 import shading { black }
 import ../camera { Camera }
-import ../session { Session }
+import ../session { Session, Tool }
 import ../watching
 import ../world { World }
 import ./baboons { BaboonFigure }
 import ./colors
 import ./ground
-import ./guides { Beacon, Wedge }
+import ./guides { Beacon, Halo, Wedge }
 import ./rings { Ring }
 import ./rocks
 import ./trails { Trails, track_light }
 import ./trees { TreeFigure }
 
-pub fn draw(canvas: HTMLCanvasElement, session: Session, edit trails: Trails) {
+pub fn draw(canvas: HTMLCanvasElement, session: Session, tool: Tool, edit trails: Trails) {
   world = session.world
   camera = session.camera
   var frame = Frame(canvas)
@@ -34,6 +34,7 @@ pub fn draw(canvas: HTMLCanvasElement, session: Session, edit trails: Trails) {
     draw_guides(edit pass, session, pixel)
     draw_rocks(edit pass, world, camera, pixel)
     draw_beacon(edit pass, session, pixel)
+    if tool == :stage { draw_halos(edit pass, session, pixel) }
     draw_baboons(edit pass, world, camera, pixel)
     draw_trees(edit pass, world, camera, pixel, time)
   })
@@ -77,6 +78,15 @@ fn draw_beacon(edit pass: RenderPass, session: Session, pixel: F32) {
     :premultiplied,
     beacon => beacon.quad(),
     (fragment, beacon) => beacon.color_at(fragment.position_2d(), pixel),
+  )
+}
+
+fn draw_halos(edit pass: RenderPass, session: Session, pixel: F32) {
+  pass.draw_quads(
+    gpu.Buffer.of(session.usable_trees().map(tree => Halo(tree, session.camera))),
+    :premultiplied,
+    halo => halo.quad(),
+    (fragment, halo) => halo.color_at(fragment.position_2d(), pixel),
   )
 }
 
