@@ -15,6 +15,8 @@ html, body { height: 100%; overflow: hidden; background: #171a2d; }
 
 /* The card and the controls share a column, so the card can have only the room that they leave. */
 main { position: fixed; inset: 0; display: flex; flex-direction: column; gap: 0.25rem; padding: 1rem 0.75rem 0.9rem; }
+.middle { flex: 1; min-height: 0; display: flex; flex-direction: row-reverse; }
+.clearing { flex: 1; margin-top: 4.5rem; }
 canvas { position: fixed; inset: 0; width: 100%; height: 100%; touch-action: none; cursor: crosshair; outline-offset: -2px; }
 
 /* The cross at which the keys tap */
@@ -58,7 +60,7 @@ h1 { width: fit-content; margin: 0; font-size: 1.6rem; font-weight: 400; color: 
 .key.sides { background: linear-gradient(90deg, var(--sourplum), var(--fig), var(--waterberry), var(--jackalberry)); }
 
 /* The controls */
-.controls { position: relative; margin-top: auto; display: grid; justify-items: center; gap: 0.45rem; pointer-events: none; }
+.controls { position: relative; display: grid; justify-items: center; gap: 0.45rem; pointer-events: none; }
 .controls > p { margin: 0; padding: 0.15rem 0.7rem; border-radius: 1rem; background: #12121ff0; font-size: 0.85rem; color: #dcd8e6; text-align: center; }
 .bar { display: flex; flex-wrap: wrap; align-items: center; justify-content: center; gap: 0.4rem 1.2rem; padding: 0.5rem 0.8rem; pointer-events: auto; }
 .bar button[aria-pressed="true"], .angle b { color: var(--gold); }
@@ -66,7 +68,7 @@ h1 { width: fit-content; margin: 0; font-size: 1.6rem; font-weight: 400; color: 
 .zoom { position: fixed; right: 0.5rem; bottom: 0.5rem; pointer-events: auto; }
 
 /* The watched troop */
-.troop { position: relative; align-self: end; width: 18.5rem; margin-right: 0.25rem; overflow-y: auto; padding: 0.75rem 1rem; font-size: 0.85rem; }
+.troop { position: relative; align-self: start; width: 18.5rem; max-height: 100%; margin-right: 0.25rem; overflow-y: auto; padding: 0.75rem 1rem; font-size: 0.85rem; }
 .troop h2 { margin: 0; font-size: 1.05rem; font-weight: 400; color: #fbeed8; }
 .troop p { min-height: 2lh; margin: 0.2rem 0 0; color: #c5c3d6; font-variant-numeric: tabular-nums; }
 .troop ul { margin: 0.4rem 0 0; padding: 0; }
@@ -81,7 +83,7 @@ h1 { width: fit-content; margin: 0; font-size: 1.6rem; font-weight: 400; color: 
 .for-jackalberry { --party: var(--jackalberry); }
 
 /* The line-up */
-.troop.staging { width: 24rem; }
+.staging { width: min(24rem, 100vw - 29rem); }
 .troop h3 { margin: 0; font: inherit; font-weight: 600; color: #fbeed8; }
 .staging .live { margin-top: 0.4rem; padding-top: 0.4rem; border-top: 1px solid #ffffff1c; }
 .line-up header { display: flex; align-items: center; gap: 0.6rem; margin-top: 0.3rem; }
@@ -98,16 +100,43 @@ h1 { width: fit-content; margin: 0; font-size: 1.6rem; font-weight: 400; color: 
 .record :is(th, td) { height: auto; padding: 0 2px; border: 0; background: none; font-size: inherit; text-align: center; }
 .record th { color: #c5c3d6; font-weight: 400; white-space: normal; }
 .record td { white-space: nowrap; }
+.record table:has(th:nth-child(6)) { font-size: 0.66rem; }
 .wins { margin-top: 0.15rem; color: #fbeed8; }
 
 @media (max-width: 820px) {
   h1 { font-size: 1.25rem; }
   .totals, .legend .minor { display: none; }
+  .middle { flex-direction: column; }
+  .clearing { margin: 0; }
   .troop { align-self: stretch; width: auto; margin: 3.6rem 0 0; padding: 0.5rem 0.75rem; font-size: 0.78rem; }
   .troop h2, .troop li > .heads { display: none; }
   .troop ul, .troop li { display: flex; flex-wrap: wrap; gap: 0 0.35rem; }
   .troop ul { margin: 0; column-gap: 0.8rem; }
   .side-taken { margin: 0; }
+
+  /* The card scrolls before it takes the last of the savanna. */
+  .staging + .clearing { min-height: 9rem; }
+}
+
+/* On a phone the parties go side by side, and their buttons are put away while they're locked. */
+@media (max-width: 820px), (max-height: 450px) {
+  .staging { padding: 0.5rem 0.75rem; font-size: 0.78rem; }
+  .staging li > .heads { display: none; }
+  .staging ul, .staging li { display: flex; flex-wrap: wrap; gap: 0 0.35rem; }
+  .staging ul { margin: 0; column-gap: 0.8rem; }
+  .staging .side-taken { margin: 0; }
+  .staging .live { min-height: 4lh; margin-top: 0.2rem; padding-top: 0.2rem; }
+  .staging .live h3 { float: left; margin-right: 0.4rem; }
+  .staging .live p { min-height: 0; margin: 0; }
+  .line-up header { margin: 0; }
+  .line-up:not(.locked) ul { gap: 0.3rem; margin-top: 0.2rem; }
+  .line-up:not(.locked) li { flex: 1 1 6.6rem; display: grid; grid-template: auto 2rem / 1fr 1fr 1rem 1fr; gap: 0; max-width: 9rem; border-radius: 8px; background: #ffffff0d; }
+  .line-up:not(.locked) li > span { grid-column: 1 / -1; justify-content: center; }
+  .line-up:not(.locked) li:last-child b { grid-column: 1 / -1; }
+  .line-up.locked li { min-height: 0; }
+  .line-up.locked button.icon[aria-pressed="true"] { width: auto; height: auto; background: none; }
+  .line-up.locked button.icon:not([aria-pressed="true"]) { display: none; }
+  .record { margin-top: 0.1rem; font-size: 0.72rem; }
 }
 
 /* Four tools have to fit in one row, and on a phone the rest of the bar in another. */
@@ -123,7 +152,7 @@ h1 { width: fit-content; margin: 0; font-size: 1.6rem; font-weight: 400; color: 
 }
 
 /* The bar grows as it wraps, and more on a touch screen, so the zoom buttons ride on top of it. */
-@media (max-width: 1000px) {
+@media (max-width: 1020px) {
   .zoom { position: relative; inset: 0.5rem -0.5rem auto auto; order: -1; justify-self: stretch; height: 2rem; pointer-events: none; }
   .zoom button { pointer-events: auto; }
 }
@@ -137,4 +166,21 @@ h1 { width: fit-content; margin: 0; font-size: 1.6rem; font-weight: 400; color: 
   .troop { margin-right: 7rem; }
   .troop p { min-height: 0; }
   .zoom { height: 0; }
+}
+
+/* On a short screen, a staged debate needs the title's room. Sideways, it goes beside the card. */
+@media (max-width: 820px) and (max-height: 700px), (max-height: 450px) {
+  main:has(.staging) > header { display: none; }
+  .staging, .staging + .clearing { margin: 0; }
+}
+
+@media (min-width: 500px) and (max-height: 450px) {
+  main:has(.staging) { padding-block: 0.4rem; }
+  .middle:has(.staging) { flex-direction: row; }
+  .staging { align-self: start; width: min(24rem, 55%); }
+  .staging + .clearing { min-height: 0; margin-bottom: 2rem; }
+}
+
+@media (min-width: 500px) and (max-width: 1020px) and (max-height: 450px) {
+  main:has(.staging) .zoom { height: 0; }
 }

@@ -5,7 +5,7 @@ import ./card { Card }
 import ./controls { Controls }
 import ./council { Council }
 import ./help { Help }
-import ./stage { Stage }
+import ./stage { Clearing, Stage }
 import ./troop { Troop }
 import ./words
 import ./world { World }
@@ -41,9 +41,12 @@ view Page() {
       </ul>
       if stage.totals is some(totals) { <p class="totals">{words.totals(totals)}</p> }
     </header>
-    if stage.report is some(report) and stage.program is some(program) {
-      <Card report={report} program={program}/>
-    }
+    <div class="middle">
+      if stage.report is some(report) and stage.program is some(program) {
+        <Card report={report} program={program}/>
+      }
+      <Clearing/>
+    </div>
     <Controls/>
     if stage.has_gpu == false {
       <p class="apology glass" role="alert">"This page needs WebGPU."</p>

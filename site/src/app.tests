@@ -405,14 +405,17 @@ test "Stage rings the trees in sight of the watched rock, and no others" {
   set_time_limit(16m)
   tab = open_paused()
   var twin = Session(window)
+  tab.set_gpu_drawing(false)
+  tab.click("Stage")
+  looking.frame_as_the_page_does(tab, edit twin)
   zoom(tab, edit twin, "Zoom out", 0.5)
 
   // The last two are 134 and 136 paces from the rock.
   trees = [205, 206, 207, 147, 116, 94]
-  expect trees.filter(tree => is_ringed(tab, twin, Size(tree))) == []
-  tab.click("Stage")
-  skip(tab, 500ms)
   expect trees.filter(tree => is_ringed(tab, twin, Size(tree))) == [205, 206, 207, 147]
+  tab.click("Plant")
+  skip(tab, 500ms)
+  expect trees.filter(tree => is_ringed(tab, twin, Size(tree))) == []
 }
 
 test "the tracks stay on the ground through a drag and a zoom" {

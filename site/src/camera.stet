@@ -8,11 +8,17 @@ const closest: F32 = 22
 // How far past the savanna's edge one may look, as a share of the window.
 const margin: F32 = 0.3
 
+// The paces that are left clear around whatever is framed.
+const framing_room: F32 = 16
+
 // `zoom` is in CSS pixels for each pace, and `window` is in CSS pixels.
 pub data Camera { center: Vec2, zoom: F32, window: Vec2, goal: Goal? = none }
 
 // Where the camera is gliding to.
 pub data Goal { center: Vec2, zoom: F32 }
+
+// A part of the window, in CSS pixels.
+pub data Area { middle: Vec2, size: Vec2 }
 
 pub fn Camera.new(center: Vec2, window: Vec2) -> Camera {
   Camera { center, zoom: zoom_for_a_troop(window), window }
@@ -76,6 +82,25 @@ pub fn Camera.glide_to(edit self, center: Vec2, zoom: F32) {
   allowed = @allowed_zoom(zoom)
   aim = if zoom <= @farthest() { savanna.size / 2 } else { center }
   @goal = Goal { center: @allowed_center(aim, allowed), zoom: allowed }
+}
+
+// Glides so that these spots, and the trees or rock that stand on them, are in a part of the
+// window. It stays where it is if they're all there already, and aren't much smaller than need be.
+pub fn Camera.frame(edit self, spots: [Vec2], area: Area) {
+  require not spots.is_empty()
+
+  var low = spots[0], high = spots[0]
+  for spot in spots { (low, high) = (low.min(spot), high.max(spot)) }
+  (middle, size) = (low.mix(high, 0.5), high - low + 2 * framing_room)
+  fit = area.size / size
+  zoom = @allowed_zoom(min(min(fit.x, fit.y), zoom_for_a_troop(@window)))
+
+  off_center = area.middle - @window / 2
+  astray = ((middle - (@goal?.center else @center)) * @final_zoom() - off_center).abs()
+  spare = (area.size - size * @final_zoom()) / 2 - astray
+  if min(spare.x, spare.y) > -1 and @final_zoom() > zoom * 0.7 { return }
+
+  @goal = Goal { center: middle - off_center / zoom, zoom }
 }
 
 pub fn Camera.step(edit self, seconds: F32) {

@@ -13,6 +13,8 @@ pub var pace = Pace.normal
 pub var limit: Limit = world.usual_limit
 pub var shows_help = false
 
+live is_locked = stage.program?.is_locked == true
+
 pub type Order =
   | pick(Tool)
   | toggle(Pace)
@@ -51,7 +53,7 @@ pub fn obey(order: Order) {
       stage.ask(:aim_at_next_tree)
       Window.focus("savanna")
     }
-    :go_or_stop => stage.ask(if stage.program?.is_locked == true { :stop } else { :go })
+    :go_or_stop => stage.ask(if @is_locked { :stop } else { :go })
     :show_help(is_shown) => @shows_help = is_shown
   }
 }
@@ -68,7 +70,7 @@ pub view Controls() {
       if stage.refusal is some(why) {
         {words.refusal(why)}
       } else {
-        {words.status(@tool, stage.outcome)}
+        {words.status(@tool, stage.outcome, is_locked: @is_locked)}
       }
     </p>
     <div class="bar glass">

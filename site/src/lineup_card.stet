@@ -64,12 +64,7 @@ view EntryRow(entry: Entry, is_locked: Bool) {
 }
 
 view ChangeButton(label: Str, change: Change, children: view(), ...button) {
-  <button
-    class="ghost icon"
-    aria-label={label}
-    on.click={stage.ask(:change(change))}
-    ...
-  >
+  <button class="ghost icon" aria-label={label} on.click={stage.ask(:change(change))} ...>
     children()
   </button>
 }

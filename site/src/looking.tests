@@ -2,8 +2,9 @@
 // twin of the page's session, and asks that where things ought to be.
 import shading { Vec2, vec2 }
 import test_tabs { BrowserTab, TestColor, css, open_blank_tab, wait }
-import ./camera { Camera }
+import ./camera { Area, Camera }
 import ./orchard { Species }
+import ./session { Session }
 
 pub const window = vec2(900, 800)
 
@@ -70,4 +71,14 @@ pub fn hue_at(tab: BrowserTab, camera: Camera, at: Vec2) -> Hue {
 
   if g == most { return :fruit(:jackalberry) }
   if r > g { :fruit(:fig) } else { :fruit(:waterberry) }
+}
+
+// Does for the twin what picking Stage has just done on the page, and waits for the glide to end.
+pub fn frame_as_the_page_does(tab: BrowserTab, edit twin: Session) {
+  box = tab.bounding_box(css(".clearing"))
+  size = vec2(F32(box.width), F32(box.height))
+  twin.clearing = Area { middle: vec2(F32(box.x), F32(box.y)) + size / 2, size }
+  twin.grant(:pick(:stage))
+  twin.advance(3, :paused)
+  wait(3s)
 }

@@ -1,4 +1,5 @@
 // The layout on small screens. Nothing is drawn, since the words and controls are plain markup.
+import shading { Vec2, vec2 }
 import test_tabs { BoundingBox, BrowserTab, becomes_true, css, open_blank_tab, role, wait }
 import ./compass { Bearing }
 import ./looking
@@ -29,18 +30,18 @@ fn is_on_screen(box: BoundingBox, width: Int, height: Int) -> Bool {
 }
 
 // A line for each thing that's cut off or covered at this size.
-fn faults_at(tab: BrowserTab, width: Int, height: Int) -> List<Text> {
+fn faults_at(tab: BrowserTab, width: Int, height: Int, shown: [Str] = panels) -> List<Text> {
   tab.resize(width, height)
   var faults = List<Text>()
-  boxes = panels.map(panel => tab.bounding_boxes(css(panel)))
-  for number, panel in panels {
+  boxes = shown.map(panel => tab.bounding_boxes(css(panel)))
+  for number, panel in shown {
     if not boxes[number].all(box => is_on_screen(box, width, height)) {
       faults.push("{width}x{height}: {panel} is cut off")
     }
 
     for earlier in 0..number {
       if boxes[number].any(box => boxes[earlier].any(other => box.overlaps(other))) {
-        faults.push("{width}x{height}: {panel} covers {panels[earlier]}")
+        faults.push("{width}x{height}: {panel} covers {shown[earlier]}")
       }
     }
   }
@@ -149,4 +150,122 @@ test "the help opens at its beginning at every size" {
   }
 
   expect scrolled == []
+}
+
+// ## Staging
+
+const waterberry = 205
+const jackalberry = 207
+
+// A paused page at 390 by 760, with Stage in hand, and a twin of its session.
+fn open_to_stage() -> (BrowserTab, Session) {
+  tab = open_blank_tab()
+  tab.add_gpu()
+  tab.add_touch_screen()
+  tab.set_gpu_drawing(false)
+  tab.resize(390, 760)
+  tab.set_frame_rate(4)
+  tab.visit("/")
+  tab.tap("Pause")
+  wait(600ms)
+  tab.tap("Stage")
+  var twin = Session(vec2(390, 760))
+  looking.frame_as_the_page_does(tab, edit twin)
+  (tab, twin)
+}
+
+fn is_uncovered(tab: BrowserTab, twin: Session, at: Vec2) -> Bool {
+  (corner, size) = (twin.camera.to_window(at - 10), F64(20 * twin.camera.zoom))
+  box = BoundingBox { x: F64(corner.x), y: F64(corner.y), width: size, height: size }
+  is_on_screen(box, 390, 760)
+    and not panels.any(panel => tab.bounding_boxes(css(panel)).any(other => box.overlaps(other)))
+}
+
+fn touch_tree(tab: BrowserTab, edit twin: Session, tree: Size, times: Int) {
+  pixel = twin.camera.to_window(twin.world.orchard.trees[tree].middle())
+  for _ in 0..times {
+    tab.finger_down(css("canvas"), pixel.x, pixel.y)
+    tab.finger_up()
+    wait(500ms)
+    twin.grant(:tap(:stage, pixel))
+  }
+}
+
+// Runs the line-up until the record has five lines, and pauses once a side is taken in the next.
+fn record_five_runs(tab: BrowserTab) {
+  tab.tap("Go")
+  tab.tap("Fast forward")
+  expect becomes_true(100s, () => tab.texts(css(".progress")) == ["Run 6 is under way."])
+  expect becomes_true(10s, () => tab.is_visible(css(".side-taken")))
+  tab.tap("Pause")
+  wait(3s)
+  expect tab.count(css(".record tbody tr")) == 5
+}
+
+fn card_is_whole(tab: BrowserTab) -> Bool {
+  (card, live) = (tab.bounding_box(css(".troop")), tab.bounding_box(css(".live")))
+  table = tab.bounding_box(css(".record table"))
+  live.y + live.height <= card.y + card.height and table.x + table.width <= card.x + card.width
+}
+
+// What's cut off or covered on any phone, or leaves too little of the savanna.
+fn faults_while_staging(tab: BrowserTab) -> List<Text> {
+  var faults = List<Text>()
+  for (width, height) in upright[..] + sideways {
+    // A short screen does without the title and the legend.
+    shown = if height > 700 { panels[..] } else { panels[2..] }
+    faults.append(faults_at(tab, width, height, shown: shown))
+    clearing = tab.bounding_box(css(".clearing"))
+    if min(clearing.width, clearing.height) < 120 { faults.push("{width}x{height}: no savanna") }
+    for panel in shown {
+      if tab.bounding_boxes(css(panel)).any(box => box.overlaps(clearing)) {
+        faults.push("{width}x{height}: {panel} is in the clearing")
+      }
+    }
+  }
+
+  faults
+}
+
+test "a finger stages a debate, and with five lines recorded the rock and both trees still show" {
+  set_time_limit(16m)
+  var (tab, twin) = open_to_stage()
+  touch_tree(tab, edit twin, waterberry, 2)
+  touch_tree(tab, edit twin, jackalberry, 4)
+  tab.tap("The alpha goes with the waterberry")
+  record_five_runs(tab)
+  expect tab.texts(css(".record tbody tr:first-child td")) == ["90°", "2", "13", "35 paces"]
+  expect faults_at(tab, 390, 760) == [] and card_is_whole(tab)
+
+  // Stop brings back the buttons, so the card is now at its tallest, and the view has to move.
+  tab.tap("Stop")
+  wait(500ms)
+  twin.grant(:go)
+  twin.camera.center = Vec2.zero()
+  looking.frame_as_the_page_does(tab, edit twin)
+  looking.skip(tab, 500ms)
+  expect faults_at(tab, 390, 760) == [] and card_is_whole(tab) and twin.camera.zoom > 1.4
+
+  home = twin.world.troops[twin.watched].home
+  expect is_uncovered(tab, twin, home)
+  expect looking.hue_at(tab, twin.camera, home + vec2(17.5, 0)) == :white
+  for tree in [waterberry, jackalberry].map(number => twin.world.orchard.trees[number]) {
+    expect is_uncovered(tab, twin, tree.middle())
+    expect looking.hue_at(tab, twin.camera, tree.middle() - vec2(0, 12)) == :fruit(tree.species)
+  }
+
+  tab.set_gpu_drawing(false)
+  expect faults_while_staging(tab) == []
+}
+
+test "four parties with letters, and five lines, fit on a phone and leave room for the troop" {
+  set_time_limit(16m)
+  var (tab, twin) = open_to_stage()
+  for (tree, supporters) in [(jackalberry, 4), (167, 1), (115, 1), (147, 1)] {
+    touch_tree(tab, edit twin, Size(tree), supporters)
+  }
+
+  record_five_runs(tab)
+  expect tab.count(css(".tag")) == 4 and tab.count(css(".record td", text: "turned back")) >= 10
+  expect card_is_whole(tab) and faults_while_staging(tab) == []
 }

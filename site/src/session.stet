@@ -2,7 +2,7 @@
 // viewer can do is plain code that a test can call.
 import shading { Vec2 }
 import extra/gestures { Motion }
-import ./camera { Camera, zoom_for_a_troop }
+import ./camera { Area, Camera, zoom_for_a_troop }
 import ./choice { Limit }
 import ./compass
 import ./lineup { Change, Refusal }
@@ -41,6 +41,8 @@ pub data Session {
   outcome: Outcome? = none,
   refusal: Refusal? = none,  // Why the last thing that was asked of the staging wasn't done.
   wants_sweeping: Bool = false,
+  clearing: Area? = none,              // The part of the window that no panel covers.
+  keeps_debate_in_view: Bool = false,  // From Go, until the viewer moves the view.
 }
 
 pub fn Session.new(window: Vec2) -> Session {
@@ -83,8 +85,12 @@ fn middle_of_range(world: World, number: Size) -> Vec2 {
 }
 
 pub fn Session.grant(edit self, request: Request) {
+  if request is :move(_) | :zoom_by(_) | :aim_at_next_tree { @keeps_debate_in_view = false }
   match request {
-    :pick(_) => @refusal = none
+    :pick(tool) => {
+      @refusal = none
+      if tool == :stage { @show_staging() }
+    }
     :tap(tool, pixel) => @use_tool(tool, @camera.to_world(pixel))
     :move(motion) => @camera.follow(motion)
     :zoom_by(factor) => @camera.glide_to(@camera.center, @camera.final_zoom() * factor)
@@ -92,7 +98,10 @@ pub fn Session.grant(edit self, request: Request) {
     :sweep => @wants_sweeping = true
     :aim_at_next_tree => @aim_at_next_tree()
     :change(change) => @refusal = @world.change_line_up(change)
-    :go => @refusal = @world.go()
+    :go => {
+      @refusal = @world.go()
+      @keeps_debate_in_view = true
+    }
     :stop => {
       @world.stop()
       @refusal = none
@@ -115,8 +124,25 @@ fn Session.use_tool(edit self, tool: Tool, at: Vec2) {
       @watched = best_troop(@world, troop => troop.distance_from(at))
       @world.stage_in(@watched)
       @camera.glide_to(middle_of_range(@world, @watched), zoom_for_a_troop(@camera.window))
+      @keeps_debate_in_view = true
     }
   }
+}
+
+// The card grows when Stage is picked, and might hide the trees that are to be tapped.
+fn Session.show_staging(edit self) {
+  if @world.staging.is_on {
+    @keeps_debate_in_view = true
+  } else {
+    @keeps_debate_in_view = false
+    @frame(@usable_trees())
+  }
+}
+
+// Brings these trees and the watched rock out from under the panels.
+fn Session.frame(edit self, trees: [Tree]) {
+  clearing = @clearing else return
+  @camera.frame(trees.map(tree => tree.middle()) + [@world.troops[@watched].home], clearing)
 }
 
 // The trees that a line-up may use.
@@ -158,6 +184,11 @@ pub fn Session.tags(self) -> List<Tag> {
 }
 
 pub fn Session.advance(edit self, seconds: F32, pace: Pace) {
+  // The view holds still while a line-up is drawn up, so that no tree moves between two taps.
+  if @keeps_debate_in_view and @world.staging.has_begun() {
+    @frame(@world.staging.line_up.trees().map(tree => @world.orchard.trees[tree]))
+  }
+
   @camera.step(seconds)
   @world.animate(seconds)
   @world.advance(seconds * pace.speed)

@@ -334,3 +334,54 @@ test "the cross visits each standing tree in sight, clockwise, and then the firs
     eastern_jackalberry,
   ]
 }
+
+// ## Keeping the debate in view
+
+// What a phone's panels leave, with a card of this height.
+fn below_card(height: F32) -> Area {
+  Area { middle: vec2(195, (height + 570) / 2), size: vec2(366, 570 - height) }
+}
+
+// Whether the whole of a tree or a rock here is clear of the panels.
+fn Session.shows(self, at: Vec2) -> Bool {
+  clearing = @clearing else return false
+  spare = clearing.size / 2 - (@camera.to_window(at) - clearing.middle).abs()
+  min(spare.x, spare.y) >= 12 * @camera.zoom
+}
+
+test "on a phone, picking Stage shows any troop's rock and all of the trees that it may use" {
+  var session = Session { ..fresh_session(), clearing: below_card(260) }
+  session.camera.resize(vec2(390, 760))
+  for troop in copy session.world.troops {
+    session.tap(:watch, troop.home)
+    session.grant(:pick(:stage))
+    session.advance(3, :paused)
+    expect session.shows(troop.home) and session.camera.zoom > 1
+    expect session.usable_trees().all(tree => session.shows(tree.middle()))
+  }
+}
+
+test "from Go, the debate is kept out from under a growing card, until the viewer moves the view" {
+  var session = staged_session()
+  session.camera.resize(vec2(390, 760))
+  spots = [waterberry, jackalberry].map(tree => session.world.orchard.trees[tree].middle())
+  for height in [200, 300, 400] {
+    session.clearing = below_card(F32(height))
+    session.advance(3, :paused)
+    expect session.shows(session.troop().home) and spots.all(spot => session.shows(spot))
+  }
+
+  // It doesn't bob up and down as the live count comes and goes.
+  still = copy session.camera
+  session.clearing = below_card(370)
+  session.advance(3, :paused)
+  expect session.camera == still
+
+  session.grant(:zoom_by(4))
+  session.advance(3, :paused)
+  expect session.camera.zoom == still.zoom * 4
+
+  session.tap(:watch, session.troop().home)
+  session.advance(3, :paused)
+  expect session.shows(session.troop().home) and spots.all(spot => session.shows(spot))
+}

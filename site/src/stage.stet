@@ -4,6 +4,7 @@ import gpu
 import graphics
 import shading { Vec2, vec2 }
 import extra/gestures
+import ./camera { Area }
 import ./controls
 import ./draw/scene
 import ./draw/trails { Trails }
@@ -14,6 +15,7 @@ import ./watching { Program, Report }
 import ./world { Outcome, Totals }
 
 var screen: HTMLCanvasElement? = none
+var clearing: HTMLElement? = none
 var pointers = gestures.Pointers()
 var requests: List<Request> = []
 var tags: List<Tag> = []
@@ -60,6 +62,7 @@ task play {
     seconds = F32(min(now - last_frame, 250.0) / 1000.0)
     last_frame = now
     session.camera.resize(size_of(canvas))
+    session.clearing = @clearing.map(area_of)
     for request in replace(edit @requests, []) { session.grant(request) }
     publish(session)
     if @has_gpu != true { continue }
@@ -87,6 +90,17 @@ fn publish(session: Session) {
 
 fn size_of(canvas: HTMLCanvasElement) -> Vec2 {
   vec2(F32(max(canvas.client_width, 1)), F32(max(canvas.client_height, 1)))
+}
+
+fn area_of(element: HTMLElement) -> Area {
+  box = element.get_bounding_client_rect()
+  size = vec2(F32(box.width), F32(box.height))
+  Area { middle: vec2(F32(box.x), F32(box.y)) + size / 2, size }
+}
+
+// An empty box, which the style sheet fits into the room that the panels leave.
+pub view Clearing() {
+  <div class="clearing" on.mount={@clearing = element}></div>
 }
 
 pub view Stage() {

@@ -23,8 +23,9 @@ fn open_to_stage() -> (BrowserTab, Session) {
   tab.click("Pause")
   wait(600ms)
   tab.click("Stage")
-  wait(3s)
-  (tab, Session(vec2(1700, 1000)))
+  var twin = Session(vec2(1700, 1000))
+  looking.frame_as_the_page_does(tab, edit twin)
+  (tab, twin)
 }
 
 fn tap_tree(tab: BrowserTab, twin: Session, tree: Size, times: Int = 1) {
@@ -111,6 +112,9 @@ test "from Go to Stop the line-up is locked, and the card says what the troop is
   click(tab, "Go")
   expect tab.texts(css(".progress")) == ["Waiting for this journey to end."]
   expect tab.is_disabled("One more for the jackalberry")
+  expect tab.texts(role(:status)) == ["The debate runs again and again. Try another angle."]
+
+  // The view stays as it is, since nothing is hidden.
   tap_tree(tab, twin, waterberry)
   expect tab.texts(role(:status)) == ["The line-up is locked until you press Stop."]
 

@@ -153,6 +153,9 @@ pub fn Staging.step(
   }
 }
 
+// Whether this line-up is being run, or has been.
+pub fn Staging.has_begun(self) -> Bool { @is_on or @run is not none or @record.runs > 0 }
+
 pub fn Staging.progress(self, troop: Troop) -> Progress {
   if @run is not none {
     return if @is_on { :running(@record.runs + 1) } else { :stopping(@record.runs + 1) }

@@ -7,7 +7,7 @@ import ./watching { Mood, Program, Report }
 import ./world { Outcome, Totals }
 
 // What came of the last use of this tool, or else how to use it.
-pub fn status(tool: Tool, outcome: Outcome?) -> Text {
+pub fn status(tool: Tool, outcome: Outcome?, is_locked: Bool = false) -> Text {
   match (tool, outcome) {
     (:plant, some(:planted(species, 0))) =>
       "No troop can see that {species.name}. Try nearer a rock."
@@ -20,6 +20,7 @@ pub fn status(tool: Tool, outcome: Outcome?) -> Text {
     (:fell, some(:no_tree)) => "There's no tree there."
     (:fell, _) => "Tap a tree to fell it."
     (:watch, _) => "Tap a troop to follow how it decides."
+    (:stage, _) if is_locked => "The debate runs again and again. Try another angle."
     (:stage, _) => "Tap a ringed tree to add a supporter for it."
   }
 }
