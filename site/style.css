@@ -31,6 +31,7 @@ canvas:not(:focus-visible) + .aim { display: none; }
 .apology { position: fixed; top: 45%; left: 50%; translate: -50%; width: max-content; padding: 1rem 1.5rem; }
 
 dialog p { color: inherit; }
+dialog h3 { margin: 1rem 0 0; font-size: 1rem; }
 dialog h2:focus { outline: none; }
 .keys p { margin: 0 0 0.5rem; }
 

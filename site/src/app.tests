@@ -55,6 +55,10 @@ test "the help opens and closes" {
   tab.click("Help")
   expect tab.is_visible(css("h2", text: "How baboons decide"))
   expect tab.screen().contains("pick the direction with the most supporters")
+  for phrase in ["Pick Stage", "Press Go", "The record", "Stage a debate", "the next tree"] {
+    expect tab.has_text(role(:dialog), phrase)
+  }
+
   tab.click("Close")
   expect not tab.is_visible(css("h2", text: "How baboons decide"))
 }

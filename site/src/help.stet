@@ -21,10 +21,30 @@ pub view Help(on.close) {
       "else. A proposer who attracts nobody turns back."
     </p>
     <p>"Try changing the angle, sweeping the tracks away, and running fast forward."</p>
+    <p>
+      "When a follower picks a side, the card says what it kept and dropped, with their supporters "
+      "just then. Two trees of one fruit get letters, on the card and at the trees."
+    </p>
+    <h3>"Staging a debate"</h3>
+    <p>
+      "Pick Stage, and tap a ringed tree to add a supporter for it. On the card, - and + change a "
+      "party's number, and its crown puts the alpha in it or leaves the alpha undecided. There can "
+      "be four parties, and someone has to stay undecided."
+    </p>
+    <p>
+      "Press Go. Once the troop is home and those needed are hungry, they set out together, again "
+      "and again until you press Stop. The line-up is locked till then, but you can change the "
+      "angle. Felling one of its trees, or watching another troop, stops it too."
+    </p>
+    <p>
+      "The record has the last five runs, newest first: the angle, each party's final count, and "
+      "how far from the rock the first compromise broke. The single largest party wins a run. Any "
+      "change to the line-up clears the record."
+    </p>
     <div class="keys">
       <p>
         "Tab to the savanna, and a cross appears. The arrow keys roam, + and - zoom, and Enter or "
-        "Space plants, fells or watches at the cross."
+        "Space plants, fells, watches or adds a supporter at the cross."
       </p>
       <shortcuts.Sheet commands={controls.commands}/>
     </div>
