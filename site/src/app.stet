@@ -6,6 +6,7 @@ import ./controls { Controls }
 import ./council { Council }
 import ./help { Help }
 import ./stage { Clearing, Stage }
+import ./staging { Staging }
 import ./troop { Troop }
 import ./words
 import ./world { World }
@@ -19,6 +20,9 @@ claim never uses Council.back except [Troop.speak_for, troop.decide]
 claim never uses Council.withdraw except [troop.hope]
 claim never uses Council.dissolve except [Troop.forget]
 claim never uses Troop.forget except [World.fell]
+
+// A line-up sets out only as the staging has it.
+claim never uses Troop.stage except [Staging.step]
 
 view Page() {
   var keys = shortcuts.Listener()

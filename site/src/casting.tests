@@ -19,8 +19,7 @@ test "any line-up sets out exactly, whoever the alpha is, and nobody else propos
   var (troop, orchard) = hungry_troop()
   if is_upside_down { reverse_ranks(edit troop) }
   line_up = line_up_of(taps.map(tree => Size(tree)), alpha: alpha.map(tree => Size(tree)))
-  expect troop.is_ready_for(line_up)
-  troop.stage(line_up)
+  expect troop.stage(line_up)
 
   var events = List<Event>()
   while troop.phase is not :traveling { troop.step(edit orchard, 90, 0.1, edit events) }
@@ -33,7 +32,7 @@ test "any line-up sets out exactly, whoever the alpha is, and nobody else propos
 test "only those who don't have their tree in mind learn it, as their favorite" {
   var (troop, _) = hungry_troop()
   troop.baboons[4].known = [0, 1, 2, 4]
-  troop.stage(line_up_of([2, 2, 4, 4]))
+  expect troop.stage(line_up_of([2, 2, 4, 4]))
   memories = troop.baboons.map(baboon => baboon.known)
   expect memories[3] == [4, 0, 1, 2] and memories[4] == [4, 0, 1, 2]
   expect memories.count(known => known == [0, 1, 2]) == 10

@@ -45,11 +45,13 @@ fn move_members(
 
   claim identical(troop.phase, old troop.phase) and has_same_proposals(old troop, troop)
   claim knows_the_same(old troop, troop) and orchard.has_same_trees(old orchard)
+  claim troop.phase is :traveling or identical(troop.council, old troop.council)
 
   audiences = List.filled_by(troop.council.proposals.size, proposal => troop.audience(proposal))
   for member in 0..troop.baboons.size {
     invariant identical(troop.phase, old troop.phase) and has_same_proposals(old troop, troop)
     invariant knows_the_same(old troop, troop) and orchard.has_same_trees(old orchard)
+    invariant troop.phase is :traveling or identical(troop.council, old troop.council)
     invariant every later in member..troop.baboons.size { is_untouched(old troop, troop, later) }
     invariant every earlier in 0..member { gives_up_in_time(old troop, troop, earlier, seconds) }
     invariant every decide(decided, earlier) returned _ {

@@ -48,7 +48,18 @@ pub fn LineUp.roles(self, alpha: Size) -> List<Size?> {
   }
 
   var roles = List<Size?>()
-  for party in @parties {
+  for done, party in @parties {
+    invariant roles.size + Int(@parties[..done].any(earlier => @alpha == earlier.tree))
+      == @parties[..done].sum(earlier => Int(earlier.supporters))
+    invariant every role in roles {
+      any earlier in @parties[..done] { role == some(earlier.tree) }
+    }
+
+    invariant every earlier in @parties[..done] {
+      roles.count(role => role == some(earlier.tree)) + Int(@alpha == earlier.tree)
+        == earlier.supporters
+    }
+
     roles.grow_by(party.supporters - (if @alpha == party.tree { 1 } else { 0 }), party.tree)
   }
 

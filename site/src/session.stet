@@ -85,6 +85,9 @@ fn middle_of_range(world: World, number: Size) -> Vec2 {
 }
 
 pub fn Session.grant(edit self, request: Request) {
+  // The line-up and the record on the card stay those of the troop that it's about.
+  claim if old @watched == old @world.staged_troop { @watched == @world.staged_troop }
+
   if request is :move(_) | :zoom_by(_) | :aim_at_next_tree { @keeps_debate_in_view = false }
   match request {
     :pick(tool) => {

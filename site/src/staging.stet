@@ -51,6 +51,10 @@ pub spec fn Staging.is_in_step(self, troop: Troop, orchard: Orchard) -> Bool {
 pub fn Staging.change(edit self, change: Change, troop: Troop, orchard: Orchard) -> Refusal? {
   claim if old @is_on { result == :locked }
   claim if result is not none { identical(self, old self) }
+  claim every party in @line_up.parties {
+    (old @line_up).has(party.tree)
+      or (orchard.is_standing(party.tree) and troop.can_see(orchard.trees[party.tree].at))
+  }
 
   if @is_on { return :locked }
 
@@ -116,8 +120,16 @@ pub fn Staging.step(
 
   // A run begins only between Go and Stop, and the troop then begins no journey of its own.
   claim before Troop.stage(_, staged) { old @is_on and staged == old @line_up }
-  claim if old @run is none and @run is not none { Troop.stage called }
+  claim if old @run is none and @run is not none { Troop.stage returned true }
   claim before Troop.step(limit: angle, is_held: held) { angle == limit and held == old @is_on }
+
+  // A run stays under way, with its angle, until its journey ends.
+  claim match @run {
+    some(now) => now.angle == if old @run is some(was) { was.angle } else { some(limit) }
+    none => old @run is none or troop.phase is :resting
+  }
+
+  claim if Troop.stage returned true { @run is not none }
 
   // A line is added just when a run's journey ends, with each party's count at that moment.
   claim if old @run is some(run) and troop.phase is :resting {
@@ -128,10 +140,7 @@ pub fn Staging.step(
     @record == old @record
   }
 
-  if @is_on and troop.is_ready_for(@line_up) {
-    troop.stage(@line_up)
-    @run = Run { angle: limit }
-  }
+  if @is_on and troop.stage(@line_up) { @run = Run { angle: limit } }
 
   // The step that ends a journey forgets its counts.
   counts = troop.council.proposals.map(party => party.supporters)

@@ -169,6 +169,9 @@ pub fn Troop.step(
     every baboon in old @baboons { baboon.activity == :resting and baboon.weighing.is_empty() }
   }
 
+  // A staged line-up keeps its numbers until the undecided set out.
+  claim if old @phase is :staged(_) and @phase is :staged(_) { identical(@council, old @council) }
+
   // Nobody proposes while it's held at the rock, or adds to a staged line-up.
   claim if old @phase is :staged(_) | :traveling or (is_held and old @phase is :resting) {
     Troop.speak_for never called

@@ -182,6 +182,17 @@ pub data Program {
 }
 
 pub fn program_of(staging: Staging, troop: Troop, orchard: Orchard) -> Program {
+  // The card has the line-up and the record as they are.
+  claim result.entries.size == staging.line_up.parties.size
+    and every number, entry in result.entries {
+      staging.line_up.parties[number]
+          == StagedParty { tree: entry.tree, supporters: entry.supporters }
+        and entry.has_alpha == (staging.line_up.alpha == entry.tree)
+        and entry.wins == staging.record.wins[number]
+    }
+
+  claim result.lines == staging.record.lines and result.runs == staging.record.runs
+
   (line_up, record) = (staging.line_up, staging.record)
   listed = listed_trees(troop, staging)
   entries = List.filled_by(line_up.parties.size, number => {

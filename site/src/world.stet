@@ -76,6 +76,8 @@ fn World.step(edit self) {
 
   var events = List<Event>()
   for number, edit troop in @troops {
+    invariant if @staging.run is some(run) and run.angle is some(angle) { angle == @limit }
+
     if number == @staged_troop {
       @staging.step(edit troop, edit @orchard, @limit, step_seconds, edit events)
     } else {
