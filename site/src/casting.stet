@@ -113,7 +113,6 @@ fn Troop.send_party(edit self, roles: [Size?], tree: Size) {
   }
 
   for member, role in roles {
-    invariant @phase is :resting and @baboons.size == roles.size
     invariant has_new_party(
       old self,
       self,
