@@ -73,7 +73,7 @@ h1 { width: fit-content; margin: 0; font-size: 1.6rem; font-weight: 400; color: 
 .troop h2 { margin: 0; font-size: 1.05rem; font-weight: 400; color: #fbeed8; }
 .troop p { min-height: 2lh; margin: 0.2rem 0 0; color: #c5c3d6; font-variant-numeric: tabular-nums; }
 .troop ul { margin: 0.4rem 0 0; padding: 0; }
-.troop li { display: grid; grid-template-columns: 7rem 1fr auto; align-items: center; margin: 0; color: var(--party, var(--gold)); }
+.troop li { display: grid; grid-template-columns: 6.4rem 1fr auto; align-items: center; margin: 0; color: var(--party, var(--gold)); }
 .troop li > span { display: flex; align-items: center; gap: 0.3rem; }
 .troop li > .heads { gap: 2px; }
 .side-taken { margin-top: 0.3rem; color: #fbeed8; font-variant-numeric: tabular-nums; }

@@ -7,15 +7,13 @@ import ./watching { Program, Report }
 import ./words
 
 pub view Card(report: Report, program: Program) {
-  live is_staging = controls.tool == :stage or not program.entries.is_empty()
-
-  <aside class="troop glass" class.staging={@is_staging} aria-label="The watched troop">
+  <aside class="troop glass" class.staging={controls.is_staging} aria-label="The watched troop">
     <h2>"Watching a troop of {report.size}"</h2>
     // The live count comes last, since its height is always changing.
-    if @is_staging { <LineUpCard program={program}/> }
+    if controls.is_staging { <LineUpCard program={program}/> }
     if program.runs > 0 { <RecordCard program={program}/> }
     <section class="live" aria-label="The live count">
-      if @is_staging { <h3>"Now"</h3> }
+      if controls.is_staging { <h3>"Now"</h3> }
       <LiveCount report={report}/>
     </section>
   </aside>

@@ -13,6 +13,7 @@ pub var pace = Pace.normal
 pub var limit: Limit = world.usual_limit
 pub var shows_help = false
 
+pub live is_staging = @tool == :stage or stage.program?.entries.is_empty() == false
 live is_locked = stage.program?.is_locked == true
 
 pub type Order =

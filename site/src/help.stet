@@ -27,9 +27,9 @@ pub view Help(on.close) {
     </p>
     <h3>"Staging a debate"</h3>
     <p>
-      "Pick Stage, and tap a ringed tree to add a supporter for it. On the card, - and + change a "
-      "party's number, and its crown puts the alpha in it or leaves the alpha undecided. There can "
-      "be four parties, and someone has to stay undecided."
+      "Pick Stage, and tap a ringed tree to add a supporter for it. On the card, a party's buttons "
+      "add or remove one, and its crown puts the alpha in it or leaves the alpha undecided. There "
+      "can be four parties, and someone has to stay undecided."
     </p>
     <p>
       "Press Go. Once the troop is home and those needed are hungry, they set out together, again "

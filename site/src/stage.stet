@@ -62,7 +62,7 @@ task play {
     seconds = F32(min(now - last_frame, 250.0) / 1000.0)
     last_frame = now
     session.camera.resize(size_of(canvas))
-    session.clearing = @clearing.map(area_of)
+    if controls.is_staging { session.clearing = @clearing.map(area_of) }
     for request in replace(edit @requests, []) { session.grant(request) }
     publish(session)
     if @has_gpu != true { continue }
