@@ -8,7 +8,7 @@ A savanna at dusk, with 235 troops of baboons, drawn by WebGPU. Hungry baboons p
 - **Stage** a debate in the watched troop: draw up the parties yourself, press Go, and it runs again and again, with a line in the record for each run.
 - **Set the angle,** from 20° to 160°, and the forks move. Tracks fade in seven minutes of the world's time, or you can sweep them away.
 - Drag, scroll or pinch to go from one animal to the whole savanna. Pause, or run eight times as fast.
-- With a keyboard, Tab to the savanna, move it with the arrows, and press Enter to use the tool at the cross. `?` lists the keys.
+- With a keyboard, Tab to the savanna, move it with the arrows, and press Enter to use the tool at the cross. `n` puts the cross on each tree that can be staged in turn. `?` lists the keys.
 
 ```sh
 stet run     # serves it at http://127.0.0.1:8080
@@ -44,12 +44,13 @@ A *direction* is any group of the open proposals that a follower is weighing whi
 **Proved of the followers** (troop.stet and journey.stet):
 - The undecided set out weighing every proposal. Once one is up, it chooses at every step, and nothing but its own choice puts it in a party. Only that or a felling narrows what it's weighing. It goes by the set angle, and by the bearing and the true count of each open proposal that it's still weighing.
 - It keeps one of the directions with the most supporters, whatever anyone's rank, and steers by the middle course through it. Later choices are among what it kept, so forks branch.
+- Any side that the card tells of is one that a follower could keep, set against all the rest that it was weighing, with their true counts at that moment.
 - It joins a party only when its direction has no other, or it's within three paces of all their trees, and then it joins the largest. If every proposal that it was weighing has ended, it goes home.
 - Whoever leads, marches or feeds is counted in a party, and whoever is still choosing or turning back is counted in none. The report that the card shows has those counts.
 - That report has the troop looking for fruit, or on its way home, only when more than half of it is. If it gives the number who are feeding instead, that number is right.
 
 **Proved of the proposers:**
-- Only hungry baboons propose, and only trees that they remember, and the page has no other way to make a proposal. Nobody remembers a felled tree, and no tree is proposed twice in one debate.
+- Staged or not, only hungry baboons propose, and only trees that they remember, and the page has no other way to make a proposal. Nobody remembers a felled tree, and no tree is proposed twice in one debate.
 - A proposer who attracts nobody turns back. It leads for as long as anyone is weighing its proposal, then takes a last look of a fixed length, and turns back unless someone has joined it by then. On a journey, nobody leaves a party in any other way, unless its tree is felled.
 - Nobody marches or eats alone, that is, in a party of one. A straggler may still be far behind its party.
 
@@ -60,7 +61,14 @@ A *direction* is any group of the open proposals that a follower is weighing whi
 - Other followers drop that proposal and keep the rest, or go home if it was their last. It changes nobody else's activity, so those who have started home carry on.
 
 **Proved of memory** (baboon.stet and troop.stet):
-- Only felling a tree makes a baboon lose it for good, and a journey teaches it none. Of the trees that it knows, it has three in mind, or all of them if they're fewer.
+- Only felling a tree makes a baboon lose it for good, and a journey teaches it none but the one that it's staged to set out for. Of the trees that it knows, it has three in mind, or all of them if they're fewer.
+
+**Proved of staging** (lineup.stet, casting.stet, staging.stet, record.stet and world.stet):
+- A line-up has at most four parties, each with a standing tree of its own and at least one supporter, and it leaves someone undecided. A supporter for a usable tree is refused only by those limits, or between Go and Stop, and a refusal changes nothing.
+- A staged run walks off with exactly the line-up's trees and numbers, and the alpha where it was put, or not at all. It begins only between Go and Stop, when the troop begins no journey of its own. Nobody else proposes, and only a felling changes those numbers before the undecided set out.
+- Any change to the line-up, a felling's included, stops the staging, clears the record and leaves out a run that's under way. Stop, Go and the angle keep the record.
+- A line is added just when a run of the present line-up ends, with each party's count at that moment. It gives an angle only if that was the set angle throughout.
+- The record keeps the last five lines, newest first, and a party wins a run exactly when it's larger than every other. The card is given that line-up and that record.
 
 **Where the proofs stop.** They're about what an animal decides and which activity it's in, and not about where its feet go. They take the measuring of a bearing as given, and they're about single steps, so they don't say that anyone ever gets up or arrives. They cover calls that return, and don't rule out a panic. Indexes and ranges that the compiler couldn't prove, such as a proposal's tree being in the orchard, are checked at run time.
 
@@ -71,11 +79,13 @@ A *direction* is any group of the open proposals that a follower is weighing whi
 - Hungry baboons do propose, and journeys end, on generated layouts of trees, at any angle, and with the angle changed and trees planted or felled along the way.
 - The dashed curve. On generated layouts of up to five trees, it runs only where they just fill the set angle, and the middle course meets it there.
 - A party whose tree is felled stands still and proposes nothing for the rest of a muster, and goes home if nothing is open. The felling leaves no dot and no line of sight, and adds to neither total.
-- Which three trees are in mind, and in what order, against a slow model. Planting some trees and then felling just those leaves every baboon remembering the same ones, with any journeys in between.
+- Which three trees are in mind, and in what order, against a slow model. Planting some trees and then felling just those leaves every baboon remembering the same ones, with any unstaged journeys in between.
+- That staged runs do set out, again and again, and that a line-up changes nobody's path until Go. Which trees are in sight, that a learned tree becomes the favorite, where the first compromise broke, and what watching another troop does. A model keeps its own record while a random viewer changes the line-up, the angle, the trees and the troop.
+- Which side the card tells of, and that two trees on the card never have the same name.
 - Planting, finding the tree to fell, fruit, the totals, the camera and the page's words. Each tool does the same by keyboard as by mouse.
-- The picture. Tests look in it for the ground, rocks, trees, baboons, each kind of track and its glow, dots, ripples, the wedge, the breaking curve, the lines of sight and the ring around the watched rock, which is at least 24 pixels across from the closest zoom to the farthest. They watch tracks fade, and check that faded ones are let go.
+- The picture. Tests look in it for the ground, rocks, trees, baboons, each kind of track and its glow, dots, ripples, the wedge, the breaking curve, the lines of sight, Stage's rings and the ring around the watched rock, which is at least 24 pixels across from the closest zoom to the farthest. They watch tracks fade, and check that faded ones are let go.
 - The totals, the legend and the status line have a contrast of at least 7 to 1 over anything, going by the colors in the style sheet.
-- The phone layout, in Chromium with a touch screen, at twelve sizes from 320 pixels wide. With three parties on the card or six, no panel is cut off or covers another, and the help opens at its beginning. A card with too little room scrolls.
+- The phone layout, in Chromium with a touch screen, at twelve sizes from 320 pixels wide. With three parties on the card or six, no panel is cut off or covers another, and the help opens at its beginning. A card with too little room scrolls. With a line-up and five lines, the panels leave at least 120 pixels each way for the debate, and at 390 by 760 the whole card shows.
 
 A test pins where everyone walks while nothing is felled, so a change that's meant to alter that needs a new number in world.tests.
 
@@ -93,7 +103,16 @@ The page has been run only on a software GPU, and never on a real phone.
 - Followers meander a little and keep together. The way home leaves no track. A sweep spares the last few paces behind each walker.
 - If the browser takes its GPU away, the world waits until it's back and then carries on, but its tracks are lost.
 
-## The code
-It's in site/src. Start with choice.stet and council.stet. troop.stet acts those rules out, with journey.stet as a part of it, so that no other module can change a troop and break its claims. The claims at the top of app.stet keep all code from going around those rules. world.stet holds the troops and the trees. session.stet adds the viewer, and stage.stet runs it on the page. The shaders are in draw/, beginning at scene.stet. There are no images, since each shape is cut from a quad.
+## Where the staging ticket was silent
+- A staged run begins when its parties walk off. They look back for the usual three seconds before the undecided follow.
+- The same animals take the same parts in every run, so only they learn a new tree, and the troop waits for just them to be hungry.
+- Any change of the angle in a run makes it "changed", even one that's undone in a pause. Putting the alpha where it already is doesn't change the line-up.
+- Followers reach a fork in a rush, so the card gives the first one's numbers, and not those of the others who make the same choice on its heels. The sentence stays until another choice is made or everyone is home. Dropped parties are counted one by one.
+- A tree's letter is its place among those of its fruit that the troop has ever had in sight. It keeps that letter, so the card may have B and D without A. A stump shows no letter.
+- Picking Stage brings the rock and the ringed trees out from under the panels. From Go, the view keeps the rock and the line-up's trees clear of them until you move it yourself, and picking Stage again brings them back.
+- On a short screen, the title and the legend give way to the line-up. On the smallest phones, the card has to be scrolled to see the live count below five lines.
 
-The page uses Stet's look, icons, dialog, tooltips, shortcuts, extra/gestures and the buttons of extra/zoomable. It leaves out Zoomable's frame, which enlarges markup, because this canvas has to be drawn afresh at each zoom.
+## The code
+It's in site/src. Start with choice.stet and council.stet. troop.stet acts those rules out, with journey.stet and casting.stet as parts of it, so that no other module can change a troop and break its claims. The claims at the top of app.stet keep all code from going around those rules. staging.stet runs a line-up in one troop and keeps its record. world.stet holds the troops, the trees and the staging. session.stet adds the viewer, and stage.stet runs it on the page. The shaders are in draw/, beginning at scene.stet. There are no images, since each shape is cut from a quad.
+
+The page uses Stet's look, icons, dialog, tooltips, shortcuts, extra/gestures, extra/data_table for the record, and the buttons of extra/zoomable. It leaves out Zoomable's frame, which enlarges markup, because this canvas has to be drawn afresh at each zoom.

@@ -31,6 +31,12 @@ pub type Staging {
   }
   // Nothing else clears the record, and only the troop's own steps add to it.
   claim every method except [step] { @line_up != old @line_up or @record == old @record }
+  // Only they begin a run, too, and a run's angle may be lost but is never replaced.
+  claim every method except [step] {
+    if @run is some(now) {
+      old @run is some(was) and (now.angle is none or now.angle == was.angle)
+    }
+  }
 
 pub fn Staging.new(members: Size) -> Staging {
   Staging { line_up: LineUp(members), record: Record(0) }
