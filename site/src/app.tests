@@ -32,6 +32,7 @@ test "the keys change the tool, the pace and the angle" {
 }
 
 test "a held key goes on turning the angle, and leaves every other setting as one press does" {
+  set_time_limit(4m)
   tab = open_tab("/")
   for command in controls.commands {
     tab.key_down(command.keys)

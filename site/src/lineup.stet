@@ -76,9 +76,12 @@ spec fn only_recounted(before: LineUp, after: LineUp, tree: Size, change: Int) -
     and every party in after.parties { party.tree == tree or before.parties.has(party) }
 }
 
+pub spec fn LineUp.has_room_for(self, tree: Size) -> Bool {
+  (@has(tree) or @parties.size < 4) and @needed() + 1 < @members
+}
+
 pub fn LineUp.add(edit self, tree: Size) -> Refusal? {
-  spec has_room = old @has(tree) or old @parties.size < 4
-  claim (result is none) == (has_room and old @needed() + 1 < @members)
+  claim (result is none) == old @has_room_for(tree)
   claim if result is none {
     only_recounted(old self, self, tree, 1) and @alpha == old @alpha
   }

@@ -29,6 +29,7 @@ pub type Staging {
   claim every method {
     @line_up == old @line_up or (@record.runs == 0 and @run is none and not @is_on)
   }
+  claim every method except [change, forget, adopt] { @line_up == old @line_up }
   // Nothing else clears the record, and only the troop's own steps add to it.
   claim every method except [step] { @line_up != old @line_up or @record == old @record }
   // Only they begin a run, too, and a run's angle may be lost but is never replaced.
@@ -57,6 +58,12 @@ pub spec fn Staging.is_in_step(self, troop: Troop, orchard: Orchard) -> Bool {
 pub fn Staging.change(edit self, change: Change, troop: Troop, orchard: Orchard) -> Refusal? {
   claim if old @is_on { result == :locked }
   claim if result is not none { identical(self, old self) }
+  claim if change is :add(tree)
+      and orchard.is_standing(tree)
+      and troop.can_see(orchard.trees[tree].at) {
+    (result is none) == (not old @is_on and (old @line_up).has_room_for(tree))
+  }
+
   claim every party in @line_up.parties {
     (old @line_up).has(party.tree)
       or (orchard.is_standing(party.tree) and troop.can_see(orchard.trees[party.tree].at))
