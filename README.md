@@ -6,6 +6,7 @@ A savanna at dusk, with 235 troops of baboons, drawn by WebGPU. Hungry baboons p
 - A baboon has at most three trees in mind, and a new one pushes out its least favorite. When one of the three is felled, it recalls the standing tree that it lost most recently, as its least favorite. So you can try out a layout and undo it.
 - **Watch** a troop to see its votes, its lines of sight, and the dashed curve where its compromise will break. A white ring marks its rock at every zoom.
 - **Stage** a debate in the watched troop: draw up the parties yourself, press Go, and it runs again and again, with a line in the record for each run.
+- **Call home** cuts the watched troop's journey short. It's on the card, and its key is `c`.
 - **Set the angle,** from 20° to 160°, and the forks move. Tracks fade in seven minutes of the world's time, or you can sweep them away.
 - Drag, scroll or pinch to go from one animal to the whole savanna. Pause, or run eight times as fast.
 - With a keyboard, Tab to the savanna, move it with the arrows, and press Enter to use the tool at the cross. `n` puts the cross on each tree that can be staged in turn. `?` lists the keys.
@@ -23,6 +24,12 @@ stet prove   # proves the claims
 - Felling a tree of the line-up removes that party and stops the staging. Watching another troop stops it, and clears the line-up.
 - **The record** gets a line when everyone is home: the angle or "changed", each party's final count or "turned back", and how far from the rock the first compromise broke. It shows the last five, and counts all the runs and each party's wins. The single largest party wins, and nobody does if the largest are level. Any change to the line-up clears the record, and leaves out a run that's under way.
 - **On every journey,** staged or not, two trees of one fruit on the card get letters, which are shown at the trees too. When a follower picks a side, the card says what it kept and dropped, with their supporters just then.
+
+## Calling a troop home
+
+- **A call** reaches only the watched troop, on any journey, from the first proposal until everyone is home. It works with any tool in hand, and in a pause. While the troop is resting, or has been called already, the button can't be pressed and the key does nothing.
+- Every proposal ends, and every member trots straight to its place at the rock, or stays there. Whoever hasn't eaten goes without. The call changes nobody's hunger or memory, and adds to neither total. The way home leaves no track and no dot.
+- Until the last one is back, none of the troop proposes, picks a side or takes fruit, and the live count says only "They've been called home." The troop then carries on as after any journey.
 
 ## The rules
 
@@ -111,6 +118,11 @@ The page has been run only on a software GPU, and never on a real phone.
 - A tree's letter is its place among those of its fruit that the troop has ever had in sight. It keeps that letter, so the card may have B and D without A. A stump shows no letter.
 - Picking Stage brings the rock and the ringed trees out from under the panels. From Go, the view keeps the rock and the line-up's trees clear of them until you move it yourself, and picking Stage again brings them back.
 - On a short screen, the title and the legend give way to the line-up. On the smallest phones, the card has to be scrolled to see the live count below five lines.
+
+## Where the ticket for calling was silent
+- A staged run that's called home gets no line and no win, since the record holds only finished runs. That's so even if everyone had eaten. The call keeps the line-up and the earlier lines, and doesn't stop the staging, so the next run has the same number.
+- Those who learned a tree in order to set out on a staged run still know it after a call.
+- The tracks that led out stay on the ground, and end where each animal was when it was called.
 
 ## The code
 It's in site/src. Start with choice.stet and council.stet. troop.stet acts those rules out, with journey.stet and casting.stet as parts of it, so that no other module can change a troop and break its claims. The claims at the top of app.stet keep all code from going around those rules. staging.stet runs a line-up in one troop and keeps its record. world.stet holds the troops, the trees and the staging. session.stet adds the viewer, and stage.stet runs it on the page. The shaders are in draw/, beginning at scene.stet. There are no images, since each shape is cut from a quad.
