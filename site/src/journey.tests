@@ -571,3 +571,89 @@ test "whenever trees are felled, nobody heeds a stump, no other party loses anyo
 
   expect trial.troop.phase is :resting
 }
+
+// ## Calling
+
+fn Trial.step(edit self) { @troop.step(edit @orchard, @limit, 0.1, edit @events) }
+
+fn paces_from_its_place(baboon: Baboon) -> F32 { (baboon.at - baboon.seat).length() }
+
+test "a proposer who's called in its last look goes straight to the rock, and doesn't turn back" {
+  var trial = trial_of([north, south, south])
+  trial.run_until(troop => troop.baboons[0].activity == :hoping and troop.baboons[0].busy_for > 1.4)
+  (from, events) = (copy trial.troop.baboons[0].at, copy trial.events)
+  expect trial.troop.call_home() and not events.has(:turned_back)
+
+  way_home = (trial.troop.baboons[0].seat - from).normalize_or_zero()
+  trial.run_until(troop => {
+    expect (troop.baboons[0].at - from).cross(way_home).abs() < 0.1
+    troop.phase is :resting
+  }, seconds: 9)
+
+  expect trial.events == events and paces_from_its_place(trial.troop.baboons[0]) < 2
+}
+
+test "a party that's at a loss in the muster can be called home" {
+  var trial = muster_of([north, north, north])
+  trial.fell(north)
+  expect trial.troop.call_home()
+  trial.run_until(troop => troop.phase is :resting, seconds: 3)
+  expect trial.troop.baboons.all(baboon => paces_from_its_place(baboon) < 2)
+}
+
+test "a troop can be called from its first proposal until the last one is back" {
+  var trial = Trial { ..trial_of([]), troop: Troop(vec2(0, 0), 12, 7) }
+  trial.troop.teach(0, north)
+  trial.run_until(troop => {
+    expect troop.can_be_called() == not troop.council.proposals.is_empty()
+    troop.can_be_called()
+  })
+
+  trial.run_until(troop => not troop.can_be_called())
+  expect trial.fruit_eaten() == [12, 0]
+  expect trial.troop.baboons.all(baboon => paces_from_its_place(baboon) < 2)
+
+  home = copy trial.troop
+  expect not trial.troop.call_home() and trial.troop == home
+}
+
+test "whenever a troop is called, all trot home, and nothing else happens till they're there" (
+  spots: Spots,
+  speakers: Speakers,
+  limit: Limit,
+  steps: u8,
+) {
+  var trial = Trial { ..trial_on(spots, [], limit), troop: Troop(vec2(0, 0), 12, 7) }
+  for member, tree in speakers { trial.troop.speak_for(member, 2 + tree % spots.size) }
+
+  // They're hungry, and know where to go, so only the call keeps them from proposing.
+  for edit baboon in trial.troop.baboons { (baboon.hunger, baboon.known) = (1, [north, south]) }
+  for _ in 0..steps { trial.step() }
+  before = copy trial
+  if not trial.troop.call_home() {
+    expect trial == before and before.troop.baboons.all(baboon => baboon.activity == :resting)
+    return
+  }
+
+  // A trot is 13 paces a second, and it takes a moment to turn round and to stop.
+  var seconds_left: F32 = 3
+  for member, was in before.troop.baboons {
+    now = trial.troop.baboons[member]
+    expect (now.at, now.velocity, now.hunger) == (was.at, was.velocity, was.hunger)
+    seconds_left = max(seconds_left, 3 + paces_from_its_place(was) / 13)
+  }
+
+  while trial.troop.phase is not :resting {
+    expect seconds_left > 0 and not trial.troop.call_home()
+    trial.step()
+    seconds_left -= 0.1
+    expect trial.tally() == [] and trial.troop.side is none
+    expect trial.orchard == before.orchard and trial.events == before.events
+  }
+
+  for member, was in before.troop.baboons {
+    now = trial.troop.baboons[member]
+    expect paces_from_its_place(now) < 4 and now.known == was.known and now.hunger >= was.hunger
+    if was.activity == :resting { expect (now.at - was.at).length() < 0.5 }
+  }
+}

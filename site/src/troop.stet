@@ -24,7 +24,13 @@ pub const news_seconds: F32 = 1.5
 pub data Side { kept: List<Pull>, dropped: List<Pull> }
 
 // `staged` is a muster in which the parties are the viewer's, and nobody else may speak.
-pub type Phase = resting | mustering(seconds_left: F32) | staged(seconds_left: F32) | traveling
+// `called` lasts from the viewer's call until everyone is home.
+pub type Phase =
+  | resting
+  | mustering(seconds_left: F32)
+  | staged(seconds_left: F32)
+  | traveling
+  | called
 
 // A member is known, here and in the council, by its place in `baboons`.
 pub type Troop {
@@ -79,7 +85,7 @@ pub type Troop {
     }
   }
   // Nobody follows, or gives up, until everyone has had the chance to speak.
-  claim if @phase is not :traveling {
+  claim if @phase is not :traveling | :called {
     (every baboon in @baboons {
       baboon.activity is :resting | :leading | :at_a_loss and baboon.weighing.is_empty()
     }) and every proposal in @council.proposals { not proposal.is_withdrawn }
@@ -192,15 +198,35 @@ pub fn Troop.step(
     } else {
       @set_out()
     }
-    :traveling => if @baboons.all(
-      baboon => baboon.activity == :resting and baboon.weighing.is_empty()
-    ) {
+    :traveling | :called => if @is_all_home() {
       (@phase, @council, @side) = (:resting, Council(@baboons.size), none)
     }
   }
 
   @since_side_taken += seconds
   move_members(edit self, edit orchard, limit, seconds, edit events)
+}
+
+// One who has yet to get up and follow isn't home from this journey.
+fn Troop.is_all_home(self) -> Bool {
+  @baboons.all(baboon => baboon.activity == :resting and baboon.weighing.is_empty())
+}
+
+// This goes by the animals, since the phase changes only a step after the last one is back.
+pub fn Troop.can_be_called(self) -> Bool { @phase is not :called and not @is_all_home() }
+
+// Ends the journey's proposals, and sends everyone back to the rock. Returns false, and changes
+// nothing, if the troop is resting or has been called already.
+pub fn Troop.call_home(edit self) -> Bool {
+  if not @can_be_called() { return false }
+
+  for edit baboon in @baboons {
+    baboon.weighing.clear()
+    if baboon.activity != :resting { baboon.begin(:going_home) }
+  }
+
+  (@phase, @council, @side) = (:called, Council(@baboons.size), none)
+  true
 }
 
 // Only every other member notices a new tree, so the troop has something to disagree about.
@@ -304,7 +330,7 @@ spec fn proposes_from_memory(before: Troop, after: Troop) -> Bool {
 
 // `readiness` is the chance that a very hungry member speaks up.
 fn Troop.invite_proposals(edit self, readiness: F32) {
-  proved require @phase is not :traveling and @has_forgotten_the_felled()
+  proved require @phase is not :traveling | :called and @has_forgotten_the_felled()
   claim identical(@phase, old @phase) and knows_the_same(old self, self)
   claim proposes_from_memory(old self, self)
 
@@ -322,7 +348,7 @@ fn Troop.invite_proposals(edit self, readiness: F32) {
 
 // The member walks off toward a tree. If that tree has been proposed already, it joins that party.
 pub fn Troop.speak_for(edit self, member: Size, tree: Size) {
-  proved require @phase is not :traveling
+  proved require @phase is not :traveling | :called
 
   // Only hungry baboons propose, and only trees that they remember.
   proved require member < @baboons.size and @baboons[member].remembered().has(tree)
@@ -349,7 +375,7 @@ pub fn Troop.speak_for(edit self, member: Size, tree: Size) {
 
 // Everyone who's in no party begins to weigh all of the proposals.
 pub fn Troop.set_out(edit self) {
-  proved require @phase is not :traveling
+  proved require @phase is not :traveling | :called
   claim @phase is :traveling
     and identical(@council, old @council)
     and knows_the_same(old self, self)
