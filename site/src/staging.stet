@@ -112,6 +112,9 @@ pub fn Staging.go(edit self) -> Refusal? {
 
 pub fn Staging.stop(edit self) { @is_on = false }
 
+// The troop has been called home. The record is only for finished runs, so this one gets no line.
+pub fn Staging.abandon_run(edit self) { @run = none }
+
 // The viewer has set the angle.
 pub fn Staging.note_angle(edit self, limit: Limit) {
   if edit @run is some(run) and run.angle != limit { run.angle = none }

@@ -86,7 +86,7 @@ fn World.step(edit self) {
   }
 
   for event in events { @note(event) }
-  @lay_tracks()
+  for troop in 0..@troops.size { @lay_tracks(troop) }
 }
 
 fn World.note(edit self, event: Event) {
@@ -110,6 +110,14 @@ pub fn World.animate(edit self, seconds: F32) {
 pub fn World.set_limit(edit self, limit: Limit) {
   @limit = limit
   @staging.note_angle(limit)
+}
+
+pub fn World.call_home(edit self, troop: Size) {
+  if not @troops[troop].call_home() { return }
+  if troop == @staged_troop { @staging.abandon_run() }
+
+  // Otherwise each track would run on for the first step of the way home.
+  @lay_tracks(troop)
 }
 
 // ## Staging
@@ -181,12 +189,11 @@ pub fn World.fell(edit self, at: Vec2, reach: F32) -> Outcome {
 
 // ## Tracks
 
-fn World.lay_tracks(edit self) {
-  for number, troop in @troops {
-    for member, edit pen in @pens[number] {
-      ink = tracks.ink_of(troop, member, @orchard)
-      if pen.follow(troop.baboons[member], ink) is some(mark) { @marks.push(mark) }
-    }
+fn World.lay_tracks(edit self, number: Size) {
+  troop = @troops[number]
+  for member, edit pen in @pens[number] {
+    ink = tracks.ink_of(troop, member, @orchard)
+    if pen.follow(troop.baboons[member], ink) is some(mark) { @marks.push(mark) }
   }
 }
 

@@ -1,3 +1,4 @@
+import ./baboon { Activity }
 import ./dice { Dice }
 import ./record { Line }
 import ./troop { reverse_ranks }
@@ -221,6 +222,24 @@ test "while nothing is felled, everyone walks just as they always have" {
   expect world.fingerprint() == 315_606_525
 }
 
+// ## Calling
+
+test "the tracks end where the call found each animal, and the way home adds no mark or count" {
+  var world = small_world()
+  world.troops.truncate(1)
+  activity = each(Activity.leading, :compromising, :hoping, :turning_back, :marching, :feeding)
+  while not world.troops[0].baboons.any(baboon => baboon.activity == activity) { world.step() }
+  _ = world.take_marks()
+  (totals, being_laid) = (copy world.totals, world.unfinished_marks())
+
+  world.call_home(0)
+  expect world.take_marks() == being_laid and not being_laid.is_empty()
+  while world.troops[0].phase is :called {
+    world.step()
+    expect world.take_marks() == [] and world.unfinished_marks() == [] and world.totals == totals
+  }
+}
+
 // ## Staging
 
 test "until Go is pressed, a line-up changes nobody's path" {
@@ -242,7 +261,7 @@ fn World.meddle(edit self, edit dice: Dice) {
   spot = home + shading.direction(dice.between(0, 6.3)) * dice.between(12, 140)
   trees = @staging.line_up.trees()
   party = trees.get(dice.below(trees.size + 1))
-  match dice.below(40) {
+  match dice.below(42) {
     0 => @stage_in(dice.below(2))
     1..=2 => _ = @fell(spot, 60)
     3..=5 => _ = @plant(spot)
@@ -251,6 +270,7 @@ fn World.meddle(edit self, edit dice: Dice) {
     12..=17 => _ = @go()
     18..=21 => _ = @change_line_up(:put_alpha(party))
     22..=24 => if party is some(tree) { _ = @change_line_up(:remove(tree)) }
+    25..=26 => @call_home(dice.below(2))
     else => if @orchard.nearest(spot, 80) is some(tree) { _ = @change_line_up(:add(tree)) }
   }
 }
@@ -259,7 +279,7 @@ fn World.meddle(edit self, edit dice: Dice) {
 test "whatever the viewer does, runs set out as drawn up, and the record is what was seen" {
   var world = small_world(), dice = Dice(each(0..6))
   world.troops.truncate(2)
-  var seen = List<Line>(), under_way: Line? = none, most_runs = 0
+  var seen = List<Line>(), under_way: Line? = none, most_runs = 0, runs_called = 0
   for _ in 0..40_000 {
     (number, line_up, limit) =
       (copy world.staged_troop, copy world.staging.line_up, copy world.limit)
@@ -270,6 +290,7 @@ test "whatever the viewer does, runs set out as drawn up, and the record is what
         expect not world.staging.is_on
       }
 
+      if world.troops[number].phase is :called and under_way.take() is not none { runs_called += 1 }
       if limit != world.limit and edit under_way is some(line) { line.angle = none }
       continue
     }
@@ -284,7 +305,11 @@ test "whatever the viewer does, runs set out as drawn up, and the record is what
     }
 
     dots = world.take_marks().filter(mark => mark.ink == :parting).map(mark => mark.to)
-    var line = under_way else continue
+    var line = under_way else {
+      expect world.staging.record.runs == seen.size
+      continue
+    }
+
     if troop.phase is :staged(_) {
       expect troop.proposed_trees() == line_up.trees() and troop.destination(0) == line_up.alpha
       expect counts == line_up.parties.map(party => party.supporters)
@@ -302,7 +327,7 @@ test "whatever the viewer does, runs set out as drawn up, and the record is what
     most_runs = max(most_runs, seen.size)
   }
 
-  expect most_runs >= 3 and world.staging.record.runs == seen.size
+  expect most_runs >= 3 and runs_called > 0 and world.staging.record.runs == seen.size
 }
 
 fn supporters_of(troop: Troop, tree: Size) -> Size {
