@@ -33,6 +33,7 @@ pub type Request =
   | change(Change)
   | go
   | stop
+  | call_home
 
 pub data Session {
   world: World,
@@ -109,6 +110,7 @@ pub fn Session.grant(edit self, request: Request) {
       @world.stop()
       @refusal = none
     }
+    :call_home => @world.call_home(@watched)
   }
 }
 

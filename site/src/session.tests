@@ -1,5 +1,7 @@
 import shading { vec2 }
+import ./baboon { Activity }
 import ./record { Line, Record }
+import ./words
 
 fn Session.tap(edit self, tool: Tool, at: Vec2) { @grant(:tap(tool, @camera.to_window(at))) }
 
@@ -333,6 +335,188 @@ test "the cross visits each standing tree in sight, clockwise, and then the firs
     167,
     eastern_jackalberry,
   ]
+}
+
+// ## Calling
+
+// The opening scene, this many seconds on.
+fn session_at(seconds: F32) -> Session {
+  var session = Session(vec2(1280, 800))
+  session.advance(seconds, :normal)
+  session
+}
+
+fn Session.count_of(self, activity: Activity) -> Size {
+  @troop().baboons.count(baboon => baboon.activity == activity)
+}
+
+fn places_of(troop: Troop) -> List<Vec2> { troop.baboons.map(baboon => baboon.at) }
+
+fn Session.crops(self) -> List<Int> {
+  [waterberry, jackalberry, sourplum].map(tree => Int(@world.orchard.trees[tree].fruit))
+}
+
+// Goes on until the called troop is home, which has to be within this many seconds.
+fn Session.walk_home(edit self, within: Int) {
+  for _ in 0..within * 10 {
+    if @troop().phase is :resting { break }
+
+    report = @report()
+    expect words.mood(report.mood) == "They've been called home." and not report.can_be_called
+    expect report.parties == [] and report.side is none
+    expect watching.dilemma_of(@troop(), @world.orchard) is none
+    @advance(0.1, :normal)
+  }
+
+  expect @troop().phase is :resting
+  expect @troop().baboons.all(baboon => (baboon.at - @troop().home - baboon.seat).length() < 3)
+}
+
+test "called at once, the opening troop is home in three seconds, and in time proposes again" {
+  var session = session_at(0)
+  expect session.tally() == [2, 5, 3] and session.report().undecided == 5
+  sitters = session.troop().baboons.filter(baboon => baboon.activity == :resting)
+  expect not sitters.is_empty() and session.report().can_be_called
+
+  session.grant(:call_home)
+  session.walk_home(3)
+  expect sitters.all(was => (session.troop().baboons[was.rank].at - was.at).length() < 0.01)
+  expect session.troop().baboons.all(baboon => baboon.hunger > 0.5)
+  expect session.comes_to(:mustering) and session.report().can_be_called
+}
+
+test "a call in a pause moves nobody till it ends, and a second one or another troop is unaffected" {
+  set_time_limit(2m)
+  var session = session_at(5)
+  var uncalled = copy session
+  expect session.report().undecided == 5
+  session.grant(:call_home)
+  session.advance(3, :paused)
+  expect session.report().mood == :called and session.world.totals == uncalled.world.totals
+  expect session.troop().baboons.map(baboon => baboon.was_at(session.world.lag))
+    == uncalled.troop().baboons.map(baboon => baboon.was_at(uncalled.world.lag))
+
+  session.advance(1, :normal)
+  on_the_way = copy session
+  session.grant(:call_home)
+  expect session == on_the_way
+  session.walk_home(4)
+
+  session.run_until(now => now.world.time >= 160)
+  uncalled.run_until(now => now.world.time >= 160)
+  for number, troop in session.world.troops {
+    expect (troop == uncalled.world.troops[number]) == (number != session.watched)
+  }
+}
+
+test "twelve who are called while they look for fruit go without, and keep their favorites" {
+  var session = session_at(17)
+  before = copy session.troop().baboons
+  expect session.count_of(:feeding) == 12 and session.report().side is not none
+  session.grant(:call_home)
+  session.walk_home(10)
+  expect session.troop().baboons.map(baboon => (baboon.hunger, baboon.known))
+    == before.map(baboon => (baboon.hunger, baboon.known))
+  expect session.crops()[..2] == [orchard.full_crop, orchard.full_crop]
+}
+
+test "after a call, ten who have eaten walk home as they would have, and five take nothing" {
+  var session = session_at(20)
+  var uncalled = copy session
+  fed = session.troop().baboons.filter(baboon => baboon.hunger < 0.5).map(baboon => baboon.rank)
+  expect fed.size == 10
+  session.grant(:call_home)
+  while session.troop().phase is :called {
+    crops = session.crops()
+    session.advance(0.1, :normal)
+    uncalled.advance(0.1, :normal)
+    for tree, fruit in session.crops() { expect fruit >= crops[tree] }
+    for member, baboon in session.troop().baboons {
+      if fed.has(member) {
+        expect baboon.at == uncalled.troop().baboons[member].at
+      } else {
+        expect baboon.hunger == 1
+      }
+    }
+  }
+}
+
+test "a resting troop can't be called, and a call in the muster keeps the undecided at the rock" {
+  var session = session_at(34)
+  resting = copy session
+  expect session.report().mood == :resting and not session.report().can_be_called
+  session.grant(:call_home)
+  expect session == resting
+
+  session.advance(4, :normal)
+  expect session.report().mood == :mustering and session.report().undecided == 7
+  sitters = session.troop().baboons.filter(baboon => baboon.activity == :resting)
+  session.grant(:call_home)
+  expect sitters.size == 7 and session.count_of(:going_home) == 8
+  session.walk_home(4)
+  expect sitters.all(was => (session.troop().baboons[was.rank].at - was.at).length() < 0.01)
+}
+
+test "a call just after Go brings the first run within four seconds" {
+  var session = staged_session()
+  session.grant(:call_home)
+  expect session.report().mood == :called
+  session.advance(4, :normal)
+  expect session.world.staging.progress(session.troop()) == :running(1)
+
+  session.run_until(now => now.world.staging.record.runs == 1)
+  expect session.world.staging.record.lines[0]
+    is Line { angle: some(90), counts: [2, 13], broke_at: some(32..=38) }
+}
+
+test "a staged run that's called home gets no line, and is run again unless Stop was pressed" {
+  set_time_limit(4m)
+  var session = staged_session()
+  session.run_to(2)
+  session.advance(each(0, 10, 28), :normal)
+  is_stopped = each(false, true)
+  if is_stopped { session.grant(:stop) }
+  (record, line_up) = (copy session.world.staging.record, session.line_up())
+  session.grant(:call_home)
+  session.walk_home(10)
+  expect session.world.staging.record == record and session.line_up() == line_up
+
+  session.run_until(now => now.troop().phase is not :resting)
+  expect session.world.staging.progress(session.troop())
+    == if is_stopped { :stopped } else { :running(2) }
+  if not is_stopped { expect session.tally() == [2, 4] }
+}
+
+test "a call that comes as the last of a run gets home is too late, and the run has its line" {
+  var session = staged_session()
+  session.run_to(1)
+  session.run_until(now => now.count_of(:resting) == 15)
+  session.grant(:call_home)
+  expect session.troop().phase is :traveling
+  session.advance(0.2, :normal)
+  expect session.world.staging.record.runs == 1
+}
+
+test "felling a tree and watching another troop don't change the way home, or call the other" {
+  var session = session_at(10)
+  (first, second) = (copy session.watched, 120)
+  session.grant(:call_home)
+  session.advance(1, :normal)
+  var only_called = copy session
+  session.tap_tree(:fell, jackalberry)
+  session.tap(:watch, session.world.troops[second].home)
+  expect session.outcome == :felled(:jackalberry) and session.watched == second
+  expect session.report().can_be_called
+
+  while only_called.troop().phase is :called {
+    session.advance(0.1, :normal)
+    only_called.advance(0.1, :normal)
+    expect places_of(session.world.troops[first]) == places_of(only_called.troop())
+    expect session.troop() == only_called.world.troops[second]
+  }
+
+  session.grant(:call_home)
+  expect session.report().mood == :called and session.world.troops[first].phase is :resting
 }
 
 // ## Keeping the debate in view

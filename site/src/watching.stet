@@ -83,12 +83,13 @@ pub type Mood =
   | some_feeding(Size)
   | going_home
   | some_going_home
+  | called
 
 // A party with no supporters was ended by a felling, or else its proposer turned back.
 pub data Party { name: TreeName, supporters: Size, has_alpha: Bool, is_felled: Bool = false }
 
 // The side's proposals are numbered as the parties are.
-pub data Report { size: Size, mood: Mood, parties: List<Party>, undecided: Size, side: Side? }
+pub data Report { size: Size, mood: Mood, parties: List<Party>, undecided: Size, side: Side?, can_be_called: Bool }
 
 // The trees on the card: those of the line-up, and those proposed on this journey.
 pub fn listed_trees(troop: Troop, staging: read Staging?) -> List<Size> {
@@ -128,7 +129,7 @@ pub fn report_on(
   undecided = troop.council.votes.count(vote => vote is none)
   is_held = troop.phase is :resting and staging?.is_on == true
   mood = if is_held { Mood.held } else { mood_of(troop, orchard, limit) }
-  Report { size: troop.baboons.size, mood, parties, undecided, side: troop.side }
+  Report { size: troop.baboons.size, mood, parties, undecided, side: troop.side, can_be_called: troop.can_be_called() }
 }
 
 spec fn count_of(troop: Troop, activity: Activity) -> Int {
@@ -137,6 +138,7 @@ spec fn count_of(troop: Troop, activity: Activity) -> Int {
 
 // Several things may be going on at once, and the most interesting of them is told.
 fn mood_of(troop: Troop, orchard: Orchard, limit: Limit) -> Mood {
+  if troop.phase is :called { return :called }
   if troop.baboons.any(baboon => baboon.activity == :at_a_loss) { return :at_a_loss }
   if troop.phase is :mustering(_) | :staged(_) { return :mustering }
   if troop.phase is :resting {

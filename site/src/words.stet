@@ -51,6 +51,7 @@ pub fn mood(troop_is: Mood) -> Text {
     :some_feeding(count) => "{count} of them are still looking for fruit."
     :going_home => "They're on their way home."
     :some_going_home => "The last of them are on their way home."
+    :called => "They've been called home."
   }
 }
 
