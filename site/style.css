@@ -70,6 +70,8 @@ h1 { width: fit-content; margin: 0; font-size: 1.6rem; font-weight: 400; color: 
 
 /* The watched troop */
 .troop { position: relative; align-self: start; width: 18.5rem; max-height: 100%; margin-right: 0.25rem; overflow-y: auto; padding: 0.75rem 1rem; font-size: 0.85rem; }
+.troop > header { display: flex; align-items: center; justify-content: space-between; gap: 0.4rem; }
+.troop > header button { flex: none; padding-inline: 0.5rem; font-size: 0.8rem; }
 .troop h2 { margin: 0; font-size: 1.05rem; font-weight: 400; color: #fbeed8; }
 .troop p { min-height: 2lh; margin: 0.2rem 0 0; color: #c5c3d6; font-variant-numeric: tabular-nums; }
 .troop ul { margin: 0.4rem 0 0; padding: 0; }
@@ -117,6 +119,11 @@ h1 { width: fit-content; margin: 0; font-size: 1.6rem; font-weight: 400; color: 
 
   /* The card scrolls before it takes the last of the savanna. */
   .staging + .clearing { min-height: 9rem; }
+}
+
+/* With no heading to share a row with, Call home goes beside whatever comes first on the card. */
+@media (max-width: 820px), (max-height: 450px) {
+  .troop > header { float: right; margin-left: 0.4rem; }
 }
 
 /* On a phone the parties go side by side, and their buttons are put away while they're locked. */

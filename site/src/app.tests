@@ -60,6 +60,10 @@ test "the help opens and closes" {
     expect tab.has_text(role(:dialog), phrase)
   }
 
+  for phrase in ["Call home", "goes without", "Call the watched troop home"] {
+    expect tab.has_text(role(:dialog), phrase)
+  }
+
   tab.click("Close")
   expect not tab.is_visible(css("h2", text: "How baboons decide"))
 }
@@ -174,6 +178,36 @@ test "the card lists a felled party, and no line of sight runs to the stump" {
   tab.click("Pause")
   skip(tab, 18s)
   expect tab.texts(css(".troop b, .troop em")) == ["2", "felled", "13"]
+}
+
+test "a call in a pause takes the curve, the wedge and the lines of sight out of the picture" {
+  set_time_limit(16m)
+  tab = open_paused()
+  twin = Session(window)
+  dilemma = watching.dilemma_of(
+    twin.world.troops[twin.watched],
+    twin.world.orchard,
+    lag: twin.world.lag,
+  ) else panic("the first troop has no dilemma")
+  (left, right) = (dilemma.trees[0].at, dilemma.trees[2].at)
+  curve = List.filled_by(5, dash => watching.point_on_arc(left, right, 90, (F32(dash) + 10.5) / 40))
+  sight = List.filled_by(
+    5,
+    dash => left + (dilemma.at - left).normalize_or_zero() * (20.4 + F32(dash) * 8),
+  )
+  in_wedge = dilemma.at + compass.unit_vector(dilemma.fan.middle()) * 8
+  tab.click("Sweep the tracks away")
+  skip(tab, 500ms)
+  expect curve.all(at => color_at(tab, twin.camera, at).r > 150)
+  expect mostly_shows(tab, twin, sight, :fruit(:waterberry))
+  lit = color_at(tab, twin.camera, in_wedge)
+
+  tab.click("Call home")
+  skip(tab, 500ms)
+  expect tab.texts(css(".live")) == ["They've been called home."] and tab.is_disabled("Call home")
+  expect (curve + sight).all(at => hue_at(tab, twin.camera, at) == :dark)
+  expect color_at(tab, twin.camera, in_wedge).r < lit.r - 10
+  expect tab.texts(css(".totals")) == [words.totals(twin.world.totals)]
 }
 
 test "the angle moves the breaking curve and opens the wedge, and sweeping starts the tracks afresh" {

@@ -8,7 +8,16 @@ import ./words
 
 pub view Card(report: Report, program: Program) {
   <aside class="troop glass" class.staging={controls.is_staging} aria-label="The watched troop">
-    <h2>"Watching a troop of {report.size}"</h2>
+    <header>
+      <h2>"Watching a troop of {report.size}"</h2>
+      <button
+        class="small"
+        disabled={not report.can_be_called}
+        on.click={controls.obey(:call_home)}
+      >
+        "Call home"
+      </button>
+    </header>
     // The live count comes last, since its height is always changing.
     if controls.is_staging { <LineUpCard program={program}/> }
     if program.runs > 0 { <RecordCard program={program}/> }

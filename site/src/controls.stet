@@ -23,6 +23,7 @@ pub type Order =
   | sweep
   | next_tree
   | go_or_stop
+  | call_home
   | show_help(Bool)
 
 pub const commands = [
@@ -32,6 +33,7 @@ pub const commands = [
   Command { id: Order.pick(:stage), label: "Stage a debate", keys: "d" },
   Command { id: Order.next_tree, label: "Put the cross on the next tree to stage", keys: "n" },
   Command { id: Order.go_or_stop, label: "Go, or stop", keys: "g" },
+  Command { id: Order.call_home, label: "Call the watched troop home", keys: "c" },
   Command { id: Order.widen(-5), label: "Narrow the angle", keys: "[" },
   Command { id: Order.widen(5), label: "Widen the angle", keys: "]" },
   Command { id: Order.toggle(:paused), label: "Pause", keys: "k" },
@@ -55,6 +57,7 @@ pub fn obey(order: Order) {
       Window.focus("savanna")
     }
     :go_or_stop => stage.ask(if @is_locked { :stop } else { :go })
+    :call_home => stage.ask(:call_home)
     :show_help(is_shown) => @shows_help = is_shown
   }
 }

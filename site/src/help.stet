@@ -25,6 +25,12 @@ pub view Help(on.close) {
       "When a follower picks a side, the card says what it kept and dropped, with their supporters "
       "just then. Two trees of one fruit get letters, on the card and at the trees."
     </p>
+    <h3>"Calling a troop home"</h3>
+    <p>
+      "Call home, on the card, cuts the watched troop's journey short, even in a pause. Its "
+      "proposals end, everyone trots back to the rock, and whoever hasn't eaten goes without. Once "
+      "they're all home, they carry on as usual. A staged run that's called home isn't recorded."
+    </p>
     <h3>"Staging a debate"</h3>
     <p>
       "Pick Stage, and tap a ringed tree to add a supporter for it. On the card, a party's buttons "

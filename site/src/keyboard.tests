@@ -119,3 +119,35 @@ test "with keys alone, a viewer stages two with the alpha against four, and runs
   expect becomes_true(60s, () => tab.is_visible(css(".record")))
   expect tab.texts(css(".record td")) == ["90°", "2", "13", "35 paces"] and tab.is_enabled("Go")
 }
+
+fn live_count(tab: BrowserTab) -> List<Text> { tab.texts(css(".live p, .live b, .side-taken")) }
+
+test "with keys alone, a viewer calls the troop home, and can again once it has proposed" {
+  set_time_limit(8m)
+  tab = open_at(1280, 800)
+  expect live_count(tab)[1..] == ["2", "5", "3", "5"]
+
+  // The button is disabled while it has the focus, and the keys have to go on working.
+  press_button(tab, "Call home")
+  expect live_count(tab) == ["They've been called home."] and tab.is_disabled("Call home")
+  press_all(tab, ["k"])
+  expect becomes_true(3s, () => live_count(tab) != ["They've been called home."])
+
+  for tool in ["p", "f", "w", "d"] {
+    expect becomes_true(60s, () => tab.is_enabled("Call home"))
+    press_all(tab, ["k", tool, "c"])
+    expect live_count(tab) == ["They've been called home."]
+    press_all(tab, ["k"])
+  }
+}
+
+test "while the troop is resting, Call home can't be pressed and its key does nothing" {
+  set_time_limit(8m)
+  tab = open_at(900, 800)
+  press_all(tab, ["k"])
+  expect becomes_true(40s, () => live_count(tab) == [words.mood(:resting)])
+  press_all(tab, ["k"])
+  resting = tab.screen()
+  press_all(tab, ["c"])
+  expect tab.is_disabled("Call home") and tab.screen() == resting
+}

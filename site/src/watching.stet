@@ -89,7 +89,14 @@ pub type Mood =
 pub data Party { name: TreeName, supporters: Size, has_alpha: Bool, is_felled: Bool = false }
 
 // The side's proposals are numbered as the parties are.
-pub data Report { size: Size, mood: Mood, parties: List<Party>, undecided: Size, side: Side?, can_be_called: Bool }
+pub data Report {
+  size: Size,
+  mood: Mood,
+  parties: List<Party>,
+  undecided: Size,
+  side: Side?,
+  can_be_called: Bool,
+}
 
 // The trees on the card: those of the line-up, and those proposed on this journey.
 pub fn listed_trees(troop: Troop, staging: read Staging?) -> List<Size> {
@@ -129,7 +136,14 @@ pub fn report_on(
   undecided = troop.council.votes.count(vote => vote is none)
   is_held = troop.phase is :resting and staging?.is_on == true
   mood = if is_held { Mood.held } else { mood_of(troop, orchard, limit) }
-  Report { size: troop.baboons.size, mood, parties, undecided, side: troop.side, can_be_called: troop.can_be_called() }
+  Report {
+    size: troop.baboons.size,
+    mood,
+    parties,
+    undecided,
+    side: troop.side,
+    can_be_called: troop.can_be_called(),
+  }
 }
 
 spec fn count_of(troop: Troop, activity: Activity) -> Int {
