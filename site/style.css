@@ -147,6 +147,11 @@ h1 { width: fit-content; margin: 0; font-size: 1.6rem; font-weight: 400; color: 
   .record { margin-top: 0.1rem; font-size: 0.72rem; }
 }
 
+/* Between Stop and Call home, a narrow card has room for the progress or the heading. */
+@media (max-width: 389px), (max-width: 700px) and (max-height: 450px) {
+  .line-up.locked h3 { display: none; }
+}
+
 /* Four tools have to fit in one row, and on a phone the rest of the bar in another. */
 @media (max-width: 900px) {
   .bar { gap: 0.3rem 0.5rem; padding: 0.4rem 0.5rem; }
@@ -171,8 +176,8 @@ h1 { width: fit-content; margin: 0; font-size: 1.6rem; font-weight: 400; color: 
 }
 
 @media (max-width: 820px) and (max-height: 400px) {
-  .troop { margin-right: 7rem; }
-  .troop p { min-height: 0; }
+  .troop { margin-right: 7rem; padding-block: 0.25rem; }
+  .troop p { min-height: 0; margin: 0; }
   .zoom { height: 0; }
 }
 

@@ -50,6 +50,16 @@ fn faults_at(tab: BrowserTab, width: Int, height: Int, shown: [Str] = panels) ->
     if tab.overflows_horizontally(css(panel)) { faults.push("{width}x{height}: {panel} overflows") }
   }
 
+  (card, call) = (tab.bounding_box(css(".troop")), tab.bounding_box("Call home"))
+  if call.y < card.y or call.y + call.height > card.y + card.height {
+    faults.push("{width}x{height}: Call home is out of sight")
+  }
+
+  beside = css(".line-up header > *, .troop li")
+  if tab.count(beside) > 0 and tab.bounding_boxes(beside).any(box => box.overlaps(call)) {
+    faults.push("{width}x{height}: Call home covers some of the card")
+  }
+
   faults
 }
 
@@ -157,8 +167,8 @@ test "the help opens at its beginning at every size" {
 const waterberry = 205
 const jackalberry = 207
 
-// A paused page at 390 by 760, with Stage in hand, and a twin of its session.
-fn open_to_stage() -> (BrowserTab, Session) {
+// A paused page at 390 by 760, and a twin of its session.
+fn open_paused() -> (BrowserTab, Session) {
   tab = open_blank_tab()
   tab.add_gpu()
   tab.add_touch_screen()
@@ -168,8 +178,12 @@ fn open_to_stage() -> (BrowserTab, Session) {
   tab.visit("/")
   tab.tap("Pause")
   wait(600ms)
+  (tab, Session(vec2(390, 760)))
+}
+
+fn open_to_stage() -> (BrowserTab, Session) {
+  var (tab, twin) = open_paused()
   tab.tap("Stage")
-  var twin = Session(vec2(390, 760))
   looking.frame_as_the_page_does(tab, edit twin)
   (tab, twin)
 }
@@ -268,4 +282,49 @@ test "four parties with letters, and five lines, fit on a phone and leave room f
   record_five_runs(tab)
   expect tab.count(css(".tag")) == 4 and tab.count(css(".record td", text: "turned back")) >= 10
   expect card_is_whole(tab) and faults_while_staging(tab) == []
+}
+
+// ## Calling
+
+fn shows_troop_and_trees(tab: BrowserTab, twin: Session) -> Bool {
+  troop = twin.world.troops[twin.watched]
+  is_uncovered(tab, twin, troop.home)
+    and troop.proposed_trees()
+      .all(tree => is_uncovered(tab, twin, twin.world.orchard.trees[tree].middle()))
+}
+
+test "a finger calls the troop home, with Plant or Stage in hand, and its rock and trees still show" {
+  set_time_limit(8m)
+  (tab, twin) = if each(false, true) { open_to_stage() } else { open_paused() }
+  expect tab.texts(css(".live b")) == ["2", "5", "3", "5"]
+  expect faults_at(tab, 390, 760) == [] and shows_troop_and_trees(tab, twin)
+
+  (button, status) = (tab.bounding_box("Call home"), tab.texts(role(:status)))
+  tab.tap("Call home")
+  wait(500ms)
+  expect tab.texts(css(".live p, .live li")) == ["They've been called home."]
+  expect tab.bounding_box("Call home") == button and tab.texts(role(:status)) == status
+  expect faults_at(tab, 390, 760) == [] and shows_troop_and_trees(tab, twin)
+
+  tab.tap("Pause")
+  expect becomes_true(3s, () => tab.texts(css(".live p")) != ["They've been called home."])
+  expect becomes_true(60s, () => tab.is_enabled("Call home"))
+}
+
+test "after Go, Call home shares a row with Stop on any phone, and brings on the first run" {
+  set_time_limit(8m)
+  var (tab, twin) = open_to_stage()
+  touch_tree(tab, edit twin, waterberry, 2)
+  touch_tree(tab, edit twin, jackalberry, 4)
+  tab.tap("Go")
+  wait(500ms)
+  for (width, height) in upright[..] + sideways {
+    tab.resize(width, height)
+    expect tab.bounding_box(css(".line-up header")).height < 45
+  }
+
+  expect faults_while_staging(tab) == []
+  tab.tap("Call home")
+  tab.tap("Pause")
+  expect becomes_true(4s, () => tab.texts(css(".progress")) == ["Run 1 is under way."])
 }
