@@ -22,7 +22,7 @@ stet prove   # proves the claims
 - **The line-up.** Stage rings the standing trees within sight of the rock, which is 130 paces. A tap on one adds a supporter, and on the card you can add one, remove one, or put the alpha in a party as one of its number. There are at most four parties, and at least one member stays undecided. A party with no supporters goes, and leaves the alpha undecided if it had it. A refusal changes nothing, and the status line says why.
 - **Go** needs a party. The troop finishes any journey that has begun, and rests, proposing nothing, until all those needed are hungry. They set out together, and nobody else proposes. One who doesn't have its tree in mind first learns it, as its favorite. This repeats, with the line-up locked, until **Stop**, which lets a run that has begun finish.
 - Felling a tree of the line-up removes that party and stops the staging. Watching another troop stops it, and clears the line-up.
-- **The record** gets a line when everyone is home: the angle or "changed", each party's final count or "turned back", and how far from the rock the first compromise broke. It shows the last five, and counts all the runs and each party's wins. The single largest party wins, and nobody does if the largest are level. Any change to the line-up clears the record, and leaves out a run that's under way.
+- **The record** gets a line when everyone is home from a run that wasn't called back: the angle or "changed", each party's final count or "turned back", and how far from the rock the first compromise broke. It shows the last five, and counts all the runs and each party's wins. The single largest party wins, and nobody does if the largest are level. Any change to the line-up clears the record, and leaves out a run that's under way.
 - **On every journey,** staged or not, two trees of one fruit on the card get letters, which are shown at the trees too. When a follower picks a side, the card says what it kept and dropped, with their supporters just then.
 
 ## Calling a troop home
@@ -45,11 +45,11 @@ A *direction* is any group of the open proposals that a follower is weighing whi
 **Proved of a troop's council** (council.stet):
 - Each animal counts toward at most one proposal, and only in its own troop. A proposal's count is exactly the members behind it, and the counts and the undecided add up to the whole council.
 - A proposal can be withdrawn exactly when its proposer is its only supporter, and then it can't be backed.
-- A proposal ends only by being withdrawn or by losing its tree.
+- A proposal ends only by being withdrawn or by losing its tree. A call, like the end of a journey, replaces the whole council with an empty one.
 - Proposing, backing and withdrawing change one vote and one count. Every proposal keeps its tree and its proposer.
 
 **Proved of the followers** (troop.stet and journey.stet):
-- The undecided set out weighing every proposal. Once one is up, it chooses at every step, and nothing but its own choice puts it in a party. Only that or a felling narrows what it's weighing. It goes by the set angle, and by the bearing and the true count of each open proposal that it's still weighing.
+- The undecided set out weighing every proposal. Once one is up, it chooses at every step, and nothing but its own choice puts it in a party. Only that, a felling or a call narrows what it's weighing. It goes by the set angle, and by the bearing and the true count of each open proposal that it's still weighing.
 - It keeps one of the directions with the most supporters, whatever anyone's rank, and steers by the middle course through it. Later choices are among what it kept, so forks branch.
 - Any side that the card tells of is one that a follower could keep, set against all the rest that it was weighing, with their true counts at that moment.
 - It joins a party only when its direction has no other, or it's within three paces of all their trees, and then it joins the largest. If every proposal that it was weighing has ended, it goes home.
@@ -58,7 +58,7 @@ A *direction* is any group of the open proposals that a follower is weighing whi
 
 **Proved of the proposers:**
 - Staged or not, only hungry baboons propose, and only trees that they remember, and the page has no other way to make a proposal. Nobody remembers a felled tree, and no tree is proposed twice in one debate.
-- A proposer who attracts nobody turns back. It leads for as long as anyone is weighing its proposal, then takes a last look of a fixed length, and turns back unless someone has joined it by then. On a journey, nobody leaves a party in any other way, unless its tree is felled.
+- A proposer who attracts nobody turns back. It leads for as long as anyone is weighing its proposal, then takes a last look of a fixed length, and turns back unless someone has joined it by then. On a journey, nobody leaves a party in any other way, unless its tree is felled or the troop is called home.
 - Nobody marches or eats alone, that is, in a party of one. A straggler may still be far behind its party.
 
 **Proved of felling** (troop.stet and world.stet):
@@ -72,10 +72,17 @@ A *direction* is any group of the open proposals that a follower is weighing whi
 
 **Proved of staging** (lineup.stet, casting.stet, staging.stet, record.stet and world.stet):
 - A line-up has at most four parties, each with a standing tree of its own and at least one supporter, and it leaves someone undecided. A supporter for a usable tree is refused only by those limits, or between Go and Stop, and a refusal changes nothing.
-- A staged run walks off with exactly the line-up's trees and numbers, and the alpha where it was put, or not at all. It begins only between Go and Stop, when the troop begins no journey of its own. Nobody else proposes, and only a felling changes those numbers before the undecided set out.
+- A staged run walks off with exactly the line-up's trees and numbers, and the alpha where it was put, or not at all. It begins only between Go and Stop, when the troop begins no journey of its own. Nobody else proposes, and only a felling or a call changes those numbers before the undecided set out.
 - Any change to the line-up, a felling's included, stops the staging, clears the record and leaves out a run that's under way. Stop, Go and the angle keep the record.
-- A line is added just when a run of the present line-up ends, with each party's count at that moment. It gives an angle only if that was the set angle throughout.
+- A line is added just when a run of the present line-up ends without being called home, with each party's count at that moment. It gives an angle only if that was the set angle throughout.
 - The record keeps the last five lines, newest first, and a party wins a run exactly when it's larger than every other. The card is given that line-up and that record.
+
+**Proved of calling** (troop.stet, world.stet, session.stet and watching.stet):
+- A call is heard exactly when someone is up, or has yet to get up and follow, and the troop hasn't been called already. Otherwise it changes nothing.
+- It ends every proposal, and sends home all who aren't resting. It moves nobody, and changes nobody's hunger or memory, no tree and neither total.
+- It lasts just until everyone is resting again. Till then none of the troop proposes, picks a side, takes fruit, thinks less of a tree or adds to a total, and the report that the card shows has them called, with no party and no side.
+- It reaches the watched troop, and leaves every other exactly as it was. Nothing else on the page calls a troop.
+- It keeps the line-up and the record, and doesn't stop the staging. A run that's called home gets no line.
 
 **Where the proofs stop.** They're about what an animal decides and which activity it's in, and not about where its feet go. They take the measuring of a bearing as given, and they're about single steps, so they don't say that anyone ever gets up or arrives. They cover calls that return, and don't rule out a panic. Indexes and ranges that the compiler couldn't prove, such as a proposal's tree being in the orchard, are checked at run time.
 
@@ -88,11 +95,12 @@ A *direction* is any group of the open proposals that a follower is weighing whi
 - A party whose tree is felled stands still and proposes nothing for the rest of a muster, and goes home if nothing is open. The felling leaves no dot and no line of sight, and adds to neither total.
 - Which three trees are in mind, and in what order, against a slow model. Planting some trees and then felling just those leaves every baboon remembering the same ones, with any unstaged journeys in between.
 - That staged runs do set out, again and again, and that a line-up changes nobody's path until Go. Which trees are in sight, that a learned tree becomes the favorite, where the first compromise broke, and what watching another troop does. A model keeps its own record while a random viewer changes the line-up, the angle, the trees and the troop.
+- That a called troop gets home in the time that a trot takes, on generated layouts and from any moment of a journey. That it goes straight, leaves no track and then proposes again. The button, its key, and that the dashed curve, the wedge and the lines of sight go.
 - Which side the card tells of, and that two trees on the card never have the same name.
 - Planting, finding the tree to fell, fruit, the totals, the camera and the page's words. Each tool does the same by keyboard as by mouse.
 - The picture. Tests look in it for the ground, rocks, trees, baboons, each kind of track and its glow, dots, ripples, the wedge, the breaking curve, the lines of sight, Stage's rings and the ring around the watched rock, which is at least 24 pixels across from the closest zoom to the farthest. They watch tracks fade, and check that faded ones are let go.
 - The totals, the legend and the status line have a contrast of at least 7 to 1 over anything, going by the colors in the style sheet.
-- The phone layout, in Chromium with a touch screen, at twelve sizes from 320 pixels wide. With three parties on the card or six, no panel is cut off or covers another, and the help opens at its beginning. A card with too little room scrolls. With a line-up and five lines, the panels leave at least 120 pixels each way for the debate, and at 390 by 760 the whole card shows.
+- The phone layout, in Chromium with a touch screen, at twelve sizes from 320 pixels wide. With three parties on the card or six, no panel is cut off or covers another, and the help opens at its beginning. A card with too little room scrolls, and Call home is at its top. With a line-up and five lines, the panels leave at least 120 pixels each way for the debate, and at 390 by 760 the whole card shows.
 
 A test pins where everyone walks while nothing is felled, so a change that's meant to alter that needs a new number in world.tests.
 
@@ -114,7 +122,7 @@ The page has been run only on a software GPU, and never on a real phone.
 - A staged run begins when its parties walk off. They look back for the usual three seconds before the undecided follow.
 - The same animals take the same parts in every run, so only they learn a new tree, and the troop waits for just them to be hungry.
 - Any change of the angle in a run makes it "changed", even one that's undone in a pause. Putting the alpha where it already is doesn't change the line-up.
-- Followers reach a fork in a rush, so the card gives the first one's numbers, and not those of the others who make the same choice on its heels. The sentence stays until another choice is made or everyone is home. Dropped parties are counted one by one.
+- Followers reach a fork in a rush, so the card gives the first one's numbers, and not those of the others who make the same choice on its heels. The sentence stays until another choice is made, everyone is home or the troop is called. Dropped parties are counted one by one.
 - A tree's letter is its place among those of its fruit that the troop has ever had in sight. It keeps that letter, so the card may have B and D without A. A stump shows no letter.
 - Picking Stage brings the rock and the ringed trees out from under the panels. From Go, the view keeps the rock and the line-up's trees clear of them until you move it yourself, and picking Stage again brings them back.
 - On a short screen, the title and the legend give way to the line-up. On the smallest phones, the card has to be scrolled to see the live count below five lines.
@@ -122,6 +130,7 @@ The page has been run only on a software GPU, and never on a real phone.
 ## Where the ticket for calling was silent
 - A staged run that's called home gets no line and no win, since the record holds only finished runs. That's so even if everyone had eaten. The call keeps the line-up and the earlier lines, and doesn't stop the staging, so the next run has the same number.
 - Those who learned a tree in order to set out on a staged run still know it after a call.
+- Call home is in the card's top right corner, where it doesn't move as the card grows. On a narrow phone, the heading "Line-up" gives way to it between Go and Stop.
 - The tracks that led out stay on the ground, and end where each animal was when it was called.
 
 ## The code

@@ -5,6 +5,7 @@ import ./card { Card }
 import ./controls { Controls }
 import ./council { Council }
 import ./help { Help }
+import ./session { Session }
 import ./stage { Clearing, Stage }
 import ./staging { Staging }
 import ./troop { Troop }
@@ -16,10 +17,15 @@ import ./world { World }
 claim never uses Council.propose except [Troop.speak_for]
 claim never uses Council.back except [Troop.speak_for, troop.decide]
 
-// Nor has it any way to leave a party, but by turning back alone or by losing its tree.
+// Nor has it any way to leave a party, but by turning back alone, by losing its tree or by a call.
 claim never uses Council.withdraw except [troop.hope]
 claim never uses Council.dissolve except [Troop.forget]
 claim never uses Troop.forget except [World.fell]
+
+// Only the viewer calls a troop home, and only that abandons a run.
+claim never uses Troop.call_home except [World.call_home]
+claim never uses World.call_home except [Session.grant]
+claim never uses Staging.abandon_run except [World.call_home]
 
 // A line-up sets out only as the staging has it.
 claim never uses Troop.stage except [Staging.step]

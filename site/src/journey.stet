@@ -47,11 +47,24 @@ fn move_members(
   claim knows_the_same(old troop, troop) and orchard.has_same_trees(old orchard)
   claim troop.phase is :traveling or identical(troop.council, old troop.council)
 
+  // Those who are only resting or walking home change nothing else.
+  claim if is_homeward(old troop) {
+    is_uneventful(old troop, troop)
+      and identical(orchard, old orchard)
+      and identical(events, old events)
+  }
+
   audiences = List.filled_by(troop.council.proposals.size, proposal => troop.audience(proposal))
   for member in 0..troop.baboons.size {
     invariant identical(troop.phase, old troop.phase) and has_same_proposals(old troop, troop)
     invariant knows_the_same(old troop, troop) and orchard.has_same_trees(old orchard)
     invariant troop.phase is :traveling or identical(troop.council, old troop.council)
+    invariant if is_homeward(old troop) {
+      is_uneventful(old troop, troop)
+        and identical(orchard, old orchard)
+        and identical(events, old events)
+    }
+
     invariant every later in member..troop.baboons.size { is_untouched(old troop, troop, later) }
     invariant every earlier in 0..member { gives_up_in_time(old troop, troop, earlier, seconds) }
     invariant every decide(decided, earlier) returned _ {
@@ -92,6 +105,13 @@ fn act(
 
   claim if is_busy(old troop, member, :hoping) {
     gives_up_in_time(old troop, troop, member, seconds)
+  }
+
+  claim if is_busy(old troop, member, :resting) or is_busy(old troop, member, :going_home) {
+    troop.baboons[member].known == old troop.baboons[member].known
+      and identical(orchard, old orchard)
+      and identical(events, old events)
+      and identical(troop.side, old troop.side)
   }
 
   // Only `decide` narrows what a follower is weighing.
@@ -141,6 +161,12 @@ spec fn is_untouched(before: Troop, after: Troop, member: Size) -> Bool {
     and member < after.baboons.size
     and identical(after.baboons[member], before.baboons[member])
     and after.council.votes[member] == before.council.votes[member]
+}
+
+spec fn is_homeward(troop: Troop) -> Bool {
+  troop.council.proposals.is_empty() and troop.side is none and every baboon in troop.baboons {
+    baboon.activity is :resting | :going_home and baboon.weighing.is_empty()
+  }
 }
 
 spec fn is_choosing(troop: Troop, member: Size) -> Bool {

@@ -89,6 +89,10 @@ pub fn Session.grant(edit self, request: Request) {
   // The line-up and the record on the card stay those of the troop that it's about.
   claim if old @watched == old @world.staged_troop { @watched == @world.staged_troop }
 
+  // A call goes to the troop that's being watched at that moment, and to no other.
+  claim before World.call_home(_, troop) { request is :call_home and troop == old @watched }
+  claim if request is :call_home { World.call_home called }
+
   if request is :move(_) | :zoom_by(_) | :aim_at_next_tree { @keeps_debate_in_view = false }
   match request {
     :pick(tool) => {

@@ -90,6 +90,19 @@ pub type Troop {
       baboon.activity is :resting | :leading | :at_a_loss and baboon.weighing.is_empty()
     }) and every proposal in @council.proposals { not proposal.is_withdrawn }
   }
+  // A troop that has been called has no proposal and no side, and is only walking home.
+  claim if @phase is :called {
+    @council.proposals.is_empty() and @side is none and every baboon in @baboons {
+      baboon.activity is :resting | :going_home and baboon.weighing.is_empty()
+    }
+  }
+  // Only a call begins that, and only a step can end it.
+  claim every method except [call_home] {
+    if @phase is :called { old @phase is :called }
+  }
+  claim every method except [step] {
+    if old @phase is :called { @phase is :called }
+  }
 
 // Nobody remembers, weighs or is counted for a tree that has been felled. Whoever leads, marches or
 // feeds is counted, so nobody does those for one either. No standing tree is taken for felled.
@@ -175,11 +188,24 @@ pub fn Troop.step(
     every baboon in old @baboons { baboon.activity == :resting and baboon.weighing.is_empty() }
   }
 
+  // A call lasts just until they are. Till then nobody picks a side, takes fruit, thinks less of a
+  // tree, or does anything that would leave a dot or add to a total.
+  claim if old @phase is :called {
+    (if every baboon in old @baboons { baboon.activity == :resting } {
+      @phase is :resting
+    } else {
+      @phase is :called
+    })
+      and is_uneventful(old self, self)
+      and identical(orchard, old orchard)
+      and identical(events, old events)
+  }
+
   // A staged line-up keeps its numbers until the undecided set out.
   claim if old @phase is :staged(_) and @phase is :staged(_) { identical(@council, old @council) }
 
-  // Nobody proposes while it's held at the rock, or adds to a staged line-up.
-  claim if old @phase is :staged(_) | :traveling or (is_held and old @phase is :resting) {
+  // Nobody proposes while it's held at the rock or called home, or adds to a staged line-up.
+  claim if old @phase is :staged(_) | :traveling | :called or (is_held and old @phase is :resting) {
     Troop.speak_for never called
   }
 
@@ -207,6 +233,14 @@ pub fn Troop.step(
   move_members(edit self, edit orchard, limit, seconds, edit events)
 }
 
+// No side has been taken, and everyone has the same trees in mind, in the same order.
+spec fn is_uneventful(before: Troop, after: Troop) -> Bool {
+  after.council.proposals.is_empty()
+    and after.side is none
+    and after.baboons.size == before.baboons.size
+    and every member, baboon in after.baboons { baboon.known == before.baboons[member].known }
+}
+
 // One who has yet to get up and follow isn't home from this journey.
 fn Troop.is_all_home(self) -> Bool {
   @baboons.all(baboon => baboon.activity == :resting and baboon.weighing.is_empty())
@@ -218,6 +252,21 @@ pub fn Troop.can_be_called(self) -> Bool { @phase is not :called and not @is_all
 // Ends the journey's proposals, and sends everyone back to the rock. Returns false, and changes
 // nothing, if the troop is resting or has been called already.
 pub fn Troop.call_home(edit self) -> Bool {
+  claim result
+    == (old @phase is not :called and any baboon in old @baboons {
+      baboon.activity != :resting or not baboon.weighing.is_empty()
+    })
+
+  claim if result { @phase is :called } else { identical(self, old self) }
+
+  // It moves nobody, and changes nobody's hunger or memory. Whoever is at the rock stays there.
+  claim @baboons.size == old @baboons.size and every member, was in old @baboons {
+    now = @baboons[member]
+    identical((now.at, now.velocity, now.hunger), (was.at, was.velocity, was.hunger))
+      and now.known == was.known
+      and (now.activity == :resting) == (was.activity == :resting)
+  }
+
   if not @can_be_called() { return false }
 
   for edit baboon in @baboons {

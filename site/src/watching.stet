@@ -124,6 +124,12 @@ pub fn report_on(
   claim if result.mood is :some_feeding(count) { count > 0 and count == count_of(troop, :feeding) }
   claim if result.mood == :some_going_home { count_of(troop, :going_home) > 0 }
 
+  // It says that they've been called just while they have, and then tells of no party or side.
+  claim (result.mood == :called) == (troop.phase is :called)
+  claim if result.mood == :called {
+    result.parties.is_empty() and result.side is none and not result.can_be_called
+  }
+
   (alpha, listed) = (troop.alpha(), listed_trees(troop, staging))
   var parties = List<Party>()
   for number, proposal in troop.council.proposals {

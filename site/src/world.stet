@@ -113,6 +113,23 @@ pub fn World.set_limit(edit self, limit: Limit) {
 }
 
 pub fn World.call_home(edit self, troop: Size) {
+  // No other troop hears it, and it changes no tree and neither total.
+  claim @troops.size == old @troops.size
+    and every other, was in old @troops { other == troop or identical(@troops[other], was) }
+
+  claim identical(@orchard, old @orchard) and @totals == old @totals
+  claim if (old @troops).get(troop) is some(was) and was.can_be_called() {
+    @troops[troop].phase is :called
+  } else {
+    identical(self, old self)
+  }
+
+  // The staging goes on, and loses no more than the run that was called.
+  claim @staging.line_up == old @staging.line_up
+    and @staging.record == old @staging.record
+    and @staging.is_on == old @staging.is_on
+    and (troop == @staged_troop or identical(@staging, old @staging))
+
   if not @troops[troop].call_home() { return }
   if troop == @staged_troop { @staging.abandon_run() }
 
