@@ -59,12 +59,6 @@ fn move_members(
     invariant identical(troop.phase, old troop.phase) and has_same_proposals(old troop, troop)
     invariant knows_the_same(old troop, troop) and orchard.has_same_trees(old orchard)
     invariant troop.phase is :traveling or identical(troop.council, old troop.council)
-    invariant if is_homeward(old troop) {
-      is_uneventful(old troop, troop)
-        and identical(orchard, old orchard)
-        and identical(events, old events)
-    }
-
     invariant every later in member..troop.baboons.size { is_untouched(old troop, troop, later) }
     invariant every earlier in 0..member { gives_up_in_time(old troop, troop, earlier, seconds) }
     invariant every decide(decided, earlier) returned _ {
