@@ -33,33 +33,34 @@ stet prove   # proves the claims
 
 ## The rules
 
-A *direction* is any group of the open proposals that a follower is weighing which all fit within the set angle, as seen from where it stands. One proposal alone is a direction, and directions may overlap.
+A *direction* is any group of the open proposals that a follower is weighing which all fit within the set angle, as seen from where it stands. One proposal alone is a direction, and directions may overlap. A *party* is those who support one proposal, and a troop's *council* is its count of who supports which.
 
 **Proved of a follower's choice** (choice.stet), for any bearings in whole degrees and any numbers of supporters:
 - It compromises exactly when all of the proposals that it's weighing fit within the set angle. Its course is then within half that angle of each one, rounded up to a degree.
 - Otherwise it keeps one direction and drops the rest, so parties are only counted together when it could compromise between all of them.
 - No direction has more supporters than the one that it keeps, so it never drops a party that outnumbers all that it keeps.
-- Each of the directions that tie for the most supporters wins on some throw of the die. This one is proved for up to 360 proposals, and a troop has at most 18 members.
-- Between just two, the compromise is halfway, to the nearest degree. Beyond the angle, the one with more supporters wins.
+- Any of the directions that tie for the most supporters can win. That's proved for up to 360 proposals, and a troop has at most 18 members.
+- Between just two proposals, the compromise is halfway, to the nearest degree. Beyond the angle, the one with more supporters wins.
 
 **Proved of a troop's council** (council.stet):
-- Each animal counts toward at most one proposal, and only in its own troop. A proposal's count is exactly the members behind it, and the counts and the undecided add up to the whole council.
+- Each animal counts toward at most one proposal, and only in its own troop. A proposal's count is exactly the members behind it, and the counts and the undecided add up to the whole troop.
 - A proposal can be withdrawn exactly when its proposer is its only supporter, and then it can't be backed.
-- A proposal ends only by being withdrawn or by losing its tree. A call, like the end of a journey, replaces the whole council with an empty one.
+- A proposal ends only by being withdrawn or by losing its tree. A call home, or the end of the journey, clears them all.
 - Proposing, backing and withdrawing change one vote and one count. Every proposal keeps its tree and its proposer.
 
 **Proved of the followers** (troop.stet and journey.stet):
-- The undecided set out weighing every proposal. Once one is up, it chooses at every step, and nothing but its own choice puts it in a party. Only that, a felling or a call narrows what it's weighing. It goes by the set angle, and by the bearing and the true count of each open proposal that it's still weighing.
+- The undecided set out weighing every proposal. Once a follower is up, it chooses at every step, by the set angle and by each open proposal's bearing and true count.
+- Only its own choice puts it in a party. It stops weighing a proposal only by its own choice, a felling or a call home.
 - It keeps one of the directions with the most supporters, whatever anyone's rank, and steers by the middle course through it. Later choices are among what it kept, so forks branch.
-- Any side that the card tells of is one that a follower could keep, set against all the rest that it was weighing, with their true counts at that moment.
-- It joins a party only when its direction has no other, or it's within three paces of all their trees, and then it joins the largest. If every proposal that it was weighing has ended, it goes home.
-- Whoever leads, marches or feeds is counted in a party, and whoever is still choosing or turning back is counted in none. The report that the card shows has those counts.
-- That report has the troop looking for fruit, or on its way home, only when more than half of it is. If it gives the number who are feeding instead, that number is right.
+- When it notes a side for the card, it notes a direction that it could keep and all the rest that it was weighing, with their true counts at that moment. That the card tells it the same way is only tested.
+- It joins a party only when that's the last one in its direction, or when it's within three paces of all their trees, where it joins the largest. If every proposal that it was weighing has ended, it goes home.
+- Whoever leads, marches or feeds is counted in a party, and whoever is still choosing or turning back is counted in none. The live count has those numbers.
+- The live count says that the troop is looking for fruit, or on its way home, only when more than half of it is. If it says how many are feeding instead, that number is right.
 
 **Proved of the proposers:**
 - Staged or not, only hungry baboons propose, and only trees that they remember, and the page has no other way to make a proposal. Nobody remembers a felled tree, and no tree is proposed twice in one debate.
 - A proposer who attracts nobody turns back. It leads for as long as anyone is weighing its proposal, then takes a last look of a fixed length, and turns back unless someone has joined it by then. On a journey, nobody leaves a party in any other way, unless its tree is felled or the troop is called home.
-- Nobody marches or eats alone, that is, in a party of one. A straggler may still be far behind its party.
+- Nobody marches or feeds in a party of one. A straggler may still be far behind its party.
 
 **Proved of felling** (troop.stet and world.stet):
 - Nobody in any troop weighs, leads toward or is counted for a felled tree.
@@ -71,20 +72,25 @@ A *direction* is any group of the open proposals that a follower is weighing whi
 - Only felling a tree makes a baboon lose it for good, and a journey teaches it none but the one that it's staged to set out for. Of the trees that it knows, it has three in mind, or all of them if they're fewer.
 
 **Proved of staging** (lineup.stet, casting.stet, staging.stet, record.stet and world.stet):
-- A line-up has at most four parties, each with a standing tree of its own and at least one supporter, and it leaves someone undecided. A supporter for a usable tree is refused only by those limits, or between Go and Stop, and a refusal changes nothing.
-- A staged run walks off with exactly the line-up's trees and numbers, and the alpha where it was put, or not at all. It begins only between Go and Stop, when the troop begins no journey of its own. Nobody else proposes, and only a felling or a call changes those numbers before the undecided set out.
-- Any change to the line-up, a felling's included, stops the staging, clears the record and leaves out a run that's under way. Stop, Go and the angle keep the record.
+- A line-up has at most four parties, each with a standing tree of its own and at least one supporter, and it leaves someone undecided. A supporter for a standing tree in sight is refused only by those limits, or between Go and Stop. A refusal changes nothing.
+- A staged run walks off with exactly the line-up's trees and numbers, and the alpha where it was put, or not at all. Nobody else proposes, and only a felling or a call home changes those numbers before the undecided set out.
+- A run begins only between Go and Stop, and in that time the troop begins no journey of its own.
+- Any change to the line-up, a felling's included, stops the staging, clears the record and leaves out a run that's under way. That Stop, Go and the angle keep the record is only tested.
 - A line is added just when a run of the present line-up ends without being called home, with each party's count at that moment. It gives an angle only if that was the set angle throughout.
 - The record keeps the last five lines, newest first, and a party wins a run exactly when it's larger than every other. The card is given that line-up and that record.
 
 **Proved of calling** (troop.stet, world.stet, session.stet and watching.stet):
-- A call is heard exactly when someone is up, or has yet to get up and follow, and the troop hasn't been called already. Otherwise it changes nothing.
-- It ends every proposal, and sends home all who aren't resting. It moves nobody, and changes nobody's hunger or memory, no tree and neither total.
-- It lasts just until everyone is resting again. Till then none of the troop proposes, picks a side, takes fruit, thinks less of a tree or adds to a total, and the report that the card shows has them called, with no party and no side.
+- A call works exactly when someone is still on the journey, or about to follow, and the troop hasn't been called already. Otherwise it changes nothing.
+- It ends every proposal, and sends home all who aren't resting. The call itself moves nobody, and changes no hunger, memory, tree or total.
+- It lasts just until everyone is resting again. Till then none of the troop proposes, picks a side, takes fruit, thinks less of a tree or adds to a total, and the live count says that they're called, with no party and no side. That they rest only once they're at the rock, and are no less hungry by then, is only tested.
 - It reaches the watched troop, and leaves every other exactly as it was. Nothing else on the page calls a troop.
 - It keeps the line-up and the record, and doesn't stop the staging. A run that's called home gets no line.
 
-**Where the proofs stop.** They're about what an animal decides and which activity it's in, and not about where its feet go. They take the measuring of a bearing as given, and they're about single steps, so they don't say that anyone ever gets up or arrives. They cover calls that return, and don't rule out a panic. Indexes and ranges that the compiler couldn't prove, such as a proposal's tree being in the orchard, are checked at run time.
+**Where the proofs stop:**
+- They cover what an animal decides and what it's busy with, one step at a time. They don't cover where its feet go or how it measures a bearing, and they don't say that anyone ever gets up or arrives.
+- They take the angle, the line-up, Go and Stop as the simulation has them. That the slider, the taps, the buttons and the keys set those as you asked is only tested.
+- They cover the numbers that are worked out for the card. That it shows them for the watched troop, in the right words and with the right tree names and crown, is only tested.
+- They don't rule out a panic. What the compiler couldn't prove safe, such as an index into a list, is checked as the page runs.
 
 **Only tested:**
 - Measuring bearings, throwing the die fairly, and walking. Tests compare a follower's decisions with a slow model that tries every group, and check that forks fall where geometry says they should, whichever way the trees lie.
@@ -100,7 +106,7 @@ A *direction* is any group of the open proposals that a follower is weighing whi
 - Planting, finding the tree to fell, fruit, the totals, the camera and the page's words. Each tool does the same by keyboard as by mouse.
 - The picture. Tests look in it for the ground, rocks, trees, baboons, each kind of track and its glow, dots, ripples, the wedge, the breaking curve, the lines of sight, Stage's rings and the ring around the watched rock, which is at least 24 pixels across from the closest zoom to the farthest. They watch tracks fade, and check that faded ones are let go.
 - The totals, the legend and the status line have a contrast of at least 7 to 1 over anything, going by the colors in the style sheet.
-- The phone layout, in Chromium with a touch screen, at twelve sizes from 320 pixels wide. With three parties on the card or six, no panel is cut off or covers another, and the help opens at its beginning. A card with too little room scrolls, and Call home is at its top. With a line-up and five lines, the panels leave at least 120 pixels each way for the debate, and at 390 by 760 the whole card shows.
+- The phone layout, in Chromium with a touch screen, at twelve sizes from 320 pixels wide. With three parties on the card or six, no panel is cut off or covers another, and the help opens at its beginning. A card with too little room scrolls, and Call home is at its top. That the opening troop and its trees show is tested only at 390 by 760, and on some phones they don't (see REVIEWS.md). With a line-up and five lines, the panels leave at least 120 pixels each way for the debate, and at 390 by 760 the whole card shows.
 
 A test pins where everyone walks while nothing is felled, so a change that's meant to alter that needs a new number in world.tests.
 
