@@ -1,21 +1,10 @@
 // The page as someone with no mouse has it. Nothing is drawn, since the tools answer in words.
-import test_tabs { BrowserTab, becomes_true, css, open_blank_tab, role, wait }
+import test_tabs { BrowserTab, becomes_true, css, role, wait }
+import ./looking { open_undrawn }
 import ./session { Tool }
 import ./words
 
 with test_tabs
-
-fn open_at(width: Int, height: Int) -> BrowserTab {
-  tab = open_blank_tab()
-  tab.add_gpu()
-  tab.set_gpu_drawing(false)
-  tab.resize(width, height)
-  tab.set_frame_rate(4)
-  tab.visit("/")
-  tab.press("k")
-  wait(600ms)
-  tab
-}
 
 // Presses each key, and gives the page a frame in which to act on it.
 fn press_all(tab: BrowserTab, keys: [Str]) {
@@ -27,7 +16,7 @@ fn press_all(tab: BrowserTab, keys: [Str]) {
 
 test "with keys alone, a viewer plants a tree, fells it, and watches another troop" {
   set_time_limit(4m)
-  tab = open_at(900, 800)
+  tab = open_undrawn(900, 800)
   press_all(tab, ["tab", "enter"])
   expect tab.texts(role(:status))[0].contains("noticed the new")
 
@@ -41,7 +30,7 @@ test "with keys alone, a viewer plants a tree, fells it, and watches another tro
 
 test "the help gives the keys and the meaning of the crown, in a narrow window too" {
   set_time_limit(4m)
-  tab = open_at(each(900, 450), 800)
+  tab = open_undrawn(each(900, 450), 800)
   tab.press("?")
   for phrase in ["Plant trees", "arrow keys", "Enter", "crown"] {
     expect tab.has_text(role(:dialog), phrase)
@@ -50,7 +39,7 @@ test "the help gives the keys and the meaning of the crown, in a narrow window t
 
 // What the page says after the tool is used in the middle of the window, by a key or by a click.
 fn words_after(tool: Tool, moves: [Str], use_tool: fn(BrowserTab)) -> List<Text> {
-  tab = open_at(700, 500)
+  tab = open_undrawn(700, 500)
   tab.click(css(".segmented button:nth-child({Int(tool) + 1})"))
   tab.focus(css("canvas"))
   press_all(tab, moves)
@@ -79,7 +68,7 @@ test "Enter does whatever a click in the middle of the window does, with every t
 
 test "a cross marks the middle of the window while the keys are on the savanna" {
   set_time_limit(4m)
-  tab = open_at(900, 800)
+  tab = open_undrawn(900, 800)
   expect not tab.is_visible(css(".aim"))
   tab.press("tab")
   cross = tab.bounding_box(css(".aim"))
@@ -103,7 +92,7 @@ fn press_button(tab: BrowserTab, label: Str) {
 
 test "with keys alone, a viewer stages two with the alpha against four, and runs it" {
   set_time_limit(8m)
-  tab = open_at(1280, 800)
+  tab = open_undrawn(1280, 800)
   press_all(tab, ["d", "n", "n", "n", "n", "enter", "enter", "n", "enter", "n"])
   press_all(tab, ["enter", "enter", "enter", "enter"])
   press_button(tab, "The alpha goes with the waterberry")
@@ -124,7 +113,7 @@ fn live_count(tab: BrowserTab) -> List<Text> { tab.texts(css(".live p, .live b, 
 
 test "with keys alone, a viewer calls the troop home, and can again once it has proposed" {
   set_time_limit(8m)
-  tab = open_at(1280, 800)
+  tab = open_undrawn(1280, 800)
   expect live_count(tab)[1..] == ["2", "5", "3", "5"]
 
   // The button is disabled while it has the focus, and the keys have to go on working.
@@ -143,7 +132,7 @@ test "with keys alone, a viewer calls the troop home, and can again once it has 
 
 test "while the troop is resting, Call home can't be pressed and its key does nothing" {
   set_time_limit(8m)
-  tab = open_at(900, 800)
+  tab = open_undrawn(900, 800)
   press_all(tab, ["k"])
   expect becomes_true(40s, () => live_count(tab) == [words.mood(:resting)])
   press_all(tab, ["k"])

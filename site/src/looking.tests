@@ -20,6 +20,20 @@ pub fn open_paused(width: Int = 900, height: Int = 800) -> BrowserTab {
   tab
 }
 
+// A paused page that draws nothing, for a test that reads its words or measures its panels.
+pub fn open_undrawn(width: Int, height: Int, by_touch: Bool = false) -> BrowserTab {
+  tab = open_blank_tab()
+  tab.add_gpu()
+  if by_touch { tab.add_touch_screen() }
+  tab.set_gpu_drawing(false)
+  tab.resize(width, height)
+  tab.set_frame_rate(4)
+  tab.visit("/")
+  tab.press("k")
+  wait(600ms)
+  tab
+}
+
 // Lets time pass unseen, and then draws one frame. The picture of the older tracks is redrawn only
 // now and then, so it may be stale afterward.
 pub fn skip(tab: BrowserTab, time: Duration) {

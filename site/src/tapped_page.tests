@@ -1,0 +1,129 @@
+// Quick and stray taps, as the page takes them. Nothing is drawn, since the tools answer in words.
+import shading { Vec2, vec2 }
+import test_tabs { BrowserTab, becomes_true, css, role, wait }
+import ./looking { open_undrawn }
+import ./session { Session }
+
+with test_tabs
+
+// The opening troop's own trees.
+const waterberry = 205
+const jackalberry = 207
+
+// Taps this many times, with frames enough for the view to glide between two taps.
+fn repeatedly(tab: BrowserTab, times: Int, gap: Duration, tap: fn(Int)) {
+  tab.set_frame_rate(20)
+  wait(250ms)
+  for count in 0..times {
+    tap(count)
+    wait(gap)
+  }
+
+  tab.set_frame_rate(4)
+}
+
+fn click(tab: BrowserTab, pixel: Vec2, times: Int = 1, gap: Duration = 200ms) {
+  repeatedly(tab, times, gap, _ => {
+    tab.point_at(css("canvas"), pixel.x, pixel.y)
+    tab.pointer_down()
+    tab.pointer_up()
+  })
+}
+
+fn drag(tab: BrowserTab, offset: Vec2) {
+  tab.point_at(css("canvas"), 640, 400)
+  tab.pointer_down()
+  tab.point_at(css("canvas"), 640 + offset.x, 400 + offset.y)
+  tab.pointer_up()
+  wait(250ms)
+}
+
+fn heading(tab: BrowserTab) -> Text { tab.texts(css(".troop h2"))[0] }
+
+fn status(tab: BrowserTab) -> Text { tab.texts(role(:status))[0] }
+
+test "two or three quick clicks on a rock watch the troop that lives there" {
+  set_time_limit(8m)
+  (times, gap) = each((2, 200ms), (3, 400ms))
+  tab = open_undrawn(1280, 800)
+  tab.click("Watch")
+  click(tab, vec2(278, 300), times: times, gap: gap)
+  expect heading(tab) == "Watching a troop of 14"
+}
+
+test "Enter and then Space on a rock watch the troop that lives there" {
+  set_time_limit(4m)
+  tab = open_undrawn(1280, 800)
+  drag(tab, vec2(640 - 278, 400 - 300))
+  tab.press("w")
+  repeatedly(tab, 3, 400ms, count => tab.press(if count < 2 { "enter" } else { "space" }))
+  expect heading(tab) == "Watching a troop of 14"
+}
+
+test "after Show all, a double click fells one tree at any pace, and a later click the next" {
+  set_time_limit(8m)
+  tab = open_undrawn(1280, 800)
+  tab.click("Show all")
+  wait(3s)
+  tab.click("Fell")
+  if each(false, true) { tab.click("Fast forward") }
+  click(tab, vec2(500, 400), times: 2)
+  expect status(tab) == "The sourplum is felled and forgotten."
+
+  wait(550ms)
+  click(tab, vec2(500, 400))
+  expect status(tab) == "The jackalberry is felled and forgotten."
+}
+
+test "after Show all, Enter and then Space fell one tree, and a later Enter the next" {
+  set_time_limit(4m)
+  tab = open_undrawn(1280, 800)
+  tab.click("Show all")
+  wait(3s)
+  drag(tab, vec2(640 - 500, 0))
+  tab.press("f")
+  repeatedly(tab, 2, 400ms, count => tab.press(if count == 0 { "enter" } else { "space" }))
+  expect status(tab) == "The sourplum is felled and forgotten."
+
+  repeatedly(tab, 1, 200ms, _ => tab.press("enter"))
+  expect status(tab) == "The jackalberry is felled and forgotten."
+}
+
+// Stages two against four by double clicks, and pauses with Watch in hand as the third run sets
+// out.
+fn open_on_a_third_run() -> (BrowserTab, Session) {
+  tab = open_undrawn(1280, 800)
+  var twin = Session(vec2(1280, 800))
+  tab.click("Stage")
+  looking.frame_as_the_page_does(tab, edit twin)
+  click(tab, crown_of(twin, waterberry), times: 2)
+  click(tab, crown_of(twin, jackalberry), times: 4)
+  expect tab.texts(css(".line-up li > b")) == ["2", "4", "9"]
+
+  tab.click("Go")
+  tab.click("Fast forward")
+  expect becomes_true(60s, () => tab.texts(css(".progress")) == ["Run 3 is under way."])
+  tab.click("Pause")
+  tab.click("Watch")
+  (tab, twin)
+}
+
+fn crown_of(twin: Session, tree: Size) -> Vec2 {
+  twin.camera.to_window(twin.world.orchard.trees[tree].middle())
+}
+
+fn has_two_runs(tab: BrowserTab) -> Bool {
+  heading(tab) == "Watching a troop of 15"
+    and tab.texts(css(".progress")) == ["Run 3 is under way."]
+    and tab.texts(css(".record tbody tr")) == ["90° 2 13 35 paces", "90° 2 13 35 paces"]
+}
+
+test "after a drag, a double click on the troop's own rock keeps its line-up and its record" {
+  set_time_limit(8m)
+  (tab, twin) = open_on_a_third_run()
+  expect has_two_runs(tab)
+  drag(tab, vec2(-300, -100))
+  rock = twin.camera.to_window(twin.world.troops[twin.watched].home)
+  click(tab, rock + vec2(-300, -100), times: 2)
+  expect has_two_runs(tab)
+}
