@@ -3,8 +3,9 @@ import icons { Icon }
 import extra/zoomable/buttons { Buttons }
 import widgets/shortcuts { Command }
 import ./choice { Limit, narrowest_limit, widest_limit }
-import ./session { Pace, Tool }
+import ./session { Pace }
 import ./stage
+import ./tap { Tool }
 import ./words
 import ./world
 

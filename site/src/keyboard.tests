@@ -1,7 +1,7 @@
 // The page as someone with no mouse has it. Nothing is drawn, since the tools answer in words.
 import test_tabs { BrowserTab, becomes_true, css, role, wait }
 import ./looking { open_undrawn }
-import ./session { Tool }
+import ./tap { Tool }
 import ./words
 
 with test_tabs

@@ -4,6 +4,7 @@ import test_tabs { BoundingBox, BrowserTab, becomes_true, css, open_blank_tab, r
 import ./compass { Bearing }
 import ./looking
 import ./session { Session }
+import ./tap { Tap }
 
 with test_tabs
 
@@ -201,7 +202,7 @@ fn touch_tree(tab: BrowserTab, edit twin: Session, tree: Size, times: Int) {
     tab.finger_down(css("canvas"), pixel.x, pixel.y)
     tab.finger_up()
     wait(500ms)
-    twin.grant(:tap(:stage, pixel))
+    twin.grant(:tap(Tap { tool: :stage, pixel, time: 0 }))
   }
 }
 

@@ -9,12 +9,10 @@ import ./lineup { Change, Refusal }
 import ./naming { name_of }
 import ./orchard { Species, Tree }
 import ./savanna
+import ./tap { Tap, Tool }
 import ./troop { Troop }
 import ./watching { Program, Report }
 import ./world { Outcome, World }
-
-// What a tap on the savanna does.
-pub type Tool = plant | fell | watch | stage
 
 pub table Pace | speed: F32 {
   paused       | 0
@@ -24,7 +22,7 @@ pub table Pace | speed: F32 {
 
 pub type Request =
   | pick(Tool)
-  | tap(tool: Tool, pixel: Vec2)
+  | tap(Tap)
   | move(Motion)
   | zoom_by(F32)
   | set_limit(Limit)
@@ -99,7 +97,7 @@ pub fn Session.grant(edit self, request: Request) {
       @refusal = none
       if tool == :stage { @show_staging() }
     }
-    :tap(tool, pixel) => @use_tool(tool, @camera.to_world(pixel))
+    :tap(tap) => @use_tool(tap.tool, @camera.to_world(tap.pixel))
     :move(motion) => @camera.follow(motion)
     :zoom_by(factor) => @camera.glide_to(@camera.center, @camera.final_zoom() * factor)
     :set_limit(limit) => @world.set_limit(limit)

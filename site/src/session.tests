@@ -3,7 +3,9 @@ import ./baboon { Activity }
 import ./record { Line, Record }
 import ./words
 
-fn Session.tap(edit self, tool: Tool, at: Vec2) { @grant(:tap(tool, @camera.to_window(at))) }
+fn Session.tap(edit self, tool: Tool, at: Vec2) {
+  @grant(:tap(Tap { tool, pixel: @camera.to_window(at), time: 0 }))
+}
 
 test "the page opens on a troop that's just beginning to compromise" {
   session = Session(each(vec2(1280, 800), vec2(390, 800)))
@@ -568,4 +570,88 @@ test "from Go, the debate is kept out from under a growing card, until the viewe
   session.tap(:watch, session.troop().home)
   session.advance(3, :paused)
   expect session.shows(session.troop().home) and spots.all(spot => session.shows(spot))
+}
+
+// ## Quick taps
+
+// Steps between these come to just within half a second and 24 pixels, and to just beyond.
+type Pause = Int where 0 <= it < 5
+const pauses: List<F64> = [0, 200, 400, 500, 501]
+type Place = Int where 0 <= it < 5
+const places = [vec2(0, 0), vec2(10, 0), vec2(24, 0), vec2(25, 0), vec2(18, 18)]
+
+type Act = tap(Pause, Place) | pick(Tool) | drag | zoom | next_tree | sweep
+
+// All that a tap could change, as the viewer finds it.
+fn Session.looks_like(self, other: Session) -> Bool {
+  (@watched, @camera, @outcome, @refusal)
+      == (other.watched, other.camera, other.outcome, other.refusal)
+    and @world.orchard == other.world.orchard
+    and @world.staging == other.world.staging
+}
+
+test "every tap counts, but for a quick one on the same spot with Watch or Fell" (
+  first_tool: Tool,
+  acts: List<Act>,
+) {
+  set_time_limit(2m)
+  var session = fresh_session()
+  session.camera.zoom = 0.4
+
+  // The model is handed only the taps that count.
+  var model = copy session, tool = first_tool, time = 0.0, earlier: (Tool, Vec2)? = none
+  for act in [Act.tap(0, 0)] + acts {
+    request: Request = match act {
+      :tap(pause, place) => {
+        time += pauses[pause]
+        :tap(Tap { tool, pixel: vec2(300, 300) + places[place], time })
+      }
+      :pick(picked) => {
+        tool = picked
+        :pick(picked)
+      }
+      :drag => :move(Motion { x: 400, y: 300, dx: 30 })
+      :zoom => :zoom_by(2)
+      :next_tree => :aim_at_next_tree
+      :sweep => :sweep
+    }
+
+    session.grant(request)
+    if act is :tap(pause, place) {
+      is_echo = earlier is some((was, at))
+        and was == tool
+        and pauses[pause] <= 500
+        and (places[place] - at).length_squared() <= 24 * 24
+      if tool is :plant | :stage or not is_echo {
+        model.use_tool(tool, model.camera.to_world(vec2(300, 300) + places[place]))
+      }
+
+      earlier = (tool, places[place])
+    } else {
+      model.grant(request)
+      if act is :drag | :zoom | :next_tree { earlier = none }
+    }
+
+    session.advance(0.1, :paused)
+    model.advance(0.1, :paused)
+    expect session.looks_like(model)
+  }
+}
+
+test "with Watch or Fell, a double click anywhere does exactly what one click does" {
+  set_time_limit(2m)
+  var start = staged_session()
+  start.camera.zoom = each(4, 0.4)
+  tool = each(Tool.watch, Tool.fell)
+  for x in 40..1280 by 240 {
+    for y in 40..800 by 180 {
+      var once = copy start
+      first = Tap { tool, pixel: vec2(F32(x), F32(y)), time: 0 }
+      once.grant(:tap(first))
+      once.advance(0.2, :paused)
+      var twice = copy once
+      twice.grant(:tap(Tap { tool, pixel: first.pixel + vec2(6, 8), time: 200 }))
+      expect twice.looks_like(once)
+    }
+  }
 }

@@ -11,6 +11,7 @@ import ./draw/trails { Trails }
 import ./lineup { Refusal }
 import ./naming
 import ./session { Request, Session, Tag }
+import ./tap { Tap }
 import ./watching { Program, Report }
 import ./world { Outcome, Totals }
 
@@ -113,7 +114,7 @@ pub view Stage() {
     on.pointerdown={if event.button == 0 { @pointers.press(event) }}
     on.pointermove={if @pointers.move(event) is some(motion) { ask(:move(motion)) }}
     on.pointerup={
-      if @pointers.lift(event) { ask(:tap(controls.tool, vec2(F32(event.x), F32(event.y)))) }
+      if @pointers.lift(event) { tap_at(vec2(F32(event.x), F32(event.y)), event.time_stamp) }
     }
     on.pointercancel={@pointers.cancel(event)}
     on.wheel.prevent={ask(:move(gestures.wheel(event, always_zooms: true)))}
@@ -136,5 +137,7 @@ pub view Stage() {
 fn obey_key(event: KeyEvent) {
   size = size_of(@screen else return)
   if gestures.key(event, size.x, size.y) is some(motion) { ask(:move(motion)) }
-  if event.key is "Enter" | " " and not event.repeat { ask(:tap(controls.tool, size / 2)) }
+  if event.key is "Enter" | " " and not event.repeat { tap_at(size / 2, event.time_stamp) }
 }
+
+fn tap_at(pixel: Vec2, time: F64) { ask(:tap(Tap { tool: controls.tool, pixel, time })) }

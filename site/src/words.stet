@@ -1,8 +1,8 @@
 // The sentences that tell the viewer what's going on.
 import ./lineup { Refusal }
 import ./record { Line }
-import ./session { Tool }
 import ./staging { Progress }
+import ./tap { Tool }
 import ./watching { Mood, Program, Report }
 import ./world { Outcome, Totals }
 

@@ -4,7 +4,8 @@ import gpu
 import graphics { Frame, RenderPass }
 import shading { black }
 import ../camera { Camera }
-import ../session { Session, Tool }
+import ../session { Session }
+import ../tap { Tool }
 import ../watching
 import ../world { World }
 import ./baboons { BaboonFigure }
