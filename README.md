@@ -17,6 +17,10 @@ stet test    # runs the tests, some of them in Chromium
 stet prove   # proves the claims
 ```
 
+## Taps
+
+- **A double click** with Watch or Fell does what one click does. A tap is ignored if it's within half a second and 24 pixels of the one before, with the same tool, and you haven't moved the view in between. That's in real time, goes for Enter and Space too, and counts from a tap that was itself ignored. Plant and Stage take every tap.
+
 ## Staging a debate
 
 - **The line-up.** Stage rings the standing trees within sight of the rock, which is 130 paces. A tap on one adds a supporter, and on the card you can add one, remove one, or put the alpha in a party as one of its number. There are at most four parties, and at least one member stays undecided. A party with no supporters goes, and leaves the alpha undecided if it had it. A refusal changes nothing, and the status line says why.

@@ -40,6 +40,7 @@ pub data Session {
   outcome: Outcome? = none,
   refusal: Refusal? = none,  // Why the last thing that was asked of the staging wasn't done.
   wants_sweeping: Bool = false,
+  last_tap: Tap? = none,               // Until the viewer moves the view.
   clearing: Area? = none,              // The part of the window that no panel covers.
   keeps_debate_in_view: Bool = false,  // From Go, until the viewer moves the view.
 }
@@ -91,13 +92,29 @@ pub fn Session.grant(edit self, request: Request) {
   claim before World.call_home(_, troop) { request is :call_home and troop == old @watched }
   claim if request is :call_home { World.call_home called }
 
-  if request is :move(_) | :zoom_by(_) | :aim_at_next_tree { @keeps_debate_in_view = false }
+  // The rest of a double click changes nothing, and any other tap is used.
+  claim if request is :tap(made) {
+    if old @last_tap is some(earlier) and made.echoes(earlier) {
+      identical(self, Session { ..old self, last_tap: made })
+    } else {
+      Session.use_tool called
+    }
+  }
+
+  if request is :move(_) | :zoom_by(_) | :aim_at_next_tree {
+    (@last_tap, @keeps_debate_in_view) = (none, false)
+  }
+
   match request {
     :pick(tool) => {
       @refusal = none
       if tool == :stage { @show_staging() }
     }
-    :tap(tap) => @use_tool(tap.tool, @camera.to_world(tap.pixel))
+    :tap(made) => {
+      is_echo = @last_tap is some(earlier) and made.echoes(earlier)
+      @last_tap = made
+      if not is_echo { @use_tool(made.tool, @camera.to_world(made.pixel)) }
+    }
     :move(motion) => @camera.follow(motion)
     :zoom_by(factor) => @camera.glide_to(@camera.center, @camera.final_zoom() * factor)
     :set_limit(limit) => @world.set_limit(limit)
@@ -118,7 +135,7 @@ pub fn Session.grant(edit self, request: Request) {
 
 fn Session.use_tool(edit self, tool: Tool, at: Vec2) {
   // A finger needs room at any zoom.
-  (foot, reach) = (at + orchard.crown_height, max(12, 24 / @camera.zoom))
+  (foot, reach) = (at + orchard.crown_height, max(12, tap.finger_room / @camera.zoom))
   @refusal = none
   match tool {
     :plant => @outcome = @world.plant(at)

@@ -3,8 +3,9 @@ import ./baboon { Activity }
 import ./record { Line, Record }
 import ./words
 
+// Each of these taps comes a second after the last.
 fn Session.tap(edit self, tool: Tool, at: Vec2) {
-  @grant(:tap(Tap { tool, pixel: @camera.to_window(at), time: 0 }))
+  @grant(:tap(Tap { tool, pixel: @camera.to_window(at), time: (@last_tap?.time else 0) + 1000 }))
 }
 
 test "the page opens on a troop that's just beginning to compromise" {

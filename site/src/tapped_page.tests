@@ -127,3 +127,17 @@ test "after a drag, a double click on the troop's own rock keeps its line-up and
   click(tab, rock + vec2(-300, -100), times: 2)
   expect has_two_runs(tab)
 }
+
+test "on a phone, a double tap watches a neighbor, even if the second lands 10 pixels off" {
+  set_time_limit(4m)
+  tab = open_undrawn(390, 760, by_touch: true)
+  tab.tap("Watch")
+  repeatedly(tab, 2, 200ms, count => {
+    tab.finger_down(css("canvas"), 316 - 6 * F64(count), 216 + 8 * F64(count))
+    tab.finger_up()
+  })
+
+  // A phone's card has no heading, but the line-up counts the troop.
+  tab.tap("Stage")
+  expect tab.texts(css(".line-up li")) == ["undecided 16"]
+}
