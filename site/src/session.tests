@@ -656,3 +656,23 @@ test "with Watch or Fell, a double click anywhere does exactly what one click do
     }
   }
 }
+
+// ## Stray taps
+
+test "a tap on a rock watches the troop that lives there, while another is passing" {
+  var session = session_at(18)
+  spot = vec2(2129, 902 - 5)
+  expect session.world.troops.any(troop => {
+    troop.baboons.size == 16 and troop.baboons.any(baboon => (baboon.at - spot).length() < 4)
+  })
+
+  session.tap(:watch, spot)
+  expect session.troop().baboons.size == 17
+  expect (session.troop().home - vec2(2129, 902)).length() < 1
+}
+
+test "with no line-up, a tap with nobody in reach watches the nearest troop" {
+  var session = session_at(0)
+  session.tap(:watch, session.camera.to_world(vec2(551, 198)))
+  expect session.troop().baboons.size == 16 and session.refusal is none
+}

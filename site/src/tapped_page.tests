@@ -10,6 +10,9 @@ with test_tabs
 const waterberry = 205
 const jackalberry = 207
 
+// The troop whose rock is nearest that jackalberry.
+const neighbors = 96
+
 // Taps this many times, with frames enough for the view to glide between two taps.
 fn repeatedly(tab: BrowserTab, times: Int, gap: Duration, tap: fn(Int)) {
   tab.set_frame_rate(20)
@@ -140,4 +143,17 @@ test "on a phone, a double tap watches a neighbor, even if the second lands 10 p
   // A phone's card has no heading, but the line-up counts the troop.
   tab.tap("Stage")
   expect tab.texts(css(".line-up li")) == ["undecided 16"]
+}
+
+test "a click on the line-up's own tree with Watch clears nothing, and one on a neighbor's rock does" {
+  set_time_limit(8m)
+  (tab, twin) = open_on_a_third_run()
+  click(tab, crown_of(twin, jackalberry))
+  expect has_two_runs(tab) and status(tab) == "There's no troop there."
+
+  // The rock is where it was, since the view hasn't moved.
+  wait(1s)
+  click(tab, twin.camera.to_window(twin.world.troops[neighbors].home))
+  expect heading(tab) == "Watching a troop of 16" and not tab.is_visible(css(".line-up, .record"))
+  expect status(tab) == "Tap a troop to follow how it decides."
 }
