@@ -84,6 +84,13 @@ fn middle_of_range(world: World, number: Size) -> Vec2 {
   middle
 }
 
+// Whether a pixel is within 12 paces or 24 pixels of a troop's rock or one of its animals.
+spec fn is_on_troop(pixel: Vec2, camera: Camera, troop: Troop) -> Bool {
+  (at, reach) = (camera.to_world(pixel), max(12, 24 / camera.zoom))
+  (troop.home - at).length() <= reach
+    or any baboon in troop.baboons { (baboon.at - at).length() <= reach }
+}
+
 pub fn Session.grant(edit self, request: Request) {
   // The line-up and the record on the card stay those of the troop that it's about.
   claim if old @watched == old @world.staged_troop { @watched == @world.staged_troop }
@@ -99,6 +106,13 @@ pub fn Session.grant(edit self, request: Request) {
     } else {
       Session.use_tool called
     }
+  }
+
+  // Watch clears a line-up or a record only by a tap on another troop's rock or one of its animals.
+  claim if request is :tap(made) and made.tool == :watch and @world.staging != old @world.staging {
+    (old @world.staging.line_up.parties.is_empty() and old @world.staging.record.runs == 0)
+      or (@watched != old @world.staged_troop
+        and is_on_troop(made.pixel, old @camera, @world.troops[@watched]))
   }
 
   if request is :move(_) | :zoom_by(_) | :aim_at_next_tree {

@@ -676,3 +676,39 @@ test "with no line-up, a tap with nobody in reach watches the nearest troop" {
   session.tap(:watch, session.camera.to_world(vec2(551, 198)))
   expect session.troop().baboons.size == 16 and session.refusal is none
 }
+
+// The troop of the nearest of these places, if that's within reach.
+fn nearest_of(places_held: [(Size, Vec2)], at: Vec2, reach: F32) -> Size? {
+  (troop, place) = try places_held.min_by(held => (held.1 - at).length().ordered_bits())
+  if (place - at).length() <= reach { troop } else { none }
+}
+
+test "Watch takes a rock in reach, or else an animal, or else keeps a line-up as it is" {
+  set_time_limit(2m)
+  var start = if each(false, true) { staged_session() } else { session_at(0) }
+  has_party = start.line_up() != []
+  start.advance(18, :normal)
+  (zoom, reach) = each((4, 12), (2, 12), (0.8, 30))
+  start.camera.zoom = F32(zoom)
+
+  var rocks = List<(Size, Vec2)>(), animals = List<(Size, Vec2)>()
+  for number, troop in start.world.troops {
+    rocks.push((number, troop.home))
+    for baboon in troop.baboons { animals.push((number, baboon.at)) }
+  }
+
+  for place in 0..150 {
+    at = start.troop().home + shading.direction(F32(place) * 2.4) * F32(place)
+    var session = copy start
+    session.tap(:watch, at)
+    tapped = nearest_of(rocks, at, F32(reach)) else nearest_of(animals, at, F32(reach))
+    if tapped is none and has_party {
+      expect session.refusal is not none
+      expect Session { ..session, refusal: none, last_tap: start.last_tap } == start
+    } else {
+      expect session.watched == (tapped else nearest_of(rocks + animals, at, 1e6))
+      expect session.refusal is none
+      expect (session.line_up() != []) == (has_party and session.watched == start.watched)
+    }
+  }
+}
