@@ -20,6 +20,7 @@ stet prove   # proves the claims
 ## Taps
 
 - **A double click** with Watch or Fell does what one click does. A tap is ignored if it's within half a second and 24 pixels of the one before, with the same tool, and you haven't moved the view in between. That's in real time, goes for Enter and Space too, and counts from a tap that was itself ignored. Plant and Stage take every tap.
+- **Watch** takes the nearest rock within reach, whoever is passing, or else the nearest animal within reach. A tap's reach is 12 paces or 24 pixels, whichever is more. With neither in reach it takes the nearest troop, unless the line-up has a party. Then nothing changes, and the status line says that there's no troop there.
 
 ## Staging a debate
 

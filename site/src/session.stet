@@ -38,7 +38,7 @@ pub data Session {
   camera: Camera,
   watched: Size,
   outcome: Outcome? = none,
-  refusal: Refusal? = none,  // Why the last thing that was asked of the staging wasn't done.
+  refusal: Refusal? = none,  // Why the last thing that was asked wasn't done.
   wants_sweeping: Bool = false,
   last_tap: Tap? = none,               // Until the viewer moves the view.
   clearing: Area? = none,              // The part of the window that no panel covers.
@@ -84,13 +84,6 @@ fn middle_of_range(world: World, number: Size) -> Vec2 {
   middle
 }
 
-// Whether a pixel is within 12 paces or 24 pixels of a troop's rock or one of its animals.
-spec fn is_on_troop(pixel: Vec2, camera: Camera, troop: Troop) -> Bool {
-  (at, reach) = (camera.to_world(pixel), max(12, 24 / camera.zoom))
-  (troop.home - at).length() <= reach
-    or any baboon in troop.baboons { (baboon.at - at).length() <= reach }
-}
-
 pub fn Session.grant(edit self, request: Request) {
   // The line-up and the record on the card stay those of the troop that it's about.
   claim if old @watched == old @world.staged_troop { @watched == @world.staged_troop }
@@ -112,7 +105,10 @@ pub fn Session.grant(edit self, request: Request) {
   claim if request is :tap(made) and made.tool == :watch and @world.staging != old @world.staging {
     (old @world.staging.line_up.parties.is_empty() and old @world.staging.record.runs == 0)
       or (@watched != old @world.staged_troop
-        and is_on_troop(made.pixel, old @camera, @world.troops[@watched]))
+        and @world.troops[@watched].is_within(
+          max(12, 24 / old @camera.zoom),
+          old @camera.to_world(made.pixel),
+        ))
   }
 
   if request is :move(_) | :zoom_by(_) | :aim_at_next_tree {
@@ -158,13 +154,32 @@ fn Session.use_tool(edit self, tool: Tool, at: Vec2) {
       some(tree) => @world.change_line_up(:add(tree))
       none => :no_tree
     }
-    :watch => {
-      @watched = best_troop(@world, troop => troop.distance_from(at))
-      @world.stage_in(@watched)
-      @camera.glide_to(middle_of_range(@world, @watched), zoom_for_a_troop(@camera.window))
-      @keeps_debate_in_view = true
+    :watch => match @troop_to_watch(at, reach) {
+      some(troop) => @watch(troop)
+      none => @refusal = :no_troop
     }
   }
+}
+
+// A rock comes before anyone who's passing it. A line-up is too much to lose by a tap that misses.
+fn Session.troop_to_watch(self, at: Vec2, reach: F32) -> Size? {
+  claim if result is some(troop) and not @world.staging.line_up.parties.is_empty() {
+    @world.troops[troop].is_within(reach, at)
+  }
+
+  by_rock = best_troop(@world, troop => (troop.home - at).length())
+  if (@world.troops[by_rock].home - at).length() <= reach { return by_rock }
+
+  nearest = best_troop(@world, troop => troop.distance_from(at))
+  is_in_reach = @world.troops[nearest].distance_from(at) <= reach
+  if is_in_reach or @world.staging.line_up.parties.is_empty() { nearest } else { none }
+}
+
+fn Session.watch(edit self, troop: Size) {
+  @watched = troop
+  @world.stage_in(troop)
+  @camera.glide_to(middle_of_range(@world, troop), zoom_for_a_troop(@camera.window))
+  @keeps_debate_in_view = true
 }
 
 // The card grows when Stage is picked, and might hide the trees that are to be tapped.

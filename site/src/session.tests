@@ -703,7 +703,7 @@ test "Watch takes a rock in reach, or else an animal, or else keeps a line-up as
     session.tap(:watch, at)
     tapped = nearest_of(rocks, at, F32(reach)) else nearest_of(animals, at, F32(reach))
     if tapped is none and has_party {
-      expect session.refusal is not none
+      expect session.refusal == :no_troop
       expect Session { ..session, refusal: none, last_tap: start.last_tap } == start
     } else {
       expect session.watched == (tapped else nearest_of(rocks + animals, at, 1e6))

@@ -23,7 +23,7 @@ pub type Staging {
   pub readonly run: Run? = none,
 }
   claim @record.wins.size == @line_up.parties.size
-  claim if @is_on { not @line_up.parties.is_empty() }
+  claim if @is_on or @run is not none or @record.runs > 0 { not @line_up.parties.is_empty() }
   // Any change to the line-up clears the record, leaves out a run that's under way, and can't be
   // made without stopping.
   claim every method {

@@ -469,9 +469,25 @@ pub fn Troop.proposed_trees(self) -> List<Size> {
   @council.proposals.map(proposal => proposal.tree)
 }
 
+// Whether the troop's rock, or one of its members, is this near a place.
+pub spec fn Troop.is_within(self, reach: F32, at: Vec2) -> Bool {
+  (@home - at).length() <= reach or any baboon in @baboons { (baboon.at - at).length() <= reach }
+}
+
 // How far a place is from the troop's rock, or from its nearest member if that's closer.
 pub fn Troop.distance_from(self, at: Vec2) -> F32 {
+  claim every reach: F32 {
+    if result <= reach { @is_within(reach, at) }
+  }
+
   var least = (@home - at).length()
-  for baboon in @baboons { least = min(least, (baboon.at - at).length()) }
+  for baboon in @baboons {
+    invariant every reach: F32 {
+      if least <= reach { @is_within(reach, at) }
+    }
+
+    least = min(least, (baboon.at - at).length())
+  }
+
   least
 }

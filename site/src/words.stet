@@ -32,6 +32,7 @@ pub table refusal(why: Refusal) -> Str {
   :last_undecided => "At least one member has to stay undecided."
   :locked         => "The line-up is locked until you press Stop."
   :no_parties     => "Go needs a party. Pick Stage, and tap a tree."
+  :no_troop       => "There's no troop there."
 }
 
 pub fn mood(troop_is: Mood) -> Text {
