@@ -87,11 +87,21 @@ pub fn hue_at(tab: BrowserTab, camera: Camera, at: Vec2) -> Hue {
   if r > g { :fruit(:fig) } else { :fruit(:waterberry) }
 }
 
+pub fn area_of(tab: BrowserTab, selector: Str) -> Area {
+  box = tab.bounding_box(css(selector))
+  size = vec2(F32(box.width), F32(box.height))
+  Area { middle: vec2(F32(box.x), F32(box.y)) + size / 2, size }
+}
+
+// Tells the twin how the page is laid out just now.
+pub fn measure(tab: BrowserTab, edit twin: Session) {
+  twin.camera.resize(area_of(tab, "canvas").size)
+  twin.clearing = area_of(tab, ".clearing")
+}
+
 // Does for the twin what picking Stage has just done on the page, and waits for the glide to end.
 pub fn frame_as_the_page_does(tab: BrowserTab, edit twin: Session) {
-  box = tab.bounding_box(css(".clearing"))
-  size = vec2(F32(box.width), F32(box.height))
-  twin.clearing = Area { middle: vec2(F32(box.x), F32(box.y)) + size / 2, size }
+  measure(tab, edit twin)
   twin.grant(:pick(:stage))
   twin.advance(3, :paused)
   wait(3s)

@@ -1,6 +1,7 @@
 // The layout on small screens. Nothing is drawn, since the words and controls are plain markup.
 import shading { Vec2, vec2 }
 import test_tabs { BoundingBox, BrowserTab, becomes_true, css, open_blank_tab, role, wait }
+import extra/gestures { Motion }
 import ./compass { Bearing }
 import ./looking
 import ./session { Session }
@@ -189,11 +190,13 @@ fn open_to_stage() -> (BrowserTab, Session) {
   (tab, twin)
 }
 
+// Whether the whole of a rock or a tree here is in the window, and under no panel.
 fn is_uncovered(tab: BrowserTab, twin: Session, at: Vec2) -> Bool {
-  (corner, size) = (twin.camera.to_window(at - 10), F64(20 * twin.camera.zoom))
+  (corner, size) = (twin.camera.to_window(at - 13), F64(26 * twin.camera.zoom))
   box = BoundingBox { x: F64(corner.x), y: F64(corner.y), width: size, height: size }
-  is_on_screen(box, 390, 760)
-    and not panels.any(panel => tab.bounding_boxes(css(panel)).any(other => box.overlaps(other)))
+  window = twin.camera.window
+  is_on_screen(box, window.x.to_int_clamped(), window.y.to_int_clamped())
+    and not tab.bounding_boxes(css(panels.join(", "))).any(other => box.overlaps(other))
 }
 
 fn touch_tree(tab: BrowserTab, edit twin: Session, tree: Size, times: Int) {
@@ -328,4 +331,78 @@ test "after Go, Call home shares a row with Stop on any phone, and brings on the
   tab.tap("Call home")
   tab.tap("Pause")
   expect becomes_true(4s, () => tab.texts(css(".progress")) == ["Run 1 is under way."])
+}
+
+// ## Keeping the troop in view
+
+// Lets the view come to rest, on the page and in its twin.
+fn settle(tab: BrowserTab, edit twin: Session) {
+  twin.advance(0.25, :paused)
+  wait(3s)
+  looking.measure(tab, edit twin)
+  twin.advance(3, :paused)
+}
+
+// Whether the picture has the ring round the watched rock just where the twin has it.
+fn agrees_with(tab: BrowserTab, twin: Session) -> Bool {
+  looking.skip(tab, 250ms)
+  tab.set_gpu_drawing(false)
+  (home, radius) = (twin.world.troops[twin.watched].home, max(17.5, 17 / twin.camera.zoom))
+  ring = [45, 135, 225, 315].map(bearing => home + compass.unit_vector(Bearing(bearing)) * radius)
+  ring.count(at => looking.hue_at(tab, twin.camera, at) == :white) >= 3
+}
+
+fn shows_rock_and_trees_in_mind(tab: BrowserTab, twin: Session) -> Bool {
+  troop = twin.world.troops[twin.watched]
+  trees = Set.of(troop.baboons.flat_map(baboon => baboon.remembered()))
+  for tree in trees {
+    if not is_uncovered(tab, twin, twin.world.orchard.trees[tree].middle()) { return false }
+  }
+
+  is_uncovered(tab, twin, troop.home) and agrees_with(tab, twin)
+}
+
+// Slides a finger from the middle of the clearing, so as to bring a place to this pixel.
+fn drag_to(tab: BrowserTab, edit twin: Session, at: Vec2, pixel: Vec2) {
+  (from, offset) = (looking.area_of(tab, ".clearing").middle, pixel - twin.camera.to_window(at))
+  tab.finger_down(css("canvas"), from.x, from.y)
+  tab.finger_move(css("canvas"), from.x + offset.x, from.y + offset.y)
+  tab.finger_up()
+  twin.grant(:move(Motion { x: 0, y: 0, dx: F64(offset.x), dy: F64(offset.y) }))
+  settle(tab, edit twin)
+}
+
+test "on a small phone, the rock and its trees show at first and after Watch, until they're dragged" {
+  set_time_limit(16m)
+  (width, height) = each((320, 568), (568, 320), (667, 375), (844, 390))
+  tab = looking.open_undrawn(width, height, by_touch: true)
+  var twin = Session(vec2(F32(width), F32(height)))
+  looking.measure(tab, edit twin)
+  expect shows_rock_and_trees_in_mind(tab, twin) and faults_at(tab, width, height) == []
+
+  tab.tap("Watch")
+  settle(tab, edit twin)
+  (rock, pixel) = (twin.world.troops[96].home, looking.area_of(tab, ".clearing").middle)
+  drag_to(tab, edit twin, rock, pixel)
+  tab.finger_down(css("canvas"), pixel.x, pixel.y)
+  tab.finger_up()
+  twin.grant(:tap(Tap { tool: :watch, pixel, time: 0 }))
+  settle(tab, edit twin)
+  expect twin.watched == 96 and shows_rock_and_trees_in_mind(tab, twin)
+
+  card = looking.area_of(tab, ".troop").middle
+  drag_to(tab, edit twin, rock, card)
+  expect (twin.camera.to_window(rock) - card).length() < 1 and agrees_with(tab, twin)
+}
+
+test "the rock and its trees still show when the phone is turned" {
+  set_time_limit(8m)
+  tab = looking.open_undrawn(390, 844, by_touch: true)
+  var twin = Session(vec2(390, 844))
+  looking.measure(tab, edit twin)
+  for (width, height) in [(844, 390), (390, 844)] {
+    tab.resize(width, height)
+    settle(tab, edit twin)
+    expect shows_rock_and_trees_in_mind(tab, twin)
+  }
 }
