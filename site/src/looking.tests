@@ -95,8 +95,7 @@ pub fn area_of(tab: BrowserTab, selector: Str) -> Area {
 
 // Tells the twin how the page is laid out just now.
 pub fn measure(tab: BrowserTab, edit twin: Session) {
-  twin.camera.resize(area_of(tab, "canvas").size)
-  twin.clearing = area_of(tab, ".clearing")
+  twin.lay_out(area_of(tab, "canvas").size, area_of(tab, ".clearing"))
 }
 
 // Does for the twin what picking Stage has just done on the page, and waits for the glide to end.

@@ -31,9 +31,16 @@ fn is_on_screen(box: BoundingBox, width: Int, height: Int) -> Bool {
     and box.y + box.height <= F64(height)
 }
 
+// A short screen may do without the title and the legend.
+fn panels_shown(tab: BrowserTab) -> [Str] {
+  is_short = tab.bounding_box(css("canvas")).height <= 700
+  if is_short and not tab.is_visible(css("h1")) { panels[2..] } else { panels[..] }
+}
+
 // A line for each thing that's cut off or covered at this size.
-fn faults_at(tab: BrowserTab, width: Int, height: Int, shown: [Str] = panels) -> List<Text> {
+fn faults_at(tab: BrowserTab, width: Int, height: Int) -> List<Text> {
   tab.resize(width, height)
+  shown = panels_shown(tab)
   var faults = List<Text>()
   boxes = shown.map(panel => tab.bounding_boxes(css(panel)))
   for number, panel in shown {
@@ -65,13 +72,28 @@ fn faults_at(tab: BrowserTab, width: Int, height: Int, shown: [Str] = panels) ->
   faults
 }
 
-test "on a phone, nothing is cut off and no panel covers another" {
+// What's cut off or covered on any phone, or leaves too little of the savanna.
+fn faults_on_phones(tab: BrowserTab) -> List<Text> {
+  var faults = List<Text>()
+  for (width, height) in upright[..] + sideways {
+    faults.append(faults_at(tab, width, height))
+    clearing = tab.bounding_box(css(".clearing"))
+    if min(clearing.width, clearing.height) < 120 { faults.push("{width}x{height}: no savanna") }
+    for panel in panels_shown(tab) {
+      if tab.bounding_boxes(css(panel)).any(box => box.overlaps(clearing)) {
+        faults.push("{width}x{height}: {panel} is in the clearing")
+      }
+    }
+  }
+
+  faults
+}
+
+test "on a phone, nothing is cut off, no panel covers another, and there's room for the troop" {
   set_time_limit(4m)
   tab = open_on_a_phone()
   expect tab.texts(css(".troop b")) == ["2", "5", "3", "5"]
-  var faults = List<Text>()
-  for (width, height) in upright[..] + sideways { faults.append(faults_at(tab, width, height)) }
-  expect faults == []
+  expect faults_on_phones(tab) == []
 }
 
 // Plants three more trees by the opening troop, and pauses once it has six parties.
@@ -226,25 +248,6 @@ fn card_is_whole(tab: BrowserTab) -> Bool {
   live.y + live.height <= card.y + card.height and table.x + table.width <= card.x + card.width
 }
 
-// What's cut off or covered on any phone, or leaves too little of the savanna.
-fn faults_while_staging(tab: BrowserTab) -> List<Text> {
-  var faults = List<Text>()
-  for (width, height) in upright[..] + sideways {
-    // A short screen does without the title and the legend.
-    shown = if height > 700 { panels[..] } else { panels[2..] }
-    faults.append(faults_at(tab, width, height, shown: shown))
-    clearing = tab.bounding_box(css(".clearing"))
-    if min(clearing.width, clearing.height) < 120 { faults.push("{width}x{height}: no savanna") }
-    for panel in shown {
-      if tab.bounding_boxes(css(panel)).any(box => box.overlaps(clearing)) {
-        faults.push("{width}x{height}: {panel} is in the clearing")
-      }
-    }
-  }
-
-  faults
-}
-
 test "a finger stages a debate, and with five lines recorded the rock and both trees still show" {
   set_time_limit(16m)
   var (tab, twin) = open_to_stage()
@@ -273,7 +276,7 @@ test "a finger stages a debate, and with five lines recorded the rock and both t
   }
 
   tab.set_gpu_drawing(false)
-  expect faults_while_staging(tab) == []
+  expect faults_on_phones(tab) == []
 }
 
 test "four parties with letters, and five lines, fit on a phone and leave room for the troop" {
@@ -285,7 +288,7 @@ test "four parties with letters, and five lines, fit on a phone and leave room f
 
   record_five_runs(tab)
   expect tab.count(css(".tag")) == 4 and tab.count(css(".record td", text: "turned back")) >= 10
-  expect card_is_whole(tab) and faults_while_staging(tab) == []
+  expect card_is_whole(tab) and faults_on_phones(tab) == []
 }
 
 // ## Calling
@@ -327,7 +330,7 @@ test "after Go, Call home shares a row with Stop on any phone, and brings on the
     expect tab.bounding_box(css(".line-up header")).height < 45
   }
 
-  expect faults_while_staging(tab) == []
+  expect faults_on_phones(tab) == []
   tab.tap("Call home")
   tab.tap("Pause")
   expect becomes_true(4s, () => tab.texts(css(".progress")) == ["Run 1 is under way."])

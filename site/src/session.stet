@@ -236,6 +236,12 @@ pub fn Session.tags(self) -> List<Tag> {
   })
 }
 
+// Notes the window's size, and the room that the panels leave in it.
+pub fn Session.lay_out(edit self, window: Vec2, clearing: Area?) {
+  @camera.resize(window)
+  @clearing = clearing
+}
+
 pub fn Session.advance(edit self, seconds: F32, pace: Pace) {
   // The view holds still while a line-up is drawn up, so that no tree moves between two taps.
   if @keeps_debate_in_view and @world.staging.has_begun() {

@@ -573,6 +573,116 @@ test "from Go, the debate is kept out from under a growing card, until the viewe
   expect session.shows(session.troop().home) and spots.all(spot => session.shows(spot))
 }
 
+// Some phones' windows, and about what their panels leave.
+const phones = [
+  (vec2(320, 568), Area { middle: vec2(160, 240), size: vec2(296, 220) }),
+  (vec2(568, 320), Area { middle: vec2(410, 70), size: vec2(290, 120) }),
+  (vec2(844, 390), Area { middle: vec2(570, 130), size: vec2(520, 240) }),
+  (vec2(390, 760), below_card(170)),
+]
+
+fn Session.shows_troop(self) -> Bool {
+  @shows(@troop().home) and @troop().baboons.all(baboon => {
+    baboon.remembered().all(tree => @shows(@world.orchard.trees[tree].middle()))
+  })
+}
+
+test "on a phone, Watch shows any troop's rock and all of the trees that it has in mind" {
+  (window, clearing) = phones[each(0..phones.size)]
+  var session = fresh_session()
+  session.lay_out(window, clearing)
+  for troop in copy session.world.troops {
+    session.tap(:watch, troop.home)
+    session.advance(3, :paused)
+    expect session.troop().home == troop.home and session.shows_troop()
+    expect session.camera.zoom > 0.5
+  }
+}
+
+type Few = Int where 0 <= it < 4
+
+type Doing =
+  | turn(phone: Few)
+  | grow_card(rows: Few)
+  | pick(Tool)
+  | tap(place: u8)
+  | go
+  | stop
+  | drag
+  | zoom
+
+test "a phone keeps the troop in view whatever the viewer does, until they move the view" (
+  doings: List<Doing>,
+) {
+  set_time_limit(2m)
+  var session = fresh_session(), tool = Tool.plant, phone = phones[0], is_moved = false
+  for doing in [Doing.turn(0)] + doings {
+    (earlier, window) = (copy session.camera, copy session.camera.window)
+    var may_move = not is_moved
+    match doing {
+      :turn(number) => {
+        phone = phones[number]
+        session.lay_out(phone.0, phone.1)
+      }
+      :grow_card(rows) => {
+        lost = vec2(0, F32(rows) * 18)
+        session.lay_out(phone.0, Area {
+          middle: phone.1.middle + lost / 2,
+          size: phone.1.size - lost,
+        })
+      }
+      :pick(picked) => {
+        (tool, may_move) = (picked, may_move or picked == :stage)
+        session.grant(:pick(picked))
+      }
+      :tap(place) => {
+        trees = session.usable_trees()
+        session.tap(tool, match tool {
+          :plant => session.troop().home + shading.direction(F32(place)) * 120
+          :watch => session.world.troops[place % 235].home
+          _ if trees.is_empty() => session.troop().home
+          _ => trees[place % trees.size].middle()
+        })
+
+        if tool == :watch { (is_moved, may_move) = (false, true) }
+        if tool == :stage { may_move = false }
+      }
+      :go => session.grant(:go)
+      :stop => session.grant(:stop)
+      :drag => session.grant(:move(Motion { x: 0, y: 0, dx: 90, dy: -150 }))
+      :zoom => session.grant(:zoom_by(2))
+    }
+
+    session.advance(3, :paused)
+    if doing is :drag | :zoom { is_moved = true }
+    is_staged = session.world.staging.is_on
+    if not (may_move or is_staged or doing is :drag | :zoom) {
+      expect session.camera.center == earlier.center
+    }
+
+    // The card may grow over a tree while a line-up is tapped out.
+    is_fresh = doing is :pick(_) or session.camera.window != window
+    if not is_moved and (tool != :stage or is_staged or is_fresh) { expect session.shows_troop() }
+  }
+}
+
+test "in a large window, the view stays where the opening and Watch put it" {
+  var session = Session(vec2(1280, 800))
+  opening = copy session.camera
+  clearing = Area { middle: vec2(490, 388), size: vec2(956, 600) }
+  session.lay_out(vec2(1280, 800), clearing)
+  session.tap(:plant, session.troop().home + vec2(120, 20))
+  session.advance(3, :paused)
+  expect session.outcome is :planted(_, _) and session.camera == opening
+
+  for number in 0..235 by 10 {
+    session.tap(:watch, session.world.troops[number].home)
+    goal = copy session.camera.goal
+    session.advance(3, :paused)
+    expect session.camera.center == goal?.center and session.camera.zoom == 4
+  }
+}
+
 // ## Quick taps
 
 // Steps between these come to just within half a second and 24 pixels, and to just beyond.

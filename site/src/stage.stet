@@ -62,8 +62,7 @@ task play {
     // A hidden tab gets no frames, so the gap is limited.
     seconds = F32(min(now - last_frame, 250.0) / 1000.0)
     last_frame = now
-    session.camera.resize(size_of(canvas))
-    if controls.is_staging { session.clearing = @clearing.map(area_of) }
+    session.lay_out(size_of(canvas), @clearing.map(area_of))
     for request in replace(edit @requests, []) { session.grant(request) }
     publish(session)
     if @has_gpu != true { continue }
