@@ -159,8 +159,12 @@ h1 { width: fit-content; margin: 0; font-size: 1.6rem; font-weight: 400; color: 
   .angle { width: 9.2rem; font-size: 0.75rem; }
 }
 
-@media (max-width: 350px) {
+/* Without the tools' icons, the bar of a small phone that's held sideways needs only one row. */
+@media (max-width: 350px), (max-width: 650px) and (max-height: 450px) {
   .bar .segmented svg { display: none; }
+}
+
+@media (max-width: 350px) {
   .legend { gap: 0.6rem; font-size: 0.7rem; }
 }
 
@@ -181,19 +185,29 @@ h1 { width: fit-content; margin: 0; font-size: 1.6rem; font-weight: 400; color: 
   .zoom { height: 0; }
 }
 
-/* On a short screen, a staged debate needs the title's room. Sideways, it goes beside the card. */
+/* On a short screen, a staged debate needs the title's room, and on the shortest any troop does. */
 @media (max-width: 820px) and (max-height: 700px), (max-height: 450px) {
   main:has(.staging) > header { display: none; }
   .staging, .staging + .clearing { margin: 0; }
 }
 
+@media (max-width: 820px) and (max-height: 600px), (max-width: 1020px) and (max-height: 450px) {
+  main > header { display: none; }
+  .troop, .clearing { margin-top: 0; }
+}
+
+/* Sideways, they go beside the card. */
 @media (min-width: 500px) and (max-height: 450px) {
   main:has(.staging) { padding-block: 0.4rem; }
   .middle:has(.staging) { flex-direction: row; }
-  .staging { align-self: start; width: min(24rem, 55%); }
+  .troop.staging { align-self: start; width: min(24rem, 55%); }
   .staging + .clearing { min-height: 0; margin-bottom: 2rem; }
 }
 
 @media (min-width: 500px) and (max-width: 1020px) and (max-height: 450px) {
-  main:has(.staging) .zoom { height: 0; }
+  main { padding-block: 0.4rem; }
+  .middle { flex-direction: row; }
+  .troop { align-self: start; width: min(18.5rem, 50%); margin: 0; }
+  .clearing { margin-bottom: 2rem; }
+  .zoom { height: 0; }
 }
