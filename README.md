@@ -22,6 +22,12 @@ stet prove   # proves the claims
 - **A double click** with Watch or Fell does what one click does. A tap is ignored if it's within half a second and 24 pixels of the one before, with the same tool, and you haven't moved the view in between. That's in real time, goes for Enter and Space too, and counts from a tap that was itself ignored. Plant and Stage take every tap.
 - **Watch** takes the nearest rock within reach, whoever is passing, or else the nearest animal within reach. A tap's reach is 12 paces or 24 pixels, whichever is more. With neither in reach it takes the nearest troop, unless the line-up has a party. Then nothing changes, and the status line says that there's no troop there.
 
+## On a phone
+
+- The watched rock and the trees that its troop has in mind are kept clear of the panels, from when the page opens or you use Watch until you move the view yourself. That goes on when you turn the phone, when the card grows and when the troop learns of a tree. Any window up to 820 pixels wide or 600 high counts as a phone, unless its panels leave less than 48 pixels.
+- With Stage in hand the view holds still until Go, though the card may grow over a tree. Turning the phone then brings back the ringed trees.
+- On a short screen the title and the legend give way, and sideways the card goes beside the troop.
+
 ## Staging a debate
 
 - **The line-up.** Stage rings the standing trees within sight of the rock, which is 130 paces. A tap on one adds a supporter, and on the card you can add one, remove one, or put the alpha in a party as one of its number. There are at most four parties, and at least one member stays undecided. A party with no supporters goes, and leaves the alpha undecided if it had it. A refusal changes nothing, and the status line says why.

@@ -159,8 +159,9 @@ h1 { width: fit-content; margin: 0; font-size: 1.6rem; font-weight: 400; color: 
   .angle { width: 9.2rem; font-size: 0.75rem; }
 }
 
-/* Without the tools' icons, the bar of a small phone that's held sideways needs only one row. */
+/* Squeezed like this, the bar of a small phone that's held sideways needs only one row. */
 @media (max-width: 350px), (max-width: 650px) and (max-height: 450px) {
+  .bar { column-gap: 0.25rem; padding-inline: 0.3rem; }
   .bar .segmented svg { display: none; }
 }
 

@@ -302,7 +302,7 @@ test "after Show all, the watched troop has a mark 24 pixels across, which moves
   set_time_limit(16m)
   (width, height) = each((1280, 800), (390, 760))
   tab = open_paused(width: width, height: height)
-  var twin = Session(vec2(F32(width), F32(height)))
+  var twin = looking.twin_of(tab)
   (first, second) = (twin.world.troops[twin.watched].home, twin.world.troops[120].home)
   zoom(tab, edit twin, "Show all", 0)
   expect is_marked(tab, twin, first, 30) and not is_marked(tab, twin, second, 30)
@@ -318,7 +318,7 @@ test "after Show all, the watched troop has a mark 24 pixels across, which moves
 test "on a small phone, the whole mark is in the window at every zoom" {
   set_time_limit(16m)
   tab = open_paused(width: 320, height: 568)
-  var twin = Session(vec2(320, 568))
+  var twin = looking.twin_of(tab)
   home = twin.world.troops[twin.watched].home
   drag(tab, edit twin.camera, twin.camera.center - home)
   while twin.camera.can_zoom_in() { zoom(tab, edit twin, "Zoom in", 2) }

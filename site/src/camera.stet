@@ -27,6 +27,9 @@ pub fn Camera.new(center: Vec2, window: Vec2) -> Camera {
 // The zoom at which one troop's range fits the window, with some of its neighbors' around it.
 pub fn zoom_for_a_troop(window: Vec2) -> F32 { max(min(window.x, window.y) / 200, 2.5) }
 
+// In a phone's window, or any that's as small, the panels would hide some of that range.
+pub fn Camera.is_small(self) -> Bool { @window.x <= 820 or @window.y <= 600 }
+
 pub fn Camera.view(self) -> Camera2d {
   Camera2d { top_left: @to_world(Vec2.zero()), size: @window / @zoom }
 }
@@ -85,8 +88,9 @@ pub fn Camera.glide_to(edit self, center: Vec2, zoom: F32) {
 }
 
 // Glides so that these spots, and the trees or rock that stand on them, are in a part of the
-// window. It stays where it is if they're all there already, and aren't much smaller than need be.
-pub fn Camera.frame(edit self, spots: [Vec2], area: Area) {
+// window. It stays where it is if they're all there already, unless it `closes_in` and they're much
+// smaller than need be.
+pub fn Camera.frame(edit self, spots: [Vec2], area: Area, closes_in: Bool = true) {
   require not spots.is_empty()
 
   var low = spots[0], high = spots[0]
@@ -98,7 +102,7 @@ pub fn Camera.frame(edit self, spots: [Vec2], area: Area) {
   off_center = area.middle - @window / 2
   astray = ((middle - (@goal?.center else @center)) * @final_zoom() - off_center).abs()
   spare = (area.size - size * @final_zoom()) / 2 - astray
-  if min(spare.x, spare.y) > -1 and @final_zoom() > zoom * 0.7 { return }
+  if min(spare.x, spare.y) > -1 and (not closes_in or @final_zoom() > zoom * 0.7) { return }
 
   @goal = Goal { center: middle - off_center / zoom, zoom }
 }
@@ -111,6 +115,11 @@ pub fn Camera.step(edit self, seconds: F32) {
   // Easing the width of the view, and not the zoom, keeps the goal from swinging out of sight.
   @zoom = 1 / mix(1 / @zoom, 1 / goal.zoom, share)
   if (goal.center - @center).length() * @zoom < 0.5 and (@zoom / goal.zoom).is_near(1, 0.001) {
-    (@center, @zoom, @goal) = (goal.center, goal.zoom, none)
+    @end_glide()
   }
+}
+
+pub fn Camera.end_glide(edit self) {
+  goal = @goal else return
+  (@center, @zoom, @goal) = (goal.center, goal.zoom, none)
 }

@@ -98,6 +98,13 @@ pub fn measure(tab: BrowserTab, edit twin: Session) {
   twin.lay_out(area_of(tab, "canvas").size, area_of(tab, ".clearing"))
 }
 
+// The twin of a page that has just opened.
+pub fn twin_of(tab: BrowserTab) -> Session {
+  var twin = Session(area_of(tab, "canvas").size)
+  measure(tab, edit twin)
+  twin
+}
+
 // Does for the twin what picking Stage has just done on the page, and waits for the glide to end.
 pub fn frame_as_the_page_does(tab: BrowserTab, edit twin: Session) {
   measure(tab, edit twin)

@@ -193,16 +193,8 @@ const jackalberry = 207
 
 // A paused page at 390 by 760, and a twin of its session.
 fn open_paused() -> (BrowserTab, Session) {
-  tab = open_blank_tab()
-  tab.add_gpu()
-  tab.add_touch_screen()
-  tab.set_gpu_drawing(false)
-  tab.resize(390, 760)
-  tab.set_frame_rate(4)
-  tab.visit("/")
-  tab.tap("Pause")
-  wait(600ms)
-  (tab, Session(vec2(390, 760)))
+  tab = looking.open_undrawn(390, 760, by_touch: true)
+  (tab, looking.twin_of(tab))
 }
 
 fn open_to_stage() -> (BrowserTab, Session) {
@@ -365,12 +357,15 @@ fn shows_rock_and_trees_in_mind(tab: BrowserTab, twin: Session) -> Bool {
   is_uncovered(tab, twin, troop.home) and agrees_with(tab, twin)
 }
 
-// Slides a finger from the middle of the clearing, so as to bring a place to this pixel.
+// Brings a place to this pixel, by three strokes of a finger from the middle of the clearing.
 fn drag_to(tab: BrowserTab, edit twin: Session, at: Vec2, pixel: Vec2) {
   (from, offset) = (looking.area_of(tab, ".clearing").middle, pixel - twin.camera.to_window(at))
-  tab.finger_down(css("canvas"), from.x, from.y)
-  tab.finger_move(css("canvas"), from.x + offset.x, from.y + offset.y)
-  tab.finger_up()
+  for _ in 0..3 {
+    tab.finger_down(css("canvas"), from.x, from.y)
+    tab.finger_move(css("canvas"), from.x + offset.x / 3, from.y + offset.y / 3)
+    tab.finger_up()
+  }
+
   twin.grant(:move(Motion { x: 0, y: 0, dx: F64(offset.x), dy: F64(offset.y) }))
   settle(tab, edit twin)
 }
@@ -379,8 +374,7 @@ test "on a small phone, the rock and its trees show at first and after Watch, un
   set_time_limit(16m)
   (width, height) = each((320, 568), (568, 320), (667, 375), (844, 390))
   tab = looking.open_undrawn(width, height, by_touch: true)
-  var twin = Session(vec2(F32(width), F32(height)))
-  looking.measure(tab, edit twin)
+  var twin = looking.twin_of(tab)
   expect shows_rock_and_trees_in_mind(tab, twin) and faults_at(tab, width, height) == []
 
   tab.tap("Watch")
@@ -401,8 +395,7 @@ test "on a small phone, the rock and its trees show at first and after Watch, un
 test "the rock and its trees still show when the phone is turned" {
   set_time_limit(8m)
   tab = looking.open_undrawn(390, 844, by_touch: true)
-  var twin = Session(vec2(390, 844))
-  looking.measure(tab, edit twin)
+  var twin = looking.twin_of(tab)
   for (width, height) in [(844, 390), (390, 844)] {
     tab.resize(width, height)
     settle(tab, edit twin)

@@ -14,6 +14,9 @@ import ./troop { Troop }
 import ./watching { Program, Report }
 import ./world { Outcome, World }
 
+// The CSS pixels that it takes to make out a rock and its trees.
+const least_room: F32 = 48
+
 pub table Pace | speed: F32 {
   paused       | 0
   normal       | 1
@@ -43,6 +46,8 @@ pub data Session {
   last_tap: Tap? = none,               // Until the viewer moves the view.
   clearing: Area? = none,              // The part of the window that no panel covers.
   keeps_debate_in_view: Bool = false,  // From Go, until the viewer moves the view.
+  keeps_troop_in_view: Bool = true,    // From the opening or Watch, until then too.
+  has_stage_in_hand: Bool = false,
 }
 
 pub fn Session.new(window: Vec2) -> Session {
@@ -75,7 +80,7 @@ fn best_troop(world: World, cost: fn(Troop) -> F32) -> Size {
 // A little more than halfway from a troop's rock to the trees that its members remember.
 fn middle_of_range(world: World, number: Size) -> Vec2 {
   troop = world.troops[number]
-  known = troop.baboons.flat_map(baboon => baboon.remembered())
+  known = troop.trees_in_mind()
   var middle = troop.home
   for tree in known {
     middle += (world.orchard.trees[tree].at - troop.home) * (0.6 / F32(known.size))
@@ -112,12 +117,12 @@ pub fn Session.grant(edit self, request: Request) {
   }
 
   if request is :move(_) | :zoom_by(_) | :aim_at_next_tree {
-    (@last_tap, @keeps_debate_in_view) = (none, false)
+    (@last_tap, @keeps_debate_in_view, @keeps_troop_in_view) = (none, false, false)
   }
 
   match request {
     :pick(tool) => {
-      @refusal = none
+      (@refusal, @has_stage_in_hand) = (none, tool == :stage)
       if tool == :stage { @show_staging() }
     }
     :tap(made) => {
@@ -178,24 +183,63 @@ fn Session.troop_to_watch(self, at: Vec2, reach: F32) -> Size? {
 fn Session.watch(edit self, troop: Size) {
   @watched = troop
   @world.stage_in(troop)
-  @camera.glide_to(middle_of_range(@world, troop), zoom_for_a_troop(@camera.window))
-  @keeps_debate_in_view = true
+  @look_at_troop()
+  (@keeps_debate_in_view, @keeps_troop_in_view) = (true, true)
+}
+
+fn Session.look_at_troop(edit self) {
+  @camera.glide_to(middle_of_range(@world, @watched), zoom_for_a_troop(@camera.window))
 }
 
 // The card grows when Stage is picked, and might hide the trees that are to be tapped.
 fn Session.show_staging(edit self) {
-  if @world.staging.is_on {
-    @keeps_debate_in_view = true
-  } else {
-    @keeps_debate_in_view = false
-    @frame(@usable_trees())
+  @keeps_debate_in_view = @world.staging.is_on
+  if not @world.staging.is_on { @frame(@usable_trees()) }
+}
+
+// Notes the window's size, and the room that the panels leave in it.
+pub fn Session.lay_out(edit self, window: Vec2, clearing: Area) {
+  is_new = @clearing is none or window != @camera.window
+  @camera.resize(window)
+  @clearing = clearing
+
+  // The page has just opened, or the phone has been turned, so there's no view to glide from.
+  if is_new and @follows_troop() {
+    @look_at_troop()
+    if @has_stage_in_hand and not @follows_debate() { @frame(@usable_trees()) }
+    @keep_in_view()
+    @camera.end_glide()
+  }
+}
+
+// A window that's nearly all panels has nowhere to put the troop.
+fn Session.follows_troop(self) -> Bool {
+  room = @clearing?.size else return false
+  @keeps_troop_in_view and @camera.is_small() and min(room.x, room.y) >= least_room
+}
+
+fn Session.follows_debate(self) -> Bool { @keeps_debate_in_view and @world.staging.has_begun() }
+
+// The view holds still while a line-up is drawn up, so that no tree moves between two taps.
+fn Session.keep_in_view(edit self) {
+  in_mind = if @follows_troop() { @trees(@world.troops[@watched].trees_in_mind()) } else { [] }
+  if @follows_debate() {
+    @frame(@trees(@world.staging.line_up.trees()) + in_mind)
+  } else if @follows_troop() and not @has_stage_in_hand {
+    // Once it's at rest, it moves only for something that's hidden.
+    @frame(in_mind, closes_in: @camera.goal is not none)
   }
 }
 
 // Brings these trees and the watched rock out from under the panels.
-fn Session.frame(edit self, trees: [Tree]) {
+fn Session.frame(edit self, trees: [Tree], closes_in: Bool = true) {
   clearing = @clearing else return
-  @camera.frame(trees.map(tree => tree.middle()) + [@world.troops[@watched].home], clearing)
+  spots = trees.map(tree => tree.middle()) + [@world.troops[@watched].home]
+  @camera.frame(spots, clearing, closes_in: closes_in)
+}
+
+fn Session.trees(self, numbers: [Size]) -> List<Tree> {
+  numbers.map(tree => @world.orchard.trees[tree])
 }
 
 // The trees that a line-up may use.
@@ -236,18 +280,8 @@ pub fn Session.tags(self) -> List<Tag> {
   })
 }
 
-// Notes the window's size, and the room that the panels leave in it.
-pub fn Session.lay_out(edit self, window: Vec2, clearing: Area?) {
-  @camera.resize(window)
-  @clearing = clearing
-}
-
 pub fn Session.advance(edit self, seconds: F32, pace: Pace) {
-  // The view holds still while a line-up is drawn up, so that no tree moves between two taps.
-  if @keeps_debate_in_view and @world.staging.has_begun() {
-    @frame(@world.staging.line_up.trees().map(tree => @world.orchard.trees[tree]))
-  }
-
+  @keep_in_view()
   @camera.step(seconds)
   @world.animate(seconds)
   @world.advance(seconds * pace.speed)

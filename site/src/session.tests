@@ -666,6 +666,14 @@ test "a phone keeps the troop in view whatever the viewer does, until they move 
   }
 }
 
+test "a window with no room between its panels doesn't zoom out to look for some" {
+  var session = Session(vec2(320, 256))
+  opening = copy session.camera
+  session.lay_out(vec2(320, 256), Area { middle: vec2(160, 60), size: vec2(296, 0) })
+  session.advance(3, :paused)
+  expect session.camera == opening
+}
+
 test "in a large window, the view stays where the opening and Watch put it" {
   var session = Session(vec2(1280, 800))
   opening = copy session.camera

@@ -55,6 +55,9 @@ task play {
   run while @screen is some(canvas)
 
   var session = Session(size_of(canvas)), trails = Trails(), losses_seen = 0
+
+  // The card has to be there before the room that it leaves is first measured.
+  publish(session)
   var last_frame = await Window.next_frame()
   loop {
     now = await Window.next_frame()
@@ -62,7 +65,7 @@ task play {
     // A hidden tab gets no frames, so the gap is limited.
     seconds = F32(min(now - last_frame, 250.0) / 1000.0)
     last_frame = now
-    session.lay_out(size_of(canvas), @clearing.map(area_of))
+    if @clearing is some(element) { session.lay_out(size_of(canvas), area_of(element)) }
     for request in replace(edit @requests, []) { session.grant(request) }
     publish(session)
     if @has_gpu != true { continue }

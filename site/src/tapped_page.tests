@@ -134,9 +134,11 @@ test "after a drag, a double click on the troop's own rock keeps its line-up and
 test "on a phone, a double tap watches a neighbor, even if the second lands 10 pixels off" {
   set_time_limit(4m)
   tab = open_undrawn(390, 760, by_touch: true)
+  twin = looking.twin_of(tab)
+  rock = twin.camera.to_window(twin.world.troops[neighbors].home)
   tab.tap("Watch")
   repeatedly(tab, 2, 200ms, count => {
-    tab.finger_down(css("canvas"), 316 - 6 * F64(count), 216 + 8 * F64(count))
+    tab.finger_down(css("canvas"), rock.x - 6 * F32(count), rock.y + 8 * F32(count))
     tab.finger_up()
   })
 

@@ -465,6 +465,9 @@ pub fn Troop.audience(self, proposal: Size) -> Vec2? {
 
 pub fn Troop.can_see(self, at: Vec2) -> Bool { (@home - at).length() <= sight }
 
+// Each tree is listed once for each member who has it in mind.
+pub fn Troop.trees_in_mind(self) -> List<Size> { @baboons.flat_map(baboon => baboon.remembered()) }
+
 pub fn Troop.proposed_trees(self) -> List<Size> {
   @council.proposals.map(proposal => proposal.tree)
 }

@@ -180,7 +180,7 @@ pub fn World.plant(edit self, at: Vec2) -> Outcome {
 // The species that the nearest troop knows least, so that the new branch has a color of its own.
 fn World.novel_species(self, at: Vec2) -> Species {
   nearest = @troops.min_by(troop => (troop.home - at).length().ordered_bits()) else return :fig
-  known = nearest.baboons.flat_map(baboon => baboon.remembered())
+  known = nearest.trees_in_mind()
   Species.all.sorted_by(species => known.count(tree => @orchard.trees[tree].species == species))[0]
 }
 
