@@ -1,5 +1,5 @@
 // The page as someone with no mouse has it. Nothing is drawn, since the tools answer in words.
-import test_tabs { BrowserTab, becomes_true, css, role, wait }
+import test_tabs { BoundingBox, BrowserTab, becomes_true, css, role, wait }
 import ./looking { open_undrawn }
 import ./tap { Tool }
 import ./words
@@ -139,4 +139,68 @@ test "while the troop is resting, Call home can't be pressed and its key does no
   resting = tab.screen()
   press_all(tab, ["c"])
   expect tab.is_disabled("Call home") and tab.screen() == resting
+}
+
+// ## The cross
+
+const panels = "h1, .legend, .totals, .troop, .zoom button, .controls > p, .bar"
+
+// Whether the cross is in the window and under no panel, with room around it for a tree's ring.
+fn cross_is_clear(tab: BrowserTab) -> Bool {
+  (cross, window) = (looking.area_of(tab, ".aim").middle, looking.area_of(tab, "canvas").size)
+  ring = BoundingBox { x: F64(cross.x) - 30, y: F64(cross.y) - 30, width: 60, height: 60 }
+  margins = cross.min(window - cross)
+  min(margins.x, margins.y) >= 30
+    and not tab.bounding_boxes(css(panels)).any(box => box.overlaps(ring))
+}
+
+fn line_up(tab: BrowserTab) -> List<Text> { tab.texts(css(".line-up li > span, .line-up li > b")) }
+
+fn click_the_cross(tab: BrowserTab) {
+  cross = looking.area_of(tab, ".aim").middle
+  tab.point_at(css("canvas"), cross.x, cross.y)
+  tab.pointer_down()
+  tab.pointer_up()
+  wait(250ms)
+}
+
+test "in a low window, the cross and its tree show beside a growing line-up" {
+  set_time_limit(4m)
+  tab = open_undrawn(640, 400)
+  press_all(tab, ["n", "enter", "n", "enter", "n"])
+  expect line_up(tab) == ["jackalberry A", "1", "jackalberry B", "1", "undecided", "13"]
+  expect cross_is_clear(tab)
+
+  press_all(tab, ["enter", "enter"])
+  expect line_up(tab)[4].starts_with("sourplum") and line_up(tab)[5..] == ["2", "undecided", "11"]
+  expect cross_is_clear(tab)
+  click_the_cross(tab)
+  expect line_up(tab)[5..] == ["3", "undecided", "10"]
+}
+
+test "in a lower window, the cross and its tree show as soon as Stage is picked" {
+  set_time_limit(4m)
+  tab = open_undrawn(683, 325)
+  press_all(tab, ["n"])
+  expect cross_is_clear(tab)
+  click_the_cross(tab)
+  expect line_up(tab) == ["jackalberry", "1", "undecided", "14"]
+}
+
+test "with four parties in a small window, the cross shows on each tree in turn" {
+  set_time_limit(8m)
+  (width, height) = each((512, 384), (320, 568))
+  tab = open_undrawn(width, height)
+  for _ in 0..4 { press_all(tab, ["n", "enter"]) }
+
+  // Three of the seven trees have no party, and can't be given one.
+  for tree in 0..7 {
+    press_all(tab, ["n"])
+    expect cross_is_clear(tab)
+    press_all(tab, ["enter"])
+    expect cross_is_clear(tab)
+    expect (tab.texts(role(:status)) == [words.refusal(:fifth_party)]) == (tree < 3)
+  }
+
+  expect tab.texts(css(".line-up li > b")) == ["2", "2", "2", "2", "7"]
 }
