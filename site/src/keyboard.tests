@@ -1,4 +1,5 @@
 // The page as someone with no mouse has it. Nothing is drawn, since the tools answer in words.
+import shading { Vec2 }
 import test_tabs { BoundingBox, BrowserTab, becomes_true, css, role, wait }
 import ./looking { open_undrawn }
 import ./tap { Tool }
@@ -37,7 +38,7 @@ test "the help gives the keys and the meaning of the crown, in a narrow window t
   }
 }
 
-// What the page says after the tool is used in the middle of the window, by a key or by a click.
+// What the page says after the tool is used at the cross, by a key or by a click.
 fn words_after(tool: Tool, moves: [Str], use_tool: fn(BrowserTab)) -> List<Text> {
   tab = open_undrawn(700, 500)
   tab.click(css(".segmented button:nth-child({Int(tool) + 1})"))
@@ -53,16 +54,11 @@ fn words_after(tool: Tool, moves: [Str], use_tool: fn(BrowserTab)) -> List<Text>
   after
 }
 
-test "Enter does whatever a click in the middle of the window does, with every tool" {
+test "Enter does whatever a click on the cross does, with every tool" {
   set_time_limit(8m)
   tool = Tool.all[each(0..Tool.all.size)]
   moves = ["-", "right", "right", "right", "right", "up"]
-  clicked = words_after(tool, moves, tab => {
-    tab.point_at(css("canvas"), 350, 250)
-    tab.pointer_down()
-    tab.pointer_up()
-  })
-
+  clicked = words_after(tool, moves, click_the_cross)
   expect words_after(tool, moves, tab => tab.press("enter")) == clicked
 }
 
@@ -203,4 +199,43 @@ test "with four parties in a small window, the cross shows on each tree in turn"
   }
 
   expect tab.texts(css(".line-up li > b")) == ["2", "2", "2", "2", "7"]
+}
+
+// Sizes on both sides of each change in the layout, from the smallest phone's up.
+const widths = [320, 390, 499, 500, 568, 700, 820, 821, 1020, 1021]
+const heights = [320, 384, 450, 451, 568, 601, 701, 844, 1200]
+
+// Where the cross is at each size, or none where it isn't clear.
+fn crosses(tab: BrowserTab) -> List<(Int, Int, Vec2?)> {
+  var found = List<(Int, Int, Vec2?)>()
+  for width in widths {
+    for height in heights {
+      if width < 500 and height <= 450 { continue }
+      tab.resize(width, height)
+      found.push(
+        (
+          width,
+          height,
+          if cross_is_clear(tab) { looking.area_of(tab, ".aim").middle } else { none },
+        )
+      )
+    }
+  }
+
+  found
+}
+
+test "at any size, the cross is clear of the shortest card and the tallest, and stays in one place" {
+  set_time_limit(16m)
+  tab = open_undrawn(1280, 800, by_touch: each(false, true))
+  press_all(tab, ["tab"])
+  at_first = crosses(tab)
+  expect at_first.filter(cross => cross.2 is none) == []
+
+  tab.resize(1280, 800)
+  for _ in 0..4 { press_all(tab, ["n", "enter", "enter"]) }
+  press_all(tab, ["g", "l"])
+  expect becomes_true(100s, () => tab.texts(css(".progress")) == ["Run 6 is under way."])
+  press_all(tab, ["k", "g"])
+  expect tab.count(css(".record tbody tr")) == 5 and crosses(tab) == at_first
 }
