@@ -21,6 +21,7 @@ stet prove   # proves the claims
 
 - **A double click** with Watch or Fell does what one click does. A tap is ignored if it's within half a second and 24 pixels of the one before, with the same tool, and you haven't moved the view in between. That's in real time, goes for Enter and Space too, and counts from a tap that was itself ignored. Plant and Stage take every tap.
 - **Watch** takes the nearest rock within reach, whoever is passing, or else the nearest animal within reach. A tap's reach is 12 paces or 24 pixels, whichever is more. With neither in reach it takes the nearest troop, unless the line-up has a party. Then nothing changes, and the status line says that there's no troop there.
+- **The keyboard's cross** is in the middle of a large window. In a narrow one it's below the card, which scrolls before it would reach it, and in a low one it's beside the card. Its place depends only on the window's size, so it stays on its tree as the card grows. Enter and Space act there, and + and - zoom about it. In a window that's smaller than any phone's, it may be drawn on top of a panel.
 
 ## On a phone
 

@@ -19,10 +19,10 @@ main { position: fixed; inset: 0; display: flex; flex-direction: column; gap: 0.
 .clearing { flex: 1; margin-top: 4.5rem; }
 canvas { position: fixed; inset: 0; width: 100%; height: 100%; touch-action: none; cursor: crosshair; outline-offset: -2px; }
 
-/* The cross at which the keys tap */
-.aim { position: fixed; inset: 0; width: 25px; height: 25px; margin: auto; pointer-events: none; filter: drop-shadow(0 0 2px black); }
+/* The cross at which the keys tap. The page measures it, so it keeps its box while it's hidden. */
+.aim { position: fixed; z-index: 1; left: var(--cross-x, 50%); top: var(--cross-y, 50%); width: 25px; height: 25px; margin: -12.5px; pointer-events: none; filter: drop-shadow(0 0 2px black); }
 .aim { background: linear-gradient(white 0 0) center / 1px 100% no-repeat, linear-gradient(white 0 0) center / 100% 1px no-repeat; }
-canvas:not(:focus-visible) + .aim { display: none; }
+canvas:not(:focus-visible) + .aim { visibility: hidden; }
 
 /* The letter at the foot of a tree */
 .tag { position: fixed; translate: -50% 3px; min-width: 1.25rem; padding: 0 0.25rem; border: 1px solid; border-radius: 1rem; background: #12121f; color: var(--party); font-size: 0.8rem; line-height: 1.4; text-align: center; pointer-events: none; }
@@ -111,7 +111,7 @@ h1 { width: fit-content; margin: 0; font-size: 1.6rem; font-weight: 400; color: 
   .totals, .legend .minor { display: none; }
   .middle { flex-direction: column; }
   .clearing { margin: 0; }
-  .troop { align-self: stretch; width: auto; margin: 3.6rem 0 0; padding: 0.5rem 0.75rem; font-size: 0.78rem; }
+  .troop { --above-card: 3.6rem; align-self: stretch; width: auto; margin: var(--above-card) 0 0; padding: 0.5rem 0.75rem; font-size: 0.78rem; }
   .troop h2, .troop li > .heads { display: none; }
   .troop ul, .troop li { display: flex; flex-wrap: wrap; gap: 0 0.35rem; }
   .troop ul { margin: 0; column-gap: 0.8rem; }
@@ -189,12 +189,12 @@ h1 { width: fit-content; margin: 0; font-size: 1.6rem; font-weight: 400; color: 
 /* On a short screen, a staged debate needs the title's room, and on the shortest any troop does. */
 @media (max-width: 820px) and (max-height: 700px), (max-height: 450px) {
   main:has(.staging) > header { display: none; }
-  .staging, .staging + .clearing { margin: 0; }
+  .staging, .staging + .clearing { --above-card: 0rem; margin: 0; }
 }
 
 @media (max-width: 820px) and (max-height: 600px), (max-width: 1020px) and (max-height: 450px) {
   main > header { display: none; }
-  .troop, .clearing { margin-top: 0; }
+  .troop, .clearing { --above-card: 0rem; margin-top: 0; }
 }
 
 /* Sideways, they go beside the card. */
@@ -211,4 +211,19 @@ h1 { width: fit-content; margin: 0; font-size: 1.6rem; font-weight: 400; color: 
   .troop { align-self: start; width: min(18.5rem, 50%); margin: 0; }
   .clearing { margin-bottom: 2rem; }
   .zoom { height: 0; }
+}
+
+/* Where the card could reach the middle of the window, the cross goes below it or beside it. Its
+   place depends on the window alone, so it stays on its tree as the card grows. */
+@media (max-width: 820px) and (min-height: 451px) {
+  main { --cross-y: min(100dvh - var(--below-cross, 13.5rem), max(50dvh, 36rem)); }
+  .troop { max-height: min(100%, var(--cross-y) - 3.25rem - var(--above-card)); }
+}
+
+@media (max-width: 500px) {
+  main { --below-cross: 17rem; }
+}
+
+@media (min-width: 500px) and (max-width: 1020px) and (max-height: 450px) {
+  main { --cross-x: max(50%, min(24rem, 55%) + 4rem); --cross-y: 30%; }
 }

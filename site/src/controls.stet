@@ -54,7 +54,7 @@ pub fn obey(order: Order) {
     :sweep => stage.ask(:sweep)
     :next_tree => {
       obey(:pick(:stage))
-      stage.ask(:aim_at_next_tree)
+      if stage.cross() is some(pixel) { stage.ask(:aim_at_next_tree(pixel)) }
       Window.focus("savanna")
     }
     :go_or_stop => stage.ask(if @is_locked { :stop } else { :go })

@@ -179,8 +179,11 @@ test "in a lower window, the cross and its tree show as soon as Stage is picked"
   tab = open_undrawn(683, 325)
   press_all(tab, ["n"])
   expect cross_is_clear(tab)
+
+  // The keys zoom about the cross, so its tree stays under it.
+  press_all(tab, ["+", "+", "+"])
   click_the_cross(tab)
-  expect line_up(tab) == ["jackalberry", "1", "undecided", "14"]
+  expect line_up(tab) == ["jackalberry A", "1", "undecided", "14"]
 }
 
 test "with four parties in a small window, the cross shows on each tree in turn" {

@@ -30,7 +30,7 @@ pub type Request =
   | zoom_by(F32)
   | set_limit(Limit)
   | sweep
-  | aim_at_next_tree
+  | aim_at_next_tree(cross: Vec2)
   | change(Change)
   | go
   | stop
@@ -116,7 +116,7 @@ pub fn Session.grant(edit self, request: Request) {
         ))
   }
 
-  if request is :move(_) | :zoom_by(_) | :aim_at_next_tree {
+  if request is :move(_) | :zoom_by(_) | :aim_at_next_tree(_) {
     (@last_tap, @keeps_debate_in_view, @keeps_troop_in_view) = (none, false, false)
   }
 
@@ -134,7 +134,7 @@ pub fn Session.grant(edit self, request: Request) {
     :zoom_by(factor) => @camera.glide_to(@camera.center, @camera.final_zoom() * factor)
     :set_limit(limit) => @world.set_limit(limit)
     :sweep => @wants_sweeping = true
-    :aim_at_next_tree => @aim_at_next_tree()
+    :aim_at_next_tree(cross) => @aim_at_next_tree(cross)
     :change(change) => @refusal = @world.change_line_up(change)
     :go => {
       @refusal = @world.go()
@@ -249,14 +249,15 @@ pub fn Session.usable_trees(self) -> List<Tree> {
 
 // An arrow key can step right over a tree, so this puts them under the cross in turn, going
 // clockwise round the rock.
-fn Session.aim_at_next_tree(edit self) {
+fn Session.aim_at_next_tree(edit self, cross: Vec2) {
   home = @world.troops[@watched].home
   spots =
     @usable_trees().sorted_by(tree => compass.bearing_of(tree.at - home)).map(tree => tree.middle())
   if spots.is_empty() { return }
 
-  next = if spots.find(@camera.center) is some(place) { (place + 1) % spots.size } else { 0 }
-  (@camera.center, @camera.goal) = (spots[next], none)
+  aimed_at = spots.find_where(spot => (@camera.to_window(spot) - cross).length() < 0.5)
+  next = if aimed_at is some(place) { (place + 1) % spots.size } else { 0 }
+  (@camera.center, @camera.goal) = (@camera.center + spots[next] - @camera.to_world(cross), none)
 }
 
 pub fn Session.report(self) -> Report {

@@ -323,10 +323,12 @@ test "an angle that's changed and put back in a pause still counts as changed" {
 test "the cross visits each standing tree in sight, clockwise, and then the first again" {
   var session = Session(vec2(1280, 800)), visited = List<Size?>()
   session.tap_tree(:fell, sourplum)
+  session.camera.zoom = each(0.41, 4, 22)
+  cross = each(vec2(640, 400), vec2(903.3, 121.7))
   for _ in 0..7 {
-    session.grant(:aim_at_next_tree)
+    session.grant(:aim_at_next_tree(cross))
     session.advance(1, :paused)
-    visited.push(session.world.orchard.nearest(session.camera.center, 7))
+    visited.push(session.world.orchard.nearest(session.camera.to_world(cross), 7))
   }
 
   expect visited == [
@@ -731,7 +733,7 @@ test "every tap counts, but for a quick one on the same spot with Watch or Fell"
       }
       :drag => :move(Motion { x: 400, y: 300, dx: 30 })
       :zoom => :zoom_by(2)
-      :next_tree => :aim_at_next_tree
+      :next_tree => :aim_at_next_tree(vec2(400, 300))
       :sweep => :sweep
     }
 

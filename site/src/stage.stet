@@ -3,7 +3,7 @@ import browser
 import gpu
 import graphics
 import shading { Vec2, vec2 }
-import extra/gestures
+import extra/gestures { Motion }
 import ./camera { Area }
 import ./controls
 import ./draw/scene
@@ -17,6 +17,7 @@ import ./world { Outcome, Totals }
 
 var screen: HTMLCanvasElement? = none
 var clearing: HTMLElement? = none
+var aim: HTMLElement? = none
 var pointers = gestures.Pointers()
 var requests: List<Request> = []
 var tags: List<Tag> = []
@@ -122,7 +123,7 @@ pub view Stage() {
     on.wheel.prevent={ask(:move(gestures.wheel(event, always_zooms: true)))}
     on.keydown={obey_key(event)}
   ></canvas>
-  <i class="aim"></i>
+  <i class="aim" on.mount={@aim = element}></i>
   for tag in @tags {
     <b
       class="tag for-{tag.species.name}"
@@ -135,11 +136,17 @@ pub view Stage() {
   }
 }
 
-// Keys move the savanna under a cross in the middle of the window, and tap it there.
+// Where the style sheet has put the keyboard's cross.
+pub fn cross() -> Vec2? { @aim.map(element => area_of(element).middle) }
+
+// Keys move the savanna under the cross, zoom about it, and tap there.
 fn obey_key(event: KeyEvent) {
-  size = size_of(@screen else return)
-  if gestures.key(event, size.x, size.y) is some(motion) { ask(:move(motion)) }
-  if event.key is "Enter" | " " and not event.repeat { tap_at(size / 2, event.time_stamp) }
+  (size, pixel) = (size_of(@screen else return), cross() else return)
+  if gestures.key(event, size.x, size.y) is some(motion) {
+    ask(:move(Motion { ..motion, x: F64(pixel.x), y: F64(pixel.y) }))
+  }
+
+  if event.key is "Enter" | " " and not event.repeat { tap_at(pixel, event.time_stamp) }
 }
 
 fn tap_at(pixel: Vec2, time: F64) { ask(:tap(Tap { tool: controls.tool, pixel, time })) }
