@@ -98,6 +98,10 @@ A *direction* is any group of the open proposals that a follower is weighing whi
 - It reaches the watched troop, and leaves every other exactly as it was. Nothing else on the page calls a troop.
 - It keeps the line-up and the record, and doesn't stop the staging. A run that's called home gets no line.
 
+**Proved of taps** (session.stet):
+- A tap with Watch changes a line-up that has a party, or a record, only if it's within reach of another troop's rock or one of its animals, and that troop is then watched. Which place is under a pixel, and that Watch takes the nearest rock or animal, are only tested.
+- A tap that's taken for the rest of a double click changes nothing, and any other goes to its tool. Which taps are taken for that is only tested.
+
 **Where the proofs stop:**
 - They cover what an animal decides and what it's busy with, one step at a time. They don't cover where its feet go or how it measures a bearing, and they don't say that anyone ever gets up or arrives.
 - They take the angle, the line-up, Go and Stop as the simulation has them. That the slider, the taps, the buttons and the keys set those as you asked is only tested.
@@ -115,10 +119,13 @@ A *direction* is any group of the open proposals that a follower is weighing whi
 - That staged runs do set out, again and again, and that a line-up changes nobody's path until Go. Which trees are in sight, that a learned tree becomes the favorite, where the first compromise broke, and what watching another troop does. A model keeps its own record while a random viewer changes the line-up, the angle, the trees and the troop.
 - That a called troop gets home in the time that a trot takes, on generated layouts and from any moment of a journey. That it goes straight, leaves no track and then proposes again. The button, its key, and that the dashed curve, the wedge and the lines of sight go.
 - Which side the card tells of, and that two trees on the card never have the same name.
-- Planting, finding the tree to fell, fruit, the totals, the camera and the page's words. Each tool does the same by keyboard as by mouse.
+- Planting, finding the tree to fell, fruit, the totals, the camera and the page's words. Each tool does the same by Enter as by a click on the cross.
+- Which taps count, against a model, with a random viewer who taps near the limits of time and distance. Which troop Watch takes, against a plain search, at three zooms.
+- The cross. At 78 sizes from 320 by 451 and 500 by 320 up, by mouse and by touch, it has 30 pixels clear on every side, and is in the same place with no line-up as with four parties and five lines.
 - The picture. Tests look in it for the ground, rocks, trees, baboons, each kind of track and its glow, dots, ripples, the wedge, the breaking curve, the lines of sight, Stage's rings and the ring around the watched rock, which is at least 24 pixels across from the closest zoom to the farthest. They watch tracks fade, and check that faded ones are let go.
 - The totals, the legend and the status line have a contrast of at least 7 to 1 over anything, going by the colors in the style sheet.
-- The phone layout, in Chromium with a touch screen, at twelve sizes from 320 pixels wide. With three parties on the card or six, no panel is cut off or covers another, and the help opens at its beginning. A card with too little room scrolls, and Call home is at its top. That the opening troop and its trees show is tested only at 390 by 760, and on some phones they don't (see REVIEWS.md). With a line-up and five lines, the panels leave at least 120 pixels each way for the debate, and at 390 by 760 the whole card shows.
+- The phone layout, in Chromium with a touch screen, at twelve sizes from 320 pixels wide. With three parties on the card or six, no panel is cut off or covers another, and the help opens at its beginning. A card with too little room scrolls, and Call home is at its top. With three parties, or a line-up and five lines, the panels leave at least 120 pixels each way for the troop, and at 390 by 760 the whole card shows.
+- That a phone keeps the troop in view. In Chromium, that's at the opening and after Watch at four sizes, and on turning one phone. Without a browser, it's for all 235 troops, and with a random viewer who turns the phone, plants, fells, stages and drags.
 
 A test pins where everyone walks while nothing is felled, so a change that's meant to alter that needs a new number in world.tests.
 
@@ -143,7 +150,7 @@ The page has been run only on a software GPU, and never on a real phone.
 - Followers reach a fork in a rush, so the card gives the first one's numbers, and not those of the others who make the same choice on its heels. The sentence stays until another choice is made, everyone is home or the troop is called. Dropped parties are counted one by one.
 - A tree's letter is its place among those of its fruit that the troop has ever had in sight. It keeps that letter, so the card may have B and D without A. A stump shows no letter.
 - Picking Stage brings the rock and the ringed trees out from under the panels. From Go, the view keeps the rock and the line-up's trees clear of them until you move it yourself, and picking Stage again brings them back.
-- On a short screen, the title and the legend give way to the line-up. On the smallest phones, the card has to be scrolled to see the live count below five lines.
+- On the smallest phones, the card has to be scrolled to see the live count below five lines.
 
 ## Where the ticket for calling was silent
 - A staged run that's called home gets no line and no win, since the record holds only finished runs. That's so even if everyone had eaten. The call keeps the line-up and the earlier lines, and doesn't stop the staging, so the next run has the same number.
@@ -152,6 +159,6 @@ The page has been run only on a software GPU, and never on a real phone.
 - The tracks that led out stay on the ground, and end where each animal was when it was called.
 
 ## The code
-It's in site/src. Start with choice.stet and council.stet. troop.stet acts those rules out, with journey.stet and casting.stet as parts of it, so that no other module can change a troop and break its claims. The claims at the top of app.stet keep all code from going around those rules. staging.stet runs a line-up in one troop and keeps its record. world.stet holds the troops, the trees and the staging. session.stet adds the viewer, and stage.stet runs it on the page. The shaders are in draw/, beginning at scene.stet. There are no images, since each shape is cut from a quad.
+It's in site/src. Start with choice.stet and council.stet. troop.stet acts those rules out, with journey.stet and casting.stet as parts of it, so that no other module can change a troop and break its claims. The claims at the top of app.stet keep all code from going around those rules. staging.stet runs a line-up in one troop and keeps its record. world.stet holds the troops, the trees and the staging. session.stet adds the viewer, with their taps and their view, and stage.stet runs it on the page. The shaders are in draw/, beginning at scene.stet. There are no images, since each shape is cut from a quad.
 
-The page uses Stet's look, icons, dialog, tooltips, shortcuts, extra/gestures, extra/data_table for the record, and the buttons of extra/zoomable. It leaves out Zoomable's frame, which enlarges markup, because this canvas has to be drawn afresh at each zoom.
+The page uses Stet's look, icons, dialog, tooltips, shortcuts, extra/gestures, extra/data_table for the record, and the buttons of extra/zoomable. It leaves out Zoomable's frame, which enlarges markup, because this canvas has to be drawn afresh at each zoom. It also leaves out the Taps of extra/gestures, which knows nothing of keys, tools or a view that has moved.
