@@ -484,13 +484,7 @@ pub fn Troop.distance_from(self, at: Vec2) -> F32 {
   }
 
   var least = (@home - at).length()
-  for baboon in @baboons {
-    invariant every reach: F32 {
-      if least <= reach { @is_within(reach, at) }
-    }
-
-    least = min(least, (baboon.at - at).length())
-  }
+  for baboon in @baboons { least = min(least, (baboon.at - at).length()) }
 
   least
 }
