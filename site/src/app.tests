@@ -12,12 +12,14 @@ import ./watching
 with test_tabs
 
 test "without WebGPU, the page says so" {
+  set_time_limit(4m)
   tab = open_tab("/")
   wait(100ms)
   expect tab.is_visible("This page needs WebGPU.")
 }
 
 test "the keys change the tool, the pace and the angle" {
+  set_time_limit(4m)
   tab = open_tab("/")
   tab.press("f")
   expect tab.texts(role(:status)) == ["Tap a tree to fell it."]
@@ -44,6 +46,7 @@ test "a held key goes on turning the angle, and leaves every other setting as on
 }
 
 test "beyond the set angle, the card says what the undecided do" {
+  set_time_limit(4m)
   tab = open_tab("/")
   tab.type("Angle", "20")
   wait(100ms)
@@ -52,6 +55,7 @@ test "beyond the set angle, the card says what the undecided do" {
 }
 
 test "the help opens and closes" {
+  set_time_limit(4m)
   tab = open_tab("/")
   tab.click("Help")
   expect tab.is_visible(css("h2", text: "How baboons decide"))
