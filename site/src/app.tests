@@ -1,9 +1,11 @@
 import shading { Vec2, vec2 }
 import test_tabs { BrowserTab, css, open_tab, role, wait }
+import ./browsing { drag, open_paused, status, tap_at, twin_of }
 import ./compass { Bearing }
 import ./controls
 import ./draw/shapes
-import ./looking { Hue, color_at, drag, hue_at, open_paused, skip, tap, window }
+import ./looking { Hue, color_at, hue_at, skip }
+import ./opening { dilemma_in }
 import ./orchard { Species }
 import ./session { Session }
 import ./tracks { Ink, Mark }
@@ -22,7 +24,7 @@ test "the keys change the tool, the pace and the angle" {
   set_time_limit(4m)
   tab = open_tab("/")
   tab.press("f")
-  expect tab.texts(role(:status)) == ["Tap a tree to fell it."]
+  expect status(tab) == "Tap a tree to fell it."
   tab.press("k")
   expect tab.attribute("Pause", "aria-pressed") == "true"
 
@@ -94,20 +96,25 @@ fn bring_into_view(tab: BrowserTab, edit twin: Session, marks: [Mark], ink: Ink)
 
   offsets = marks.filter(mark => mark.ink == ink).map(mark => mark.to - twin.camera.center)
   nearest = offsets.min_by(offset => offset.length().ordered_bits()) else panic("no such mark")
-  drag(tab, edit twin.camera, -nearest)
+  twin.grant(drag(tab, -nearest * twin.camera.zoom))
 }
 
-// Open ground in the first view, to the left of the watched troop.
-fn clearing(twin: Session) -> Vec2 { twin.camera.to_world(vec2(180, 330)) }
+// A spot in the first view, to the left of the watched troop.
+fn open_ground(twin: Session) -> Vec2 { twin.camera.to_world(vec2(180, 330)) }
+
+// The middles of five dashes in the line of sight to a tree. One begins every two paces from it.
+fn line_of_sight(tree: Vec2, follower: Vec2) -> List<Vec2> {
+  List.filled_by(5, dash => tree + (follower - tree).normalize_or_zero() * (20.4 + F32(dash) * 8))
+}
 
 test "the first picture has ground, rocks, trees, baboons and every kind of track" {
   set_time_limit(16m)
-  tab = open_paused()
-  var twin = Session(window)
+  tab = open_paused(900, 800, gpu: :drawing)
+  var twin = twin_of(tab)
   marks = twin.world.take_marks()
   troop = twin.world.troops[twin.watched]
-  expect hue_at(tab, twin.camera, clearing(twin)) == :dark
-  expect color_at(tab, twin.camera, clearing(twin)).b > 35
+  expect hue_at(tab, twin.camera, open_ground(twin)) == :dark
+  expect color_at(tab, twin.camera, open_ground(twin)).b > 35
 
   stone = color_at(tab, twin.camera, troop.home + vec2(-5.3, -7.9))
   expect stone.r > 95 and stone.b > stone.g > 80
@@ -137,8 +144,8 @@ test "the first picture has ground, rocks, trees, baboons and every kind of trac
 
 test "the card and the totals follow the watched troop to its decision" {
   set_time_limit(16m)
-  tab = open_paused()
-  var twin = Session(window)
+  tab = open_paused(900, 800, gpu: :drawing)
+  var twin = twin_of(tab)
   expect tab.texts(css(".totals")) == [words.totals(twin.world.totals)]
   expect tab.texts(css(".troop h2")) == ["Watching a troop of 15"]
   expect tab.texts(css(".troop p")) == [words.mood(twin.report().mood)]
@@ -157,22 +164,17 @@ test "the card and the totals follow the watched troop to its decision" {
 
 test "the card lists a felled party, and no line of sight runs to the stump" {
   set_time_limit(16m)
-  tab = open_paused()
-  twin = Session(window)
-  dilemma = watching.dilemma_of(
-    twin.world.troops[twin.watched],
-    twin.world.orchard,
-    lag: twin.world.lag,
-  ) else panic("the first troop has no dilemma")
+  tab = open_paused(900, 800, gpu: :drawing)
+  twin = twin_of(tab)
+  dilemma = dilemma_in(twin)
   stump = dilemma.trees[2].at
-  toward_follower = (dilemma.at - stump).normalize_or_zero()
-  dashes = List.filled_by(5, dash => stump + toward_follower * (20.4 + F32(dash) * 8))
+  dashes = line_of_sight(stump, dilemma.at)
   tab.click("Sweep the tracks away")
   skip(tab, 500ms)
   expect mostly_shows(tab, twin, dashes, :fruit(:jackalberry))
 
   tab.click("Fell")
-  tap(tab, twin.camera, stump)
+  tap_at(tab, twin.camera.to_window(stump))
   skip(tab, 2s)
   expect tab.texts(css(".troop p")) == ["A party has lost its tree, and has to think again."]
   expect tab.texts(css(".troop b, .troop em")) == ["2", "felled", "3", "10"]
@@ -186,19 +188,12 @@ test "the card lists a felled party, and no line of sight runs to the stump" {
 
 test "a call in a pause takes the curve, the wedge and the lines of sight out of the picture" {
   set_time_limit(16m)
-  tab = open_paused()
-  twin = Session(window)
-  dilemma = watching.dilemma_of(
-    twin.world.troops[twin.watched],
-    twin.world.orchard,
-    lag: twin.world.lag,
-  ) else panic("the first troop has no dilemma")
+  tab = open_paused(900, 800, gpu: :drawing)
+  twin = twin_of(tab)
+  dilemma = dilemma_in(twin)
   (left, right) = (dilemma.trees[0].at, dilemma.trees[2].at)
   curve = List.filled_by(5, dash => watching.point_on_arc(left, right, 90, (F32(dash) + 10.5) / 40))
-  sight = List.filled_by(
-    5,
-    dash => left + (dilemma.at - left).normalize_or_zero() * (20.4 + F32(dash) * 8),
-  )
+  sight = line_of_sight(left, dilemma.at)
   in_wedge = dilemma.at + compass.unit_vector(dilemma.fan.middle()) * 8
   tab.click("Sweep the tracks away")
   skip(tab, 500ms)
@@ -216,12 +211,11 @@ test "a call in a pause takes the curve, the wedge and the lines of sight out of
 
 test "the angle moves the breaking curve and opens the wedge, and sweeping starts the tracks afresh" {
   set_time_limit(16m)
-  tab = open_paused()
-  var twin = Session(window)
+  tab = open_paused(900, 800, gpu: :drawing)
+  var twin = twin_of(tab)
   old_marks = twin.world.take_marks()
   old_tracks = inked_places(twin, old_marks, :compromise)
-  dilemma = watching.dilemma_of(twin.world.troops[twin.watched], twin.world.orchard)
-    else panic("the first troop has no dilemma")
+  dilemma = dilemma_in(twin)
   (left, right) = (dilemma.trees[0].at, dilemma.trees[2].at)
   curve =
     List.filled_by(20, dash => watching.point_on_arc(left, right, 140, (F32(dash) + 10.5) / 40))
@@ -257,19 +251,17 @@ test "the angle moves the breaking curve and opens the wedge, and sweeping start
 
 test "the watched troop has a ring around its rock, and a line of sight to each proposed tree" {
   set_time_limit(16m)
-  tab = open_paused()
-  twin = Session(window)
+  tab = open_paused(900, 800, gpu: :drawing)
+  twin = twin_of(tab)
   troop = twin.world.troops[twin.watched]
-  dilemma = watching.dilemma_of(troop, twin.world.orchard, lag: twin.world.lag)
-    else panic("the first troop has no dilemma")
+  dilemma = dilemma_in(twin)
   tab.click("Sweep the tracks away")
   skip(tab, 500ms)
 
-  // A dash begins every two paces from the tree.
   expect dilemma.trees.size == 3
   for tree in dilemma.trees {
     toward_follower = (dilemma.at - tree.at).normalize_or_zero()
-    dashes = List.filled_by(5, dash => tree.at + toward_follower * (20.4 + F32(dash) * 8))
+    dashes = line_of_sight(tree.at, dilemma.at)
     expect mostly_shows(tab, twin, dashes, :fruit(tree.species))
     expect mostly_shows(tab, twin, dashes[..3].map(at => at + toward_follower), :dark)
   }
@@ -305,14 +297,14 @@ fn zoom(tab: BrowserTab, edit twin: Session, button: Str, factor: F32) {
 test "after Show all, the watched troop has a mark 24 pixels across, which moves to the next one" {
   set_time_limit(16m)
   (width, height) = each((1280, 800), (390, 760))
-  tab = open_paused(width: width, height: height)
-  var twin = looking.twin_of(tab)
+  tab = open_paused(width, height, gpu: :drawing)
+  var twin = twin_of(tab)
   (first, second) = (twin.world.troops[twin.watched].home, twin.world.troops[120].home)
   zoom(tab, edit twin, "Show all", 0)
   expect is_marked(tab, twin, first, 30) and not is_marked(tab, twin, second, 30)
 
   tab.click("Watch")
-  tap(tab, twin.camera, second)
+  tap_at(tab, twin.camera.to_window(second))
   tab.set_gpu_drawing(false)
   wait(500ms)
   zoom(tab, edit twin, "Show all", 0)
@@ -321,10 +313,10 @@ test "after Show all, the watched troop has a mark 24 pixels across, which moves
 
 test "on a small phone, the whole mark is in the window at every zoom" {
   set_time_limit(16m)
-  tab = open_paused(width: 320, height: 568)
-  var twin = looking.twin_of(tab)
+  tab = open_paused(320, 568, gpu: :drawing)
+  var twin = twin_of(tab)
   home = twin.world.troops[twin.watched].home
-  drag(tab, edit twin.camera, twin.camera.center - home)
+  twin.grant(drag(tab, (twin.camera.center - home) * twin.camera.zoom))
   while twin.camera.can_zoom_in() { zoom(tab, edit twin, "Zoom in", 2) }
 
   expect is_marked(tab, twin, home, 150)
@@ -338,8 +330,8 @@ fn distance_to(mark: Mark, at: Vec2) -> F32 { shapes.limb(at, mark.from, mark.to
 
 test "a proposer's track is faint, and a well-worn path lights the ground beside it" {
   set_time_limit(16m)
-  tab = open_paused()
-  var twin = Session(window)
+  tab = open_paused(900, 800, gpu: :drawing)
+  var twin = twin_of(tab)
   marks = twin.world.take_marks().filter(mark => (mark.to - twin.camera.center).length() < 70)
 
   // The middles of marks that no other crosses.
@@ -385,15 +377,15 @@ fn fast_forward(tab: BrowserTab, world_time: Duration) {
 
 test "once a troop has stopped walking them, its tracks grow dim and are gone in seven minutes" {
   set_time_limit(16m)
-  tab = open_paused()
-  var twin = Session(window)
+  tab = open_paused(900, 800, gpu: :drawing)
+  var twin = twin_of(tab)
   nearby = twin.world.take_marks().filter(mark => (mark.to - twin.camera.center).length() < 25)
   tracks = inked_places(twin, nearby, :compromise)[..6]
 
   // With its trees felled, the troop finishes this journey within half a minute, and makes no more.
   tab.click("Fell")
   for proposal in twin.world.troops[twin.watched].council.proposals {
-    tap(tab, twin.camera, twin.world.orchard.trees[proposal.tree].at)
+    tap_at(tab, twin.camera.to_window(twin.world.orchard.trees[proposal.tree].at))
   }
 
   tab.click("Fast forward")
@@ -413,25 +405,25 @@ test "once a troop has stopped walking them, its tracks grow dim and are gone in
 
 test "a tap plants a tree with a ripple, and the axe takes it away" {
   set_time_limit(16m)
-  tab = open_paused()
-  twin = Session(window)
-  (spot, crown) = (clearing(twin), clearing(twin) - vec2(0, 10))
+  tab = open_paused(900, 800, gpu: :drawing)
+  twin = twin_of(tab)
+  (spot, crown) = (open_ground(twin), open_ground(twin) - vec2(0, 10))
 
   // A quarter of a second on, the ripple has spread 58 paces.
   in_ripple = spot - vec2(0, 56)
   calm = color_at(tab, twin.camera, in_ripple)
-  tap(tab, twin.camera, spot)
+  tap_at(tab, twin.camera.to_window(spot))
   wait(250ms)
   expect color_at(tab, twin.camera, in_ripple).b > calm.b + 8
 
   skip(tab, 2s)
-  expect tab.texts(role(:status)) == ["5 troops noticed the new fig."]
+  expect status(tab) == "5 troops noticed the new fig."
   expect color_at(tab, twin.camera, crown).g > 70
 
   tab.click("Fell")
-  tap(tab, twin.camera, crown)
+  tap_at(tab, twin.camera.to_window(crown))
   skip(tab, 2s)
-  expect tab.texts(role(:status)) == ["The fig is felled and forgotten."]
+  expect status(tab) == "The fig is felled and forgotten."
   expect hue_at(tab, twin.camera, crown) == :dark
 }
 
@@ -446,42 +438,47 @@ fn is_ringed(tab: BrowserTab, twin: Session, tree: Size) -> Bool {
 
 test "Stage rings the trees in sight of the watched rock, and no others" {
   set_time_limit(16m)
-  tab = open_paused()
-  var twin = Session(window)
+  tab = open_paused(900, 800, gpu: :drawing)
+  var twin = twin_of(tab)
   tab.set_gpu_drawing(false)
   tab.click("Stage")
-  looking.frame_as_the_page_does(tab, edit twin)
+  browsing.frame_as_the_page_does(tab, edit twin)
   zoom(tab, edit twin, "Zoom out", 0.5)
 
-  // The last two are 134 and 136 paces from the rock.
-  trees = [205, 206, 207, 147, 116, 94]
-  expect trees.filter(tree => is_ringed(tab, twin, Size(tree))) == [205, 206, 207, 147]
+  in_sight: List<Size> = [
+    opening.waterberry,
+    opening.sourplum,
+    opening.jackalberry,
+    opening.southern_jackalberry,
+  ]
+  trees = in_sight + [opening.far_fig, opening.far_sourplum]
+  expect trees.filter(tree => is_ringed(tab, twin, tree)) == in_sight
   tab.click("Plant")
   skip(tab, 500ms)
-  expect trees.filter(tree => is_ringed(tab, twin, Size(tree))) == []
+  expect trees.filter(tree => is_ringed(tab, twin, tree)) == []
 }
 
 test "the tracks stay on the ground through a drag and a zoom" {
   set_time_limit(16m)
-  tab = open_paused()
-  var twin = Session(window)
+  tab = open_paused(900, 800, gpu: :drawing)
+  var twin = twin_of(tab)
   marks = twin.world.take_marks()
   tab.click("Zoom in")
   skip(tab, 2s)
   twin.camera.zoom *= 2
 
-  drag(tab, edit twin.camera, vec2(20, -15))
+  twin.grant(drag(tab, vec2(160, -120)))
   expect mostly_shows(tab, twin, inked_places(twin, marks, :parting), :white)
-  expect tab.texts(role(:status)) == [words.status(:plant, none)]
+  expect status(tab) == words.status(:plant, none)
 }
 
 test "a planted tree is still there after the GPU has been lost and found" {
   set_time_limit(16m)
-  tab = open_paused()
-  twin = Session(window)
-  tap(tab, twin.camera, clearing(twin))
+  tab = open_paused(900, 800, gpu: :drawing)
+  twin = twin_of(tab)
+  tap_at(tab, twin.camera.to_window(open_ground(twin)))
   skip(tab, 1s)
   tab.lose_gpu(missing_for: 1s)
   skip(tab, 5s)
-  expect color_at(tab, twin.camera, clearing(twin) - vec2(0, 10)).g > 70
+  expect color_at(tab, twin.camera, open_ground(twin) - vec2(0, 10)).g > 70
 }

@@ -1,28 +1,20 @@
 // The page as someone with no mouse has it. Nothing is drawn, since the tools answer in words.
 import shading { Vec2 }
 import test_tabs { BoundingBox, BrowserTab, becomes_true, css, role, wait }
-import ./looking { open_undrawn }
+import ./browsing { area_of, comes_to_run, line_up, open_paused, press_all, status }
 import ./tap { Tool }
 import ./words
 
 with test_tabs
 
-// Presses each key, and gives the page a frame in which to act on it.
-fn press_all(tab: BrowserTab, keys: [Str]) {
-  for key in keys {
-    tab.press(key)
-    wait(250ms)
-  }
-}
-
 test "with keys alone, a viewer plants a tree, fells it, and watches another troop" {
   set_time_limit(4m)
-  tab = open_undrawn(900, 800)
+  tab = open_paused(900, 800)
   press_all(tab, ["tab", "enter"])
-  expect tab.texts(role(:status))[0].contains("noticed the new")
+  expect status(tab).contains("noticed the new")
 
   press_all(tab, ["f", "space"])
-  expect tab.texts(role(:status))[0].contains("is felled")
+  expect status(tab).contains("is felled")
 
   expect tab.texts(css(".troop h2")) == ["Watching a troop of 15"]
   press_all(tab, ["w", "left", "left", "left", "left", "left", "enter"])
@@ -31,7 +23,7 @@ test "with keys alone, a viewer plants a tree, fells it, and watches another tro
 
 test "the help gives the keys and the meaning of the crown, in a narrow window too" {
   set_time_limit(4m)
-  tab = open_undrawn(each(900, 450), 800)
+  tab = open_paused(each(900, 450), 800)
   tab.press("?")
   for phrase in ["Plant trees", "arrow keys", "Enter", "crown"] {
     expect tab.has_text(role(:dialog), phrase)
@@ -40,7 +32,7 @@ test "the help gives the keys and the meaning of the crown, in a narrow window t
 
 // What the page says after the tool is used at the cross, by a key or by a click.
 fn words_after(tool: Tool, moves: [Str], use_tool: fn(BrowserTab)) -> List<Text> {
-  tab = open_undrawn(700, 500)
+  tab = open_paused(700, 500)
   tab.click(css(".segmented button:nth-child({Int(tool) + 1})"))
   tab.focus(css("canvas"))
   press_all(tab, moves)
@@ -64,7 +56,7 @@ test "Enter does whatever a click on the cross does, with every tool" {
 
 test "a cross marks the middle of the window while the keys are on the savanna" {
   set_time_limit(4m)
-  tab = open_undrawn(900, 800)
+  tab = open_paused(900, 800)
   expect not tab.is_visible(css(".aim"))
   tab.press("tab")
   cross = tab.bounding_box(css(".aim"))
@@ -73,7 +65,7 @@ test "a cross marks the middle of the window while the keys are on the savanna" 
   // Enter now belongs to a button.
   press_all(tab, ["tab", "enter"])
   expect not tab.is_visible(css(".aim"))
-  expect tab.texts(role(:status)) == [words.status(:plant, none)]
+  expect status(tab) == words.status(:plant, none)
 }
 
 // Presses Tab until this control has the focus, and then Enter.
@@ -88,7 +80,7 @@ fn press_button(tab: BrowserTab, label: Str) {
 
 test "with keys alone, a viewer stages two with the alpha against four, and runs it" {
   set_time_limit(8m)
-  tab = open_undrawn(1280, 800)
+  tab = open_paused(1280, 800)
   press_all(tab, ["d", "n", "n", "n", "n", "enter", "enter", "n", "enter", "n"])
   press_all(tab, ["enter", "enter", "enter", "enter"])
   press_button(tab, "The alpha goes with the waterberry")
@@ -96,7 +88,7 @@ test "with keys alone, a viewer stages two with the alpha against four, and runs
   expect tab.is_focused(css(".line-up ul"))
 
   press_all(tab, ["g", "l"])
-  expect becomes_true(60s, () => tab.texts(css(".progress")) == ["Run 1 is under way."])
+  expect comes_to_run(tab, 1)
   expect tab.texts(css(".live b")) == ["2", "4", "9"]
     and tab.count(css(".live .for-waterberry svg")) == 1
 
@@ -109,7 +101,7 @@ fn live_count(tab: BrowserTab) -> List<Text> { tab.texts(css(".live p, .live b, 
 
 test "with keys alone, a viewer calls the troop home, and can again once it has proposed" {
   set_time_limit(8m)
-  tab = open_undrawn(1280, 800)
+  tab = open_paused(1280, 800)
   expect live_count(tab)[1..] == ["2", "5", "3", "5"]
 
   // The button is disabled while it has the focus, and the keys have to go on working.
@@ -128,7 +120,7 @@ test "with keys alone, a viewer calls the troop home, and can again once it has 
 
 test "while the troop is resting, Call home can't be pressed and its key does nothing" {
   set_time_limit(8m)
-  tab = open_undrawn(900, 800)
+  tab = open_paused(900, 800)
   press_all(tab, ["k"])
   expect becomes_true(40s, () => live_count(tab) == [words.mood(:resting)])
   press_all(tab, ["k"])
@@ -139,30 +131,19 @@ test "while the troop is resting, Call home can't be pressed and its key does no
 
 // ## The cross
 
-const panels = "h1, .legend, .totals, .troop, .zoom button, .controls > p, .bar"
-
 // Whether the cross is in the window and under no panel, with room around it for a tree's ring.
 fn cross_is_clear(tab: BrowserTab) -> Bool {
-  (cross, window) = (looking.area_of(tab, ".aim").middle, looking.area_of(tab, "canvas").size)
-  ring = BoundingBox { x: F64(cross.x) - 30, y: F64(cross.y) - 30, width: 60, height: 60 }
-  margins = cross.min(window - cross)
-  min(margins.x, margins.y) >= 30
-    and not tab.bounding_boxes(css(panels)).any(box => box.overlaps(ring))
+  browsing.is_clear(tab, area_of(tab, ".aim").middle, 30)
 }
 
-fn line_up(tab: BrowserTab) -> List<Text> { tab.texts(css(".line-up li > span, .line-up li > b")) }
-
 fn click_the_cross(tab: BrowserTab) {
-  cross = looking.area_of(tab, ".aim").middle
-  tab.point_at(css("canvas"), cross.x, cross.y)
-  tab.pointer_down()
-  tab.pointer_up()
+  browsing.tap_at(tab, area_of(tab, ".aim").middle)
   wait(250ms)
 }
 
 test "in a low window, the cross and its tree show beside a growing line-up" {
   set_time_limit(4m)
-  tab = open_undrawn(640, 400)
+  tab = open_paused(640, 400)
   press_all(tab, ["n", "enter", "n", "enter", "n"])
   expect line_up(tab) == ["jackalberry A", "1", "jackalberry B", "1", "undecided", "13"]
   expect cross_is_clear(tab)
@@ -176,7 +157,7 @@ test "in a low window, the cross and its tree show beside a growing line-up" {
 
 test "in a lower window, the cross and its tree show as soon as Stage is picked" {
   set_time_limit(4m)
-  tab = open_undrawn(683, 325)
+  tab = open_paused(683, 325)
   press_all(tab, ["n"])
   expect cross_is_clear(tab)
 
@@ -189,7 +170,7 @@ test "in a lower window, the cross and its tree show as soon as Stage is picked"
 test "with four parties in a small window, the cross shows on each tree in turn" {
   set_time_limit(8m)
   (width, height) = each((512, 384), (320, 568))
-  tab = open_undrawn(width, height)
+  tab = open_paused(width, height)
   for _ in 0..4 { press_all(tab, ["n", "enter"]) }
 
   // Three of the seven trees have no party, and can't be given one.
@@ -198,7 +179,7 @@ test "with four parties in a small window, the cross shows on each tree in turn"
     expect cross_is_clear(tab)
     press_all(tab, ["enter"])
     expect cross_is_clear(tab)
-    expect (tab.texts(role(:status)) == [words.refusal(:fifth_party)]) == (tree < 3)
+    expect (status(tab) == words.refusal(:fifth_party)) == (tree < 3)
   }
 
   expect tab.texts(css(".line-up li > b")) == ["2", "2", "2", "2", "7"]
@@ -216,11 +197,7 @@ fn crosses(tab: BrowserTab) -> List<(Int, Int, Vec2?)> {
       if width < 500 and height <= 450 { continue }
       tab.resize(width, height)
       found.push(
-        (
-          width,
-          height,
-          if cross_is_clear(tab) { looking.area_of(tab, ".aim").middle } else { none },
-        )
+        (width, height, if cross_is_clear(tab) { area_of(tab, ".aim").middle } else { none })
       )
     }
   }
@@ -230,7 +207,7 @@ fn crosses(tab: BrowserTab) -> List<(Int, Int, Vec2?)> {
 
 test "at any size, the cross is clear of the shortest card and the tallest, and stays in one place" {
   set_time_limit(16m)
-  tab = open_undrawn(1280, 800, by_touch: each(false, true))
+  tab = open_paused(1280, 800, by_touch: each(false, true))
   press_all(tab, ["tab"])
   at_first = crosses(tab)
   expect at_first.filter(cross => cross.2 is none) == []
@@ -238,7 +215,7 @@ test "at any size, the cross is clear of the shortest card and the tallest, and 
   tab.resize(1280, 800)
   for _ in 0..4 { press_all(tab, ["n", "enter", "enter"]) }
   press_all(tab, ["g", "l"])
-  expect becomes_true(100s, () => tab.texts(css(".progress")) == ["Run 6 is under way."])
+  expect comes_to_run(tab, 6, within: 100s)
   press_all(tab, ["k", "g"])
   expect tab.count(css(".record tbody tr")) == 5 and crosses(tab) == at_first
 }

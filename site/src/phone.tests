@@ -2,8 +2,13 @@
 import shading { Vec2, vec2 }
 import test_tabs { BoundingBox, BrowserTab, becomes_true, css, open_blank_tab, role, wait }
 import extra/gestures { Motion }
+import ./browsing {
+  area_of, comes_to_run, open_paused, open_to_stage, panels, settle, stage_tree, status, tap_at,
+  twin_of,
+}
 import ./compass { Bearing }
-import ./looking
+import ./looking { agrees_with }
+import ./opening { jackalberry, neighbors, waterberry }
 import ./session { Session }
 import ./tap { Tap }
 
@@ -11,18 +16,6 @@ with test_tabs
 
 const upright = [(320, 568), (360, 640), (375, 667), (390, 844), (430, 932), (768, 1024)]
 const sideways = [(568, 320), (667, 375), (740, 360), (844, 390), (932, 430), (1024, 768)]
-
-const panels = ["h1", ".legend li", ".troop", ".zoom button", ".controls > p", ".bar"]
-
-fn open_on_a_phone() -> BrowserTab {
-  tab = open_blank_tab()
-  tab.add_touch_screen()
-  tab.resize(390, 844)
-  tab.set_frame_rate(4)
-  tab.visit("/")
-  wait(600ms)
-  tab
-}
 
 fn is_on_screen(box: BoundingBox, width: Int, height: Int) -> Bool {
   box.x >= 0
@@ -91,26 +84,18 @@ fn faults_on_phones(tab: BrowserTab) -> List<Text> {
 
 test "on a phone, nothing is cut off, no panel covers another, and there's room for the troop" {
   set_time_limit(4m)
-  tab = open_on_a_phone()
+  tab = open_paused(390, 844, by_touch: true, gpu: :missing)
   expect tab.texts(css(".troop b")) == ["2", "5", "3", "5"]
   expect faults_on_phones(tab) == []
 }
 
 // Plants three more trees by the opening troop, and pauses once it has six parties.
 fn open_on_a_crowded_debate() -> BrowserTab {
-  tab = open_blank_tab()
-  tab.add_gpu()
-  tab.add_touch_screen()
-  tab.set_gpu_drawing(false)
-  tab.resize(900, 800)
-  tab.set_frame_rate(4)
-  tab.visit("/")
-  wait(600ms)
-
-  twin = Session(looking.window)
+  tab = open_paused(900, 800, by_touch: true)
+  twin = twin_of(tab)
   home = twin.world.troops[twin.watched].home
   for bearing in [180, 240, 300] {
-    looking.tap(tab, twin.camera, home + compass.unit_vector(Bearing(bearing)) * 45)
+    tap_at(tab, twin.camera.to_window(home + compass.unit_vector(Bearing(bearing)) * 45))
   }
 
   tab.click("Fast forward")
@@ -142,12 +127,11 @@ test "six parties can be read on any phone, and a card with too little room cove
 
 test "on a small phone, a finger can plant, zoom and read the help" {
   set_time_limit(4m)
-  tab = open_on_a_phone()
+  tab = open_paused(390, 844, by_touch: true, gpu: :missing)
   tab.resize(320, 568)
-  tab.finger_down(css("canvas"), 60, 250)
-  tab.finger_up()
+  tap_at(tab, vec2(60, 250), by_touch: true)
   wait(500ms)
-  expect tab.texts(role(:status))[0].contains("noticed the new")
+  expect status(tab).contains("noticed the new")
 
   expect tab.is_enabled("Zoom out")
   tab.tap("Show all")
@@ -177,7 +161,7 @@ fn help_opens_at_its_top(tab: BrowserTab, width: Int, height: Int) -> Bool {
 
 test "the help opens at its beginning at every size" {
   set_time_limit(4m)
-  tab = open_on_a_phone()
+  tab = open_paused(390, 844, by_touch: true, gpu: :missing)
   var scrolled = List<Text>()
   for (width, height) in upright[..] + sideways + [(1100, 700)] {
     if not help_opens_at_its_top(tab, width, height) { scrolled.push("{width}x{height}") }
@@ -188,46 +172,16 @@ test "the help opens at its beginning at every size" {
 
 // ## Staging
 
-const waterberry = 205
-const jackalberry = 207
-
-// A paused page at 390 by 760, and a twin of its session.
-fn open_paused() -> (BrowserTab, Session) {
-  tab = looking.open_undrawn(390, 760, by_touch: true)
-  (tab, looking.twin_of(tab))
-}
-
-fn open_to_stage() -> (BrowserTab, Session) {
-  var (tab, twin) = open_paused()
-  tab.tap("Stage")
-  looking.frame_as_the_page_does(tab, edit twin)
-  (tab, twin)
-}
-
 // Whether the whole of a rock or a tree here is in the window, and under no panel.
 fn is_uncovered(tab: BrowserTab, twin: Session, at: Vec2) -> Bool {
-  (corner, size) = (twin.camera.to_window(at - 13), F64(26 * twin.camera.zoom))
-  box = BoundingBox { x: F64(corner.x), y: F64(corner.y), width: size, height: size }
-  window = twin.camera.window
-  is_on_screen(box, window.x.to_int_clamped(), window.y.to_int_clamped())
-    and not tab.bounding_boxes(css(panels.join(", "))).any(other => box.overlaps(other))
-}
-
-fn touch_tree(tab: BrowserTab, edit twin: Session, tree: Size, times: Int) {
-  pixel = twin.camera.to_window(twin.world.orchard.trees[tree].middle())
-  for _ in 0..times {
-    tab.finger_down(css("canvas"), pixel.x, pixel.y)
-    tab.finger_up()
-    wait(500ms)
-    twin.grant(:tap(Tap { tool: :stage, pixel, time: 0 }))
-  }
+  browsing.is_clear(tab, twin.camera.to_window(at), 13 * twin.camera.zoom)
 }
 
 // Runs the line-up until the record has five lines, and pauses once a side is taken in the next.
 fn record_five_runs(tab: BrowserTab) {
   tab.tap("Go")
   tab.tap("Fast forward")
-  expect becomes_true(100s, () => tab.texts(css(".progress")) == ["Run 6 is under way."])
+  expect comes_to_run(tab, 6, within: 100s)
   expect becomes_true(10s, () => tab.is_visible(css(".side-taken")))
   tab.tap("Pause")
   wait(3s)
@@ -242,9 +196,9 @@ fn card_is_whole(tab: BrowserTab) -> Bool {
 
 test "a finger stages a debate, and with five lines recorded the rock and both trees still show" {
   set_time_limit(16m)
-  var (tab, twin) = open_to_stage()
-  touch_tree(tab, edit twin, waterberry, 2)
-  touch_tree(tab, edit twin, jackalberry, 4)
+  var (tab, twin) = open_to_stage(390, 760, by_touch: true)
+  stage_tree(tab, edit twin, waterberry, times: 2, by_touch: true)
+  stage_tree(tab, edit twin, jackalberry, times: 4, by_touch: true)
   tab.tap("The alpha goes with the waterberry")
   record_five_runs(tab)
   expect tab.texts(css(".record tbody tr:first-child td")) == ["90°", "2", "13", "35 paces"]
@@ -255,7 +209,7 @@ test "a finger stages a debate, and with five lines recorded the rock and both t
   wait(500ms)
   twin.grant(:go)
   twin.camera.center = Vec2.zero()
-  looking.frame_as_the_page_does(tab, edit twin)
+  browsing.frame_as_the_page_does(tab, edit twin)
   looking.skip(tab, 500ms)
   expect faults_at(tab, 390, 760) == [] and card_is_whole(tab) and twin.camera.zoom > 1.4
 
@@ -273,9 +227,14 @@ test "a finger stages a debate, and with five lines recorded the rock and both t
 
 test "four parties with letters, and five lines, fit on a phone and leave room for the troop" {
   set_time_limit(16m)
-  var (tab, twin) = open_to_stage()
-  for (tree, supporters) in [(jackalberry, 4), (167, 1), (115, 1), (147, 1)] {
-    touch_tree(tab, edit twin, Size(tree), supporters)
+  var (tab, twin) = open_to_stage(390, 760, by_touch: true)
+  for (tree, supporters) in [
+    (jackalberry, 4),
+    (opening.northeastern_jackalberry, 1),
+    (opening.eastern_jackalberry, 1),
+    (opening.southern_jackalberry, 1),
+  ] {
+    stage_tree(tab, edit twin, tree, times: supporters, by_touch: true)
   }
 
   record_five_runs(tab)
@@ -294,15 +253,21 @@ fn shows_troop_and_trees(tab: BrowserTab, twin: Session) -> Bool {
 
 test "a finger calls the troop home, with Plant or Stage in hand, and its rock and trees still show" {
   set_time_limit(8m)
-  (tab, twin) = if each(false, true) { open_to_stage() } else { open_paused() }
+  tab = open_paused(390, 760, by_touch: true)
+  var twin = twin_of(tab)
+  if each(false, true) {
+    tab.tap("Stage")
+    browsing.frame_as_the_page_does(tab, edit twin)
+  }
+
   expect tab.texts(css(".live b")) == ["2", "5", "3", "5"]
   expect faults_at(tab, 390, 760) == [] and shows_troop_and_trees(tab, twin)
 
-  (button, status) = (tab.bounding_box("Call home"), tab.texts(role(:status)))
+  (button, said) = (tab.bounding_box("Call home"), status(tab))
   tab.tap("Call home")
   wait(500ms)
   expect tab.texts(css(".live p, .live li")) == ["They've been called home."]
-  expect tab.bounding_box("Call home") == button and tab.texts(role(:status)) == status
+  expect tab.bounding_box("Call home") == button and status(tab) == said
   expect faults_at(tab, 390, 760) == [] and shows_troop_and_trees(tab, twin)
 
   tab.tap("Pause")
@@ -312,9 +277,9 @@ test "a finger calls the troop home, with Plant or Stage in hand, and its rock a
 
 test "after Go, Call home shares a row with Stop on any phone, and brings on the first run" {
   set_time_limit(8m)
-  var (tab, twin) = open_to_stage()
-  touch_tree(tab, edit twin, waterberry, 2)
-  touch_tree(tab, edit twin, jackalberry, 4)
+  var (tab, twin) = open_to_stage(390, 760, by_touch: true)
+  stage_tree(tab, edit twin, waterberry, times: 2, by_touch: true)
+  stage_tree(tab, edit twin, jackalberry, times: 4, by_touch: true)
   tab.tap("Go")
   wait(500ms)
   for (width, height) in upright[..] + sideways {
@@ -325,27 +290,10 @@ test "after Go, Call home shares a row with Stop on any phone, and brings on the
   expect faults_on_phones(tab) == []
   tab.tap("Call home")
   tab.tap("Pause")
-  expect becomes_true(4s, () => tab.texts(css(".progress")) == ["Run 1 is under way."])
+  expect comes_to_run(tab, 1, within: 4s)
 }
 
 // ## Keeping the troop in view
-
-// Lets the view come to rest, on the page and in its twin.
-fn settle(tab: BrowserTab, edit twin: Session) {
-  twin.advance(0.25, :paused)
-  wait(3s)
-  looking.measure(tab, edit twin)
-  twin.advance(3, :paused)
-}
-
-// Whether the picture has the ring round the watched rock just where the twin has it.
-fn agrees_with(tab: BrowserTab, twin: Session) -> Bool {
-  looking.skip(tab, 250ms)
-  tab.set_gpu_drawing(false)
-  (home, radius) = (twin.world.troops[twin.watched].home, max(17.5, 17 / twin.camera.zoom))
-  ring = [45, 135, 225, 315].map(bearing => home + compass.unit_vector(Bearing(bearing)) * radius)
-  ring.count(at => looking.hue_at(tab, twin.camera, at) == :white) >= 3
-}
 
 fn shows_rock_and_trees_in_mind(tab: BrowserTab, twin: Session) -> Bool {
   troop = twin.world.troops[twin.watched]
@@ -357,45 +305,36 @@ fn shows_rock_and_trees_in_mind(tab: BrowserTab, twin: Session) -> Bool {
   is_uncovered(tab, twin, troop.home) and agrees_with(tab, twin)
 }
 
-// Brings a place to this pixel, by three strokes of a finger from the middle of the clearing.
 fn drag_to(tab: BrowserTab, edit twin: Session, at: Vec2, pixel: Vec2) {
-  (from, offset) = (looking.area_of(tab, ".clearing").middle, pixel - twin.camera.to_window(at))
-  for _ in 0..3 {
-    tab.finger_down(css("canvas"), from.x, from.y)
-    tab.finger_move(css("canvas"), from.x + offset.x / 3, from.y + offset.y / 3)
-    tab.finger_up()
-  }
-
-  twin.grant(:move(Motion { x: 0, y: 0, dx: F64(offset.x), dy: F64(offset.y) }))
+  twin.grant(browsing.drag(tab, pixel - twin.camera.to_window(at), by_touch: true))
   settle(tab, edit twin)
 }
 
 test "on a small phone, the rock and its trees show at first and after Watch, until they're dragged" {
   set_time_limit(16m)
   (width, height) = each((320, 568), (568, 320), (667, 375), (844, 390))
-  tab = looking.open_undrawn(width, height, by_touch: true)
-  var twin = looking.twin_of(tab)
+  tab = open_paused(width, height, by_touch: true)
+  var twin = twin_of(tab)
   expect shows_rock_and_trees_in_mind(tab, twin) and faults_at(tab, width, height) == []
 
   tab.tap("Watch")
   settle(tab, edit twin)
-  (rock, pixel) = (twin.world.troops[96].home, looking.area_of(tab, ".clearing").middle)
+  (rock, pixel) = (twin.world.troops[neighbors].home, area_of(tab, ".clearing").middle)
   drag_to(tab, edit twin, rock, pixel)
-  tab.finger_down(css("canvas"), pixel.x, pixel.y)
-  tab.finger_up()
+  tap_at(tab, pixel, by_touch: true)
   twin.grant(:tap(Tap { tool: :watch, pixel, time: 0 }))
   settle(tab, edit twin)
-  expect twin.watched == 96 and shows_rock_and_trees_in_mind(tab, twin)
+  expect twin.watched == neighbors and shows_rock_and_trees_in_mind(tab, twin)
 
-  card = looking.area_of(tab, ".troop").middle
+  card = area_of(tab, ".troop").middle
   drag_to(tab, edit twin, rock, card)
   expect (twin.camera.to_window(rock) - card).length() < 1 and agrees_with(tab, twin)
 }
 
 test "the rock and its trees still show when the phone is turned" {
   set_time_limit(8m)
-  tab = looking.open_undrawn(390, 844, by_touch: true)
-  var twin = looking.twin_of(tab)
+  tab = open_paused(390, 844, by_touch: true)
+  var twin = twin_of(tab)
   for (width, height) in [(844, 390), (390, 844)] {
     tab.resize(width, height)
     settle(tab, edit twin)

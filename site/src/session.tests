@@ -1,5 +1,9 @@
 import shading { vec2 }
 import ./baboon { Activity }
+import ./opening {
+  crown_of, dilemma_in, eastern_jackalberry, far_fig, jackalberry, sourplum, southern_jackalberry,
+  waterberry,
+}
 import ./record { Line, Record }
 import ./words
 
@@ -62,8 +66,7 @@ test "when the opening troop's favorite tree is felled, the troop changes its mi
   expect session.outcome == :felled(:jackalberry)
   expect session.tally() == [2, 0, 3] and session.report().undecided == 10
 
-  dilemma = watching.dilemma_of(session.world.troops[session.watched], session.world.orchard)
-    else panic("there should be a dilemma")
+  dilemma = dilemma_in(session)
   expect dilemma.trees.map(tree => tree.at) == [trees[0], trees[2]]
 
   session.advance(20, :normal)
@@ -131,16 +134,8 @@ test "two trees of one fruit have the card's letters at their feet, for as long 
 
 // ## Staging
 
-// The opening troop's own trees, and some of its neighbors'.
-const waterberry = 205
-const sourplum = 206
-const jackalberry = 207
-const southern_jackalberry = 147
-const eastern_jackalberry = 115
-const eastern_fig = 116
-
 fn Session.tap_tree(edit self, tool: Tool, tree: Size, times: Int = 1) {
-  for _ in 0..times { @tap(tool, @world.orchard.trees[tree].at - vec2(0, 8)) }
+  for _ in 0..times { @tap(tool, crown_of(self, tree)) }
 }
 
 fn Session.troop(self) -> read Troop { @world.troops[@watched] }
@@ -208,7 +203,7 @@ test "each refusal has its own reason, and changes nothing" {
   var session = Session(vec2(1280, 800))
   session.grant(:go)
   expect session.refusal == :no_parties
-  session.tap_tree(:stage, eastern_fig)
+  session.tap_tree(:stage, far_fig)
   expect session.refusal == :out_of_sight
   session.tap(:stage, session.troop().home + vec2(-40, -20))
   expect session.refusal == :no_tree and session.line_up() == [] and not session.world.staging.is_on
@@ -334,10 +329,10 @@ test "the cross visits each standing tree in sight, clockwise, and then the firs
   expect visited == [
     eastern_jackalberry,
     southern_jackalberry,
-    146,
+    opening.southwestern_sourplum,
     waterberry,
     jackalberry,
-    167,
+    opening.northeastern_jackalberry,
     eastern_jackalberry,
   ]
 }

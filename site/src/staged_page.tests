@@ -1,58 +1,19 @@
 // Staging, as the page shows it. Nothing is drawn, since the card and the letters are markup.
 import shading { Vec2, vec2 }
 import test_tabs { BrowserTab, becomes_true, css, open_blank_tab, role, wait }
-import ./looking
+import ./browsing { click, comes_to_run, line_up, open_to_stage, stage_tree, status }
+import ./opening { far_fig, jackalberry, southern_jackalberry, waterberry }
 import ./session { Session }
 
 with test_tabs
 
-// The opening troop's own trees, and some of its neighbors'.
-const waterberry = 205
-const jackalberry = 207
-const southern_jackalberry = 147
-const eastern_fig = 116
-
-// A paused page with Stage in hand, and a twin of its session.
-fn open_to_stage() -> (BrowserTab, Session) {
-  tab = open_blank_tab()
-  tab.add_gpu()
-  tab.set_gpu_drawing(false)
-  tab.resize(1700, 1000)
-  tab.set_frame_rate(4)
-  tab.visit("/")
-  tab.click("Pause")
-  wait(600ms)
-  tab.click("Stage")
-  var twin = Session(vec2(1700, 1000))
-  looking.frame_as_the_page_does(tab, edit twin)
-  (tab, twin)
-}
-
-fn tap_tree(tab: BrowserTab, twin: Session, tree: Size, times: Int = 1) {
-  for _ in 0..times {
-    looking.tap(tab, twin.camera, twin.world.orchard.trees[tree].at - vec2(0, 8))
-    wait(500ms)
-  }
-}
-
-fn click(tab: BrowserTab, button: Str) {
-  tab.click(button)
-  wait(500ms)
-}
-
-fn line_up(tab: BrowserTab) -> List<Text> { tab.texts(css(".line-up li > span, .line-up li > b")) }
-
-fn comes_to(tab: BrowserTab, progress: Str) -> Bool {
-  becomes_true(60s, () => tab.texts(css(".progress"))[0].starts_with(progress))
-}
-
 test "taps and the card's buttons draw up a line-up, apart from the live count" {
   set_time_limit(8m)
-  (tab, twin) = open_to_stage()
+  var (tab, twin) = open_to_stage(1700, 1000)
   expect line_up(tab) == ["undecided", "15"] and tab.is_disabled("Go")
 
-  tap_tree(tab, twin, waterberry, times: 2)
-  tap_tree(tab, twin, jackalberry)
+  stage_tree(tab, edit twin, waterberry, times: 2)
+  stage_tree(tab, edit twin, jackalberry)
   click(tab, "One more for the jackalberry")
   click(tab, "One fewer for the waterberry")
   expect line_up(tab) == ["waterberry", "1", "jackalberry", "2", "undecided", "12"]
@@ -71,30 +32,30 @@ test "taps and the card's buttons draw up a line-up, apart from the live count" 
 
 test "the status line says why a tap or a button was refused, until something else is done" {
   set_time_limit(8m)
-  (tab, twin) = open_to_stage()
+  var (tab, twin) = open_to_stage(1700, 1000)
   tab.press("g")
   wait(500ms)
-  expect tab.texts(role(:status)) == ["Go needs a party. Pick Stage, and tap a tree."]
-  tap_tree(tab, twin, eastern_fig)
-  expect tab.texts(role(:status)) == ["That tree is out of sight of the troop's rock."]
-  tap_tree(tab, twin, jackalberry, times: 14)
-  expect tab.texts(role(:status)) == ["Tap a ringed tree to add a supporter for it."]
+  expect status(tab) == "Go needs a party. Pick Stage, and tap a tree."
+  stage_tree(tab, edit twin, far_fig)
+  expect status(tab) == "That tree is out of sight of the troop's rock."
+  stage_tree(tab, edit twin, jackalberry, times: 14)
+  expect status(tab) == "Tap a ringed tree to add a supporter for it."
 
   click(tab, "Fell")
   click(tab, "One more for the jackalberry")
-  expect tab.texts(role(:status)) == ["At least one member has to stay undecided."]
+  expect status(tab) == "At least one member has to stay undecided."
   expect line_up(tab) == ["jackalberry", "14", "undecided", "1"]
   click(tab, "Watch")
-  expect tab.texts(role(:status)) == ["Tap a troop to follow how it decides."]
+  expect status(tab) == "Tap a troop to follow how it decides."
 }
 
 test "two jackalberries have different letters, on the card and at the trees" {
   set_time_limit(8m)
-  (tab, twin) = open_to_stage()
-  tap_tree(tab, twin, jackalberry, times: 3)
+  var (tab, twin) = open_to_stage(1700, 1000)
+  stage_tree(tab, edit twin, jackalberry, times: 3)
   expect tab.count(css(".tag")) == 0
 
-  tap_tree(tab, twin, southern_jackalberry, times: 2)
+  stage_tree(tab, edit twin, southern_jackalberry, times: 2)
   expect line_up(tab) == ["jackalberry D", "3", "jackalberry B", "2", "undecided", "10"]
   expect tab.texts(css(".live li > span:first-child"))
     == ["waterberry", "jackalberry D", "sourplum", "undecided"]
@@ -107,21 +68,21 @@ test "two jackalberries have different letters, on the card and at the trees" {
 
 test "from Go to Stop the line-up is locked, and the card says what the troop is waiting for" {
   set_time_limit(8m)
-  (tab, twin) = open_to_stage()
-  tap_tree(tab, twin, jackalberry, times: 13)
+  var (tab, twin) = open_to_stage(1700, 1000)
+  stage_tree(tab, edit twin, jackalberry, times: 13)
   click(tab, "Go")
   expect tab.texts(css(".progress")) == ["Waiting for this journey to end."]
   expect tab.is_disabled("One more for the jackalberry")
-  expect tab.texts(role(:status)) == ["The debate runs again and again. Try another angle."]
+  expect status(tab) == "The debate runs again and again. Try another angle."
 
   // The view stays as it is, since nothing is hidden.
-  tap_tree(tab, twin, waterberry)
-  expect tab.texts(role(:status)) == ["The line-up is locked until you press Stop."]
+  stage_tree(tab, edit twin, waterberry)
+  expect status(tab) == "The line-up is locked until you press Stop."
 
   tab.click("Pause")
   expect becomes_true(60s, () => tab.screen().contains("to get hungry"))
   expect tab.texts(css(".live p")) == ["They're resting at the rock, and proposing nothing."]
-  expect comes_to(tab, "Run 1 is under way.") and tab.texts(css(".live b")) == ["13", "2"]
+  expect comes_to_run(tab, 1) and tab.texts(css(".live b")) == ["13", "2"]
   click(tab, "Stop")
   expect tab.texts(css(".progress")) == ["Stopping after run 1."]
   expect tab.is_enabled("One more for the jackalberry")
@@ -134,19 +95,19 @@ fn record(tab: BrowserTab) -> List<Text> {
 
 test "the record shows each run, newest first, until the line-up is changed" {
   set_time_limit(8m)
-  (tab, twin) = open_to_stage()
-  tap_tree(tab, twin, waterberry, times: 2)
-  tap_tree(tab, twin, jackalberry, times: 4)
+  var (tab, twin) = open_to_stage(1700, 1000)
+  stage_tree(tab, edit twin, waterberry, times: 2)
+  stage_tree(tab, edit twin, jackalberry, times: 4)
   click(tab, "The alpha goes with the waterberry")
   click(tab, "Go")
   tab.click("Fast forward")
-  expect comes_to(tab, "Run 1") and not tab.is_visible(css(".record"))
-  expect comes_to(tab, "Run 2")
+  expect comes_to_run(tab, 1) and not tab.is_visible(css(".record"))
+  expect comes_to_run(tab, 2)
     and tab.texts(css(".wins")) == ["Of 1 run, waterberry won 0, jackalberry won 1."]
   for key in ["]", "["] { tab.press(key) }
-  expect comes_to(tab, "Run 3")
+  expect comes_to_run(tab, 3)
   tab.type("Angle", "20")
-  expect becomes_true(60s, () => tab.count(css(".record tbody tr")) == 3) and comes_to(tab, "Run 4")
+  expect becomes_true(60s, () => tab.count(css(".record tbody tr")) == 3) and comes_to_run(tab, 4)
   click(tab, "Stop")
   click(tab, "Sweep the tracks away")
   expect becomes_true(60s, () => tab.texts(css(".progress")) == [""])

@@ -1,17 +1,11 @@
 // Quick and stray taps, as the page takes them. Nothing is drawn, since the tools answer in words.
 import shading { Vec2, vec2 }
 import test_tabs { BrowserTab, becomes_true, css, role, wait }
-import ./looking { open_undrawn }
+import ./browsing { comes_to_run, drag, open_paused, stage_tree, status, twin_of }
+import ./opening { crown_of, jackalberry, neighbors, waterberry }
 import ./session { Session }
 
 with test_tabs
-
-// The opening troop's own trees.
-const waterberry = 205
-const jackalberry = 207
-
-// The troop whose rock is nearest that jackalberry.
-const neighbors = 96
 
 // Taps this many times, with frames enough for the view to glide between two taps.
 fn repeatedly(tab: BrowserTab, times: Int, gap: Duration, tap: fn(Int)) {
@@ -25,38 +19,24 @@ fn repeatedly(tab: BrowserTab, times: Int, gap: Duration, tap: fn(Int)) {
   tab.set_frame_rate(4)
 }
 
-fn click(tab: BrowserTab, pixel: Vec2, times: Int = 1, gap: Duration = 200ms) {
-  repeatedly(tab, times, gap, _ => {
-    tab.point_at(css("canvas"), pixel.x, pixel.y)
-    tab.pointer_down()
-    tab.pointer_up()
-  })
-}
-
-fn drag(tab: BrowserTab, offset: Vec2) {
-  tab.point_at(css("canvas"), 640, 400)
-  tab.pointer_down()
-  tab.point_at(css("canvas"), 640 + offset.x, 400 + offset.y)
-  tab.pointer_up()
-  wait(250ms)
+fn click_at(tab: BrowserTab, pixel: Vec2, times: Int = 1, gap: Duration = 200ms) {
+  repeatedly(tab, times, gap, _ => browsing.tap_at(tab, pixel))
 }
 
 fn heading(tab: BrowserTab) -> Text { tab.texts(css(".troop h2"))[0] }
 
-fn status(tab: BrowserTab) -> Text { tab.texts(role(:status))[0] }
-
 test "two or three quick clicks on a rock watch the troop that lives there" {
   set_time_limit(8m)
   (times, gap) = each((2, 200ms), (3, 400ms))
-  tab = open_undrawn(1280, 800)
+  tab = open_paused(1280, 800)
   tab.click("Watch")
-  click(tab, vec2(278, 300), times: times, gap: gap)
+  click_at(tab, vec2(278, 300), times: times, gap: gap)
   expect heading(tab) == "Watching a troop of 14"
 }
 
 test "Enter and then Space on a rock watch the troop that lives there" {
   set_time_limit(4m)
-  tab = open_undrawn(1280, 800)
+  tab = open_paused(1280, 800)
   drag(tab, vec2(640 - 278, 400 - 300))
   tab.press("w")
   repeatedly(tab, 3, 400ms, count => tab.press(if count < 2 { "enter" } else { "space" }))
@@ -65,22 +45,22 @@ test "Enter and then Space on a rock watch the troop that lives there" {
 
 test "after Show all, a double click fells one tree at any pace, and a later click the next" {
   set_time_limit(8m)
-  tab = open_undrawn(1280, 800)
+  tab = open_paused(1280, 800)
   tab.click("Show all")
   wait(3s)
   tab.click("Fell")
   if each(false, true) { tab.click("Fast forward") }
-  click(tab, vec2(500, 400), times: 2)
+  click_at(tab, vec2(500, 400), times: 2)
   expect status(tab) == "The sourplum is felled and forgotten."
 
   wait(550ms)
-  click(tab, vec2(500, 400))
+  click_at(tab, vec2(500, 400))
   expect status(tab) == "The jackalberry is felled and forgotten."
 }
 
 test "after Show all, Enter and then Space fell one tree, and a later Enter the next" {
   set_time_limit(4m)
-  tab = open_undrawn(1280, 800)
+  tab = open_paused(1280, 800)
   tab.click("Show all")
   wait(3s)
   drag(tab, vec2(640 - 500, 0))
@@ -95,24 +75,17 @@ test "after Show all, Enter and then Space fell one tree, and a later Enter the 
 // Stages two against four by double clicks, and pauses with Watch in hand as the third run sets
 // out.
 fn open_on_a_third_run() -> (BrowserTab, Session) {
-  tab = open_undrawn(1280, 800)
-  var twin = Session(vec2(1280, 800))
-  tab.click("Stage")
-  looking.frame_as_the_page_does(tab, edit twin)
-  click(tab, crown_of(twin, waterberry), times: 2)
-  click(tab, crown_of(twin, jackalberry), times: 4)
+  var (tab, twin) = browsing.open_to_stage(1280, 800)
+  stage_tree(tab, edit twin, waterberry, times: 2)
+  stage_tree(tab, edit twin, jackalberry, times: 4)
   expect tab.texts(css(".line-up li > b")) == ["2", "4", "9"]
 
   tab.click("Go")
   tab.click("Fast forward")
-  expect becomes_true(60s, () => tab.texts(css(".progress")) == ["Run 3 is under way."])
+  expect comes_to_run(tab, 3)
   tab.click("Pause")
   tab.click("Watch")
   (tab, twin)
-}
-
-fn crown_of(twin: Session, tree: Size) -> Vec2 {
-  twin.camera.to_window(twin.world.orchard.trees[tree].middle())
 }
 
 fn has_two_runs(tab: BrowserTab) -> Bool {
@@ -123,23 +96,22 @@ fn has_two_runs(tab: BrowserTab) -> Bool {
 
 test "after a drag, a double click on the troop's own rock keeps its line-up and its record" {
   set_time_limit(8m)
-  (tab, twin) = open_on_a_third_run()
+  var (tab, twin) = open_on_a_third_run()
   expect has_two_runs(tab)
-  drag(tab, vec2(-300, -100))
+  twin.grant(drag(tab, vec2(-300, -100)))
   rock = twin.camera.to_window(twin.world.troops[twin.watched].home)
-  click(tab, rock + vec2(-300, -100), times: 2)
+  click_at(tab, rock, times: 2)
   expect has_two_runs(tab)
 }
 
 test "on a phone, a double tap watches a neighbor, even if the second lands 10 pixels off" {
   set_time_limit(4m)
-  tab = open_undrawn(390, 760, by_touch: true)
-  twin = looking.twin_of(tab)
+  tab = open_paused(390, 760, by_touch: true)
+  twin = twin_of(tab)
   rock = twin.camera.to_window(twin.world.troops[neighbors].home)
   tab.tap("Watch")
   repeatedly(tab, 2, 200ms, count => {
-    tab.finger_down(css("canvas"), rock.x - 6 * F32(count), rock.y + 8 * F32(count))
-    tab.finger_up()
+    browsing.tap_at(tab, rock + vec2(-6, 8) * F32(count), by_touch: true)
   })
 
   // A phone's card has no heading, but the line-up counts the troop.
@@ -150,12 +122,12 @@ test "on a phone, a double tap watches a neighbor, even if the second lands 10 p
 test "a click on the line-up's own tree with Watch clears nothing, and one on a neighbor's rock does" {
   set_time_limit(8m)
   (tab, twin) = open_on_a_third_run()
-  click(tab, crown_of(twin, jackalberry))
+  click_at(tab, twin.camera.to_window(crown_of(twin, jackalberry)))
   expect has_two_runs(tab) and status(tab) == "There's no troop there."
 
   // The rock is where it was, since the view hasn't moved.
   wait(1s)
-  click(tab, twin.camera.to_window(twin.world.troops[neighbors].home))
+  click_at(tab, twin.camera.to_window(twin.world.troops[neighbors].home))
   expect heading(tab) == "Watching a troop of 16" and not tab.is_visible(css(".line-up, .record"))
   expect status(tab) == "Tap a troop to follow how it decides."
 }
