@@ -164,5 +164,6 @@ pub fn is_clear(tab: BrowserTab, pixel: Vec2, room: F32) -> Bool {
   box = BoundingBox { x: F64(corner.x), y: F64(corner.y), width: size, height: size }
   margins = pixel.min(area_of(tab, "canvas").size - pixel)
   min(margins.x, margins.y) >= room
-    and not tab.bounding_boxes(css(panels.join(", ") + ", .totals")).any(panel => panel.overlaps(box))
+    and not tab.bounding_boxes(css(panels.join(", ") + ", .totals"))
+      .any(panel => panel.overlaps(box))
 }

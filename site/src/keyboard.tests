@@ -1,5 +1,5 @@
 // The page as someone with no mouse has it. Nothing is drawn, since the tools answer in words.
-import shading { Vec2 }
+import shading { Vec2, vec2 }
 import test_tabs { BoundingBox, BrowserTab, becomes_true, css, role, wait }
 import ./browsing { area_of, comes_to_run, line_up, open_paused, press_all, status }
 import ./tap { Tool }
@@ -218,4 +218,20 @@ test "at any size, the cross is clear of the shortest card and the tallest, and 
   expect comes_to_run(tab, 6, within: 100s)
   press_all(tab, ["k", "g"])
   expect tab.count(css(".record tbody tr")) == 5 and crosses(tab) == at_first
+}
+
+test "the cross is below the card on an upright phone, and beside it on a sideways one" {
+  set_time_limit(4m)
+  tab = open_paused(1280, 800)
+  press_all(tab, ["tab"])
+  for (width, height, cross) in [
+    (320, 568, vec2(160, 296)),
+    (568, 320, vec2(376, 96)),
+    (844, 390, vec2(448, 117)),
+    (390, 844, vec2(195, 572)),
+    (768, 1024, vec2(384, 576)),
+  ] {
+    tab.resize(width, height)
+    expect (area_of(tab, ".aim").middle - cross).length() <= 2
+  }
 }

@@ -341,3 +341,43 @@ test "the rock and its trees still show when the phone is turned" {
     expect shows_rock_and_trees_in_mind(tab, twin)
   }
 }
+
+test "with Stage in hand, the rock and the ringed trees show when the phone is turned" {
+  set_time_limit(8m)
+  var (tab, twin) = open_to_stage(390, 844, by_touch: true)
+  tab.resize(844, 390)
+  settle(tab, edit twin)
+  ringed = twin.usable_trees()
+  expect ringed.size == 7 and ringed.all(tree => is_uncovered(tab, twin, tree.middle()))
+  expect is_uncovered(tab, twin, twin.world.troops[twin.watched].home) and agrees_with(tab, twin)
+}
+
+fn has_rock_at(tab: BrowserTab, twin: Session, pixel: Vec2) -> Bool {
+  rock = twin.camera.to_window(twin.world.troops[twin.watched].home)
+  (rock - pixel).length() <= 2 and agrees_with(tab, twin)
+}
+
+test "each phone opens with the rock in its place, and only a tall one has the title" {
+  set_time_limit(8m)
+  (width, height, rock) = each(
+    (320, 568, vec2(237, 337)),
+    (568, 320, vec2(476, 161)),
+    (844, 390, vec2(649, 223)),
+    (390, 844, vec2(299, 518)),
+  )
+  tab = open_paused(width, height)
+  expect has_rock_at(tab, twin_of(tab), rock) and tab.is_visible(css("h1")) == (height == 844)
+}
+
+test "a window 600 high glides to show a new tree, as a phone does, and a higher one stays still" {
+  set_time_limit(8m)
+  (height, rock) = each((600, vec2(480, 436)), (601, vec2(719, 443)))
+  tab = open_paused(1280, height)
+  var twin = twin_of(tab)
+  expect has_rock_at(tab, twin, vec2(719, 443))
+
+  tap_at(tab, vec2(1000, 380))
+  twin.grant(:tap(Tap { tool: :plant, pixel: vec2(1000, 380), time: 0 }))
+  settle(tab, edit twin)
+  expect status(tab) == "4 troops noticed the new fig." and has_rock_at(tab, twin, rock)
+}

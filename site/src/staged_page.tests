@@ -123,3 +123,27 @@ test "the record shows each run, newest first, until the line-up is changed" {
   click(tab, "One more for the waterberry")
   expect not tab.is_visible(css(".record"))
 }
+
+test "after Stop and a new angle, the line-up and the record stay, and Go begins the next run" {
+  set_time_limit(8m)
+  var (tab, twin) = open_to_stage(1280, 800)
+  stage_tree(tab, edit twin, waterberry, times: 2)
+  stage_tree(tab, edit twin, jackalberry, times: 4)
+  click(tab, "Go")
+  tab.click("Fast forward")
+  expect comes_to_run(tab, 2)
+  click(tab, "Stop")
+  expect becomes_true(60s, () => tab.texts(css(".progress")) == [""])
+
+  tab.type("Angle", "130")
+  wait(500ms)
+  earlier: List<Text> = ["90° | 2 | 13 | 35 paces", "90° | 2 | 13 | 35 paces"]
+  expect line_up(tab) == ["waterberry", "2", "jackalberry", "4", "undecided", "9"]
+  expect record(tab)[1..] == earlier
+
+  tab.click("Go")
+  expect comes_to_run(tab, 3)
+  expect becomes_true(60s, () => tab.count(css(".record tbody tr")) == 3)
+  expect record(tab)[1] == "130° | 2 | 13 | 61 paces" and record(tab)[2..] == earlier
+  expect tab.texts(css(".wins")) == ["Of 3 runs, waterberry won 0, jackalberry won 3."]
+}

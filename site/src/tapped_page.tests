@@ -1,7 +1,7 @@
-// Quick and stray taps, as the page takes them. Nothing is drawn, since the tools answer in words.
+// Taps, as the page takes them. Nothing is drawn, since the tools answer in words.
 import shading { Vec2, vec2 }
 import test_tabs { BrowserTab, becomes_true, css, role, wait }
-import ./browsing { comes_to_run, drag, open_paused, stage_tree, status, twin_of }
+import ./browsing { comes_to_run, drag, open_paused, press_all, stage_tree, status, twin_of }
 import ./opening { crown_of, jackalberry, neighbors, waterberry }
 import ./session { Session }
 
@@ -130,4 +130,37 @@ test "a click on the line-up's own tree with Watch clears nothing, and one on a 
   click_at(tab, twin.camera.to_window(twin.world.troops[neighbors].home))
   expect heading(tab) == "Watching a troop of 16" and not tab.is_visible(css(".line-up, .record"))
   expect status(tab) == "Tap a troop to follow how it decides."
+}
+
+test "the status line tells of the last thing that was tried, whatever the tool" {
+  set_time_limit(4m)
+  tab = open_paused(1280, 800)
+  needs_a_party = "Go needs a party. Pick Stage, and tap a tree."
+  press_all(tab, ["g"])
+  expect status(tab) == needs_a_party
+  click_at(tab, vec2(745, 590), gap: 1s)
+  expect status(tab) == "There's no room for a tree there."
+  click_at(tab, vec2(880, 440), gap: 1s)
+  expect status(tab) == "3 troops noticed the new fig."
+
+  browsing.click(tab, "Fell")
+  expect status(tab) == "Tap a tree to fell it."
+  click_at(tab, vec2(420, 500), gap: 1s)
+  expect status(tab) == "There's no tree there."
+  for key in ["g", "c", "]"] {
+    press_all(tab, [key])
+    expect status(tab) == needs_a_party
+  }
+
+  // Picking a tool puts a refusal away, and brings back what that tool last did.
+  browsing.click(tab, "Fell")
+  expect status(tab) == "There's no tree there."
+  click_at(tab, vec2(880, 416), gap: 1s)
+  expect status(tab) == "The fig is felled and forgotten."
+
+  browsing.click(tab, "Stage")
+  click_at(tab, vec2(420, 500), gap: 1s)
+  expect status(tab) == "There's no tree there. Tap one with a ring."
+  browsing.click(tab, "Fell")
+  expect status(tab) == "The fig is felled and forgotten."
 }
