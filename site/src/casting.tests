@@ -1,9 +1,9 @@
 import ./lineup { line_up_of }
+import ./trial { Trial, spot_at }
 
 // A hungry troop of 12, in which everyone remembers the first three of five trees.
 fn hungry_troop() -> (Troop, Orchard) {
-  var orchard = Orchard(), troop = Troop(vec2(0, 0), 12, 7)
-  for place in 0..5 { _ = orchard.plant(compass.unit_vector(place * 30) * 100) }
+  var Trial { troop, orchard, .. } = Trial(List.filled_by(5, place => spot_at(place * 30)))
   for edit baboon in troop.baboons { (baboon.hunger, baboon.known) = (1, [0, 1, 2]) }
   (troop, orchard)
 }

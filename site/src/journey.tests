@@ -1,29 +1,12 @@
 import ./baboon { Activity }
 import ./compass { Bearing }
+import ./trial { Trial, speakers_of, spot_at }
 
 const north = 0
 const south = 1
 
-// One troop at the origin. From the line between them, its two trees are 90° apart at x = 60.
-data Trial { troop: Troop, orchard: Orchard, limit: Limit, events: List<Event> = [] }
-
-// The first members speak for these trees, so the alpha speaks for the first.
-fn trial_of(speakers: [Size], limit: Limit = 90) -> Trial {
-  var orchard = Orchard(), troop = Troop(vec2(0, 0), 12, 7)
-  for y in [-40, 40] { _ = orchard.plant(vec2(100, F32(y))) }
-  for member, tree in speakers { troop.speak_for(member, tree) }
-  troop.set_out()
-  Trial { troop, orchard, limit }
-}
-
-fn Trial.run_until(edit self, is_done: fn(Troop) -> Bool, seconds: Int = 90) {
-  for _ in 0..seconds * 10 {
-    if is_done(@troop) { return }
-    @troop.step(edit @orchard, @limit, 0.1, edit @events)
-  }
-
-  panic("it didn't happen in {seconds} seconds")
-}
+// From the line between them, these two trees are 90° apart at x = 60.
+const two_trees: List<Vec2> = [vec2(100, -40), vec2(100, 40)]
 
 fn Trial.run_until_alpha_is(edit self, activity: Activity) {
   @run_until(troop => troop.baboons[0].activity == activity)
@@ -45,7 +28,7 @@ fn Trial.final_tally(edit self) -> List<Size> {
 
 test "followers keep to the middle, and part just where the trees are the set angle apart" {
   (limit, fork_x) = each((60, 30.7), (90, 60.0), (130, 81.3))
-  var trial = trial_of([north, north, south, south, south], limit: limit)
+  var trial = Trial(two_trees, limit: limit).debating([north, north, south, south, south])
   expect trial.final_tally() == [2, 10]
   expect trial.events.size == 7
   for event in trial.events {
@@ -54,7 +37,7 @@ test "followers keep to the middle, and part just where the trees are the set an
 }
 
 test "narrowing the angle ends a compromise at once, and widening it doesn't bring one back" {
-  var trial = trial_of([north, north, south, south, south])
+  var trial = Trial(two_trees).debating([north, north, south, south, south])
   trial.run_until(troop => troop.baboons[5..].all(baboon => baboon.activity == :compromising))
   trial.troop.step(edit trial.orchard, 30, 0.1, edit trial.events)
   expect trial.events.size == 7
@@ -65,12 +48,12 @@ test "narrowing the angle ends a compromise at once, and widening it doesn't bri
 }
 
 test "proposals that are opposed from the start get no compromise at all" {
-  var trial = trial_of([north, north, north, south, south], limit: 20)
+  var trial = Trial(two_trees, limit: 20).debating([north, north, north, south, south])
   expect trial.final_tally() == [10, 2] and trial.events.is_empty()
 }
 
 test "the alpha attracts nobody against two, turns back, and joins them" {
-  var trial = trial_of([north, south, south])
+  var trial = Trial(two_trees).debating([north, south, south])
   trial.run_until_alpha_is(:turning_back)
   turned_at = trial.troop.baboons[0].at
   expect turned_at.y < -5 and trial.troop.council.is_undecided(0)
@@ -85,32 +68,28 @@ test "the alpha attracts nobody against two, turns back, and joins them" {
 }
 
 test "a proposer walks off toward its tree, and looks back" {
-  var trial = trial_of([north, south])
+  var trial = Trial(two_trees).debating([north, south])
   trial.run_until(troop => troop.baboons[0].is_looking_back)
   expect trial.troop.baboons[0].at.x > 8 and trial.troop.baboons[0].at.y < 0
 }
 
 test "an unopposed proposer is followed by everyone" {
-  var trial = trial_of([south])
+  var trial = Trial(two_trees).debating([south])
   expect trial.final_tally() == [12] and trial.events.is_empty()
 }
 
 test "when every animal has a proposal of its own, they all turn back" {
-  var trial = trial_of([])
-  trial.troop = Troop(vec2(0, 0), 2, 7)
-  for member, tree in [north, south] { trial.troop.speak_for(member, tree) }
-  trial.troop.set_out()
+  var trial = Trial(two_trees, members: 2).debating([north, south])
   expect trial.final_tally() == [0, 0] and trial.events == [:turned_back, :turned_back]
 }
 
 test "two proposals for the very same spot are settled on arrival" {
-  var trial = trial_of([north, 2, 2])
-  _ = trial.orchard.plant(vec2(100, -40))
+  var trial = Trial(two_trees + [vec2(100, -40)]).debating([north, 2, 2])
   expect trial.final_tally() == [0, 12]
 }
 
 test "the troop comes home fed, and each animal has eaten one fruit" {
-  var trial = trial_of([north, north, south, south, south])
+  var trial = Trial(two_trees).debating([north, north, south, south, south])
   trial.run_until(troop => troop.phase is :resting)
   expect trial.troop.baboons.all(baboon => baboon.at.length() < 12 and baboon.hunger < 0.7)
   expect trial.fruit_eaten() == [2, 10]
@@ -118,7 +97,7 @@ test "the troop comes home fed, and each animal has eaten one fruit" {
 }
 
 test "those who find a tree bare stay hungry, and think less of it" {
-  var trial = trial_of([south])
+  var trial = Trial(two_trees).debating([south])
   while trial.orchard.pick(south) {}
   for edit baboon in trial.troop.baboons { baboon.known = [south, north] }
   trial.run_until(troop => troop.phase is :resting)
@@ -128,15 +107,14 @@ test "those who find a tree bare stay hungry, and think less of it" {
 }
 
 test "among three proposals, the followers fork twice" {
-  var trial = trial_of([north, north, 2, 2, 2, south, south])
-  _ = trial.orchard.plant(vec2(125, -15))
+  var trial = Trial(two_trees + [vec2(125, -15)]).debating([north, north, 2, 2, 2, south, south])
   expect trial.final_tally() == [2, 8, 2]
   expect trial.events.size == 2 * 5
 }
 
 test "a proposer who turns back far from home crosses the whole range to join the others" {
-  var trial = trial_of([3, 2, 2, 4], limit: 20)
-  for at in [vec2(-108, 111), vec2(108, -123), vec2(108, -126)] { _ = trial.orchard.plant(at) }
+  far_trees = [vec2(-108, 111), vec2(108, -123), vec2(108, -126)]
+  var trial = Trial(two_trees + far_trees, limit: 20).debating([3, 2, 2, 4])
   expect trial.final_tally() == [2, 10, 0]
   trial.run_until(troop => troop.phase is :resting, seconds: 30)
 }
@@ -144,9 +122,15 @@ test "a proposer who turns back far from home crosses the whole range to join th
 type Spots = List<(i8, i8)> where 1 <= it.size <= 6
 type Speakers = List<u8> where it.size <= 12
 
-fn trial_on(spots: Spots, speakers: Speakers, limit: Limit) -> Trial {
-  var trial = trial_of(speakers.map(tree => Size(2 + tree % spots.size)), limit: limit)
-  for (x, y) in spots { _ = trial.orchard.plant(vec2(F32(x), F32(y))) }
+// The two usual trees stand by, and the speakers choose among the others.
+fn muster_on(spots: Spots, speakers: Speakers, limit: Limit) -> Trial {
+  Trial(two_trees + spots.map(((x, y)) => vec2(F32(x), F32(y))), limit: limit)
+    .proposing(speakers.map(tree => Size(2 + tree % spots.size)))
+}
+
+fn journey_on(spots: Spots, speakers: Speakers, limit: Limit) -> Trial {
+  var trial = muster_on(spots, speakers, limit)
+  trial.troop.set_out()
   trial
 }
 
@@ -164,7 +148,7 @@ test "wherever the trees are, the journey ends, and nobody marches or eats alone
   speakers: Speakers,
   limit: Limit,
 ) {
-  var trial = trial_on(spots, speakers, limit), proposals = trial.troop.council.proposals
+  var trial = journey_on(spots, speakers, limit), proposals = trial.troop.council.proposals
   trial.run_until(troop => {
     for member, baboon in troop.baboons {
       if is_alone(troop, member) { expect baboon.activity is :leading | :hoping }
@@ -197,13 +181,10 @@ test "the journey ends however the viewer changes the angle along the way" (
   speakers: Speakers,
   turns: Turns,
 ) {
-  var trial = trial_on(spots, speakers, 90)
+  var trial = journey_on(spots, speakers, 90)
   for (steps, limit) in turns {
-    for _ in 0..steps % 50 {
-      trial.troop.step(edit trial.orchard, limit, 0.1, edit trial.events)
-    }
-
     trial.limit = limit
+    for _ in 0..steps % 50 { trial.step() }
   }
 
   trial.run_until(troop => troop.phase is :resting, seconds: 180)
@@ -215,7 +196,7 @@ test "a lone proposer gives up within two seconds of losing its audience, and wa
   speakers: Speakers,
   limit: Limit,
 ) {
-  var trial = trial_on(spots, speakers, limit)
+  var trial = journey_on(spots, speakers, limit)
   var steps_forsaken = List.filled(12, 0), last_step = trial.troop.baboons
   trial.run_until(troop => {
     for member, baboon in troop.baboons {
@@ -237,9 +218,8 @@ test "a lone proposer gives up within two seconds of losing its audience, and wa
 }
 
 test "a lone proposer may lead all the way to a near tree, but turns back without eating" {
-  var trial = trial_of([2, south, south])
   near_tree = vec2(12, -3)
-  _ = trial.orchard.plant(near_tree)
+  var trial = Trial(two_trees + [near_tree]).debating([2, south, south])
   trial.troop.baboons[0].seat = Vec2.zero()
   trial.run_until_alpha_is(:hoping)
   expect (trial.troop.baboons[0].at - near_tree).length() < 3 and is_alone(trial.troop, 0)
@@ -260,15 +240,10 @@ fn trial_among(
   paces: F32 = 100,
   members: Size? = none,
 ) -> Trial {
-  var orchard = Orchard(), speakers = List<Size>()
-  for (bearing, supporters) in parties {
-    speakers.grow_by(supporters, orchard.plant(compass.unit_vector(bearing) * paces))
-  }
-
-  var troop = Troop(vec2(0, 0), members else max(12, speakers.size + 1), seed)
-  for member, tree in speakers { troop.speak_for(member, tree) }
-  troop.set_out()
-  Trial { troop, orchard, limit }
+  speakers = speakers_of(parties.map(party => party.1))
+  spots = parties.map(party => spot_at(party.0, paces: paces))
+  Trial(spots, members: members else max(12, speakers.size + 1), seed: seed, limit: limit)
+    .debating(speakers)
 }
 
 // Every final count that comes up in 20 runs with different dice.
@@ -419,11 +394,6 @@ test "followers who face a tie go each way about equally often" {
 
 // ## Felling
 
-fn Trial.fell(edit self, tree: Size) {
-  @orchard.fell(tree)
-  @troop.forget(tree)
-}
-
 test "when one of two trees is felled, everyone joins the other, and nobody gives anything up" {
   var trial = trial_among([(0, 5), (40, 1)], 90, each(0..5))
   trial.run_until(troop => troop.baboons[6..].all(baboon => baboon.activity == :compromising))
@@ -441,7 +411,7 @@ test "a party whose tree is felled chooses again from where it stands" {
   // The other two trees are 90° apart from x = 36.6.
   party = [0, 1, 2, 3, 4, 10, 11]
   far_out = party.filter(member => trial.troop.baboons[member].at.x > 38)
-  trial.troop.step(edit trial.orchard, 90, 0.1, edit trial.events)
+  trial.step()
   expect far_out.size >= 5 and trial.events.is_empty()
   expect party.filter(member => trial.troop.baboons[member].activity == :compromising) == far_out
 
@@ -468,16 +438,14 @@ test "those who have started home when their tree is felled carry on" {
     expect trial.tally() == [0, 4]
     expect trial.troop.baboons.map(baboon => baboon.at)
       == spared.troop.baboons.map(baboon => baboon.at)
-    trial.troop.step(edit trial.orchard, 90, 0.1, edit trial.events)
-    spared.troop.step(edit spared.orchard, 90, 0.1, edit spared.events)
+    trial.step()
+    spared.step()
   }
 }
 
 // These members have proposed these trees, and have been walking off for most of the muster.
 fn muster_of(speakers: [Size]) -> Trial {
-  var trial = trial_of([])
-  trial.troop = Troop(vec2(0, 0), 12, 7)
-  for member, tree in speakers { trial.troop.speak_for(member, tree) }
+  var trial = Trial(two_trees).proposing(speakers)
   trial.run_until(troop => troop.phase is :mustering(seconds_left) and seconds_left < 2)
   trial
 }
@@ -545,11 +513,10 @@ test "whenever trees are felled, nobody heeds a stump, no other party loses anyo
   fellings: Fellings,
   limit: Limit,
 ) {
-  var trial = Trial { ..trial_on(spots, [], limit), troop: Troop(vec2(0, 0), 12, 7) }
-  for member, tree in speakers { trial.troop.speak_for(member, 2 + tree % spots.size) }
+  var trial = muster_on(spots, speakers, limit)
   for (steps, drawn) in fellings {
     for _ in 0..steps {
-      trial.troop.step(edit trial.orchard, limit, 0.1, edit trial.events)
+      trial.step()
       trial.expect_no_interest_in_stumps()
     }
 
@@ -565,7 +532,7 @@ test "whenever trees are felled, nobody heeds a stump, no other party loses anyo
 
   for _ in 0..1800 {
     if trial.troop.phase is :resting { break }
-    trial.troop.step(edit trial.orchard, limit, 0.1, edit trial.events)
+    trial.step()
     trial.expect_no_interest_in_stumps()
   }
 
@@ -574,12 +541,10 @@ test "whenever trees are felled, nobody heeds a stump, no other party loses anyo
 
 // ## Calling
 
-fn Trial.step(edit self) { @troop.step(edit @orchard, @limit, 0.1, edit @events) }
-
 fn paces_from_its_place(baboon: Baboon) -> F32 { (baboon.at - baboon.seat).length() }
 
 test "a proposer who's called in its last look goes straight to the rock, and doesn't turn back" {
-  var trial = trial_of([north, south, south])
+  var trial = Trial(two_trees).debating([north, south, south])
   trial.run_until(troop => troop.baboons[0].activity == :hoping and troop.baboons[0].busy_for > 1.4)
   (from, events) = (copy trial.troop.baboons[0].at, copy trial.events)
   expect trial.troop.call_home() and not events.has(:turned_back)
@@ -602,7 +567,7 @@ test "a party that's at a loss in the muster can be called home" {
 }
 
 test "a troop can be called from its first proposal until the last one is back" {
-  var trial = Trial { ..trial_of([]), troop: Troop(vec2(0, 0), 12, 7) }
+  var trial = Trial(two_trees)
   trial.troop.teach(0, north)
   trial.run_until(troop => {
     expect troop.can_be_called() == not troop.council.proposals.is_empty()
@@ -623,8 +588,7 @@ test "whenever a troop is called, all trot home, and nothing else happens till t
   limit: Limit,
   steps: u8,
 ) {
-  var trial = Trial { ..trial_on(spots, [], limit), troop: Troop(vec2(0, 0), 12, 7) }
-  for member, tree in speakers { trial.troop.speak_for(member, 2 + tree % spots.size) }
+  var trial = muster_on(spots, speakers, limit)
 
   // They're hungry, and know where to go, so only the call keeps them from proposing.
   for edit baboon in trial.troop.baboons { (baboon.hunger, baboon.known) = (1, [north, south]) }

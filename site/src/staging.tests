@@ -1,37 +1,39 @@
-import shading { vec2 }
 import ./compass { Bearing }
+import ./trial { Trial, spot_at }
 import ./watching
 import ./words
 
-// A troop of 12 at the origin, which knows no trees until it's staged.
-data Trial { troop: Troop, orchard: Orchard, staging: Staging, limit: Limit = 90 }
+// A trial whose troop is stepped by a staging. It knows no trees until it's staged.
+data StagedTrial { troop: Troop, orchard: Orchard, staging: Staging, limit: Limit }
 
-// Each party is its tree's bearing, 100 paces out, and its number of supporters.
-fn trial_of(parties: [(Bearing, Size)], alpha: Size? = none, seed: Int = 7) -> Trial {
-  var trial = Trial { troop: Troop(vec2(0, 0), 12, seed), orchard: Orchard(), staging: Staging(12) }
-  for (bearing, supporters) in parties {
-    tree = trial.orchard.plant(compass.unit_vector(bearing) * 100)
-    for _ in 0..supporters { expect trial.change(:add(tree)) is none }
+// Each party is its tree's bearing, and its number of supporters. Go has just been pressed.
+fn StagedTrial.new(parties: [(Bearing, Size)], alpha: Size? = none, seed: Int = 7) -> StagedTrial {
+  Trial { troop, orchard, limit, .. } = Trial(parties.map(party => spot_at(party.0)), seed: seed)
+  var trial = StagedTrial { troop, orchard, limit, staging: Staging(troop.baboons.size) }
+  for tree, party in parties {
+    for _ in 0..party.1 { expect trial.change(:add(tree)) is none }
   }
 
   expect trial.change(:put_alpha(alpha)) is none and trial.staging.go() is none
   trial
 }
 
-fn Trial.change(edit self, change: Change) -> Refusal? { @staging.change(change, @troop, @orchard) }
+fn StagedTrial.change(edit self, change: Change) -> Refusal? {
+  @staging.change(change, @troop, @orchard)
+}
 
-fn Trial.step(edit self) {
+fn StagedTrial.step(edit self) {
   var events = List<Event>()
   @orchard.step(0.1)
   @staging.step(edit @troop, edit @orchard, @limit, 0.1, edit events)
 }
 
-fn Trial.set_limit(edit self, limit: Limit) {
+fn StagedTrial.set_limit(edit self, limit: Limit) {
   @limit = limit
   @staging.note_angle(limit)
 }
 
-fn Trial.run_until(edit self, is_done: fn(Trial) -> Bool) {
+fn StagedTrial.run_until(edit self, is_done: fn(StagedTrial) -> Bool) {
   for _ in 0..1800 {
     if is_done(self) { return }
     @step()
@@ -40,9 +42,9 @@ fn Trial.run_until(edit self, is_done: fn(Trial) -> Bool) {
   panic("it didn't happen in three minutes")
 }
 
-fn Trial.begin_run(edit self) { @run_until(trial => trial.staging.run is not none) }
+fn StagedTrial.begin_run(edit self) { @run_until(trial => trial.staging.run is not none) }
 
-fn Trial.finish_run(edit self) -> ignorable Line {
+fn StagedTrial.finish_run(edit self) -> ignorable Line {
   runs = copy @staging.record.runs
   @run_until(trial => trial.staging.record.runs > runs)
   @staging.record.lines[0]
@@ -53,7 +55,7 @@ fn broke_near(line: Line, paces: Int) -> Bool {
 }
 
 test "the fork moves with the angle, and a line says if the angle was changed and put back" {
-  var trial = trial_of([(0, 2), (60, 4)], alpha: 0, seed: each(0..10))
+  var trial = StagedTrial([(0, 2), (60, 4)], alpha: 0, seed: each(0..10))
   for limit in [90, 120, 45] {
     trial.set_limit(Limit(limit))
     expect trial.staging.go() is none
@@ -74,7 +76,7 @@ test "the fork moves with the angle, and a line says if the angle was changed an
 }
 
 test "the alpha alone turns back in every run" {
-  var trial = trial_of([(0, 1), (120, 2)], alpha: 0, seed: each(0..10))
+  var trial = StagedTrial([(0, 1), (120, 2)], alpha: 0, seed: each(0..10))
   for _ in 0..7 {
     expect trial.finish_run() == Line { angle: 90, counts: [0, 12], broke_at: none }
   }
@@ -84,7 +86,7 @@ test "the alpha alone turns back in every run" {
 }
 
 test "level parties win about equally often, and the runs go on when the trees are bare" {
-  var trial = trial_of([(0, 3), (120, 3)], alpha: 0, seed: each(0..3))
+  var trial = StagedTrial([(0, 3), (120, 3)], alpha: 0, seed: each(0..3))
   for _ in 0..200 {
     for tree in 0..2 {
       while trial.staging.record.runs >= 100 and trial.orchard.pick(tree) {}
@@ -98,7 +100,7 @@ test "level parties win about equally often, and the runs go on when the trees a
 }
 
 test "two parties outweigh a larger third, and then part" {
-  var trial = trial_of([(0, 3), (30, 2), (180, 4)], seed: each(0..10)), told = List<Text>()
+  var trial = StagedTrial([(0, 3), (30, 2), (180, 4)], seed: each(0..10)), told = List<Text>()
   while trial.staging.record.runs == 0 {
     trial.step()
     side = words.side_taken(watching.report_on(trial.troop, trial.orchard, 90)) else continue
@@ -114,7 +116,7 @@ test "two parties outweigh a larger third, and then part" {
 }
 
 test "the line-up is locked from Go to Stop, and a change after that leaves out the last run" {
-  var trial = trial_of([(0, 2), (60, 4)])
+  var trial = StagedTrial([(0, 2), (60, 4)])
   trial.finish_run()
   trial.begin_run()
   locked = copy trial.staging
@@ -133,7 +135,7 @@ test "the line-up is locked from Go to Stop, and a change after that leaves out 
 }
 
 test "Stop, Go, a refusal and putting the alpha where it is all keep the record and the run" {
-  var trial = trial_of([(0, 5), (60, 6)], alpha: 1)
+  var trial = StagedTrial([(0, 5), (60, 6)], alpha: 1)
   trial.finish_run()
   trial.begin_run()
   trial.staging.stop()
@@ -145,7 +147,7 @@ test "Stop, Go, a refusal and putting the alpha where it is all keep the record 
 }
 
 test "the troop waits for the last of the line-up to be hungry, and Stop then teaches nobody" {
-  var trial = trial_of([(0, 2), (60, 4)], alpha: 0)
+  var trial = StagedTrial([(0, 2), (60, 4)], alpha: 0)
   trial.finish_run()
   var waits = List<Size>()
   while trial.staging.progress(trial.troop) is :waiting(count) {
@@ -156,7 +158,7 @@ test "the troop waits for the last of the line-up to be hungry, and Stop then te
 
   expect waits.size > 2 and waits == waits.sorted().reversed() and waits.last() == 0
 
-  var stopped = trial_of([(0, 2), (60, 4)])
+  var stopped = StagedTrial([(0, 2), (60, 4)])
   stopped.staging.stop()
   for _ in 0..600 { stopped.step() }
   expect stopped.troop.baboons.all(baboon => baboon.known.is_empty())

@@ -1,3 +1,5 @@
+import ./trial { Trial }
+
 pub fn reverse_ranks(edit troop: Troop) {
   lowest = troop.baboons.size - 1
   for edit baboon in troop.baboons { baboon.rank = lowest - baboon.rank }
@@ -5,17 +7,16 @@ pub fn reverse_ranks(edit troop: Troop) {
 
 // Runs a troop through several musters with its hunger held steady, and returns the trees proposed.
 fn proposed_by(hunger: F32, remembered: [Size]) -> Set<Size> {
-  var orchard = Orchard(), troop = Troop(vec2(0, 0), 12, 3), events = List<Event>()
-  for y in [-40, 0, 40] { _ = orchard.plant(vec2(100, F32(y))) }
-  for edit baboon in troop.baboons {
+  var trial = Trial([vec2(100, -40), vec2(100, 0), vec2(100, 40)], seed: 3)
+  for edit baboon in trial.troop.baboons {
     for tree in remembered { baboon.learn(tree) }
   }
 
   var proposed = Set<Size>()
   for _ in 0..2000 {
-    for edit baboon in troop.baboons { baboon.hunger = hunger }
-    troop.step(edit orchard, 90, 0.1, edit events)
-    for proposal in troop.council.proposals { proposed.add(proposal.tree) }
+    for edit baboon in trial.troop.baboons { baboon.hunger = hunger }
+    trial.step()
+    for proposal in trial.troop.council.proposals { proposed.add(proposal.tree) }
   }
 
   proposed

@@ -1,22 +1,19 @@
 import shading { vec2 }
 import ./compass { Bearing }
 import ./orchard { Species }
-import ./troop { Event }
+import ./trial { Trial, speakers_of, spot_at }
 import ./words
 
 // The alpha has proposed a fig to the southeast, and two others a waterberry to the northeast.
-fn debate() -> (Troop, Orchard) {
-  var orchard = Orchard(), troop = Troop(vec2(0, 0), 12, 7)
-  (fig, waterberry) = (orchard.plant(vec2(100, 40)), orchard.plant(vec2(100, -40)))
-  for member, tree in [fig, waterberry, waterberry] { troop.speak_for(member, tree) }
-  troop.notice(fig)
-  troop.set_out()
-  (troop, orchard)
-}
+fn fig_or_waterberry() -> Trial { Trial([vec2(100, 40), vec2(100, -40)]).debating([0, 1, 1]) }
+
+fn Trial.dilemma(self) -> Dilemma? { dilemma_of(@troop, @orchard) }
+
+fn Trial.report(self) -> Report { report_on(@troop, @orchard, @limit) }
 
 test "from every point of the breaking curve, the trees are the set angle apart" (limit: Limit) {
-  (troop, orchard) = debate()
-  dilemma = dilemma_of(troop, orchard) else panic("there should be a dilemma")
+  trial = fig_or_waterberry()
+  dilemma = trial.dilemma() else panic("there should be a dilemma")
   for tenth in 1..10 {
     point = point_on_arc(dilemma.trees[0].at, dilemma.trees[1].at, limit, F32(tenth) / 10)
     expect point.x < 100
@@ -27,55 +24,50 @@ test "from every point of the breaking curve, the trees are the set angle apart"
 }
 
 test "the lines of sight start at the first follower to get up, and end with the last decision" {
-  var (troop, orchard) = debate()
-  var events = List<Event>()
-  while not troop.baboons.any(baboon => baboon.activity == :compromising) {
-    troop.step(edit orchard, 90, 0.1, edit events)
-  }
+  var trial = fig_or_waterberry()
+  while not trial.troop.baboons.any(baboon => baboon.activity == :compromising) { trial.step() }
 
-  dilemma = dilemma_of(troop, orchard) else panic("there should be a dilemma")
-  expect troop.baboons.any(baboon => baboon.activity == :compromising and baboon.at == dilemma.at)
+  dilemma = trial.dilemma() else panic("there should be a dilemma")
+  expect trial.troop.baboons.any(
+    baboon => baboon.activity == :compromising and baboon.at == dilemma.at
+  )
   expect dilemma.trees.map(tree => tree.species) == [:waterberry, :fig]
 
-  while events.size < 9 {
-    expect dilemma_of(troop, orchard) is not none
-    troop.step(edit orchard, 90, 0.1, edit events)
+  while trial.events.size < 9 {
+    expect trial.dilemma() is not none
+    trial.step()
   }
 
-  expect dilemma_of(troop, orchard) is none
+  expect trial.dilemma() is none
 }
 
 test "a report counts each party, and says which one has the alpha" {
-  (troop, orchard) = debate()
-  report = report_on(troop, orchard, 90)
+  trial = fig_or_waterberry()
+  report = trial.report()
   expect report.size == 12 and report.undecided == 9
   expect report.parties == [
     Party { name: TreeName { species: :fig }, supporters: 1, has_alpha: true },
     Party { name: TreeName { species: :waterberry }, supporters: 2, has_alpha: false },
   ]
-  expect report_on(troop, orchard, 30).mood == :taking_sides
+  expect Trial { ..trial, limit: 30 }.report().mood == :taking_sides
 }
 
 test "a party is listed as felled, unless its proposer had turned back already" {
-  var (troop, orchard) = debate()
-  var events = List<Event>()
-  while not events.has(:turned_back) { troop.step(edit orchard, 90, 0.1, edit events) }
-  for tree in 0..2 {
-    orchard.fell(tree)
-    troop.forget(tree)
-  }
+  var trial = fig_or_waterberry()
+  while not trial.events.has(:turned_back) { trial.step() }
+  for tree in 0..2 { trial.fell(tree) }
 
-  report = report_on(troop, orchard, 90)
+  report = trial.report()
   expect report.undecided == 12 and report.parties.map(party => party.is_felled) == [false, true]
 }
 
 // Each of the moods that a troop goes through until it's back at its rock.
-fn story_of(edit troop: Troop, edit orchard: Orchard) -> List<Mood> {
-  var events = List<Event>(), story = List<Mood>()
+fn story_of(edit trial: Trial) -> List<Mood> {
+  var story = List<Mood>()
   while story.last() != :resting {
-    mood = report_on(troop, orchard, 90).mood
+    mood = trial.report().mood
     if not story.has(mood) { story.push(mood) }
-    troop.step(edit orchard, 90, 0.1, edit events)
+    trial.step()
   }
 
   story
@@ -83,8 +75,8 @@ fn story_of(edit troop: Troop, edit orchard: Orchard) -> List<Mood> {
 
 // The others have eaten and left by the time that the proposer who turned back gets to the tree.
 test "the moods tell the story of a journey in order" {
-  var (troop, orchard) = debate()
-  story = story_of(edit troop, edit orchard)
+  var trial = fig_or_waterberry()
+  story = story_of(edit trial)
   expect story[0] is :compromising(40..=48)
   expect story.filter(mood => mood is not :compromising(_)) == [
     :taking_sides, :turning_back, :decided, :some_feeding(2), :some_feeding(1), :going_home,
@@ -93,47 +85,38 @@ test "the moods tell the story of a journey in order" {
 }
 
 test "a troop that arrives together is said to be looking for fruit" {
-  var orchard = Orchard(), troop = Troop(vec2(0, 0), 12, 7)
-  troop.speak_for(0, orchard.plant(vec2(100, 0)))
-  troop.set_out()
-  expect story_of(edit troop, edit orchard).filter(mood => mood is not :some_feeding(_))
+  var trial = Trial([vec2(100, 0)]).debating([0])
+  expect story_of(edit trial).filter(mood => mood is not :some_feeding(_))
     == [:decided, :feeding, :going_home, :some_going_home, :resting]
 }
 
 test "with two feeding and the rest gone, the card doesn't say that they've all arrived" {
-  var (troop, orchard) = debate()
-  var events = List<Event>()
-  while troop.baboons.count(baboon => baboon.activity == :feeding) != 2
-      or troop.baboons.count(baboon => baboon.activity == :going_home) != 10 {
-    troop.step(edit orchard, 90, 0.1, edit events)
-    expect troop.phase is :traveling
+  var trial = fig_or_waterberry()
+  while trial.troop.baboons.count(baboon => baboon.activity == :feeding) != 2
+      or trial.troop.baboons.count(baboon => baboon.activity == :going_home) != 10 {
+    trial.step()
+    expect trial.troop.phase is :traveling
   }
 
-  expect words.mood(report_on(troop, orchard, 90).mood) == "2 of them are still looking for fruit."
+  expect words.mood(trial.report().mood) == "2 of them are still looking for fruit."
 }
 
 // ## Sides
 
 // All that the card says of sides on a journey of 12, to these trees with these supporters.
 fn sides_told(parties: [(Species, Bearing, Size)], seed: Int) -> List<Text> {
-  var orchard = Orchard(), troop = Troop(vec2(0, 0), 12, seed), speakers = List<Size>()
-  for (species, bearing, supporters) in parties {
-    tree = orchard.plant(compass.unit_vector(bearing) * 100, species: species)
-    speakers.grow_by(supporters, tree)
-  }
-
-  for member, tree in speakers { troop.speak_for(member, tree) }
-  troop.set_out()
-
-  var events = List<Event>(), told = List<Text>()
-  while troop.phase is :traveling {
-    side = words.side_taken(report_on(troop, orchard, 90))
+  spots = parties.map(party => spot_at(party.1))
+  var trial = Trial(spots, species: parties.map(party => party.0), seed: seed)
+    .debating(speakers_of(parties.map(party => party.2)))
+  var told = List<Text>()
+  while trial.troop.phase is :traveling {
+    side = words.side_taken(trial.report())
     if side is some(said) and told.last() != said { told.push(said) }
     expect (side is none) == told.is_empty()
-    troop.step(edit orchard, 90, 0.1, edit events)
+    trial.step()
   }
 
-  expect report_on(troop, orchard, 90).side is none
+  expect trial.report().side is none
   told
 }
 

@@ -2,7 +2,7 @@ import math
 import shading { vec2 }
 import ../choice { Fan }
 import ../orchard { Orchard, Species, Tree }
-import ../troop { Event, Troop }
+import ../trial { Trial, speakers_of }
 import ../watching
 import ./shapes
 
@@ -37,15 +37,12 @@ test "a follower who stands at a tree has no line to it" {
 // ## The breaking curve
 
 // Two members propose each tree, and the last is undecided.
-fn debate_over(spots: [Vec2]) -> (Troop, Orchard) {
-  var orchard = Orchard(), troop = Troop(vec2(0, 0), 2 * spots.size + 1, 7)
-  for number, spot in spots {
-    tree = orchard.plant(spot)
-    for member in 2 * number..2 * number + 2 { troop.speak_for(member, tree) }
-  }
+fn debate_over(spots: [Vec2]) -> Trial {
+  Trial(spots, members: 2 * spots.size + 1).debating(speakers_of(List.filled(spots.size, 2)))
+}
 
-  troop.set_out()
-  (troop, orchard)
+fn Trial.dilemma(self) -> Dilemma {
+  watching.dilemma_of(@troop, @orchard) else panic("there's no dilemma")
 }
 
 fn curve_of(dilemma: Dilemma, limit: Limit) -> List<Stroke> {
@@ -57,12 +54,10 @@ fn comes_within(curve: [Stroke], paces: F32, at: Vec2) -> Bool {
 }
 
 test "with a near tree between two far ones, the compromise breaks on the curve that was drawn" {
-  var (troop, orchard) = debate_over([vec2(100, -40), vec2(35, 6), vec2(100, 40)])
-  curve = curve_of(watching.dilemma_of(troop, orchard) else panic("there's no dilemma"), 90)
-
-  var events = List<Event>()
-  while events.is_empty() { troop.step(edit orchard, 90, 0.1, edit events) }
-  expect events[0] is :compromise_broke(at) and comes_within(curve, 2, at)
+  var trial = debate_over([vec2(100, -40), vec2(35, 6), vec2(100, 40)])
+  curve = curve_of(trial.dilemma(), 90)
+  while trial.events.is_empty() { trial.step() }
+  expect trial.events[0] is :compromise_broke(at) and comes_within(curve, 2, at)
 }
 
 type Spots = List<(i8, i8)> where 2 <= it.size <= 5
@@ -87,8 +82,7 @@ test "wherever the trees are, the curve runs only where they just fill the set a
   limit: Limit,
 ) {
   spots = drawn.map(((x, y)) => vec2(F32(x), F32(y)))
-  (troop, orchard) = debate_over(spots)
-  dilemma = watching.dilemma_of(troop, orchard) else panic("there's no dilemma")
+  dilemma = debate_over(spots).dilemma()
   for dash in curve_of(dilemma, limit) {
     expect view_from(dash.from.mix(dash.to, 0.5), spots).0.is_near(F32(limit), 1)
   }
@@ -99,8 +93,7 @@ test "wherever the trees are, the middle course meets the curve where it has to 
   limit: Limit,
 ) {
   spots = drawn.map(((x, y)) => vec2(F32(x), F32(y)))
-  (troop, orchard) = debate_over(spots)
-  dilemma = watching.dilemma_of(troop, orchard) else panic("there's no dilemma")
+  dilemma = debate_over(spots).dilemma()
 
   // No compromise breaks if there's none to begin with, or if the trees are all in one spot.
   var at = dilemma.at
