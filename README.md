@@ -159,6 +159,6 @@ The page has been run only on a software GPU, and never on a real phone.
 - The tracks that led out stay on the ground, and end where each animal was when it was called.
 
 ## The code
-It's in site/src. Start with choice.stet and council.stet. troop.stet acts those rules out, with journey.stet and casting.stet as parts of it, so that no other module can change a troop and break its claims. The claims at the top of app.stet keep all code from going around those rules. staging.stet runs a line-up in one troop and keeps its record. world.stet holds the troops, the trees and the staging. session.stet adds the viewer, with their taps and their view, and stage.stet runs it on the page. The shaders are in draw/, beginning at scene.stet. There are no images, since each shape is cut from a quad.
+It's in site/src. Start with choice.stet and council.stet. troop.stet acts those rules out, with journey.stet and casting.stet as parts of it, so that no other module can change a troop and break its claims. The claims at the top of app.stet keep all code from going around those rules. staging.stet runs a line-up in one troop and keeps its record. world.stet holds the troops, the trees and the staging. session.stet adds the viewer, with their taps and their view, and canvas.stet runs it on the page. The shaders are in draw/, beginning at scene.stet. There are no images, since each shape is cut from a quad.
 
 The page uses Stet's look, icons, dialog, tooltips, shortcuts, extra/gestures, extra/data_table for the record, and the buttons of extra/zoomable. It leaves out Zoomable's frame, which enlarges markup, because this canvas has to be drawn afresh at each zoom. It also leaves out the Taps of extra/gestures, which knows nothing of keys, tools or a view that has moved.

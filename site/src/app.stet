@@ -6,7 +6,7 @@ import ./controls { Controls }
 import ./council { Council }
 import ./help { Help }
 import ./session { Session }
-import ./stage { Clearing, Stage }
+import ./canvas { Clearing, Canvas }
 import ./staging { Staging }
 import ./troop { Troop }
 import ./words
@@ -40,7 +40,7 @@ view Page() {
   }
 
   <main class="dark" on.keydown={obey_key(event)}>
-    <Stage/>
+    <Canvas/>
     <header>
       <h1>"The Troop Makes Up Its Mind"</h1>
       <ul class="legend">
@@ -49,16 +49,16 @@ view Page() {
         <li><i class="key sides"></i>"sides taken"</li>
         <li class="minor"><i class="key retreat"></i>"turned back"</li>
       </ul>
-      if stage.totals is some(totals) { <p class="totals">{words.totals(totals)}</p> }
+      if canvas.totals is some(totals) { <p class="totals">{words.totals(totals)}</p> }
     </header>
     <div class="middle">
-      if stage.report is some(report) and stage.program is some(program) {
-        <Card report={report} program={program}/>
+      if canvas.report is some(report) and canvas.staging_report is some(staging) {
+        <Card report={report} staging={staging}/>
       }
       <Clearing/>
     </div>
     <Controls/>
-    if stage.has_gpu == false {
+    if canvas.has_gpu == false {
       <p class="apology glass" role="alert">"This page needs WebGPU."</p>
     }
     if controls.shows_help { <Help on.close={controls.obey(:show_help(false))}/> }

@@ -3,10 +3,10 @@ import icons { Icon }
 import ./controls
 import ./lineup_card { LineUpCard }
 import ./record_card { RecordCard }
-import ./watching { Program, Report }
+import ./watching { StagingReport, Report }
 import ./words
 
-pub view Card(report: Report, program: Program) {
+pub view Card(report: Report, staging: StagingReport) {
   <aside class="troop glass" class.staging={controls.is_staging} aria-label="The watched troop">
     <header>
       <h2>"Watching a troop of {report.size}"</h2>
@@ -19,8 +19,8 @@ pub view Card(report: Report, program: Program) {
       </button>
     </header>
     // The live count comes last, since its height is always changing.
-    if controls.is_staging { <LineUpCard program={program}/> }
-    if program.runs > 0 { <RecordCard program={program}/> }
+    if controls.is_staging { <LineUpCard staging={staging}/> }
+    if staging.runs > 0 { <RecordCard staging={staging}/> }
     <section class="live" aria-label="The live count">
       if controls.is_staging { <h3>"Now"</h3> }
       <LiveCount report={report}/>

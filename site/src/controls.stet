@@ -4,7 +4,7 @@ import extra/zoomable/buttons { Buttons }
 import widgets/shortcuts { Command }
 import ./choice { Limit, narrowest_limit, widest_limit }
 import ./session { Pace }
-import ./stage
+import ./canvas
 import ./tap { Tool }
 import ./words
 import ./world
@@ -14,8 +14,8 @@ pub var pace = Pace.normal
 pub var limit: Limit = world.usual_limit
 pub var shows_help = false
 
-pub live is_staging = @tool == :stage or stage.program?.entries.is_empty() == false
-live is_locked = stage.program?.is_locked == true
+pub live is_staging = @tool == :stage or canvas.staging_report?.entries.is_empty() == false
+live is_locked = canvas.staging_report?.is_locked == true
 
 pub type Order =
   | pick(Tool)
@@ -47,18 +47,18 @@ pub fn obey(order: Order) {
   match order {
     :pick(picked) => {
       @tool = picked
-      stage.ask(:pick(picked))
+      canvas.ask(:pick(picked))
     }
     :toggle(toggled) => @pace = if @pace == toggled { :normal } else { toggled }
     :widen(degrees) => set_limit((@limit + degrees).clamp(narrowest_limit, widest_limit))
-    :sweep => stage.ask(:sweep)
+    :sweep => canvas.ask(:sweep)
     :next_tree => {
       obey(:pick(:stage))
-      if stage.cross() is some(pixel) { stage.ask(:aim_at_next_tree(pixel)) }
+      if canvas.cross() is some(pixel) { canvas.ask(:aim_at_next_tree(pixel)) }
       Window.focus("savanna")
     }
-    :go_or_stop => stage.ask(if @is_locked { :stop } else { :go })
-    :call_home => stage.ask(:call_home)
+    :go_or_stop => canvas.ask(if @is_locked { :stop } else { :go })
+    :call_home => canvas.ask(:call_home)
     :show_help(is_shown) => @shows_help = is_shown
   }
 }
@@ -66,16 +66,16 @@ pub fn obey(order: Order) {
 // The world hears of every change, since even one that's undone at once counts against a run.
 fn set_limit(degrees: Limit) {
   @limit = degrees
-  stage.ask(:set_limit(degrees))
+  canvas.ask(:set_limit(degrees))
 }
 
 pub view Controls() {
   <div class="controls">
     <p role="status">
-      if stage.refusal is some(why) {
+      if canvas.refusal is some(why) {
         {words.refusal(why)}
       } else {
-        {words.status(@tool, stage.outcome, is_locked: @is_locked)}
+        {words.status(@tool, canvas.outcome, is_locked: @is_locked)}
       }
     </p>
     <div class="bar glass">
@@ -111,9 +111,9 @@ pub view Controls() {
     </div>
     <div class="zoom">
       <Buttons
-        can_zoom_in={stage.can_zoom_in}
-        can_zoom_out={stage.can_zoom_out}
-        on.zoom={stage.ask(:zoom_by(F32(value)))}
+        can_zoom_in={canvas.can_zoom_in}
+        can_zoom_out={canvas.can_zoom_out}
+        on.zoom={canvas.ask(:zoom_by(F32(value)))}
       />
     </div>
   </div>

@@ -2,34 +2,34 @@
 import icons { Icon }
 import ./controls
 import ./lineup { Change }
-import ./stage
-import ./watching { Entry, Program }
+import ./canvas
+import ./watching { Entry, StagingReport }
 import ./words
 
-pub view LineUpCard(program: Program) {
-  <section class="line-up" class.locked={program.is_locked} aria-label="The line-up">
+pub view LineUpCard(staging: StagingReport) {
+  <section class="line-up" class.locked={staging.is_locked} aria-label="The line-up">
     <header>
       <h3>"Line-up"</h3>
-      <span class="progress">{words.progress(program.progress)}</span>
+      <span class="progress">{words.progress(staging.progress)}</span>
       <button
         class="primary small"
-        disabled={program.entries.is_empty()}
+        disabled={staging.entries.is_empty()}
         on.click={controls.obey(:go_or_stop)}
       >
-        if program.is_locked { "Stop" } else { "Go" }
+        if staging.is_locked { "Stop" } else { "Go" }
       </button>
     </header>
     // The list takes the focus when a party goes with its buttons.
     <ul tabindex="-1">
-      for entry in program.entries { <EntryRow entry={entry} is_locked={program.is_locked}/> }
+      for entry in staging.entries { <EntryRow entry={entry} is_locked={staging.is_locked}/> }
       <li>
         <span>
           "undecided"
-          if not program.entries.any(entry => entry.has_alpha) {
+          if not staging.entries.any(entry => entry.has_alpha) {
             <Icon name={icons.crown} role="img" aria-label="with the alpha"/>
           }
         </span>
-        <b>"{program.undecided}"</b>
+        <b>"{staging.undecided}"</b>
       </li>
     </ul>
   </section>
@@ -64,7 +64,7 @@ view EntryRow(entry: Entry, is_locked: Bool) {
 }
 
 view ChangeButton(label: Str, change: Change, children: view(), ...button) {
-  <button class="ghost icon" aria-label={label} on.click={stage.ask(:change(change))} ...>
+  <button class="ghost icon" aria-label={label} on.click={canvas.ask(:change(change))} ...>
     children()
   </button>
 }

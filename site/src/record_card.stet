@@ -1,19 +1,19 @@
 // The part of the card that shows how the staged runs went.
 import fields
 import extra/data_table
-import ./watching { Program }
+import ./watching { StagingReport }
 import ./words
 
 // `cells` has the text under each heading.
 data Row { run: Int, cells: List<Text> }
 Row is fields.Fields
 
-pub view RecordCard(program: Program) {
-  live rows = List.filled_by(program.lines.size, age => {
-    Row { run: program.runs - age, cells: words.cells(program.lines[age]) }
+pub view RecordCard(staging: StagingReport) {
+  live rows = List.filled_by(staging.lines.size, age => {
+    Row { run: staging.runs - age, cells: words.cells(staging.lines[age]) }
   })
 
-  live table = data_table.table(@rows, row => "{row.run}", columns_of(program))
+  live table = data_table.table(@rows, row => "{row.run}", columns_of(staging))
 
   <section class="record" aria-label="The record">
     <data_table.Table table={@table} label="The last runs, newest first" cards={false}>
@@ -22,13 +22,13 @@ pub view RecordCard(program: Program) {
         if row.cells.get(place) is some(text) { {text} }
       }
     </data_table.Table>
-    <div class="wins">{words.wins(program)}</div>
+    <div class="wins">{words.wins(staging)}</div>
   </section>
 }
 
 // A column's field is its place in the row.
-fn columns_of(program: Program) -> List<data_table.Column> {
-  headings = ["angle"] + program.entries.map(entry => entry.name.text()) + ["broke at"]
+fn columns_of(staging: StagingReport) -> List<data_table.Column> {
+  headings = ["angle"] + staging.entries.map(entry => entry.name.text()) + ["broke at"]
   List.filled_by(headings.size, place => {
     data_table.column("{place}", headings[place], sortable: false, has_data: false)
   })

@@ -11,7 +11,7 @@ import ./orchard { Species, Tree }
 import ./savanna
 import ./tap { Tap, Tool }
 import ./troop { Troop }
-import ./watching { Program, Report }
+import ./watching { StagingReport, Report }
 import ./world { Outcome, World }
 
 // The CSS pixels that it takes to make out a rock and its trees.
@@ -264,8 +264,8 @@ pub fn Session.report(self) -> Report {
   watching.report_on(@world.troops[@watched], @world.orchard, @world.limit, staging: @world.staging)
 }
 
-pub fn Session.program(self) -> Program {
-  watching.program_of(@world.staging, @world.troops[@watched], @world.orchard)
+pub fn Session.staging_report(self) -> StagingReport {
+  watching.report_on_staging(@world.staging, @world.troops[@watched], @world.orchard)
 }
 
 // A letter from the card, and where in the window the foot of its tree is.

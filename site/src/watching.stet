@@ -194,7 +194,7 @@ fn mood_of(troop: Troop, orchard: Orchard, limit: Limit) -> Mood {
 pub data Entry { key tree: Size, name: TreeName, supporters: Size, has_alpha: Bool, wins: Size }
 
 // What the card shows of the staging.
-pub data Program {
+pub data StagingReport {
   entries: List<Entry>,
   undecided: Int,
   is_locked: Bool,
@@ -203,7 +203,7 @@ pub data Program {
   lines: List<Line>,
 }
 
-pub fn program_of(staging: Staging, troop: Troop, orchard: Orchard) -> Program {
+pub fn report_on_staging(staging: Staging, troop: Troop, orchard: Orchard) -> StagingReport {
   // The card has the line-up and the record as they are.
   claim result.entries.size == staging.line_up.parties.size
     and every number, entry in result.entries {
@@ -223,7 +223,7 @@ pub fn program_of(staging: Staging, troop: Troop, orchard: Orchard) -> Program {
     Entry { tree, name, supporters, has_alpha: line_up.alpha == tree, wins: record.wins[number] }
   })
 
-  Program {
+  StagingReport {
     entries,
     undecided: line_up.members - line_up.needed(),
     is_locked: staging.is_on,

@@ -3,7 +3,7 @@ import ./lineup { Refusal }
 import ./record { Line }
 import ./staging { Progress }
 import ./tap { Tool }
-import ./watching { Mood, Program, Report }
+import ./watching { Mood, StagingReport, Report }
 import ./world { Outcome, Totals }
 
 // What came of the last use of this tool, or else how to use it.
@@ -75,9 +75,9 @@ pub fn cells(line: Line) -> List<Text> {
   [angle] + counts + [fork]
 }
 
-pub fn wins(program: Program) -> Text {
-  tallies = program.entries.map(entry => "{entry.name.text()} won {entry.wins}").join(", ")
-  "Of {program.runs.with_noun("run", "runs")}, {tallies}."
+pub fn wins(staging: StagingReport) -> Text {
+  tallies = staging.entries.map(entry => "{entry.name.text()} won {entry.wins}").join(", ")
+  "Of {staging.runs.with_noun("run", "runs")}, {tallies}."
 }
 
 // The dropped parties are counted one by one, since they may not make a direction together.

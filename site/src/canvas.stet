@@ -12,7 +12,7 @@ import ./lineup { Refusal }
 import ./naming
 import ./session { Request, Session, Tag }
 import ./tap { Tap }
-import ./watching { Program, Report }
+import ./watching { StagingReport, Report }
 import ./world { Outcome, Totals }
 
 var screen: HTMLCanvasElement? = none
@@ -26,7 +26,7 @@ pub var has_gpu: Bool? = none
 
 // The session changes at every frame, so views are given only these few things from it.
 pub var report: Report? = none
-pub var program: Program? = none
+pub var staging_report: StagingReport? = none
 pub var totals: Totals? = none
 pub var outcome: Outcome? = none
 pub var refusal: Refusal? = none
@@ -84,7 +84,7 @@ task play {
 
 fn publish(session: Session) {
   @report = session.report()
-  @program = session.program()
+  @staging_report = session.staging_report()
   @totals = session.world.totals
   @outcome = session.outcome
   @refusal = session.refusal
@@ -107,7 +107,7 @@ pub view Clearing() {
   <div class="clearing" on.mount={@clearing = element}></div>
 }
 
-pub view Stage() {
+pub view Canvas() {
   <canvas
     id="savanna"
     role="img"
