@@ -3,7 +3,7 @@ import math { tau }
 import shading { Vec2, direction, saturate, smoothstep }
 import ./dice { Dice }
 
-pub const most_remembered = 3
+pub const most_in_mind = 3
 
 // Hunger runs from 0 to 1. A baboon proposes nothing until its hunger is above this.
 pub const peckish: F32 = 0.5
@@ -28,8 +28,11 @@ pub data Baboon {
   velocity: Vec2 = Vec2.zero(),
   faces_right: Bool,
   paces_walked: F32 = 0,
-  known: List<Size> = [],     // The trees that it remembers, and then those lost for lack of room.
-  weighing: List<Size> = [],  // The proposals that it's still choosing between.
+  // All of the trees that it can recall: those in mind, and then those lost for lack of room.
+  known: List<Size> = [],
+  // The proposals that it hasn't ruled out, while it's undecided. Some may have been withdrawn, and
+  // it weighs only the open ones.
+  shortlist: List<Size> = [],
   activity: Activity = :resting,
   busy_for: F32 = 0,  // Seconds since it began that activity.
   is_looking_back: Bool = false,
@@ -46,9 +49,9 @@ pub fn Baboon.begin(edit self, activity: Activity) {
 }
 
 // With nothing left to choose between, it goes home.
-pub fn Baboon.weigh(edit self, take proposals: List<Size>) {
-  @weighing = proposals
-  if @weighing.is_empty() { @begin(:going_home) }
+pub fn Baboon.set_shortlist(edit self, take proposals: List<Size>) {
+  @shortlist = proposals
+  if @shortlist.is_empty() { @begin(:going_home) }
 }
 
 // ## Moving
@@ -80,12 +83,12 @@ pub fn Baboon.was_at(self, seconds_ago: F32) -> Vec2 { @at - @velocity * seconds
 
 // ## Remembering
 
-// The trees that it has in mind, with its favorite first.
-pub fn Baboon.remembered(self) -> [Size] {
+// The few trees that it might propose, with its favorite first.
+pub fn Baboon.trees_in_mind(self) -> [Size] {
   // It has no room to spare while it knows of another tree.
   claim result.size == min(@known.size, 3) and every tree in result { @known.has(tree) }
 
-  @known[..min(@known.size, most_remembered)]
+  @known[..min(@known.size, most_in_mind)]
 }
 
 // Makes a tree its favorite. If its mind is full, the least favorite is lost until there's room.
@@ -102,8 +105,8 @@ pub fn Baboon.think_less_of(edit self, tree: Size) {
   claim every other: Size { @known.has(other) == old @known.has(other) }
   claim identical(self, Baboon { ..old self, known: @known })
 
-  place = @remembered().find(tree) else return
-  last = @remembered().size - 1
+  place = @trees_in_mind().find(tree) else return
+  last = @trees_in_mind().size - 1
   _ = @known.remove(place)
   @known.insert(last, tree)
 }
@@ -118,10 +121,10 @@ pub fn Baboon.eagerness(self) -> F32 {
 // The tree that it would go to today, which is more often its favorite than any other.
 pub fn Baboon.fancy(self, edit dice: Dice) -> Size? {
   claim match result {
-    some(tree) => @remembered().has(tree)
-    none => @remembered().is_empty()
+    some(tree) => @trees_in_mind().has(tree)
+    none => @trees_in_mind().is_empty()
   }
 
-  favorite = try @remembered().first()
-  if dice.chance(0.3) { favorite } else { @remembered()[dice.below(@remembered().size)] }
+  favorite = try @trees_in_mind().first()
+  if dice.chance(0.3) { favorite } else { @trees_in_mind()[dice.below(@trees_in_mind().size)] }
 }

@@ -18,11 +18,11 @@ test "a baboon walks to a place and stops there" {
 test "it remembers the last three trees that it learned, and demotes a bare one" {
   var baboon = newborn()
   for tree in [1, 2, 3, 2, 4] { baboon.learn(tree) }
-  expect baboon.remembered() == [4, 2, 3]
+  expect baboon.trees_in_mind() == [4, 2, 3]
 
   baboon.think_less_of(4)
   baboon.think_less_of(9)
-  expect baboon.remembered() == [2, 3, 4]
+  expect baboon.trees_in_mind() == [2, 3, 4]
 }
 
 test "it fancies only a tree that it remembers" (seed: u32) {
@@ -36,14 +36,14 @@ test "when a tree that it has in mind is felled, it recalls the one that it last
   (a, b, c, d, e) = (1, 2, 3, 4, 5)
   var baboon = newborn()
   for tree in [a, b, c, d, e] { baboon.learn(tree) }
-  expect baboon.remembered() == [e, d, c]
+  expect baboon.trees_in_mind() == [e, d, c]
 
   baboon.forget(d)
-  expect baboon.remembered() == [e, c, b]
+  expect baboon.trees_in_mind() == [e, c, b]
 
   baboon.forget(a)
   baboon.forget(e)
-  expect baboon.remembered() == [c, b]
+  expect baboon.trees_in_mind() == [c, b]
 }
 
 type FewTrees = Int where 0 <= it < 8
@@ -77,6 +77,6 @@ test "whatever it learns, loses or finds bare, it has the same trees in mind as 
       }
     }
 
-    expect baboon.remembered() == in_mind
+    expect baboon.trees_in_mind() == in_mind
   }
 }

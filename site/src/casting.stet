@@ -149,7 +149,7 @@ fn Troop.send(edit self, member: Size, tree: Size) {
       }
   }
 
-  if not @baboons[member].remembered().has(tree) { @teach(member, tree) }
+  if not @baboons[member].trees_in_mind().has(tree) { @teach(member, tree) }
   @speak_for(member, tree)
 }
 

@@ -51,7 +51,7 @@ pub fn Council.is_open(self, proposal: Size) -> Bool {
   proposal < @proposals.size and @proposals[proposal].supporters > 0
 }
 
-// All of the proposals but those whose trees have been felled.
+// All of the proposals, withdrawn ones included, but those whose trees have been felled.
 pub fn Council.unfelled(self) -> List<Size> {
   claim every number: Size {
     result.has(number) == (number < @proposals.size and not @proposals[number].is_felled)

@@ -26,7 +26,7 @@ fn move_members(
     gives_up_in_time(old troop, troop, member, seconds)
   }
 
-  // Every follower who is up chooses, from where it stands and among all that it was weighing.
+  // Every follower who is up chooses, from where it stands and among its whole shortlist.
   claim every member, baboon in old troop.baboons {
     if is_choosing(old troop, member) and baboon.activity != :resting {
       decide(member: member) called
@@ -35,12 +35,12 @@ fn move_members(
 
   claim before decide(deciding, member) { is_untouched(old troop, deciding, member) }
 
-  // Nothing else narrows what it's weighing.
-  claim every decide(decided, member) returned _ { weighs_the_same(decided, troop, member) }
+  // Nothing else narrows its shortlist.
+  claim every decide(decided, member) returned _ { has_same_shortlist(decided, troop, member) }
   claim every member in 0..troop.baboons.size {
     decide(member: member) called
-      or weighs_the_same(old troop, troop, member)
-      or weighs_all(troop, member)
+      or has_same_shortlist(old troop, troop, member)
+      or has_full_shortlist(troop, member)
   }
 
   claim identical(troop.phase, old troop.phase) and has_same_proposals(old troop, troop)
@@ -62,7 +62,7 @@ fn move_members(
     invariant every later in member..troop.baboons.size { is_untouched(old troop, troop, later) }
     invariant every earlier in 0..member { gives_up_in_time(old troop, troop, earlier, seconds) }
     invariant every decide(decided, earlier) returned _ {
-      earlier < member and weighs_the_same(decided, troop, earlier)
+      earlier < member and has_same_shortlist(decided, troop, earlier)
     }
 
     if is_following(troop.baboons[member]) {
@@ -108,9 +108,9 @@ fn act(
       and identical(troop.side, old troop.side)
   }
 
-  // Only `decide` narrows what a follower is weighing.
-  claim troop.baboons[member].weighing == old troop.baboons[member].weighing
-    or (is_busy(old troop, member, :turning_back) and weighs_all(troop, member))
+  // Only `decide` narrows a follower's shortlist.
+  claim troop.baboons[member].shortlist == old troop.baboons[member].shortlist
+    or (is_busy(old troop, member, :turning_back) and has_full_shortlist(troop, member))
 
   // Nobody leaves a party of its own accord, except a proposer who is alone in it and turns back.
   claim troop.council.votes[member] == vote
@@ -159,24 +159,24 @@ spec fn is_untouched(before: Troop, after: Troop, member: Size) -> Bool {
 
 spec fn is_homeward(troop: Troop) -> Bool {
   troop.council.proposals.is_empty() and troop.side is none and every baboon in troop.baboons {
-    baboon.activity is :resting | :going_home and baboon.weighing.is_empty()
+    baboon.activity is :resting | :going_home and baboon.shortlist.is_empty()
   }
 }
 
 spec fn is_choosing(troop: Troop, member: Size) -> Bool {
-  member < troop.baboons.size and not troop.baboons[member].weighing.is_empty()
+  member < troop.baboons.size and not troop.baboons[member].shortlist.is_empty()
 }
 
-spec fn weighs_all(troop: Troop, member: Size) -> Bool {
+spec fn has_full_shortlist(troop: Troop, member: Size) -> Bool {
   member < troop.baboons.size and every proposal in 0..troop.council.proposals.size {
-    troop.council.proposals[proposal].is_felled or troop.baboons[member].weighing.has(proposal)
+    troop.council.proposals[proposal].is_felled or troop.baboons[member].shortlist.has(proposal)
   }
 }
 
-spec fn weighs_the_same(before: Troop, after: Troop, member: Size) -> Bool {
+spec fn has_same_shortlist(before: Troop, after: Troop, member: Size) -> Bool {
   member < before.baboons.size
     and member < after.baboons.size
-    and after.baboons[member].weighing == before.baboons[member].weighing
+    and after.baboons[member].shortlist == before.baboons[member].shortlist
 }
 
 spec fn is_busy(troop: Troop, member: Size, activity: Activity) -> Bool {
@@ -187,7 +187,7 @@ spec fn is_busy(troop: Troop, member: Size, activity: Activity) -> Bool {
 
 // Some are slower to get up than others, which strings the troop out into a column.
 fn is_following(baboon: Baboon) -> Bool {
-  not baboon.weighing.is_empty()
+  not baboon.shortlist.is_empty()
     and (baboon.activity != :resting or baboon.busy_for > baboon.quirk * 2.2)
 }
 
@@ -257,7 +257,7 @@ fn decide(
 ) -> compass.Bearing? {
   proved require is_choosing(troop, member)
   spec place = old troop.baboons[member].at
-  spec seen = pulls_at(place, old troop.baboons[member].weighing, old troop, orchard)
+  spec seen = pulls_at(place, old troop.baboons[member].shortlist, old troop, orchard)
   claim only_moved(old troop, troop, member) and has_same_proposals(old troop, troop)
   claim (result is not none) == is_choosing(troop, member)
   claim if seen.is_empty() { result is none and is_busy(troop, member, :going_home) }
@@ -267,7 +267,7 @@ fn decide(
     any kept: List<Pull> {
       is_largest_direction(kept, seen, limit)
         and kept.size > 1
-        and are_the_open_ones(kept, troop.baboons[member].weighing, troop.council)
+        and are_the_open_ones(kept, troop.baboons[member].shortlist, troop.council)
         and is_middle_course(course, kept)
     }
   }
@@ -285,7 +285,7 @@ fn decide(
   claim identical(troop.side, old troop.side) or is_fair_account(troop.side, seen, limit)
 
   at = troop.baboons[member].at
-  var pulls = pulls_at(at, troop.baboons[member].weighing, troop, orchard)
+  var pulls = pulls_at(at, troop.baboons[member].shortlist, troop, orchard)
   var was_compromising = troop.baboons[member].activity == :compromising
 
   // The angle between two trees in the same spot would never widen, so arriving ends a compromise
@@ -295,7 +295,7 @@ fn decide(
       or (is_largest_direction(pulls, seen, limit) and fit_within(pulls, limit))
     invariant identical(troop.council, old troop.council)
     invariant identical(troop.side, old troop.side) or is_fair_account(troop.side, seen, limit)
-    invariant are_the_open_ones(pulls, troop.baboons[member].weighing, troop.council)
+    invariant are_the_open_ones(pulls, troop.baboons[member].shortlist, troop.council)
 
     match choice.choose(pulls, limit, troop.dice.below(choice.faces)) {
       :middle_course(_) if has_reached(at, pulls, troop, orchard) => break
@@ -305,12 +305,12 @@ fn decide(
           events.push(:compromise_broke(at))
         }
 
-        troop.baboons[member].weighing = kept.map(pull => pull.proposal)
+        troop.baboons[member].shortlist = kept.map(pull => pull.proposal)
         side = Side { kept, dropped: pulls.filter(pull => not kept.has(pull)) }
         if not is_old_news(side, troop.side, troop.since_side_taken) { troop.side = side }
         troop.since_side_taken = 0
         prove every pull in kept { troop.council.is_open(pull.proposal) }
-        proof filter_all(troop.baboons[member].weighing, number => troop.council.is_open(number))
+        proof filter_all(troop.baboons[member].shortlist, number => troop.council.is_open(number))
         pulls = kept
       }
     }
@@ -362,7 +362,7 @@ fn settle(edit troop: Troop, member: Size, pulls: [Pull]) {
   claim if pulls.is_empty() { is_busy(troop, member, :going_home) }
   claim if not pulls.is_empty() { has_joined_largest(troop, member, pulls) }
 
-  troop.baboons[member].weighing.clear()
+  troop.baboons[member].shortlist.clear()
   if pulls.max_by(pull => pull.supporters) is some(largest) {
     troop.council.back(member, largest.proposal)
     troop.baboons[member].begin(:marching)
@@ -373,11 +373,11 @@ fn settle(edit troop: Troop, member: Size, pulls: [Pull]) {
 
 // A follower also edges sideways toward its companions, so that their tracks gather into a stem.
 fn compromise(edit baboon: Baboon, course: compass.Bearing, audiences: [Vec2?], seconds: F32) {
-  claim baboon.weighing == old baboon.weighing
+  claim baboon.shortlist == old baboon.shortlist
 
   if baboon.activity != :compromising { baboon.begin(:compromising) }
   ahead = compass.unit_vector(course)
-  companions = audiences[baboon.weighing[0]] else baboon.at
+  companions = audiences[baboon.shortlist[0]] else baboon.at
   drift = ((companions - baboon.at).dot(ahead.perpendicular()) * 0.035).clamp(-0.2, 0.2)
   baboon.steer(
     (ahead + ahead.perpendicular() * (drift + meander(baboon))) * amble,
@@ -470,12 +470,12 @@ fn hope(edit troop: Troop, member: Size, seconds: F32, edit events: List<Event>)
 // It goes back to where it last saw the others, and from there it's a follower like any other.
 fn turn_back(edit troop: Troop, member: Size, seconds: F32) {
   proved require is_busy(troop, member, :turning_back)
-  claim weighs_all(troop, member)
-    or troop.baboons[member].weighing == old troop.baboons[member].weighing
+  claim has_full_shortlist(troop, member)
+    or troop.baboons[member].shortlist == old troop.baboons[member].shortlist
 
   parting = troop.baboons[member].saw_troop_at
   if troop.baboons[member].walk_to(parting, stride, seconds) {
-    troop.baboons[member].weigh(troop.council.unfelled())
+    troop.baboons[member].set_shortlist(troop.council.unfelled())
   }
 }
 

@@ -20,7 +20,7 @@ fn Trial.final_tally(edit self) -> List<Size> {
   @run_until(
     troop => troop.baboons.all(
       baboon => baboon.activity is :feeding | :going_home
-        or (baboon.activity == :resting and baboon.weighing.is_empty())
+        or (baboon.activity == :resting and baboon.shortlist.is_empty())
     )
   )
   @tally()
@@ -102,7 +102,7 @@ test "those who find a tree bare stay hungry, and think less of it" {
   for edit baboon in trial.troop.baboons { baboon.known = [south, north] }
   trial.run_until(troop => troop.phase is :resting)
   expect trial.troop.baboons.all(
-    baboon => baboon.hunger == 1 and baboon.remembered() == [north, south]
+    baboon => baboon.hunger == 1 and baboon.trees_in_mind() == [north, south]
   )
 }
 
@@ -201,7 +201,7 @@ test "a lone proposer gives up within two seconds of losing its audience, and wa
   trial.run_until(troop => {
     for member, baboon in troop.baboons {
       is_forsaken = is_alone(troop, member)
-        and not troop.baboons.any(other => other.weighing.has(vote_of(troop, member)))
+        and not troop.baboons.any(other => other.shortlist.has(vote_of(troop, member)))
       steps_forsaken[member] = if is_forsaken { steps_forsaken[member] + 1 } else { 0 }
       expect steps_forsaken[member] <= 20
 
@@ -263,7 +263,7 @@ fn decisions_among(parties: [(Bearing, Size)], limit: Limit, paces: F32 = 100) -
     follower = trial.troop.baboons.size - 1
     trial.troop.baboons[follower].at = trial.troop.home
     match decide(edit trial.troop, follower, trial.orchard, limit, edit trial.events) {
-      some(course) => Decision.weighs(trial.troop.baboons[follower].weighing, course)
+      some(course) => Decision.weighs(trial.troop.baboons[follower].shortlist, course)
       none => Decision.joins(vote_of(trial.troop, follower))
     }
   }))
@@ -483,7 +483,7 @@ test "a party whose tree is felled in the muster waits where it is until the oth
   trial.run_until(troop => {
     for member in 0..3 {
       if troop.phase is :traveling { break }
-      expect troop.council.is_undecided(member) and troop.baboons[member].weighing.is_empty()
+      expect troop.council.is_undecided(member) and troop.baboons[member].shortlist.is_empty()
       expect (troop.baboons[member].at - places[member]).length() < 2
     }
 
@@ -499,7 +499,7 @@ type Fellings = List<(u8, u8)> where 1 <= it.size <= 6
 fn Trial.expect_no_interest_in_stumps(self) {
   proposals = @troop.council.proposals
   for member, baboon in @troop.baboons {
-    expect baboon.weighing.all(number => @orchard.trees[proposals[number].tree].is_standing)
+    expect baboon.shortlist.all(number => @orchard.trees[proposals[number].tree].is_standing)
     if @troop.destination(member) is some(tree) { expect @orchard.trees[tree].is_standing }
     if baboon.activity is :leading | :marching | :feeding {
       expect @troop.destination(member) is not none
@@ -526,7 +526,7 @@ test "whenever trees are felled, nobody heeds a stump, no other party loses anyo
     for member, baboon in trial.troop.baboons {
       if before.destination(member) == tree { continue }
       expect trial.troop.destination(member) == before.destination(member)
-      if before.baboons[member].weighing.is_empty() { expect baboon == before.baboons[member] }
+      if before.baboons[member].shortlist.is_empty() { expect baboon == before.baboons[member] }
     }
   }
 

@@ -297,7 +297,7 @@ test "after Go, Call home shares a row with Stop on any phone, and brings on the
 
 fn shows_rock_and_trees_in_mind(tab: BrowserTab, twin: Session) -> Bool {
   troop = twin.world.troops[twin.watched]
-  trees = Set.of(troop.baboons.flat_map(baboon => baboon.remembered()))
+  trees = Set.of(troop.trees_in_mind())
   for tree in trees {
     if not is_uncovered(tab, twin, twin.world.orchard.trees[tree].middle()) { return false }
   }

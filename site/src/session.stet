@@ -64,7 +64,7 @@ pub fn Session.new(window: Vec2) -> Session {
 
 // The first troop that the viewer sees should have a whole debate ahead of it.
 fn is_setting_out(troop: Troop) -> Bool {
-  troop.baboons.any(baboon => baboon.activity == :resting and baboon.weighing.size >= 3)
+  troop.baboons.any(baboon => baboon.activity == :resting and baboon.shortlist.size >= 3)
 }
 
 // The number of the troop with the lowest cost.
@@ -77,13 +77,13 @@ fn best_troop(world: World, cost: fn(Troop) -> F32) -> Size {
   best
 }
 
-// A little more than halfway from a troop's rock to the trees that its members remember.
+// A little more than halfway from a troop's rock to the trees that its members have in mind.
 fn middle_of_range(world: World, number: Size) -> Vec2 {
   troop = world.troops[number]
-  known = troop.trees_in_mind()
+  in_mind = troop.trees_in_mind()
   var middle = troop.home
-  for tree in known {
-    middle += (world.orchard.trees[tree].at - troop.home) * (0.6 / F32(known.size))
+  for tree in in_mind {
+    middle += (world.orchard.trees[tree].at - troop.home) * (0.6 / F32(in_mind.size))
   }
 
   middle

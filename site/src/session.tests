@@ -74,7 +74,7 @@ test "when the opening troop's favorite tree is felled, the troop changes its mi
 }
 
 fn Session.memories(self) -> List<List<Size>> {
-  @world.troops.flat_map(troop => troop.baboons.map(baboon => baboon.remembered().sorted()))
+  @world.troops.flat_map(troop => troop.baboons.map(baboon => baboon.trees_in_mind().sorted()))
 }
 
 test "trying out six trees leaves every memory as it was, and a grove can still be cleared" {
@@ -239,7 +239,7 @@ test "the two who set out for the neighbors' tree learn it, and nobody else does
     for member, baboon in session.troop().baboons {
       is_going = session.troop().destination(member) == southern_jackalberry
       expect baboon.known.has(southern_jackalberry) == is_going
-      if is_going and run == 1 { expect baboon.remembered()[0] == southern_jackalberry }
+      if is_going and run == 1 { expect baboon.trees_in_mind()[0] == southern_jackalberry }
     }
   }
 }
@@ -580,7 +580,7 @@ const phones = [
 
 fn Session.shows_troop(self) -> Bool {
   @shows(@troop().home) and @troop().baboons.all(baboon => {
-    baboon.remembered().all(tree => @shows(@world.orchard.trees[tree].middle()))
+    baboon.trees_in_mind().all(tree => @shows(@world.orchard.trees[tree].middle()))
   })
 }
 

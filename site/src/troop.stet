@@ -53,7 +53,7 @@ pub type Troop {
   // Whoever is still choosing, or has given up its own proposal, counts toward none.
   claim every member, baboon in @baboons {
     if baboon.activity is :compromising | :at_a_loss | :turning_back
-        or not baboon.weighing.is_empty() {
+        or not baboon.shortlist.is_empty() {
       @council.votes[member] is none
     }
   }
@@ -66,15 +66,15 @@ pub type Troop {
   }
   // Nobody is left on a middle course with nothing to choose between.
   claim every baboon in @baboons {
-    if baboon.activity == :compromising { not baboon.weighing.is_empty() }
+    if baboon.activity == :compromising { not baboon.shortlist.is_empty() }
   }
   // Nor is anyone left at a loss once the others have set out.
   claim every baboon in @baboons {
-    if baboon.activity == :at_a_loss and @phase is :traveling { not baboon.weighing.is_empty() }
+    if baboon.activity == :at_a_loss and @phase is :traveling { not baboon.shortlist.is_empty() }
   }
   // Nobody weighs a proposal that a felling has ended.
   claim every baboon in @baboons {
-    every number in baboon.weighing {
+    every number in baboon.shortlist {
       number < @council.proposals.size and not @council.proposals[number].is_felled
     }
   }
@@ -87,13 +87,13 @@ pub type Troop {
   // Nobody follows, or gives up, until everyone has had the chance to speak.
   claim if @phase is not :traveling | :called {
     (every baboon in @baboons {
-      baboon.activity is :resting | :leading | :at_a_loss and baboon.weighing.is_empty()
+      baboon.activity is :resting | :leading | :at_a_loss and baboon.shortlist.is_empty()
     }) and every proposal in @council.proposals { not proposal.is_withdrawn }
   }
   // A troop that has been called has no proposal and no side, and is only walking home.
   claim if @phase is :called {
     @council.proposals.is_empty() and @side is none and every baboon in @baboons {
-      baboon.activity is :resting | :going_home and baboon.weighing.is_empty()
+      baboon.activity is :resting | :going_home and baboon.shortlist.is_empty()
     }
   }
   // Only a call begins that, and only a step can end it.
@@ -112,7 +112,7 @@ pub spec fn Troop.is_up_to_date(self, orchard: Orchard) -> Bool {
   })
     and every member, baboon in @baboons {
       (every tree in baboon.known { orchard.is_standing(tree) })
-        and (every proposal in baboon.weighing { @is_for_standing_tree(proposal, orchard) })
+        and (every proposal in baboon.shortlist { @is_for_standing_tree(proposal, orchard) })
         and if @council.votes[member] is some(proposal) { @is_for_standing_tree(proposal, orchard) }
     }
 }
@@ -163,14 +163,14 @@ pub fn Troop.step(
   // Every follower goes by the angle that's set at this moment.
   claim before choice.choose(_, angle, _) { angle == limit }
 
-  // The undecided set out weighing every proposal. From then on, each step gives everyone a turn,
-  // and changes them in no other way.
+  // The undecided set out with every proposal on their shortlists. From then on, each step gives
+  // everyone a turn, and changes them in no other way.
   claim before move_members(moving) {
     if old @phase is :traveling {
       identical(moving.baboons, old @baboons)
     } else {
       moving.phase is not :traveling or every member in 0..moving.baboons.size {
-        moving.council.votes[member] is not none or weighs_all(moving, member)
+        moving.council.votes[member] is not none or has_full_shortlist(moving, member)
       }
     }
   }
@@ -185,7 +185,7 @@ pub fn Troop.step(
 
   // A journey isn't over until everyone is home.
   claim if old @phase is :traveling and @phase is not :traveling {
-    every baboon in old @baboons { baboon.activity == :resting and baboon.weighing.is_empty() }
+    every baboon in old @baboons { baboon.activity == :resting and baboon.shortlist.is_empty() }
   }
 
   // A call lasts just until they are. Till then nobody picks a side, takes fruit, thinks less of a
@@ -243,7 +243,7 @@ spec fn is_uneventful(before: Troop, after: Troop) -> Bool {
 
 // One who has yet to get up and follow isn't home from this journey.
 fn Troop.is_all_home(self) -> Bool {
-  @baboons.all(baboon => baboon.activity == :resting and baboon.weighing.is_empty())
+  @baboons.all(baboon => baboon.activity == :resting and baboon.shortlist.is_empty())
 }
 
 // This goes by the animals, since the phase changes only a step after the last one is back.
@@ -254,7 +254,7 @@ pub fn Troop.can_be_called(self) -> Bool { @phase is not :called and not @is_all
 pub fn Troop.call_home(edit self) -> Bool {
   claim result
     == (old @phase is not :called and any baboon in old @baboons {
-      baboon.activity != :resting or not baboon.weighing.is_empty()
+      baboon.activity != :resting or not baboon.shortlist.is_empty()
     })
 
   claim if result { @phase is :called } else { identical(self, old self) }
@@ -270,7 +270,7 @@ pub fn Troop.call_home(edit self) -> Bool {
   if not @can_be_called() { return false }
 
   for edit baboon in @baboons {
-    baboon.weighing.clear()
+    baboon.shortlist.clear()
     if baboon.activity != :resting { baboon.begin(:going_home) }
   }
 
@@ -318,9 +318,9 @@ fn Troop.disband(edit self, proposal: Size) {
   for member, edit baboon in @baboons {
     if votes[member] == proposal and baboon.activity is not :going_home | :resting {
       baboon.begin(:at_a_loss)
-      if @phase is :traveling { baboon.weigh(@council.unfelled()) }
-    } else if baboon.weighing.has(proposal) {
-      baboon.weigh(baboon.weighing.filter(other => other != proposal))
+      if @phase is :traveling { baboon.set_shortlist(@council.unfelled()) }
+    } else if baboon.shortlist.has(proposal) {
+      baboon.set_shortlist(baboon.shortlist.filter(other => other != proposal))
     }
   }
 }
@@ -332,16 +332,16 @@ spec fn heeds_felling(before: Troop, after: Troop, member: Size, tree: Size) -> 
   now = after.baboons.get(member) else return false
   if before.destination(member) == tree and was.activity is not :going_home | :resting {
     return if before.phase is :traveling {
-      weighs_all(after, member)
+      has_full_shortlist(after, member)
     } else {
       now.activity == :at_a_loss
     }
   }
 
-  has_run_out = now.weighing.is_empty() and not was.weighing.is_empty()
+  has_run_out = now.shortlist.is_empty() and not was.shortlist.is_empty()
   now.activity == (if has_run_out { :going_home } else { was.activity }) and every number: Size {
-    now.weighing.has(number)
-      == (was.weighing.has(number) and before.council.proposals.get(number)?.tree != tree)
+    now.shortlist.has(number)
+      == (was.shortlist.has(number) and before.council.proposals.get(number)?.tree != tree)
   }
 }
 
@@ -399,8 +399,8 @@ fn Troop.invite_proposals(edit self, readiness: F32) {
 pub fn Troop.speak_for(edit self, member: Size, tree: Size) {
   proved require @phase is not :traveling | :called
 
-  // Only hungry baboons propose, and only trees that they remember.
-  proved require member < @baboons.size and @baboons[member].remembered().has(tree)
+  // Only hungry baboons propose, and only trees that they have in mind.
+  proved require member < @baboons.size and @baboons[member].trees_in_mind().has(tree)
   proved require @baboons[member].hunger > peckish
 
   // A party whose tree was felled waits, and nobody speaks for that tree again.
@@ -429,13 +429,13 @@ pub fn Troop.set_out(edit self) {
     and identical(@council, old @council)
     and knows_the_same(old self, self)
   claim every member in 0..@baboons.size {
-    if @council.is_undecided(member) { weighs_all(self, member) }
+    if @council.is_undecided(member) { has_full_shortlist(self, member) }
   }
 
   @phase = :traveling
   for member in 0..@baboons.size {
     if not @council.is_undecided(member) { continue }
-    @baboons[member].weigh(@council.unfelled())
+    @baboons[member].set_shortlist(@council.unfelled())
     @baboons[member].busy_for = 0
   }
 }
@@ -446,7 +446,7 @@ pub fn Troop.destination(self, member: Size) -> Size? {
 }
 
 spec fn Troop.may_attract(self, proposal: Size) -> Bool {
-  @phase is not :traveling or any baboon in @baboons { baboon.weighing.has(proposal) }
+  @phase is not :traveling or any baboon in @baboons { baboon.shortlist.has(proposal) }
 }
 
 // The middle of those who might still back a proposal, or none if nobody might.
@@ -457,7 +457,7 @@ pub fn Troop.audience(self, proposal: Size) -> Vec2? {
 
   var sum = Vec2.zero(), count = 0
   for baboon in @baboons {
-    if baboon.weighing.has(proposal) { (sum, count) = (sum + baboon.at, count + 1) }
+    if baboon.shortlist.has(proposal) { (sum, count) = (sum + baboon.at, count + 1) }
   }
 
   if count == 0 { none } else { sum / F32(count) }
@@ -466,7 +466,9 @@ pub fn Troop.audience(self, proposal: Size) -> Vec2? {
 pub fn Troop.can_see(self, at: Vec2) -> Bool { (@home - at).length() <= sight }
 
 // Each tree is listed once for each member who has it in mind.
-pub fn Troop.trees_in_mind(self) -> List<Size> { @baboons.flat_map(baboon => baboon.remembered()) }
+pub fn Troop.trees_in_mind(self) -> List<Size> {
+  @baboons.flat_map(baboon => baboon.trees_in_mind())
+}
 
 pub fn Troop.proposed_trees(self) -> List<Size> {
   @council.proposals.map(proposal => proposal.tree)

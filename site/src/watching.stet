@@ -18,9 +18,9 @@ pub data Dilemma { at: Vec2, fan: Fan, trees: List<Tree> }
 // With a `lag`, the follower is placed where it was that many seconds ago, as the picture has it.
 pub fn dilemma_of(troop: Troop, orchard: Orchard, lag: F32 = 0) -> Dilemma? {
   // The lower its quirk, the sooner a baboon gets up.
-  undecided = troop.baboons.filter(baboon => not baboon.weighing.is_empty())
+  undecided = troop.baboons.filter(baboon => not baboon.shortlist.is_empty())
   foremost = try undecided.min_by(baboon => baboon.quirk.ordered_bits())
-  pulls = pulls_at(foremost.at, foremost.weighing, troop, orchard)
+  pulls = pulls_at(foremost.at, foremost.shortlist, troop, orchard)
   if pulls.size < 2 { return none }
 
   fan = choice.fan_of(pulls)
@@ -162,7 +162,7 @@ fn mood_of(troop: Troop, orchard: Orchard, limit: Limit) -> Mood {
   if troop.baboons.any(baboon => baboon.activity == :at_a_loss) { return :at_a_loss }
   if troop.phase is :mustering(_) | :staged(_) { return :mustering }
   if troop.phase is :resting {
-    return if troop.baboons.all(baboon => baboon.remembered().is_empty()) {
+    return if troop.baboons.all(baboon => baboon.trees_in_mind().is_empty()) {
       :knows_no_trees
     } else {
       :resting

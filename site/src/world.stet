@@ -180,8 +180,10 @@ pub fn World.plant(edit self, at: Vec2) -> Outcome {
 // The species that the nearest troop knows least, so that the new branch has a color of its own.
 fn World.novel_species(self, at: Vec2) -> Species {
   nearest = @troops.min_by(troop => (troop.home - at).length().ordered_bits()) else return :fig
-  known = nearest.trees_in_mind()
-  Species.all.sorted_by(species => known.count(tree => @orchard.trees[tree].species == species))[0]
+  in_mind = nearest.trees_in_mind()
+  Species.all.sorted_by(
+    species => in_mind.count(tree => @orchard.trees[tree].species == species)
+  )[0]
 }
 
 // Fells the nearest tree within reach. That ends every proposal for it, in every troop.

@@ -21,7 +21,7 @@ fn World.positions(self) -> List<Vec2> {
 test "there are hundreds of troops, and every baboon has more than one tree to think of" {
   world = World(1)
   expect world.troops.size == 235
-  expect world.troops.all(troop => troop.baboons.all(baboon => baboon.remembered().size >= 2))
+  expect world.troops.all(troop => troop.baboons.all(baboon => baboon.trees_in_mind().size >= 2))
 }
 
 test "turning the ranks upside down changes nobody's path" {
@@ -78,7 +78,7 @@ test "the totals count each proposer who turns back once" {
 }
 
 fn knowers(troop: Troop, tree: Size) -> Size {
-  troop.baboons.count(baboon => baboon.remembered().has(tree))
+  troop.baboons.count(baboon => baboon.trees_in_mind().has(tree))
 }
 
 test "a planted tree is noticed by some of each troop in sight, and they come to eat" {
@@ -116,7 +116,7 @@ test "a troop whose trees are felled under way comes home, and stays till one is
   world.run_for(90)
   expect world.troops[0].phase is :resting
   expect world.troops[0].baboons.all(
-    baboon => baboon.remembered().is_empty() and baboon.hunger == 1
+    baboon => baboon.trees_in_mind().is_empty() and baboon.hunger == 1
   )
 
   _ = world.plant(home + shading.vec2(0, 120))
@@ -125,7 +125,7 @@ test "a troop whose trees are felled under way comes home, and stays till one is
 }
 
 fn World.memories(self) -> List<List<Size>> {
-  @troops.flat_map(troop => troop.baboons.map(baboon => baboon.remembered().sorted()))
+  @troops.flat_map(troop => troop.baboons.map(baboon => baboon.trees_in_mind().sorted()))
 }
 
 type Move = plant(x: i8, y: i8) | fell(u8) | wait(seconds: u8)
