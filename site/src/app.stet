@@ -1,12 +1,12 @@
 // The page: the savanna, with the words and the controls that lie over it.
 import widgets/shortcuts
 import widgets/tooltips { Tooltips }
+import ./canvas { Canvas, Clearing }
 import ./card { Card }
 import ./controls { Controls }
 import ./council { Council }
 import ./help { Help }
 import ./session { Session }
-import ./canvas { Clearing, Canvas }
 import ./staging { Staging }
 import ./troop { Troop }
 import ./words

@@ -3,13 +3,13 @@ import test_tabs { BrowserTab, css, open_tab, role, wait }
 import ./browsing { drag, open_paused, status, tap_at, twin_of }
 import ./compass { Bearing }
 import ./controls
+import ./dilemma { point_on_arc }
 import ./draw/shapes
 import ./looking { Hue, color_at, hue_at, skip }
 import ./opening { dilemma_in }
 import ./orchard { Species }
 import ./session { Session }
 import ./tracks { Ink, Mark }
-import ./watching
 
 with test_tabs
 
@@ -192,7 +192,7 @@ test "a call in a pause takes the curve, the wedge and the lines of sight out of
   twin = twin_of(tab)
   dilemma = dilemma_in(twin)
   (left, right) = (dilemma.trees[0].at, dilemma.trees[2].at)
-  curve = List.filled_by(5, dash => watching.point_on_arc(left, right, 90, (F32(dash) + 10.5) / 40))
+  curve = List.filled_by(5, dash => point_on_arc(left, right, 90, (F32(dash) + 10.5) / 40))
   sight = line_of_sight(left, dilemma.at)
   in_wedge = dilemma.at + compass.unit_vector(dilemma.fan.middle()) * 8
   tab.click("Sweep the tracks away")
@@ -217,8 +217,7 @@ test "the angle moves the breaking curve and opens the wedge, and sweeping start
   old_tracks = inked_places(twin, old_marks, :compromise)
   dilemma = dilemma_in(twin)
   (left, right) = (dilemma.trees[0].at, dilemma.trees[2].at)
-  curve =
-    List.filled_by(20, dash => watching.point_on_arc(left, right, 140, (F32(dash) + 10.5) / 40))
+  curve = List.filled_by(20, dash => point_on_arc(left, right, 140, (F32(dash) + 10.5) / 40))
   flank = dilemma.at + compass.unit_vector((dilemma.fan.middle() + 62) % 360) * 13
 
   tab.click("Sweep the tracks away")

@@ -10,9 +10,9 @@ import ./draw/scene
 import ./draw/trails { Trails }
 import ./lineup { Refusal }
 import ./naming
+import ./report { Report, StagingReport }
 import ./session { Request, Session, Tag }
 import ./tap { Tap }
-import ./watching { StagingReport, Report }
 import ./world { Outcome, Totals }
 
 var screen: HTMLCanvasElement? = none

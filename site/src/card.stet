@@ -3,7 +3,7 @@ import icons { Icon }
 import ./controls
 import ./lineup_card { LineUpCard }
 import ./record_card { RecordCard }
-import ./watching { StagingReport, Report }
+import ./report { Report, StagingReport }
 import ./words
 
 pub view Card(report: Report, staging: StagingReport) {

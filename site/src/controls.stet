@@ -2,9 +2,9 @@
 import icons { Icon }
 import extra/zoomable/buttons { Buttons }
 import widgets/shortcuts { Command }
+import ./canvas
 import ./choice { Limit, narrowest_limit, widest_limit }
 import ./session { Pace }
-import ./canvas
 import ./tap { Tool }
 import ./words
 import ./world

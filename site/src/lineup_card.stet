@@ -1,9 +1,9 @@
 // The part of the card on which the viewer draws up a line-up, and runs it.
 import icons { Icon }
+import ./canvas
 import ./controls
 import ./lineup { Change }
-import ./canvas
-import ./watching { Entry, StagingReport }
+import ./report { Entry, StagingReport }
 import ./words
 
 pub view LineUpCard(staging: StagingReport) {

@@ -1,7 +1,7 @@
 // The opening scene, which is the same on every run, for tests that begin there.
 import shading { Vec2, vec2 }
+import ./dilemma { Dilemma, dilemma_of }
 import ./session { Session }
-import ./watching { Dilemma }
 
 // The watched troop's own trees.
 pub const waterberry: Size = 205
@@ -29,6 +29,6 @@ pub fn crown_of(session: Session, tree: Size) -> Vec2 {
 // The choice that faces the watched troop, as the picture has it.
 pub fn dilemma_in(session: Session) -> Dilemma {
   world = session.world
-  watching.dilemma_of(world.troops[session.watched], world.orchard, lag: world.lag)
+  dilemma_of(world.troops[session.watched], world.orchard, lag: world.lag)
     else panic("the watched troop has no dilemma")
 }

@@ -1,7 +1,7 @@
 // The part of the card that shows how the staged runs went.
 import fields
 import extra/data_table
-import ./watching { StagingReport }
+import ./report { StagingReport }
 import ./words
 
 // `cells` has the text under each heading.

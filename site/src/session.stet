@@ -8,10 +8,10 @@ import ./compass
 import ./lineup { Change, Refusal }
 import ./naming { name_of }
 import ./orchard { Species, Tree }
+import ./report { Report, StagingReport, listed_trees, report_on, report_on_staging }
 import ./savanna
 import ./tap { Tap, Tool }
 import ./troop { Troop }
-import ./watching { StagingReport, Report }
 import ./world { Outcome, World }
 
 // The CSS pixels that it takes to make out a rock and its trees.
@@ -261,11 +261,11 @@ fn Session.aim_at_next_tree(edit self, cross: Vec2) {
 }
 
 pub fn Session.report(self) -> Report {
-  watching.report_on(@world.troops[@watched], @world.orchard, @world.limit, staging: @world.staging)
+  report_on(@world.troops[@watched], @world.staging, @world.orchard, @world.limit)
 }
 
 pub fn Session.staging_report(self) -> StagingReport {
-  watching.report_on_staging(@world.staging, @world.troops[@watched], @world.orchard)
+  report_on_staging(@world.troops[@watched], @world.staging, @world.orchard)
 }
 
 // A letter from the card, and where in the window the foot of its tree is.
@@ -273,7 +273,7 @@ pub data Tag { key tree: Size, species: Species, letter: Size, pixel: Vec2 }
 
 pub fn Session.tags(self) -> List<Tag> {
   troop = @world.troops[@watched]
-  listed = watching.listed_trees(troop, @world.staging)
+  listed = listed_trees(troop, @world.staging)
   listed.filter_map(tree => {
     Tree { at, species, is_standing, .. } = @world.orchard.trees[tree]
     letter = try name_of(tree, listed, troop, @world.orchard).letter

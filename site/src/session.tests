@@ -1,5 +1,6 @@
 import shading { vec2 }
 import ./baboon { Activity }
+import ./dilemma { dilemma_of }
 import ./opening {
   crown_of, dilemma_in, eastern_jackalberry, far_fig, jackalberry, sourplum, southern_jackalberry,
   waterberry,
@@ -97,7 +98,7 @@ test "trying out six trees leaves every memory as it was, and a grove can still 
 }
 
 // Whether the watched troop comes to be in this mood within a minute.
-fn Session.comes_to(edit self, mood: watching.Mood) -> Bool {
+fn Session.comes_to(edit self, mood: report.Mood) -> Bool {
   for _ in 0..600 {
     if @report().mood == mood { return true }
     @advance(0.1, :normal)
@@ -364,7 +365,7 @@ fn Session.walk_home(edit self, within: Int) {
     report = @report()
     expect words.mood(report.mood) == "They've been called home." and not report.can_be_called
     expect report.parties == [] and report.side is none
-    expect watching.dilemma_of(@troop(), @world.orchard) is none
+    expect dilemma_of(@troop(), @world.orchard) is none
     @advance(0.1, :normal)
   }
 

@@ -1,6 +1,6 @@
 import ./compass { Bearing }
+import ./report { report_on }
 import ./trial { Trial, spot_at }
-import ./watching
 import ./words
 
 // A trial whose troop is stepped by a staging. It knows no trees until it's staged.
@@ -103,7 +103,7 @@ test "two parties outweigh a larger third, and then part" {
   var trial = StagedTrial([(0, 3), (30, 2), (180, 4)], seed: each(0..10)), told = List<Text>()
   while trial.staging.record.runs == 0 {
     trial.step()
-    side = words.side_taken(watching.report_on(trial.troop, trial.orchard, 90)) else continue
+    side = words.side_taken(report_on(trial.troop, trial.staging, trial.orchard, 90)) else continue
     if not told.has(side) { told.push(side) }
   }
 

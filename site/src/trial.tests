@@ -43,6 +43,9 @@ pub fn Trial.debating(take self, speakers: [Size]) -> Trial {
   trial
 }
 
+// The alpha has proposed a fig to the southeast, and two others a waterberry to the northeast.
+pub fn fig_or_waterberry() -> Trial { Trial([vec2(100, 40), vec2(100, -40)]).debating([0, 1, 1]) }
+
 pub fn Trial.step(edit self) { @troop.step(edit @orchard, @limit, 0.1, edit @events) }
 
 pub fn Trial.run_until(edit self, is_done: fn(Troop) -> Bool, seconds: Int = 90) {

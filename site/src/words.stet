@@ -1,9 +1,9 @@
 // The sentences that tell the viewer what's going on.
 import ./lineup { Refusal }
 import ./record { Line }
+import ./report { Mood, Report, StagingReport }
 import ./staging { Progress }
 import ./tap { Tool }
-import ./watching { Mood, StagingReport, Report }
 import ./world { Outcome, Totals }
 
 // What came of the last use of this tool, or else how to use it.

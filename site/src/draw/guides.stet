@@ -3,8 +3,8 @@ import shading { Quad, Rgb, Rgba, Vec2, direction, saturate, smoothstep, transpa
 import ../camera { Camera }
 import ../choice { Limit }
 import ../compass
+import ../dilemma { Dilemma }
 import ../orchard { Tree }
-import ../watching { Dilemma }
 import ./colors
 import ./shapes { coverage, limb, paint }
 import ./strokes { Stroke }

@@ -1,9 +1,9 @@
 import math
 import shading { vec2 }
 import ../choice { Fan }
+import ../dilemma { dilemma_of }
 import ../orchard { Orchard, Species, Tree }
 import ../trial { Trial, speakers_of }
-import ../watching
 import ./shapes
 
 // A follower at (10, 20) has a fig 50 paces to the east, and a sourplum 30 paces to the south.
@@ -42,7 +42,7 @@ fn debate_over(spots: [Vec2]) -> Trial {
 }
 
 fn Trial.dilemma(self) -> Dilemma {
-  watching.dilemma_of(@troop, @orchard) else panic("there's no dilemma")
+  dilemma_of(@troop, @orchard) else panic("there's no dilemma")
 }
 
 fn curve_of(dilemma: Dilemma, limit: Limit) -> List<Stroke> {

@@ -4,9 +4,9 @@ import gpu
 import graphics { Frame, RenderPass }
 import shading { black }
 import ../camera { Camera }
+import ../dilemma { dilemma_of }
 import ../session { Session }
 import ../tap { Tool }
-import ../watching
 import ../world { World }
 import ./baboons { BaboonFigure }
 import ./colors
@@ -55,7 +55,7 @@ fn draw_guides(edit pass: RenderPass, session: Session, pixel: F32) {
   world = session.world
   troop = world.troops[session.watched]
   var lines = guides.ring_around(troop.home)
-  if watching.dilemma_of(troop, world.orchard, lag: world.lag) is some(dilemma) {
+  if dilemma_of(troop, world.orchard, lag: world.lag) is some(dilemma) {
     lines.append(guides.strokes_of(dilemma, world.limit))
     pass.draw_quads(
       gpu.Buffer.of([Wedge(dilemma, world.limit)]),
