@@ -112,7 +112,7 @@ test "the first picture has ground, rocks, trees, baboons and every kind of trac
   tab = open_paused(900, 800, gpu: :drawing)
   var twin = twin_of(tab)
   marks = twin.world.take_marks()
-  troop = twin.world.troops[twin.watched]
+  troop = twin.world.watched_troop()
   expect hue_at(tab, twin.camera, open_ground(twin)) == :dark
   expect color_at(tab, twin.camera, open_ground(twin)).b > 35
 
@@ -252,7 +252,7 @@ test "the watched troop has a ring around its rock, and a line of sight to each 
   set_time_limit(16m)
   tab = open_paused(900, 800, gpu: :drawing)
   twin = twin_of(tab)
-  troop = twin.world.troops[twin.watched]
+  troop = twin.world.watched_troop()
   dilemma = dilemma_in(twin)
   tab.click("Sweep the tracks away")
   skip(tab, 500ms)
@@ -298,7 +298,7 @@ test "after Show all, the watched troop has a mark 24 pixels across, which moves
   (width, height) = each((1280, 800), (390, 760))
   tab = open_paused(width, height, gpu: :drawing)
   var twin = twin_of(tab)
-  (first, second) = (twin.world.troops[twin.watched].home, twin.world.troops[120].home)
+  (first, second) = (twin.world.watched_troop().home, twin.world.troops[120].home)
   zoom(tab, edit twin, "Show all", 0)
   expect is_marked(tab, twin, first, 30) and not is_marked(tab, twin, second, 30)
 
@@ -314,7 +314,7 @@ test "on a small phone, the whole mark is in the window at every zoom" {
   set_time_limit(16m)
   tab = open_paused(320, 568, gpu: :drawing)
   var twin = twin_of(tab)
-  home = twin.world.troops[twin.watched].home
+  home = twin.world.watched_troop().home
   twin.grant(drag(tab, (twin.camera.center - home) * twin.camera.zoom))
   while twin.camera.can_zoom_in() { zoom(tab, edit twin, "Zoom in", 2) }
 
@@ -383,7 +383,7 @@ test "once a troop has stopped walking them, its tracks grow dim and are gone in
 
   // With its trees felled, the troop finishes this journey within half a minute, and makes no more.
   tab.click("Fell")
-  for proposal in twin.world.troops[twin.watched].council.proposals {
+  for proposal in twin.world.watched_troop().council.proposals {
     tap_at(tab, twin.camera.to_window(twin.world.orchard.trees[proposal.tree].at))
   }
 

@@ -42,7 +42,7 @@ pub fn hue_at(tab: BrowserTab, camera: Camera, at: Vec2) -> Hue {
 pub fn agrees_with(tab: BrowserTab, twin: Session) -> Bool {
   skip(tab, 250ms)
   tab.set_gpu_drawing(false)
-  (home, radius) = (twin.world.troops[twin.watched].home, max(17.5, 17 / twin.camera.zoom))
+  (home, radius) = (twin.world.watched_troop().home, max(17.5, 17 / twin.camera.zoom))
   ring = [45, 135, 225, 315].map(bearing => home + compass.unit_vector(Bearing(bearing)) * radius)
   ring.count(at => hue_at(tab, twin.camera, at) == :white) >= 3
 }

@@ -29,6 +29,6 @@ pub fn crown_of(session: Session, tree: Size) -> Vec2 {
 // The choice that faces the watched troop, as the picture has it.
 pub fn dilemma_in(session: Session) -> Dilemma {
   world = session.world
-  dilemma_of(world.troops[session.watched], world.orchard, lag: world.lag)
+  dilemma_of(world.watched_troop(), world.orchard, lag: world.lag)
     else panic("the watched troop has no dilemma")
 }

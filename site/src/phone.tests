@@ -93,7 +93,7 @@ test "on a phone, nothing is cut off, no panel covers another, and there's room 
 fn open_on_a_crowded_debate() -> BrowserTab {
   tab = open_paused(900, 800, by_touch: true)
   twin = twin_of(tab)
-  home = twin.world.troops[twin.watched].home
+  home = twin.world.watched_troop().home
   for bearing in [180, 240, 300] {
     tap_at(tab, twin.camera.to_window(home + compass.unit_vector(Bearing(bearing)) * 45))
   }
@@ -213,7 +213,7 @@ test "a finger stages a debate, and with five lines recorded the rock and both t
   looking.skip(tab, 500ms)
   expect faults_at(tab, 390, 760) == [] and card_is_whole(tab) and twin.camera.zoom > 1.4
 
-  home = twin.world.troops[twin.watched].home
+  home = twin.world.watched_troop().home
   expect is_uncovered(tab, twin, home)
   expect looking.hue_at(tab, twin.camera, home + vec2(17.5, 0)) == :white
   for tree in [waterberry, jackalberry].map(number => twin.world.orchard.trees[number]) {
@@ -245,7 +245,7 @@ test "four parties with letters, and five lines, fit on a phone and leave room f
 // ## Calling
 
 fn shows_troop_and_trees(tab: BrowserTab, twin: Session) -> Bool {
-  troop = twin.world.troops[twin.watched]
+  troop = twin.world.watched_troop()
   is_uncovered(tab, twin, troop.home)
     and troop.proposed_trees()
       .all(tree => is_uncovered(tab, twin, twin.world.orchard.trees[tree].middle()))
@@ -296,7 +296,7 @@ test "after Go, Call home shares a row with Stop on any phone, and brings on the
 // ## Keeping the troop in view
 
 fn shows_rock_and_trees_in_mind(tab: BrowserTab, twin: Session) -> Bool {
-  troop = twin.world.troops[twin.watched]
+  troop = twin.world.watched_troop()
   trees = Set.of(troop.trees_in_mind())
   for tree in trees {
     if not is_uncovered(tab, twin, twin.world.orchard.trees[tree].middle()) { return false }
@@ -324,7 +324,7 @@ test "on a small phone, the rock and its trees show at first and after Watch, un
   tap_at(tab, pixel, by_touch: true)
   twin.grant(:tap(Tap { tool: :watch, pixel, time: 0 }))
   settle(tab, edit twin)
-  expect twin.watched == neighbors and shows_rock_and_trees_in_mind(tab, twin)
+  expect twin.world.watched == neighbors and shows_rock_and_trees_in_mind(tab, twin)
 
   card = area_of(tab, ".troop").middle
   drag_to(tab, edit twin, rock, card)
@@ -349,11 +349,11 @@ test "with Stage in hand, the rock and the ringed trees show when the phone is t
   settle(tab, edit twin)
   ringed = twin.usable_trees()
   expect ringed.size == 7 and ringed.all(tree => is_uncovered(tab, twin, tree.middle()))
-  expect is_uncovered(tab, twin, twin.world.troops[twin.watched].home) and agrees_with(tab, twin)
+  expect is_uncovered(tab, twin, twin.world.watched_troop().home) and agrees_with(tab, twin)
 }
 
 fn has_rock_at(tab: BrowserTab, twin: Session, pixel: Vec2) -> Bool {
-  rock = twin.camera.to_window(twin.world.troops[twin.watched].home)
+  rock = twin.camera.to_window(twin.world.watched_troop().home)
   (rock - pixel).length() <= 2 and agrees_with(tab, twin)
 }
 

@@ -39,7 +39,6 @@ pub type Request =
 pub data Session {
   world: World,
   camera: Camera,
-  watched: Size,
   outcome: Outcome? = none,
   refusal: Refusal? = none,  // Why the last thing that was asked wasn't done.
   wants_sweeping: Bool = false,
@@ -57,9 +56,9 @@ pub fn Session.new(window: Vec2) -> Session {
       + (if is_setting_out(troop) { 0 } else { savanna.size.x })
   })
 
-  world.stage_in(watched)
-  camera = Camera(middle_of_range(world, watched), window)
-  Session { world, camera, watched }
+  world.watch(watched)
+  camera = Camera(middle_of_range(world), window)
+  Session { world, camera }
 }
 
 // The first troop that the viewer sees should have a whole debate ahead of it.
@@ -78,8 +77,8 @@ fn best_troop(world: World, cost: fn(Troop) -> F32) -> Size {
 }
 
 // A little more than halfway from a troop's rock to the trees that its members have in mind.
-fn middle_of_range(world: World, number: Size) -> Vec2 {
-  troop = world.troops[number]
+fn middle_of_range(world: World) -> Vec2 {
+  troop = world.watched_troop()
   in_mind = troop.trees_in_mind()
   var middle = troop.home
   for tree in in_mind {
@@ -90,11 +89,8 @@ fn middle_of_range(world: World, number: Size) -> Vec2 {
 }
 
 pub fn Session.grant(edit self, request: Request) {
-  // The line-up and the record on the card stay those of the troop that it's about.
-  claim if old @watched == old @world.staged_troop { @watched == @world.staged_troop }
-
   // A call goes to the troop that's being watched at that moment, and to no other.
-  claim before World.call_home(_, troop) { request is :call_home and troop == old @watched }
+  claim before World.call_home(_, troop) { request is :call_home and troop == old @world.watched }
   claim if request is :call_home { World.call_home called }
 
   // The rest of a double click changes nothing, and any other tap is used.
@@ -109,11 +105,9 @@ pub fn Session.grant(edit self, request: Request) {
   // Watch clears a line-up or a record only by a tap on another troop's rock or one of its animals.
   claim if request is :tap(made) and made.tool == :watch and @world.staging != old @world.staging {
     (old @world.staging.line_up.parties.is_empty() and old @world.staging.record.runs == 0)
-      or (@watched != old @world.staged_troop
-        and @world.troops[@watched].is_within(
-          max(12, 24 / old @camera.zoom),
-          old @camera.to_world(made.pixel),
-        ))
+      or (@world.watched != old @world.watched
+        and @world.watched_troop()
+          .is_within(max(12, 24 / old @camera.zoom), old @camera.to_world(made.pixel)))
   }
 
   if request is :move(_) | :zoom_by(_) | :aim_at_next_tree(_) {
@@ -144,7 +138,7 @@ pub fn Session.grant(edit self, request: Request) {
       @world.stop()
       @refusal = none
     }
-    :call_home => @world.call_home(@watched)
+    :call_home => @world.call_home(@world.watched)
   }
 }
 
@@ -181,14 +175,13 @@ fn Session.troop_to_watch(self, at: Vec2, reach: F32) -> Size? {
 }
 
 fn Session.watch(edit self, troop: Size) {
-  @watched = troop
-  @world.stage_in(troop)
+  @world.watch(troop)
   @look_at_troop()
   (@keeps_debate_in_view, @keeps_troop_in_view) = (true, true)
 }
 
 fn Session.look_at_troop(edit self) {
-  @camera.glide_to(middle_of_range(@world, @watched), zoom_for_a_troop(@camera.window))
+  @camera.glide_to(middle_of_range(@world), zoom_for_a_troop(@camera.window))
 }
 
 // The card grows when Stage is picked, and might hide the trees that are to be tapped.
@@ -222,7 +215,7 @@ fn Session.follows_debate(self) -> Bool { @keeps_debate_in_view and @world.stagi
 
 // The view holds still while a line-up is drawn up, so that no tree moves between two taps.
 fn Session.keep_in_view(edit self) {
-  in_mind = if @follows_troop() { @trees(@world.troops[@watched].trees_in_mind()) } else { [] }
+  in_mind = if @follows_troop() { @trees(@world.watched_troop().trees_in_mind()) } else { [] }
   if @follows_debate() {
     @frame(@trees(@world.staging.line_up.trees()) + in_mind)
   } else if @follows_troop() and not @has_stage_in_hand {
@@ -234,7 +227,7 @@ fn Session.keep_in_view(edit self) {
 // Brings these trees and the watched rock out from under the panels.
 fn Session.frame(edit self, trees: [Tree], closes_in: Bool = true) {
   clearing = @clearing else return
-  spots = trees.map(tree => tree.middle()) + [@world.troops[@watched].home]
+  spots = trees.map(tree => tree.middle()) + [@world.watched_troop().home]
   @camera.frame(spots, clearing, closes_in: closes_in)
 }
 
@@ -244,13 +237,13 @@ fn Session.trees(self, numbers: [Size]) -> List<Tree> {
 
 // The trees that a line-up may use.
 pub fn Session.usable_trees(self) -> List<Tree> {
-  @world.orchard.trees.filter(tree => tree.is_standing and @world.troops[@watched].can_see(tree.at))
+  @world.orchard.trees.filter(tree => tree.is_standing and @world.watched_troop().can_see(tree.at))
 }
 
 // An arrow key can step right over a tree, so this puts them under the cross in turn, going
 // clockwise round the rock.
 fn Session.aim_at_next_tree(edit self, cross: Vec2) {
-  home = @world.troops[@watched].home
+  home = @world.watched_troop().home
   spots =
     @usable_trees().sorted_by(tree => compass.bearing_of(tree.at - home)).map(tree => tree.middle())
   if spots.is_empty() { return }
@@ -261,18 +254,18 @@ fn Session.aim_at_next_tree(edit self, cross: Vec2) {
 }
 
 pub fn Session.report(self) -> Report {
-  report_on(@world.troops[@watched], @world.staging, @world.orchard, @world.limit)
+  report_on(@world.watched_troop(), @world.staging, @world.orchard, @world.limit)
 }
 
 pub fn Session.staging_report(self) -> StagingReport {
-  report_on_staging(@world.troops[@watched], @world.staging, @world.orchard)
+  report_on_staging(@world.watched_troop(), @world.staging, @world.orchard)
 }
 
 // A letter from the card, and where in the window the foot of its tree is.
 pub data Tag { key tree: Size, species: Species, letter: Size, pixel: Vec2 }
 
 pub fn Session.tags(self) -> List<Tag> {
-  troop = @world.troops[@watched]
+  troop = @world.watched_troop()
   listed = listed_trees(troop, @world.staging)
   listed.filter_map(tree => {
     Tree { at, species, is_standing, .. } = @world.orchard.trees[tree]

@@ -15,7 +15,7 @@ fn Session.tap(edit self, tool: Tool, at: Vec2) {
 
 test "the page opens on a troop that's just beginning to compromise" {
   session = Session(each(vec2(1280, 800), vec2(390, 800)))
-  troop = session.world.troops[session.watched]
+  troop = session.world.watched_troop()
   expect session.report().mood is :compromising(_) and session.camera.sees(troop.home, 0)
   for proposal in troop.council.proposals {
     expect session.camera.sees(session.world.orchard.trees[proposal.tree].at, 0)
@@ -23,7 +23,7 @@ test "the page opens on a troop that's just beginning to compromise" {
 }
 
 fn fresh_session() -> Session {
-  Session { world: World(1), camera: Camera(savanna.size / 2, vec2(800, 600)), watched: 0 }
+  Session { world: World(1), camera: Camera(savanna.size / 2, vec2(800, 600)) }
 }
 
 test "a tree grows where the tap was, even in a pause, and a tap on its crown fells it" {
@@ -44,7 +44,7 @@ test "watching a distant troop brings the camera to it" {
   home = session.world.troops[200].home
   session.tap(:watch, home + vec2(4, 4))
   for _ in 0..30 { session.advance(0.1, :paused) }
-  expect session.watched == 200 and session.camera.sees(home, 0)
+  expect session.world.watched == 200 and session.camera.sees(home, 0)
 }
 
 test "fast forward runs eight times as fast" {
@@ -56,7 +56,7 @@ test "fast forward runs eight times as fast" {
 fn Session.tally(self) -> List<Size> { @report().parties.map(party => party.supporters) }
 
 fn Session.proposed_trees(self) -> List<Vec2> {
-  @world.troops[@watched].council.proposals.map(proposal => @world.orchard.trees[proposal.tree].at)
+  @world.watched_troop().council.proposals.map(proposal => @world.orchard.trees[proposal.tree].at)
 }
 
 test "when the opening troop's favorite tree is felled, the troop changes its mind" {
@@ -82,7 +82,7 @@ test "trying out six trees leaves every memory as it was, and a grove can still 
   set_time_limit(2m)
   var session = Session(vec2(1280, 800))
   (memories, grove) = (session.memories(), session.proposed_trees())
-  home = session.world.troops[session.watched].home
+  home = session.world.watched_troop().home
   spots = List.filled_by(6, place => home + shading.direction(F32(place)) * 40)
   for spot in spots { expect session.world.plant(spot) is :planted(_, _) }
   for place in each([0, 1, 2, 3, 4, 5], [5, 4, 3, 2, 1, 0], [2, 5, 0, 3, 1, 4]) {
@@ -139,7 +139,7 @@ fn Session.tap_tree(edit self, tool: Tool, tree: Size, times: Int = 1) {
   for _ in 0..times { @tap(tool, crown_of(self, tree)) }
 }
 
-fn Session.troop(self) -> read Troop { @world.troops[@watched] }
+fn Session.troop(self) -> read Troop { @world.watched_troop() }
 
 fn Session.line_up(self) -> List<(Size, Size)> {
   @world.staging.line_up.parties.map(party => (party.tree, party.supporters))
@@ -294,9 +294,9 @@ test "when another troop is watched, the first finishes its run and goes back to
   set_time_limit(4m)
   var session = staged_session()
   session.run_to(2)
-  first = copy session.watched
+  first = copy session.world.watched
   session.tap(:watch, session.world.troops[120].home)
-  expect session.watched == 120 and session.world.staged_troop == 120 and session.line_up() == []
+  expect session.world.watched == 120 and session.line_up() == []
 
   session.run_until(now => now.world.troops[first].phase is :traveling)
   expect session.world.troops[first].council.proposals.map(party => party.supporters) == [2, 4]
@@ -406,7 +406,7 @@ test "a call in a pause moves nobody till it ends, and a second one or another t
   session.run_until(now => now.world.time >= 160)
   uncalled.run_until(now => now.world.time >= 160)
   for number, troop in session.world.troops {
-    expect (troop == uncalled.world.troops[number]) == (number != session.watched)
+    expect (troop == uncalled.world.troops[number]) == (number != session.world.watched)
   }
 }
 
@@ -500,13 +500,13 @@ test "a call that comes as the last of a run gets home is too late, and the run 
 
 test "felling a tree and watching another troop don't change the way home, or call the other" {
   var session = session_at(10)
-  (first, second) = (copy session.watched, 120)
+  (first, second) = (copy session.world.watched, 120)
   session.grant(:call_home)
   session.advance(1, :normal)
   var only_called = copy session
   session.tap_tree(:fell, jackalberry)
   session.tap(:watch, session.world.troops[second].home)
-  expect session.outcome == :felled(:jackalberry) and session.watched == second
+  expect session.outcome == :felled(:jackalberry) and session.world.watched == second
   expect session.report().can_be_called
 
   while only_called.troop().phase is :called {
@@ -701,8 +701,8 @@ type Act = tap(Pause, Place) | pick(Tool) | drag | zoom | next_tree | sweep
 
 // All that a tap could change, as the viewer finds it.
 fn Session.looks_like(self, other: Session) -> Bool {
-  (@watched, @camera, @outcome, @refusal)
-      == (other.watched, other.camera, other.outcome, other.refusal)
+  (@world.watched, @camera, @outcome, @refusal)
+      == (other.world.watched, other.camera, other.outcome, other.refusal)
     and @world.orchard == other.world.orchard
     and @world.staging == other.world.staging
 }
@@ -822,9 +822,10 @@ test "Watch takes a rock in reach, or else an animal, or else keeps a line-up as
       expect session.refusal == :no_troop
       expect Session { ..session, refusal: none, last_tap: start.last_tap } == start
     } else {
-      expect session.watched == (tapped else nearest_of(rocks + animals, at, 1e6))
+      expect session.world.watched == (tapped else nearest_of(rocks + animals, at, 1e6))
       expect session.refusal is none
-      expect (session.line_up() != []) == (has_party and session.watched == start.watched)
+      expect (session.line_up() != [])
+        == (has_party and session.world.watched == start.world.watched)
     }
   }
 }

@@ -99,7 +99,7 @@ test "after a drag, a double click on the troop's own rock keeps its line-up and
   var (tab, twin) = open_on_a_third_run()
   expect has_two_runs(tab)
   twin.grant(drag(tab, vec2(-300, -100)))
-  rock = twin.camera.to_window(twin.world.troops[twin.watched].home)
+  rock = twin.camera.to_window(twin.world.watched_troop().home)
   click_at(tab, rock, times: 2)
   expect has_two_runs(tab)
 }

@@ -30,7 +30,8 @@ pub type World {
   marks: List<Mark> = [],
   pub readonly ripples: List<Ripple> = [],
   pub readonly limit: Limit = usual_limit,
-  pub readonly staged_troop: Size = 0,
+  // The viewer watches one troop, and the staging is for that one.
+  pub readonly watched: Size = 0,
   pub readonly staging: Staging,
   pub readonly time: F64 = 0,
   pub readonly totals: Totals,
@@ -39,7 +40,7 @@ pub type World {
 }
   // A felled tree is forgotten for good, and nobody weighs it or is counted for it.
   claim every troop in @troops { troop.is_up_to_date(@orchard) }
-  claim @staged_troop < @troops.size and @staging.is_in_step(@troops[@staged_troop], @orchard)
+  claim @watched < @troops.size and @staging.is_in_step(@troops[@watched], @orchard)
   // A run keeps its angle only for as long as that's the one that's set.
   claim if @staging.run is some(run) and run.angle is some(angle) { angle == @limit }
 
@@ -78,7 +79,7 @@ fn World.step(edit self) {
   for number, edit troop in @troops {
     invariant if @staging.run is some(run) and run.angle is some(angle) { angle == @limit }
 
-    if number == @staged_troop {
+    if number == @watched {
       @staging.step(edit troop, edit @orchard, @limit, step_seconds, edit events)
     } else {
       troop.step(edit @orchard, @limit, step_seconds, edit events)
@@ -128,26 +129,28 @@ pub fn World.call_home(edit self, troop: Size) {
   claim @staging.line_up == old @staging.line_up
     and @staging.record == old @staging.record
     and @staging.is_on == old @staging.is_on
-    and (troop == @staged_troop or identical(@staging, old @staging))
+    and (troop == @watched or identical(@staging, old @staging))
 
   if not @troops[troop].call_home() { return }
-  if troop == @staged_troop { @staging.abandon_run() }
+  if troop == @watched { @staging.abandon_run() }
 
   // Otherwise each track would run on for the first step of the way home.
   @lay_tracks(troop)
 }
 
-// ## Staging
+// ## Watching and staging
+
+pub fn World.watched_troop(self) -> read Troop { @troops[@watched] }
 
 // Turning to another troop drops the line-up and its record. The last one finishes any run.
-pub fn World.stage_in(edit self, troop: Size) {
-  if troop != @staged_troop {
-    (@staged_troop, @staging) = (troop, Staging(@troops[troop].baboons.size))
+pub fn World.watch(edit self, troop: Size) {
+  if troop != @watched {
+    (@watched, @staging) = (troop, Staging(@troops[troop].baboons.size))
   }
 }
 
 pub fn World.change_line_up(edit self, change: Change) -> Refusal? {
-  @staging.change(change, @troops[@staged_troop], @orchard)
+  @staging.change(change, @troops[@watched], @orchard)
 }
 
 pub fn World.go(edit self) -> Refusal? { @staging.go() }

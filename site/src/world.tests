@@ -245,7 +245,7 @@ test "the tracks end where the call found each animal, and the way home adds no 
 test "until Go is pressed, a line-up changes nobody's path" {
   var usual = small_world(), drawn_up = small_world()
   for turn in 0..20 {
-    drawn_up.stage_in(turn / 10)
+    drawn_up.watch(turn / 10)
     _ = drawn_up.change_line_up(:add(drawn_up.troops[turn / 10].baboons[turn % 3].known[0]))
     drawn_up.stop()
     usual.run_for(5)
@@ -257,12 +257,12 @@ test "until Go is pressed, a line-up changes nobody's path" {
 
 // A viewer who does anything at any time, to the first two troops.
 fn World.meddle(edit self, edit dice: Dice) {
-  home = @troops[@staged_troop].home
+  home = @troops[@watched].home
   spot = home + shading.direction(dice.between(0, 6.3)) * dice.between(12, 140)
   trees = @staging.line_up.trees()
   party = trees.get(dice.below(trees.size + 1))
   match dice.below(42) {
-    0 => @stage_in(dice.below(2))
+    0 => @watch(dice.below(2))
     1..=2 => _ = @fell(spot, 60)
     3..=5 => _ = @plant(spot)
     6..=7 => @set_limit(20 + dice.below(141))
@@ -281,11 +281,10 @@ test "whatever the viewer does, runs set out as drawn up, and the record is what
   world.troops.truncate(2)
   var seen = List<Line>(), under_way: Line? = none, most_runs = 0, runs_called = 0
   for _ in 0..40_000 {
-    (number, line_up, limit) =
-      (copy world.staged_troop, copy world.staging.line_up, copy world.limit)
+    (number, line_up, limit) = (copy world.watched, copy world.staging.line_up, copy world.limit)
     if dice.chance(0.02) {
       world.meddle(edit dice)
-      if number != world.staged_troop or line_up != world.staging.line_up {
+      if number != world.watched or line_up != world.staging.line_up {
         (seen, under_way) = ([], none)
         expect not world.staging.is_on
       }

@@ -53,7 +53,7 @@ fn draw_ripples(edit pass: RenderPass, world: World, camera: Camera, pixel: F32)
 
 fn draw_guides(edit pass: RenderPass, session: Session, pixel: F32) {
   world = session.world
-  troop = world.troops[session.watched]
+  troop = world.watched_troop()
   var lines = guides.ring_around(troop.home)
   if dilemma_of(troop, world.orchard, lag: world.lag) is some(dilemma) {
     lines.append(guides.strokes_of(dilemma, world.limit))
@@ -75,7 +75,7 @@ fn draw_guides(edit pass: RenderPass, session: Session, pixel: F32) {
 
 fn draw_beacon(edit pass: RenderPass, session: Session, pixel: F32) {
   pass.draw_quads(
-    gpu.Buffer.of([Beacon(session.world.troops[session.watched].home, session.camera)]),
+    gpu.Buffer.of([Beacon(session.world.watched_troop().home, session.camera)]),
     :premultiplied,
     beacon => beacon.quad(),
     (fragment, beacon) => beacon.color_at(fragment.position_2d(), pixel),
