@@ -468,7 +468,7 @@ test "the tracks stay on the ground through a drag and a zoom" {
 
   twin.grant(drag(tab, vec2(160, -120)))
   expect mostly_shows(tab, twin, inked_places(twin, marks, :parting), :white)
-  expect status(tab) == words.status(:plant, none)
+  expect status(tab) == words.hint(:plant)
 }
 
 test "a planted tree is still there after the GPU has been lost and found" {

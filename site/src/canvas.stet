@@ -8,12 +8,12 @@ import ./camera { Area }
 import ./controls
 import ./draw/scene
 import ./draw/trails { Trails }
-import ./lineup { Refusal }
 import ./naming
+import ./outcome { Status }
 import ./report { Report, StagingReport }
 import ./session { Request, Session, Tag }
 import ./tap { Tap }
-import ./world { Outcome, Totals }
+import ./world { Totals }
 
 var screen: HTMLCanvasElement? = none
 var clearing: HTMLElement? = none
@@ -28,8 +28,7 @@ pub var has_gpu: Bool? = none
 pub var report: Report? = none
 pub var staging_report: StagingReport? = none
 pub var totals: Totals? = none
-pub var outcome: Outcome? = none
-pub var refusal: Refusal? = none
+pub var status = Status()
 pub var can_zoom_in = true
 pub var can_zoom_out = true
 
@@ -86,8 +85,7 @@ fn publish(session: Session) {
   @report = session.report()
   @staging_report = session.staging_report()
   @totals = session.world.totals
-  @outcome = session.outcome
-  @refusal = session.refusal
+  @status = session.status
   @can_zoom_in = session.camera.can_zoom_in()
   @can_zoom_out = session.camera.can_zoom_out()
 }

@@ -72,10 +72,9 @@ fn set_limit(degrees: Limit) {
 pub view Controls() {
   <div class="controls">
     <p role="status">
-      if canvas.refusal is some(why) {
-        {words.refusal(why)}
-      } else {
-        {words.status(@tool, canvas.outcome, is_locked: @is_locked)}
+      match canvas.status.told_with(@tool) {
+        some(outcome) => "{words.outcome(outcome)}"
+        none => "{words.hint(@tool, is_locked: @is_locked)}"
       }
     </p>
     <div class="bar glass">

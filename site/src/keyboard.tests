@@ -65,7 +65,7 @@ test "a cross marks the middle of the window while the keys are on the savanna" 
   // Enter now belongs to a button.
   press_all(tab, ["tab", "enter"])
   expect not tab.is_visible(css(".aim"))
-  expect status(tab) == words.status(:plant, none)
+  expect status(tab) == words.hint(:plant)
 }
 
 // Presses Tab until this control has the focus, and then Enter.
@@ -179,7 +179,7 @@ test "with four parties in a small window, the cross shows on each tree in turn"
     expect cross_is_clear(tab)
     press_all(tab, ["enter"])
     expect cross_is_clear(tab)
-    expect (status(tab) == words.refusal(:fifth_party)) == (tree < 3)
+    expect (status(tab) == words.outcome(:refused(:fifth_party))) == (tree < 3)
   }
 
   expect tab.texts(css(".line-up li > b")) == ["2", "2", "2", "2", "7"]

@@ -7,14 +7,8 @@ pub data StagedParty { tree: Size, supporters: Size }
 // A party is known by its tree, since its place in the list changes when an earlier one goes.
 pub type Change = add(tree: Size) | remove(tree: Size) | put_alpha(tree: Size?)
 
-pub type Refusal =
-  | no_tree
-  | out_of_sight
-  | fifth_party
-  | last_undecided
-  | locked
-  | no_parties
-  | no_troop
+// Why a line-up wasn't changed, or wasn't started.
+pub type Refusal = felled_tree | out_of_sight | fifth_party | last_undecided | locked | no_parties
 
 // `alpha` is the tree of the party that has the alpha as one of its number.
 pub type LineUp {

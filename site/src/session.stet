@@ -8,11 +8,12 @@ import ./compass
 import ./lineup { Change, Refusal }
 import ./naming { name_of }
 import ./orchard { Species, Tree }
+import ./outcome { Outcome, Status }
 import ./report { Report, StagingReport, listed_trees, report_on, report_on_staging }
 import ./savanna
 import ./tap { Tap, Tool }
 import ./troop { Troop }
-import ./world { Outcome, World }
+import ./world { World }
 
 // The CSS pixels that it takes to make out a rock and its trees.
 const least_room: F32 = 48
@@ -39,8 +40,7 @@ pub type Request =
 pub data Session {
   world: World,
   camera: Camera,
-  outcome: Outcome? = none,
-  refusal: Refusal? = none,  // Why the last thing that was asked wasn't done.
+  status: Status = Status(),
   wants_sweeping: Bool = false,
   last_tap: Tap? = none,               // Until the viewer moves the view.
   clearing: Area? = none,              // The part of the window that no panel covers.
@@ -116,7 +116,8 @@ pub fn Session.grant(edit self, request: Request) {
 
   match request {
     :pick(tool) => {
-      (@refusal, @has_stage_in_hand) = (none, tool == :stage)
+      @status.note(none)
+      @has_stage_in_hand = tool == :stage
       if tool == :stage { @show_staging() }
     }
     :tap(made) => {
@@ -129,14 +130,14 @@ pub fn Session.grant(edit self, request: Request) {
     :set_limit(limit) => @world.set_limit(limit)
     :sweep => @wants_sweeping = true
     :aim_at_next_tree(cross) => @aim_at_next_tree(cross)
-    :change(change) => @refusal = @world.change_line_up(change)
+    :change(change) => @status.note(outcome_of(@world.change_line_up(change)))
     :go => {
-      @refusal = @world.go()
+      @status.note(outcome_of(@world.go()))
       @keeps_debate_in_view = true
     }
     :stop => {
       @world.stop()
-      @refusal = none
+      @status.note(none)
     }
     :call_home => @world.call_home(@world.watched)
   }
@@ -145,20 +146,26 @@ pub fn Session.grant(edit self, request: Request) {
 fn Session.use_tool(edit self, tool: Tool, at: Vec2) {
   // A finger needs room at any zoom.
   (foot, reach) = (at + orchard.crown_height, max(12, tap.finger_room / @camera.zoom))
-  @refusal = none
-  match tool {
-    :plant => @outcome = @world.plant(at)
-    :fell => @outcome = @world.fell(foot, reach)
-    :stage => @refusal = match @world.orchard.nearest(foot, reach) {
-      some(tree) => @world.change_line_up(:add(tree))
-      none => :no_tree
+  outcome: Outcome? = match tool {
+    :plant => @world.plant(at)
+    :fell => @world.fell(foot, reach)
+    :stage => match @world.orchard.nearest(foot, reach) {
+      some(tree) => outcome_of(@world.change_line_up(:add(tree)))
+      none => :nothing_to_stage
     }
     :watch => match @troop_to_watch(at, reach) {
-      some(troop) => @watch(troop)
-      none => @refusal = :no_troop
+      some(troop) => {
+        @watch(troop)
+        none
+      }
+      none => :nobody_to_watch
     }
   }
+
+  @status.note(outcome)
 }
+
+fn outcome_of(refusal: Refusal?) -> Outcome? { :refused(try refusal) }
 
 // A rock comes before anyone who's passing it. A line-up is too much to lose by a tap that misses.
 fn Session.troop_to_watch(self, at: Vec2, reach: F32) -> Size? {

@@ -64,7 +64,7 @@ test "when the opening troop's favorite tree is felled, the troop changes its mi
   expect session.tally() == [2, 5, 3]
   trees = session.proposed_trees()
   session.tap(:fell, trees[1])
-  expect session.outcome == :felled(:jackalberry)
+  expect session.status.told_with(:fell) == :felled(:jackalberry)
   expect session.tally() == [2, 0, 3] and session.report().undecided == 10
 
   dilemma = dilemma_in(session)
@@ -203,27 +203,29 @@ test "two with the alpha lose to four without, three times of three" {
 test "each refusal has its own reason, and changes nothing" {
   var session = Session(vec2(1280, 800))
   session.grant(:go)
-  expect session.refusal == :no_parties
+  expect session.status.told_with(:stage) == :refused(:no_parties)
   session.tap_tree(:stage, far_fig)
-  expect session.refusal == :out_of_sight
+  expect session.status.told_with(:stage) == :refused(:out_of_sight)
   session.tap(:stage, session.troop().home + vec2(-40, -20))
-  expect session.refusal == :no_tree and session.line_up() == [] and not session.world.staging.is_on
+  expect session.status.told_with(:stage) == :nothing_to_stage
+    and session.line_up() == []
+    and not session.world.staging.is_on
 
   for tree in [waterberry, sourplum, jackalberry, southern_jackalberry] {
     session.tap_tree(:stage, tree)
   }
 
-  expect session.refusal is none
+  expect session.status.told_with(:stage) is none
   session.tap_tree(:stage, eastern_jackalberry)
-  expect session.refusal == :fifth_party
+  expect session.status.told_with(:stage) == :refused(:fifth_party)
   session.tap_tree(:stage, sourplum, times: 10)
-  expect session.refusal is none
+  expect session.status.told_with(:stage) is none
   session.tap_tree(:stage, sourplum)
-  expect session.refusal == :last_undecided
+  expect session.status.told_with(:stage) == :refused(:last_undecided)
 
   session.grant(:go)
   session.tap_tree(:stage, sourplum)
-  expect session.refusal == :locked
+  expect session.status.told_with(:stage) == :refused(:locked)
   expect session.line_up()
     == [(waterberry, 1), (sourplum, 11), (jackalberry, 1), (southern_jackalberry, 1)]
 }
@@ -280,9 +282,9 @@ test "felling another tree, planting and watching the same troop stop nothing an
   session.run_to(3)
   staging = copy session.world.staging
   session.tap_tree(:fell, sourplum)
-  expect session.outcome == :felled(:sourplum)
+  expect session.status.told_with(:fell) == :felled(:sourplum)
   session.tap(:plant, session.troop().home + vec2(40, -20))
-  expect session.outcome is :planted(_, _)
+  expect session.status.told_with(:plant) is some(:planted(_, _))
   session.tap(:watch, session.troop().home)
   expect session.world.staging == staging
 
@@ -506,7 +508,8 @@ test "felling a tree and watching another troop don't change the way home, or ca
   var only_called = copy session
   session.tap_tree(:fell, jackalberry)
   session.tap(:watch, session.world.troops[second].home)
-  expect session.outcome == :felled(:jackalberry) and session.world.watched == second
+  expect session.status.told_with(:fell) == :felled(:jackalberry)
+    and session.world.watched == second
   expect session.report().can_be_called
 
   while only_called.troop().phase is :called {
@@ -679,7 +682,7 @@ test "in a large window, the view stays where the opening and Watch put it" {
   session.lay_out(vec2(1280, 800), clearing)
   session.tap(:plant, session.troop().home + vec2(120, 20))
   session.advance(3, :paused)
-  expect session.outcome is :planted(_, _) and session.camera == opening
+  expect session.status.told_with(:plant) is some(:planted(_, _)) and session.camera == opening
 
   for number in 0..235 by 10 {
     session.tap(:watch, session.world.troops[number].home)
@@ -701,8 +704,7 @@ type Act = tap(Pause, Place) | pick(Tool) | drag | zoom | next_tree | sweep
 
 // All that a tap could change, as the viewer finds it.
 fn Session.looks_like(self, other: Session) -> Bool {
-  (@world.watched, @camera, @outcome, @refusal)
-      == (other.world.watched, other.camera, other.outcome, other.refusal)
+  (@world.watched, @camera, @status) == (other.world.watched, other.camera, other.status)
     and @world.orchard == other.world.orchard
     and @world.staging == other.world.staging
 }
@@ -790,7 +792,7 @@ test "a tap on a rock watches the troop that lives there, while another is passi
 test "with no line-up, a tap with nobody in reach watches the nearest troop" {
   var session = session_at(0)
   session.tap(:watch, session.camera.to_world(vec2(551, 198)))
-  expect session.troop().baboons.size == 16 and session.refusal is none
+  expect session.troop().baboons.size == 16 and session.status.told_with(:watch) is none
 }
 
 // The troop of the nearest of these places, if that's within reach.
@@ -819,11 +821,12 @@ test "Watch takes a rock in reach, or else an animal, or else keeps a line-up as
     session.tap(:watch, at)
     tapped = nearest_of(rocks, at, F32(reach)) else nearest_of(animals, at, F32(reach))
     if tapped is none and has_party {
-      expect session.refusal == :no_troop
-      expect Session { ..session, refusal: none, last_tap: start.last_tap } == start
+      expect session.status.told_with(:watch) == :nobody_to_watch
+      session.status.note(none)
+      expect Session { ..session, last_tap: start.last_tap } == start
     } else {
       expect session.world.watched == (tapped else nearest_of(rocks + animals, at, 1e6))
-      expect session.refusal is none
+      expect session.status.told_with(:watch) is none
       expect (session.line_up() != [])
         == (has_party and session.world.watched == start.world.watched)
     }

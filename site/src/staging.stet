@@ -74,7 +74,7 @@ pub fn Staging.change(edit self, change: Change, troop: Troop, orchard: Orchard)
   var line_up = @line_up
   match change {
     :add(tree) => {
-      if not orchard.trees[tree].is_standing { return :no_tree }
+      if not orchard.trees[tree].is_standing { return :felled_tree }
       if not troop.can_see(orchard.trees[tree].at) { return :out_of_sight }
       if line_up.add(tree) is some(refusal) { return refusal }
     }

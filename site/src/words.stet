@@ -1,38 +1,38 @@
 // The sentences that tell the viewer what's going on.
-import ./lineup { Refusal }
+import ./outcome { Outcome }
 import ./record { Line }
 import ./report { Mood, Report, StagingReport }
 import ./staging { Progress }
 import ./tap { Tool }
-import ./world { Outcome, Totals }
+import ./world { Totals }
 
-// What came of the last use of this tool, or else how to use it.
-pub fn status(tool: Tool, outcome: Outcome?, is_locked: Bool = false) -> Text {
-  match (tool, outcome) {
-    (:plant, some(:planted(species, 0))) =>
-      "No troop can see that {species.name}. Try nearer a rock."
-    (:plant, some(:planted(species, seen_by))) =>
-      "{seen_by.with_noun("troop", "troops")} noticed the new {species.name}."
-    (:plant, some(:no_room)) => "There's no room for a tree there."
-    (:plant, _) =>
-      "Tap the ground to plant a fruit tree. Drag to roam, and zoom out to see every troop."
-    (:fell, some(:felled(species))) => "The {species.name} is felled and forgotten."
-    (:fell, some(:no_tree)) => "There's no tree there."
-    (:fell, _) => "Tap a tree to fell it."
-    (:watch, _) => "Tap a troop to follow how it decides."
-    (:stage, _) if is_locked => "The debate runs again and again. Try another angle."
-    (:stage, _) => "Tap a ringed tree to add a supporter for it."
+// How to use a tool.
+pub fn hint(tool: Tool, is_locked: Bool = false) -> Str {
+  match tool {
+    :plant => "Tap the ground to plant a fruit tree. Drag to roam, and zoom out to see every troop."
+    :fell => "Tap a tree to fell it."
+    :watch => "Tap a troop to follow how it decides."
+    :stage if is_locked => "The debate runs again and again. Try another angle."
+    :stage => "Tap a ringed tree to add a supporter for it."
   }
 }
 
-pub table refusal(why: Refusal) -> Str {
-  :no_tree        => "There's no tree there. Tap one with a ring."
-  :out_of_sight   => "That tree is out of sight of the troop's rock."
-  :fifth_party    => "There can't be more than four parties."
-  :last_undecided => "At least one member has to stay undecided."
-  :locked         => "The line-up is locked until you press Stop."
-  :no_parties     => "Go needs a party. Pick Stage, and tap a tree."
-  :no_troop       => "There's no troop there."
+pub fn outcome(what_came: Outcome) -> Text {
+  match what_came {
+    :planted(species, 0) => "No troop can see that {species.name}. Try nearer a rock."
+    :planted(species, seen_by) =>
+      "{seen_by.with_noun("troop", "troops")} noticed the new {species.name}."
+    :no_room => "There's no room for a tree there."
+    :felled(species) => "The {species.name} is felled and forgotten."
+    :nothing_to_fell => "There's no tree there."
+    :nobody_to_watch => "There's no troop there."
+    :nothing_to_stage | :refused(:felled_tree) => "There's no tree there. Tap one with a ring."
+    :refused(:out_of_sight) => "That tree is out of sight of the troop's rock."
+    :refused(:fifth_party) => "There can't be more than four parties."
+    :refused(:last_undecided) => "At least one member has to stay undecided."
+    :refused(:locked) => "The line-up is locked until you press Stop."
+    :refused(:no_parties) => "Go needs a party. Pick Stage, and tap a tree."
+  }
 }
 
 pub fn mood(troop_is: Mood) -> Text {

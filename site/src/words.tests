@@ -1,9 +1,10 @@
-test status {
-  :plant, some(:planted(:fig, 1))      => "1 troop noticed the new fig."
-  :plant, some(:planted(:sourplum, 3)) => "3 troops noticed the new sourplum."
-  :plant, some(:planted(:fig, 0))      => "No troop can see that fig. Try nearer a rock."
-  :fell, some(:planted(:fig, 1))       => "Tap a tree to fell it."
+test outcome {
+  :planted(:fig, 1)      => "1 troop noticed the new fig."
+  :planted(:sourplum, 3) => "3 troops noticed the new sourplum."
+  :planted(:fig, 0)      => "No troop can see that fig. Try nearer a rock."
 }
+
+expect hint(:fell) == "Tap a tree to fell it."
 
 test mood {
   :some_feeding(1) => "One of them is still looking for fruit."

@@ -3,6 +3,7 @@ import shading { Vec2 }
 import ./choice { Limit }
 import ./lineup { Change, Refusal }
 import ./orchard { Orchard, Species }
+import ./outcome { Outcome }
 import ./ripple { Ripple }
 import ./savanna
 import ./staging { Staging }
@@ -17,9 +18,6 @@ pub const usual_limit: Limit = 90
 
 // A new tree needs this much room from rocks and from other trees.
 const room_to_grow: F32 = 12
-
-// What came of the viewer's last attempt to plant or fell.
-pub type Outcome = planted(species: Species, seen_by: Size) | no_room | felled(Species) | no_tree
 
 pub data Totals { troops: Size, broken_compromises: Int = 0, turned_back: Int = 0 }
 
@@ -194,7 +192,7 @@ pub fn World.fell(edit self, at: Vec2, reach: F32) -> Outcome {
   // No other tree is forgotten with it.
   claim before Troop.forget(_, forgotten) { old @orchard.nearest(at, reach) == some(forgotten) }
 
-  number = @orchard.nearest(at, reach) else return :no_tree
+  number = @orchard.nearest(at, reach) else return :nothing_to_fell
   @orchard.fell(number)
   for done, edit troop in @troops {
     invariant every other in @troops[..done] { other.is_up_to_date(@orchard) }
