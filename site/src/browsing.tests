@@ -101,7 +101,7 @@ pub fn stage_tree(
   pixel = twin.camera.to_window(crown_of(twin, tree))
   for _ in 0..times {
     tap_at(tab, pixel, by_touch: by_touch)
-    twin.grant(:tap(Tap { tool: :stage, pixel, time: 0 }))
+    twin.grant(:tap(Tap { pixel, time: 0 }))
     wait(250ms)
   }
 

@@ -12,7 +12,7 @@ import ./naming
 import ./outcome { Status }
 import ./report { Report, StagingReport }
 import ./session { Request, Session, Tag }
-import ./tap { Tap }
+import ./tap { Tap, Tool }
 import ./world { Totals }
 
 var screen: HTMLCanvasElement? = none
@@ -31,6 +31,14 @@ pub var totals: Totals? = none
 pub var status = Status()
 pub var can_zoom_in = true
 pub var can_zoom_out = true
+var granted_tool = Tool.plant
+
+// A pick shows before it's granted, so that the card has its new size when the next frame measures
+// the room that it leaves.
+pub live tool = match @requests.last_where(request => request is :pick(_)) {
+  some(:pick(picked)) => picked
+  else => @granted_tool
+}
 
 // How many times the browser has taken its GPU away, as it may after a long sleep.
 var gpus_lost = 0
@@ -76,7 +84,7 @@ task play {
     session.advance(seconds, controls.pace)
     trails.add(session.world.take_marks(), session.world.time)
     graphics.resize_to_display(canvas)
-    scene.draw(canvas, session, controls.tool, edit trails)
+    scene.draw(canvas, session, edit trails)
     @tags = session.tags()
   }
 }
@@ -86,6 +94,7 @@ fn publish(session: Session) {
   @staging_report = session.staging_report()
   @totals = session.world.totals
   @status = session.status
+  @granted_tool = session.tool
   @can_zoom_in = session.camera.can_zoom_in()
   @can_zoom_out = session.camera.can_zoom_out()
 }
@@ -147,4 +156,4 @@ fn obey_key(event: KeyEvent) {
   if event.key is "Enter" | " " and not event.repeat { tap_at(pixel, event.time_stamp) }
 }
 
-fn tap_at(pixel: Vec2, time: F64) { ask(:tap(Tap { tool: controls.tool, pixel, time })) }
+fn tap_at(pixel: Vec2, time: F64) { ask(:tap(Tap { pixel, time })) }

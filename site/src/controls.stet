@@ -9,12 +9,11 @@ import ./tap { Tool }
 import ./words
 import ./world
 
-pub var tool = Tool.plant
 pub var pace = Pace.normal
 pub var limit: Limit = world.usual_limit
 pub var shows_help = false
 
-pub live is_staging = @tool == :stage or canvas.staging_report?.entries.is_empty() == false
+pub live is_staging = canvas.tool == :stage or canvas.staging_report?.entries.is_empty() == false
 live is_locked = canvas.staging_report?.is_locked == true
 
 pub type Order =
@@ -45,10 +44,7 @@ pub const commands = [
 
 pub fn obey(order: Order) {
   match order {
-    :pick(picked) => {
-      @tool = picked
-      canvas.ask(:pick(picked))
-    }
+    :pick(tool) => canvas.ask(:pick(tool))
     :toggle(toggled) => @pace = if @pace == toggled { :normal } else { toggled }
     :widen(degrees) => set_limit((@limit + degrees).clamp(narrowest_limit, widest_limit))
     :sweep => canvas.ask(:sweep)
@@ -72,9 +68,9 @@ fn set_limit(degrees: Limit) {
 pub view Controls() {
   <div class="controls">
     <p role="status">
-      match canvas.status.told_with(@tool) {
+      match canvas.status.told_with(canvas.tool) {
         some(outcome) => "{words.outcome(outcome)}"
-        none => "{words.hint(@tool, is_locked: @is_locked)}"
+        none => "{words.hint(canvas.tool, is_locked: @is_locked)}"
       }
     </p>
     <div class="bar glass">
@@ -119,7 +115,7 @@ pub view Controls() {
 }
 
 view ToolButton(choice: Tool, children: view()) {
-  <button aria-pressed={@tool == choice} on.click={obey(:pick(choice))}>children()</button>
+  <button aria-pressed={canvas.tool == choice} on.click={obey(:pick(choice))}>children()</button>
 }
 
 view IconButton(label: Str, order: Order, children: view(), ...button) {

@@ -318,11 +318,12 @@ test "on a small phone, the rock and its trees show at first and after Watch, un
   expect shows_rock_and_trees_in_mind(tab, twin) and faults_at(tab, width, height) == []
 
   tab.tap("Watch")
+  twin.grant(:pick(:watch))
   settle(tab, edit twin)
   (rock, pixel) = (twin.world.troops[neighbors].home, area_of(tab, ".clearing").middle)
   drag_to(tab, edit twin, rock, pixel)
   tap_at(tab, pixel, by_touch: true)
-  twin.grant(:tap(Tap { tool: :watch, pixel, time: 0 }))
+  twin.grant(:tap(Tap { pixel, time: 0 }))
   settle(tab, edit twin)
   expect twin.world.watched == neighbors and shows_rock_and_trees_in_mind(tab, twin)
 
@@ -377,7 +378,7 @@ test "a window 600 high glides to show a new tree, as a phone does, and a higher
   expect has_rock_at(tab, twin, vec2(719, 443))
 
   tap_at(tab, vec2(1000, 380))
-  twin.grant(:tap(Tap { tool: :plant, pixel: vec2(1000, 380), time: 0 }))
+  twin.grant(:tap(Tap { pixel: vec2(1000, 380), time: 0 }))
   settle(tab, edit twin)
   expect status(tab) == "4 troops noticed the new fig." and has_rock_at(tab, twin, rock)
 }

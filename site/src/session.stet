@@ -40,13 +40,13 @@ pub type Request =
 pub data Session {
   world: World,
   camera: Camera,
+  tool: Tool = :plant,
   status: Status = Status(),
   wants_sweeping: Bool = false,
-  last_tap: Tap? = none,               // Until the viewer moves the view.
-  clearing: Area? = none,              // The part of the window that no panel covers.
+  last_tap: (Tool, Tap)? = none,  // With the tool that it used, until the viewer moves the view.
+  clearing: Area? = none,  // The part of the window that no panel covers.
   keeps_debate_in_view: Bool = false,  // From Go, until the viewer moves the view.
-  keeps_troop_in_view: Bool = true,    // From the opening or Watch, until then too.
-  has_stage_in_hand: Bool = false,
+  keeps_troop_in_view: Bool = true,  // From the opening or Watch, until then too.
 }
 
 pub fn Session.new(window: Vec2) -> Session {
@@ -95,15 +95,15 @@ pub fn Session.grant(edit self, request: Request) {
 
   // The rest of a double click changes nothing, and any other tap is used.
   claim if request is :tap(made) {
-    if old @last_tap is some(earlier) and made.echoes(earlier) {
-      identical(self, Session { ..old self, last_tap: made })
+    if made.echoes(old @tool, old @last_tap) {
+      identical(self, Session { ..old self, last_tap: (old @tool, made) })
     } else {
       Session.use_tool called
     }
   }
 
   // Watch clears a line-up or a record only by a tap on another troop's rock or one of its animals.
-  claim if request is :tap(made) and made.tool == :watch and @world.staging != old @world.staging {
+  claim if request is :tap(made) and old @tool == :watch and @world.staging != old @world.staging {
     (old @world.staging.line_up.parties.is_empty() and old @world.staging.record.runs == 0)
       or (@world.watched != old @world.watched
         and @world.watched_troop()
@@ -116,14 +116,14 @@ pub fn Session.grant(edit self, request: Request) {
 
   match request {
     :pick(tool) => {
+      @tool = tool
       @status.note(none)
-      @has_stage_in_hand = tool == :stage
       if tool == :stage { @show_staging() }
     }
     :tap(made) => {
-      is_echo = @last_tap is some(earlier) and made.echoes(earlier)
-      @last_tap = made
-      if not is_echo { @use_tool(made.tool, @camera.to_world(made.pixel)) }
+      is_echo = made.echoes(@tool, @last_tap)
+      @last_tap = (@tool, made)
+      if not is_echo { @use_tool(@camera.to_world(made.pixel)) }
     }
     :move(motion) => @camera.follow(motion)
     :zoom_by(factor) => @camera.glide_to(@camera.center, @camera.final_zoom() * factor)
@@ -143,10 +143,10 @@ pub fn Session.grant(edit self, request: Request) {
   }
 }
 
-fn Session.use_tool(edit self, tool: Tool, at: Vec2) {
+fn Session.use_tool(edit self, at: Vec2) {
   // A finger needs room at any zoom.
   (foot, reach) = (at + orchard.crown_height, max(12, tap.finger_room / @camera.zoom))
-  outcome: Outcome? = match tool {
+  outcome: Outcome? = match @tool {
     :plant => @world.plant(at)
     :fell => @world.fell(foot, reach)
     :stage => match @world.orchard.nearest(foot, reach) {
@@ -206,7 +206,7 @@ pub fn Session.lay_out(edit self, window: Vec2, clearing: Area) {
   // The page has just opened, or the phone has been turned, so there's no view to glide from.
   if is_new and @follows_troop() {
     @look_at_troop()
-    if @has_stage_in_hand and not @follows_debate() { @frame(@usable_trees()) }
+    if @tool == :stage and not @follows_debate() { @frame(@usable_trees()) }
     @keep_in_view()
     @camera.end_glide()
   }
@@ -225,7 +225,7 @@ fn Session.keep_in_view(edit self) {
   in_mind = if @follows_troop() { @trees(@world.watched_troop().trees_in_mind()) } else { [] }
   if @follows_debate() {
     @frame(@trees(@world.staging.line_up.trees()) + in_mind)
-  } else if @follows_troop() and not @has_stage_in_hand {
+  } else if @follows_troop() and @tool != :stage {
     // Once it's at rest, it moves only for something that's hidden.
     @frame(in_mind, closes_in: @camera.goal is not none)
   }

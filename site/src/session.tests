@@ -10,7 +10,9 @@ import ./words
 
 // Each of these taps comes a second after the last.
 fn Session.tap(edit self, tool: Tool, at: Vec2) {
-  @grant(:tap(Tap { tool, pixel: @camera.to_window(at), time: (@last_tap?.time else 0) + 1000 }))
+  if @tool != tool { @grant(:pick(tool)) }
+  time = (@last_tap?.1.time else 0) + 1000
+  @grant(:tap(Tap { pixel: @camera.to_window(at), time }))
 }
 
 test "the page opens on a troop that's just beginning to compromise" {
@@ -716,6 +718,7 @@ test "every tap counts, but for a quick one on the same spot with Watch or Fell"
   set_time_limit(2m)
   var session = fresh_session()
   session.camera.zoom = 0.4
+  session.grant(:pick(first_tool))
 
   // The model is handed only the taps that count.
   var model = copy session, tool = first_tool, time = 0.0, earlier: (Tool, Vec2)? = none
@@ -723,7 +726,7 @@ test "every tap counts, but for a quick one on the same spot with Watch or Fell"
     request: Request = match act {
       :tap(pause, place) => {
         time += pauses[pause]
-        :tap(Tap { tool, pixel: vec2(300, 300) + places[place], time })
+        :tap(Tap { pixel: vec2(300, 300) + places[place], time })
       }
       :pick(picked) => {
         tool = picked
@@ -742,7 +745,7 @@ test "every tap counts, but for a quick one on the same spot with Watch or Fell"
         and pauses[pause] <= 500
         and (places[place] - at).length_squared() <= 24 * 24
       if tool is :plant | :stage or not is_echo {
-        model.use_tool(tool, model.camera.to_world(vec2(300, 300) + places[place]))
+        model.use_tool(model.camera.to_world(vec2(300, 300) + places[place]))
       }
 
       earlier = (tool, places[place])
@@ -761,15 +764,15 @@ test "with Watch or Fell, a double click anywhere does exactly what one click do
   set_time_limit(2m)
   var start = staged_session()
   start.camera.zoom = each(4, 0.4)
-  tool = each(Tool.watch, Tool.fell)
+  start.grant(:pick(each(Tool.watch, Tool.fell)))
   for x in 40..1280 by 240 {
     for y in 40..800 by 180 {
       var once = copy start
-      first = Tap { tool, pixel: vec2(F32(x), F32(y)), time: 0 }
+      first = Tap { pixel: vec2(F32(x), F32(y)), time: 0 }
       once.grant(:tap(first))
       once.advance(0.2, :paused)
       var twice = copy once
-      twice.grant(:tap(Tap { tool, pixel: first.pixel + vec2(6, 8), time: 200 }))
+      twice.grant(:tap(Tap { pixel: first.pixel + vec2(6, 8), time: 200 }))
       expect twice.looks_like(once)
     }
   }
@@ -808,6 +811,7 @@ test "Watch takes a rock in reach, or else an animal, or else keeps a line-up as
   start.advance(18, :normal)
   (zoom, reach) = each((4, 12), (2, 12), (0.8, 30))
   start.camera.zoom = F32(zoom)
+  start.grant(:pick(:watch))
 
   var rocks = List<(Size, Vec2)>(), animals = List<(Size, Vec2)>()
   for number, troop in start.world.troops {

@@ -6,7 +6,6 @@ import shading { black }
 import ../camera { Camera }
 import ../dilemma { dilemma_of }
 import ../session { Session }
-import ../tap { Tool }
 import ../world { World }
 import ./baboons { BaboonFigure }
 import ./colors
@@ -17,7 +16,7 @@ import ./rocks
 import ./trails { Trails, track_light }
 import ./trees { TreeFigure }
 
-pub fn draw(canvas: HTMLCanvasElement, session: Session, tool: Tool, edit trails: Trails) {
+pub fn draw(canvas: HTMLCanvasElement, session: Session, edit trails: Trails) {
   world = session.world
   camera = session.camera
   var frame = Frame(canvas)
@@ -35,7 +34,7 @@ pub fn draw(canvas: HTMLCanvasElement, session: Session, tool: Tool, edit trails
     draw_guides(edit pass, session, pixel)
     draw_rocks(edit pass, world, camera, pixel)
     draw_beacon(edit pass, session, pixel)
-    if tool == :stage { draw_halos(edit pass, session, pixel) }
+    if session.tool == :stage { draw_halos(edit pass, session, pixel) }
     draw_baboons(edit pass, world, camera, pixel)
     draw_trees(edit pass, world, camera, pixel, time)
   })
