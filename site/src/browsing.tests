@@ -6,7 +6,7 @@ import extra/gestures { Motion }
 import ./camera { Area }
 import ./opening { crown_of }
 import ./session { Request, Session }
-import ./tap { Tap }
+import ./viewer
 
 // ## Opening the page
 
@@ -98,10 +98,9 @@ pub fn stage_tree(
   times: Int = 1,
   by_touch: Bool = false,
 ) {
-  pixel = twin.camera.to_window(crown_of(twin, tree))
   for _ in 0..times {
-    tap_at(tab, pixel, by_touch: by_touch)
-    twin.grant(:tap(Tap { pixel, time: 0 }))
+    tap_at(tab, twin.camera.to_window(crown_of(twin, tree)), by_touch: by_touch)
+    viewer.tap_tree(edit twin, :stage, tree)
     wait(250ms)
   }
 

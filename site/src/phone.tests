@@ -348,7 +348,7 @@ test "with Stage in hand, the rock and the ringed trees show when the phone is t
   var (tab, twin) = open_to_stage(390, 844, by_touch: true)
   tab.resize(844, 390)
   settle(tab, edit twin)
-  ringed = twin.usable_trees()
+  ringed = twin.world.ringed_trees()
   expect ringed.size == 7 and ringed.all(tree => is_uncovered(tab, twin, tree.middle()))
   expect is_uncovered(tab, twin, twin.world.watched_troop().home) and agrees_with(tab, twin)
 }

@@ -2,9 +2,10 @@
 // viewer can do is plain code that a test can call.
 import shading { Vec2 }
 import extra/gestures { Motion }
-import ./camera { Area, Camera, zoom_for_a_troop }
+import ./camera { Area, Camera }
 import ./choice { Limit }
 import ./compass
+import ./framing { Cue, Framing, middle_of_range }
 import ./lineup { Change, Refusal }
 import ./naming { name_of }
 import ./orchard { Species, Tree }
@@ -14,9 +15,6 @@ import ./savanna
 import ./tap { Tap, Tool }
 import ./troop { Troop }
 import ./world { World }
-
-// The CSS pixels that it takes to make out a rock and its trees.
-const least_room: F32 = 48
 
 pub table Pace | speed: F32 {
   paused       | 0
@@ -40,13 +38,11 @@ pub type Request =
 pub data Session {
   world: World,
   camera: Camera,
+  framing: Framing = Framing(),
   tool: Tool = :plant,
   status: Status = Status(),
   wants_sweeping: Bool = false,
   last_tap: (Tool, Tap)? = none,  // With the tool that it used, until the viewer moves the view.
-  clearing: Area? = none,  // The part of the window that no panel covers.
-  keeps_debate_in_view: Bool = false,  // From Go, until the viewer moves the view.
-  keeps_troop_in_view: Bool = true,  // From the opening or Watch, until then too.
 }
 
 pub fn Session.new(window: Vec2) -> Session {
@@ -76,18 +72,6 @@ fn best_troop(world: World, cost: fn(Troop) -> F32) -> Size {
   best
 }
 
-// A little more than halfway from a troop's rock to the trees that its members have in mind.
-fn middle_of_range(world: World) -> Vec2 {
-  troop = world.watched_troop()
-  in_mind = troop.trees_in_mind()
-  var middle = troop.home
-  for tree in in_mind {
-    middle += (world.orchard.trees[tree].at - troop.home) * (0.6 / F32(in_mind.size))
-  }
-
-  middle
-}
-
 pub fn Session.grant(edit self, request: Request) {
   // A call goes to the troop that's being watched at that moment, and to no other.
   claim before World.call_home(_, troop) { request is :call_home and troop == old @world.watched }
@@ -111,14 +95,15 @@ pub fn Session.grant(edit self, request: Request) {
   }
 
   if request is :move(_) | :zoom_by(_) | :aim_at_next_tree(_) {
-    (@last_tap, @keeps_debate_in_view, @keeps_troop_in_view) = (none, false, false)
+    @last_tap = none
+    @cue(:moved_by_viewer)
   }
 
   match request {
     :pick(tool) => {
       @tool = tool
       @status.note(none)
-      if tool == :stage { @show_staging() }
+      if tool == :stage { @cue(:stage_picked) }
     }
     :tap(made) => {
       is_echo = made.echoes(@tool, @last_tap)
@@ -133,7 +118,7 @@ pub fn Session.grant(edit self, request: Request) {
     :change(change) => @status.note(outcome_of(@world.change_line_up(change)))
     :go => {
       @status.note(outcome_of(@world.go()))
-      @keeps_debate_in_view = true
+      @cue(:go_pressed)
     }
     :stop => {
       @world.stop()
@@ -155,7 +140,8 @@ fn Session.use_tool(edit self, at: Vec2) {
     }
     :watch => match @troop_to_watch(at, reach) {
       some(troop) => {
-        @watch(troop)
+        @world.watch(troop)
+        @cue(:troop_watched)
         none
       }
       none => :nobody_to_watch
@@ -181,78 +167,20 @@ fn Session.troop_to_watch(self, at: Vec2, reach: F32) -> Size? {
   if is_in_reach or @world.staging.line_up.parties.is_empty() { nearest } else { none }
 }
 
-fn Session.watch(edit self, troop: Size) {
-  @world.watch(troop)
-  @look_at_troop()
-  (@keeps_debate_in_view, @keeps_troop_in_view) = (true, true)
-}
-
-fn Session.look_at_troop(edit self) {
-  @camera.glide_to(middle_of_range(@world), zoom_for_a_troop(@camera.window))
-}
-
-// The card grows when Stage is picked, and might hide the trees that are to be tapped.
-fn Session.show_staging(edit self) {
-  @keeps_debate_in_view = @world.staging.is_on
-  if not @world.staging.is_on { @frame(@usable_trees()) }
-}
-
 // Notes the window's size, and the room that the panels leave in it.
 pub fn Session.lay_out(edit self, window: Vec2, clearing: Area) {
-  is_new = @clearing is none or window != @camera.window
-  @camera.resize(window)
-  @clearing = clearing
-
-  // The page has just opened, or the phone has been turned, so there's no view to glide from.
-  if is_new and @follows_troop() {
-    @look_at_troop()
-    if @tool == :stage and not @follows_debate() { @frame(@usable_trees()) }
-    @keep_in_view()
-    @camera.end_glide()
-  }
+  @cue(:laid_out(window, clearing))
 }
 
-// A window that's nearly all panels has nowhere to put the troop.
-fn Session.follows_troop(self) -> Bool {
-  room = @clearing?.size else return false
-  @keeps_troop_in_view and @camera.is_small() and min(room.x, room.y) >= least_room
-}
-
-fn Session.follows_debate(self) -> Bool { @keeps_debate_in_view and @world.staging.has_begun() }
-
-// The view holds still while a line-up is drawn up, so that no tree moves between two taps.
-fn Session.keep_in_view(edit self) {
-  in_mind = if @follows_troop() { @trees(@world.watched_troop().trees_in_mind()) } else { [] }
-  if @follows_debate() {
-    @frame(@trees(@world.staging.line_up.trees()) + in_mind)
-  } else if @follows_troop() and @tool != :stage {
-    // Once it's at rest, it moves only for something that's hidden.
-    @frame(in_mind, closes_in: @camera.goal is not none)
-  }
-}
-
-// Brings these trees and the watched rock out from under the panels.
-fn Session.frame(edit self, trees: [Tree], closes_in: Bool = true) {
-  clearing = @clearing else return
-  spots = trees.map(tree => tree.middle()) + [@world.watched_troop().home]
-  @camera.frame(spots, clearing, closes_in: closes_in)
-}
-
-fn Session.trees(self, numbers: [Size]) -> List<Tree> {
-  numbers.map(tree => @world.orchard.trees[tree])
-}
-
-// The trees that a line-up may use.
-pub fn Session.usable_trees(self) -> List<Tree> {
-  @world.orchard.trees.filter(tree => tree.is_standing and @world.watched_troop().can_see(tree.at))
-}
+fn Session.cue(edit self, cue: Cue) { @framing.heed(cue, edit @camera, @world, @tool) }
 
 // An arrow key can step right over a tree, so this puts them under the cross in turn, going
 // clockwise round the rock.
 fn Session.aim_at_next_tree(edit self, cross: Vec2) {
   home = @world.watched_troop().home
-  spots =
-    @usable_trees().sorted_by(tree => compass.bearing_of(tree.at - home)).map(tree => tree.middle())
+  spots = @world.ringed_trees()
+    .sorted_by(tree => compass.bearing_of(tree.at - home))
+    .map(tree => tree.middle())
   if spots.is_empty() { return }
 
   aimed_at = spots.find_where(spot => (@camera.to_window(spot) - cross).length() < 0.5)
@@ -282,7 +210,7 @@ pub fn Session.tags(self) -> List<Tag> {
 }
 
 pub fn Session.advance(edit self, seconds: F32, pace: Pace) {
-  @keep_in_view()
+  @cue(:new_frame)
   @camera.step(seconds)
   @world.animate(seconds)
   @world.advance(seconds * pace.speed)

@@ -6,14 +6,8 @@ import ./opening {
   waterberry,
 }
 import ./record { Line, Record }
+import ./viewer { fresh_session, session_at, staged_session, tap_at, tap_tree }
 import ./words
-
-// Each of these taps comes a second after the last.
-fn Session.tap(edit self, tool: Tool, at: Vec2) {
-  if @tool != tool { @grant(:pick(tool)) }
-  time = (@last_tap?.1.time else 0) + 1000
-  @grant(:tap(Tap { pixel: @camera.to_window(at), time }))
-}
 
 test "the page opens on a troop that's just beginning to compromise" {
   session = Session(each(vec2(1280, 800), vec2(390, 800)))
@@ -24,29 +18,17 @@ test "the page opens on a troop that's just beginning to compromise" {
   }
 }
 
-fn fresh_session() -> Session {
-  Session { world: World(1), camera: Camera(savanna.size / 2, vec2(800, 600)) }
-}
-
 test "a tree grows where the tap was, even in a pause, and a tap on its crown fells it" {
   var session = fresh_session()
   spot = session.world.troops[0].home + vec2(30, 5)
-  session.tap(:plant, spot)
+  tap_at(edit session, :plant, spot)
   session.advance(1, :paused)
   tree = session.world.orchard.trees.size - 1
   expect session.world.orchard.nearest(spot, 0.01) == tree
   expect session.world.orchard.trees[tree].growth == 1 and session.world.time == 0
 
-  session.tap(:fell, spot - vec2(5, 12))
+  tap_at(edit session, :fell, spot - vec2(5, 12))
   expect not session.world.orchard.trees[tree].is_standing
-}
-
-test "watching a distant troop brings the camera to it" {
-  var session = fresh_session()
-  home = session.world.troops[200].home
-  session.tap(:watch, home + vec2(4, 4))
-  for _ in 0..30 { session.advance(0.1, :paused) }
-  expect session.world.watched == 200 and session.camera.sees(home, 0)
 }
 
 test "fast forward runs eight times as fast" {
@@ -65,7 +47,7 @@ test "when the opening troop's favorite tree is felled, the troop changes its mi
   var session = Session(vec2(1280, 800))
   expect session.tally() == [2, 5, 3]
   trees = session.proposed_trees()
-  session.tap(:fell, trees[1])
+  tap_at(edit session, :fell, trees[1])
   expect session.status.told_with(:fell) == :felled(:jackalberry)
   expect session.tally() == [2, 0, 3] and session.report().undecided == 10
 
@@ -113,7 +95,7 @@ test "two trees of one fruit have the card's letters at their feet, for as long 
   var session = fresh_session()
   home = session.world.troops[0].home
   for place in 0..6 {
-    session.tap(:plant, home + shading.direction(F32(place)) * 40)
+    tap_at(edit session, :plant, home + shading.direction(F32(place)) * 40)
   }
 
   while session.tags().is_empty() {
@@ -131,17 +113,11 @@ test "two trees of one fruit have the card's letters at their feet, for as long 
   tags = session.tags()
   expect tags.size >= 2 and tags.map(tag => (tag.letter, tag.pixel)) == expected
 
-  session.tap(:fell, session.world.orchard.trees[tags[0].tree].at - vec2(0, 6))
+  tap_at(edit session, :fell, session.world.orchard.trees[tags[0].tree].at - vec2(0, 6))
   expect session.tags() == tags[1..]
 }
 
 // ## Staging
-
-fn Session.tap_tree(edit self, tool: Tool, tree: Size, times: Int = 1) {
-  for _ in 0..times { @tap(tool, crown_of(self, tree)) }
-}
-
-fn Session.troop(self) -> read Troop { @world.watched_troop() }
 
 fn Session.line_up(self) -> List<(Size, Size)> {
   @world.staging.line_up.parties.map(party => (party.tree, party.supporters))
@@ -158,30 +134,20 @@ fn Session.run_until(edit self, is_done: fn(Session) -> Bool) {
 
 // Goes on until this run has just begun.
 fn Session.run_to(edit self, run: Size) {
-  @run_until(now => now.world.staging.progress(now.troop()) == :running(run))
-}
-
-// Two with the alpha against four without, in the opening scene, just after Go.
-fn staged_session() -> Session {
-  var session = Session(vec2(1280, 800))
-  session.tap_tree(:stage, waterberry, times: 2)
-  session.tap_tree(:stage, jackalberry, times: 4)
-  session.grant(:change(:put_alpha(waterberry)))
-  session.grant(:go)
-  session
+  @run_until(now => now.world.staging.progress(now.world.watched_troop()) == :running(run))
 }
 
 test "two with the alpha lose to four without, three times of three" {
   set_time_limit(4m)
   var session = staged_session(), unstaged = Session(vec2(1280, 800))
-  while unstaged.troop().phase is :traveling {
-    expect session.world.staging.progress(session.troop()) == :finishing_journey
+  while unstaged.world.watched_troop().phase is :traveling {
+    expect session.world.staging.progress(session.world.watched_troop()) == :finishing_journey
     session.advance(0.1, :normal)
     unstaged.advance(0.1, :normal)
-    expect session.troop().baboons == unstaged.troop().baboons
+    expect session.world.watched_troop().baboons == unstaged.world.watched_troop().baboons
   }
 
-  session.run_until(now => now.troop().phase is :traveling)
+  session.run_until(now => now.world.watched_troop().phase is :traveling)
   expect session.world.staging.record.runs == 0 and session.report().undecided == 9
   expect session.report().parties
       .map(party => (party.name.text(), party.supporters, party.has_alpha))
@@ -189,7 +155,7 @@ test "two with the alpha lose to four without, three times of three" {
 
   session.run_to(3)
   session.grant(:stop)
-  session.run_until(now => now.troop().phase is :resting)
+  session.run_until(now => now.world.watched_troop().phase is :resting)
   record = copy session.world.staging.record
   expect record.runs == 3 and record.wins == [0, 3]
   for line in record.lines {
@@ -197,8 +163,8 @@ test "two with the alpha lose to four without, three times of three" {
   }
 
   session.grant(:sweep)
-  session.run_until(now => now.troop().phase is :mustering(_))
-  session.run_until(now => now.troop().phase is :resting)
+  session.run_until(now => now.world.watched_troop().phase is :mustering(_))
+  session.run_until(now => now.world.watched_troop().phase is :resting)
   expect session.world.staging.record == record
 }
 
@@ -206,27 +172,27 @@ test "each refusal has its own reason, and changes nothing" {
   var session = Session(vec2(1280, 800))
   session.grant(:go)
   expect session.status.told_with(:stage) == :refused(:no_parties)
-  session.tap_tree(:stage, far_fig)
+  tap_tree(edit session, :stage, far_fig)
   expect session.status.told_with(:stage) == :refused(:out_of_sight)
-  session.tap(:stage, session.troop().home + vec2(-40, -20))
+  tap_at(edit session, :stage, session.world.watched_troop().home + vec2(-40, -20))
   expect session.status.told_with(:stage) == :nothing_to_stage
     and session.line_up() == []
     and not session.world.staging.is_on
 
   for tree in [waterberry, sourplum, jackalberry, southern_jackalberry] {
-    session.tap_tree(:stage, tree)
+    tap_tree(edit session, :stage, tree)
   }
 
   expect session.status.told_with(:stage) is none
-  session.tap_tree(:stage, eastern_jackalberry)
+  tap_tree(edit session, :stage, eastern_jackalberry)
   expect session.status.told_with(:stage) == :refused(:fifth_party)
-  session.tap_tree(:stage, sourplum, times: 10)
+  tap_tree(edit session, :stage, sourplum, times: 10)
   expect session.status.told_with(:stage) is none
-  session.tap_tree(:stage, sourplum)
+  tap_tree(edit session, :stage, sourplum)
   expect session.status.told_with(:stage) == :refused(:last_undecided)
 
   session.grant(:go)
-  session.tap_tree(:stage, sourplum)
+  tap_tree(edit session, :stage, sourplum)
   expect session.status.told_with(:stage) == :refused(:locked)
   expect session.line_up()
     == [(waterberry, 1), (sourplum, 11), (jackalberry, 1), (southern_jackalberry, 1)]
@@ -235,14 +201,14 @@ test "each refusal has its own reason, and changes nothing" {
 test "the two who set out for the neighbors' tree learn it, and nobody else does in later runs" {
   set_time_limit(4m)
   var session = Session(vec2(1280, 800))
-  session.tap_tree(:stage, jackalberry, times: 3)
-  session.tap_tree(:stage, southern_jackalberry, times: 2)
+  tap_tree(edit session, :stage, jackalberry, times: 3)
+  tap_tree(edit session, :stage, southern_jackalberry, times: 2)
   session.grant(:go)
   for run in 1..=3 {
     session.run_to(run)
     expect session.tally() == [3, 2]
-    for member, baboon in session.troop().baboons {
-      is_going = session.troop().destination(member) == southern_jackalberry
+    for member, baboon in session.world.watched_troop().baboons {
+      is_going = session.world.watched_troop().destination(member) == southern_jackalberry
       expect baboon.known.has(southern_jackalberry) == is_going
       if is_going and run == 1 { expect baboon.trees_in_mind()[0] == southern_jackalberry }
     }
@@ -253,29 +219,32 @@ test "felling a tree of the line-up removes its party, stops the staging and emp
   set_time_limit(4m)
   var session = staged_session()
   session.run_to(3)
-  if each(false, true) { session.run_until(now => now.troop().phase is :traveling) }
-  session.tap_tree(:fell, waterberry)
+  if each(false, true) {
+    session.run_until(now => now.world.watched_troop().phase is :traveling)
+  }
+
+  tap_tree(edit session, :fell, waterberry)
   expect session.tally() == [0, 4] and session.report().mood == :at_a_loss
   expect session.line_up() == [(jackalberry, 4)] and session.world.staging.line_up.alpha is none
 
   session.run_until(now => now.report().undecided == 0)
   expect session.tally() == [0, 15]
-  session.run_until(now => now.troop().phase is :mustering(_))
+  session.run_until(now => now.world.watched_troop().phase is :mustering(_))
   expect not session.world.staging.is_on and session.world.staging.record == Record(1)
 }
 
 test "after a felling before the first run, no staged run sets out until Go is pressed again" {
   set_time_limit(4m)
   var session = staged_session()
-  session.tap_tree(:fell, waterberry)
+  tap_tree(edit session, :fell, waterberry)
   session.run_until(now => {
-    expect now.troop().phase is not :staged(_)
+    expect now.world.watched_troop().phase is not :staged(_)
     now.world.time > 215
   })
 
   session.grant(:go)
   session.run_to(1)
-  expect session.tally() == [4] and session.troop().destination(0) is none
+  expect session.tally() == [4] and session.world.watched_troop().destination(0) is none
 }
 
 test "felling another tree, planting and watching the same troop stop nothing and clear nothing" {
@@ -283,11 +252,11 @@ test "felling another tree, planting and watching the same troop stop nothing an
   var session = staged_session()
   session.run_to(3)
   staging = copy session.world.staging
-  session.tap_tree(:fell, sourplum)
+  tap_tree(edit session, :fell, sourplum)
   expect session.status.told_with(:fell) == :felled(:sourplum)
-  session.tap(:plant, session.troop().home + vec2(40, -20))
+  tap_at(edit session, :plant, session.world.watched_troop().home + vec2(40, -20))
   expect session.status.told_with(:plant) is some(:planted(_, _))
-  session.tap(:watch, session.troop().home)
+  tap_at(edit session, :watch, session.world.watched_troop().home)
   expect session.world.staging == staging
 
   session.run_to(4)
@@ -299,7 +268,7 @@ test "when another troop is watched, the first finishes its run and goes back to
   var session = staged_session()
   session.run_to(2)
   first = copy session.world.watched
-  session.tap(:watch, session.world.troops[120].home)
+  tap_at(edit session, :watch, session.world.troops[120].home)
   expect session.world.watched == 120 and session.line_up() == []
 
   session.run_until(now => now.world.troops[first].phase is :traveling)
@@ -322,7 +291,7 @@ test "an angle that's changed and put back in a pause still counts as changed" {
 
 test "the cross visits each standing tree in sight, clockwise, and then the first again" {
   var session = Session(vec2(1280, 800)), visited = List<Size?>()
-  session.tap_tree(:fell, sourplum)
+  tap_tree(edit session, :fell, sourplum)
   session.camera.zoom = each(0.41, 4, 22)
   cross = each(vec2(640, 400), vec2(903.3, 121.7))
   for _ in 0..7 {
@@ -344,15 +313,8 @@ test "the cross visits each standing tree in sight, clockwise, and then the firs
 
 // ## Calling
 
-// The opening scene, this many seconds on.
-fn session_at(seconds: F32) -> Session {
-  var session = Session(vec2(1280, 800))
-  session.advance(seconds, :normal)
-  session
-}
-
 fn Session.count_of(self, activity: Activity) -> Size {
-  @troop().baboons.count(baboon => baboon.activity == activity)
+  @world.watched_troop().baboons.count(baboon => baboon.activity == activity)
 }
 
 fn places_of(troop: Troop) -> List<Vec2> { troop.baboons.map(baboon => baboon.at) }
@@ -364,29 +326,32 @@ fn Session.crops(self) -> List<Int> {
 // Goes on until the called troop is home, which has to be within this many seconds.
 fn Session.walk_home(edit self, within: Int) {
   for _ in 0..within * 10 {
-    if @troop().phase is :resting { break }
+    if @world.watched_troop().phase is :resting { break }
 
     report = @report()
     expect words.mood(report.mood) == "They've been called home." and not report.can_be_called
     expect report.parties == [] and report.side is none
-    expect dilemma_of(@troop(), @world.orchard) is none
+    expect dilemma_of(@world.watched_troop(), @world.orchard) is none
     @advance(0.1, :normal)
   }
 
-  expect @troop().phase is :resting
-  expect @troop().baboons.all(baboon => (baboon.at - @troop().home - baboon.seat).length() < 3)
+  expect @world.watched_troop().phase is :resting
+  expect @world.watched_troop().baboons
+    .all(baboon => (baboon.at - @world.watched_troop().home - baboon.seat).length() < 3)
 }
 
 test "called at once, the opening troop is home in three seconds, and in time proposes again" {
   var session = session_at(0)
   expect session.tally() == [2, 5, 3] and session.report().undecided == 5
-  sitters = session.troop().baboons.filter(baboon => baboon.activity == :resting)
+  sitters = session.world.watched_troop().baboons.filter(baboon => baboon.activity == :resting)
   expect not sitters.is_empty() and session.report().can_be_called
 
   session.grant(:call_home)
   session.walk_home(3)
-  expect sitters.all(was => (session.troop().baboons[was.rank].at - was.at).length() < 0.01)
-  expect session.troop().baboons.all(baboon => baboon.hunger > 0.5)
+  expect sitters.all(
+    was => (session.world.watched_troop().baboons[was.rank].at - was.at).length() < 0.01
+  )
+  expect session.world.watched_troop().baboons.all(baboon => baboon.hunger > 0.5)
   expect session.comes_to(:mustering) and session.report().can_be_called
 }
 
@@ -398,8 +363,8 @@ test "a call in a pause moves nobody till it ends, and a second one or another t
   session.grant(:call_home)
   session.advance(3, :paused)
   expect session.report().mood == :called and session.world.totals == uncalled.world.totals
-  expect session.troop().baboons.map(baboon => baboon.was_at(session.world.lag))
-    == uncalled.troop().baboons.map(baboon => baboon.was_at(uncalled.world.lag))
+  expect session.world.watched_troop().baboons.map(baboon => baboon.was_at(session.world.lag))
+    == uncalled.world.watched_troop().baboons.map(baboon => baboon.was_at(uncalled.world.lag))
 
   session.advance(1, :normal)
   on_the_way = copy session
@@ -416,11 +381,11 @@ test "a call in a pause moves nobody till it ends, and a second one or another t
 
 test "twelve who are called while they look for fruit go without, and keep their favorites" {
   var session = session_at(17)
-  before = copy session.troop().baboons
+  before = copy session.world.watched_troop().baboons
   expect session.count_of(:feeding) == 12 and session.report().side is not none
   session.grant(:call_home)
   session.walk_home(10)
-  expect session.troop().baboons.map(baboon => (baboon.hunger, baboon.known))
+  expect session.world.watched_troop().baboons.map(baboon => (baboon.hunger, baboon.known))
     == before.map(baboon => (baboon.hunger, baboon.known))
   expect session.crops()[..2] == [orchard.full_crop, orchard.full_crop]
 }
@@ -428,17 +393,19 @@ test "twelve who are called while they look for fruit go without, and keep their
 test "after a call, ten who have eaten walk home as they would have, and five take nothing" {
   var session = session_at(20)
   var uncalled = copy session
-  fed = session.troop().baboons.filter(baboon => baboon.hunger < 0.5).map(baboon => baboon.rank)
+  fed = session.world.watched_troop().baboons
+    .filter(baboon => baboon.hunger < 0.5)
+    .map(baboon => baboon.rank)
   expect fed.size == 10
   session.grant(:call_home)
-  while session.troop().phase is :called {
+  while session.world.watched_troop().phase is :called {
     crops = session.crops()
     session.advance(0.1, :normal)
     uncalled.advance(0.1, :normal)
     for tree, fruit in session.crops() { expect fruit >= crops[tree] }
-    for member, baboon in session.troop().baboons {
+    for member, baboon in session.world.watched_troop().baboons {
       if fed.has(member) {
-        expect baboon.at == uncalled.troop().baboons[member].at
+        expect baboon.at == uncalled.world.watched_troop().baboons[member].at
       } else {
         expect baboon.hunger == 1
       }
@@ -455,11 +422,13 @@ test "a resting troop can't be called, and a call in the muster keeps the undeci
 
   session.advance(4, :normal)
   expect session.report().mood == :mustering and session.report().undecided == 7
-  sitters = session.troop().baboons.filter(baboon => baboon.activity == :resting)
+  sitters = session.world.watched_troop().baboons.filter(baboon => baboon.activity == :resting)
   session.grant(:call_home)
   expect sitters.size == 7 and session.count_of(:going_home) == 8
   session.walk_home(4)
-  expect sitters.all(was => (session.troop().baboons[was.rank].at - was.at).length() < 0.01)
+  expect sitters.all(
+    was => (session.world.watched_troop().baboons[was.rank].at - was.at).length() < 0.01
+  )
 }
 
 test "a call just after Go brings the first run within four seconds" {
@@ -467,7 +436,7 @@ test "a call just after Go brings the first run within four seconds" {
   session.grant(:call_home)
   expect session.report().mood == :called
   session.advance(4, :normal)
-  expect session.world.staging.progress(session.troop()) == :running(1)
+  expect session.world.staging.progress(session.world.watched_troop()) == :running(1)
 
   session.run_until(now => now.world.staging.record.runs == 1)
   expect session.world.staging.record.lines[0]
@@ -486,8 +455,8 @@ test "a staged run that's called home gets no line, and is run again unless Stop
   session.walk_home(10)
   expect session.world.staging.record == record and session.line_up() == line_up
 
-  session.run_until(now => now.troop().phase is not :resting)
-  expect session.world.staging.progress(session.troop())
+  session.run_until(now => now.world.watched_troop().phase is not :resting)
+  expect session.world.staging.progress(session.world.watched_troop())
     == if is_stopped { :stopped } else { :running(2) }
   if not is_stopped { expect session.tally() == [2, 4] }
 }
@@ -497,7 +466,7 @@ test "a call that comes as the last of a run gets home is too late, and the run 
   session.run_to(1)
   session.run_until(now => now.count_of(:resting) == 15)
   session.grant(:call_home)
-  expect session.troop().phase is :traveling
+  expect session.world.watched_troop().phase is :traveling
   session.advance(0.2, :normal)
   expect session.world.staging.record.runs == 1
 }
@@ -508,190 +477,21 @@ test "felling a tree and watching another troop don't change the way home, or ca
   session.grant(:call_home)
   session.advance(1, :normal)
   var only_called = copy session
-  session.tap_tree(:fell, jackalberry)
-  session.tap(:watch, session.world.troops[second].home)
+  tap_tree(edit session, :fell, jackalberry)
+  tap_at(edit session, :watch, session.world.troops[second].home)
   expect session.status.told_with(:fell) == :felled(:jackalberry)
     and session.world.watched == second
   expect session.report().can_be_called
 
-  while only_called.troop().phase is :called {
+  while only_called.world.watched_troop().phase is :called {
     session.advance(0.1, :normal)
     only_called.advance(0.1, :normal)
-    expect places_of(session.world.troops[first]) == places_of(only_called.troop())
-    expect session.troop() == only_called.world.troops[second]
+    expect places_of(session.world.troops[first]) == places_of(only_called.world.watched_troop())
+    expect session.world.watched_troop() == only_called.world.troops[second]
   }
 
   session.grant(:call_home)
   expect session.report().mood == :called and session.world.troops[first].phase is :resting
-}
-
-// ## Keeping the debate in view
-
-// What a phone's panels leave, with a card of this height.
-fn below_card(height: F32) -> Area {
-  Area { middle: vec2(195, (height + 570) / 2), size: vec2(366, 570 - height) }
-}
-
-// Whether the whole of a tree or a rock here is clear of the panels.
-fn Session.shows(self, at: Vec2) -> Bool {
-  clearing = @clearing else return false
-  spare = clearing.size / 2 - (@camera.to_window(at) - clearing.middle).abs()
-  min(spare.x, spare.y) >= 12 * @camera.zoom
-}
-
-test "on a phone, picking Stage shows any troop's rock and all of the trees that it may use" {
-  var session = Session { ..fresh_session(), clearing: below_card(260) }
-  session.camera.resize(vec2(390, 760))
-  for troop in copy session.world.troops {
-    session.tap(:watch, troop.home)
-    session.grant(:pick(:stage))
-    session.advance(3, :paused)
-    expect session.shows(troop.home) and session.camera.zoom > 1
-    expect session.usable_trees().all(tree => session.shows(tree.middle()))
-  }
-}
-
-test "from Go, the debate is kept out from under a growing card, until the viewer moves the view" {
-  var session = staged_session()
-  session.camera.resize(vec2(390, 760))
-  spots = [waterberry, jackalberry].map(tree => session.world.orchard.trees[tree].middle())
-  for height in [200, 300, 400] {
-    session.clearing = below_card(F32(height))
-    session.advance(3, :paused)
-    expect session.shows(session.troop().home) and spots.all(spot => session.shows(spot))
-  }
-
-  // It doesn't bob up and down as the live count comes and goes.
-  still = copy session.camera
-  session.clearing = below_card(370)
-  session.advance(3, :paused)
-  expect session.camera == still
-
-  session.grant(:zoom_by(4))
-  session.advance(3, :paused)
-  expect session.camera.zoom == still.zoom * 4
-
-  session.tap(:watch, session.troop().home)
-  session.advance(3, :paused)
-  expect session.shows(session.troop().home) and spots.all(spot => session.shows(spot))
-}
-
-// Some phones' windows, and about what their panels leave.
-const phones = [
-  (vec2(320, 568), Area { middle: vec2(160, 240), size: vec2(296, 220) }),
-  (vec2(568, 320), Area { middle: vec2(410, 70), size: vec2(290, 120) }),
-  (vec2(844, 390), Area { middle: vec2(570, 130), size: vec2(520, 240) }),
-  (vec2(390, 760), below_card(170)),
-]
-
-fn Session.shows_troop(self) -> Bool {
-  @shows(@troop().home) and @troop().baboons.all(baboon => {
-    baboon.trees_in_mind().all(tree => @shows(@world.orchard.trees[tree].middle()))
-  })
-}
-
-test "on a phone, Watch shows any troop's rock and all of the trees that it has in mind" {
-  (window, clearing) = phones[each(0..phones.size)]
-  var session = fresh_session()
-  session.lay_out(window, clearing)
-  for troop in copy session.world.troops {
-    session.tap(:watch, troop.home)
-    session.advance(3, :paused)
-    expect session.troop().home == troop.home and session.shows_troop()
-    expect session.camera.zoom > 0.5
-  }
-}
-
-type Few = Int where 0 <= it < 4
-
-type Doing =
-  | turn(phone: Few)
-  | grow_card(rows: Few)
-  | pick(Tool)
-  | tap(place: u8)
-  | go
-  | stop
-  | drag
-  | zoom
-
-test "a phone keeps the troop in view whatever the viewer does, until they move the view" (
-  doings: List<Doing>,
-) {
-  set_time_limit(2m)
-  var session = fresh_session(), tool = Tool.plant, phone = phones[0], is_moved = false
-  for doing in [Doing.turn(0)] + doings {
-    (earlier, window) = (copy session.camera, copy session.camera.window)
-    var may_move = not is_moved
-    match doing {
-      :turn(number) => {
-        phone = phones[number]
-        session.lay_out(phone.0, phone.1)
-      }
-      :grow_card(rows) => {
-        lost = vec2(0, F32(rows) * 18)
-        session.lay_out(phone.0, Area {
-          middle: phone.1.middle + lost / 2,
-          size: phone.1.size - lost,
-        })
-      }
-      :pick(picked) => {
-        (tool, may_move) = (picked, may_move or picked == :stage)
-        session.grant(:pick(picked))
-      }
-      :tap(place) => {
-        trees = session.usable_trees()
-        session.tap(tool, match tool {
-          :plant => session.troop().home + shading.direction(F32(place)) * 120
-          :watch => session.world.troops[place % 235].home
-          _ if trees.is_empty() => session.troop().home
-          _ => trees[place % trees.size].middle()
-        })
-
-        if tool == :watch { (is_moved, may_move) = (false, true) }
-        if tool == :stage { may_move = false }
-      }
-      :go => session.grant(:go)
-      :stop => session.grant(:stop)
-      :drag => session.grant(:move(Motion { x: 0, y: 0, dx: 90, dy: -150 }))
-      :zoom => session.grant(:zoom_by(2))
-    }
-
-    session.advance(3, :paused)
-    if doing is :drag | :zoom { is_moved = true }
-    is_staged = session.world.staging.is_on
-    if not (may_move or is_staged or doing is :drag | :zoom) {
-      expect session.camera.center == earlier.center
-    }
-
-    // The card may grow over a tree while a line-up is tapped out.
-    is_fresh = doing is :pick(_) or session.camera.window != window
-    if not is_moved and (tool != :stage or is_staged or is_fresh) { expect session.shows_troop() }
-  }
-}
-
-test "a window with no room between its panels doesn't zoom out to look for some" {
-  var session = Session(vec2(320, 256))
-  opening = copy session.camera
-  session.lay_out(vec2(320, 256), Area { middle: vec2(160, 60), size: vec2(296, 0) })
-  session.advance(3, :paused)
-  expect session.camera == opening
-}
-
-test "in a large window, the view stays where the opening and Watch put it" {
-  var session = Session(vec2(1280, 800))
-  opening = copy session.camera
-  clearing = Area { middle: vec2(490, 388), size: vec2(956, 600) }
-  session.lay_out(vec2(1280, 800), clearing)
-  session.tap(:plant, session.troop().home + vec2(120, 20))
-  session.advance(3, :paused)
-  expect session.status.told_with(:plant) is some(:planted(_, _)) and session.camera == opening
-
-  for number in 0..235 by 10 {
-    session.tap(:watch, session.world.troops[number].home)
-    goal = copy session.camera.goal
-    session.advance(3, :paused)
-    expect session.camera.center == goal?.center and session.camera.zoom == 4
-  }
 }
 
 // ## Quick taps
@@ -787,15 +587,16 @@ test "a tap on a rock watches the troop that lives there, while another is passi
     troop.baboons.size == 16 and troop.baboons.any(baboon => (baboon.at - spot).length() < 4)
   })
 
-  session.tap(:watch, spot)
-  expect session.troop().baboons.size == 17
-  expect (session.troop().home - vec2(2129, 902)).length() < 1
+  tap_at(edit session, :watch, spot)
+  expect session.world.watched_troop().baboons.size == 17
+  expect (session.world.watched_troop().home - vec2(2129, 902)).length() < 1
 }
 
 test "with no line-up, a tap with nobody in reach watches the nearest troop" {
   var session = session_at(0)
-  session.tap(:watch, session.camera.to_world(vec2(551, 198)))
-  expect session.troop().baboons.size == 16 and session.status.told_with(:watch) is none
+  tap_at(edit session, :watch, session.camera.to_world(vec2(551, 198)))
+  expect session.world.watched_troop().baboons.size == 16
+    and session.status.told_with(:watch) is none
 }
 
 // The troop of the nearest of these places, if that's within reach.
@@ -820,9 +621,9 @@ test "Watch takes a rock in reach, or else an animal, or else keeps a line-up as
   }
 
   for place in 0..150 {
-    at = start.troop().home + shading.direction(F32(place) * 2.4) * F32(place)
+    at = start.world.watched_troop().home + shading.direction(F32(place) * 2.4) * F32(place)
     var session = copy start
-    session.tap(:watch, at)
+    tap_at(edit session, :watch, at)
     tapped = nearest_of(rocks, at, F32(reach)) else nearest_of(animals, at, F32(reach))
     if tapped is none and has_party {
       expect session.status.told_with(:watch) == :nobody_to_watch

@@ -2,7 +2,7 @@
 import shading { Vec2 }
 import ./choice { Limit }
 import ./lineup { Change, Refusal }
-import ./orchard { Orchard, Species }
+import ./orchard { Orchard, Species, Tree }
 import ./outcome { Outcome }
 import ./ripple { Ripple }
 import ./savanna
@@ -145,6 +145,11 @@ pub fn World.watch(edit self, troop: Size) {
   if troop != @watched {
     (@watched, @staging) = (troop, Staging(@troops[troop].baboons.size))
   }
+}
+
+// The trees that a line-up may use, which Stage rings.
+pub fn World.ringed_trees(self) -> List<Tree> {
+  @orchard.trees.filter(tree => tree.is_standing and @watched_troop().can_see(tree.at))
 }
 
 pub fn World.change_line_up(edit self, change: Change) -> Refusal? {

@@ -83,7 +83,7 @@ fn draw_beacon(edit pass: RenderPass, session: Session, pixel: F32) {
 
 fn draw_halos(edit pass: RenderPass, session: Session, pixel: F32) {
   pass.draw_quads(
-    gpu.Buffer.of(session.usable_trees().map(tree => Halo(tree, session.camera))),
+    gpu.Buffer.of(session.world.ringed_trees().map(tree => Halo(tree, session.camera))),
     :premultiplied,
     halo => halo.quad(),
     (fragment, halo) => halo.color_at(fragment.position_2d(), pixel),
