@@ -11,7 +11,8 @@ import ./draw/trails { Trails }
 import ./naming
 import ./outcome { Status }
 import ./report { Report, StagingReport }
-import ./session { Request, Session, Tag }
+import ./session { Request, Session }
+import ./tags { Tag, tags_in }
 import ./tap { Tap, Tool }
 import ./world { Totals }
 
@@ -85,7 +86,7 @@ task play {
     trails.add(session.world.take_marks(), session.world.time)
     graphics.resize_to_display(canvas)
     scene.draw(canvas, session, edit trails)
-    @tags = session.tags()
+    @tags = tags_in(session.world, session.camera)
   }
 }
 

@@ -7,13 +7,10 @@ import ./choice { Limit }
 import ./compass
 import ./framing { Cue, Framing, middle_of_range }
 import ./lineup { Change, Refusal }
-import ./naming { name_of }
-import ./orchard { Species, Tree }
+import ./orchard
 import ./outcome { Outcome, Status }
-import ./report { Report, StagingReport, listed_trees, report_on, report_on_staging }
-import ./savanna
+import ./report { Report, StagingReport, report_on, report_on_staging }
 import ./tap { Tap, Tool }
-import ./troop { Troop }
 import ./world { World }
 
 pub table Pace | speed: F32 {
@@ -46,30 +43,9 @@ pub data Session {
 }
 
 pub fn Session.new(window: Vec2) -> Session {
-  var world = World.opening()
-  watched = best_troop(world, troop => {
-    (troop.home - savanna.size / 2).length()
-      + (if is_setting_out(troop) { 0 } else { savanna.size.x })
-  })
-
-  world.watch(watched)
+  world = World.opening()
   camera = Camera(middle_of_range(world), window)
   Session { world, camera }
-}
-
-// The first troop that the viewer sees should have a whole debate ahead of it.
-fn is_setting_out(troop: Troop) -> Bool {
-  troop.baboons.any(baboon => baboon.activity == :resting and baboon.shortlist.size >= 3)
-}
-
-// The number of the troop with the lowest cost.
-fn best_troop(world: World, cost: fn(Troop) -> F32) -> Size {
-  var best = 0
-  for number, troop in world.troops {
-    if cost(troop) < cost(world.troops[best]) { best = number }
-  }
-
-  best
 }
 
 pub fn Session.grant(edit self, request: Request) {
@@ -138,7 +114,7 @@ fn Session.use_tool(edit self, at: Vec2) {
       some(tree) => outcome_of(@world.change_line_up(:add(tree)))
       none => :nothing_to_stage
     }
-    :watch => match @troop_to_watch(at, reach) {
+    :watch => match @world.troop_to_watch(at, reach) {
       some(troop) => {
         @world.watch(troop)
         @cue(:troop_watched)
@@ -152,20 +128,6 @@ fn Session.use_tool(edit self, at: Vec2) {
 }
 
 fn outcome_of(refusal: Refusal?) -> Outcome? { :refused(try refusal) }
-
-// A rock comes before anyone who's passing it. A line-up is too much to lose by a tap that misses.
-fn Session.troop_to_watch(self, at: Vec2, reach: F32) -> Size? {
-  claim if result is some(troop) and not @world.staging.line_up.parties.is_empty() {
-    @world.troops[troop].is_within(reach, at)
-  }
-
-  by_rock = best_troop(@world, troop => (troop.home - at).length())
-  if (@world.troops[by_rock].home - at).length() <= reach { return by_rock }
-
-  nearest = best_troop(@world, troop => troop.distance_from(at))
-  is_in_reach = @world.troops[nearest].distance_from(at) <= reach
-  if is_in_reach or @world.staging.line_up.parties.is_empty() { nearest } else { none }
-}
 
 // Notes the window's size, and the room that the panels leave in it.
 pub fn Session.lay_out(edit self, window: Vec2, clearing: Area) {
@@ -194,19 +156,6 @@ pub fn Session.report(self) -> Report {
 
 pub fn Session.staging_report(self) -> StagingReport {
   report_on_staging(@world.watched_troop(), @world.staging, @world.orchard)
-}
-
-// A letter from the card, and where in the window the foot of its tree is.
-pub data Tag { key tree: Size, species: Species, letter: Size, pixel: Vec2 }
-
-pub fn Session.tags(self) -> List<Tag> {
-  troop = @world.watched_troop()
-  listed = listed_trees(troop, @world.staging)
-  listed.filter_map(tree => {
-    Tree { at, species, is_standing, .. } = @world.orchard.trees[tree]
-    letter = try name_of(tree, listed, troop, @world.orchard).letter
-    if is_standing { Tag { tree, species, letter, pixel: @camera.to_window(at) } } else { none }
-  })
 }
 
 pub fn Session.advance(edit self, seconds: F32, pace: Pace) {

@@ -8,6 +8,7 @@ import ./opening {
 import ./record { Line, Record }
 import ./viewer { fresh_session, session_at, staged_session, tap_at, tap_tree }
 import ./words
+import ./troop
 
 test "the page opens on a troop that's just beginning to compromise" {
   session = Session(each(vec2(1280, 800), vec2(390, 800)))
@@ -89,32 +90,6 @@ fn Session.comes_to(edit self, mood: report.Mood) -> Bool {
   }
 
   false
-}
-
-test "two trees of one fruit have the card's letters at their feet, for as long as they stand" {
-  var session = fresh_session()
-  home = session.world.troops[0].home
-  for place in 0..6 {
-    tap_at(edit session, :plant, home + shading.direction(F32(place)) * 40)
-  }
-
-  while session.tags().is_empty() {
-    expect session.report().parties.all(party => party.name.letter is none)
-    expect session.world.time < 300
-    session.advance(1, :normal)
-  }
-
-  var expected = List<(Size, Vec2)>()
-  for number, party in session.report().parties {
-    letter = party.name.letter else continue
-    expected.push((letter, session.camera.to_window(session.proposed_trees()[number])))
-  }
-
-  tags = session.tags()
-  expect tags.size >= 2 and tags.map(tag => (tag.letter, tag.pixel)) == expected
-
-  tap_at(edit session, :fell, session.world.orchard.trees[tags[0].tree].at - vec2(0, 6))
-  expect session.tags() == tags[1..]
 }
 
 // ## Staging
@@ -317,7 +292,7 @@ fn Session.count_of(self, activity: Activity) -> Size {
   @world.watched_troop().baboons.count(baboon => baboon.activity == activity)
 }
 
-fn places_of(troop: Troop) -> List<Vec2> { troop.baboons.map(baboon => baboon.at) }
+fn places_of(troop: troop.Troop) -> List<Vec2> { troop.baboons.map(baboon => baboon.at) }
 
 fn Session.crops(self) -> List<Int> {
   [waterberry, jackalberry, sourplum].map(tree => Int(@world.orchard.trees[tree].fruit))

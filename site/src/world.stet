@@ -55,7 +55,17 @@ pub fn World.opening() -> World {
   var world = World(1)
   world.advance(95)
   world.animate(95)
+  world.watch(world.best_troop(troop => {
+    (troop.home - savanna.size / 2).length()
+      + (if is_setting_out(troop) { 0 } else { savanna.size.x })
+  }))
+
   world
+}
+
+// The first troop that the viewer sees should have a whole debate ahead of it.
+fn is_setting_out(troop: Troop) -> Bool {
+  troop.baboons.any(baboon => baboon.activity == :resting and baboon.shortlist.size >= 3)
 }
 
 // Steps are all the same length, so the world comes out the same at any frame rate.
@@ -139,6 +149,30 @@ pub fn World.call_home(edit self, troop: Size) {
 // ## Watching and staging
 
 pub fn World.watched_troop(self) -> read Troop { @troops[@watched] }
+
+// A rock comes before anyone who's passing it. A line-up is too much to lose by a tap that misses.
+pub fn World.troop_to_watch(self, at: Vec2, reach: F32) -> Size? {
+  claim if result is some(troop) and not @staging.line_up.parties.is_empty() {
+    @troops[troop].is_within(reach, at)
+  }
+
+  by_rock = @best_troop(troop => (troop.home - at).length())
+  if (@troops[by_rock].home - at).length() <= reach { return by_rock }
+
+  nearest = @best_troop(troop => troop.distance_from(at))
+  is_in_reach = @troops[nearest].distance_from(at) <= reach
+  if is_in_reach or @staging.line_up.parties.is_empty() { nearest } else { none }
+}
+
+// The number of the troop with the lowest cost.
+fn World.best_troop(self, cost: fn(Troop) -> F32) -> Size {
+  var best = 0
+  for number, troop in @troops {
+    if cost(troop) < cost(@troops[best]) { best = number }
+  }
+
+  best
+}
 
 // Turning to another troop drops the line-up and its record. The last one finishes any run.
 pub fn World.watch(edit self, troop: Size) {
