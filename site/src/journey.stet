@@ -284,15 +284,17 @@ fn decide(
   // Any side that it tells of is a largest direction, and all the rest, with their true counts.
   claim identical(troop.side, old troop.side) or is_fair_account(troop.side, seen, limit)
 
+  // What it keeps fits within the angle, so it takes one side at most, and leaves one dot at most.
+  claim tell_of_side.calls.size <= 1
+
   at = troop.baboons[member].at
   var pulls = pulls_at(at, troop.baboons[member].shortlist, troop, orchard)
-  var was_compromising = troop.baboons[member].activity == :compromising
 
-  // The angle between two trees in the same spot would never widen, so arriving ends a compromise
-  // too, and leaves no dot.
+  // This goes round a second time only to find the middle course through what was kept.
   while pulls.size > 1 {
     invariant pulls == seen
       or (is_largest_direction(pulls, seen, limit) and fit_within(pulls, limit))
+    invariant tell_of_side.calls.size <= Int(fit_within(pulls, limit))
     invariant identical(troop.council, old troop.council)
     invariant identical(troop.side, old troop.side) or is_fair_account(troop.side, seen, limit)
     invariant are_the_open_ones(pulls, troop.baboons[member].shortlist, troop.council)
@@ -301,14 +303,8 @@ fn decide(
       :middle_course(_) if has_reached(at, pulls, troop, orchard) => break
       :middle_course(bearing) => return bearing
       :take_side(kept) => {
-        if replace(edit was_compromising, false) and not has_reached(at, pulls, troop, orchard) {
-          events.push(:compromise_broke(at))
-        }
-
+        tell_of_side(edit troop, member, pulls, kept, orchard, edit events)
         troop.baboons[member].shortlist = kept.map(pull => pull.proposal)
-        side = Side { kept, dropped: pulls.filter(pull => not kept.has(pull)) }
-        if not is_old_news(side, troop.side, troop.since_side_taken) { troop.side = side }
-        troop.since_side_taken = 0
         prove every pull in kept { troop.council.is_open(pull.proposal) }
         proof filter_all(troop.baboons[member].shortlist, number => troop.council.is_open(number))
         pulls = kept
@@ -320,6 +316,29 @@ fn decide(
   prove seen.is_empty() or is_largest_direction(pulls, seen, limit)
   settle(edit troop, member, pulls)
   none
+}
+
+// Leaves a dot if the follower is giving up a compromise, and notes the side for the card. One who
+// has reached the trees has walked its middle course to the end, and leaves no dot.
+fn tell_of_side(
+  edit troop: Troop,
+  member: Size,
+  pulls: [Pull],
+  kept: [Pull],
+  orchard: Orchard,
+  edit events: List<Event>,
+) {
+  proved require is_choosing(troop, member)
+
+  at = troop.baboons[member].at
+  if troop.baboons[member].activity == :compromising
+      and not has_reached(at, pulls, troop, orchard) {
+    events.push(:compromise_broke(at))
+  }
+
+  side = Side { kept, dropped: pulls.filter(pull => not kept.has(pull)) }
+  if not is_old_news(side, troop.side, troop.since_side_taken) { troop.side = side }
+  troop.since_side_taken = 0
 }
 
 spec fn is_fair_account(told: Side?, seen: [Pull], limit: Limit) -> Bool {
@@ -337,6 +356,9 @@ fn is_old_news(side: Side, told: Side?, seconds_since_last: F32) -> Bool {
     and side.dropped.map(pull => pull.proposal) == earlier.dropped.map(pull => pull.proposal)
 }
 
+// The angle between two trees in one spot would never widen, so arriving ends a compromise too.
+// That only keeps the rule whole: standing trees are at least 12 paces apart, so on the page nobody
+// is ever this near two of them.
 fn has_reached(at: Vec2, pulls: [Pull], troop: Troop, orchard: Orchard) -> Bool {
   claim result == every pull in pulls {
     tree_behind(pull, troop, orchard) is some(tree) and (tree.at - at).length() < 3

@@ -24,6 +24,13 @@ test "there are hundreds of troops, and every baboon has more than one tree to t
   expect world.troops.all(troop => troop.baboons.all(baboon => baboon.trees_in_mind().size >= 2))
 }
 
+test "the first trees are as far apart as planted ones have to be" {
+  trees = World(1).orchard.trees
+  for number, tree in trees {
+    expect trees[..number].all(other => (other.at - tree.at).length() >= room_to_grow)
+  }
+}
+
 test "turning the ranks upside down changes nobody's path" {
   var usual = small_world(), upset = small_world()
   for edit troop in upset.troops { reverse_ranks(edit troop) }
