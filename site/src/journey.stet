@@ -157,12 +157,6 @@ spec fn is_untouched(before: Troop, after: Troop, member: Size) -> Bool {
     and after.council.votes[member] == before.council.votes[member]
 }
 
-spec fn is_homeward(troop: Troop) -> Bool {
-  troop.council.proposals.is_empty() and troop.side is none and every baboon in troop.baboons {
-    baboon.activity is :resting | :going_home and baboon.shortlist.is_empty()
-  }
-}
-
 spec fn is_choosing(troop: Troop, member: Size) -> Bool {
   member < troop.baboons.size and not troop.baboons[member].shortlist.is_empty()
 }

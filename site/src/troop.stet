@@ -90,12 +90,8 @@ pub type Troop {
       baboon.activity is :resting | :leading | :at_a_loss and baboon.shortlist.is_empty()
     }) and every proposal in @council.proposals { not proposal.is_withdrawn }
   }
-  // A troop that has been called has no proposal and no side, and is only walking home.
-  claim if @phase is :called {
-    @council.proposals.is_empty() and @side is none and every baboon in @baboons {
-      baboon.activity is :resting | :going_home and baboon.shortlist.is_empty()
-    }
-  }
+  // A troop that has been called is only walking home.
+  claim if @phase is :called { is_homeward(self) }
   // Only a call begins that, and only a step can end it.
   claim every method except [call_home] {
     if @phase is :called { old @phase is :called }
@@ -103,6 +99,13 @@ pub type Troop {
   claim every method except [step] {
     if old @phase is :called { @phase is :called }
   }
+
+// There's no proposal and no side, and whoever isn't at the rock is on the way there.
+spec fn is_homeward(troop: Troop) -> Bool {
+  troop.council.proposals.is_empty() and troop.side is none and every baboon in troop.baboons {
+    baboon.activity is :resting | :going_home and baboon.shortlist.is_empty()
+  }
+}
 
 // Nobody remembers, weighs or is counted for a tree that has been felled. Whoever leads, marches or
 // feeds is counted, so nobody does those for one either. No standing tree is taken for felled.
