@@ -17,6 +17,7 @@ pub view RecordCard(staging: StagingReport) {
 
   <section class="record" aria-label="The record">
     <data_table.Table table={@table} label="The last runs, newest first" cards={false}>
+      // `columns_of` names each column by its place in `cells`.
       view cell(row, field) {
         place = field.to_int() else return
         if row.cells.get(place) is some(text) { {text} }
@@ -26,7 +27,8 @@ pub view RecordCard(staging: StagingReport) {
   </section>
 }
 
-// A column's field is its place in the row.
+// A data table knows a column only by a field's name, which is text. The parties differ from one
+// line-up to the next, so they can't be fields of Row, and each column is named by its place.
 fn columns_of(staging: StagingReport) -> List<data_table.Column> {
   headings = ["angle"] + staging.entries.map(entry => entry.name.text()) + ["broke at"]
   List.filled_by(headings.size, place => {
