@@ -1,4 +1,5 @@
 @import "stet/look";
+@import "tailwindcss/utilities" source(none);  /* This is only for @custom-variant, below. */
 @palette { color: #ffc163; gray: cool }
 
 /* These match the colors in src/draw/colors.stet. */
@@ -13,10 +14,11 @@
 
 html, body { height: 100%; overflow: hidden; background: #171a2d; }
 
-/* The card and the controls share a column, so the card can have only the room that they leave. */
+/* The card and the controls share a column, so the card can have only the room that they leave. The
+   clearing is an empty box that takes the rest, and the page measures it to keep the troop in view. */
 main { position: fixed; inset: 0; display: flex; flex-direction: column; gap: 0.25rem; padding: 1rem 0.75rem 0.9rem; }
-.middle { flex: 1; min-height: 0; display: flex; flex-direction: row-reverse; }
-.clearing { flex: 1; margin-top: 4.5rem; }
+.middle { flex: 1; min-height: 0; display: flex; }
+.clearing { flex: 1; }
 canvas { position: fixed; inset: 0; width: 100%; height: 100%; touch-action: none; cursor: crosshair; outline-offset: -2px; }
 
 /* The cross at which the keys tap. The page measures it, so it keeps its box while it's hidden. */
@@ -34,11 +36,6 @@ dialog p { color: inherit; }
 dialog h3 { margin: 1rem 0 0; font-size: 1rem; }
 dialog h2:focus { outline: none; }
 .keys p { margin: 0 0 0.5rem; }
-
-/* A narrow window may have a keyboard, but a phone seldom does. */
-@media (max-width: 640px) and (pointer: coarse) {
-  .keys { display: none; }
-}
 
 /* The title and the legend */
 main > header {
@@ -66,10 +63,10 @@ h1 { width: fit-content; margin: 0; font-size: 1.6rem; font-weight: 400; color: 
 .bar { display: flex; flex-wrap: wrap; align-items: center; justify-content: center; gap: 0.4rem 1.2rem; padding: 0.5rem 0.8rem; pointer-events: auto; }
 .bar button[aria-pressed="true"], .angle b { color: var(--gold); }
 .angle { width: 11rem; gap: 0; margin: 0; font-size: 0.8rem; font-weight: 400; font-variant-numeric: tabular-nums; }
-.zoom { position: fixed; right: 0.5rem; bottom: 0.5rem; pointer-events: auto; }
+.zoom button { pointer-events: auto; }
 
-/* The watched troop */
-.troop { position: relative; align-self: start; width: 18.5rem; max-height: 100%; margin-right: 0.25rem; overflow-y: auto; padding: 0.75rem 1rem; font-size: 0.85rem; }
+/* The card. It has the class "staging" too while it shows a line-up. */
+.troop { position: relative; max-height: 100%; overflow-y: auto; padding: 0.75rem 1rem; font-size: 0.85rem; }
 .troop > header { display: flex; align-items: center; justify-content: space-between; gap: 0.4rem; }
 .troop > header button { flex: none; padding-inline: 0.5rem; font-size: 0.8rem; }
 .troop h2 { margin: 0; font-size: 1.05rem; font-weight: 400; color: #fbeed8; }
@@ -86,7 +83,6 @@ h1 { width: fit-content; margin: 0; font-size: 1.6rem; font-weight: 400; color: 
 .for-jackalberry { --party: var(--jackalberry); }
 
 /* The line-up */
-.staging { width: min(24rem, 100vw - 29rem); }
 .troop h3 { margin: 0; font: inherit; font-weight: 600; color: #fbeed8; }
 .staging .live { margin-top: 0.4rem; padding-top: 0.4rem; border-top: 1px solid #ffffff1c; }
 .line-up header { display: flex; align-items: center; gap: 0.6rem; margin-top: 0.3rem; }
@@ -106,124 +102,189 @@ h1 { width: fit-content; margin: 0; font-size: 1.6rem; font-weight: 400; color: 
 .record table:has(th:nth-child(6)) { font-size: 0.66rem; }
 .wins { margin-top: 0.15rem; color: #fbeed8; }
 
-@media (max-width: 820px) {
-  h1 { font-size: 1.25rem; }
-  .totals, .legend .minor { display: none; }
-  .middle { flex-direction: column; }
-  .clearing { margin: 0; }
-  .troop { --above-card: 3.6rem; align-self: stretch; width: auto; margin: var(--above-card) 0 0; padding: 0.5rem 0.75rem; font-size: 0.78rem; }
-  .troop h2, .troop li > .heads { display: none; }
-  .troop ul, .troop li { display: flex; flex-wrap: wrap; gap: 0 0.35rem; }
-  .troop ul { margin: 0; column-gap: 0.8rem; }
-  .side-taken { margin: 0; }
+/* ## Fitting the window
 
-  /* The card scrolls before it takes the last of the savanna. */
-  .staging + .clearing { min-height: 9rem; }
+   Every window has just one of three layouts. The sections after that each fit one part of the page,
+   and none undoes another.
+
+                      under 500 wide   500 to 820   821 to 1020   over 1020
+     over 450 high    stacked          stacked      roomy         roomy
+     up to 450 high   stacked          sideways     sideways      roomy, but sideways with a line-up
+
+   The 820 and the 600 below are also in `Camera.is_small`, in src/camera.stet. It says in which
+   windows the view keeps the troop in the clearing, so change both places together. */
+
+@custom-variant roomy {
+  @media (width > 820px) and (height > 450px) { @slot; }
+  @media (width > 1020px) and (height <= 450px) { &:where(:not(:has(.staging))) { @slot; } }
 }
 
-/* With no heading to share a row with, Call home goes beside whatever comes first on the card. */
-@media (max-width: 820px), (max-height: 450px) {
+@custom-variant stacked {
+  @media (width <= 820px) and (height > 450px), (width < 500px) { @slot; }
+}
+
+@custom-variant sideways {
+  @media (500px <= width <= 1020px) and (height <= 450px) { @slot; }
+  @media (width > 1020px) and (height <= 450px) { &:where(:has(.staging)) { @slot; } }
+}
+
+/* The card is compact in a narrow window, and with a line-up in a low one. */
+@custom-variant compact {
+  @media (width <= 820px) { @slot; }
+  @media (width > 820px) and (height <= 450px) { &:where(:has(.staging)) { @slot; } }
+}
+
+/* The title and the legend give up their room on a short screen, and sooner to a line-up. */
+@custom-variant untitled {
+  @variant sideways { @slot; }
+  @media (width <= 820px) and (height <= 600px) { @slot; }
+  @media (width <= 820px) and (height <= 700px) { &:where(:has(.staging)) { @slot; } }
+}
+
+/* ### Where the card and the clearing go */
+main {
+  --card-width: 18.5rem;
+  --staging-width: 24rem;
+  --sideways-staging-width: min(var(--staging-width), 55%);
+  --title-room: 3.6rem;
+
+  /* The card is at the top right, and the title is over the clearing. */
+  @variant roomy {
+    .middle { flex-direction: row-reverse; }
+    .troop { align-self: start; width: var(--card-width); margin-right: 0.25rem; }
+    .staging { width: min(var(--staging-width), 100vw - 29rem); }
+    .clearing { margin-top: 4.5rem; }
+  }
+
+  /* The card is above the clearing, and scrolls before it takes the last of the savanna. */
+  @variant stacked {
+    .middle { flex-direction: column; }
+    .troop { margin-top: var(--title-room); }
+    .staging + .clearing { min-height: 9rem; }
+  }
+
+  /* The card is at the left, and the clearing is beside it, above the zoom buttons. */
+  @variant sideways {
+    padding-block: 0.4rem;
+    .troop { align-self: start; width: min(var(--card-width), 50%); }
+    .staging { width: var(--sideways-staging-width); }
+    .clearing { margin-bottom: 2rem; }
+  }
+
+  @variant untitled {
+    --title-room: 0rem;
+    > header { display: none; }
+  }
+}
+
+/* ### Where the keyboard's cross goes
+
+   It's in the middle of the window, unless the card could reach it there. Its place depends on the
+   window alone, so it stays on its tree as the card grows. */
+
+/* On an upright phone it's above the controls, which take more rows in a narrower one. The card
+   scrolls before it would reach the cross. */
+@media (width <= 820px) and (height >= 451px) {
+  main { --cross-y: min(100dvh - var(--below-cross, 13.5rem), max(50dvh, 36rem)); }
+  .troop { max-height: min(100%, var(--cross-y) - 3.25rem - var(--title-room)); }
+}
+
+@media (width <= 500px) {
+  main { --below-cross: 17rem; }
+}
+
+/* On a sideways phone it's beside the card at its widest, which is with a line-up. */
+@media (500px <= width <= 1020px) and (height <= 450px) {
+  main { --cross-x: max(50%, var(--sideways-staging-width) + 4rem); --cross-y: 30%; }
+}
+
+/* ### What's on the card */
+
+/* The parties go side by side, and their buttons are put away while they're locked. */
+main {
+  @variant compact {
+    .troop { padding: var(--card-padding, 0.5rem) 0.75rem; font-size: 0.78rem; }
+    .troop li > .heads { display: none; }
+    .troop ul, .troop li { display: flex; flex-wrap: wrap; gap: 0 0.35rem; }
+    .troop ul { margin: 0; column-gap: 0.8rem; }
+    .side-taken { margin: 0; }
+    .staging .live { min-height: 4lh; margin-top: 0.2rem; padding-top: 0.2rem; }
+    .staging .live h3 { float: left; margin-right: 0.4rem; }
+    .staging .live p { min-height: 0; margin: 0; }
+    .line-up header { margin: 0; }
+    .line-up:not(.locked) ul { gap: 0.3rem; margin-top: 0.2rem; }
+    .line-up:not(.locked) li { flex: 1 1 6.6rem; display: grid; grid-template: auto 2rem / 1fr 1fr 1rem 1fr; gap: 0; max-width: 9rem; border-radius: 8px; background: #ffffff0d; }
+    .line-up:not(.locked) li > span { grid-column: 1 / -1; justify-content: center; }
+    .line-up:not(.locked) li:last-child b { grid-column: 1 / -1; }
+    .line-up.locked li { min-height: 0; }
+    .line-up.locked button.icon[aria-pressed="true"] { width: auto; height: auto; background: none; }
+    .line-up.locked button.icon:not([aria-pressed="true"]) { display: none; }
+    .record { margin-top: 0.1rem; font-size: 0.72rem; }
+  }
+}
+
+/* The lowest phones can't spare much padding, or a second line for a short sentence. */
+@media (width <= 820px) and (height <= 400px) {
+  .troop { --card-padding: 0.25rem; }
+  .troop p { min-height: 0; margin: 0; }
+}
+
+/* A phone has no room for the heading, so Call home goes beside whatever comes first. */
+@media (width <= 820px), (height <= 450px) {
+  .troop h2 { display: none; }
   .troop > header { float: right; margin-left: 0.4rem; }
 }
 
-/* On a phone the parties go side by side, and their buttons are put away while they're locked. */
-@media (max-width: 820px), (max-height: 450px) {
-  .staging { padding: 0.5rem 0.75rem; font-size: 0.78rem; }
-  .staging li > .heads { display: none; }
-  .staging ul, .staging li { display: flex; flex-wrap: wrap; gap: 0 0.35rem; }
-  .staging ul { margin: 0; column-gap: 0.8rem; }
-  .staging .side-taken { margin: 0; }
-  .staging .live { min-height: 4lh; margin-top: 0.2rem; padding-top: 0.2rem; }
-  .staging .live h3 { float: left; margin-right: 0.4rem; }
-  .staging .live p { min-height: 0; margin: 0; }
-  .line-up header { margin: 0; }
-  .line-up:not(.locked) ul { gap: 0.3rem; margin-top: 0.2rem; }
-  .line-up:not(.locked) li { flex: 1 1 6.6rem; display: grid; grid-template: auto 2rem / 1fr 1fr 1rem 1fr; gap: 0; max-width: 9rem; border-radius: 8px; background: #ffffff0d; }
-  .line-up:not(.locked) li > span { grid-column: 1 / -1; justify-content: center; }
-  .line-up:not(.locked) li:last-child b { grid-column: 1 / -1; }
-  .line-up.locked li { min-height: 0; }
-  .line-up.locked button.icon[aria-pressed="true"] { width: auto; height: auto; background: none; }
-  .line-up.locked button.icon:not([aria-pressed="true"]) { display: none; }
-  .record { margin-top: 0.1rem; font-size: 0.72rem; }
-}
-
-/* Between Stop and Call home, a narrow card has room for the progress or the heading. */
-@media (max-width: 389px), (max-width: 700px) and (max-height: 450px) {
+/* Between Stop and Call home, a narrow card has room for the progress or for "Line-up". */
+@media (width <= 389px), (width <= 700px) and (height <= 450px) {
   .line-up.locked h3 { display: none; }
 }
 
+/* ### The title and the legend */
+@media (width <= 820px) {
+  h1 { font-size: 1.25rem; }
+  .totals, .legend .minor { display: none; }
+}
+
+@media (width <= 350px) {
+  .legend { gap: 0.6rem; font-size: 0.7rem; }
+}
+
+/* ### The controls */
+
 /* Four tools have to fit in one row, and on a phone the rest of the bar in another. */
-@media (max-width: 900px) {
-  .bar { gap: 0.3rem 0.5rem; padding: 0.4rem 0.5rem; }
+@media (width <= 900px) {
+  .bar { gap: 0.3rem var(--bar-gap, 0.5rem); padding: 0.4rem var(--bar-padding, 0.5rem); }
   .bar .segmented button { gap: 0.25rem; padding-inline: 0.45rem; font-size: 0.85rem; }
   .angle { width: 9.2rem; font-size: 0.75rem; }
 }
 
 /* Squeezed like this, the bar of a small phone that's held sideways needs only one row. */
-@media (max-width: 350px), (max-width: 650px) and (max-height: 450px) {
-  .bar { column-gap: 0.25rem; padding-inline: 0.3rem; }
+@media (width <= 350px), (width <= 650px) and (height <= 450px) {
+  .bar { --bar-gap: 0.25rem; --bar-padding: 0.3rem; }
   .bar .segmented svg { display: none; }
 }
 
-@media (max-width: 350px) {
-  .legend { gap: 0.6rem; font-size: 0.7rem; }
+/* The zoom buttons have the corner if the bar leaves it free. Otherwise they ride on top of the bar,
+   which grows as it wraps, and more on a touch screen. */
+@media (width > 1020px) {
+  .zoom { position: fixed; right: 0.5rem; bottom: 0.5rem; pointer-events: auto; }
 }
 
-/* The bar grows as it wraps, and more on a touch screen, so the zoom buttons ride on top of it. */
-@media (max-width: 1020px) {
-  .zoom { position: relative; inset: 0.5rem -0.5rem auto auto; order: -1; justify-self: stretch; height: 2rem; pointer-events: none; }
-  .zoom button { pointer-events: auto; }
+@media (width <= 1020px) {
+  .zoom { position: relative; inset: 0.5rem -0.5rem auto auto; order: -1; justify-self: stretch; height: var(--zoom-row, 2rem); }
 }
 
-/* A phone that's held sideways */
-@media (max-height: 450px) {
-  .troop h2 { display: none; }
+/* In a low window they get no row of their own, and a card that's as wide as the window makes way. */
+@media (500px <= width) and (height <= 450px), (height <= 400px) {
+  .zoom { --zoom-row: 0; }
 }
 
-@media (max-width: 820px) and (max-height: 400px) {
-  .troop { margin-right: 7rem; padding-block: 0.25rem; }
-  .troop p { min-height: 0; margin: 0; }
-  .zoom { height: 0; }
+@media (width < 500px) and (height <= 400px) {
+  .troop:not(.staging) { margin-right: 7rem; }
 }
 
-/* On a short screen, a staged debate needs the title's room, and on the shortest any troop does. */
-@media (max-width: 820px) and (max-height: 700px), (max-height: 450px) {
-  main:has(.staging) > header { display: none; }
-  .staging, .staging + .clearing { --above-card: 0rem; margin: 0; }
-}
-
-@media (max-width: 820px) and (max-height: 600px), (max-width: 1020px) and (max-height: 450px) {
-  main > header { display: none; }
-  .troop, .clearing { --above-card: 0rem; margin-top: 0; }
-}
-
-/* Sideways, they go beside the card. */
-@media (min-width: 500px) and (max-height: 450px) {
-  main:has(.staging) { padding-block: 0.4rem; }
-  .middle:has(.staging) { flex-direction: row; }
-  .troop.staging { align-self: start; width: min(24rem, 55%); }
-  .staging + .clearing { min-height: 0; margin-bottom: 2rem; }
-}
-
-@media (min-width: 500px) and (max-width: 1020px) and (max-height: 450px) {
-  main { padding-block: 0.4rem; }
-  .middle { flex-direction: row; }
-  .troop { align-self: start; width: min(18.5rem, 50%); margin: 0; }
-  .clearing { margin-bottom: 2rem; }
-  .zoom { height: 0; }
-}
-
-/* Where the card could reach the middle of the window, the cross goes below it or beside it. Its
-   place depends on the window alone, so it stays on its tree as the card grows. */
-@media (max-width: 820px) and (min-height: 451px) {
-  main { --cross-y: min(100dvh - var(--below-cross, 13.5rem), max(50dvh, 36rem)); }
-  .troop { max-height: min(100%, var(--cross-y) - 3.25rem - var(--above-card)); }
-}
-
-@media (max-width: 500px) {
-  main { --below-cross: 17rem; }
-}
-
-@media (min-width: 500px) and (max-width: 1020px) and (max-height: 450px) {
-  main { --cross-x: max(50%, min(24rem, 55%) + 4rem); --cross-y: 30%; }
+/* ### The help. A narrow window may have a keyboard, but a phone seldom does. */
+@media (width <= 640px) and (pointer: coarse) {
+  .keys { display: none; }
 }

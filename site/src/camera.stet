@@ -27,7 +27,8 @@ pub fn Camera.new(center: Vec2, window: Vec2) -> Camera {
 // The zoom at which one troop's range fits the window, with some of its neighbors' around it.
 pub fn zoom_for_a_troop(window: Vec2) -> F32 { max(min(window.x, window.y) / 200, 2.5) }
 
-// In a phone's window, or any that's as small, the panels would hide some of that range.
+// In a phone's window, or any that's as small, the panels would hide some of that range. style.css
+// lays them out for a phone at these same sizes, so change both together.
 pub fn Camera.is_small(self) -> Bool { @window.x <= 820 or @window.y <= 600 }
 
 pub fn Camera.view(self) -> Camera2d {
